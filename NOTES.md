@@ -1,0 +1,21 @@
+# Notes
+
+## Open questions
+- **What should happen when storage can't keep up at all?** The spec has a free loader take the
+  missing block that's needed soonest, even one that can no longer arrive in time. So if the loaders
+  together read more slowly than the show plays, every block ends up late, and the show is all
+  silence where skipping ahead would save some of it. We follow the spec.
+- **Which tracks "might be started early"?** We take it to mean the next track, and any that the
+  presenter puts on standby.
+- **When is such an opening "needed"?** If it counted as needed at once, a few standby tracks could
+  take every buffer from the song that's playing. So it counts as needed `lead` blocks from now, or
+  at its place in the order if that's sooner.
+
+## Rules that must always hold
+1. Listeners hear exactly the current running order: never a wrong, repeated or stale block.
+2. A block that isn't ready in time is silence for that one block, and every such block is counted.
+3. The playing thread never waits for a loader, however slow or stuck that loader is.
+4. A free loader takes the missing block that's needed soonest.
+5. A prepared block is given up only for one that's needed earlier, or when its track is removed.
+6. The opening of a track that might be started early is kept ready, but never at the cost of the
+   audio that's about to play.
