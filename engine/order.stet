@@ -1,0 +1,142 @@
+// The running order, laid out on the show's clock. That clock counts blocks, so "time 40" is the
+// 41st block that the player asks for. An order doesn't change as time passes, only when it's
+// edited.
+
+// The limit keeps a show's length far from overflow. It's over a year of 10 ms blocks.
+pub type Length = Int where 1 <= it < 1 << 32
+
+// The id names both the track's place in the order and its audio in storage.
+pub data Track { id: Int, blocks: Length, is_on_standby: Bool = false }
+
+// One block of a track's audio. The first has index 0.
+pub data Block { track: Int, index: Size }
+
+// Places are named by tracks and not by positions, which shift as tracks finish.
+pub type Place =
+  // Straight after the track that's on the air, or first if none is.
+  | next
+  | before(Int)
+  | last
+
+pub type Edit =
+  | add(Track, Place)
+  | move(Int, Place)
+
+  // Removing the track that's on the air skips the rest of it.
+  | remove(Int)
+
+  // Plays this track now, and drops the rest of the one that's on the air.
+  | start(Int)
+  | set_standby(Int, Bool)
+
+// Why an edit was refused. Each case holds the id of the track that's at fault.
+pub type Refusal = unknown_track(Int) | duplicate_track(Int) | already_on_air(Int)
+
+pub Refusal is Shown {
+  fn text(self) -> Text {
+    match self {
+      :unknown_track(id) => "track {id} isn't in the running order"
+      :duplicate_track(id) => "track {id} is already in the running order"
+      :already_on_air(id) => "track {id} is already on the air"
+    }
+  }
+}
+
+// A track, with the time of its first block.
+pub data Entry { track: Track, start: Size }
+
+pub fn Entry.end(self) -> Size { @start + @track.blocks }
+
+pub type RunningOrder {
+  pub readonly entries: List<Entry>,
+
+  // The time just after the last block.
+  pub readonly end: Size,
+}
+
+pub fn RunningOrder.new(tracks: [Track]) -> RunningOrder fails Refusal {
+  var ids = Set<Int>()
+  for track in tracks {
+    if ids.has(track.id) { fail :duplicate_track(track.id) }
+    ids.add(track.id)
+  }
+
+  lay_out(tracks, 0)
+}
+
+fn lay_out(tracks: [Track], start: Size) -> RunningOrder {
+  var entries = List<Entry>(), end = start
+  entries.reserve(tracks.size)
+  for track in tracks {
+    entries.push(Entry { track, start: end })
+    end += track.blocks
+  }
+
+  RunningOrder { entries, end }
+}
+
+// Returns the entries that haven't finished by this time.
+pub fn RunningOrder.remaining(self, time: Size) -> [Entry] {
+  @entries[@entries.partition_point(entry => entry.end() <= time)..]
+}
+
+// Returns the order as it is after an edit that's made just before the block at `now` plays.
+pub fn RunningOrder.edited(self, now: Size, change: Edit) -> RunningOrder fails Refusal {
+  remaining = @remaining(now)
+  var draft = Draft {
+    tracks: remaining.map(entry => entry.track),
+    played: if remaining.first() is some(first) { now - first.start } else { 0 },
+  }
+
+  draft.apply(change)
+  lay_out(draft.tracks, now - draft.played)
+}
+
+// The unfinished tracks during an edit, and how many blocks of the first have played.
+type Draft { tracks: List<Track>, played: Size }
+
+fn Draft.apply(edit self, change: Edit) fails Refusal {
+  match change {
+    :add(track, place) => {
+      if @tracks.any(other => other.id == track.id) { fail :duplicate_track(track.id) }
+      @tracks.insert(@position_for(place), track)
+    }
+    :move(id, place) => @move(@find_waiting(id), @position_for(place))
+    :remove(id) => @remove(@find(id))
+    :start(id) => {
+      @move(@find_waiting(id), @position_for(:next))
+      if @played > 0 { @remove(0) }
+    }
+    :set_standby(id, is_on_standby) => @tracks[@find(id)].is_on_standby = is_on_standby
+  }
+}
+
+// Moves a track to just before the one that's now at `to`.
+fn Draft.move(edit self, from: Size, to: Size) {
+  track = @tracks.remove(from)
+  @tracks.insert(if to > from { to - 1 } else { to }, track)
+}
+
+fn Draft.remove(edit self, position: Size) {
+  _ = @tracks.remove(position)
+  if position == 0 { @played = 0 }
+}
+
+fn Draft.find(self, id: Int) -> Size fails Refusal {
+  @tracks.find_where(track => track.id == id) else fail :unknown_track(id)
+}
+
+// Finds a track that hasn't begun.
+fn Draft.find_waiting(self, id: Int) -> Size fails Refusal {
+  position = @find(id)
+  if position == 0 and @played > 0 { fail :already_on_air(id) }
+  position
+}
+
+fn Draft.position_for(self, place: Place) -> Size fails Refusal {
+  match place {
+    :next => if @played > 0 { 1 } else { 0 }
+    :before(id) => @find_waiting(id)
+    :last => @tracks.size
+  }
+}
