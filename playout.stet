@@ -3,6 +3,7 @@
 pub module
 
 import ./engine/order
+import ./engine/plan
 
 pub type Length = order.Length
 
@@ -11,3 +12,4 @@ pub type Block = order.Block
 pub type Place = order.Place
 pub type Edit = order.Edit
 pub type Refusal = order.Refusal
+pub type Counts = plan.Counts

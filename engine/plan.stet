@@ -1,0 +1,153 @@
+// Decides which block each buffer should hold. A plan is a plain value, and knows nothing of
+// threads or of the samples themselves.
+
+import ./order { Block, Edit, Entry, Refusal, RunningOrder }
+
+// Each buffer needs a lock of its own, and the runtime shares locks within a longer list.
+pub const max_buffers = 128
+
+pub type BufferCount = Int where 1 <= it <= max_buffers
+
+// A block, with the time at which the running order plays it.
+pub data Cue { block: Block, due: Size }
+
+pub type Progress = loading | ready | unreadable
+
+pub type Buffer =
+  | empty
+  | holds(Cue, Progress)
+
+  // A loader is still filling it with a block that's no longer wanted.
+  | abandoned
+
+// Tells a loader to read this block into this buffer.
+pub data Job { block: Block, buffer: Size }
+
+pub data Counts {
+  // Blocks that played as audio, and blocks that were replaced by silence.
+  played: Size = 0,
+  silent: Size = 0,
+
+  // Prepared blocks that were given up for ones needed earlier.
+  given_up: Size = 0,
+  failed_reads: Size = 0,
+}
+
+pub type Plan {
+  // Frozen, so that copying a plan doesn't cost more in a long show.
+  pub readonly order: Frozen<RunningOrder>,
+
+  // The time of the next block to play.
+  pub readonly now: Size,
+  pub readonly buffers: List<Buffer>,
+  pub readonly counts: Counts,
+} where buffers.size <= max_buffers
+
+pub fn Plan.new(take order: RunningOrder, buffers: BufferCount) -> Plan {
+  Plan {
+    order: Frozen.of(order),
+    now: 0,
+    buffers: List.filled(buffers, Buffer.empty),
+    counts: Counts {},
+  }
+}
+
+// Accounts for the blocks that the player has passed, and frees their buffers.
+pub fn Plan.advance_to(edit self, time: Size) {
+  require time >= @now
+
+  var played = 0
+  for edit buffer in @buffers {
+    if buffer is :holds(cue, progress) and cue.due < time {
+      played += Int(progress is :ready)
+      buffer = released(progress)
+    }
+  }
+
+  passed = max(min(time, @order.end) - @now, 0)
+  @counts.played += played
+  @counts.silent += passed - played
+  @now = time
+}
+
+// What a buffer becomes once its block is no longer wanted.
+fn released(progress: Progress) -> Buffer {
+  if progress is :loading { :abandoned } else { :empty }
+}
+
+// Edits the running order. Every block keeps its buffer, unless its track has left the order.
+pub fn Plan.apply(edit self, change: Edit) fails Refusal {
+  order = @order.edited(@now, change)
+  for edit buffer in @buffers {
+    if buffer is :holds(cue, progress) {
+      buffer = match order.entries.first_where(entry => entry.track.id == cue.block.track) {
+        some(entry) => :holds(cue_for(entry, cue.block.index), progress)
+        none => released(progress)
+      }
+    }
+  }
+
+  @order = Frozen.of(order)
+}
+
+fn cue_for(entry: Entry, index: Size) -> Cue {
+  Cue { block: Block { track: entry.track.id, index }, due: entry.start + index }
+}
+
+// How many blocks from now this one is needed.
+fn Plan.need(self, cue: Cue) -> Int { cue.due - @now }
+
+// Gives a free loader the missing block that's needed soonest. Returns none if nothing is missing,
+// or if no buffer can be spared for it.
+pub fn Plan.take_job(edit self) -> Job? {
+  wanted = try @soonest_missing()
+  buffer = try @buffer_for(@need(wanted))
+  if @buffers[buffer] is :holds(_, :ready) { @counts.given_up += 1 }
+  @buffers[buffer] = :holds(wanted, :loading)
+  Job { block: wanted.block, buffer }
+}
+
+// Records the end of a job. A block that couldn't be read keeps its buffer, as silence. Otherwise
+// it would be the soonest missing block again, and one bad file could tie up every loader.
+pub fn Plan.finish_job(edit self, buffer: Size, was_read: Bool) {
+  @buffers[buffer] = match @buffers[buffer] {
+    :holds(cue, :loading) => :holds(cue, if was_read { :ready } else { :unreadable })
+    :abandoned => :empty
+    else => panic("no loader has this buffer")
+  }
+
+  if not was_read { @counts.failed_reads += 1 }
+}
+
+fn Plan.soonest_missing(self) -> Cue? {
+  gap = @first_gap(@now)
+  entry = try @order.remaining(gap).first()
+  cue_for(entry, gap - entry.start)
+}
+
+// Returns the first time, from `start` on, for which no buffer has a block. There are too few
+// buffers to cover more than `max_buffers` times in a row, so the cost doesn't depend on the order.
+fn Plan.first_gap(self, start: Size) -> Size {
+  var is_held = [false; max_buffers]
+  for buffer in @buffers {
+    if buffer is :holds(cue, _) and start <= cue.due < start + max_buffers {
+      is_held[cue.due - start] = true
+    }
+  }
+
+  start + (is_held.find(false) else max_buffers)
+}
+
+// Returns an empty buffer, or else the one whose block is needed last, if that's later than `need`.
+fn Plan.buffer_for(self, need: Int) -> Size? {
+  var chosen: Size? = none, latest = need
+  for position, buffer in @buffers {
+    match buffer {
+      :empty => return position
+      :holds(_, :loading) | :abandoned => {}
+      :holds(cue, _) => if @need(cue) > latest { (chosen, latest) = (position, @need(cue)) }
+    }
+  }
+
+  chosen
+}

@@ -1,0 +1,71 @@
+import ./order { Length, Track }
+
+// Tracks 1, 2, 3 and so on, with these lengths.
+fn plan_for(lengths: [Length], buffers: BufferCount) -> Plan {
+  tracks = List.filled_by(lengths.size, i => Track { id: i + 1, blocks: lengths[i] })
+  Plan.new(RunningOrder.new(tracks), buffers)
+}
+
+// Does jobs until there are none, and returns each one's track and block.
+fn Plan.load_all(edit self) -> List<(Int, Int)> {
+  var loaded = List<(Int, Int)>()
+  while @take_job() is some(job) {
+    @finish_job(job.buffer, true)
+    loaded.push((job.block.track, job.block.index))
+  }
+
+  loaded
+}
+
+fn Plan.must_take_job(edit self) -> Job { @take_job() else panic("there's no job") }
+
+test "blocks are loaded in playing order, as buffers come free" {
+  var plan = plan_for([2, 3], 4)
+  expect plan.load_all() == [(1, 0), (1, 1), (2, 0), (2, 1)]
+  plan.advance_to(3)
+  expect plan.load_all() == [(2, 2)]
+  plan.advance_to(9)
+  expect plan.counts == Counts { played: 5 }
+}
+
+test "the most buffers can all be filled, and then move on" {
+  var plan = plan_for([1000], max_buffers)
+  expect plan.load_all() == List.filled_by(max_buffers, i => (1, Int(i)))
+  plan.advance_to(1)
+  expect plan.load_all() == [(1, max_buffers)]
+}
+
+test "a reshuffle gives up the blocks that are needed last, and keeps the rest" {
+  var plan = plan_for([1, 3, 2], 4)
+  _ = plan.load_all()
+  plan.apply(:move(3, :before(2)))
+  expect plan.load_all() == [(3, 0), (3, 1)] and plan.counts.given_up == 2
+  plan.advance_to(4)
+  expect plan.counts.played == 4
+}
+
+test "a block that arrives late is silence, and its buffer is the loader's until then" {
+  var plan = plan_for([5], 1)
+  job = plan.must_take_job()
+  plan.advance_to(2)
+  expect plan.take_job() is none
+  plan.finish_job(job.buffer, true)
+  expect plan.load_all() == [(1, 2)] and plan.counts == Counts { silent: 2 }
+}
+
+test "a read for a removed track isn't used for a new track with the same id" {
+  var plan = plan_for([5], 1)
+  job = plan.must_take_job()
+  plan.apply(:remove(1))
+  plan.apply(:add(Track { id: 1, blocks: 2 }, :last))
+  plan.finish_job(job.buffer, true)
+  expect plan.buffers == [:empty]
+}
+
+test "a block that can't be read costs only its own place" {
+  var plan = plan_for([3], 3)
+  plan.finish_job(plan.must_take_job().buffer, false)
+  expect plan.load_all() == [(1, 1), (1, 2)]
+  plan.advance_to(3)
+  expect plan.counts == Counts { played: 2, silent: 1, failed_reads: 1 }
+}
