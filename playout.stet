@@ -13,3 +13,4 @@ pub type Place = order.Place
 pub type Edit = order.Edit
 pub type Refusal = order.Refusal
 pub type Counts = plan.Counts
+pub type Openings = plan.Openings

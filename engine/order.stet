@@ -50,6 +50,10 @@ pub fn Entry.end(self) -> Size { @start + @track.blocks }
 pub type RunningOrder {
   pub readonly entries: List<Entry>,
 
+  // A copy of the entries that are on standby, so that planning needn't search a long show for
+  // them.
+  standby: List<Entry>,
+
   // The time just after the last block.
   pub readonly end: Size,
 }
@@ -72,12 +76,17 @@ fn lay_out(tracks: [Track], start: Size) -> RunningOrder {
     end += track.blocks
   }
 
-  RunningOrder { entries, end }
+  RunningOrder { standby: entries.filter(entry => entry.track.is_on_standby), entries, end }
 }
 
 // Returns the entries that haven't finished by this time.
 pub fn RunningOrder.remaining(self, time: Size) -> [Entry] {
   @entries[@entries.partition_point(entry => entry.end() <= time)..]
+}
+
+// Returns the entries that are on standby, and that start after this time.
+pub fn RunningOrder.standby_after(self, time: Size) -> [Entry] {
+  @standby[@standby.partition_point(entry => entry.start <= time)..]
 }
 
 // Returns the order as it is after an edit that's made just before the block at `now` plays.

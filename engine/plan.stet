@@ -9,7 +9,12 @@ pub const max_buffers = 128
 pub type BufferCount = Int where 1 <= it <= max_buffers
 
 // A block, with the time at which the running order plays it.
-pub data Cue { block: Block, due: Size }
+pub data Cue { block: Block, due: Size, is_on_standby: Bool }
+
+// Protects the tracks that might be started early, which are the next one and those on standby. The
+// first `blocks` blocks of each count as needed as if it were to start `lead` blocks from now. So
+// the `lead` blocks that are about to play always come before any of them.
+pub data Openings { blocks: Size = 8, lead: Size = 8 }
 
 pub type Progress = loading | ready | unreadable
 
@@ -41,14 +46,16 @@ pub type Plan {
   pub readonly now: Size,
   pub readonly buffers: List<Buffer>,
   pub readonly counts: Counts,
+  openings: Openings,
 } where buffers.size <= max_buffers
 
-pub fn Plan.new(take order: RunningOrder, buffers: BufferCount) -> Plan {
+pub fn Plan.new(take order: RunningOrder, buffers: BufferCount, openings: Openings) -> Plan {
   Plan {
     order: Frozen.of(order),
     now: 0,
     buffers: List.filled(buffers, Buffer.empty),
     counts: Counts {},
+    openings,
   }
 }
 
@@ -91,17 +98,41 @@ pub fn Plan.apply(edit self, change: Edit) fails Refusal {
 }
 
 fn cue_for(entry: Entry, index: Size) -> Cue {
-  Cue { block: Block { track: entry.track.id, index }, due: entry.start + index }
+  Cue {
+    block: Block { track: entry.track.id, index },
+    due: entry.start + index,
+    is_on_standby: entry.track.is_on_standby,
+  }
+}
+
+// What it takes to work out any block's need at one moment, without a search of the order.
+data Outlook { now: Size, next_start: Size, openings: Openings }
+
+fn Plan.outlook(self) -> Outlook {
+  next_start = if @order.remaining(@now).first() is some(current) { current.end() } else { @now }
+  Outlook { now: @now, next_start, openings: @openings }
 }
 
 // How many blocks from now this one is needed.
-fn Plan.need(self, cue: Cue) -> Int { cue.due - @now }
+fn Outlook.need(self, cue: Cue) -> Int {
+  index = cue.block.index
+  might_start_early = cue.is_on_standby or cue.due - index == @next_start
+  if might_start_early and index < @openings.blocks {
+    min(cue.due - @now, @openings.lead + index)
+  } else {
+    cue.due - @now
+  }
+}
+
+// Orders blocks by need. Of two that are needed together, the one that's due to play first wins.
+fn Outlook.is_sooner(self, a: Cue, b: Cue) -> Bool { (@need(a), a.due) < (@need(b), b.due) }
 
 // Gives a free loader the missing block that's needed soonest. Returns none if nothing is missing,
 // or if no buffer can be spared for it.
 pub fn Plan.take_job(edit self) -> Job? {
-  wanted = try @soonest_missing()
-  buffer = try @buffer_for(@need(wanted))
+  outlook = @outlook()
+  wanted = try @soonest_missing(outlook)
+  buffer = try @buffer_for(wanted, outlook)
   if @buffers[buffer] is :holds(_, :ready) { @counts.given_up += 1 }
   @buffers[buffer] = :holds(wanted, :loading)
   Job { block: wanted.block, buffer }
@@ -119,10 +150,25 @@ pub fn Plan.finish_job(edit self, buffer: Size, was_read: Bool) {
   if not was_read { @counts.failed_reads += 1 }
 }
 
-fn Plan.soonest_missing(self) -> Cue? {
+// Within the running order, and within each opening, need only grows. So the answer is the first
+// missing block of one of those.
+fn Plan.soonest_missing(self, outlook: Outlook) -> Cue? {
   gap = @first_gap(@now)
   entry = try @order.remaining(gap).first()
-  cue_for(entry, gap - entry.start)
+  var soonest = cue_for(entry, gap - entry.start)
+  if @order.remaining(@now).get(1) is some(next) { @consider_opening(next, outlook, edit soonest) }
+  for standby in @order.standby_after(@now) {
+    // No later opening can be needed sooner. This ends the loop after at most one pass per buffer.
+    if outlook.need(soonest) <= @openings.lead { break }
+    @consider_opening(standby, outlook, edit soonest)
+  }
+
+  soonest
+}
+
+fn Plan.consider_opening(self, entry: Entry, outlook: Outlook, edit soonest: Cue) {
+  missing = cue_for(entry, @first_gap(entry.start) - entry.start)
+  if missing.due < entry.end() and outlook.is_sooner(missing, soonest) { soonest = missing }
 }
 
 // Returns the first time, from `start` on, for which no buffer has a block. There are too few
@@ -138,16 +184,16 @@ fn Plan.first_gap(self, start: Size) -> Size {
   start + (is_held.find(false) else max_buffers)
 }
 
-// Returns an empty buffer, or else the one whose block is needed last, if that's later than `need`.
-fn Plan.buffer_for(self, need: Int) -> Size? {
-  var chosen: Size? = none, latest = need
+// Returns an empty buffer, or else the one whose block is needed last, if that's after `wanted`.
+fn Plan.buffer_for(self, wanted: Cue, outlook: Outlook) -> Size? {
+  var chosen: Size? = none, latest = wanted
   for position, buffer in @buffers {
     match buffer {
       :empty => return position
       :holds(_, :loading) | :abandoned => {}
-      :holds(cue, _) => if @need(cue) > latest { (chosen, latest) = (position, @need(cue)) }
+      :holds(cue, _) => if outlook.is_sooner(latest, cue) { (chosen, latest) = (position, cue) }
     }
   }
 
-  chosen
+  if outlook.need(latest) > outlook.need(wanted) { chosen } else { none }
 }

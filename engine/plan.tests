@@ -1,9 +1,11 @@
 import ./order { Length, Track }
 
+const no_openings = Openings { blocks: 0 }
+
 // Tracks 1, 2, 3 and so on, with these lengths.
-fn plan_for(lengths: [Length], buffers: BufferCount) -> Plan {
+fn plan_for(lengths: [Length], buffers: BufferCount, openings: Openings = no_openings) -> Plan {
   tracks = List.filled_by(lengths.size, i => Track { id: i + 1, blocks: lengths[i] })
-  Plan.new(RunningOrder.new(tracks), buffers)
+  Plan.new(RunningOrder.new(tracks), buffers, openings)
 }
 
 // Does jobs until there are none, and returns each one's track and block.
@@ -68,4 +70,43 @@ test "a block that can't be read costs only its own place" {
   expect plan.load_all() == [(1, 1), (1, 2)]
   plan.advance_to(3)
   expect plan.counts == Counts { played: 2, silent: 1, failed_reads: 1 }
+}
+
+test "openings come after the lead, and share the buffers evenly" {
+  var plan = plan_for([50, 50, 50, 50], 8, Openings { blocks: 2, lead: 2 })
+  plan.apply(:set_standby(4, true))
+  expect plan.load_all() == [(1, 0), (1, 1), (1, 2), (2, 0), (4, 0), (1, 3), (2, 1), (4, 1)]
+}
+
+test "a standby track starts without silence, and any other track doesn't" {
+  is_on_standby = each(true, false)
+  var plan = plan_for([50, 50, 50], 12, Openings { blocks: 3, lead: 3 })
+  plan.apply(:set_standby(3, is_on_standby))
+  for time in 1..=20 {
+    _ = plan.load_all()
+    plan.advance_to(time)
+  }
+
+  plan.apply(:start(3))
+  plan.advance_to(23)
+  expect plan.counts.silent == if is_on_standby { 0 } else { 3 }
+}
+
+test "more standby tracks than buffers don't starve the track that's playing" {
+  var plan = plan_for(List.filled(300, Length(20)), 6, Openings { blocks: 4, lead: 3 })
+  for id in 1..=300 { plan.apply(:set_standby(id, true)) }
+  for time in 3..=60 by 3 {
+    _ = plan.load_all()
+    plan.advance_to(time)
+  }
+
+  expect plan.counts.played == 60
+}
+
+test "a block isn't given up for one that's needed at the same time" {
+  var plan = plan_for([50, 50, 50, 50], 3, Openings { blocks: 1, lead: 0 })
+  plan.apply(:set_standby(4, true))
+  expect plan.load_all() == [(1, 0), (2, 0), (4, 0)]
+  plan.apply(:set_standby(3, true))
+  expect plan.take_job() is none
 }
