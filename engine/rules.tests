@@ -1,0 +1,167 @@
+// Runs random shows through a Plan, and judges its every decision by the plain model.
+
+import random
+import ./model { Model, draw_edit }
+import ./order { Block, RunningOrder }
+import ./plan { Counts, Job, Openings, Plan }
+
+// What the model believes of a buffer. One that's being read for nothing has no block.
+data Slot { block: Block? = none, is_loading: Bool = false, is_readable: Bool = false }
+
+type Judge { plan: Plan, model: Model, slots: List<Slot>, openings: Openings, counts: Counts }
+
+fn Judge.new(buffers: Int, openings: Openings) -> Judge {
+  Judge {
+    plan: Plan.new(RunningOrder.new([]), buffers, openings),
+    model: Model { tracks: [] },
+    slots: List.filled(buffers, Slot {}),
+    openings,
+    counts: Counts {},
+  }
+}
+
+// Every block that's still to play, in order, with how soon it's needed.
+fn Judge.needs(self) -> Map<Block, Int> {
+  var needs = Map<Block, Int>()
+  for wait, block in @model.upcoming() {
+    is_protected = @model.is_protected(block, @openings.blocks)
+    needs[block] = if is_protected { min(wait, @openings.lead + block.index) } else { wait }
+  }
+
+  needs
+}
+
+fn Judge.is_held(self, block: Block) -> Bool { @slots.any(slot => slot.block == block) }
+
+// Asks for a job, checks the answer, and returns it.
+fn Judge.take_job(edit self) -> Job? {
+  needs = @needs()
+  missing = needs.entry_list().filter(entry => not @is_held(entry.key))
+  spare = @slots.filter(slot => not slot.is_loading)
+  need_of = spare.map(slot => match slot.block {
+    some(block) => needs.get(block) else panic("a block that won't play has kept its buffer")
+    none => Int.max_value()
+  })
+
+  soonest = missing.min_by(entry => entry.value)
+  has_room = soonest is some(entry) and need_of.any(need => need > entry.value)
+  job = @plan.take_job()
+  expect job?.block == if has_room { soonest?.key } else { none }
+
+  taken = try job
+  slot = copy @slots[taken.buffer]
+  expect not slot.is_loading
+  if slot.block is some(given_up) {
+    expect needs.get(given_up) == need_of.max()
+    @counts.given_up += Int(slot.is_readable)
+  }
+
+  @slots[taken.buffer] = Slot { block: taken.block, is_loading: true }
+  taken
+}
+
+fn Judge.finish_job(edit self, buffer: Size, was_read: Bool) {
+  @plan.finish_job(buffer, was_read)
+  @slots[buffer].is_loading = false
+  @slots[buffer].is_readable = was_read
+  @counts.failed_reads += Int(not was_read)
+}
+
+fn Judge.play(edit self, blocks: Size) {
+  @plan.advance_to(@plan.now + blocks)
+  for _ in 0..blocks {
+    block = @model.play() else break
+    is_ready = @slots.any(slot => slot.block == block and slot.is_readable)
+    if is_ready { @counts.played += 1 } else { @counts.silent += 1 }
+  }
+}
+
+// Checks that the plan holds just what the model does, and has each block down for the right time.
+fn Judge.compare(edit self) {
+  upcoming = @model.upcoming()
+  for position, edit slot in @slots {
+    if slot.block is some(block) and not upcoming.has(block) { slot.block = none }
+    match @plan.buffers[position] {
+      :empty => expect slot.block is none and not slot.is_loading
+      :abandoned => expect slot.block is none and slot.is_loading
+      :holds(cue, progress) => {
+        expect slot.block == cue.block and upcoming.get(cue.due - @plan.now) == cue.block
+        expect (slot.is_loading, slot.is_readable) == (progress is :loading, progress is :ready)
+      }
+    }
+  }
+
+  expect @plan.counts == @counts
+  expect max(@plan.order.end - @plan.now, 0) == upcoming.size
+}
+
+// Takes one random step: an edit, some playing, or the start or end of a job.
+fn Judge.step(edit self, edit rng: random.Rng, longest: Int) {
+  match rng.below(10) {
+    0 | 1 => {
+      change = draw_edit(n => rng.below(n), longest)
+      was_applied = {
+        @plan.apply(change)
+        true
+      } catch _ {
+        false
+      }
+
+      expect was_applied == @model.apply(change)
+    }
+    2 => @play(rng.below(4))
+    3..=6 => _ = @take_job()
+    else => {
+      loading = List.filled_by(@slots.size, i => i).filter(position => @slots[position].is_loading)
+      if rng.choice(loading) is some(buffer) { @finish_job(buffer, rng.below(8) > 0) }
+    }
+  }
+
+  @compare()
+}
+
+// Does jobs until there are none left.
+fn Judge.settle(edit self) {
+  for buffer in 0..@slots.size {
+    if @slots[buffer].is_loading { @finish_job(buffer, true) }
+  }
+
+  while @take_job() is some(job) { @finish_job(job.buffer, true) }
+  @compare()
+}
+
+type Few = Int where 0 <= it <= 5
+type FewBuffers = Int where 1 <= it <= 16
+
+test "every decision follows the rules" (seed: u32, buffers: FewBuffers, blocks: Few, lead: Few) {
+  var rng = random.new(seed), judge = Judge.new(buffers, Openings { blocks, lead })
+  for _ in 0..200 { judge.step(edit rng, 9) }
+}
+
+test "the rules hold with the most buffers, and openings as long as all of them" {
+  var rng = random.new(1)
+  var judge = Judge.new(plan.max_buffers, Openings { blocks: each(4, 200), lead: each(0, 150) })
+  for _ in 0..6 {
+    for _ in 0..20 { judge.step(edit rng, 200) }
+    judge.settle()
+  }
+}
+
+test "given time, what's about to play is held, and so is every opening that there's room for" (
+  seed: u32,
+  buffers: FewBuffers,
+  blocks: Few,
+  lead: Few,
+) {
+  var rng = random.new(seed), judge = Judge.new(buffers, Openings { blocks, lead })
+  for _ in 0..60 { judge.step(edit rng, 12) }
+  judge.settle()
+
+  upcoming = judge.model.upcoming()
+  expect upcoming.first_items(min(lead, buffers)).all(block => judge.is_held(block))
+
+  protected = upcoming.filter(block => judge.model.is_protected(block, blocks))
+  if buffers >= lead + blocks + protected.size {
+    expect protected.all(block => judge.is_held(block))
+  }
+}
