@@ -2,6 +2,7 @@
 
 pub module
 
+import ./engine/handover
 import ./engine/order
 import ./engine/plan
 
@@ -14,3 +15,4 @@ pub type Edit = order.Edit
 pub type Refusal = order.Refusal
 pub type Counts = plan.Counts
 pub type Openings = plan.Openings
+pub type Output = handover.Output

@@ -2,6 +2,7 @@
 // threads or of the samples themselves.
 
 import ./order { Block, Edit, Entry, Refusal, RunningOrder }
+import ./sheet { Sheet }
 
 // Each buffer needs a lock of its own, and the runtime shares locks within a longer list.
 pub const max_buffers = 128
@@ -57,6 +58,12 @@ pub fn Plan.new(take order: RunningOrder, buffers: BufferCount, openings: Openin
     counts: Counts {},
     openings,
   }
+}
+
+// Returns all that the player needs in order to carry out this plan.
+pub fn Plan.sheet(self) -> Sheet {
+  dues = @buffers.map(buffer => if buffer is :holds(cue, :ready) { some(cue.due) } else { none })
+  Sheet { dues, end: @order.end }
 }
 
 // Accounts for the blocks that the player has passed, and frees their buffers.

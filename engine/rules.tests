@@ -68,12 +68,22 @@ fn Judge.finish_job(edit self, buffer: Size, was_read: Bool) {
 }
 
 fn Judge.play(edit self, blocks: Size) {
-  @plan.advance_to(@plan.now + blocks)
-  for _ in 0..blocks {
-    block = @model.play() else break
-    is_ready = @slots.any(slot => slot.block == block and slot.is_readable)
-    if is_ready { @counts.played += 1 } else { @counts.silent += 1 }
+  sheet = @plan.sheet()
+  for time in @plan.now..@plan.now + blocks {
+    block = @model.play()
+    buffer = @slots.find_where(slot => slot.block == block and slot.is_readable)
+    if block is none {
+      expect sheet.source_at(time) == :off_air
+    } else if buffer is some(position) {
+      expect sheet.source_at(time) == :buffer(position)
+      @counts.played += 1
+    } else {
+      expect sheet.source_at(time) == :silence
+      @counts.silent += 1
+    }
   }
+
+  @plan.advance_to(@plan.now + blocks)
 }
 
 // Checks that the plan holds just what the model does, and has each block down for the right time.

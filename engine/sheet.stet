@@ -1,0 +1,17 @@
+// A cue sheet tells the player what to play, for the rest of the show. It stays right as time
+// passes, so the player can go on with an old one for as long as nobody posts another.
+
+pub data Sheet {
+  // For each buffer that's ready, the time at which it plays.
+  dues: List<Size?> = [],
+
+  // The time at which the running order runs out.
+  end: Size = 0,
+}
+
+pub type Source = buffer(Size) | silence | off_air
+
+pub fn Sheet.source_at(self, time: Size) -> Source {
+  if @dues.find(time) is some(buffer) { return :buffer(buffer) }
+  if time < @end { :silence } else { :off_air }
+}
