@@ -157,6 +157,14 @@ pub fn Plan.finish_job(edit self, buffer: Size, was_read: Bool) {
   if not was_read { @counts.failed_reads += 1 }
 }
 
+// Whether the loaders have done all that they can for now.
+pub fn Plan.is_settled(self) -> Bool {
+  if @buffers.any(buffer => buffer is :holds(_, :loading) | :abandoned) { return false }
+  outlook = @outlook()
+  wanted = @soonest_missing(outlook) else return true
+  @buffer_for(wanted, outlook) is none
+}
+
 // Within the running order, and within each opening, need only grows. So the answer is the first
 // missing block of one of those.
 fn Plan.soonest_missing(self, outlook: Outlook) -> Cue? {

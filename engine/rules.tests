@@ -45,6 +45,7 @@ fn Judge.take_job(edit self) -> Job? {
 
   soonest = missing.min_by(entry => entry.value)
   has_room = soonest is some(entry) and need_of.any(need => need > entry.value)
+  expect @plan.is_settled() == (not has_room and spare.size == @slots.size)
   job = @plan.take_job()
   expect job?.block == if has_room { soonest?.key } else { none }
 

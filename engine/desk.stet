@@ -1,0 +1,116 @@
+// Holds the one true plan, which the loaders and the presenter change in turns. The player never
+// comes here, so nothing in this file can hold it up.
+
+import semaphore { Semaphore }
+import tasks
+import ./handover { Publisher, Receiver }
+import ./plan { Plan }
+
+// How long to leave the player to finish a block, before trying to publish again.
+const retry_pause = 50us
+
+// Woken when the show has warmed up, and when it's over.
+pub const phase_changed = tasks.Notify.new()
+
+// The task was canceled before its change was made.
+pub data Canceled {}
+
+pub Canceled is Shown {
+  fn text(self) -> Text { "canceled before the change was made" }
+}
+
+pub type Phase = warming_up | running | over
+
+type Show {
+  plan: Plan,
+  publisher: Publisher,
+
+  // Whoever has this may write the spare sheet. The desk's own lock can't do that job, since a
+  // locked method can't take the sheet's lock.
+  turn: Semaphore,
+  phase: Phase,
+}
+
+locked port Desk = DeskState { open, close, phase, publisher, current_plan, commit, handle_turn }
+
+default Desk = DeskState {}
+
+type DeskState { show: Show? = none }
+
+fn DeskState.current(self) -> edit Show { @show else panic("no show has been opened") }
+
+fn DeskState.open(edit self, take show: Show) { @show = show }
+
+fn DeskState.close(edit self) {
+  @current().phase = :over
+  phase_changed.wake_all()
+}
+
+fn DeskState.phase(self) -> Phase { @current().phase }
+
+fn DeskState.publisher(self) -> Publisher { @current().publisher }
+
+fn DeskState.handle_turn(edit self, request: semaphore.Request) -> semaphore.Response {
+  @current().turn.handle(request)
+}
+
+fn DeskState.current_plan(self) -> Plan {
+  var plan = @current().plan
+  plan.advance_to(@current().publisher.now())
+  plan
+}
+
+// Adopts the plan whose sheet has been prepared, unless the player has moved on.
+fn DeskState.commit(edit self, take plan: Plan) -> Bool {
+  edit show = @current()
+  if not show.publisher.publish(plan.now) { return false }
+  show.plan = plan
+  if show.phase is :warming_up and show.plan.is_settled() {
+    show.phase = :running
+    phase_changed.wake_all()
+  }
+
+  true
+}
+
+pub fn open(take plan: Plan, block_size: Size) {
+  publisher = Publisher.open(block_size, plan.sheet())
+  phase: Phase = if plan.is_settled() { :running } else { :warming_up }
+  Desk.open(Show { plan, publisher, turn: Semaphore.new(1), phase })
+}
+
+pub fn close() { Desk.close() }
+
+pub fn phase() -> Phase { Desk.phase() }
+
+// Call this once for a show.
+pub fn new_receiver() -> Receiver { handover.new_receiver(Desk.publisher()) }
+
+// Returns a copy of the plan, brought up to the player's time.
+pub fn current_plan() -> Plan { Desk.current_plan() }
+
+// Changes the plan as one step between two of the player's blocks. `step` edits a draft, and is
+// called again on a new one if the player got there first. If it returns none or fails, nothing
+// changes.
+pub fn change<R: Owned, E>(step: fn(edit Plan) -> R? fails E) -> R? fails E | Canceled {
+  loop {
+    attempt = semaphore.with_permit_from(
+      request => Desk.handle_turn(request),
+      () => try_change(step),
+    ) catch tasks.CancelReason(_) {
+      fail Canceled {}
+    }
+
+    if take attempt is :done(result) { return result }
+    if Timer.sleep(retry_pause) is not :woke { fail Canceled {} }
+  }
+}
+
+type Attempt<R: Owned> = done(R?) | overtaken
+
+fn try_change<R: Owned, E>(step: fn(edit Plan) -> R? fails E) -> Attempt<R> fails E {
+  var draft = Desk.current_plan()
+  result = step(edit draft) else return :done(none)
+  Desk.publisher().prepare(draft.sheet())
+  if Desk.commit(draft) { :done(result) } else { :overtaken }
+}
