@@ -1,18 +1,123 @@
-// A playout engine whose threads prepare upcoming audio in order of need.
+// A playout engine whose threads prepare upcoming audio in order of need. `run` plays a show.
 
 pub module
 
-import ./engine/handover
-import ./engine/order
-import ./engine/plan
+import cores
+import tasks
+import ./engine/desk
+import ./engine/handover { Buffers, Receiver, Sheets }
+import ./engine/order { RunningOrder }
+import ./engine/plan { Job, Plan }
 
 pub type Length = order.Length
-
 pub type Track = order.Track
 pub type Block = order.Block
 pub type Place = order.Place
 pub type Edit = order.Edit
 pub type Refusal = order.Refusal
+pub type BufferCount = plan.BufferCount
 pub type Counts = plan.Counts
 pub type Openings = plan.Openings
 pub type Output = handover.Output
+
+// A loader fills one buffer at a time, so there's no use for more loaders than buffers.
+pub type LoaderCount = Int where 1 <= it <= plan.max_buffers
+
+pub data Settings {
+  // The number of samples in a block.
+  block_size: Size = 480,
+  buffers: BufferCount = 48,
+  loaders: LoaderCount = 4,
+  openings: Openings = Openings {},
+
+  // The longest that the start of the show is put off while the buffers first fill.
+  warm_up: Duration = 2s,
+
+  // How often an idle loader looks for a buffer that has been played. The player doesn't wake the
+  // loaders, because that could involve a lock.
+  recheck: Duration = 2ms,
+} where recheck > 0s
+
+// Where the audio comes from. Every loader calls it, each from its own thread.
+pub port Storage {
+  // Fills `samples` with this block. A block that fails plays as silence, so retry in here.
+  read(block: Block, edit samples: [i16]) within forever -> done | failed
+}
+
+// The playing thread's end of a show.
+pub unique type Player { receiver: Receiver }
+
+// Fills `out`, which has to be one block long, with the show's next block, or with zeros if that
+// isn't ready. It never waits. Each call moves the show on, so make it at the pace of the audio.
+pub fn Player.next(edit self, edit out: [i16]) -> Output
+    uses handover.Buffers, handover.Sheets, tasks {
+  @receiver.next(edit out)
+}
+
+// The show's time, which is how many calls of `next` there have been.
+pub fn Player.now(self) -> Size { @receiver.now }
+
+// Runs a show, and returns its counts. `play` and each loader get a thread of their own. The show
+// is over when `play` returns or fails, and any reads that are under way are then canceled.
+//
+// It starts threads, so only main's own task can call it.
+pub fn run<E: Copy>(
+  settings: Settings,
+  tracks: [Track],
+  play: concurrent fn(edit Player) fails E,
+) -> Counts fails Refusal | E
+    uses Storage, Timer, desk.Desk, handover.Buffers, handover.Sheets, tasks {
+  desk.open(
+    Plan.new(RunningOrder.new(tracks), settings.buffers, settings.openings),
+    settings.block_size,
+  )
+  cores.each(1 + settings.loaders, thread => {
+    if thread == 0 {
+      wait_for_warm_up(settings)
+      var player = Player { receiver: desk.new_receiver() }
+      play(edit player)
+      desk.close()
+    } else {
+      tasks.cancel_when(() => load(settings), wait_for_end)
+    }
+  })
+
+  desk.current_plan().counts
+}
+
+fn wait_for_warm_up(settings: Settings) {
+  _ = desk.phase_changed.wait_until(settings.warm_up, () => desk.phase() is not :warming_up)
+}
+
+fn wait_for_end() {
+  _ = desk.phase_changed.wait_until(forever, () => desk.phase() is :over)
+}
+
+// Does jobs until it's canceled.
+fn load(settings: Settings) {
+  // Storage is read into here, and not into the buffer, since a lock can't be held across a wait.
+  var samples = List.filled(settings.block_size, i16(0))
+  while tasks.yield_now() {
+    seen = handover.version()
+    {
+      match desk.change((edit plan) => plan.take_job()) {
+        some(job) => do_job(job, edit samples)
+        none => wait_for_news(seen, settings.recheck)
+      }
+    } catch desk.Canceled(_) {
+      return
+    }
+  }
+}
+
+fn do_job(job: Job, edit samples: [i16]) fails desk.Canceled {
+  answer = Storage.read(job.block, edit samples)
+  if tasks.is_canceled() { fail desk.Canceled {} }
+  if answer is :done { Buffers.fill(job.buffer, job.block, samples) }
+  _ = desk.change((edit plan) => some(plan.finish_job(job.buffer, answer is :done)))
+}
+
+// Waits until the plan may have changed since the handover was at version `seen`.
+fn wait_for_news(seen: Int, recheck: Duration) {
+  while handover.version() == seen and Timer.sleep(recheck) is :woke {}
+}

@@ -128,6 +128,9 @@ pub fn Receiver.next(edit self, edit out: [i16]) -> Output {
   output
 }
 
+// Returns a number that changes whenever a block is played or a sheet is published.
+pub fn version() -> Int { ProcessCounters.count(gauge) }
+
 fn add_to_gauge(amount: Int) {
   if not try_add_to_gauge(amount, Int.max_value()) { panic("the process is out of counters") }
 }
