@@ -19,6 +19,9 @@ pub type BufferCount = plan.BufferCount
 pub type Counts = plan.Counts
 pub type Openings = plan.Openings
 pub type Output = handover.Output
+pub type Canceled = desk.Canceled
+
+const order_changed = tasks.Notify.new()
 
 // A loader fills one buffer at a time, so there's no use for more loaders than buffers.
 pub type LoaderCount = Int where 1 <= it <= plan.max_buffers
@@ -57,29 +60,85 @@ pub fn Player.next(edit self, edit out: [i16]) -> Output
 // The show's time, which is how many calls of `next` there have been.
 pub fn Player.now(self) -> Size { @receiver.now }
 
-// Runs a show, and returns its counts. `play` and each loader get a thread of their own. The show
-// is over when `play` returns or fails, and any reads that are under way are then canceled.
+// The presenter's end of a show. Several tasks may use it at once.
+pub unique type Presenter { private: () }
+
+// Edits the running order, between two blocks. Returns the time of the first block that plays by
+// the new order. An edit that fails changes nothing.
+pub fn Presenter.apply(self, change: Edit) -> Size fails Refusal | Canceled
+    uses Timer, desk.Desk, handover.Sheets, tasks {
+  time = desk.change((edit plan) => {
+    plan.apply(change)
+    some(plan.now)
+  })
+
+  order_changed.wake_all()
+  time else panic("an edit always has a time")
+}
+
+// A show at one moment.
+pub data Status {
+  // The time of the next block to play.
+  now: Size,
+
+  // The tracks that haven't finished, in order.
+  tracks: List<TrackStatus>,
+  counts: Counts,
+}
+
+pub data TrackStatus {
+  track: Track,
+
+  // The time of its first block, which is before `now` if it's on the air.
+  start: Size,
+
+  // How many of its blocks in a row are ready, starting with the next one that it will play.
+  ready: Size,
+}
+
+pub fn Presenter.status(self) -> Status uses desk.Desk {
+  plan = desk.current_plan()
+  sheet = plan.sheet()
+  tracks = plan.order.remaining(plan.now).map(entry => TrackStatus {
+    track: entry.track,
+    start: entry.start,
+    ready: sheet.ready_run(max(entry.start, plan.now), entry.end()),
+  })
+
+  Status { now: plan.now, tracks, counts: plan.counts }
+}
+
+// Runs a show, and returns its counts. `play`, `present` and each loader get a thread of their own,
+// and the first two are called once the buffers have filled. The show is over when `play` returns
+// or fails. The waits of `present` and of any reads are then canceled, and this returns once they
+// end.
 //
-// It starts threads, so only main's own task can call it.
+// `present` can't fail, so that a refused edit can't take the station off the air.
+//
+// This starts threads, so only main's own task can call it.
 pub fn run<E: Copy>(
   settings: Settings,
   tracks: [Track],
   play: concurrent fn(edit Player) fails E,
+  present: concurrent fn(Presenter),
 ) -> Counts fails Refusal | E
     uses Storage, Timer, desk.Desk, handover.Buffers, handover.Sheets, tasks {
-  desk.open(
-    Plan.new(RunningOrder.new(tracks), settings.buffers, settings.openings),
-    settings.block_size,
-  )
-  cores.each(1 + settings.loaders, thread => {
-    if thread == 0 {
+  first_plan = Plan.new(RunningOrder.new(tracks), settings.buffers, settings.openings)
+  desk.open(first_plan, settings.block_size)
+
+  // Thread 0 also runs the caller's other tasks, so the player doesn't get that one.
+  cores.each(2 + settings.loaders, thread => match thread {
+    0 => {
+      wait_for_warm_up(settings)
+      tasks.cancel_when(() => present(Presenter { private: () }), wait_for_end)
+    }
+    1 => {
       wait_for_warm_up(settings)
       var player = Player { receiver: desk.new_receiver() }
       play(edit player)
       desk.close()
-    } else {
-      tasks.cancel_when(() => load(settings), wait_for_end)
     }
+    else => tasks.cancel_when(() => load(settings), wait_for_end)
   })
 
   desk.current_plan().counts
@@ -119,5 +178,7 @@ fn do_job(job: Job, edit samples: [i16]) fails desk.Canceled {
 
 // Waits until the plan may have changed since the handover was at version `seen`.
 fn wait_for_news(seen: Int, recheck: Duration) {
-  while handover.version() == seen and Timer.sleep(recheck) is :woke {}
+  while not order_changed.wait_until(recheck, () => handover.version() != seen) {
+    if tasks.is_canceled() { return }
+  }
 }

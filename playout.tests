@@ -50,10 +50,18 @@ fn tracks_of(lengths: [Length]) -> List<Track> {
   List.filled_by(lengths.size, i => Track { id: i + 1, blocks: lengths[i] })
 }
 
+fn run_unedited<E: Copy>(
+  chosen: Settings,
+  tracks: [Track],
+  play: concurrent fn(edit Player) fails E,
+) -> Counts fails Refusal | E {
+  run(chosen, tracks, play, _ => {})
+}
+
 test "storage that's slower than a block plays without a gap"
     with Storage = SlowStorage { latency: 20ms } {
   sim.set_max_delay(0ms)
-  counts = run(settings, tracks_of([9, 1, 10]), (edit player) => listen(edit player, 22))
+  counts = run_unedited(settings, tracks_of([9, 1, 10]), (edit player) => listen(edit player, 22))
   expect heard() == "11111111123333333333.."
   expect counts == Counts { played: 20 }
 }
@@ -61,7 +69,7 @@ test "storage that's slower than a block plays without a gap"
 test "with no warm-up, the blocks that come too late are silence"
     with Storage = SlowStorage { latency: 15ms } {
   sim.set_max_delay(0ms)
-  counts = run(
+  counts = run_unedited(
     Settings { ..settings, warm_up: 0s },
     tracks_of([9]),
     (edit player) => listen(edit player, 9),
@@ -74,14 +82,14 @@ test "storage that never answers holds up neither the show nor its end"
     with Storage = SlowStorage { latency: 24h } {
   sim.set_max_delay(0ms)
   start = Clock.monotonic()
-  counts = run(settings, tracks_of([5]), (edit player) => listen(edit player, 6))
+  counts = run_unedited(settings, tracks_of([5]), (edit player) => listen(edit player, 6))
   expect heard() == "_____." and counts == Counts { silent: 5 }
   expect Clock.monotonic() - start == settings.warm_up + block_time * 6
 }
 
 test "failed reads are counted silence" with Storage = SlowStorage { failures_per_thousand: 1000 } {
   sim.set_max_delay(0ms)
-  counts = run(settings, tracks_of([5]), (edit player) => listen(edit player, 5))
+  counts = run_unedited(settings, tracks_of([5]), (edit player) => listen(edit player, 5))
   expect heard() == "_____" and counts == Counts { silent: 5, failed_reads: 5 }
 }
 
@@ -89,15 +97,93 @@ data Unplugged {}
 
 test "a failure of the player ends the show, and another can follow" with Storage = SlowStorage {} {
   sim.set_max_delay(0ms)
-  expect run(settings, tracks_of([99]), (edit player) => {
+  expect run_unedited(settings, tracks_of([99]), (edit player) => {
     listen(edit player, 2)
     if player.now() == 2 { fail Unplugged {} }
   }) fails Unplugged {}
 
-  _ = run(settings, tracks_of([1, 2]), (edit player) => listen(edit player, 4))
+  _ = run_unedited(settings, tracks_of([1, 2]), (edit player) => listen(edit player, 4))
   expect heard() == "11122."
 }
 
 test "an order with two tracks of one id is refused" with Storage = SlowStorage {} {
-  expect run(settings, tracks_of([1]) + tracks_of([2]), (edit _) => {}) fails :duplicate_track(1)
+  expect run_unedited(
+    settings,
+    tracks_of([1]) + tracks_of([2]),
+    (edit _) => {},
+  ) fails :duplicate_track(1)
+}
+
+// Plays `blocks` blocks, and makes each edit just before the block at its time.
+fn run_edited(lengths: [Length], blocks: Int, edits: [(Int, Edit)]) -> Counts {
+  sim.set_max_delay(0ms)
+  run(
+    settings,
+    tracks_of(lengths),
+    (edit player) => listen(edit player, blocks),
+    presenter => {
+      start = Clock.monotonic()
+      for (time, change) in edits {
+        _ = Timer.sleep(start + block_time * time - 1ms - Clock.monotonic())
+        applied_at = presenter.apply(change) catch _ { panic("the edit was refused") }
+        expect applied_at == time
+      }
+    },
+  )
+}
+
+test "requests are heard in their new order" with Storage = SlowStorage {} {
+  edits: List<(Int, Edit)> = [
+    (1, :move(3, :next)),
+    (2, :add(Track { id: 4, blocks: 3 }, :before(2))),
+  ]
+
+  counts = run_edited([8, 4, 4], 20, edits)
+  expect heard() == "1111111133334442222." and counts.silent == 0
+}
+
+test "skipping to the next track leaves no gap" with Storage = SlowStorage {} {
+  _ = run_edited([30, 6], 11, [(4, :remove(1))])
+  expect heard() == "1111222222."
+}
+
+test "a track on standby starts without a gap" with Storage = SlowStorage {} {
+  _ = run_edited([30, 3, 6], 16, [(1, :set_standby(3, true)), (6, :start(3))])
+  expect heard() == "111111333333222."
+}
+
+test "a track that's started from cold begins with silence" with Storage = SlowStorage {} {
+  counts = run_edited([30, 3, 6], 16, [(6, :start(3))])
+  expect heard() == "111111__3333222." and counts.silent == 2
+}
+
+test "a track that's added after the order has run out still plays" with Storage = SlowStorage {} {
+  _ = run_edited([2], 11, [(4, :add(Track { id: 2, blocks: 6 }, :last))])
+  expect heard() == "11..__2222."
+}
+
+test "the presenter sees what's ready, and why an edit is refused" with Storage = SlowStorage {} {
+  sim.set_max_delay(0ms)
+  _ = run(
+    settings,
+    tracks_of([1, 20, 20, 20]),
+    (edit player) => {
+      listen(edit player, 3)
+      _ = Timer.sleep(1s)
+    },
+    presenter => {
+      _ = Timer.sleep(500ms)
+      status = presenter.status()
+
+      // Once track 3 was next, its opening displaced the last prepared block of track 2.
+      expect status.now == 3 and status.counts == Counts { played: 3, given_up: 1 }
+      expect status.tracks.map(it => (it.track.id, it.start, it.ready))
+        == [(2, 1, 6), (3, 21, 2), (4, 41, 0)]
+      expect presenter.apply(:move(2, :last)) fails :already_on_air(2)
+      expect presenter.status() == status
+
+      expect Timer.sleep(24h) is :canceled
+      expect presenter.apply(:remove(2)) fails Canceled {}
+    },
+  )
 }

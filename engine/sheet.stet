@@ -15,3 +15,10 @@ pub fn Sheet.source_at(self, time: Size) -> Source {
   if @dues.find(time) is some(buffer) { return :buffer(buffer) }
   if time < @end { :silence } else { :off_air }
 }
+
+// Returns how many blocks in a row are ready, from `start` up to `end`.
+pub fn Sheet.ready_run(self, start: Size, end: Size) -> Size {
+  var time = start
+  while time < end and @dues.has(time) { time += 1 }
+  time - start
+}
