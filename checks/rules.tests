@@ -2,8 +2,8 @@
 
 import random
 import ./model { Model, draw_edit }
-import ./order { Block, RunningOrder }
-import ./plan { Counts, Job, Openings, Plan }
+import ../engine/order { Block, RunningOrder }
+import ../engine/plan { Counts, Job, Openings, Plan }
 
 // What the model believes of a buffer. One that's being read for nothing has no block.
 data Slot { block: Block? = none, is_loading: Bool = false, is_readable: Bool = false }

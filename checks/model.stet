@@ -1,7 +1,7 @@
 // A slow, plain version of the rules, written from the spec. It spells out every block that's still
 // to play, and shares nothing with the real code but its data types.
 
-import ./order { Block, Edit, Place, Track }
+import ../engine/order { Block, Edit, Place, Track }
 
 pub data Model {
   tracks: List<Track>,

@@ -1,0 +1,36 @@
+// The times here are whole milliseconds, so that threads often act at the same moment.
+
+import sim
+import ../playout { Openings, Settings, Storage }
+import ../simulated { SlowStorage }
+import ./witness { Trial }
+
+with Storage = SlowStorage {
+  latency: 1ms,
+  jitter: 2ms,
+  stalls_per_thousand: 30,
+  stall: 20ms,
+  failures_per_thousand: 30,
+}
+
+fn trial(seed: Int, blocks: Int) -> Trial {
+  settings = Settings {
+    block_size: 2,
+    buffers: 4,
+    loaders: 3,
+    openings: Openings { blocks: 1, lead: 2 },
+    warm_up: 10ms,
+    recheck: 1ms,
+  }
+
+  Trial { settings, seed, blocks, block_time: 1ms, edit_pause: 6ms, longest_track: 12 }
+}
+
+test "a reshuffled show plays in order, whichever thread goes first" (seed: u16) {
+  sim.set_max_delay(0ms)
+  expect simulate(only: [], () => trial(seed, 30).run()).problems == []
+}
+
+test "that's so when reads are lost or late, too" {
+  expect simulate(() => trial(1, 12).run()).problems == []
+}

@@ -1,0 +1,164 @@
+// Runs a whole show while two presenters reshuffle it, records what happens, and judges that by the
+// model. races.tests does so in simulation, and test/freezes.stet on real threads.
+
+import random
+import tasks
+import ../engine/handover { Buffers, Sheets }
+import ../engine/sheet { Sheet, Source }
+import ../playout { Block, Counts, Edit, Output, Player, Presenter, Settings, Track }
+import ../simulated
+import ./model { Model, draw_edit }
+
+const first_tracks: List<Track> = [
+  Track { id: 0, blocks: 4 },
+  Track { id: 1, blocks: 3 },
+  Track { id: 2, blocks: 5, is_on_standby: true },
+]
+
+pub data Trial {
+  settings: Settings,
+  seed: Int,
+  blocks: Int,
+  block_time: Duration,
+
+  // The longest that a presenter leaves between edits.
+  edit_pause: Duration,
+  longest_track: Int,
+
+  // Now and then a thread freezes for this long while it holds a sheet or a buffer.
+  writer_freeze: Duration = 0s,
+  player_freeze: Duration = 0s,
+}
+
+pub data Verdict { problems: List<Text>, counts: Counts, edits: Size, heard_during_writes: Size }
+
+pub fn Trial.run(self) -> Verdict {
+  with Witness = Record {} {
+    counts = with Sheets, Buffers = Watched { trial: self } {
+      playout.run(
+        @settings,
+        first_tracks,
+        (edit player) => @listen(edit player),
+        presenter => @reshuffle(presenter),
+      )
+    }
+
+    Witness.verdict(counts)
+  }
+}
+
+fn Trial.listen(self, edit player: Player) {
+  var out = List.filled(@settings.block_size, i16(1)), expected = copy out
+  for _ in 0..@blocks {
+    output = player.next(edit out)
+    if output is :audio(block) { simulated.compose(block, edit expected) } else { expected.fill(0) }
+    Witness.hear(output, out == expected)
+    _ = Timer.sleep(@block_time)
+  }
+}
+
+fn Trial.reshuffle(self, presenter: Presenter) {
+  tasks.each_index(2, task => {
+    var rng = random.new(2 * @seed + task)
+    while Timer.sleep(@edit_pause * rng.between(1, 10) / 10) is :woke {
+      change = draw_edit(n => rng.below(n), @longest_track)
+      time = presenter.apply(change) catch _ { continue }
+      Witness.note_edit(time, change)
+    }
+  })
+}
+
+type Lock = sheet(Int) | buffer(Int)
+
+locked port Witness = Record { enter, leave, hear, note_edit, verdict }
+
+type Record {
+  held: List<Lock> = [],
+  heard: List<Output> = [],
+  heard_during_writes: Size = 0,
+
+  // Each edit that was accepted, under the time at which it took effect.
+  edits: Map<Int, List<Edit>> = Map(),
+  problems: List<Text> = [],
+}
+
+fn Record.enter(edit self, lock: Lock) {
+  if @held.has(lock) {
+    @problems.push("two threads wanted {lock} at time {@heard.size}")
+  }
+
+  @held.push(lock)
+}
+
+fn Record.leave(edit self, lock: Lock) { @held.retain(other => other != lock) }
+
+fn Record.hear(edit self, output: Output, has_right_samples: Bool) {
+  if not has_right_samples { @problems.push("wrong samples at time {@heard.size}") }
+  @heard.push(output)
+  @heard_during_writes += Int(not @held.is_empty())
+}
+
+fn Record.note_edit(edit self, time: Size, change: Edit) {
+  @edits.get_or_insert(time, []).push(change)
+}
+
+// Replays the edits on the model, at the times that the presenters were told.
+fn Record.verdict(self, counts: Counts) -> Verdict {
+  var problems = copy @problems, model = Model { tracks: first_tracks }, edits = 0
+  for time, output in @heard {
+    for change in @edits.get(time) else [] {
+      edits += 1
+      if not model.apply(change) {
+        problems.push("{change} was wrongly accepted at time {time}")
+      }
+    }
+
+    is_right = match model.play() {
+      some(block) => output == :audio(block) or output == :silence
+      none => output == :off_air
+    }
+
+    if not is_right { problems.push("{output} was out of order at time {time}") }
+  }
+
+  played = @heard.count(output => output is :audio(_))
+  silent = @heard.count(output => output is :silence)
+  if (counts.played, counts.silent) != (played, silent) {
+    problems.push("{played} blocks played and {silent} were silent, but the counts are {counts}")
+  }
+
+  Verdict { problems, counts, edits, heard_during_writes: @heard_during_writes }
+}
+
+// Wraps the real sheets and buffers, and tells the witness who's using each.
+type Watched { trial: Trial }
+
+fn hold<R: Owned>(lock: Lock, freeze: Duration, use: fn() -> R) -> R {
+  Witness.enter(lock)
+  if freeze > 0s and Random.below(20) == 0 { Timer.block_core(freeze) }
+  result = use()
+  Witness.leave(lock)
+  result
+}
+
+Watched is Sheets {
+  fn post(self, slot: Int, take sheet: Sheet) {
+    hold(:sheet(slot), @trial.writer_freeze, () => Sheets.post(slot, sheet))
+  }
+
+  fn source_at(self, slot: Int, time: Size) -> Source {
+    hold(:sheet(slot), @trial.player_freeze, () => Sheets.source_at(slot, time))
+  }
+}
+
+Watched is Buffers {
+  forward resize
+
+  fn fill(self, buffer: Int, block: Block, samples: [i16]) {
+    hold(:buffer(buffer), @trial.writer_freeze, () => Buffers.fill(buffer, block, samples))
+  }
+
+  fn copy_out(self, buffer: Int, edit out: [i16]) -> Block {
+    hold(:buffer(buffer), @trial.player_freeze, () => Buffers.copy_out(buffer, edit out))
+  }
+}
