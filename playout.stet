@@ -53,7 +53,8 @@ pub unique type Player { receiver: Receiver }
 // Fills `out`, which has to be one block long, with the show's next block, or with zeros if that
 // isn't ready. It never waits. Each call moves the show on, so make it at the pace of the audio.
 pub fn Player.next(edit self, edit out: [i16]) -> Output
-    uses handover.Buffers, handover.Sheets, tasks {
+    uses Buffers.copy_out, Sheets.source_at, ProcessCounters.take, ProcessCounters.keep,
+      ProcessCounters.count {
   @receiver.next(edit out)
 }
 

@@ -45,7 +45,7 @@ pub SlowStorage is Storage {
   fn read(self, block: Block, edit samples: [i16]) -> Storage.read uses Random, Timer {
     stall = if Random.below(1000) < @stalls_per_thousand { @stall } else { 0s }
     delay = @latency + @jitter * Random.below(1000) / 1000 + stall
-    if Timer.sleep(delay) is not :woke { return :canceled }
+    if Timer.sleep(delay) is :timed_out | :canceled | :malformed { return :canceled }
     if Random.below(1000) < @failures_per_thousand { return :failed }
     compose(block, edit samples)
     :done

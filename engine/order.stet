@@ -57,6 +57,11 @@ pub type RunningOrder {
   // The time just after the last block.
   pub readonly end: Size,
 }
+  // Tracks play back to back, with no gap or overlap.
+  claim every i in 1..@entries.size {
+    @entries[i].start == @entries[i - 1].start + @entries[i - 1].track.blocks
+  }
+  claim if @entries.last() is some(last) { @end == last.start + last.track.blocks }
 
 pub fn RunningOrder.new(tracks: [Track]) -> RunningOrder fails Refusal {
   var ids = Set<Int>()

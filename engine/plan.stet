@@ -62,6 +62,16 @@ pub fn Plan.new(take order: RunningOrder, buffers: BufferCount, openings: Openin
 
 // Returns all that the player needs in order to carry out this plan.
 pub fn Plan.sheet(self) -> Sheet {
+  // The player is sent to every ready buffer, and never to one that a loader has.
+  claim result.dues.size == @buffers.size and result.end == @order.end
+  claim every position, buffer in @buffers {
+    if buffer is :holds(cue, :ready) {
+      result.dues[position] == cue.due
+    } else {
+      result.dues[position] is none
+    }
+  }
+
   dues = @buffers.map(buffer => if buffer is :holds(cue, :ready) { some(cue.due) } else { none })
   Sheet { dues, end: @order.end }
 }
@@ -69,6 +79,24 @@ pub fn Plan.sheet(self) -> Sheet {
 // Accounts for the blocks that the player has passed, and frees their buffers.
 pub fn Plan.advance_to(edit self, time: Size) {
   require time >= @now
+
+  // Only blocks whose time has passed lose their buffers, and a loader never loses its own.
+  claim @now == time and @buffers.size == old @buffers.size
+  claim every position, before in old @buffers {
+    after = @buffers[position]
+    is_lent(after) == is_lent(before)
+      and if before is :holds(cue, _) and cue.due < time {
+        after is not :holds(_, _)
+      } else {
+        after == before
+      }
+  }
+
+  // Each block that has passed is counted, as played if it was ready and otherwise as silent.
+  claim @counts.played
+    == old @counts.played + (old @buffers).count(buffer => is_ready_before(buffer, time))
+  claim @counts.played + @counts.silent
+    == old @counts.played + old @counts.silent + min(time, @order.end) - min(old @now, @order.end)
 
   var played = 0
   for edit buffer in @buffers {
@@ -91,6 +119,14 @@ fn released(progress: Progress) -> Buffer {
 
 // Edits the running order. Every block keeps its buffer, unless its track has left the order.
 pub fn Plan.apply(edit self, change: Edit) fails Refusal {
+  claim if fails { identical(self, old self) }
+  claim @buffers.size == old @buffers.size
+  claim if succeeds {
+    every position, before in old @buffers {
+      follows_its_track(before, @buffers[position], @order.entries)
+    }
+  }
+
   order = @order.edited(@now, change)
   for edit buffer in @buffers {
     if buffer is :holds(cue, progress) {
@@ -137,6 +173,31 @@ fn Outlook.is_sooner(self, a: Cue, b: Cue) -> Bool { (@need(a), a.due) < (@need(
 // Gives a free loader the missing block that's needed soonest. Returns none if nothing is missing,
 // or if no buffer can be spared for it.
 pub fn Plan.take_job(edit self) -> Job? {
+  claim if result is none { identical(self, old self) }
+  claim @buffers.size == old @buffers.size
+  claim every position, before in old @buffers {
+    after = @buffers[position]
+    if result is some(job) and job.buffer == position {
+      not is_lent(before) and after is :holds(cue, :loading) and cue.block == job.block
+    } else {
+      after == before
+    }
+  }
+
+  // A block is given up only for one that's needed earlier.
+  claim if result is some(job)
+      and (old @buffers)[job.buffer] is :holds(lost, _)
+      and @buffers[job.buffer] is :holds(gained, _) {
+    time_needed(old self, gained) < time_needed(old self, lost)
+  }
+
+  // No guess about an early start costs the listeners a block that's about to play.
+  claim if result is some(job)
+      and (old @buffers)[job.buffer] is :holds(lost, _)
+      and @buffers[job.buffer] is :holds(gained, _) {
+    lost.due > @now + @openings.lead or gained.due < lost.due
+  }
+
   outlook = @outlook()
   wanted = try @soonest_missing(outlook)
   buffer = try @buffer_for(wanted, outlook)
@@ -148,6 +209,17 @@ pub fn Plan.take_job(edit self) -> Job? {
 // Records the end of a job. A block that couldn't be read keeps its buffer, as silence. Otherwise
 // it would be the soonest missing block again, and one bad file could tie up every loader.
 pub fn Plan.finish_job(edit self, buffer: Size, was_read: Bool) {
+  claim @buffers.size == old @buffers.size
+  claim every position, before in old @buffers {
+    if position != buffer {
+      @buffers[position] == before
+    } else if before is :holds(cue, _) {
+      @buffers[position] == :holds(cue, if was_read { :ready } else { :unreadable })
+    } else {
+      @buffers[position] == :empty
+    }
+  }
+
   @buffers[buffer] = match @buffers[buffer] {
     :holds(cue, :loading) => :holds(cue, if was_read { :ready } else { :unreadable })
     :abandoned => :empty
@@ -211,4 +283,45 @@ fn Plan.buffer_for(self, wanted: Cue, outlook: Outlook) -> Size? {
   }
 
   if outlook.need(latest) > outlook.need(wanted) { chosen } else { none }
+}
+
+// The claims above use these definitions, which are kept apart from the code that they check.
+
+// Whether a loader may be writing to this buffer.
+spec fn is_lent(buffer: Buffer) -> Bool { buffer is :holds(_, :loading) | :abandoned }
+
+spec fn is_ready_before(buffer: Buffer, time: Int) -> Bool {
+  buffer is :holds(cue, :ready) and cue.due < time
+}
+
+// The time at which a block is needed: when it's due, or sooner if it's in a protected opening.
+spec fn time_needed(plan: Plan, cue: Cue) -> Int {
+  unfinished = plan.order.remaining(plan.now)
+  next_start = if unfinished.size > 0 {
+    unfinished[0].start + unfinished[0].track.blocks
+  } else {
+    plan.now
+  }
+
+  is_protected = cue.block.index < plan.openings.blocks
+    and (cue.is_on_standby or cue.due == next_start + cue.block.index)
+  if is_protected {
+    min(cue.due, plan.now + plan.openings.lead + cue.block.index)
+  } else {
+    cue.due
+  }
+}
+
+// After an edit, a buffer has the same block, due at its track's new place. It has lost its block
+// only if that track has left the order.
+spec fn follows_its_track(before: Buffer, after: Buffer, entries: [Entry]) -> Bool {
+  :holds(was, old_progress) = before else return after == before
+  if after is :holds(cue, progress) {
+    cue.block == was.block and progress == old_progress and any entry in entries {
+      entry.track.id == cue.block.track and cue.due == entry.start + cue.block.index
+    }
+  } else {
+    is_lent(after) == is_lent(before)
+      and every entry in entries { entry.track.id != was.block.track }
+  }
 }

@@ -12,6 +12,15 @@ pub data Sheet {
 pub type Source = buffer(Size) | silence | off_air
 
 pub fn Sheet.source_at(self, time: Size) -> Source {
+  claim match result {
+    :buffer(buffer) => buffer < @dues.size and @dues[buffer] == time
+    :silence => time < @end and not @dues.has(time)
+    :off_air => time >= @end and not @dues.has(time)
+  }
+
+  claim never allocates
+  claim terminates
+
   if @dues.find(time) is some(buffer) { return :buffer(buffer) }
   if time < @end { :silence } else { :off_air }
 }
