@@ -195,7 +195,7 @@ pub fn Plan.take_job(edit self) -> Job? {
   claim if result is some(job)
       and (old @buffers)[job.buffer] is :holds(lost, _)
       and @buffers[job.buffer] is :holds(gained, _) {
-    lost.due > @now + @openings.lead or gained.due < lost.due
+    lost.due > old @now + old @openings.lead or gained.due < lost.due
   }
 
   outlook = @outlook()
