@@ -19,3 +19,19 @@
 5. A prepared block is given up only for one that's needed earlier, or when its track is removed.
 6. The opening of a track that might be started early is kept ready, but never at the cost of the
    audio that's about to play.
+
+## Other rules
+- A track is on the air once its first block has played. It can then be removed, but not moved or
+  started again, and nothing can be put before it.
+- `:start` drops the rest of the track that's on the air. The tracks that it jumps keep their order.
+- An id names a track's audio too, and can be in the order only once. It's free again once that
+  track has finished or been removed, and its audio is then read afresh.
+- Of two blocks that are needed at the same time, the one that's due to play first is loaded first.
+  Neither displaces the other.
+- When a block has to be given up, it's the one that's needed last.
+- A read that's under way is never interrupted by an edit, and keeps its buffer until it ends.
+- A block whose read failed keeps its buffer and plays as silence. It's read again only if it was
+  displaced in the meantime.
+- When the order runs out, the player gets `:off_air`, which isn't counted as silence. The show goes
+  on, and a track that's added starts at once.
+- The show starts once the buffers have filled, or after `warm_up` if storage is slower than that.
