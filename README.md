@@ -82,6 +82,7 @@ and that nobody else is ever holding them is only tested. So are the following:
   that the right tracks' openings count as needed early and are kept, and that the right samples
   play. Random shows are compared with a plain model (checks/).
 - Everything about threads. Whole shows are raced in simulation, and on real threads that freeze
-  while they hold a lock (test/freezes.stet).
+  inside a sheet's or a buffer's lock (test/freezes.stet). Each buffer is played while the locks of
+  all the others are held, and again while the spare sheet's is (test/locks.stet).
 
 Indexes, sums and the size of the player's slice are checked at run time.

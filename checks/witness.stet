@@ -8,6 +8,7 @@ import ../engine/sheet { Sheet, Source }
 import ../playout { Block, Counts, Edit, Output, Player, Presenter, Settings, Track }
 import ../simulated
 import ./model { Model, draw_edit }
+import ./signal { Signal }
 
 const first_tracks: List<Track> = [
   Track { id: 0, blocks: 4 },
@@ -25,8 +26,9 @@ pub data Trial {
   edit_pause: Duration,
   longest_track: Int,
 
-  // Now and then a thread freezes for this long while it holds a sheet or a buffer.
-  writer_freeze: Duration = 0s,
+  // Now and then a thread freezes inside the lock of a sheet or a buffer. A writer stays there
+  // until this many more blocks have played, so a player that waited for it would never go on.
+  writer_freeze: Size = 0,
   player_freeze: Duration = 0s,
 }
 
@@ -34,7 +36,8 @@ pub data Verdict { problems: List<Text>, counts: Counts, edits: Size, heard_duri
 
 pub fn Trial.run(self) -> Verdict {
   with Witness = Record {} {
-    counts = with Sheets, Buffers = Watched { trial: self } {
+    watched = Watched { trial: self, last_block: Signal.blocks_played.count() + @blocks }
+    counts = with Sheets, Buffers = watched {
       playout.run(
         @settings,
         first_tracks,
@@ -51,6 +54,7 @@ fn Trial.listen(self, edit player: Player) {
   var out = List.filled(@settings.block_size, i16(1)), expected = copy out
   for _ in 0..@blocks {
     output = player.next(edit out)
+    Signal.blocks_played.raise()
     if output is :audio(block) { simulated.compose(block, edit expected) } else { expected.fill(0) }
     Witness.hear(output, out == expected)
     _ = Timer.sleep(@block_time)
@@ -130,24 +134,44 @@ fn Record.verdict(self, counts: Counts) -> Verdict {
   Verdict { problems, counts, edits, heard_during_writes: @heard_during_writes }
 }
 
-// Wraps the real sheets and buffers, and tells the witness who's using each.
-type Watched { trial: Trial }
+// Wraps the real sheets and buffers, and tells the witness who's using each. An `atomic` block
+// takes the real lock, so that a freeze happens inside it.
+type Watched { trial: Trial, last_block: Int }
 
-fn hold<R: Owned>(lock: Lock, freeze: Duration, use: fn() -> R) -> R {
+fn report_use<R: Owned>(lock: Lock, use: fn() -> R) -> R {
   Witness.enter(lock)
-  if freeze > 0s and Random.below(20) == 0 { Timer.block_core(freeze) }
   result = use()
   Witness.leave(lock)
   result
 }
 
+// Returns false if the player didn't go on meanwhile.
+fn Watched.may_freeze_writer(self) -> Bool {
+  if @trial.writer_freeze == 0 or Random.below(20) > 0 { return true }
+  Signal.blocks_played.spin_until(
+    min(Signal.blocks_played.count() + @trial.writer_freeze, @last_block)
+  )
+}
+
+fn Watched.may_freeze_player(self) {
+  if @trial.player_freeze == 0s or Random.below(20) > 0 { return }
+  end = Clock.monotonic() + @trial.player_freeze
+  while Clock.monotonic() < end {}
+}
+
 Watched is Sheets {
   fn post(self, slot: Int, take sheet: Sheet) {
-    hold(:sheet(slot), @trial.writer_freeze, () => Sheets.post(slot, sheet))
+    report_use(:sheet(slot), () => atomic Sheets[slot] {
+      Sheets.post(slot, sheet)
+      if not @may_freeze_writer() { panic("the player waited for a sheet's writer") }
+    })
   }
 
   fn source_at(self, slot: Int, time: Size) -> Source {
-    hold(:sheet(slot), @trial.player_freeze, () => Sheets.source_at(slot, time))
+    report_use(:sheet(slot), () => atomic Sheets[slot] {
+      @may_freeze_player()
+      Sheets.source_at(slot, time)
+    })
   }
 }
 
@@ -155,10 +179,16 @@ Watched is Buffers {
   forward resize
 
   fn fill(self, buffer: Int, block: Block, samples: [i16]) {
-    hold(:buffer(buffer), @trial.writer_freeze, () => Buffers.fill(buffer, block, samples))
+    report_use(:buffer(buffer), () => atomic Buffers[buffer] {
+      Buffers.fill(buffer, block, samples)
+      if not @may_freeze_writer() { panic("the player waited for a buffer's loader") }
+    })
   }
 
   fn copy_out(self, buffer: Int, edit out: [i16]) -> Block {
-    hold(:buffer(buffer), @trial.player_freeze, () => Buffers.copy_out(buffer, edit out))
+    report_use(:buffer(buffer), () => atomic Buffers[buffer] {
+      @may_freeze_player()
+      Buffers.copy_out(buffer, edit out)
+    })
   }
 }

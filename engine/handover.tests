@@ -43,3 +43,6 @@ test "nothing is published while the player is inside a block" {
   add_to_gauge(1)
   expect publisher.publish(1) and publisher.now() == 1
 }
+
+// test/locks.stet sees locks being shared only above 256, but Stet promises no more than this.
+test "there are few enough buffers for each to have its own lock" { expect max_buffers <= 128 }

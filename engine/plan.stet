@@ -4,7 +4,7 @@
 import ./order { Block, Edit, Entry, Refusal, RunningOrder }
 import ./sheet { Sheet }
 
-// Each buffer needs a lock of its own, and the runtime shares locks within a longer list.
+// Each buffer needs a lock of its own, and the runtime may share locks within a longer list.
 pub const max_buffers = 128
 
 pub type BufferCount = Int where 1 <= it <= max_buffers

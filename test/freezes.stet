@@ -1,4 +1,4 @@
-// Plays reshuffled shows on real threads, which freeze while they hold a sheet or a buffer. A
+// Plays reshuffled shows on real threads, which freeze inside the lock of a sheet or a buffer. A
 // simulation can't do that, since a freeze there stops every thread.
 
 import ../checks/witness { Trial }
@@ -25,7 +25,7 @@ fn main() -> u8 {
 
   trials = [
     ("nobody freezes", brisk),
-    ("the writers freeze", Trial { ..brisk, writer_freeze: 2ms }),
+    ("the writers freeze", Trial { ..brisk, writer_freeze: 20 }),
     ("the player freezes", Trial { ..brisk, player_freeze: 1ms }),
   ]
 
@@ -37,7 +37,7 @@ fn main() -> u8 {
 
     var problems = copy verdict.problems
     if verdict.counts.played == 0 or verdict.edits == 0 { problems.push("too little happened") }
-    if trial.writer_freeze > 0s and verdict.heard_during_writes == 0 {
+    if trial.writer_freeze > 0 and verdict.heard_during_writes == 0 {
       problems.push("the player never went on while a writer was frozen")
     }
 
