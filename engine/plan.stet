@@ -243,6 +243,9 @@ fn Plan.soonest_missing(self, outlook: Outlook) -> Cue? {
   gap = @first_gap(@now)
   entry = try @order.remaining(gap).first()
   var soonest = cue_for(entry, gap - entry.start)
+
+  // With no openings, nothing would end the loop below early.
+  if @openings.blocks == 0 { return soonest }
   if @order.remaining(@now).get(1) is some(next) { @consider_opening(next, outlook, edit soonest) }
   for standby in @order.standby_after(@now) {
     // No later opening can be needed sooner. This ends the loop after at most one pass per buffer.
