@@ -36,7 +36,7 @@ pub data Verdict { problems: List<Text>, counts: Counts, edits: Size, heard_duri
 
 pub fn Trial.run(self) -> Verdict {
   with Witness = Record {} {
-    watched = Watched { trial: self, last_block: Signal.blocks_played.count() + @blocks }
+    watched = Watched { trial: self, earlier_blocks: Signal.blocks_played.count() }
     counts = with Sheets, Buffers = watched {
       playout.run(
         @settings,
@@ -136,7 +136,12 @@ fn Record.verdict(self, counts: Counts) -> Verdict {
 
 // Wraps the real sheets and buffers, and tells the witness who's using each. An `atomic` block
 // takes the real lock, so that a freeze happens inside it.
-type Watched { trial: Trial, last_block: Int }
+type Watched {
+  trial: Trial,
+
+  // The blocks that other trials played before this one.
+  earlier_blocks: Int,
+}
 
 fn report_use<R: Owned>(lock: Lock, use: fn() -> R) -> R {
   Witness.enter(lock)
@@ -148,8 +153,12 @@ fn report_use<R: Owned>(lock: Lock, use: fn() -> R) -> R {
 // Returns false if the player didn't go on meanwhile.
 fn Watched.may_freeze_writer(self) -> Bool {
   if @trial.writer_freeze == 0 or Random.below(20) > 0 { return true }
+
+  // The first sheet is posted before there's a player to wait for.
+  played = Signal.blocks_played.count() - @earlier_blocks
+  if played == 0 { return true }
   Signal.blocks_played.spin_until(
-    min(Signal.blocks_played.count() + @trial.writer_freeze, @last_block)
+    @earlier_blocks + min(played + @trial.writer_freeze, @trial.blocks)
   )
 }
 
