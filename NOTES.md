@@ -19,6 +19,8 @@
 5. A prepared block is given up only for one that's needed earlier, or when its track is removed.
 6. The opening of a track that might be started early is kept ready, but never at the cost of the
    audio that's about to play.
+7. The loaders go on getting their turns, however long the order is, and however often the
+   presenter's edits are retried.
 
 ## Other rules
 - A track is on the air once its first block has played. It can then be removed, but not moved or

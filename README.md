@@ -59,11 +59,13 @@ three. With fewer buffers, each track gets a shorter opening. There can be up to
 The loaders and the presenter take turns to revise one plan (engine/plan.stet). Each revision is
 published as a cue sheet, which says when each ready buffer plays. One lock-free counter selects the
 current sheet, and a revision that the player has overtaken is worked out again. So it's always the
-other threads that wait or retry. engine/handover.stet has the details.
+other threads that wait or retry. engine/handover.stet has the details. An edit is worked out before
+the presenter takes a turn, so a slow one doesn't hold up the loaders either.
 
 bench/main.stet times it. On a four-core virtual machine, with cold caches, a block takes the player
 about 2.5 µs. An edit takes about 35 µs among 100 tracks, and 260 µs among 10,000. It has to fit
 between two blocks to take effect, so with 1 ms blocks, edits start to lag at about 100,000 tracks.
+In a much longer order, one may be retried until the player pauses. The show plays on meanwhile.
 
 ## What's proved, and what's tested
 Proved, of each step of the plan:

@@ -68,13 +68,9 @@ pub unique type Presenter { private: () }
 // the new order. An edit that fails changes nothing.
 pub fn Presenter.apply(self, change: Edit) -> Size fails Refusal | Canceled
     uses Timer, desk.Desk, handover.Sheets, tasks {
-  time = desk.change((edit plan) => {
-    plan.apply(change)
-    some(plan.now)
-  })
-
+  time = desk.edit_order(change)
   order_changed.wake_all()
-  time else panic("an edit always has a time")
+  time
 }
 
 // A show at one moment.

@@ -111,13 +111,7 @@ fn Judge.step(edit self, edit rng: random.Rng, longest: Int) {
   match rng.below(10) {
     0 | 1 => {
       change = draw_edit(n => rng.below(n), longest)
-      was_applied = {
-        @plan.apply(change)
-        true
-      } catch _ {
-        false
-      }
-
+      was_applied = @plan.apply(@plan.revise(change)) catch _ { false }
       expect was_applied == @model.apply(change)
     }
     2 => @play(rng.below(4))

@@ -4,9 +4,10 @@
 import semaphore { Semaphore }
 import tasks
 import ./handover { Publisher, Receiver }
+import ./order { Edit, Refusal, Revision }
 import ./plan { Plan }
 
-// How long to leave the player to finish a block, before trying to publish again.
+// How long to leave the player to finish a block, or a loader its turn, before trying again.
 const retry_pause = 50us
 
 // Woken when the show has warmed up, and when it's over.
@@ -28,10 +29,23 @@ type Show {
   // Whoever has this may write the spare sheet. The desk's own lock can't do that job, since a
   // locked method can't take the sheet's lock.
   turn: Semaphore,
+
+  // The loaders queue here and not for the turn itself, so that it comes free between any two of
+  // them, and an edit can take it.
+  line: Semaphore,
   phase: Phase,
 }
 
-locked port Desk = DeskState { open, close, phase, publisher, current_plan, commit, handle_turn }
+locked port Desk = DeskState {
+  open,
+  close,
+  phase,
+  publisher,
+  current_plan,
+  commit,
+  handle_turn,
+  handle_line,
+}
 
 default Desk = DeskState {}
 
@@ -52,6 +66,10 @@ fn DeskState.publisher(self) -> Publisher { @current().publisher }
 
 fn DeskState.handle_turn(edit self, request: semaphore.Request) -> semaphore.Response {
   @current().turn.handle(request)
+}
+
+fn DeskState.handle_line(edit self, request: semaphore.Request) -> semaphore.Response {
+  @current().line.handle(request)
 }
 
 fn DeskState.current_plan(self) -> Plan {
@@ -76,7 +94,7 @@ fn DeskState.commit(edit self, take plan: Plan) -> Bool {
 pub fn open(take plan: Plan, block_size: Size) {
   publisher = Publisher.open(block_size, plan.sheet())
   phase: Phase = if plan.is_settled() { :running } else { :warming_up }
-  Desk.open(Show { plan, publisher, turn: Semaphore.new(1), phase })
+  Desk.open(Show { plan, publisher, turn: Semaphore.new(1), line: Semaphore.new(1), phase })
 }
 
 pub fn close() { Desk.close() }
@@ -89,14 +107,14 @@ pub fn new_receiver() -> Receiver { handover.new_receiver(Desk.publisher()) }
 // Returns a copy of the plan, brought up to the player's time.
 pub fn current_plan() -> Plan { Desk.current_plan() }
 
-// Changes the plan as one step between two of the player's blocks. `step` edits a draft, and is
-// called again on a new one if the player got there first. If it returns none or fails, nothing
-// changes.
+// Changes the plan for a loader, as one step between two of the player's blocks. `step` edits a
+// draft, and is called again on a new one if the player got there first. If it returns none or
+// fails, nothing changes.
 pub fn change<R: Owned, E>(step: fn(edit Plan) -> R? fails E) -> R? fails E | Canceled {
   loop {
     attempt = semaphore.with_permit_from(
-      request => Desk.handle_turn(request),
-      () => try_change(step),
+      request => Desk.handle_line(request),
+      () => try_in_turn(forever, step),
     ) catch tasks.CancelReason(_) {
       fail Canceled {}
     }
@@ -106,7 +124,39 @@ pub fn change<R: Owned, E>(step: fn(edit Plan) -> R? fails E) -> R? fails E | Ca
   }
 }
 
+// Edits the running order as one step between two of the player's blocks, and returns the time of
+// the second.
+//
+// The loaders must never wait long for this, however often it's retried. So the edit is worked out
+// before the turn is taken. And it only takes a turn that's free, since one that it had queued for
+// could come while another task was keeping this thread busy.
+pub fn edit_order(change: Edit) -> Size fails Refusal | Canceled {
+  while tasks.yield_now() {
+    if try_apply(Desk.current_plan().revise(change)) is some(time) { return time }
+    _ = Timer.sleep(retry_pause)
+  }
+
+  fail Canceled {}
+}
+
+// Returns none if the turn isn't free, or the revision is out of date.
+fn try_apply(revision: Revision) -> Size? {
+  attempt = try_in_turn(0s, (edit plan) => {
+    if not plan.apply(revision) { return none }
+    some(plan.now)
+  }) catch tasks.CancelReason(_) {
+    return none
+  }
+
+  if attempt is :done(time) { time } else { none }
+}
+
 type Attempt<R: Owned> = done(R?) | overtaken
+
+fn try_in_turn<R: Owned, E>(patience: Duration, step: fn(edit Plan) -> R? fails E) -> Attempt<R>
+    fails E | tasks.CancelReason {
+  semaphore.with_permit_from(request => Desk.handle_turn(request), patience, () => try_change(step))
+}
 
 fn try_change<R: Owned, E>(step: fn(edit Plan) -> R? fails E) -> Attempt<R> fails E {
   var draft = Desk.current_plan()

@@ -1,4 +1,5 @@
 import cores
+import sim
 import ./order { RunningOrder, Track }
 import ./plan { Openings }
 
@@ -29,8 +30,7 @@ test "a change that fails leaves the plan as it was, and gives up its turn" {
   open_show(1)
   expect change((edit plan) => {
     _ = plan.take_job()
-    plan.apply(:remove(9))
-    some(true)
+    some(plan.revise(:remove(9)).now)
   }) fails :unknown_track(9)
 
   expect change((edit plan) => plan.take_job())?.block.index == 0
@@ -46,4 +46,56 @@ test "the show has warmed up once the buffers are full" {
   })
 
   expect phase() == :running
+}
+
+test "an edit that finds the turn taken is made once it comes free" {
+  sim.set_max_delay(0ms)
+  open_show(4)
+  (job, time) = tasks.all(
+    () => change((edit plan) => {
+      _ = Timer.sleep(2ms)
+      plan.take_job()
+    }),
+    () => {
+      _ = Timer.sleep(1ms)
+      edit_order(:add(Track { id: 2, blocks: 1 }, :last))
+    },
+  )
+
+  expect job?.block.index == 0 and time == 0 and current_plan().order.end == 10
+}
+
+test "edits that are made at the same time are all kept" {
+  open_show(4)
+  _ = simulate(
+    only: [],
+    () => cores.map([2, 3, 4], id => edit_order(:add(Track { id, blocks: 1 }, :last))),
+  )
+  expect current_plan().order.entries.map(entry => entry.track.id).sorted() == [1, 2, 3, 4]
+}
+
+// Takes one slow turn after another, and returns whether it saw the order grow within 200 of them.
+fn crowd_the_desk() -> Bool {
+  for _ in 0..200 {
+    end = change((edit plan) => {
+      _ = Timer.sleep(200us)
+      some(plan.order.end)
+    }) catch _ {
+      return false
+    }
+
+    if end != 9 { return true }
+  }
+
+  false
+}
+
+test "loaders that always want a turn don't keep an edit from getting one" {
+  open_show(1)
+  (first, second, _) = simulate(only: [], () => tasks.all(crowd_the_desk, crowd_the_desk, () => {
+    _ = Timer.sleep(1ms)
+    edit_order(:add(Track { id: 2, blocks: 1 }, :last))
+  }))
+
+  expect first and second
 }

@@ -29,6 +29,14 @@ pub type Edit =
   | start(Int)
   | set_standby(Int, Bool)
 
+// The id of the track that an edit is about.
+fn Edit.subject(self) -> Int {
+  match self {
+    :add(track, _) => track.id
+    :move(id, _) | :remove(id) | :start(id) | :set_standby(id, _) => id
+  }
+}
+
 // Why an edit was refused. Each case holds the id of the track that's at fault.
 pub type Refusal = unknown_track(Int) | duplicate_track(Int) | already_on_air(Int)
 
@@ -85,8 +93,10 @@ fn lay_out(tracks: [Track], start: Size) -> RunningOrder {
 }
 
 // Returns the entries that haven't finished by this time.
-pub fn RunningOrder.remaining(self, time: Size) -> [Entry] {
-  @entries[@entries.partition_point(entry => entry.end() <= time)..]
+pub fn RunningOrder.remaining(self, time: Size) -> [Entry] { @entries[@finished_count(time)..] }
+
+fn RunningOrder.finished_count(self, time: Size) -> Size {
+  @entries.partition_point(entry => entry.end() <= time)
 }
 
 // Returns the entries that are on standby, and that start after this time.
@@ -94,8 +104,41 @@ pub fn RunningOrder.standby_after(self, time: Size) -> [Entry] {
   @standby[@standby.partition_point(entry => entry.start <= time)..]
 }
 
+// An edit that has been worked out, but not yet made. Working it out takes longer in a longer
+// order, so that's kept apart from making it, which doesn't.
+pub type Revision {
+  pub readonly before: Frozen<RunningOrder>,
+  pub readonly now: Size,
+  pub readonly change: Edit,
+  pub readonly after: Frozen<RunningOrder>,
+
+  // The new entry of the track that the edit is about.
+  subject: Entry?,
+}
+
+pub fn Revision.new(take before: Frozen<RunningOrder>, now: Size, change: Edit) -> Revision
+    fails Refusal {
+  after = before.edited(now, change)
+  id = change.subject()
+  subject = copy after.entries.first_where(entry => entry.track.id == id)
+  Revision { before, now, change, after: Frozen.of(after), subject }
+}
+
+// Returns the new entry of the track that was to be playing at this time, or none if it has left
+// the order.
+pub fn Revision.new_entry_for(self, time: Size) -> Entry? {
+  old_position = @before.finished_count(time)
+  id = @before.entries[old_position].track.id
+  if id == @change.subject() { return @subject }
+
+  // An edit shifts any other track by at most one place.
+  position = old_position - @before.finished_count(@now)
+  nearby = @after.entries[max(position - 1, 0)..min(position + 2, @after.entries.size)]
+  nearby.first_where(entry => entry.track.id == id)
+}
+
 // Returns the order as it is after an edit that's made just before the block at `now` plays.
-pub fn RunningOrder.edited(self, now: Size, change: Edit) -> RunningOrder fails Refusal {
+fn RunningOrder.edited(self, now: Size, change: Edit) -> RunningOrder fails Refusal {
   remaining = @remaining(now)
   var draft = Draft {
     tracks: remaining.map(entry => entry.track),

@@ -1,7 +1,7 @@
 // Decides which block each buffer should hold. A plan is a plain value, and knows nothing of
 // threads or of the samples themselves.
 
-import ./order { Block, Edit, Entry, Refusal, RunningOrder }
+import ./order { Block, Edit, Entry, Refusal, Revision, RunningOrder }
 import ./sheet { Sheet }
 
 // Each buffer needs a lock of its own, and the runtime may share locks within a longer list.
@@ -117,27 +117,35 @@ fn released(progress: Progress) -> Buffer {
   if progress is :loading { :abandoned } else { :empty }
 }
 
+// Works out an edit of the running order, for `apply` to make.
+pub fn Plan.revise(self, change: Edit) -> Revision fails Refusal {
+  Revision.new(@order, @now, change)
+}
+
 // Edits the running order. Every block keeps its buffer, unless its track has left the order.
-pub fn Plan.apply(edit self, change: Edit) fails Refusal {
-  claim if fails { identical(self, old self) }
+// Returns false if the revision was worked out for another time or another order.
+pub fn Plan.apply(edit self, revision: Revision) -> Bool {
+  claim if not result { identical(self, old self) }
   claim @buffers.size == old @buffers.size
-  claim if succeeds {
+  claim if result {
     every position, before in old @buffers {
       follows_its_track(before, @buffers[position], @order.entries)
     }
   }
 
-  order = @order.edited(@now, change)
+  // Two copies of one Frozen are compared by their address.
+  if revision.now != @now or revision.before != @order { return false }
   for edit buffer in @buffers {
     if buffer is :holds(cue, progress) {
-      buffer = match order.entries.first_where(entry => entry.track.id == cue.block.track) {
+      buffer = match revision.new_entry_for(cue.due) {
         some(entry) => :holds(cue_for(entry, cue.block.index), progress)
         none => released(progress)
       }
     }
   }
 
-  @order = Frozen.of(order)
+  @order = revision.after
+  true
 }
 
 fn cue_for(entry: Entry, index: Size) -> Cue {

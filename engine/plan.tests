@@ -19,6 +19,8 @@ fn Plan.load_all(edit self) -> List<(Int, Int)> {
   loaded
 }
 
+fn Plan.make_edit(edit self, change: Edit) { expect @apply(@revise(change)) }
+
 fn Plan.must_take_job(edit self) -> Job { @take_job() else panic("there's no job") }
 
 test "blocks are loaded in playing order, as buffers come free" {
@@ -40,7 +42,7 @@ test "the most buffers can all be filled, and then move on" {
 test "a reshuffle gives up the blocks that are needed last, and keeps the rest" {
   var plan = plan_for([1, 3, 2], 4)
   _ = plan.load_all()
-  plan.apply(:move(3, :before(2)))
+  plan.make_edit(:move(3, :before(2)))
   expect plan.load_all() == [(3, 0), (3, 1)] and plan.counts.given_up == 2
   plan.advance_to(4)
   expect plan.counts.played == 4
@@ -58,8 +60,8 @@ test "a block that arrives late is silence, and its buffer is the loader's until
 test "a read for a removed track isn't used for a new track with the same id" {
   var plan = plan_for([5], 1)
   job = plan.must_take_job()
-  plan.apply(:remove(1))
-  plan.apply(:add(Track { id: 1, blocks: 2 }, :last))
+  plan.make_edit(:remove(1))
+  plan.make_edit(:add(Track { id: 1, blocks: 2 }, :last))
   plan.finish_job(job.buffer, true)
   expect plan.buffers == [:empty]
 }
@@ -74,27 +76,27 @@ test "a block that can't be read costs only its own place" {
 
 test "openings come after the lead, and share the buffers evenly" {
   var plan = plan_for([50, 50, 50, 50], 8, Openings { blocks: 2, lead: 2 })
-  plan.apply(:set_standby(4, true))
+  plan.make_edit(:set_standby(4, true))
   expect plan.load_all() == [(1, 0), (1, 1), (1, 2), (2, 0), (4, 0), (1, 3), (2, 1), (4, 1)]
 }
 
 test "a standby track starts without silence, and any other track doesn't" {
   is_on_standby = each(true, false)
   var plan = plan_for([50, 50, 50], 12, Openings { blocks: 3, lead: 3 })
-  plan.apply(:set_standby(3, is_on_standby))
+  plan.make_edit(:set_standby(3, is_on_standby))
   for time in 1..=20 {
     _ = plan.load_all()
     plan.advance_to(time)
   }
 
-  plan.apply(:start(3))
+  plan.make_edit(:start(3))
   plan.advance_to(23)
   expect plan.counts.silent == if is_on_standby { 0 } else { 3 }
 }
 
 test "more standby tracks than buffers don't starve the track that's playing" {
   var plan = plan_for(List.filled(300, Length(20)), 6, Openings { blocks: 4, lead: 3 })
-  for id in 1..=300 { plan.apply(:set_standby(id, true)) }
+  for id in 1..=300 { plan.make_edit(:set_standby(id, true)) }
   for time in 3..=60 by 3 {
     _ = plan.load_all()
     plan.advance_to(time)
@@ -105,8 +107,22 @@ test "more standby tracks than buffers don't starve the track that's playing" {
 
 test "a block isn't given up for one that's needed at the same time" {
   var plan = plan_for([50, 50, 50, 50], 3, Openings { blocks: 1, lead: 0 })
-  plan.apply(:set_standby(4, true))
+  plan.make_edit(:set_standby(4, true))
   expect plan.load_all() == [(1, 0), (2, 0), (4, 0)]
-  plan.apply(:set_standby(3, true))
+  plan.make_edit(:set_standby(3, true))
   expect plan.take_job() is none
+}
+
+test "a revision still applies after the loaders have had their turns" {
+  var plan = plan_for([1, 1, 1], 3)
+  revision = plan.revise(:start(3))
+  _ = plan.load_all()
+  expect plan.apply(revision) and plan.sheet().dues == [1, 2, 0]
+}
+
+test "a revision doesn't apply once a block has played, or another edit has been made" {
+  var plan = plan_for([5, 5, 5], 3)
+  revision = plan.revise(:start(3))
+  if each(true, false) { plan.advance_to(1) } else { plan.make_edit(:set_standby(2, true)) }
+  expect not plan.apply(revision)
 }

@@ -23,10 +23,20 @@ fn main() -> u8 {
     longest_track: 150,
   }
 
+  // The most loaders, who can take longer than a block to have one turn each.
+  crowded = Trial {
+    ..brisk,
+    settings: Settings { ..settings, buffers: 128, loaders: 128, recheck: 2ms },
+    blocks: 1000,
+    block_time: 1ms,
+    edit_pause: 10ms,
+  }
+
   trials = [
     ("nobody freezes", brisk),
     ("the writers freeze", Trial { ..brisk, writer_freeze: 20 }),
     ("the player freezes", Trial { ..brisk, player_freeze: 1ms }),
+    ("the loaders crowd in", crowded),
   ]
 
   var failures = 0
