@@ -2,6 +2,8 @@
 // 41st block that the player asks for. An order doesn't change as time passes, only when it's
 // edited.
 
+part proofs/order
+
 // The limit keeps a show's length far from overflow. It's over a year of 10 ms blocks.
 pub type Length = Int where 1 <= it < 1 << 32
 
@@ -70,10 +72,23 @@ pub type RunningOrder {
     @entries[i].start == @entries[i - 1].start + @entries[i - 1].track.blocks
   }
   claim if @entries.last() is some(last) { @end == last.start + last.track.blocks }
+  claim is_in_time_order(@entries)
+
+  // No track is in the order twice.
+  claim @entries.all_distinct(entry => entry.track.id)
 
 pub fn RunningOrder.new(tracks: [Track]) -> RunningOrder fails Refusal {
+  claim succeeds == has_distinct_ids(tracks)
+  claim if succeeds { tracks_of(result.entries) == tracks and result.start() == 0 }
+
   var ids = Set<Int>()
-  for track in tracks {
+  for at, track in tracks {
+    invariant has_distinct_ids(tracks[..at])
+    invariant every i in 0..at { ids.has(tracks[i].id) }
+    invariant every id in ids {
+      any i in 0..at { tracks[i].id == id }
+    }
+
     if ids.has(track.id) { fail :duplicate_track(track.id) }
     ids.add(track.id)
   }
@@ -82,9 +97,16 @@ pub fn RunningOrder.new(tracks: [Track]) -> RunningOrder fails Refusal {
 }
 
 fn lay_out(tracks: [Track], start: Size) -> RunningOrder {
+  proved require has_distinct_ids(tracks)
+  claim tracks_of(result.entries) == tracks and result.start() == start
+
   var entries = List<Entry>(), end = start
   entries.reserve(tracks.size)
-  for track in tracks {
+  for at, track in tracks {
+    invariant entries.size == at and every i in 0..at { entries[i].track == tracks[i] }
+    invariant is_in_time_order(entries)
+      and every entry in entries { entry.start + entry.track.blocks <= end }
+
     entries.push(Entry { track, start: end })
     end += track.blocks
   }
@@ -96,6 +118,9 @@ fn lay_out(tracks: [Track], start: Size) -> RunningOrder {
 pub fn RunningOrder.remaining(self, time: Size) -> [Entry] { @entries[@finished_count(time)..] }
 
 fn RunningOrder.finished_count(self, time: Size) -> Size {
+  claim result <= @entries.size
+  claim every i, entry in @entries { (i < result) == (entry.start + entry.track.blocks <= time) }
+
   @entries.partition_point(entry => entry.end() <= time)
 }
 
@@ -139,6 +164,26 @@ pub fn Revision.new_entry_for(self, time: Size) -> Entry? {
 
 // Returns the order as it is after an edit that's made just before the block at `now` plays.
 fn RunningOrder.edited(self, now: Size, change: Edit) -> RunningOrder fails Refusal {
+  claim succeeds == @lineup_at(now).allows(change)
+  claim if succeeds { is_edited(self, now, change, result) }
+
+  // Listeners never hear a song jump or stop, unless it's removed or another is started.
+  claim if succeeds and @remaining(now).first() is some(playing) and playing.start < now {
+    change is :start(_)
+      or change == :remove(playing.track.id)
+      or (result.entries.first() is some(first)
+        and (first.track.id, first.start) == (playing.track.id, playing.start))
+  }
+
+  // No request is lost, unless it's the one that's removed.
+  claim if succeeds {
+    every waiting in @remaining(now) {
+      waiting.start < now
+        or change == :remove(waiting.track.id)
+        or any entry in result.entries { entry.track.id == waiting.track.id }
+    }
+  }
+
   remaining = @remaining(now)
   var draft = Draft {
     tracks: remaining.map(entry => entry.track),
@@ -146,6 +191,7 @@ fn RunningOrder.edited(self, now: Size, change: Edit) -> RunningOrder fails Refu
   }
 
   draft.apply(change)
+  proof keeps_tracks(@lineup_at(now), change)
   lay_out(draft.tracks, now - draft.played)
 }
 
@@ -153,6 +199,17 @@ fn RunningOrder.edited(self, now: Size, change: Edit) -> RunningOrder fails Refu
 type Draft { tracks: List<Track>, played: Size }
 
 fn Draft.apply(edit self, change: Edit) fails Refusal {
+  proved require has_distinct_ids(@tracks) and (@played == 0 or @tracks.size > 0)
+  spec before = Lineup { tracks: old @tracks, is_on_air: old @played > 0 }
+
+  claim succeeds == before.allows(change)
+  claim if succeeds { @tracks == before.tracks_after(change) }
+  claim if succeeds {
+    @played == if before.is_cut_by(change) { 0 } else { old @played }
+  }
+
+  claim if succeeds { has_distinct_ids(@tracks) }
+
   match change {
     :add(track, place) => {
       if @tracks.any(other => other.id == track.id) { fail :duplicate_track(track.id) }
@@ -196,4 +253,99 @@ fn Draft.position_for(self, place: Place) -> Size fails Refusal {
     :before(id) => @find_waiting(id)
     :last => @tracks.size
   }
+}
+
+// The claims above use these definitions, which are kept apart from the code that they check.
+
+spec fn is_in_time_order(entries: [Entry]) -> Bool {
+  every j in 0..entries.size {
+    every i in 0..j {
+      entries[i].start + entries[i].track.blocks <= entries[j].start
+    }
+  }
+}
+
+spec fn has_distinct_ids(tracks: [Track]) -> Bool { tracks.all_distinct(track => track.id) }
+
+spec fn tracks_of(entries: [Entry]) -> [Track] { entries.map(entry => entry.track) }
+
+// The time of the first block.
+pub spec fn RunningOrder.start(self) -> Int {
+  if @entries.size > 0 { @entries[0].start } else { @end }
+}
+
+// Whether `after` is what this edit makes of `before`, just before the block at `now` plays. A
+// track that stays on the air keeps its time, and otherwise the first track starts at once.
+pub spec fn is_edited(before: RunningOrder, now: Size, change: Edit, after: RunningOrder) -> Bool {
+  lineup = before.lineup_at(now)
+  plays_on = lineup.is_on_air and not lineup.is_cut_by(change)
+  tracks_of(after.entries) == lineup.tracks_after(change)
+    and after.start() == if plays_on { before.remaining(now)[0].start } else { now }
+}
+
+// The unfinished tracks at some moment, and whether the first has begun.
+pub spec data Lineup { tracks: List<Track>, is_on_air: Bool }
+
+pub spec fn RunningOrder.lineup_at(self, now: Size) -> Lineup {
+  unfinished = @remaining(now)
+  Lineup {
+    tracks: tracks_of(unfinished),
+    is_on_air: unfinished.size > 0 and unfinished[0].start < now,
+  }
+}
+
+pub spec fn Lineup.allows(self, change: Edit) -> Bool {
+  match change {
+    :add(track, place) => not @has(track.id) and @has_place(place)
+    :move(id, place) => @is_waiting(id) and @has_place(place)
+    :start(id) => @is_waiting(id)
+    :remove(id) | :set_standby(id, _) => @has(id)
+  }
+}
+
+spec fn Lineup.has(self, id: Int) -> Bool {
+  any track in @tracks { track.id == id }
+}
+
+spec fn Lineup.is_playing(self, id: Int) -> Bool {
+  @is_on_air and @tracks.size > 0 and @tracks[0].id == id
+}
+
+spec fn Lineup.is_waiting(self, id: Int) -> Bool { @has(id) and not @is_playing(id) }
+
+spec fn Lineup.has_place(self, place: Place) -> Bool {
+  if place is :before(id) { @is_waiting(id) } else { true }
+}
+
+// Whether this edit drops the rest of the track that's on the air.
+spec fn Lineup.is_cut_by(self, change: Edit) -> Bool {
+  change is :start(_) or (change is :remove(id) and @is_playing(id))
+}
+
+// The tracks that an allowed edit leaves, in order.
+spec fn Lineup.tracks_after(self, change: Edit) -> [Track] {
+  if change is :add(track, place) { return @with_track(track, place) }
+  at = @tracks.find_where(track => track.id == change.subject()) else return @tracks
+  track = @tracks[at]
+  others = Lineup { ..self, tracks: @tracks.without(at) }
+  match change {
+    :move(id, place) => if place == :before(id) { @tracks } else { others.with_track(track, place) }
+    :start(_) => [track] + others.tracks[others.first_waiting()..]
+    :set_standby(_, is_on_standby) => @tracks.with_item_at(at, Track { ..track, is_on_standby })
+    else => others.tracks
+  }
+}
+
+spec fn Lineup.with_track(self, track: Track, place: Place) -> [Track] {
+  at = match place {
+    :next => @first_waiting()
+    :before(id) => @tracks.find_where(other => other.id == id) else @tracks.size
+    :last => @tracks.size
+  }
+
+  @tracks[..at] + [track] + @tracks[at..]
+}
+
+spec fn Lineup.first_waiting(self) -> Int {
+  if @is_on_air and @tracks.size > 0 { 1 } else { 0 }
 }
