@@ -76,6 +76,7 @@ pub type RunningOrder {
 
   // No track is in the order twice.
   claim @entries.all_distinct(entry => entry.track.id)
+  claim @standby == @entries.filter(entry => entry.track.is_on_standby)
 
 pub fn RunningOrder.new(tracks: [Track]) -> RunningOrder fails Refusal {
   claim succeeds == has_distinct_ids(tracks)
@@ -126,6 +127,14 @@ fn RunningOrder.finished_count(self, time: Size) -> Size {
 
 // Returns the entries that are on standby, and that start after this time.
 pub fn RunningOrder.standby_after(self, time: Size) -> [Entry] {
+  claim every entry in result { @entries.has(entry) and entry.start > time }
+  claim every entry in @entries {
+    if entry.track.is_on_standby and entry.start > time { result.has(entry) }
+  }
+
+  claim is_in_time_order(result)
+
+  prove is_in_time_order(@standby)
   @standby[@standby.partition_point(entry => entry.start <= time)..]
 }
 
@@ -140,9 +149,19 @@ pub type Revision {
   // The new entry of the track that the edit is about.
   subject: Entry?,
 }
+  claim @before.lineup_at(@now).allows(@change) and is_edited(@before, @now, @change, @after)
+  claim match @subject {
+    some(entry) => entry.track.id == @change.subject() and @after.entries.has(entry)
+    none => every entry in @after.entries { entry.track.id != @change.subject() }
+  }
 
 pub fn Revision.new(take before: Frozen<RunningOrder>, now: Size, change: Edit) -> Revision
     fails Refusal {
+  claim succeeds == before.lineup_at(now).allows(change)
+  claim if succeeds {
+    result.before == before and result.now == now and result.change == change
+  }
+
   after = before.edited(now, change)
   id = change.subject()
   subject = copy after.entries.first_where(entry => entry.track.id == id)
@@ -152,12 +171,27 @@ pub fn Revision.new(take before: Frozen<RunningOrder>, now: Size, change: Edit) 
 // Returns the new entry of the track that was to be playing at this time, or none if it has left
 // the order.
 pub fn Revision.new_entry_for(self, time: Size) -> Entry? {
+  claim every was in @before.entries {
+    if @now <= time and was.start <= time < was.start + was.track.blocks {
+      match result {
+        some(entry) => @after.entries.has(entry)
+          and (entry.track.id, entry.track.blocks) == (was.track.id, was.track.blocks)
+          and entry.start + time - was.start >= @now
+        none => every entry in @after.entries { entry.track.id != was.track.id }
+      }
+    }
+  }
+
   old_position = @before.finished_count(time)
   id = @before.entries[old_position].track.id
   if id == @change.subject() { return @subject }
 
   // An edit shifts any other track by at most one place.
   position = old_position - @before.finished_count(@now)
+  spec lineup = @before.lineup_at(@now)
+  proof keeps_tracks(lineup, @change)
+  prove if @now <= time { lineup.tracks[position].id == id }
+  prove every i, entry in @after.entries { entry.track == lineup.tracks_after(@change)[i] }
   nearby = @after.entries[max(position - 1, 0)..min(position + 2, @after.entries.size)]
   nearby.first_where(entry => entry.track.id == id)
 }

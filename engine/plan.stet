@@ -1,7 +1,9 @@
 // Decides which block each buffer should hold. A plan is a plain value, and knows nothing of
 // threads or of the samples themselves.
 
-import ./order { Block, Edit, Entry, Refusal, Revision, RunningOrder }
+part proofs/plan
+
+import ./order { Block, Edit, Entry, Refusal, Revision, RunningOrder, is_edited }
 import ./sheet { Sheet }
 
 // Each buffer needs a lock of its own, and the runtime may share locks within a longer list.
@@ -49,8 +51,20 @@ pub type Plan {
   pub readonly counts: Counts,
   openings: Openings,
 } where buffers.size <= max_buffers
+  claim @order.start() <= @now
+
+  // Each buffer's block is still to play, and is down for the time at which the order plays it.
+  claim every buffer in @buffers {
+    if buffer is :holds(cue, _) { cue.due >= @now and is_in_order(cue, @order.entries) }
+  }
+
+  // No two buffers hold the same block.
+  claim has_no_repeats(@buffers)
 
 pub fn Plan.new(take order: RunningOrder, buffers: BufferCount, openings: Openings) -> Plan {
+  proved require order.start() == 0
+  claim result.order.value == order and result.now == 0 and result.buffers.size == buffers
+
   Plan {
     order: Frozen.of(order),
     now: 0,
@@ -82,6 +96,7 @@ pub fn Plan.advance_to(edit self, time: Size) {
 
   // Only blocks whose time has passed lose their buffers, and a loader never loses its own.
   claim @now == time and @buffers.size == old @buffers.size
+  claim @order == old @order and @openings == old @openings
   claim every position, before in old @buffers {
     after = @buffers[position]
     is_lent(after) == is_lent(before)
@@ -119,13 +134,21 @@ fn released(progress: Progress) -> Buffer {
 
 // Works out an edit of the running order, for `apply` to make.
 pub fn Plan.revise(self, change: Edit) -> Revision fails Refusal {
+  claim succeeds == @order.lineup_at(@now).allows(change)
+  claim if succeeds {
+    result.before == @order and result.now == @now and result.change == change
+  }
+
   Revision.new(@order, @now, change)
 }
 
 // Edits the running order. Every block keeps its buffer, unless its track has left the order.
 // Returns false if the revision was worked out for another time or another order.
 pub fn Plan.apply(edit self, revision: Revision) -> Bool {
+  claim result == (revision.now == old @now and revision.before == old @order)
   claim if not result { identical(self, old self) }
+  claim identical(self, Plan { ..old self, order: @order, buffers: @buffers })
+  claim if result { is_edited(old @order, @now, revision.change, @order) }
   claim @buffers.size == old @buffers.size
   claim if result {
     every position, before in old @buffers {
@@ -192,6 +215,11 @@ pub fn Plan.take_job(edit self) -> Job? {
     }
   }
 
+  // The block is one that's still to play, and that no buffer held.
+  claim if result is some(job) and @buffers[job.buffer] is :holds(gained, _) {
+    is_missing(old self, gained)
+  }
+
   // A block is given up only for one that's needed earlier.
   claim if result is some(job)
       and (old @buffers)[job.buffer] is :holds(lost, _)
@@ -248,6 +276,8 @@ pub fn Plan.is_settled(self) -> Bool {
 // Within the running order, and within each opening, need only grows. So the answer is the first
 // missing block of one of those.
 fn Plan.soonest_missing(self, outlook: Outlook) -> Cue? {
+  claim if result is some(cue) { is_missing(self, cue) }
+
   gap = @first_gap(@now)
   entry = try @order.remaining(gap).first()
   var soonest = cue_for(entry, gap - entry.start)
@@ -256,6 +286,8 @@ fn Plan.soonest_missing(self, outlook: Outlook) -> Cue? {
   if @openings.blocks == 0 { return soonest }
   if @order.remaining(@now).get(1) is some(next) { @consider_opening(next, outlook, edit soonest) }
   for standby in @order.standby_after(@now) {
+    invariant is_missing(self, soonest)
+
     // No later opening can be needed sooner. This ends the loop after at most one pass per buffer.
     if outlook.need(soonest) <= @openings.lead { break }
     @consider_opening(standby, outlook, edit soonest)
@@ -265,6 +297,9 @@ fn Plan.soonest_missing(self, outlook: Outlook) -> Cue? {
 }
 
 fn Plan.consider_opening(self, entry: Entry, outlook: Outlook, edit soonest: Cue) {
+  proved require @order.entries.has(entry) and entry.start >= @now
+  claim soonest == old soonest or is_missing(self, soonest)
+
   missing = cue_for(entry, @first_gap(entry.start) - entry.start)
   if missing.due < entry.end() and outlook.is_sooner(missing, soonest) { soonest = missing }
 }
@@ -272,13 +307,21 @@ fn Plan.consider_opening(self, entry: Entry, outlook: Outlook, edit soonest: Cue
 // Returns the first time, from `start` on, for which no buffer has a block. There are too few
 // buffers to cover more than `max_buffers` times in a row, so the cost doesn't depend on the order.
 fn Plan.first_gap(self, start: Size) -> Size {
+  claim result >= start and not is_covered(@buffers, result)
+  claim every time in start..result { is_covered(@buffers, time) }
+
   var is_held = [false; max_buffers]
-  for buffer in @buffers {
+  for at, buffer in @buffers {
+    invariant every offset in 0..max_buffers {
+      is_held[offset] == is_covered(@buffers[..at], start + offset)
+    }
+
     if buffer is :holds(cue, _) and start <= cue.due < start + max_buffers {
       is_held[cue.due - start] = true
     }
   }
 
+  proof covers_at_most_its_size(@buffers, start)
   start + (is_held.find(false) else max_buffers)
 }
 
@@ -297,6 +340,42 @@ fn Plan.buffer_for(self, wanted: Cue, outlook: Outlook) -> Size? {
 }
 
 // The claims above use these definitions, which are kept apart from the code that they check.
+
+// Whether this is a block of one of these tracks, with the time at which it plays.
+spec fn is_in_order(cue: Cue, entries: [Entry]) -> Bool {
+  any entry in entries { is_of_entry(cue, entry) }
+}
+
+spec fn is_of_entry(cue: Cue, entry: Entry) -> Bool {
+  cue.block.track == entry.track.id
+    and cue.block.index < entry.track.blocks
+    and cue.due == entry.start + cue.block.index
+    and cue.is_on_standby == entry.track.is_on_standby
+}
+
+spec fn holds_block(buffer: Buffer, block: Block) -> Bool {
+  buffer is :holds(cue, _) and cue.block == block
+}
+
+// Whether some buffer has the block that plays at this time.
+spec fn is_covered(buffers: [Buffer], time: Int) -> Bool {
+  any buffer in buffers { buffer is :holds(cue, _) and cue.due == time }
+}
+
+// Whether this block is still to play, and no buffer holds it or is being filled with it.
+spec fn is_missing(plan: Plan, cue: Cue) -> Bool {
+  cue.due >= plan.now
+    and is_in_order(cue, plan.order.entries)
+    and every buffer in plan.buffers { not holds_block(buffer, cue.block) }
+}
+
+spec fn has_no_repeats(buffers: [Buffer]) -> Bool {
+  every j in 0..buffers.size {
+    every i in 0..j {
+      not (buffers[i] is :holds(cue, _) and holds_block(buffers[j], cue.block))
+    }
+  }
+}
 
 // Whether a loader may be writing to this buffer.
 spec fn is_lent(buffer: Buffer) -> Bool { buffer is :holds(_, :loading) | :abandoned }
