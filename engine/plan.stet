@@ -183,6 +183,8 @@ fn cue_for(entry: Entry, index: Size) -> Cue {
 data Outlook { now: Size, next_start: Size, openings: Openings }
 
 fn Plan.outlook(self) -> Outlook {
+  claim is_outlook_of(self, result)
+
   next_start = if @order.remaining(@now).first() is some(current) { current.end() } else { @now }
   Outlook { now: @now, next_start, openings: @openings }
 }
@@ -205,6 +207,7 @@ fn Outlook.is_sooner(self, a: Cue, b: Cue) -> Bool { (@need(a), a.due) < (@need(
 // or if no buffer can be spared for it.
 pub fn Plan.take_job(edit self) -> Job? {
   claim if result is none { identical(self, old self) }
+  claim identical(self, Plan { ..old self, buffers: @buffers, counts: @counts })
   claim @buffers.size == old @buffers.size
   claim every position, before in old @buffers {
     after = @buffers[position]
@@ -215,9 +218,23 @@ pub fn Plan.take_job(edit self) -> Job? {
     }
   }
 
-  // The block is one that's still to play, and that no buffer held.
+  // The block was missing, and no missing block is needed sooner.
   claim if result is some(job) and @buffers[job.buffer] is :holds(gained, _) {
-    is_missing(old self, gained)
+    is_soonest_missing(old self, gained)
+  }
+
+  // A loader is turned away only if no buffer can be spared for any missing block.
+  claim if result is none {
+    every cue: Cue {
+      if is_missing(self, cue) {
+        every buffer in @buffers { not can_spare(self, buffer, cue) }
+      }
+    }
+  }
+
+  // An empty buffer is used if there is one, and otherwise the one whose block is needed last.
+  claim if result is some(job) and (old @buffers)[job.buffer] is :holds(lost, _) {
+    every buffer in old @buffers { not can_spare(old self, buffer, lost) }
   }
 
   // A block is given up only for one that's needed earlier.
@@ -232,6 +249,13 @@ pub fn Plan.take_job(edit self) -> Job? {
       and (old @buffers)[job.buffer] is :holds(lost, _)
       and @buffers[job.buffer] is :holds(gained, _) {
     lost.due > old @now + old @openings.lead or gained.due < lost.due
+  }
+
+  // Nor does a guess go ahead of such a block.
+  claim if result is some(job) and @buffers[job.buffer] is :holds(gained, _) {
+    every cue: Cue {
+      if is_missing(old self, cue) and cue.due <= @now + @openings.lead { gained.due <= cue.due }
+    }
   }
 
   outlook = @outlook()
@@ -276,17 +300,43 @@ pub fn Plan.is_settled(self) -> Bool {
 // Within the running order, and within each opening, need only grows. So the answer is the first
 // missing block of one of those.
 fn Plan.soonest_missing(self, outlook: Outlook) -> Cue? {
-  claim if result is some(cue) { is_missing(self, cue) }
+  proved require is_outlook_of(self, outlook)
+  claim match result {
+    some(cue) => is_soonest_missing(self, cue)
+    none => every cue: Cue { not is_missing(self, cue) }
+  }
 
+  proof missing_is_uncovered(self)
   gap = @first_gap(@now)
   entry = try @order.remaining(gap).first()
   var soonest = cue_for(entry, gap - entry.start)
+  prove is_missing(self, soonest)
+  prove every cue: Cue {
+    if is_missing(self, cue) { cue.due >= gap }
+  }
 
   // With no openings, nothing would end the loop below early.
   if @openings.blocks == 0 { return soonest }
   if @order.remaining(@now).get(1) is some(next) { @consider_opening(next, outlook, edit soonest) }
-  for standby in @order.standby_after(@now) {
+  standbys = @order.standby_after(@now)
+  prove every cue: Cue {
+    if is_missing(self, cue) and goes_before(self, cue, soonest) {
+      cue.is_on_standby
+        and is_protected(self, cue)
+        and cue.due - cue.block.index > @now
+        and cue.due > soonest.due
+    }
+  }
+
+  for at, standby in standbys {
     invariant is_missing(self, soonest)
+    invariant every cue: Cue {
+      if is_missing(self, cue) and goes_before(self, cue, soonest) {
+        cue.due > soonest.due
+          and is_protected(self, cue)
+          and any i in at..standbys.size { is_of_entry(cue, standbys[i]) }
+      }
+    }
 
     // No later opening can be needed sooner. This ends the loop after at most one pass per buffer.
     if outlook.need(soonest) <= @openings.lead { break }
@@ -297,10 +347,25 @@ fn Plan.soonest_missing(self, outlook: Outlook) -> Cue? {
 }
 
 fn Plan.consider_opening(self, entry: Entry, outlook: Outlook, edit soonest: Cue) {
-  proved require @order.entries.has(entry) and entry.start >= @now
-  claim soonest == old soonest or is_missing(self, soonest)
+  proved require @order.entries.has(entry) and entry.start >= @now and is_missing(self, soonest)
+  proved require is_outlook_of(self, outlook)
+  claim soonest == old soonest
+    or (is_of_entry(soonest, entry)
+      and is_missing(self, soonest)
+      and goes_before(self, soonest, old soonest))
+  claim every cue: Cue {
+    if is_missing(self, cue) and is_of_entry(cue, entry) { not goes_before(self, cue, soonest) }
+  }
 
+  proof missing_is_uncovered(self)
   missing = cue_for(entry, @first_gap(entry.start) - entry.start)
+  prove if missing.due < entry.end() { is_missing(self, missing) }
+  prove every cue: Cue {
+    if is_missing(self, cue) and is_of_entry(cue, entry) {
+      cue.due >= missing.due and not goes_before(self, cue, missing)
+    }
+  }
+
   if missing.due < entry.end() and outlook.is_sooner(missing, soonest) { soonest = missing }
 }
 
@@ -327,8 +392,28 @@ fn Plan.first_gap(self, start: Size) -> Size {
 
 // Returns an empty buffer, or else the one whose block is needed last, if that's after `wanted`.
 fn Plan.buffer_for(self, wanted: Cue, outlook: Outlook) -> Size? {
+  proved require is_outlook_of(self, outlook) and is_in_order(wanted, @order.entries)
+  claim match result {
+    some(position) => position < @buffers.size and can_spare(self, @buffers[position], wanted)
+    none => every buffer in @buffers { not can_spare(self, buffer, wanted) }
+  }
+
+  claim if result is some(position) and @buffers[position] is :holds(lost, _) {
+    every buffer in @buffers { not can_spare(self, buffer, lost) }
+  }
+
   var chosen: Size? = none, latest = wanted
   for position, buffer in @buffers {
+    invariant is_in_order(latest, @order.entries)
+    invariant every earlier in @buffers[..position] { not can_spare(self, earlier, latest) }
+    invariant match chosen {
+      some(at) => at < position
+        and @buffers[at] is :holds(cue, _)
+        and cue == latest
+        and not is_lent(@buffers[at])
+      none => latest == wanted
+    }
+
     match buffer {
       :empty => return position
       :holds(_, :loading) | :abandoned => {}
@@ -384,22 +469,49 @@ spec fn is_ready_before(buffer: Buffer, time: Int) -> Bool {
   buffer is :holds(cue, :ready) and cue.due < time
 }
 
+// Whether a block is in the opening of the next track, or of one that's on standby.
+spec fn is_protected(plan: Plan, cue: Cue) -> Bool {
+  cue.block.index < plan.openings.blocks and (cue.is_on_standby or is_next(plan, cue.block.track))
+}
+
+spec fn is_next(plan: Plan, id: Int) -> Bool {
+  unfinished = plan.order.remaining(plan.now)
+  unfinished.size > 1 and unfinished[1].track.id == id
+}
+
+spec fn is_outlook_of(plan: Plan, outlook: Outlook) -> Bool {
+  outlook.now == plan.now
+    and outlook.openings == plan.openings
+    and every entry in plan.order.entries {
+      (entry.start == outlook.next_start) == is_next(plan, entry.track.id)
+    }
+}
+
 // The time at which a block is needed: when it's due, or sooner if it's in a protected opening.
 spec fn time_needed(plan: Plan, cue: Cue) -> Int {
-  unfinished = plan.order.remaining(plan.now)
-  next_start = if unfinished.size > 0 {
-    unfinished[0].start + unfinished[0].track.blocks
-  } else {
-    plan.now
-  }
-
-  is_protected = cue.block.index < plan.openings.blocks
-    and (cue.is_on_standby or cue.due == next_start + cue.block.index)
-  if is_protected {
+  if is_protected(plan, cue) {
     min(cue.due, plan.now + plan.openings.lead + cue.block.index)
   } else {
     cue.due
   }
+}
+
+// Whether `a` is needed before `b`, or else is needed with it and plays first.
+spec fn goes_before(plan: Plan, a: Cue, b: Cue) -> Bool {
+  time_needed(plan, a) < time_needed(plan, b)
+    or (time_needed(plan, a) == time_needed(plan, b) and a.due < b.due)
+}
+
+spec fn is_soonest_missing(plan: Plan, cue: Cue) -> Bool {
+  is_missing(plan, cue) and every other: Cue {
+    not (is_missing(plan, other) and goes_before(plan, other, cue))
+  }
+}
+
+// Whether this buffer is empty, or has finished loading a block that's needed later than `cue`.
+spec fn can_spare(plan: Plan, buffer: Buffer, cue: Cue) -> Bool {
+  :holds(held, progress) = buffer else return buffer is :empty
+  progress is not :loading and time_needed(plan, held) > time_needed(plan, cue)
 }
 
 // After an edit, a buffer has the same block, due at its track's new place. It has lost its block

@@ -13,3 +13,12 @@ proof fn covers_at_most_its_size(buffers: [Buffer], start: Int) {
 spec fn due_of(buffer: Buffer) -> Int {
   if buffer is :holds(cue, _) { cue.due } else { -1 }
 }
+
+// A block and its time name each other, so a search by time finds the missing blocks.
+proof fn missing_is_uncovered(plan: Plan) {
+  claim every cue: Cue {
+    if cue.due >= plan.now and is_in_order(cue, plan.order.entries) {
+      is_missing(plan, cue) == not is_covered(plan.buffers, cue.due)
+    }
+  }
+}
