@@ -63,7 +63,8 @@ pub type Plan {
 
 pub fn Plan.new(take order: RunningOrder, buffers: BufferCount, openings: Openings) -> Plan {
   proved require order.start() == 0
-  claim result.order.value == order and result.now == 0 and result.buffers.size == buffers
+  claim result.order.value == order and result.now == 0 and result.openings == openings
+  claim result.buffers == List.filled(buffers, Buffer.empty) and result.counts == Counts {}
 
   Plan {
     order: Frozen.of(order),
@@ -88,6 +89,27 @@ pub fn Plan.sheet(self) -> Sheet {
 
   dues = @buffers.map(buffer => if buffer is :holds(cue, :ready) { some(cue.due) } else { none })
   Sheet { dues, end: @order.end }
+}
+
+// A sheet plays exactly the running order, for as long as the player goes on using it.
+pub proof fn sheet_plays_the_order(plan: Plan, time: Size) {
+  require time >= plan.now
+
+  // A block that's due is played from a buffer that has it ready, or else is silence.
+  claim every entry in plan.order.entries {
+    if entry.start <= time < entry.start + entry.track.blocks {
+      block = Block { track: entry.track.id, index: time - entry.start }
+      match plan.sheet().source_at(time) {
+        :buffer(position) => has_ready(plan.buffers[position], block)
+        :silence => every buffer in plan.buffers { not has_ready(buffer, block) }
+        :off_air => false
+      }
+    }
+  }
+
+  // If no block is due, the show is off the air.
+  claim plan.sheet().source_at(time) == :off_air
+    or any entry in plan.order.entries { entry.start <= time < entry.start + entry.track.blocks }
 }
 
 // Accounts for the blocks that the player has passed, and frees their buffers.
@@ -207,7 +229,7 @@ fn Outlook.is_sooner(self, a: Cue, b: Cue) -> Bool { (@need(a), a.due) < (@need(
 // or if no buffer can be spared for it.
 pub fn Plan.take_job(edit self) -> Job? {
   claim if result is none { identical(self, old self) }
-  claim identical(self, Plan { ..old self, buffers: @buffers, counts: @counts })
+  claim keeps_the_show(old self, self)
   claim @buffers.size == old @buffers.size
   claim every position, before in old @buffers {
     after = @buffers[position]
@@ -269,6 +291,7 @@ pub fn Plan.take_job(edit self) -> Job? {
 // Records the end of a job. A block that couldn't be read keeps its buffer, as silence. Otherwise
 // it would be the soonest missing block again, and one bad file could tie up every loader.
 pub fn Plan.finish_job(edit self, buffer: Size, was_read: Bool) {
+  claim keeps_the_show(old self, self)
   claim @buffers.size == old @buffers.size
   claim every position, before in old @buffers {
     if position != buffer {
@@ -442,6 +465,10 @@ spec fn holds_block(buffer: Buffer, block: Block) -> Bool {
   buffer is :holds(cue, _) and cue.block == block
 }
 
+spec fn has_ready(buffer: Buffer, block: Block) -> Bool {
+  buffer is :holds(cue, :ready) and cue.block == block
+}
+
 // Whether some buffer has the block that plays at this time.
 spec fn is_covered(buffers: [Buffer], time: Int) -> Bool {
   any buffer in buffers { buffer is :holds(cue, _) and cue.due == time }
@@ -460,6 +487,15 @@ spec fn has_no_repeats(buffers: [Buffer]) -> Bool {
       not (buffers[i] is :holds(cue, _) and holds_block(buffers[j], cue.block))
     }
   }
+}
+
+// A loader's step doesn't change what plays when, or the record of what has played.
+spec fn keeps_the_show(before: Plan, after: Plan) -> Bool {
+  after.order == before.order
+    and after.now == before.now
+    and after.openings == before.openings
+    and after.counts.played == before.counts.played
+    and after.counts.silent == before.counts.silent
 }
 
 // Whether a loader may be writing to this buffer.
