@@ -66,6 +66,9 @@ pub type RunningOrder {
 
   // The time just after the last block.
   pub readonly end: Size,
+
+  // How many edits led to this order. That tells a show's orders apart without comparing them.
+  pub readonly edition: Size,
 }
   // Tracks play back to back, with no gap or overlap.
   claim every i in 1..@entries.size {
@@ -94,12 +97,14 @@ pub fn RunningOrder.new(tracks: [Track]) -> RunningOrder fails Refusal {
     ids.add(track.id)
   }
 
-  lay_out(tracks, 0)
+  lay_out(tracks, 0, edition: 0)
 }
 
-fn lay_out(tracks: [Track], start: Size) -> RunningOrder {
+fn lay_out(tracks: [Track], start: Size, edition: Size) -> RunningOrder {
   proved require has_distinct_ids(tracks)
-  claim tracks_of(result.entries) == tracks and result.start() == start
+  claim tracks_of(result.entries) == tracks
+    and result.start() == start
+    and result.edition == edition
 
   var entries = List<Entry>(), end = start
   entries.reserve(tracks.size)
@@ -112,7 +117,12 @@ fn lay_out(tracks: [Track], start: Size) -> RunningOrder {
     end += track.blocks
   }
 
-  RunningOrder { standby: entries.filter(entry => entry.track.is_on_standby), entries, end }
+  RunningOrder {
+    standby: entries.filter(entry => entry.track.is_on_standby),
+    entries,
+    end,
+    edition,
+  }
 }
 
 // Returns the entries that haven't finished by this time.
@@ -168,30 +178,31 @@ pub fn Revision.new(take before: Frozen<RunningOrder>, now: Size, change: Edit) 
   Revision { before, now, change, after: Frozen.of(after), subject }
 }
 
-// Returns the new entry of the track that was to be playing at this time, or none if it has left
-// the order.
-pub fn Revision.new_entry_for(self, time: Size) -> Entry? {
-  claim every was in @before.entries {
-    if @now <= time and was.start <= time < was.start + was.track.blocks {
-      match result {
-        some(entry) => @after.entries.has(entry)
-          and (entry.track.id, entry.track.blocks) == (was.track.id, was.track.blocks)
-          and entry.start + time - was.start >= @now
-        none => every entry in @after.entries { entry.track.id != was.track.id }
-      }
-    }
+// Returns the new entry of this block's track, or none if that has left the order. `due` is when
+// the block was to play.
+pub fn Revision.new_entry_for(self, block: Block, due: Size) -> Entry? {
+  require due >= @now
+  claim match result {
+    some(entry) => @after.entries.has(entry)
+      and entry.track.id == block.track
+      and block.index < entry.track.blocks
+      and entry.start + block.index >= @now
+    none => every entry in @after.entries { entry.track.id != block.track }
   }
 
-  old_position = @before.finished_count(time)
-  id = @before.entries[old_position].track.id
-  if id == @change.subject() { return @subject }
-
-  // An edit shifts any other track by at most one place.
+  old_position = @before.finished_count(due)
+  was = @before.entries[old_position]
+  id = was.track.id
+  if id != block.track or was.start + block.index != due { panic("the revision is another show's") }
   position = old_position - @before.finished_count(@now)
+
   spec lineup = @before.lineup_at(@now)
   proof keeps_tracks(lineup, @change)
-  prove if @now <= time { lineup.tracks[position].id == id }
+  prove lineup.tracks[position] == was.track
   prove every i, entry in @after.entries { entry.track == lineup.tracks_after(@change)[i] }
+
+  // An edit shifts any track but its subject by at most one place.
+  if id == @change.subject() { return @subject }
   nearby = @after.entries[max(position - 1, 0)..min(position + 2, @after.entries.size)]
   nearby.first_where(entry => entry.track.id == id)
 }
@@ -226,7 +237,7 @@ fn RunningOrder.edited(self, now: Size, change: Edit) -> RunningOrder fails Refu
 
   draft.apply(change)
   proof keeps_tracks(@lineup_at(now), change)
-  lay_out(draft.tracks, now - draft.played)
+  lay_out(draft.tracks, now - draft.played, @edition + 1)
 }
 
 // The unfinished tracks during an edit, and how many blocks of the first have played.
@@ -313,7 +324,8 @@ pub spec fn RunningOrder.start(self) -> Int {
 pub spec fn is_edited(before: RunningOrder, now: Size, change: Edit, after: RunningOrder) -> Bool {
   lineup = before.lineup_at(now)
   plays_on = lineup.is_on_air and not lineup.is_cut_by(change)
-  tracks_of(after.entries) == lineup.tracks_after(change)
+  after.edition == before.edition + 1
+    and tracks_of(after.entries) == lineup.tracks_after(change)
     and after.start() == if plays_on { before.remaining(now)[0].start } else { now }
 }
 

@@ -165,12 +165,12 @@ pub fn Plan.revise(self, change: Edit) -> Revision fails Refusal {
 }
 
 // Edits the running order. Every block keeps its buffer, unless its track has left the order.
-// Returns false if the revision was worked out for another time or another order.
+// Returns false if the revision was worked out for another time or another edition of the order.
 pub fn Plan.apply(edit self, revision: Revision) -> Bool {
-  claim result == (revision.now == old @now and revision.before == old @order)
+  claim result == (revision.now == old @now and revision.before.edition == old @order.edition)
   claim if not result { identical(self, old self) }
   claim identical(self, Plan { ..old self, order: @order, buffers: @buffers })
-  claim if result { is_edited(old @order, @now, revision.change, @order) }
+  claim if result { is_edited(revision.before, @now, revision.change, @order) }
   claim @buffers.size == old @buffers.size
   claim if result {
     every position, before in old @buffers {
@@ -178,11 +178,10 @@ pub fn Plan.apply(edit self, revision: Revision) -> Bool {
     }
   }
 
-  // Two copies of one Frozen are compared by their address.
-  if revision.now != @now or revision.before != @order { return false }
+  if revision.now != @now or revision.before.edition != @order.edition { return false }
   for edit buffer in @buffers {
     if buffer is :holds(cue, progress) {
-      buffer = match revision.new_entry_for(cue.due) {
+      buffer = match revision.new_entry_for(cue.block, cue.due) {
         some(entry) => :holds(cue_for(entry, cue.block.index), progress)
         none => released(progress)
       }

@@ -3,6 +3,8 @@
 // second of the show, so a silent block means that the loaders were kept from their turns.
 
 import tasks
+import ../engine/order { RunningOrder }
+import ../engine/plan { Plan }
 import ../playout { Block, Edit, Openings, Player, Presenter, Settings, Storage, Track }
 
 const block_time = 2ms
@@ -30,15 +32,20 @@ fn main() -> u8 {
       _ => {},
     ),
     plays_in_full("edits retried", settings, make_slow_edits),
+    applies_quickly(:remove(0)),
+    applies_quickly(:move(1, :last)),
   ]
 
   if passed.has(false) { 1 } else { 0 }
 }
 
 // Every other track is on standby.
+fn long_order() -> List<Track> {
+  List.filled_by(track_count, id => Track { id, blocks: 18_000, is_on_standby: id % 2 == 1 })
+}
+
 fn plays_in_full(name: Str, chosen: Settings, present: concurrent fn(Presenter)) -> Bool {
-  tracks =
-    List.filled_by(track_count, id => Track { id, blocks: 18_000, is_on_standby: id % 2 == 1 })
+  tracks = long_order()
   counts = with Storage = InstantStorage {} { playout.run(chosen, tracks, play, present) }
   Console.print("{name}: {counts}")
   counts.played == blocks
@@ -64,4 +71,24 @@ fn make_slow_edits(presenter: Presenter) {
       }
     }
   })
+}
+
+// An edit holds the turn while it's applied. That has to cost far less than working it out, even if
+// the buffers hold a track that has left the order or gone to its far end.
+fn applies_quickly(change: Edit) -> Bool {
+  var plan = Plan.new(RunningOrder.new(long_order()), settings.buffers, settings.openings)
+  while plan.take_job() is not none {}
+  (revising, applying) = List.filled_by(5, _ => time_edit(plan, change)).min_by(times => times.1)
+    else panic("it was timed")
+  Console.print("{change}: worked out in {revising}, and applied in {applying}")
+  applying * 20 < revising
+}
+
+fn time_edit(plan: Plan, change: Edit) -> (Duration, Duration) {
+  var draft = copy plan
+  start = Clock.monotonic()
+  revision = draft.revise(change) catch _ { panic("the edit was refused") }
+  revised = Clock.monotonic()
+  if not draft.apply(revision) { panic("the revision was out of date") }
+  (revised - start, Clock.monotonic() - revised)
 }
