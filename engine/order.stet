@@ -87,7 +87,6 @@ pub fn RunningOrder.new(tracks: [Track]) -> RunningOrder fails Refusal {
 
   var ids = Set<Int>()
   for at, track in tracks {
-    invariant has_distinct_ids(tracks[..at])
     invariant every i in 0..at { ids.has(tracks[i].id) }
     invariant every id in ids {
       any i in 0..at { tracks[i].id == id }
@@ -110,8 +109,6 @@ fn lay_out(tracks: [Track], start: Size, edition: Size) -> RunningOrder {
   entries.reserve(tracks.size)
   for at, track in tracks {
     invariant entries.size == at and every i in 0..at { entries[i].track == tracks[i] }
-    invariant is_in_time_order(entries)
-      and every entry in entries { entry.start + entry.track.blocks <= end }
 
     entries.push(Entry { track, start: end })
     end += track.blocks

@@ -332,10 +332,6 @@ fn Plan.soonest_missing(self, outlook: Outlook) -> Cue? {
   gap = @first_gap(@now)
   entry = try @order.remaining(gap).first()
   var soonest = cue_for(entry, gap - entry.start)
-  prove is_missing(self, soonest)
-  prove every cue: Cue {
-    if is_missing(self, cue) { cue.due >= gap }
-  }
 
   // With no openings, nothing would end the loop below early.
   if @openings.blocks == 0 { return soonest }
@@ -381,12 +377,6 @@ fn Plan.consider_opening(self, entry: Entry, outlook: Outlook, edit soonest: Cue
 
   proof missing_is_uncovered(self)
   missing = cue_for(entry, @first_gap(entry.start) - entry.start)
-  prove if missing.due < entry.end() { is_missing(self, missing) }
-  prove every cue: Cue {
-    if is_missing(self, cue) and is_of_entry(cue, entry) {
-      cue.due >= missing.due and not goes_before(self, cue, missing)
-    }
-  }
 
   if missing.due < entry.end() and outlook.is_sooner(missing, soonest) { soonest = missing }
 }

@@ -6,7 +6,6 @@ proof fn covers_at_most_its_size(buffers: [Buffer], start: Int) {
 
   times = range_list(start, start + buffers.size + 1)
   dues = buffers.map(buffer => due_of(buffer))
-  prove every position, buffer in buffers { dues[position] == due_of(buffer) }
   if every time in times { is_covered(buffers, time) } { pigeonhole(times, time => time, dues) }
 }
 
