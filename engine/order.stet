@@ -123,7 +123,14 @@ fn lay_out(tracks: [Track], start: Size, edition: Size) -> RunningOrder {
 }
 
 // Returns the entries that haven't finished by this time.
-pub fn RunningOrder.remaining(self, time: Size) -> [Entry] { @entries[@finished_count(time)..] }
+pub fn RunningOrder.remaining(self, time: Size) -> [Entry] {
+  claim result == @entries[@entries.size - result.size..]
+  claim every i, entry in @entries {
+    (i >= @entries.size - result.size) == (entry.start + entry.track.blocks > time)
+  }
+
+  @entries[@finished_count(time)..]
+}
 
 fn RunningOrder.finished_count(self, time: Size) -> Size {
   claim result <= @entries.size
