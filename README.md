@@ -63,28 +63,46 @@ other threads that wait or retry. engine/handover.stet has the details. An edit 
 the presenter takes a turn, so a slow one doesn't hold up the loaders either.
 
 bench/main.stet times it. On a four-core virtual machine, with cold caches, a block takes the player
-about 2.5 µs. An edit takes about 35 µs among 100 tracks, and 260 µs among 10,000. It has to fit
+about 1.5 µs. An edit takes about 35 µs among 100 tracks, and 120 µs among 10,000. It has to fit
 between two blocks to take effect, so with 1 ms blocks, edits start to lag at about 100,000 tracks.
 In a much longer order, one may be retried until the player pauses. The show plays on meanwhile.
 
 ## What's proved, and what's tested
-Proved, of each step of the plan:
-- A loader's job displaces a block only for one that's needed strictly earlier. A block that's due
-  within the lead is displaced only for one that's due to play before it.
-- An edit leaves each block in its buffer, timed for its track's new place, unless that track has
-  left the order. A refused edit changes nothing. Tracks are laid out with no gap or overlap.
-- Time passing frees only the blocks whose time has passed, and counts every block of the order
-  that has passed as either played or silent.
-- A buffer that a loader has isn't given to another loader, or listed on a sheet. A sheet gives
-  silence only when no ready buffer is due.
+The proofs are about the running order and the plan, one step at a time, and they stop where the
+threads begin. These are proved:
+- **Edits.** Each edit gives the order that it should, and is refused just when it names a missing
+  track, repeats an id, or would move, restart or go ahead of the track on the air. Tracks are laid
+  out with no gap, overlap or repeat. The song on the air plays on unless it's removed or another is
+  started, and no waiting track is lost unless it's removed.
+- **Playing in order.** Each buffer's block is timed for its place in the current order, and no two
+  buffers hold the same block. At any time, a sheet sends the player to a ready buffer whose block
+  is the one that's due. It gives silence only if no buffer has that block ready, and `:off_air`
+  only if no block is due.
+- **Soonest first.** A loader's job is the missing block that's needed soonest, counting the
+  openings of the next track and those on standby as needed early. A loader is turned away only if
+  no buffer can be spared for any missing block. A missing block that's due within the lead goes
+  ahead of every block that's due after it.
+- **Giving up blocks.** A job uses an empty buffer if there is one. Otherwise it displaces the block
+  that's needed last, and only for one that's needed strictly earlier. A block that's due within the
+  lead is displaced only for one that's due before it. An edit leaves each block in its buffer
+  unless its track has left the order, and time passing frees only the blocks that it has passed.
+- **Counting.** Every block of the order that has passed is counted as either played or silent.
+- **Loaders' buffers.** A buffer that a loader has isn't given to another, or listed on a sheet.
 
 The compiler checks that `player.next` has no sleep, storage call or other wait. It takes two locks,
-and that nobody else is ever holding them is only tested. So are the following:
-- That edits give the right order, that a free loader takes the missing block that's needed soonest,
-  that the right tracks' openings count as needed early and are kept, and that the right samples
-  play. Random shows are compared with a plain model (checks/).
-- Everything about threads. Whole shows are raced in simulation, and on real threads that freeze
-  inside a sheet's or a buffer's lock (test/freezes.stet). Each buffer is played while the locks of
-  all the others are held, and again while the spare sheet's is (test/locks.stet).
+and that nobody else is ever holding them is only tested, as is everything else about threads:
+- Whole shows are raced in simulation and on real threads, and compared with a plain model
+  (checks/). That covers the handover of sheets, that the right samples play, and that an edit which
+  another has got ahead of is worked out again.
+- On real threads, writers freeze inside a sheet's or a buffer's lock until the player has gone on
+  (test/freezes.stet). Each buffer is also played while the locks of all the others are held, and
+  again while the spare sheet's is (test/locks.stet).
+- The loaders keep up among a million tracks, even while edits are being retried
+  (test/long_order.stet), and busy loaders don't keep an edit from its turn.
 
-Indexes, sums and the size of the player's slice are checked at run time.
+Also only tested are which reason a refusal gives, the counts of blocks given up and of failed
+reads, `status`, the end of the warm-up, and how many buffers it takes to hold every opening.
+
+Indexes, sums and the size of the player's slice are checked at run time. So is that an edit was
+worked out from an order that agrees with the buffers. The proofs say nothing of a call that fails
+such a check.
