@@ -187,3 +187,21 @@ test "the presenter sees what's ready, and why an edit is refused" with Storage 
     },
   )
 }
+
+test "with no lead, standby tracks still leave a buffer for the song on the air"
+    with Storage = SlowStorage { latency: 1ms } {
+  sim.set_max_delay(0ms)
+  _ = run(
+    Settings { ..settings, openings: Openings { blocks: 2, lead: 0 } },
+    tracks_of(List.filled(9, Length(5))).map(track => Track { ..track, is_on_standby: true }),
+    (edit player) => {
+      _ = Timer.sleep(block_time)
+      listen(edit player, 8)
+    },
+    presenter => {
+      _ = presenter.apply(:add(Track { id: 0, blocks: 6 }, :next)) catch _ { panic("refused") }
+    },
+  )
+
+  expect heard() == "00000011"
+}
