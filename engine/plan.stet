@@ -279,6 +279,17 @@ pub fn Plan.take_job(edit self) -> Job? {
     }
   }
 
+  // Nor do guesses keep the buffers from the very next block, or from any other within the lead.
+  claim if result is none {
+    every cue: Cue {
+      if is_missing(self, cue) and (cue.due == @now or cue.due < @now + @openings.lead) {
+        every buffer in @buffers {
+          is_lent(buffer) or (buffer is :holds(held, _) and held.due < cue.due)
+        }
+      }
+    }
+  }
+
   outlook = @outlook()
   wanted = try @soonest_missing(outlook)
   buffer = try @buffer_for(wanted, outlook)
