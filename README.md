@@ -51,9 +51,10 @@ An edit is `:add(track, place)`, `:move(id, place)`, `:remove(id)`, `:start(id)`
 
 **Openings.** The next track, and any on standby, might be started early. So the first
 `openings.blocks` blocks of each count as needed as if it were to start `openings.lead` blocks from
-now. Set both to cover at least two reads, since every loader may have just begun one. With `n`
-tracks on standby, `lead + blocks * (n + 2)` buffers hold every opening, so the defaults allow for
-three. With fewer buffers, each track gets a shorter opening. There can be up to 128 buffers.
+now, and a lead of 0 counts as 1. Set both to cover at least two reads, since every loader may have
+just begun one. With `n` tracks on standby, `lead + blocks * (n + 2)` buffers hold every opening, so
+the defaults allow for three. With fewer buffers, each track gets a shorter opening. There can be up
+to 128 buffers.
 
 ## How the player avoids waiting
 The loaders and the presenter take turns to revise one plan (engine/plan.stet). Each revision is
@@ -81,7 +82,7 @@ threads begin. These are proved:
 - **Soonest first.** A loader's job is the missing block that's needed soonest, counting the
   openings of the next track and those on standby as needed early. A loader is turned away only if
   no buffer can be spared for any missing block. A missing block that's due within the lead goes
-  ahead of every block that's due after it.
+  ahead of every block that's due after it, and can take a buffer from any of those that's loaded.
 - **Giving up blocks.** A job uses an empty buffer if there is one. Otherwise it displaces the block
   that's needed last, and only for one that's needed strictly earlier. A block that's due within the
   lead is displaced only for one that's due before it. An edit leaves each block in its buffer

@@ -23,9 +23,10 @@ fn Judge.new(buffers: Int, openings: Openings) -> Judge {
 // Every block that's still to play, in order, with how soon it's needed.
 fn Judge.needs(self) -> Map<Block, Int> {
   var needs = Map<Block, Int>()
+  lead = max(@openings.lead, 1)
   for wait, block in @model.upcoming() {
     is_protected = @model.is_protected(block, @openings.blocks)
-    needs[block] = if is_protected { min(wait, @openings.lead + block.index) } else { wait }
+    needs[block] = if is_protected { min(wait, lead + block.index) } else { wait }
   }
 
   needs
@@ -163,10 +164,10 @@ test "given time, what's about to play is held, and so is every opening that the
   judge.settle()
 
   upcoming = judge.model.upcoming()
-  expect upcoming.first_items(min(lead, buffers)).all(block => judge.is_held(block))
+  expect upcoming.first_items(min(max(lead, 1), buffers)).all(block => judge.is_held(block))
 
   protected = upcoming.filter(block => judge.model.is_protected(block, blocks))
-  if buffers >= lead + blocks + protected.size {
+  if buffers >= max(lead, 1) + blocks + protected.size {
     expect protected.all(block => judge.is_held(block))
   }
 }

@@ -16,7 +16,8 @@ pub data Cue { block: Block, due: Size, is_on_standby: Bool }
 
 // Protects the tracks that might be started early, which are the next one and those on standby. The
 // first `blocks` blocks of each count as needed as if it were to start `lead` blocks from now. So
-// the `lead` blocks that are about to play always come before any of them.
+// the `lead` blocks that are about to play always come before any of them. A lead of 0 counts as 1,
+// or the openings could keep every buffer from the song that's on the air.
 pub data Openings { blocks: Size = 8, lead: Size = 8 }
 
 pub type Progress = loading | ready | unreadable
@@ -51,7 +52,7 @@ pub type Plan {
   pub readonly counts: Counts,
   openings: Openings,
 } where buffers.size <= max_buffers
-  claim @order.start() <= @now
+  claim @order.start() <= @now and @openings.lead >= 1
 
   // Each buffer's block is still to play, and is down for the time at which the order plays it.
   claim every buffer in @buffers {
@@ -63,7 +64,8 @@ pub type Plan {
 
 pub fn Plan.new(take order: RunningOrder, buffers: BufferCount, openings: Openings) -> Plan {
   proved require order.start() == 0
-  claim result.order.value == order and result.now == 0 and result.openings == openings
+  claim result.order.value == order and result.now == 0
+  claim result.openings == Openings { ..openings, lead: max(openings.lead, 1) }
   claim result.buffers == List.filled(buffers, Buffer.empty) and result.counts == Counts {}
 
   Plan {
@@ -71,7 +73,7 @@ pub fn Plan.new(take order: RunningOrder, buffers: BufferCount, openings: Openin
     now: 0,
     buffers: List.filled(buffers, Buffer.empty),
     counts: Counts {},
-    openings,
+    openings: Openings { ..openings, lead: max(openings.lead, 1) },
   }
 }
 

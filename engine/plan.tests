@@ -106,9 +106,9 @@ test "more standby tracks than buffers don't starve the track that's playing" {
 }
 
 test "a block isn't given up for one that's needed at the same time" {
-  var plan = plan_for([50, 50, 50, 50], 3, Openings { blocks: 1, lead: 0 })
+  var plan = plan_for([50, 50, 50, 50], 4, Openings { blocks: 1, lead: each(0, 1) })
   plan.make_edit(:set_standby(4, true))
-  expect plan.load_all() == [(1, 0), (2, 0), (4, 0)]
+  expect plan.load_all() == [(1, 0), (1, 1), (2, 0), (4, 0)]
   plan.make_edit(:set_standby(3, true))
   expect plan.take_job() is none
 }
