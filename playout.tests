@@ -205,3 +205,24 @@ test "with no lead, standby tracks still leave a buffer for the song on the air"
 
   expect heard() == "00000011"
 }
+
+// Has only this many samples for each block of track 2, as at the end of a file.
+type ShortStorage { samples_left: Size }
+
+ShortStorage is Storage {
+  fn read(self, block: Block, edit samples: [i16]) -> Storage.read {
+    written = if block.track == 2 { @samples_left } else { samples.size }
+    samples[..written].fill(i16(block.track))
+    :done
+  }
+}
+
+test "the rest of a short block is silence, and not some other block's audio"
+    with Storage = ShortStorage { samples_left: each(0..4) } {
+  written = Storage.samples_left
+  _ = run_unedited(Settings { ..settings, loaders: 1 }, tracks_of([1, 1]), (edit player) => {
+    var out = [i16(9); 4]
+    for _ in 0..2 { _ = player.next(edit out) }
+    expect out[..] == List.filled(written, i16(2)) + List.filled(4 - written, i16(0))
+  })
+}
