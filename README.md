@@ -44,7 +44,7 @@ demo/main.stet is a longer show, which draws the buffers as they're revised. Bui
 | `player.next(edit samples)` | Gets the next block: `:audio(block)`, `:silence` or `:off_air`. These calls are the show's clock, so make them at the pace of the audio. |
 | `presenter.apply(edit)` | Makes an edit between two blocks, and returns the time at which it took effect. |
 | `presenter.status()` | Returns the running order, how much of each track is ready, and the counts so far. |
-| `Storage.read(block, edit samples)` | The port that you provide. `simulated` has a slow one with made-up tunes. |
+| `Storage.read(block, edit samples)` | The port that you provide. Samples that it leaves alone are zeros. `simulated` has a slow one with made-up tunes. |
 
 An edit is `:add(track, place)`, `:move(id, place)`, `:remove(id)`, `:start(id)` or
 `:set_standby(id, on)`. A place is `:next`, `:before(id)` or `:last`.

@@ -43,7 +43,8 @@ pub data Settings {
 
 // Where the audio comes from. Every loader calls it, each from its own thread.
 pub port Storage {
-  // Fills `samples` with this block. A block that fails plays as silence, so retry in here.
+  // Writes this block to `samples`, which start as zeros, so a track's last block may stop short. A
+  // block that fails plays as silence, so retry in here.
   read(block: Block, edit samples: [i16]) within forever -> done | failed
 }
 
@@ -167,6 +168,7 @@ fn load(settings: Settings) {
 }
 
 fn do_job(job: Job, edit samples: [i16]) fails desk.Canceled {
+  samples.fill(0)
   answer = Storage.read(job.block, edit samples)
   if tasks.is_canceled() { fail desk.Canceled {} }
   if answer is :done { Buffers.fill(job.buffer, job.block, samples) }
