@@ -32,6 +32,7 @@ fn main() -> u8 {
       _ => {},
     ),
     plays_in_full("edits retried", settings, make_slow_edits),
+    edits_take_effect(),
     applies_quickly(:remove(0)),
     applies_quickly(:move(1, :last)),
   ]
@@ -71,6 +72,43 @@ fn make_slow_edits(presenter: Presenter) {
       }
     }
   })
+}
+
+// Each of these edits takes longer to work out than a block does to play. The player never pauses,
+// and only gives up on hearing the last of them after ten seconds.
+fn edits_take_effect() -> Bool {
+  tracks = long_order()
+  _ = with Storage = InstantStorage {} {
+    playout.run(
+      settings,
+      tracks,
+      (edit player) => listen_for(edit player, 7),
+      presenter => {
+        for change in [Edit.move(5, :next), :remove(0), :start(7)] {
+          _ = Timer.sleep(10 * block_time)
+          time = presenter.apply(change) catch _ { return }
+          Console.print("{change}: made at time {time}")
+        }
+      },
+    )
+  } catch _ {
+    Console.print("the edits never took effect")
+    return false
+  }
+
+  true
+}
+
+data NeverHeard {}
+
+fn listen_for(edit player: Player, track: Int) {
+  var samples = [i16(0); 480]
+  while block_time * player.now() < 10s {
+    if player.next(edit samples) is :audio(block) and block.track == track { return }
+    _ = Timer.sleep(block_time)
+  }
+
+  fail NeverHeard {}
 }
 
 // An edit holds the turn while it's applied. That has to cost far less than working it out, even if
