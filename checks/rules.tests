@@ -2,13 +2,22 @@
 
 import random
 import ./model { Model, draw_edit }
-import ../engine/order { Block, RunningOrder }
+import ../engine/order { Block, Edit, RunningOrder }
 import ../engine/plan { Counts, Job, Openings, Plan }
 
 // What the model believes of a buffer. One that's being read for nothing has no block.
 data Slot { block: Block? = none, is_loading: Bool = false, is_readable: Bool = false }
 
-type Judge { plan: Plan, model: Model, slots: List<Slot>, openings: Openings, counts: Counts }
+type Judge {
+  plan: Plan,
+  model: Model,
+  slots: List<Slot>,
+  openings: Openings,
+  counts: Counts,
+
+  // How many blocks the player has asked for.
+  now: Size = 0,
+}
 
 fn Judge.new(buffers: Int, openings: Openings) -> Judge {
   Judge {
@@ -71,7 +80,7 @@ fn Judge.finish_job(edit self, buffer: Size, was_read: Bool) {
 
 fn Judge.play(edit self, blocks: Size) {
   sheet = @plan.sheet()
-  for time in @plan.now..@plan.now + blocks {
+  for time in @now..@now + blocks {
     block = @model.play()
     buffer = @slots.find_where(slot => slot.block == block and slot.is_readable)
     if block is none {
@@ -85,7 +94,26 @@ fn Judge.play(edit self, blocks: Size) {
     }
   }
 
-  @plan.advance_to(@plan.now + blocks)
+  @now += blocks
+  @plan.advance_to(@now)
+}
+
+// Plays `delay` blocks while an edit is being worked out. The work is only wasted if a track begins
+// or ends meanwhile, and otherwise the result is as if the edit had taken no time.
+fn Judge.make_edit(edit self, change: Edit, delay: Size) {
+  var trial = copy @model
+  is_allowed = trial.apply(change)
+  revision = @plan.revise(change) catch _ {
+    expect not is_allowed
+    return
+  }
+
+  expect is_allowed
+  before = (copy @model.tracks, @model.played > 0)
+  @play(delay)
+  is_current = (copy @model.tracks, @model.played > 0) == before
+  expect @plan.apply(revision) == is_current
+  if is_current { expect @model.apply(change) }
 }
 
 // Checks that the plan holds just what the model does, and has each block down for the right time.
@@ -112,8 +140,7 @@ fn Judge.step(edit self, edit rng: random.Rng, longest: Int) {
   match rng.below(10) {
     0 | 1 => {
       change = draw_edit(n => rng.below(n), longest)
-      was_applied = @plan.apply(@plan.revise(change)) catch _ { false }
-      expect was_applied == @model.apply(change)
+      @make_edit(change, [0, 0, 1, 3][rng.below(4)])
     }
     2 => @play(rng.below(4))
     3..=6 => _ = @take_job()

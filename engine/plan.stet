@@ -169,7 +169,10 @@ pub fn Plan.revise(self, change: Edit) -> Revision fails Refusal {
 // Edits the running order. Every block keeps its buffer, unless its track has left the order.
 // Returns false if the revision was worked out for another time or another edition of the order.
 pub fn Plan.apply(edit self, revision: Revision) -> Bool {
-  claim result == (revision.now == old @now and revision.before.edition == old @order.edition)
+  claim result
+    == (revision.before.edition == old @order.edition
+      and revision.now <= old @now
+      and revision.before.lineup_at(revision.now) == revision.before.lineup_at(old @now))
   claim if not result { identical(self, old self) }
   claim identical(self, Plan { ..old self, order: @order, buffers: @buffers })
   claim if result { is_edited(revision.before, @now, revision.change, @order) }
