@@ -21,6 +21,8 @@
    audio that's about to play.
 7. The loaders go on getting their turns, however long the order is, and however often the
    presenter's edits are retried.
+8. An edit takes effect without the player having to pause, even if it takes many blocks to work
+   out. A track that it starts is played from its first block.
 
 ## Other rules
 - A track is on the air once its first block has played. It can then be removed, but not moved or

@@ -64,9 +64,9 @@ other threads that wait or retry. engine/handover.stet has the details. An edit 
 the presenter takes a turn, so a slow one doesn't hold up the loaders either.
 
 bench/main.stet times it. On a four-core virtual machine, with cold caches, a block takes the player
-about 1.5 µs. An edit takes about 35 µs among 100 tracks, and 120 µs among 10,000. It has to fit
-between two blocks to take effect, so with 1 ms blocks, edits start to lag at about 100,000 tracks.
-In a much longer order, one may be retried until the player pauses. The show plays on meanwhile.
+about 2 µs. An edit takes about 30 µs among 100 tracks, 180 µs among 10,000 and 1.5 ms among
+100,000. The show plays on meanwhile. The edit starts over if a track begins or ends in that time,
+so it only stalls if the tracks are all shorter than that.
 
 ## What's proved, and what's tested
 The proofs are about the running order and the plan, one step at a time, and they stop where the
@@ -74,7 +74,8 @@ threads begin. These are proved:
 - **Edits.** Each edit gives the order that it should, and is refused just when it names a missing
   track, repeats an id, or would move, restart or go ahead of the track on the air. Tracks are laid
   out with no gap, overlap or repeat. The song on the air plays on unless it's removed or another is
-  started, and no waiting track is lost unless it's removed.
+  started, and no waiting track is lost unless it's removed. An edit stays good, however many blocks
+  play while it's worked out, until a track begins or ends or another edit is made.
 - **Playing in order.** Each buffer's block is timed for its place in the current order, and no two
   buffers hold the same block. At any time, a sheet sends the player to a ready buffer whose block
   is the one that's due. It gives silence only if no buffer has that block ready, and `:off_air`
@@ -98,8 +99,8 @@ and that nobody else is ever holding them is only tested, as is everything else 
 - On real threads, writers freeze inside a sheet's or a buffer's lock until the player has gone on
   (test/freezes.stet). Each buffer is also played while the locks of all the others are held, and
   again while the spare sheet's is (test/locks.stet).
-- The loaders keep up among a million tracks, even while edits are being retried
-  (test/long_order.stet), and busy loaders don't keep an edit from its turn.
+- Among a million tracks, edits take effect while the show plays, and the loaders keep up even while
+  edits are being retried (test/long_order.stet). Busy loaders don't keep an edit from its turn.
 
 Also only tested are which reason a refusal gives, the counts of blocks given up and of failed
 reads, `status`, the end of the warm-up, and how many buffers it takes to hold every opening.

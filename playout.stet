@@ -94,16 +94,17 @@ pub data TrackStatus {
   ready: Size,
 }
 
-pub fn Presenter.status(self) -> Status uses desk.Desk {
-  plan = desk.current_plan()
+pub fn Presenter.status(self) -> Status uses desk.Desk { status_of(desk.current_plan()) }
+
+fn status_of(plan: Plan) -> Status {
   sheet = plan.sheet()
   tracks = plan.order.remaining(plan.now).map(entry => TrackStatus {
     track: entry.track,
-    start: entry.start,
+    start: entry.start + plan.lag,
     ready: sheet.ready_run(max(entry.start, plan.now), entry.end()),
   })
 
-  Status { now: plan.now, tracks, counts: plan.counts }
+  Status { now: plan.show_time(), tracks, counts: plan.counts }
 }
 
 // Runs a show, and returns its counts. `play`, `present` and each loader get a thread of their own,

@@ -226,3 +226,17 @@ test "the rest of a short block is silence, and not some other block's audio"
     expect out[..] == List.filled(written, i16(2)) + List.filled(4 - written, i16(0))
   })
 }
+
+test "a track that's started by a slow edit is shown at the time that it really starts" {
+  var plan = Plan.new(RunningOrder.new(tracks_of([9, 2, 3])), 16, settings.openings)
+  while plan.take_job() is some(job) { plan.finish_job(job.buffer, true) }
+  plan.advance_to(1)
+  revision = plan.revise(:start(3))
+  plan.advance_to(5)
+  expect plan.apply(revision)
+  plan.advance_to(6)
+
+  status = status_of(plan)
+  expect status.now == 6 and status.counts == Counts { played: 6 }
+  expect status.tracks.map(it => (it.track.id, it.start, it.ready)) == [(3, 5, 2), (2, 8, 2)]
+}

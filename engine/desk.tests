@@ -99,3 +99,19 @@ test "loaders that always want a turn don't keep an edit from getting one" {
 
   expect first and second
 }
+
+test "a start that the player overtakes plays its track from the first block" {
+  sim.set_max_delay(0ms)
+  tracks = [Track { id: 1, blocks: 9 }, Track { id: 2, blocks: 2 }]
+  open(Plan.new(RunningOrder.new(tracks), 1, Openings {}), 1)
+  var player = new_receiver(), out = [i16(0)]
+  _ = player.next(edit out)
+  revision = current_plan().revise(:start(2))
+  for _ in 0..3 { _ = player.next(edit out) }
+
+  expect try_apply(revision) == 4
+  expect change((edit plan) => plan.take_job())?.block == order.Block { track: 2, index: 0 }
+  for expected in [handover.Output.silence, :silence, :off_air] {
+    expect player.next(edit out) == expected
+  }
+}

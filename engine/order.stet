@@ -1,6 +1,5 @@
-// The running order, laid out on the show's clock. That clock counts blocks, so "time 40" is the
-// 41st block that the player asks for. An order doesn't change as time passes, only when it's
-// edited.
+// The running order, laid out on a clock that counts blocks. An order doesn't change as time
+// passes, only when it's edited.
 
 part proofs/order
 
@@ -180,6 +179,29 @@ pub fn Revision.new(take before: Frozen<RunningOrder>, now: Size, change: Edit) 
   id = change.subject()
   subject = copy after.entries.first_where(entry => entry.track.id == id)
   Revision { before, now, change, after: Frozen.of(after), subject }
+}
+
+// Returns the revision to apply once the clock has moved on to `time`, or none if a track has begun
+// or ended meanwhile. One that starts a track at once keeps its own time, since laying the order
+// out again would take as long as before. The caller has to set its clock back to that.
+pub fn Revision.brought_up_to(self, time: Size) -> Revision? {
+  claim (result is not none)
+    == (time >= @now and @before.lineup_at(time) == @before.lineup_at(@now))
+  claim if result is some(current) {
+    current.before == @before
+      and current.change == @change
+      and current.after == @after
+      and current.now == if @after.start() < @now { time } else { @now }
+  }
+
+  if time < @now or @before.progress_at(time) != @before.progress_at(@now) { return none }
+  plays_on = @after.entries.first() is some(first) and first.start < @now
+  if plays_on { Revision { ..self, now: time } } else { self }
+}
+
+// Returns how many tracks have finished by this time, and whether the one after them has begun.
+fn RunningOrder.progress_at(self, time: Size) -> (Size, Bool) {
+  (@finished_count(time), @remaining(time).first() is some(first) and first.start < time)
 }
 
 // Returns the new entry of this block's track, or none if that has left the order. `due` is when

@@ -46,8 +46,12 @@ pub type Plan {
   // Frozen, so that copying a plan doesn't cost more in a long show.
   pub readonly order: Frozen<RunningOrder>,
 
-  // The time of the next block to play.
+  // The time of the next block to play, on the order's clock, which the cues use too.
   pub readonly now: Size,
+
+  // How far the order's clock is behind the show's, which counts the player's calls. `apply` sets
+  // it back when a track has to start later than it was laid out to.
+  pub readonly lag: Size,
   pub readonly buffers: List<Buffer>,
   pub readonly counts: Counts,
   openings: Openings,
@@ -64,23 +68,27 @@ pub type Plan {
 
 pub fn Plan.new(take order: RunningOrder, buffers: BufferCount, openings: Openings) -> Plan {
   proved require order.start() == 0
-  claim result.order.value == order and result.now == 0
+  claim result.order.value == order and result.now == 0 and result.lag == 0
   claim result.openings == Openings { ..openings, lead: max(openings.lead, 1) }
   claim result.buffers == List.filled(buffers, Buffer.empty) and result.counts == Counts {}
 
   Plan {
     order: Frozen.of(order),
     now: 0,
+    lag: 0,
     buffers: List.filled(buffers, Buffer.empty),
     counts: Counts {},
     openings: Openings { ..openings, lead: max(openings.lead, 1) },
   }
 }
 
+// The time of the next block to play, on the show's clock.
+pub fn Plan.show_time(self) -> Size { @now + @lag }
+
 // Returns all that the player needs in order to carry out this plan.
 pub fn Plan.sheet(self) -> Sheet {
   // The player is sent to every ready buffer, and never to one that a loader has.
-  claim result.dues.size == @buffers.size and result.end == @order.end
+  claim result.dues.size == @buffers.size and result.end == @order.end and result.lag == @lag
   claim every position, buffer in @buffers {
     if buffer is :holds(cue, :ready) {
       result.dues[position] == cue.due
@@ -90,18 +98,20 @@ pub fn Plan.sheet(self) -> Sheet {
   }
 
   dues = @buffers.map(buffer => if buffer is :holds(cue, :ready) { some(cue.due) } else { none })
-  Sheet { dues, end: @order.end }
+  Sheet { dues, end: @order.end, lag: @lag }
 }
 
 // A sheet plays exactly the running order, for as long as the player goes on using it.
-pub proof fn sheet_plays_the_order(plan: Plan, time: Size) {
-  require time >= plan.now
+pub proof fn sheet_plays_the_order(plan: Plan, show_time: Size) {
+  require show_time >= plan.now + plan.lag
+
+  spec time = show_time - plan.lag
 
   // A block that's due is played from a buffer that has it ready, or else is silence.
   claim every entry in plan.order.entries {
     if entry.start <= time < entry.start + entry.track.blocks {
       block = Block { track: entry.track.id, index: time - entry.start }
-      match plan.sheet().source_at(time) {
+      match plan.sheet().source_at(show_time) {
         :buffer(position) => has_ready(plan.buffers[position], block)
         :silence => every buffer in plan.buffers { not has_ready(buffer, block) }
         :off_air => false
@@ -110,17 +120,18 @@ pub proof fn sheet_plays_the_order(plan: Plan, time: Size) {
   }
 
   // If no block is due, the show is off the air.
-  claim plan.sheet().source_at(time) == :off_air
+  claim plan.sheet().source_at(show_time) == :off_air
     or any entry in plan.order.entries { entry.start <= time < entry.start + entry.track.blocks }
 }
 
 // Accounts for the blocks that the player has passed, and frees their buffers.
-pub fn Plan.advance_to(edit self, time: Size) {
-  require time >= @now
+pub fn Plan.advance_to(edit self, show_time: Size) {
+  require show_time >= @show_time()
+  spec time = show_time - old @lag
 
   // Only blocks whose time has passed lose their buffers, and a loader never loses its own.
   claim @now == time and @buffers.size == old @buffers.size
-  claim @order == old @order and @openings == old @openings
+  claim @order == old @order and @openings == old @openings and @lag == old @lag
   claim every position, before in old @buffers {
     after = @buffers[position]
     is_lent(after) == is_lent(before)
@@ -137,18 +148,19 @@ pub fn Plan.advance_to(edit self, time: Size) {
   claim @counts.played + @counts.silent
     == old @counts.played + old @counts.silent + min(time, @order.end) - min(old @now, @order.end)
 
+  now = show_time - @lag
   var played = 0
   for edit buffer in @buffers {
-    if buffer is :holds(cue, progress) and cue.due < time {
+    if buffer is :holds(cue, progress) and cue.due < now {
       played += Int(progress is :ready)
       buffer = released(progress)
     }
   }
 
-  passed = max(min(time, @order.end) - @now, 0)
+  passed = max(min(now, @order.end) - @now, 0)
   @counts.played += played
   @counts.silent += passed - played
-  @now = time
+  @now = now
 }
 
 // What a buffer becomes once its block is no longer wanted.
@@ -167,15 +179,22 @@ pub fn Plan.revise(self, change: Edit) -> Revision fails Refusal {
 }
 
 // Edits the running order. Every block keeps its buffer, unless its track has left the order.
-// Returns false if the revision was worked out for another time or another edition of the order.
+// Returns false if, since the revision was worked out, a track has begun or ended or another edit
+// has been made.
 pub fn Plan.apply(edit self, revision: Revision) -> Bool {
   claim result
     == (revision.before.edition == old @order.edition
       and revision.now <= old @now
       and revision.before.lineup_at(revision.now) == revision.before.lineup_at(old @now))
   claim if not result { identical(self, old self) }
-  claim identical(self, Plan { ..old self, order: @order, buffers: @buffers })
+  claim identical(self, Plan { ..old self, order: @order, buffers: @buffers, now: @now, lag: @lag })
   claim if result { is_edited(revision.before, @now, revision.change, @order) }
+
+  // However late it's applied, the edit is of the tracks as they stand. It takes up none of the
+  // show's time, and a song that plays on neither repeats a block nor skips one.
+  claim revision.before.lineup_at(@now) == revision.before.lineup_at(old @now)
+  claim @now + @lag == old @now + old @lag
+  claim if @order.start() < @now { @now == old @now }
   claim @buffers.size == old @buffers.size
   claim if result {
     every position, before in old @buffers {
@@ -183,17 +202,20 @@ pub fn Plan.apply(edit self, revision: Revision) -> Bool {
     }
   }
 
-  if revision.now != @now or revision.before.edition != @order.edition { return false }
+  if revision.before.edition != @order.edition { return false }
+  current = revision.brought_up_to(@now) else return false
   for edit buffer in @buffers {
     if buffer is :holds(cue, progress) {
-      buffer = match revision.new_entry_for(cue.block, cue.due) {
+      buffer = match current.new_entry_for(cue.block, cue.due) {
         some(entry) => :holds(cue_for(entry, cue.block.index), progress)
         none => released(progress)
       }
     }
   }
 
-  @order = revision.after
+  @order = current.after
+  @lag += @now - current.now
+  @now = current.now
   true
 }
 
@@ -498,6 +520,7 @@ spec fn has_no_repeats(buffers: [Buffer]) -> Bool {
 spec fn keeps_the_show(before: Plan, after: Plan) -> Bool {
   after.order == before.order
     and after.now == before.now
+    and after.lag == before.lag
     and after.openings == before.openings
     and after.counts.played == before.counts.played
     and after.counts.silent == before.counts.silent

@@ -120,9 +120,18 @@ test "a revision still applies after the loaders have had their turns" {
   expect plan.apply(revision) and plan.sheet().dues == [1, 2, 0]
 }
 
-test "a revision doesn't apply once a block has played, or another edit has been made" {
+test "a revision doesn't apply once a track has begun, or another edit has been made" {
   var plan = plan_for([5, 5, 5], 3)
   revision = plan.revise(:start(3))
   if each(true, false) { plan.advance_to(1) } else { plan.make_edit(:set_standby(2, true)) }
   expect not plan.apply(revision)
+}
+
+test "a revision applies until the song on the air ends" {
+  var plan = plan_for([5, 5, 5], 3)
+  plan.advance_to(1)
+  revision = plan.revise(each(Edit.start(3), :move(3, :next)))
+  time = each(1..=6)
+  plan.advance_to(time)
+  expect plan.apply(revision) == (time < 5) and plan.show_time() == time
 }

@@ -5,11 +5,12 @@
 import tasks
 import ../engine/order { RunningOrder }
 import ../engine/plan { Plan }
-import ../playout { Block, Edit, Openings, Player, Presenter, Settings, Storage, Track }
+import ../playout { Block, Edit, Length, Openings, Player, Presenter, Settings, Storage, Track }
 
 const block_time = 2ms
 const blocks = 600
 const track_count = 1_000_000
+const song_blocks = 18_000
 
 const settings = Settings {
   buffers: 128,
@@ -28,10 +29,12 @@ fn main() -> u8 {
   passed = [
     plays_in_full(
       "no openings",
+      song_blocks,
       Settings { ..settings, openings: Openings { blocks: 0 } },
       _ => {},
     ),
-    plays_in_full("edits retried", settings, make_slow_edits),
+    plays_in_full("slow edits", song_blocks, settings, make_slow_edits),
+    plays_in_full("edits retried", 1, settings, make_slow_edits),
     edits_take_effect(),
     applies_quickly(:remove(0)),
     applies_quickly(:move(1, :last)),
@@ -41,12 +44,17 @@ fn main() -> u8 {
 }
 
 // Every other track is on standby.
-fn long_order() -> List<Track> {
-  List.filled_by(track_count, id => Track { id, blocks: 18_000, is_on_standby: id % 2 == 1 })
+fn long_order(length: Length = song_blocks) -> List<Track> {
+  List.filled_by(track_count, id => Track { id, blocks: length, is_on_standby: id % 2 == 1 })
 }
 
-fn plays_in_full(name: Str, chosen: Settings, present: concurrent fn(Presenter)) -> Bool {
-  tracks = long_order()
+fn plays_in_full(
+  name: Str,
+  length: Length,
+  chosen: Settings,
+  present: concurrent fn(Presenter),
+) -> Bool {
+  tracks = long_order(length)
   counts = with Storage = InstantStorage {} { playout.run(chosen, tracks, play, present) }
   Console.print("{name}: {counts}")
   counts.played == blocks
@@ -60,11 +68,11 @@ fn play(edit player: Player) {
   }
 }
 
-// Each of these takes longer to work out than a block does to play, so it's retried all through the
-// show. On a machine that's fast enough to make one, there's always another.
+// Each of these takes longer to work out than a block does to play. So among tracks of one block,
+// it's retried all through the show. If it does get made, there's always another.
 fn make_slow_edits(presenter: Presenter) {
   tasks.each_index(3, task => {
-    for id in 2..track_count {
+    for id in blocks + 1..track_count / 2 {
       change = [Edit.move(id, :last), :set_standby(id, true), :remove(track_count - id)][task]
       _ = presenter.apply(change) catch problem {
         if problem is playout.Canceled(_) { return }
