@@ -5,11 +5,20 @@
   missing block that's needed soonest, even one that can no longer arrive in time. So if the loaders
   together read more slowly than the show plays, every block ends up late, and the show is all
   silence where skipping ahead would save some of it. We follow the spec.
+- **Should a loader be kept free for the song on the air?** If one standby track is on slow storage,
+  every loader can end up reading its opening, and the song on the air goes silent until one is
+  done. Keeping a loader back would prevent that, but the spec has every free loader take a block.
+  We follow the spec, so rule 6 is about buffers and the order of reads, and not about loaders.
+- **Should a failed read be tried again?** A brief fault while an opening is read leaves it silent,
+  even if it plays an hour later. Retrying at once would let one bad file tie up every loader, so it
+  would need a delay or a limit, and the spec gives neither. We leave retries to `Storage.read`.
 - **Which tracks "might be started early"?** We take it to mean the next track, and any that the
   presenter puts on standby.
 - **When is such an opening "needed"?** If it counted as needed at once, a few standby tracks could
   take every buffer from the song that's playing. So it counts as needed `lead` blocks from now, or
-  at its place in the order if that's sooner.
+  at its place in the order if that's sooner. Only those `lead` blocks count as "about to play". So
+  if a read takes longer than the lead, a crowd of standby tracks can silence a show that would have
+  played without them. The alternative is to work the lead out from how long reads take.
 
 ## Rules that must always hold
 1. Listeners hear exactly the current running order: never a wrong, repeated or stale block.
