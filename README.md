@@ -82,8 +82,9 @@ threads begin. These are proved:
   only if no block is due.
 - **Soonest first.** A loader's job is the missing block that's needed soonest, counting the
   openings of the next track and those on standby as needed early. A loader is turned away only if
-  no buffer can be spared for any missing block. A missing block that's due within the lead goes
-  ahead of every block that's due after it, and can take a buffer from any of those that's loaded.
+  no buffer can be spared for any missing block. Each of the next `lead` blocks goes ahead of every
+  block that plays after it, and can take a buffer from one. It may still have to wait for a loader,
+  since a read isn't interrupted. A block whose read failed doesn't count as missing.
 - **Giving up blocks.** A job uses an empty buffer if there is one. Otherwise it displaces the block
   that's needed last, and only for one that's needed strictly earlier. A block that's due within the
   lead is displaced only for one that's due before it. An edit leaves each block in its buffer
@@ -91,8 +92,8 @@ threads begin. These are proved:
 - **Counting.** Every block of the order that has passed is counted as either played or silent.
 - **Loaders' buffers.** A buffer that a loader has isn't given to another, or listed on a sheet.
 
-The compiler checks that `player.next` has no sleep, storage call or other wait. It takes two locks,
-and that nobody else is ever holding them is only tested, as is everything else about threads:
+The compiler checks that `player.next` doesn't sleep or call storage. That it never spins, and that
+nobody else is holding the two locks that it takes, is only tested, as is all else about threads:
 - Whole shows are raced in simulation and on real threads, and compared with a plain model
   (checks/). That covers the handover of sheets, that the right samples play, and that an edit which
   another has got ahead of is worked out again.
