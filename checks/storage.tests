@@ -1,0 +1,158 @@
+// Plays whole shows from storage that misbehaves, as a user of the package would meet it.
+
+import sim
+import ../playout { Block, Counts, Edit, Length, Player, Presenter, Settings, Storage, Track }
+
+const block_time = 10ms
+
+// A read, with the show's time when it began.
+data Read { block: Block, time: Size, is_under_way: Bool = true }
+
+// What storage does with a read.
+data Outcome { delay: Duration = 15ms, works: Bool = true }
+
+// Records a show's reads and silences. `script` is given each read, and those that came before it.
+type Logbook {
+  script: fn(Read, [Read]) -> Outcome,
+  now: Size = 0,
+  reads: List<Read> = [],
+  silences: List<Size> = [],
+
+  // The most reads that were under way at once, of tracks other than the first.
+  most_for_later_tracks: Size = 0,
+}
+
+locked port Studio = Logbook { begin_read, end_read, hear, reads, silences, most_for_later_tracks }
+
+fn Logbook.begin_read(edit self, block: Block) -> (Size, Outcome) {
+  started = Read { block, time: @now }
+  outcome = @script(started, @reads)
+  @reads.push(started)
+  if block.track != 1 {
+    under_way = @reads.count(it => it.is_under_way and it.block.track != 1)
+    @most_for_later_tracks = max(@most_for_later_tracks, under_way)
+  }
+
+  (@reads.size - 1, outcome)
+}
+
+fn Logbook.end_read(edit self, number: Size) { @reads[number].is_under_way = false }
+
+fn Logbook.hear(edit self, is_silent: Bool) {
+  if is_silent { @silences.push(@now) }
+  @now += 1
+}
+
+fn Logbook.reads(self) -> List<Read> { @reads }
+
+fn Logbook.silences(self) -> List<Size> { @silences }
+
+fn Logbook.most_for_later_tracks(self) -> Size { @most_for_later_tracks }
+
+type ScriptedStorage {}
+
+ScriptedStorage is Storage {
+  fn read(self, block: Block, edit _samples: [i16]) -> Storage.read {
+    (number, outcome) = Studio.begin_read(block)
+    if Timer.sleep(outcome.delay) is not :woke { return :canceled }
+    Studio.end_read(number)
+    if outcome.works { :done } else { :failed }
+  }
+}
+
+// Tracks 1, 2, 3 and so on, with these lengths.
+fn tracks_of(lengths: [Length]) -> List<Track> {
+  List.filled_by(lengths.size, i => Track { id: i + 1, blocks: lengths[i] })
+}
+
+data Show {
+  settings: Settings = Settings {},
+  tracks: List<Track> = tracks_of([1100, 1100, 1100, 1100]),
+
+  // Each edit is made just before the block at its time.
+  edits: List<(Int, Edit)> = [],
+}
+
+fn Show.play(self, blocks: Int) -> Counts {
+  sim.set_max_delay(0ms)
+  with Storage = ScriptedStorage {} {
+    playout.run(
+      @settings,
+      @tracks,
+      (edit player) => listen(edit player, blocks),
+      presenter => {
+        start = Clock.monotonic()
+        for (time, change) in @edits {
+          _ = Timer.sleep(start + block_time * time - 1ms - Clock.monotonic())
+          expect make_edit(presenter, change) == time
+        }
+      },
+    )
+  }
+}
+
+fn listen(edit player: Player, blocks: Int) {
+  var out = [i16(0); 480]
+  for _ in 0..blocks {
+    Studio.hear(player.next(edit out) is :silence)
+    _ = Timer.sleep(block_time)
+  }
+}
+
+fn make_edit(presenter: Presenter, change: Edit) -> Size {
+  presenter.apply(change) catch _ { panic("the edit was refused") }
+}
+
+// Reads of this track have this outcome, and the others are healthy.
+fn one_track(started: Read, _earlier: [Read], track: Int, outcome: Outcome) -> Outcome {
+  if started.block.track == track { outcome } else { Outcome {} }
+}
+
+test "a slow track that might start early doesn't silence the song on the air"
+    with Studio = Logbook { script: one_track(_, _, 3, Outcome { delay: 1s }) } {
+  counts = Show { edits: [(50, each(Edit.set_standby(3, true), :move(3, :next)))] }.play(300)
+  expect (counts.played, counts.silent) == (300, 0)
+}
+
+test "nor does one whose slow reads then fail, and it gets only two loaders"
+    with Studio = Logbook { script: one_track(_, _, 3, Outcome { delay: 1s, works: false }) } {
+  counts = Show { edits: [(50, each(Edit.set_standby(3, true), :move(3, :next)))] }.play(1000)
+  expect (counts.played, counts.silent) == (1000, 0)
+  expect Studio.most_for_later_tracks() == 2
+}
+
+// Only enough reads end to fill the buffers, and to replace one block.
+fn jam_once_full(_started: Read, earlier: [Read]) -> Outcome {
+  if earlier.size <= Settings {}.buffers { Outcome {} } else { Outcome { delay: forever } }
+}
+
+fn blocks_under_way() -> List<(Int, Int)> {
+  Studio.reads()
+    .filter(it => it.is_under_way)
+    .map(it => (it.block.track, Int(it.block.index)))
+    .sorted()
+}
+
+test "a standby track gets half of the loaders, and the rest once it's started"
+    with Studio = Logbook { script: jam_once_full }, Storage = ScriptedStorage {} {
+  (loaders, guesses) = each((4, 2), (5, 2), (1, 1))
+  sim.set_max_delay(0ms)
+  _ = playout.run(
+    Settings { loaders },
+    Show {}.tracks,
+    (edit player) => {
+      listen(edit player, 1)
+      _ = Timer.sleep(1s)
+    },
+    presenter => {
+      _ = Timer.sleep(100ms)
+      expect blocks_under_way() == []
+      _ = make_edit(presenter, :set_standby(3, true))
+      _ = Timer.sleep(100ms)
+      expect blocks_under_way() == List.filled_by(guesses, index => (3, Int(index)))
+      _ = make_edit(presenter, :start(3))
+      _ = Timer.sleep(100ms)
+      expect blocks_under_way() == List.filled_by(loaders, index => (3, Int(index)))
+    },
+  )
+}
