@@ -1,7 +1,9 @@
 // Plays whole shows from storage that misbehaves, as a user of the package would meet it.
 
+import random
 import sim
 import ../playout { Block, Counts, Edit, Length, Player, Presenter, Settings, Storage, Track }
+import ./model { Model, draw_edit }
 
 const block_time = 10ms
 
@@ -155,4 +157,35 @@ test "a standby track gets half of the loaders, and the rest once it's started"
       expect blocks_under_way() == List.filled_by(loaders, index => (3, Int(index)))
     },
   )
+}
+
+// One loader can keep up with track 1. A read of any other may be slow, or stuck, or fail.
+fn only_track_1_is_sound(started: Read, earlier: [Read], seed: u32) -> Outcome {
+  if started.block.track == 1 { return Outcome { delay: 7ms } }
+  var rng = random.new(Int(seed) + earlier.size)
+  Outcome { delay: [0s, 15ms, 200ms, 200ms, 1s, forever][rng.below(6)], works: rng.below(2) == 0 }
+}
+
+// Draws edits of the tracks that are waiting, which leave track 1 on the air.
+fn draw_requests(seed: u32, tracks: [Track], blocks: Int) -> List<(Int, Edit)> {
+  var rng = random.new(seed), model = Model { tracks, played: 1 }, edits = List<(Int, Edit)>()
+  for time in 1..blocks by 4 {
+    change = draw_edit(n => rng.below(n), 20)
+    if change is not :start(_) | :remove(1) and model.apply(change) { edits.push((time, change)) }
+  }
+
+  edits
+}
+
+type SeveralLoaders = Int where 2 <= it <= 9
+
+test "whatever is wrong with the tracks that might start early, the song on the air plays on" (
+  seed: u32,
+  loaders: SeveralLoaders,
+) with Studio = Logbook { script: only_track_1_is_sound(_, _, seed) } {
+  tracks = tracks_of([1100, 20, 20, 20])
+  edits = draw_requests(seed, tracks, 100)
+  counts = Show { settings: Settings { loaders, warm_up: 500ms }, tracks, edits }.play(100)
+  expect Studio.silences() == [] and counts.played == 100
+  expect Studio.most_for_later_tracks() <= loaders / 2
 }
