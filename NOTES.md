@@ -5,10 +5,6 @@
   missing block that's needed soonest, even one that can no longer arrive in time. So if the loaders
   together read more slowly than the show plays, every block ends up late, and the show is all
   silence where skipping ahead would save some of it. We follow the spec.
-- **Should a loader be kept free for the song on the air?** If one standby track is on slow storage,
-  every loader can end up reading its opening, and the song on the air goes silent until one is
-  done. Keeping a loader back would prevent that, but the spec has every free loader take a block.
-  We follow the spec, so rule 6 is about buffers and the order of reads, and not about loaders.
 - **Should a failed read be tried again?** A brief fault while an opening is read leaves it silent,
   even if it plays an hour later. Retrying at once would let one bad file tie up every loader, so it
   would need a delay or a limit, and the spec gives neither. We leave retries to `Storage.read`.
@@ -24,7 +20,8 @@
 1. Listeners hear exactly the current running order: never a wrong, repeated or stale block.
 2. A block that isn't ready in time is silence for that one block, and every such block is counted.
 3. The playing thread never waits for a loader, however slow or stuck that loader is.
-4. A free loader takes the missing block that's needed soonest.
+4. A free loader takes the missing block that's needed soonest. While guesses have their share of
+   the loaders, each missing block counts as needed at its place in the order.
 5. A prepared block is given up only for one that's needed earlier, or when its track is removed.
 6. The opening of a track that might be started early is kept ready, but never at the cost of the
    audio that's about to play.
@@ -32,8 +29,14 @@
    presenter's edits are retried.
 8. An edit takes effect without the player having to pause, even if it takes many blocks to work
    out. A track that it starts is played from its first block.
+9. However slow or broken the tracks that might be started early are, guesses never occupy more than
+   half of the loaders, rounded down but at least one.
 
 ## Other rules
+- A read is a guess if, when it begins, its block counts as needed sooner than its place in the
+  order, because it's in a protected opening. It stays one until it ends, whatever edits are made.
+- While guesses have their share, a block of an opening is still read when its place in the order
+  comes up, and that read isn't a guess. Blocks that are in buffers keep their protection.
 - A track is on the air once its first block has played. It can then be removed, but not moved or
   started again, and nothing can be put before it.
 - `:start` drops the rest of the track that's on the air. The tracks that it jumps keep their order.

@@ -56,6 +56,11 @@ just begun one. With `n` tracks on standby, `lead + blocks * (n + 2)` buffers ho
 the defaults allow for three. With fewer buffers, each track gets a shorter opening. There can be up
 to 128 buffers.
 
+**Guesses.** A read that begins ahead of its block's place in the order, because that block is in
+such an opening, is a guess. At most half of the loaders, rounded down but at least one, are on
+guesses at once. The others follow the running order, so with two or more loaders, a slow track on
+standby can't take them all from the song on the air.
+
 ## How the player avoids waiting
 The loaders and the presenter take turns to revise one plan (engine/plan.stet). Each revision is
 published as a cue sheet, which says when each ready buffer plays. One lock-free counter selects the

@@ -16,15 +16,13 @@ pub type Place = order.Place
 pub type Edit = order.Edit
 pub type Refusal = order.Refusal
 pub type BufferCount = plan.BufferCount
+pub type LoaderCount = plan.LoaderCount
 pub type Counts = plan.Counts
 pub type Openings = plan.Openings
 pub type Output = handover.Output
 pub type Canceled = desk.Canceled
 
 const order_changed = tasks.Notify.new()
-
-// A loader fills one buffer at a time, so there's no use for more loaders than buffers.
-pub type LoaderCount = Int where 1 <= it <= plan.max_buffers
 
 pub data Settings {
   // The number of samples in a block.
@@ -122,7 +120,8 @@ pub fn run<E: Copy>(
   present: concurrent fn(Presenter),
 ) -> Counts fails Refusal | E
     uses Storage, Timer, desk.Desk, handover.Buffers, handover.Sheets, tasks {
-  first_plan = Plan.new(RunningOrder.new(tracks), settings.buffers, settings.openings)
+  first_plan =
+    Plan.new(RunningOrder.new(tracks), settings.buffers, settings.loaders, settings.openings)
   desk.open(first_plan, settings.block_size)
 
   // Thread 0 also runs the caller's other tasks, so the player doesn't get that one.

@@ -228,7 +228,7 @@ test "the rest of a short block is silence, and not some other block's audio"
 }
 
 test "a track that's started by a slow edit is shown at the time that it really starts" {
-  var plan = Plan.new(RunningOrder.new(tracks_of([9, 2, 3])), 16, settings.openings)
+  var plan = Plan.new(RunningOrder.new(tracks_of([9, 2, 3])), 16, 1, settings.openings)
   while plan.take_job() is some(job) { plan.finish_job(job.buffer, true) }
   plan.advance_to(1)
   revision = plan.revise(:start(3))

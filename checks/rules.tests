@@ -6,12 +6,18 @@ import ../engine/order { Block, Edit, RunningOrder }
 import ../engine/plan { Counts, Job, Openings, Plan }
 
 // What the model believes of a buffer. One that's being read for nothing has no block.
-data Slot { block: Block? = none, is_loading: Bool = false, is_readable: Bool = false }
+data Slot {
+  block: Block? = none,
+  is_loading: Bool = false,
+  is_guess: Bool = false,
+  is_readable: Bool = false,
+}
 
 type Judge {
   plan: Plan,
   model: Model,
   slots: List<Slot>,
+  loaders: Int,
   openings: Openings,
   counts: Counts,
 
@@ -19,22 +25,23 @@ type Judge {
   now: Size = 0,
 }
 
-fn Judge.new(buffers: Int, openings: Openings) -> Judge {
+fn Judge.new(buffers: Int, loaders: Int, openings: Openings) -> Judge {
   Judge {
-    plan: Plan.new(RunningOrder.new([]), buffers, openings),
+    plan: Plan.new(RunningOrder.new([]), buffers, loaders, openings),
     model: Model { tracks: [] },
     slots: List.filled(buffers, Slot {}),
+    loaders,
     openings,
     counts: Counts {},
   }
 }
 
 // Every block that's still to play, in order, with how soon it's needed.
-fn Judge.needs(self) -> Map<Block, Int> {
+fn Judge.needs(self, with_openings: Bool) -> Map<Block, Int> {
   var needs = Map<Block, Int>()
   lead = max(@openings.lead, 1)
   for wait, block in @model.upcoming() {
-    is_protected = @model.is_protected(block, @openings.blocks)
+    is_protected = with_openings and @model.is_protected(block, @openings.blocks)
     needs[block] = if is_protected { min(wait, lead + block.index) } else { wait }
   }
 
@@ -45,8 +52,9 @@ fn Judge.is_held(self, block: Block) -> Bool { @slots.any(slot => slot.block == 
 
 // Asks for a job, checks the answer, and returns it.
 fn Judge.take_job(edit self) -> Job? {
-  needs = @needs()
-  missing = needs.entry_list().filter(entry => not @is_held(entry.key))
+  needs = @needs(with_openings: true)
+  may_guess = @slots.count(slot => slot.is_guess) < max(@loaders / 2, 1)
+  missing = @needs(with_openings: may_guess).entry_list().filter(entry => not @is_held(entry.key))
   spare = @slots.filter(slot => not slot.is_loading)
   need_of = spare.map(slot => match slot.block {
     some(block) => needs.get(block) else panic("a block that won't play has kept its buffer")
@@ -67,13 +75,15 @@ fn Judge.take_job(edit self) -> Job? {
     @counts.given_up += Int(slot.is_readable)
   }
 
-  @slots[taken.buffer] = Slot { block: taken.block, is_loading: true }
+  is_guess = soonest?.value != @model.upcoming().find(taken.block)
+  @slots[taken.buffer] = Slot { block: taken.block, is_loading: true, is_guess }
   taken
 }
 
 fn Judge.finish_job(edit self, buffer: Size, was_read: Bool) {
   @plan.finish_job(buffer, was_read)
   @slots[buffer].is_loading = false
+  @slots[buffer].is_guess = false
   @slots[buffer].is_readable = was_read
   @counts.failed_reads += Int(not was_read)
 }
@@ -123,10 +133,10 @@ fn Judge.compare(edit self) {
     if slot.block is some(block) and not upcoming.has(block) { slot.block = none }
     match @plan.buffers[position] {
       :empty => expect slot.block is none and not slot.is_loading
-      :abandoned => expect slot.block is none and slot.is_loading
+      :abandoned(_) => expect slot.block is none and slot.is_loading
       :holds(cue, progress) => {
         expect slot.block == cue.block and upcoming.get(cue.due - @plan.now) == cue.block
-        expect (slot.is_loading, slot.is_readable) == (progress is :loading, progress is :ready)
+        expect (slot.is_loading, slot.is_readable) == (progress is :loading(_), progress is :ready)
       }
     }
   }
@@ -164,16 +174,23 @@ fn Judge.settle(edit self) {
 }
 
 type Few = Int where 0 <= it <= 5
+type FewLoaders = Int where 1 <= it <= 7
 type FewBuffers = Int where 1 <= it <= 16
 
-test "every decision follows the rules" (seed: u32, buffers: FewBuffers, blocks: Few, lead: Few) {
-  var rng = random.new(seed), judge = Judge.new(buffers, Openings { blocks, lead })
+test "every decision follows the rules" (
+  seed: u32,
+  buffers: FewBuffers,
+  loaders: FewLoaders,
+  blocks: Few,
+  lead: Few,
+) {
+  var rng = random.new(seed), judge = Judge.new(buffers, loaders, Openings { blocks, lead })
   for _ in 0..200 { judge.step(edit rng, 9) }
 }
 
 test "the rules hold with the most buffers, and openings as long as all of them" {
   var rng = random.new(1)
-  var judge = Judge.new(plan.max_buffers, Openings { blocks: each(4, 200), lead: each(0, 150) })
+  var judge = Judge.new(plan.max_buffers, 4, Openings { blocks: each(4, 200), lead: each(0, 150) })
   for _ in 0..6 {
     for _ in 0..20 { judge.step(edit rng, 200) }
     judge.settle()
@@ -183,10 +200,11 @@ test "the rules hold with the most buffers, and openings as long as all of them"
 test "given time, what's about to play is held, and so is every opening that there's room for" (
   seed: u32,
   buffers: FewBuffers,
+  loaders: FewLoaders,
   blocks: Few,
   lead: Few,
 ) {
-  var rng = random.new(seed), judge = Judge.new(buffers, Openings { blocks, lead })
+  var rng = random.new(seed), judge = Judge.new(buffers, loaders, Openings { blocks, lead })
   for _ in 0..60 { judge.step(edit rng, 12) }
   judge.settle()
 

@@ -4,7 +4,7 @@ import ./order { RunningOrder, Track }
 import ./plan { Openings }
 
 fn open_show(buffers: Int) {
-  open(Plan.new(RunningOrder.new([Track { id: 1, blocks: 9 }]), buffers, Openings {}), 1)
+  open(Plan.new(RunningOrder.new([Track { id: 1, blocks: 9 }]), buffers, 4, Openings {}), 1)
 }
 
 test "loaders that ask at the same time get different blocks and buffers" {
@@ -103,7 +103,7 @@ test "loaders that always want a turn don't keep an edit from getting one" {
 test "a start that the player overtakes plays its track from the first block" {
   sim.set_max_delay(0ms)
   tracks = [Track { id: 1, blocks: 9 }, Track { id: 2, blocks: 2 }]
-  open(Plan.new(RunningOrder.new(tracks), 1, Openings {}), 1)
+  open(Plan.new(RunningOrder.new(tracks), 1, 1, Openings {}), 1)
   var player = new_receiver(), out = [i16(0)]
   _ = player.next(edit out)
   revision = current_plan().revise(:start(2))

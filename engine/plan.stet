@@ -11,6 +11,9 @@ pub const max_buffers = 128
 
 pub type BufferCount = Int where 1 <= it <= max_buffers
 
+// A loader fills one buffer at a time, so there's no use for more loaders than buffers.
+pub type LoaderCount = Int where 1 <= it <= max_buffers
+
 // A block, with the time at which the running order plays it.
 pub data Cue { block: Block, due: Size, is_on_standby: Bool }
 
@@ -20,14 +23,23 @@ pub data Cue { block: Block, due: Size, is_on_standby: Bool }
 // or the openings could keep every buffer from the song that's on the air.
 pub data Openings { blocks: Size = 8, lead: Size = 8 }
 
-pub type Progress = loading | ready | unreadable
+// A read that's under way. It's a guess if it began ahead of its block's place in the order,
+// because that block was in a protected opening. No edit changes that, since none frees its loader.
+pub data Attempt { is_guess: Bool }
+
+pub type Progress = loading(Attempt) | ready | unreadable
 
 pub type Buffer =
   | empty
   | holds(Cue, Progress)
 
   // A loader is still filling it with a block that's no longer wanted.
-  | abandoned
+  | abandoned(Attempt)
+
+// The read that's filling this buffer, if a loader has it.
+fn Buffer.attempt(self) -> Attempt? {
+  if self is :holds(_, :loading(attempt)) | :abandoned(attempt) { attempt } else { none }
+}
 
 // Tells a loader to read this block into this buffer.
 pub data Job { block: Block, buffer: Size }
@@ -54,6 +66,7 @@ pub type Plan {
   pub readonly lag: Size,
   pub readonly buffers: List<Buffer>,
   pub readonly counts: Counts,
+  loaders: LoaderCount,
   openings: Openings,
 } where buffers.size <= max_buffers
   claim @order.start() <= @now and @openings.lead >= 1
@@ -66,9 +79,20 @@ pub type Plan {
   // No two buffers hold the same block.
   claim has_no_repeats(@buffers)
 
-pub fn Plan.new(take order: RunningOrder, buffers: BufferCount, openings: Openings) -> Plan {
+  // Guesses never have more than their share of the loaders.
+  claim guess_count(@buffers) <= guess_share(@loaders)
+
+pub fn Plan.new(
+  take order: RunningOrder,
+  buffers: BufferCount,
+  loaders: LoaderCount,
+  openings: Openings,
+) -> Plan {
   proved require order.start() == 0
-  claim result.order.value == order and result.now == 0 and result.lag == 0
+  claim result.order.value == order
+    and result.now == 0
+    and result.lag == 0
+    and result.loaders == loaders
   claim result.openings == Openings { ..openings, lead: max(openings.lead, 1) }
   claim result.buffers == List.filled(buffers, Buffer.empty) and result.counts == Counts {}
 
@@ -78,6 +102,7 @@ pub fn Plan.new(take order: RunningOrder, buffers: BufferCount, openings: Openin
     lag: 0,
     buffers: List.filled(buffers, Buffer.empty),
     counts: Counts {},
+    loaders,
     openings: Openings { ..openings, lead: max(openings.lead, 1) },
   }
 }
@@ -131,10 +156,13 @@ pub fn Plan.advance_to(edit self, show_time: Size) {
 
   // Only blocks whose time has passed lose their buffers, and a loader never loses its own.
   claim @now == time and @buffers.size == old @buffers.size
-  claim @order == old @order and @openings == old @openings and @lag == old @lag
+  claim @order == old @order
+    and @openings == old @openings
+    and @lag == old @lag
+    and @loaders == old @loaders
   claim every position, before in old @buffers {
     after = @buffers[position]
-    is_lent(after) == is_lent(before)
+    attempt_in(after) == attempt_in(before)
       and if before is :holds(cue, _) and cue.due < time {
         after is not :holds(_, _)
       } else {
@@ -165,7 +193,7 @@ pub fn Plan.advance_to(edit self, show_time: Size) {
 
 // What a buffer becomes once its block is no longer wanted.
 fn released(progress: Progress) -> Buffer {
-  if progress is :loading { :abandoned } else { :empty }
+  if progress is :loading(attempt) { :abandoned(attempt) } else { :empty }
 }
 
 // Works out an edit of the running order, for `apply` to make.
@@ -228,13 +256,14 @@ fn cue_for(entry: Entry, index: Size) -> Cue {
 }
 
 // What it takes to work out any block's need at one moment, without a search of the order.
-data Outlook { now: Size, next_start: Size, openings: Openings }
+data Outlook { now: Size, next_start: Size, openings: Openings, may_guess: Bool }
 
 fn Plan.outlook(self) -> Outlook {
   claim is_outlook_of(self, result)
 
   next_start = if @order.remaining(@now).first() is some(current) { current.end() } else { @now }
-  Outlook { now: @now, next_start, openings: @openings }
+  guesses = @buffers.count(buffer => buffer.attempt() is some(attempt) and attempt.is_guess)
+  Outlook { now: @now, next_start, openings: @openings, may_guess: guesses < max(@loaders / 2, 1) }
 }
 
 // How many blocks from now this one is needed.
@@ -246,6 +275,12 @@ fn Outlook.need(self, cue: Cue) -> Int {
   } else {
     cue.due - @now
   }
+}
+
+// How many blocks from now a missing block counts as needed. While guesses have their share of the
+// loaders, that's at its place in the order.
+fn Outlook.want(self, cue: Cue) -> Int {
+  if @may_guess { @need(cue) } else { cue.due - @now }
 }
 
 // Orders blocks by need. Of two that are needed together, the one that's due to play first wins.
@@ -260,7 +295,7 @@ pub fn Plan.take_job(edit self) -> Job? {
   claim every position, before in old @buffers {
     after = @buffers[position]
     if result is some(job) and job.buffer == position {
-      not is_lent(before) and after is :holds(cue, :loading) and cue.block == job.block
+      not is_lent(before) and after is :holds(cue, :loading(_)) and cue.block == job.block
     } else {
       after == before
     }
@@ -271,25 +306,31 @@ pub fn Plan.take_job(edit self) -> Job? {
     is_soonest_missing(old self, gained)
   }
 
+  // The read is a guess just if the block counted as needed before its place in the order.
+  claim if result is some(job) and @buffers[job.buffer] is :holds(gained, :loading(attempt)) {
+    attempt.is_guess == (time_wanted(old self, gained) < gained.due)
+  }
+
   // A loader is turned away only if no buffer can be spared for any missing block.
   claim if result is none {
     every cue: Cue {
       if is_missing(self, cue) {
-        every buffer in @buffers { not can_spare(self, buffer, cue) }
+        every buffer in @buffers { not can_spare(self, buffer, time_wanted(self, cue)) }
       }
     }
   }
 
   // An empty buffer is used if there is one, and otherwise the one whose block is needed last.
   claim if result is some(job) and (old @buffers)[job.buffer] is :holds(lost, _) {
-    every buffer in old @buffers { not can_spare(old self, buffer, lost) }
+    every buffer in old @buffers { not can_spare(old self, buffer, time_needed(old self, lost)) }
   }
 
-  // A block is given up only for one that's needed earlier.
+  // A block is given up only for one that's needed earlier. It keeps its protection even when the
+  // missing blocks have none.
   claim if result is some(job)
       and (old @buffers)[job.buffer] is :holds(lost, _)
       and @buffers[job.buffer] is :holds(gained, _) {
-    time_needed(old self, gained) < time_needed(old self, lost)
+    time_needed(old self, gained) <= time_wanted(old self, gained) < time_needed(old self, lost)
   }
 
   // No guess about an early start costs the listeners a block that's about to play.
@@ -321,7 +362,8 @@ pub fn Plan.take_job(edit self) -> Job? {
   wanted = try @soonest_missing(outlook)
   buffer = try @buffer_for(wanted, outlook)
   if @buffers[buffer] is :holds(_, :ready) { @counts.given_up += 1 }
-  @buffers[buffer] = :holds(wanted, :loading)
+  is_guess = outlook.want(wanted) < wanted.due - @now
+  @buffers[buffer] = :holds(wanted, :loading(Attempt { is_guess }))
   Job { block: wanted.block, buffer }
 }
 
@@ -341,8 +383,8 @@ pub fn Plan.finish_job(edit self, buffer: Size, was_read: Bool) {
   }
 
   @buffers[buffer] = match @buffers[buffer] {
-    :holds(cue, :loading) => :holds(cue, if was_read { :ready } else { :unreadable })
-    :abandoned => :empty
+    :holds(cue, :loading(_)) => :holds(cue, if was_read { :ready } else { :unreadable })
+    :abandoned(_) => :empty
     else => panic("no loader has this buffer")
   }
 
@@ -351,7 +393,7 @@ pub fn Plan.finish_job(edit self, buffer: Size, was_read: Bool) {
 
 // Whether the loaders have done all that they can for now.
 pub fn Plan.is_settled(self) -> Bool {
-  if @buffers.any(buffer => buffer is :holds(_, :loading) | :abandoned) { return false }
+  if @buffers.any(buffer => buffer.attempt() is not none) { return false }
   outlook = @outlook()
   wanted = @soonest_missing(outlook) else return true
   @buffer_for(wanted, outlook) is none
@@ -370,6 +412,8 @@ fn Plan.soonest_missing(self, outlook: Outlook) -> Cue? {
   gap = @first_gap(@now)
   entry = try @order.remaining(gap).first()
   var soonest = cue_for(entry, gap - entry.start)
+
+  if not outlook.may_guess { return soonest }
 
   // With no openings, nothing would end the loop below early.
   if @openings.blocks == 0 { return soonest }
@@ -404,7 +448,7 @@ fn Plan.soonest_missing(self, outlook: Outlook) -> Cue? {
 
 fn Plan.consider_opening(self, entry: Entry, outlook: Outlook, edit soonest: Cue) {
   proved require @order.entries.has(entry) and entry.start >= @now and is_missing(self, soonest)
-  proved require is_outlook_of(self, outlook)
+  proved require is_outlook_of(self, outlook) and outlook.may_guess
   claim soonest == old soonest
     or (is_of_entry(soonest, entry)
       and is_missing(self, soonest)
@@ -444,18 +488,22 @@ fn Plan.first_gap(self, start: Size) -> Size {
 fn Plan.buffer_for(self, wanted: Cue, outlook: Outlook) -> Size? {
   proved require is_outlook_of(self, outlook) and is_in_order(wanted, @order.entries)
   claim match result {
-    some(position) => position < @buffers.size and can_spare(self, @buffers[position], wanted)
-    none => every buffer in @buffers { not can_spare(self, buffer, wanted) }
+    some(position) =>
+      position < @buffers.size and can_spare(self, @buffers[position], time_wanted(self, wanted))
+    none => every buffer in @buffers { not can_spare(self, buffer, time_wanted(self, wanted)) }
   }
 
   claim if result is some(position) and @buffers[position] is :holds(lost, _) {
-    every buffer in @buffers { not can_spare(self, buffer, lost) }
+    every buffer in @buffers { not can_spare(self, buffer, time_needed(self, lost)) }
   }
 
   var chosen: Size? = none, latest = wanted
   for position, buffer in @buffers {
     invariant is_in_order(latest, @order.entries)
-    invariant every earlier in @buffers[..position] { not can_spare(self, earlier, latest) }
+    invariant every earlier in @buffers[..position] {
+      not can_spare(self, earlier, time_needed(self, latest))
+    }
+
     invariant match chosen {
       some(at) => at < position
         and @buffers[at] is :holds(cue, _)
@@ -466,12 +514,12 @@ fn Plan.buffer_for(self, wanted: Cue, outlook: Outlook) -> Size? {
 
     match buffer {
       :empty => return position
-      :holds(_, :loading) | :abandoned => {}
+      :holds(_, :loading(_)) | :abandoned(_) => {}
       :holds(cue, _) => if outlook.is_sooner(latest, cue) { (chosen, latest) = (position, cue) }
     }
   }
 
-  if outlook.need(latest) > outlook.need(wanted) { chosen } else { none }
+  if outlook.need(latest) > outlook.want(wanted) { chosen } else { none }
 }
 
 // The claims above use these definitions, which are kept apart from the code that they check.
@@ -521,13 +569,32 @@ spec fn keeps_the_show(before: Plan, after: Plan) -> Bool {
   after.order == before.order
     and after.now == before.now
     and after.lag == before.lag
+    and after.loaders == before.loaders
     and after.openings == before.openings
     and after.counts.played == before.counts.played
     and after.counts.silent == before.counts.silent
 }
 
 // Whether a loader may be writing to this buffer.
-spec fn is_lent(buffer: Buffer) -> Bool { buffer is :holds(_, :loading) | :abandoned }
+spec fn is_lent(buffer: Buffer) -> Bool { buffer is :holds(_, :loading(_)) | :abandoned(_) }
+
+spec fn attempt_in(buffer: Buffer) -> Attempt? {
+  match buffer {
+    :holds(_, :loading(attempt)) | :abandoned(attempt) => attempt
+    else => none
+  }
+}
+
+spec fn guess_count(buffers: [Buffer]) -> Int {
+  buffers.count(buffer => attempt_in(buffer) is some(attempt) and attempt.is_guess)
+}
+
+// Half of the loaders, rounded down but at least one.
+spec fn guess_share(loaders: Int) -> Int {
+  if loaders < 2 { 1 } else { loaders / 2 }
+}
+
+spec fn can_guess(plan: Plan) -> Bool { guess_count(plan.buffers) < guess_share(plan.loaders) }
 
 spec fn is_ready_before(buffer: Buffer, time: Int) -> Bool {
   buffer is :holds(cue, :ready) and cue.due < time
@@ -546,6 +613,7 @@ spec fn is_next(plan: Plan, id: Int) -> Bool {
 spec fn is_outlook_of(plan: Plan, outlook: Outlook) -> Bool {
   outlook.now == plan.now
     and outlook.openings == plan.openings
+    and outlook.may_guess == can_guess(plan)
     and every entry in plan.order.entries {
       (entry.start == outlook.next_start) == is_next(plan, entry.track.id)
     }
@@ -560,10 +628,15 @@ spec fn time_needed(plan: Plan, cue: Cue) -> Int {
   }
 }
 
-// Whether `a` is needed before `b`, or else is needed with it and plays first.
+// The time at which a missing block counts as needed.
+spec fn time_wanted(plan: Plan, cue: Cue) -> Int {
+  if can_guess(plan) { time_needed(plan, cue) } else { cue.due }
+}
+
+// Of two missing blocks, whether `a` is needed before `b`, or else with it and plays first.
 spec fn goes_before(plan: Plan, a: Cue, b: Cue) -> Bool {
-  time_needed(plan, a) < time_needed(plan, b)
-    or (time_needed(plan, a) == time_needed(plan, b) and a.due < b.due)
+  time_wanted(plan, a) < time_wanted(plan, b)
+    or (time_wanted(plan, a) == time_wanted(plan, b) and a.due < b.due)
 }
 
 spec fn is_soonest_missing(plan: Plan, cue: Cue) -> Bool {
@@ -572,10 +645,10 @@ spec fn is_soonest_missing(plan: Plan, cue: Cue) -> Bool {
   }
 }
 
-// Whether this buffer is empty, or has finished loading a block that's needed later than `cue`.
-spec fn can_spare(plan: Plan, buffer: Buffer, cue: Cue) -> Bool {
+// Whether this buffer is empty, or has finished loading a block that's needed after this time.
+spec fn can_spare(plan: Plan, buffer: Buffer, time: Int) -> Bool {
   :holds(held, progress) = buffer else return buffer is :empty
-  progress is not :loading and time_needed(plan, held) > time_needed(plan, cue)
+  progress is not :loading(_) and time_needed(plan, held) > time
 }
 
 // After an edit, a buffer has the same block, due at its track's new place. It has lost its block
@@ -587,7 +660,7 @@ spec fn follows_its_track(before: Buffer, after: Buffer, entries: [Entry]) -> Bo
       entry.track.id == cue.block.track and cue.due == entry.start + cue.block.index
     }
   } else {
-    is_lent(after) == is_lent(before)
+    attempt_in(after) == attempt_in(before)
       and every entry in entries { entry.track.id != was.block.track }
   }
 }

@@ -3,9 +3,14 @@ import ./order { Length, Track }
 const no_openings = Openings { blocks: 0 }
 
 // Tracks 1, 2, 3 and so on, with these lengths.
-fn plan_for(lengths: [Length], buffers: BufferCount, openings: Openings = no_openings) -> Plan {
+fn plan_for(
+  lengths: [Length],
+  buffers: BufferCount,
+  openings: Openings = no_openings,
+  loaders: LoaderCount = 1,
+) -> Plan {
   tracks = List.filled_by(lengths.size, i => Track { id: i + 1, blocks: lengths[i] })
-  Plan.new(RunningOrder.new(tracks), buffers, openings)
+  Plan.new(RunningOrder.new(tracks), buffers, loaders, openings)
 }
 
 // Does jobs until there are none, and returns each one's track and block.
@@ -111,6 +116,26 @@ test "a block isn't given up for one that's needed at the same time" {
   expect plan.load_all() == [(1, 0), (1, 1), (2, 0), (4, 0)]
   plan.make_edit(:set_standby(3, true))
   expect plan.take_job() is none
+}
+
+test "a guess keeps its share of the loaders until it ends, whatever becomes of its track" {
+  var plan = plan_for([50, 50, 50, 50], 6, Openings { blocks: 1, lead: 2 }, loaders: 2)
+  _ = plan.load_all()
+  plan.make_edit(:set_standby(3, true))
+  guess = plan.must_take_job()
+  plan.make_edit(each(Edit.remove(3), :set_standby(3, false), :start(3)))
+  plan.make_edit(:set_standby(4, true))
+  expect not plan.load_all().has((4, 0))
+  plan.finish_job(guess.buffer, each(true, false))
+  expect plan.load_all().has((4, 0))
+}
+
+test "while guesses have their share, an opening is still read at its place in the order" {
+  var plan = plan_for([5, 3, 3], 12, Openings { blocks: 2, lead: 2 }, loaders: 2)
+  plan.make_edit(:set_standby(3, true))
+  jobs = List.filled_by(11, _ => plan.must_take_job())
+  expect jobs.map(job => (job.block.track, Int(job.block.index)))
+    == [(1, 0), (1, 1), (1, 2), (2, 0), (1, 3), (1, 4), (2, 1), (2, 2), (3, 0), (3, 1), (3, 2)]
 }
 
 test "a revision still applies after the loaders have had their turns" {

@@ -122,8 +122,9 @@ fn listen_for(edit player: Player, track: Int) {
 // An edit holds the turn while it's applied. That has to cost far less than working it out, even if
 // the buffers hold a track that has left the order or gone to its far end.
 fn applies_quickly(change: Edit) -> Bool {
-  var plan = Plan.new(RunningOrder.new(long_order()), settings.buffers, settings.openings)
-  while plan.take_job() is not none {}
+  var plan =
+    Plan.new(RunningOrder.new(long_order()), settings.buffers, settings.loaders, settings.openings)
+  while plan.take_job() is some(job) { plan.finish_job(job.buffer, true) }
   (revising, applying) = List.filled_by(5, _ => time_edit(plan, change)).min_by(times => times.1)
     else panic("it was timed")
   Console.print("{change}: worked out in {revising}, and applied in {applying}")
