@@ -189,3 +189,46 @@ test "whatever is wrong with the tracks that might start early, the song on the 
   expect Studio.silences() == [] and counts.played == 100
   expect Studio.most_for_later_tracks() <= loaders / 2
 }
+
+fn track_3_fails_until(started: Read, _earlier: [Read], time: Int) -> Outcome {
+  Outcome { works: started.block.track != 3 or started.time >= time }
+}
+
+test "an opening that was read during a brief fault still plays"
+    with Studio = Logbook { script: track_3_fails_until(_, _, 60) } {
+  counts = Show { edits: [(50, :set_standby(3, true)), (250, :start(3))] }.play(300)
+  expect (counts.played, counts.silent) == (300, 0) and counts.failed_reads == 8
+}
+
+fn some_first_reads_fail(started: Read, earlier: [Read]) -> Outcome {
+  block = started.block
+  is_unlucky = block.track == 1 and block.index >= 60 and block.index % 20 == 0
+  Outcome { works: not is_unlucky or earlier.any(it => it.block == block) }
+}
+
+test "a block of the song on the air plays if its second read works"
+    with Studio = Logbook { script: some_first_reads_fail } {
+  counts = Show {}.play(300)
+  expect (counts.played, counts.silent) == (300, 0)
+}
+
+const bad_block = Block { track: 2, index: 0 }
+
+fn instant_but_for_bad_block(started: Read, _earlier: [Read]) -> Outcome {
+  Outcome { delay: 0s, works: started.block != bad_block }
+}
+
+test "each failure doubles a block's wait, up to 1,024 blocks"
+    with Studio = Logbook { script: instant_but_for_bad_block } {
+  counts = Show { tracks: tracks_of([4000, 1100, 1100, 1100]) }.play(3500)
+  expect Studio.reads().filter(it => it.block == bad_block).map(it => Int(it.time))
+    == [0, 8, 24, 56, 120, 248, 504, 1016, 2040, 3064]
+  expect (counts.played, counts.silent, counts.failed_reads) == (3500, 0, 10)
+}
+
+test "a track that can't be read costs only its own blocks"
+    with Studio = Logbook { script: one_track(_, _, 2, Outcome { works: false }) } {
+  counts = Show { tracks: tracks_of([100, 100, 100]) }.play(300)
+  expect Studio.silences() == List.filled_by(100, i => 100 + i) and counts.played == 200
+  expect counts.failed_reads == Studio.reads().count(it => it.block.track == 2)
+}
