@@ -11,6 +11,16 @@ data Slot {
   is_loading: Bool = false,
   is_guess: Bool = false,
   is_readable: Bool = false,
+
+  // The show's time at the end of each failed read of this block.
+  failures: List<Size> = [],
+}
+
+// Whether its block's last read failed, and that block has waited long enough for another.
+fn Slot.has_waited(self, now: Size) -> Bool {
+  waits = [8, 16, 32, 64, 128, 256, 512, 1024]
+  last = @failures.last() else return false
+  not @is_loading and not @is_readable and now - last >= (waits.get(@failures.size - 1) else 1024)
 }
 
 type Judge {
@@ -50,33 +60,47 @@ fn Judge.needs(self, with_openings: Bool) -> Map<Block, Int> {
 
 fn Judge.is_held(self, block: Block) -> Bool { @slots.any(slot => slot.block == block) }
 
+// The buffer that this block kept when its read failed, if it's time to read it again.
+fn Judge.kept_buffer(self, block: Block) -> Size? {
+  @slots.find_where(slot => slot.block == block and slot.has_waited(@now))
+}
+
 // Asks for a job, checks the answer, and returns it.
 fn Judge.take_job(edit self) -> Job? {
   needs = @needs(with_openings: true)
   may_guess = @slots.count(slot => slot.is_guess) < max(@loaders / 2, 1)
-  missing = @needs(with_openings: may_guess).entry_list().filter(entry => not @is_held(entry.key))
+  missing = @needs(with_openings: may_guess)
+    .entry_list()
+    .filter(entry => not @is_held(entry.key) or @kept_buffer(entry.key) is not none)
   spare = @slots.filter(slot => not slot.is_loading)
   need_of = spare.map(slot => match slot.block {
     some(block) => needs.get(block) else panic("a block that won't play has kept its buffer")
     none => Int.max_value()
   })
 
-  soonest = missing.min_by(entry => entry.value)
-  has_room = soonest is some(entry) and need_of.any(need => need > entry.value)
-  expect @plan.is_settled() == (not has_room and spare.size == @slots.size)
+  least = missing.map(entry => entry.value).min()
+  soonest = missing.first_where(
+    entry => entry.value == least
+      and (@kept_buffer(entry.key) is not none or need_of.any(need => need > entry.value))
+  )
+  expect @plan.is_settled() == (soonest is none and spare.size == @slots.size)
   job = @plan.take_job()
-  expect job?.block == if has_room { soonest?.key } else { none }
+  expect job?.block == soonest?.key
 
   taken = try job
   slot = copy @slots[taken.buffer]
   expect not slot.is_loading
-  if slot.block is some(given_up) {
+  var failures = List<Size>()
+  if @kept_buffer(taken.block) is some(kept) {
+    expect taken.buffer == kept
+    failures = slot.failures
+  } else if slot.block is some(given_up) {
     expect needs.get(given_up) == need_of.max()
     @counts.given_up += Int(slot.is_readable)
   }
 
   is_guess = soonest?.value != @model.upcoming().find(taken.block)
-  @slots[taken.buffer] = Slot { block: taken.block, is_loading: true, is_guess }
+  @slots[taken.buffer] = Slot { block: taken.block, is_loading: true, is_guess, failures }
   taken
 }
 
@@ -85,6 +109,7 @@ fn Judge.finish_job(edit self, buffer: Size, was_read: Bool) {
   @slots[buffer].is_loading = false
   @slots[buffer].is_guess = false
   @slots[buffer].is_readable = was_read
+  if not was_read { @slots[buffer].failures.push(@now) }
   @counts.failed_reads += Int(not was_read)
 }
 
@@ -146,7 +171,7 @@ fn Judge.compare(edit self) {
 }
 
 // Takes one random step: an edit, some playing, or the start or end of a job.
-fn Judge.step(edit self, edit rng: random.Rng, longest: Int) {
+fn Judge.step(edit self, edit rng: random.Rng, longest: Int, failures_in_8: Int = 1) {
   match rng.below(10) {
     0 | 1 => {
       change = draw_edit(n => rng.below(n), longest)
@@ -156,7 +181,7 @@ fn Judge.step(edit self, edit rng: random.Rng, longest: Int) {
     3..=6 => _ = @take_job()
     else => {
       loading = List.filled_by(@slots.size, i => i).filter(position => @slots[position].is_loading)
-      if rng.choice(loading) is some(buffer) { @finish_job(buffer, rng.below(8) > 0) }
+      if rng.choice(loading) is some(buffer) { @finish_job(buffer, rng.below(8) >= failures_in_8) }
     }
   }
 
@@ -186,6 +211,17 @@ test "every decision follows the rules" (
 ) {
   var rng = random.new(seed), judge = Judge.new(buffers, loaders, Openings { blocks, lead })
   for _ in 0..200 { judge.step(edit rng, 9) }
+}
+
+test "the rules hold when most reads fail, among tracks that are long enough to outlast the waits" (
+  seed: u32,
+  buffers: FewBuffers,
+  loaders: FewLoaders,
+  blocks: Few,
+  lead: Few,
+) {
+  var rng = random.new(seed), judge = Judge.new(buffers, loaders, Openings { blocks, lead })
+  for _ in 0..300 { judge.step(edit rng, 40, failures_in_8: 6) }
 }
 
 test "the rules hold with the most buffers, and openings as long as all of them" {
