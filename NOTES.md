@@ -5,9 +5,6 @@
   missing block that's needed soonest, even one that can no longer arrive in time. So if the loaders
   together read more slowly than the show plays, every block ends up late, and the show is all
   silence where skipping ahead would save some of it. We follow the spec.
-- **Should a failed read be tried again?** A brief fault while an opening is read leaves it silent,
-  even if it plays an hour later. Retrying at once would let one bad file tie up every loader, so it
-  would need a delay or a limit, and the spec gives neither. We leave retries to `Storage.read`.
 - **Which tracks "might be started early"?** We take it to mean the next track, and any that the
   presenter puts on standby.
 - **When is such an opening "needed"?** If it counted as needed at once, a few standby tracks could
@@ -31,6 +28,8 @@
    out. A track that it starts is played from its first block.
 9. However slow or broken the tracks that might be started early are, guesses never occupy more than
    half of the loaders, rounded down but at least one.
+10. A failed block is never read again before its wait is over, unless it lost its buffer, and
+    afterwards it's never passed over for a block that's needed later.
 
 ## Other rules
 - A read is a guess if, when it begins, its block counts as needed sooner than its place in the
@@ -43,11 +42,18 @@
 - An id names a track's audio too, and can be in the order only once. It's free again once that
   track has finished or been removed, and its audio is then read afresh.
 - Of two blocks that are needed at the same time, the one that's due to play first is loaded first.
-  Neither displaces the other.
+  Neither displaces the other. So if the first has no buffer to go into, and the second is a failed
+  block that has kept its own, the second is read.
 - When a block has to be given up, it's the one that's needed last.
 - A read that's under way is never interrupted by an edit, and keeps its buffer until it ends.
-- A block whose read failed keeps its buffer and plays as silence. It's read again only if it was
-  displaced in the meantime.
+- A block whose read failed keeps its buffer. It counts as missing again once 8 blocks of the show
+  have passed since that read ended, and each further failure doubles the wait, up to 1,024 blocks.
+  It then takes its turn by need, may be a guess, and is read into the same buffer. If it comes due
+  first, it's one counted silence.
+- A failed block holds on to its buffer just as a prepared one would, with an opening's protection
+  even while guesses have their share. If it loses the buffer, its failures are forgotten.
+- Every failed read is counted, unless the show is over before its loader can report it.
 - When the order runs out, the player gets `:off_air`, which isn't counted as silence. The show goes
   on, and a track that's added starts at once.
 - The show starts once the buffers have filled, or after `warm_up` if storage is slower than that.
+  A failed block that's waiting doesn't put it off.

@@ -61,6 +61,10 @@ such an opening, is a guess. At most half of the loaders, rounded down but at le
 guesses at once. The others follow the running order, so with two or more loaders, a slow track on
 standby can't take them all from the song on the air.
 
+**Failed reads.** A block whose read fails keeps its buffer, and is missing again once 8 blocks of
+the show have passed. Each further failure doubles the wait, up to 1,024 blocks. If the block comes
+due first, it's one counted silence.
+
 ## How the player avoids waiting
 The loaders and the presenter take turns to revise one plan (engine/plan.stet). Each revision is
 published as a cue sheet, which says when each ready buffer plays. One lock-free counter selects the

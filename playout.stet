@@ -42,7 +42,7 @@ pub data Settings {
 // Where the audio comes from. Every loader calls it, each from its own thread.
 pub port Storage {
   // Writes this block to `samples`, which start as zeros, so a track's last block may stop short. A
-  // block that fails plays as silence, so retry in here.
+  // block that fails is read again after a wait, and plays as silence if it comes due first.
   read(block: Block, edit samples: [i16]) within forever -> done | failed
 }
 

@@ -232,3 +232,12 @@ test "a track that can't be read costs only its own blocks"
   expect Studio.silences() == List.filled_by(100, i => 100 + i) and counts.played == 200
   expect counts.failed_reads == Studio.reads().count(it => it.block.track == 2)
 }
+
+test "blocks that are waiting for another read don't prolong the warm-up"
+    with Studio = Logbook { script: one_track(_, _, 2, Outcome { works: false }) } {
+  start = Clock.monotonic()
+  counts = Show {}.play(0)
+
+  // Four loaders read the 48 buffers in twelve rounds.
+  expect counts.failed_reads == 8 and Clock.monotonic() - start == 15ms * 12
+}

@@ -23,11 +23,23 @@ pub data Cue { block: Block, due: Size, is_on_standby: Bool }
 // or the openings could keep every buffer from the song that's on the air.
 pub data Openings { blocks: Size = 8, lead: Size = 8 }
 
-// A read that's under way. It's a guess if it began ahead of its block's place in the order,
-// because that block was in a protected opening. No edit changes that, since none frees its loader.
-pub data Attempt { is_guess: Bool }
+// How many blocks of the show pass before a failed read is tried again. Each further failure
+// doubles the wait, so that one bad file can't tie up the loaders.
+const first_wait = 8
+const longest_wait = 1024
 
-pub type Progress = loading(Attempt) | ready | unreadable
+// A read that's under way.
+pub data Attempt {
+  // Whether it began ahead of its block's place in the order, because that block was in a protected
+  // opening. No edit changes this, since none frees the loader.
+  is_guess: Bool,
+  wait_if_failed: Size,
+}
+
+// A read that failed. `ended` is on the show's clock, since an edit can set the order's back.
+pub data Failure { ended: Size, wait: Size }
+
+pub type Progress = loading(Attempt) | ready | unreadable(Failure)
 
 pub type Buffer =
   | empty
@@ -286,6 +298,9 @@ fn Outlook.want(self, cue: Cue) -> Int {
 // Orders blocks by need. Of two that are needed together, the one that's due to play first wins.
 fn Outlook.is_sooner(self, a: Cue, b: Cue) -> Bool { (@need(a), a.due) < (@need(b), b.due) }
 
+// The same, for blocks that are missing.
+fn Outlook.is_wanted_sooner(self, a: Cue, b: Cue) -> Bool { (@want(a), a.due) < (@want(b), b.due) }
+
 // Gives a free loader the missing block that's needed soonest. Returns none if nothing is missing,
 // or if no buffer can be spared for it.
 pub fn Plan.take_job(edit self) -> Job? {
@@ -306,6 +321,24 @@ pub fn Plan.take_job(edit self) -> Job? {
     is_soonest_missing(old self, gained)
   }
 
+  // A failed block is read into the buffer that it kept, and never before its wait is over.
+  claim every position, before in old @buffers {
+    if result is some(job)
+        and before is :holds(cue, :unreadable(failure))
+        and cue.block == job.block {
+      position == job.buffer and @now + @lag >= failure.ended + failure.wait
+    }
+  }
+
+  // The wait is 8 blocks, and doubles up to 1,024 for as long as the block keeps its buffer.
+  claim if result is some(job) and @buffers[job.buffer] is :holds(_, :loading(attempt)) {
+    if (old @buffers)[job.buffer] is :holds(cue, :unreadable(failure)) and cue.block == job.block {
+      attempt.wait_if_failed == min(2 * failure.wait, 1024)
+    } else {
+      attempt.wait_if_failed == 8
+    }
+  }
+
   // The read is a guess just if the block counted as needed before its place in the order.
   claim if result is some(job) and @buffers[job.buffer] is :holds(gained, :loading(attempt)) {
     attempt.is_guess == (time_wanted(old self, gained) < gained.due)
@@ -320,8 +353,18 @@ pub fn Plan.take_job(edit self) -> Job? {
     }
   }
 
-  // An empty buffer is used if there is one, and otherwise the one whose block is needed last.
-  claim if result is some(job) and (old @buffers)[job.buffer] is :holds(lost, _) {
+  // A failed block that has waited needs no spare buffer, so it's left only if it would be a guess
+  // too many.
+  claim if result is none {
+    every cue: Cue {
+      if has_waited(self, cue) { not can_guess(self) and time_needed(self, cue) < cue.due }
+    }
+  }
+
+  // Any other block gets an empty buffer if there is one, or else the one that's needed last.
+  claim if result is some(job)
+      and (old @buffers)[job.buffer] is :holds(lost, _)
+      and lost.block != job.block {
     every buffer in old @buffers { not can_spare(old self, buffer, time_needed(old self, lost)) }
   }
 
@@ -329,6 +372,7 @@ pub fn Plan.take_job(edit self) -> Job? {
   // missing blocks have none.
   claim if result is some(job)
       and (old @buffers)[job.buffer] is :holds(lost, _)
+      and lost.block != job.block
       and @buffers[job.buffer] is :holds(gained, _) {
     time_needed(old self, gained) <= time_wanted(old self, gained) < time_needed(old self, lost)
   }
@@ -336,14 +380,21 @@ pub fn Plan.take_job(edit self) -> Job? {
   // No guess about an early start costs the listeners a block that's about to play.
   claim if result is some(job)
       and (old @buffers)[job.buffer] is :holds(lost, _)
+      and lost.block != job.block
       and @buffers[job.buffer] is :holds(gained, _) {
     lost.due > old @now + old @openings.lead or gained.due < lost.due
   }
 
-  // Nor does a guess go ahead of such a block.
+  // Nor does a guess go ahead of such a block. Only one that's just past the lead can be passed, by
+  // a retry, and only if there's no buffer for it.
   claim if result is some(job) and @buffers[job.buffer] is :holds(gained, _) {
     every cue: Cue {
-      if is_missing(old self, cue) and cue.due <= @now + @openings.lead { gained.due <= cue.due }
+      if is_missing(old self, cue) and cue.due <= @now + @openings.lead {
+        gained.due <= cue.due
+          or (cue.due == @now + @openings.lead
+            and has_waited(old self, gained)
+            and not has_room(old self, cue))
+      }
     }
   }
 
@@ -359,31 +410,46 @@ pub fn Plan.take_job(edit self) -> Job? {
   }
 
   outlook = @outlook()
-  wanted = try @soonest_missing(outlook)
-  buffer = try @buffer_for(wanted, outlook)
+  (wanted, buffer) = try @next_read(outlook)
   if @buffers[buffer] is :holds(_, :ready) { @counts.given_up += 1 }
-  is_guess = outlook.want(wanted) < wanted.due - @now
-  @buffers[buffer] = :holds(wanted, :loading(Attempt { is_guess }))
+  attempt = Attempt {
+    is_guess: outlook.want(wanted) < wanted.due - @now,
+    wait_if_failed: match @buffers[buffer] {
+      :holds(cue, :unreadable(failure)) if cue == wanted => min(2 * failure.wait, longest_wait)
+      else => first_wait
+    },
+  }
+
+  @buffers[buffer] = :holds(wanted, :loading(attempt))
   Job { block: wanted.block, buffer }
 }
 
-// Records the end of a job. A block that couldn't be read keeps its buffer, as silence. Otherwise
-// it would be the soonest missing block again, and one bad file could tie up every loader.
+// Records the end of a job. A block that couldn't be read keeps its buffer while it waits for
+// another try, and is silence if it comes due first.
 pub fn Plan.finish_job(edit self, buffer: Size, was_read: Bool) {
   claim keeps_the_show(old self, self)
   claim @buffers.size == old @buffers.size
   claim every position, before in old @buffers {
     if position != buffer {
       @buffers[position] == before
-    } else if before is :holds(cue, _) {
-      @buffers[position] == :holds(cue, if was_read { :ready } else { :unreadable })
+    } else if before is :holds(cue, :loading(attempt)) {
+      @buffers[position] is :holds(kept, progress) and kept == cue and match progress {
+        :ready => was_read
+        :unreadable(failure) =>
+          not was_read and failure.ended == @now + @lag and failure.wait == attempt.wait_if_failed
+        :loading(_) => false
+      }
     } else {
-      @buffers[position] == :empty
+      before is :abandoned(_) and @buffers[position] == :empty
     }
   }
 
+  claim @counts.failed_reads == old @counts.failed_reads + Int(not was_read)
+
   @buffers[buffer] = match @buffers[buffer] {
-    :holds(cue, :loading(_)) => :holds(cue, if was_read { :ready } else { :unreadable })
+    :holds(cue, :loading(_)) if was_read => :holds(cue, :ready)
+    :holds(cue, :loading(attempt)) =>
+      :holds(cue, :unreadable(Failure { ended: @show_time(), wait: attempt.wait_if_failed }))
     :abandoned(_) => :empty
     else => panic("no loader has this buffer")
   }
@@ -394,21 +460,55 @@ pub fn Plan.finish_job(edit self, buffer: Size, was_read: Bool) {
 // Whether the loaders have done all that they can for now.
 pub fn Plan.is_settled(self) -> Bool {
   if @buffers.any(buffer => buffer.attempt() is not none) { return false }
-  outlook = @outlook()
-  wanted = @soonest_missing(outlook) else return true
-  @buffer_for(wanted, outlook) is none
+  @next_read(@outlook()) is none
 }
 
-// Within the running order, and within each opening, need only grows. So the answer is the first
-// missing block of one of those.
-fn Plan.soonest_missing(self, outlook: Outlook) -> Cue? {
+// Returns the missing block that's needed soonest and the buffer to read it into, if there is one.
+fn Plan.next_read(self, outlook: Outlook) -> (Cue, Size)? {
   proved require is_outlook_of(self, outlook)
-  claim match result {
-    some(cue) => is_soonest_missing(self, cue)
-    none => every cue: Cue { not is_missing(self, cue) }
+
+  retry = @soonest_retry(outlook)
+  wanted = @soonest_unheld(outlook) else return retry
+  if retry is some((failed, _)) and outlook.is_wanted_sooner(failed, wanted) { return retry }
+  if @buffer_for(wanted, outlook) is some(buffer) { return (wanted, buffer) }
+
+  // A block that has no buffer mustn't hold up one that's needed just as soon, and has its own.
+  if retry is some((failed, _)) and outlook.want(failed) == outlook.want(wanted) {
+    retry
+  } else {
+    none
+  }
+}
+
+// Of the failed blocks whose wait is over, returns the one that's needed soonest, and its buffer.
+fn Plan.soonest_retry(self, outlook: Outlook) -> (Cue, Size)? {
+  proved require is_outlook_of(self, outlook)
+  claim is_soonest_retry(self, @buffers, result)
+
+  var soonest: (Cue, Size)? = none
+  for position, buffer in @buffers {
+    invariant is_soonest_retry(self, @buffers[..position], soonest)
+
+    :holds(cue, :unreadable(failure)) = buffer else continue
+    if @show_time() < failure.ended + failure.wait { continue }
+    if soonest is some((other, _)) and not outlook.is_wanted_sooner(cue, other) { continue }
+    soonest = (cue, position)
   }
 
-  proof missing_is_uncovered(self)
+  soonest
+}
+
+// Of the blocks that have no buffer, returns the one that's needed soonest. Within the running
+// order, and within each opening, need only grows. So the answer is the first such block of one of
+// those.
+fn Plan.soonest_unheld(self, outlook: Outlook) -> Cue? {
+  proved require is_outlook_of(self, outlook)
+  claim match result {
+    some(cue) => is_soonest_unheld(self, cue)
+    none => every cue: Cue { not is_unheld(self, cue) }
+  }
+
+  proof unheld_is_uncovered(self)
   gap = @first_gap(@now)
   entry = try @order.remaining(gap).first()
   var soonest = cue_for(entry, gap - entry.start)
@@ -420,7 +520,7 @@ fn Plan.soonest_missing(self, outlook: Outlook) -> Cue? {
   if @order.remaining(@now).get(1) is some(next) { @consider_opening(next, outlook, edit soonest) }
   standbys = @order.standby_after(@now)
   prove every cue: Cue {
-    if is_missing(self, cue) and goes_before(self, cue, soonest) {
+    if is_unheld(self, cue) and goes_before(self, cue, soonest) {
       cue.is_on_standby
         and is_protected(self, cue)
         and cue.due - cue.block.index > @now
@@ -429,9 +529,9 @@ fn Plan.soonest_missing(self, outlook: Outlook) -> Cue? {
   }
 
   for at, standby in standbys {
-    invariant is_missing(self, soonest)
+    invariant is_unheld(self, soonest)
     invariant every cue: Cue {
-      if is_missing(self, cue) and goes_before(self, cue, soonest) {
+      if is_unheld(self, cue) and goes_before(self, cue, soonest) {
         cue.due > soonest.due
           and is_protected(self, cue)
           and any i in at..standbys.size { is_of_entry(cue, standbys[i]) }
@@ -447,20 +547,20 @@ fn Plan.soonest_missing(self, outlook: Outlook) -> Cue? {
 }
 
 fn Plan.consider_opening(self, entry: Entry, outlook: Outlook, edit soonest: Cue) {
-  proved require @order.entries.has(entry) and entry.start >= @now and is_missing(self, soonest)
+  proved require @order.entries.has(entry) and entry.start >= @now and is_unheld(self, soonest)
   proved require is_outlook_of(self, outlook) and outlook.may_guess
   claim soonest == old soonest
     or (is_of_entry(soonest, entry)
-      and is_missing(self, soonest)
+      and is_unheld(self, soonest)
       and goes_before(self, soonest, old soonest))
   claim every cue: Cue {
-    if is_missing(self, cue) and is_of_entry(cue, entry) { not goes_before(self, cue, soonest) }
+    if is_unheld(self, cue) and is_of_entry(cue, entry) { not goes_before(self, cue, soonest) }
   }
 
-  proof missing_is_uncovered(self)
+  proof unheld_is_uncovered(self)
   missing = cue_for(entry, @first_gap(entry.start) - entry.start)
 
-  if missing.due < entry.end() and outlook.is_sooner(missing, soonest) { soonest = missing }
+  if missing.due < entry.end() and outlook.is_wanted_sooner(missing, soonest) { soonest = missing }
 }
 
 // Returns the first time, from `start` on, for which no buffer has a block. There are too few
@@ -550,11 +650,24 @@ spec fn is_covered(buffers: [Buffer], time: Int) -> Bool {
 }
 
 // Whether this block is still to play, and no buffer holds it or is being filled with it.
-spec fn is_missing(plan: Plan, cue: Cue) -> Bool {
+spec fn is_unheld(plan: Plan, cue: Cue) -> Bool {
   cue.due >= plan.now
     and is_in_order(cue, plan.order.entries)
     and every buffer in plan.buffers { not holds_block(buffer, cue.block) }
 }
+
+// Whether this buffer holds a block whose read failed, and whose wait is over.
+spec fn holds_retry(plan: Plan, buffer: Buffer, cue: Cue) -> Bool {
+  buffer is :holds(held, :unreadable(failure))
+    and held == cue
+    and plan.now + plan.lag >= failure.ended + failure.wait
+}
+
+spec fn has_waited(plan: Plan, cue: Cue) -> Bool {
+  any buffer in plan.buffers { holds_retry(plan, buffer, cue) }
+}
+
+spec fn is_missing(plan: Plan, cue: Cue) -> Bool { is_unheld(plan, cue) or has_waited(plan, cue) }
 
 spec fn has_no_repeats(buffers: [Buffer]) -> Bool {
   every j in 0..buffers.size {
@@ -639,10 +752,39 @@ spec fn goes_before(plan: Plan, a: Cue, b: Cue) -> Bool {
     or (time_wanted(plan, a) == time_wanted(plan, b) and a.due < b.due)
 }
 
+// Whether no missing block is needed sooner than this one, and any that's needed with it and plays
+// first has no buffer to go into.
 spec fn is_soonest_missing(plan: Plan, cue: Cue) -> Bool {
   is_missing(plan, cue) and every other: Cue {
-    not (is_missing(plan, other) and goes_before(plan, other, cue))
+    if is_missing(plan, other) and goes_before(plan, other, cue) {
+      time_wanted(plan, other) == time_wanted(plan, cue) and not has_room(plan, other)
+    }
   }
+}
+
+spec fn is_soonest_unheld(plan: Plan, cue: Cue) -> Bool {
+  is_unheld(plan, cue) and every other: Cue {
+    not (is_unheld(plan, other) and goes_before(plan, other, cue))
+  }
+}
+
+spec fn is_soonest_retry(plan: Plan, buffers: [Buffer], retry: (Cue, Size)?) -> Bool {
+  (if retry is some((cue, at)) {
+    at < buffers.size and holds_retry(plan, buffers[at], cue)
+  } else {
+    true
+  })
+    and every buffer in buffers {
+      if buffer is :holds(other, _) and holds_retry(plan, buffer, other) {
+        retry is some((cue, _)) and not goes_before(plan, other, cue)
+      }
+    }
+}
+
+// Whether there's a buffer that this missing block could be read into.
+spec fn has_room(plan: Plan, cue: Cue) -> Bool {
+  has_waited(plan, cue)
+    or any buffer in plan.buffers { can_spare(plan, buffer, time_wanted(plan, cue)) }
 }
 
 // Whether this buffer is empty, or has finished loading a block that's needed after this time.

@@ -79,6 +79,69 @@ test "a block that can't be read costs only its own place" {
   expect plan.counts == Counts { played: 2, silent: 1, failed_reads: 1 }
 }
 
+// Plays on, one block at a time, and returns how many pass before track 2's first is read.
+fn Plan.wait_for_track_2(edit self) -> (Int, Job) {
+  for waited in 0..2000 {
+    while @take_job() is some(job) {
+      if job.block == (Block { track: 2, index: 0 }) { return (waited, job) }
+      @finish_job(job.buffer, true)
+    }
+
+    @advance_to(@show_time() + 1)
+  }
+
+  panic("it was never read")
+}
+
+// Fails the next read of track 2's first block, and returns how many blocks passed before it.
+fn Plan.fail_track_2(edit self) -> Int {
+  (waited, job) = @wait_for_track_2()
+  @finish_job(job.buffer, false)
+  waited
+}
+
+const one_block_openings = Openings { blocks: 1, lead: 2 }
+
+test "a failed block's wait runs from the end of its read, and the plan is settled meanwhile" {
+  var plan = plan_for([500, 5], 6, one_block_openings)
+  (_, job) = plan.wait_for_track_2()
+  plan.advance_to(20)
+  plan.finish_job(job.buffer, false)
+  _ = plan.load_all()
+  expect plan.is_settled() and plan.fail_track_2() == 8
+}
+
+test "a block that loses its buffer has its failures forgotten" {
+  var plan = plan_for([500, 5, 5], 6, one_block_openings)
+  expect [plan.fail_track_2(), plan.fail_track_2(), plan.fail_track_2()] == [0, 8, 16]
+  plan.make_edit(:move(2, :last))
+  _ = plan.load_all()
+  plan.make_edit(:move(2, :next))
+  expect [plan.fail_track_2(), plan.fail_track_2()] == [0, 8]
+}
+
+test "a failed block's wait isn't stretched by an edit that sets the order's clock back" {
+  var plan = plan_for([500, 5, 500], 6, one_block_openings)
+  plan.advance_to(1)
+  _ = plan.fail_track_2()
+  revision = plan.revise(:start(3))
+  plan.advance_to(6)
+  expect plan.apply(revision) and plan.lag == 5
+  expect plan.fail_track_2() == 3
+}
+
+test "a block with no buffer doesn't hold up a retry that's needed just as soon" {
+  var plan = plan_for([500, 5], 4, one_block_openings)
+  _ = plan.fail_track_2()
+  plan.advance_to(1)
+
+  // Track 3's opening ties with track 2's and plays first, but there's never a buffer for it.
+  plan.make_edit(:set_standby(2, true))
+  plan.make_edit(:add(Track { id: 3, blocks: 5 }, :next))
+  expect plan.fail_track_2() == 7
+    and not plan.buffers.any(it => it is :holds(cue, _) and cue.block.track == 3)
+}
+
 test "openings come after the lead, and share the buffers evenly" {
   var plan = plan_for([50, 50, 50, 50], 8, Openings { blocks: 2, lead: 2 })
   plan.make_edit(:set_standby(4, true))

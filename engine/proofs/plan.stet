@@ -13,11 +13,11 @@ spec fn due_of(buffer: Buffer) -> Int {
   if buffer is :holds(cue, _) { cue.due } else { -1 }
 }
 
-// A block and its time name each other, so a search by time finds the missing blocks.
-proof fn missing_is_uncovered(plan: Plan) {
+// A block and its time name each other, so a search by time finds the blocks with no buffer.
+proof fn unheld_is_uncovered(plan: Plan) {
   claim every cue: Cue {
     if cue.due >= plan.now and is_in_order(cue, plan.order.entries) {
-      is_missing(plan, cue) == not is_covered(plan.buffers, cue.due)
+      is_unheld(plan, cue) == not is_covered(plan.buffers, cue.due)
     }
   }
 }
