@@ -241,3 +241,17 @@ test "blocks that are waiting for another read don't prolong the warm-up"
   // Four loaders read the 48 buffers in twelve rounds.
   expect counts.failed_reads == 8 and Clock.monotonic() - start == 15ms * 12
 }
+
+fn every_read_takes(_started: Read, _earlier: [Read], delay: Duration) -> Outcome {
+  Outcome { delay }
+}
+
+fn all_on_standby(count: Size, length: Length) -> List<Track> {
+  tracks_of(List.filled(count, length)).map(track => Track { ..track, is_on_standby: true })
+}
+
+test "standby tracks don't silence a show whose reads outlast the lead"
+    with Studio = Logbook { script: every_read_takes(_, _, 120ms) } {
+  counts = Show { settings: Settings { loaders: 16 }, tracks: all_on_standby(20, 300) }.play(200)
+  expect (counts.played, counts.silent) == (200, 0)
+}
