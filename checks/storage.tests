@@ -2,7 +2,9 @@
 
 import random
 import sim
-import ../playout { Block, Counts, Edit, Length, Player, Presenter, Settings, Storage, Track }
+import ../playout {
+  Block, Counts, Edit, Length, Openings, Player, Presenter, Settings, Storage, Track,
+}
 import ./model { Model, draw_edit }
 
 const block_time = 10ms
@@ -254,4 +256,18 @@ test "standby tracks don't silence a show whose reads outlast the lead"
     with Studio = Logbook { script: every_read_takes(_, _, 120ms) } {
   counts = Show { settings: Settings { loaders: 16 }, tracks: all_on_standby(20, 300) }.play(200)
   expect (counts.played, counts.silent) == (200, 0)
+}
+
+type UpTo24 = Int where 1 <= it <= 24
+type ShortLead = Int where 0 <= it <= 8
+
+// The reads are as slow as these loaders can keep up with, allowing for their `recheck`.
+test "if storage can keep up, no number of standby tracks silences the song on the air" (
+  loaders: UpTo24,
+  standbys: UpTo24,
+  lead: ShortLead,
+) with Studio = Logbook { script: every_read_takes(_, _, block_time * loaders - 3ms) } {
+  settings = Settings { loaders, openings: Openings { lead } }
+  counts = Show { settings, tracks: all_on_standby(1 + standbys, 300) }.play(80)
+  expect Studio.silences() == [] and counts.played == 80
 }
