@@ -1,18 +1,5 @@
 # Notes
 
-## Open questions
-- **What should happen when storage can't keep up at all?** The spec has a free loader take the
-  missing block that's needed soonest, even one that can no longer arrive in time. So if the loaders
-  together read more slowly than the show plays, every block ends up late, and the show is all
-  silence where skipping ahead would save some of it. We follow the spec.
-- **Which tracks "might be started early"?** We take it to mean the next track, and any that the
-  presenter puts on standby.
-- **When is such an opening "needed"?** If it counted as needed at once, a few standby tracks could
-  take every buffer from the song that's playing. So it counts as needed `lead` blocks from now, or
-  at its place in the order if that's sooner. Only those `lead` blocks count as "about to play". So
-  if a read takes longer than the lead, a crowd of standby tracks can silence a show that would have
-  played without them. The alternative is to work the lead out from how long reads take.
-
 ## Rules that must always hold
 1. Listeners hear exactly the current running order: never a wrong, repeated or stale block.
 2. A block that isn't ready in time is silence for that one block, and every such block is counted.
@@ -32,6 +19,10 @@
     afterwards it's never passed over for a block that's needed later.
 
 ## Other rules
+- The tracks that might be started early are the next one and those on standby. Their openings are
+  needed `lead` blocks from now, or at their place in the order if that's sooner. Only those `lead`
+  blocks count as "about to play".
+- A lead that's less than the number of loaders counts as that number.
 - A read is a guess if, when it begins, its block counts as needed sooner than its place in the
   order, because it's in a protected opening. It stays one until it ends, whatever edits are made.
 - While guesses have their share, a block of an opening is still read when its place in the order

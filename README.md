@@ -51,10 +51,10 @@ An edit is `:add(track, place)`, `:move(id, place)`, `:remove(id)`, `:start(id)`
 
 **Openings.** The next track, and any on standby, might be started early. So the first
 `openings.blocks` blocks of each count as needed as if it were to start `openings.lead` blocks from
-now, and a lead of 0 counts as 1. Set both to cover at least two reads, since every loader may have
-just begun one. With `n` tracks on standby, `lead + blocks * (n + 2)` buffers hold every opening, so
-the defaults allow for three. With fewer buffers, each track gets a shorter opening. There can be up
-to 128 buffers.
+now, and a lead that's less than the number of loaders counts as that number. Set both to cover at
+least two reads, since every loader may have just begun one. With `n` tracks on standby,
+`lead + blocks * (n + 2)` buffers hold every opening, so the defaults allow for three. With fewer
+buffers, each track gets a shorter opening. There can be up to 128 buffers.
 
 **Guesses.** A read that begins ahead of its block's place in the order, because that block is in
 such an opening, is a guess. At most half of the loaders, rounded down but at least one, are on

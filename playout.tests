@@ -115,10 +115,15 @@ test "an order with two tracks of one id is refused" with Storage = SlowStorage 
 }
 
 // Plays `blocks` blocks, and makes each edit just before the block at its time.
-fn run_edited(lengths: [Length], blocks: Int, edits: [(Int, Edit)]) -> Counts {
+fn run_edited(
+  lengths: [Length],
+  blocks: Int,
+  edits: [(Int, Edit)],
+  chosen: Settings = settings,
+) -> Counts {
   sim.set_max_delay(0ms)
   run(
-    settings,
+    chosen,
     tracks_of(lengths),
     (edit player) => listen(edit player, blocks),
     presenter => {
@@ -148,7 +153,9 @@ test "skipping to the next track leaves no gap" with Storage = SlowStorage {} {
 }
 
 test "a track on standby starts without a gap" with Storage = SlowStorage {} {
-  _ = run_edited([30, 3, 6], 16, [(1, :set_standby(3, true)), (6, :start(3))])
+  // Three loaders make the lead 3, so it takes 3 + 2 * (1 + 2) buffers to hold every opening.
+  roomy = Settings { ..settings, buffers: 9 }
+  _ = run_edited([30, 3, 6], 16, [(1, :set_standby(3, true)), (6, :start(3))], roomy)
   expect heard() == "111111333333222."
 }
 

@@ -49,7 +49,7 @@ fn Judge.new(buffers: Int, loaders: Int, openings: Openings) -> Judge {
 // Every block that's still to play, in order, with how soon it's needed.
 fn Judge.needs(self, with_openings: Bool) -> Map<Block, Int> {
   var needs = Map<Block, Int>()
-  lead = max(@openings.lead, 1)
+  lead = max(@openings.lead, @loaders)
   for wait, block in @model.upcoming() {
     is_protected = with_openings and @model.is_protected(block, @openings.blocks)
     needs[block] = if is_protected { min(wait, lead + block.index) } else { wait }
@@ -245,10 +245,10 @@ test "given time, what's about to play is held, and so is every opening that the
   judge.settle()
 
   upcoming = judge.model.upcoming()
-  expect upcoming.first_items(min(max(lead, 1), buffers)).all(block => judge.is_held(block))
+  expect upcoming.first_items(min(max(lead, loaders), buffers)).all(block => judge.is_held(block))
 
   protected = upcoming.filter(block => judge.model.is_protected(block, blocks))
-  if buffers >= max(lead, 1) + blocks + protected.size {
+  if buffers >= max(lead, loaders) + blocks + protected.size {
     expect protected.all(block => judge.is_held(block))
   }
 }

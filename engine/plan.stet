@@ -19,8 +19,9 @@ pub data Cue { block: Block, due: Size, is_on_standby: Bool }
 
 // Protects the tracks that might be started early, which are the next one and those on standby. The
 // first `blocks` blocks of each count as needed as if it were to start `lead` blocks from now. So
-// the `lead` blocks that are about to play always come before any of them. A lead of 0 counts as 1,
-// or the openings could keep every buffer from the song that's on the air.
+// the `lead` blocks that are about to play always come before any of them. A lead that's less than
+// the number of loaders counts as that number. Storage that keeps up may take that many blocks over
+// a read, and the openings would otherwise keep the buffers until it was too late to begin one.
 pub data Openings { blocks: Size = 8, lead: Size = 8 }
 
 // How many blocks of the show pass before a failed read is tried again. Each further failure
@@ -81,7 +82,7 @@ pub type Plan {
   loaders: LoaderCount,
   openings: Openings,
 } where buffers.size <= max_buffers
-  claim @order.start() <= @now and @openings.lead >= 1
+  claim @order.start() <= @now and @openings.lead >= @loaders
 
   // Each buffer's block is still to play, and is down for the time at which the order plays it.
   claim every buffer in @buffers {
@@ -105,7 +106,7 @@ pub fn Plan.new(
     and result.now == 0
     and result.lag == 0
     and result.loaders == loaders
-  claim result.openings == Openings { ..openings, lead: max(openings.lead, 1) }
+  claim result.openings == Openings { ..openings, lead: max(openings.lead, loaders) }
   claim result.buffers == List.filled(buffers, Buffer.empty) and result.counts == Counts {}
 
   Plan {
@@ -115,7 +116,7 @@ pub fn Plan.new(
     buffers: List.filled(buffers, Buffer.empty),
     counts: Counts {},
     loaders,
-    openings: Openings { ..openings, lead: max(openings.lead, 1) },
+    openings: Openings { ..openings, lead: max(openings.lead, loaders) },
   }
 }
 
