@@ -354,11 +354,15 @@ pub fn Plan.take_job(edit self) -> Job? {
     }
   }
 
-  // A failed block that has waited needs no spare buffer, so it's left only if it would be a guess
-  // too many.
+  // A failed block that has waited needs no spare buffer, so it's left only if reading it ahead of
+  // its place in the order would be a guess too many.
   claim if result is none {
     every cue: Cue {
-      if has_waited(self, cue) { not can_guess(self) and time_needed(self, cue) < cue.due }
+      if has_waited(self, cue) {
+        not can_guess(self) and any other: Cue {
+          is_unheld(self, other) and time_needed(self, cue) <= other.due < cue.due
+        }
+      }
     }
   }
 
