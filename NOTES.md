@@ -1,5 +1,8 @@
 # Notes
 
+## Open questions
+None.
+
 ## Rules that must always hold
 1. Listeners hear exactly the current running order: never a wrong, repeated or stale block.
 2. A block that isn't ready in time is silence for that one block, and every such block is counted.
@@ -8,11 +11,12 @@
    the loaders, each missing block counts as needed at its place in the order.
 5. A prepared block is given up only for one that's needed earlier, or when its track is removed.
 6. The opening of a track that might be started early is kept ready, but never at the cost of the
-   audio that's about to play.
+   audio that's about to play. That's about buffers and the order of reads. Rule 9 covers loaders.
 7. The loaders go on getting their turns, however long the order is, and however often the
    presenter's edits are retried.
 8. An edit takes effect without the player having to pause, even if it takes many blocks to work
-   out. A track that it starts is played from its first block.
+   out. It may stall only among tracks that are all shorter than that. A track that it starts is
+   played from its first block.
 9. However slow or broken the tracks that might be started early are, guesses never occupy more than
    half of the loaders, rounded down but at least one.
 10. A failed block is never read again before its wait is over, unless it lost its buffer, and
@@ -23,6 +27,8 @@
   needed `lead` blocks from now, or at their place in the order if that's sooner. Only those `lead`
   blocks count as "about to play".
 - A lead that's less than the number of loaders counts as that number.
+- A free loader takes the block that's needed soonest even if it can't arrive in time. Storage
+  that's slower than the show is a limit, and no blocks are skipped to catch up.
 - A read is a guess if, when it begins, its block counts as needed sooner than its place in the
   order, because it's in a protected opening. It stays one until it ends, whatever edits are made.
 - While guesses have their share, a block of an opening is still read when its place in the order

@@ -65,6 +65,18 @@ standby can't take them all from the song on the air.
 the show have passed. Each further failure doubles the wait, up to 1,024 blocks. If the block comes
 due first, it's one counted silence.
 
+**Choosing the loaders.** Half of them may be held up by guesses, and the other half have to keep up
+alone. So divide the time of a read by that of a block, take the next whole number above that, and
+double it. With 10 ms blocks, that's 4 loaders for 15 ms reads, 10 for 45 ms and 26 for 120 ms. More
+than 8 loaders raise the default lead, so add buffers to match. A lone loader may be on a guess, and
+the song on the air then has to wait for it.
+
+**Storage that's slower than the show** is a limit. A free loader takes the block that's needed
+soonest even if it can't arrive in time. So listeners hear the show until the buffers have drained,
+and then unbroken silence, not a stutter, for as long as storage stays that slow. With the defaults,
+10 ms blocks and 45 ms reads, that's after about three seconds. And a single slow track can still
+hold up every loader once its place in the order is near, since those reads aren't guesses.
+
 ## How the player avoids waiting
 The loaders and the presenter take turns to revise one plan (engine/plan.stet). Each revision is
 published as a cue sheet, which says when each ready buffer plays. One lock-free counter selects the
@@ -89,15 +101,24 @@ threads begin. These are proved:
   buffers hold the same block. At any time, a sheet sends the player to a ready buffer whose block
   is the one that's due. It gives silence only if no buffer has that block ready, and `:off_air`
   only if no block is due.
-- **Soonest first.** A loader's job is the missing block that's needed soonest, counting the
-  openings of the next track and those on standby as needed early. A loader is turned away only if
-  no buffer can be spared for any missing block. Each of the next `lead` blocks goes ahead of every
-  block that plays after it, and can take a buffer from one. It may still have to wait for a loader,
-  since a read isn't interrupted. A block whose read failed doesn't count as missing.
-- **Giving up blocks.** A job uses an empty buffer if there is one. Otherwise it displaces the block
-  that's needed last, and only for one that's needed strictly earlier. A block that's due within the
-  lead is displaced only for one that's due before it. An edit leaves each block in its buffer
-  unless its track has left the order, and time passing frees only the blocks that it has passed.
+- **Soonest first.** A loader's job is the missing block that's needed soonest. The openings of the
+  next track and those on standby count as needed early, unless guesses have their share. A loader
+  is turned away only if no buffer can be spared for any missing block. Each of the next `lead`
+  blocks goes ahead of every block that plays after it, and can take a buffer from one. It may still
+  have to wait for a loader, since a read isn't interrupted. The lead is at least the number of
+  loaders.
+- **Guesses.** No more than their share are ever under way. A read that begins as a guess stays one
+  until it ends, even if its block is removed or comes due.
+- **Failed reads.** A failed block keeps its buffer, and isn't read again before its wait is over
+  unless it loses that buffer. The wait is 8 blocks of the show, and doubles with each failure up to
+  1,024. After it, the block is missing like any other, and is read into the same buffer. It's then
+  left unread only for a block that counts as needed no later. Each failure that a loader reports
+  adds one to the count.
+- **Giving up blocks.** A block that has no buffer gets an empty one if there is one. Otherwise it
+  displaces the block that's needed last, and only if it's needed strictly earlier. A block that's
+  due within the lead is displaced only for one that's due before it. An edit leaves each block in
+  its buffer unless its track has left the order, and time passing frees only the blocks that it has
+  passed.
 - **Counting.** Every block of the order that has passed is counted as either played or silent.
 - **Loaders' buffers.** A buffer that a loader has isn't given to another, or listed on a sheet.
 
@@ -106,14 +127,17 @@ nobody else is holding the two locks that it takes, is only tested, as is all el
 - Whole shows are raced in simulation and on real threads, and compared with a plain model
   (checks/). That covers the handover of sheets, that the right samples play, and that an edit which
   another has got ahead of is worked out again.
+- Whole shows are simulated on storage that's slow, stuck or failing (checks/storage.tests). That
+  covers what listeners then hear, and the advice on choosing the loaders.
 - On real threads, writers freeze inside a sheet's or a buffer's lock until the player has gone on
   (test/freezes.stet). Each buffer is also played while the locks of all the others are held, and
   again while the spare sheet's is (test/locks.stet).
 - Among a million tracks, edits take effect while the show plays, and the loaders keep up even while
   edits are being retried (test/long_order.stet). Busy loaders don't keep an edit from its turn.
 
-Also only tested are which reason a refusal gives, the counts of blocks given up and of failed
-reads, `status`, the end of the warm-up, and how many buffers it takes to hold every opening.
+Also only tested are which reason a refusal gives, the count of blocks given up, that loaders
+report each failed read, `status`, the end of the warm-up, and how many buffers it takes to hold
+every opening.
 
 Indexes, sums and the size of the player's slice are checked at run time. So is that an edit was
 worked out from an order that agrees with the buffers. The proofs say nothing of a call that fails

@@ -28,6 +28,8 @@ pub data Settings {
   // The number of samples in a block.
   block_size: Size = 480,
   buffers: BufferCount = 48,
+
+  // Half of them may be held up by guesses, so have over twice as many as a read lasts in blocks.
   loaders: LoaderCount = 4,
   openings: Openings = Openings {},
 

@@ -271,3 +271,24 @@ test "if storage can keep up, no number of standby tracks silences the song on t
   counts = Show { settings, tracks: all_on_standby(1 + standbys, 300) }.play(80)
   expect Studio.silences() == [] and counts.played == 80
 }
+
+fn later_tracks_are_stuck(started: Read, _earlier: [Read], delay: Duration) -> Outcome {
+  Outcome { delay: if started.block.track == 1 { delay } else { forever } }
+}
+
+type ReadMs = Int where 1 <= it <= 200
+
+test "the settings that the README advises keep up, even when every guess is stuck" (ms: ReadMs)
+    with Studio = Logbook { script: later_tracks_are_stuck(_, _, Duration.from_ms(ms)) } {
+  loaders = 2 * (ms / block_time.ms() + 1)
+  settings = Settings { loaders, buffers: max(loaders, 8) + 8 * (4 + 2) }
+  counts = Show { settings, tracks: all_on_standby(1 + 4, 1100) }.play(150)
+  expect counts.played == 150 and Studio.most_for_later_tracks() == loaders / 2
+}
+
+test "storage that's slower than the show is unbroken silence once the buffers have drained"
+    with Studio = Logbook { script: every_read_takes(_, _, 45ms) } {
+  counts = Show {}.play(800)
+  expect 300 < counts.played < 350
+  expect Studio.silences() == List.filled_by(800 - counts.played, i => counts.played + i)
+}
