@@ -86,6 +86,7 @@ pub fn RunningOrder.new(tracks: [Track]) -> RunningOrder fails Refusal {
 
   var ids = Set<Int>()
   for at, track in tracks {
+    // The set has just the ids of the tracks so far.
     invariant every i in 0..at { ids.has(tracks[i].id) }
     invariant every id in ids {
       any i in 0..at { tracks[i].id == id }
