@@ -53,4 +53,5 @@ None.
 - When the order runs out, the player gets `:off_air`, which isn't counted as silence. The show goes
   on, and a track that's added starts at once.
 - The show starts once the buffers have filled, or after `warm_up` if storage is slower than that.
-  A failed block that's waiting doesn't put it off.
+  A failed block that's waiting doesn't put it off. Waits count blocks of the show, so nothing is
+  read again during the warm-up, and a failure among the very first blocks is heard as silence.
