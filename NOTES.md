@@ -4,12 +4,15 @@
 None.
 
 ## Rules that must always hold
-1. Listeners hear exactly the current running order: never a wrong, repeated or stale block.
-2. A block that isn't ready in time is silence for that one block, and every such block is counted.
+1. Listeners hear exactly the current running order: never a wrong, repeated, stale or cut-off block.
+2. A block that isn't ready in time is silence for that one block. Every block that isn't off air is
+   counted once: as played, silent or dead air.
 3. The playing thread never waits for a loader, however slow or stuck that loader is.
 4. A free loader takes the missing block that's needed soonest. While guesses have their share of
-   the loaders, each missing block counts as needed at its place in the order.
-5. A prepared block is given up only for one that's needed earlier, or when its track is removed.
+   the loaders, each missing block counts as needed at its place in the order. A cut-off block has no
+   such place, so it's read only as a guess, in a protected opening.
+5. A prepared block is given up only for one that's needed earlier, or when its track is removed. A
+   cut-off block is also freed when its track finishes, which isn't counted as giving it up.
 6. The opening of a track that might be started early is kept ready, but never at the cost of the
    audio that's about to play. That's about buffers and the order of reads. Rule 9 covers loaders.
 7. The loaders go on getting their turns, however long the order is, and however often the
@@ -21,9 +24,12 @@ None.
    half of the loaders, rounded down but at least one.
 10. A failed block is never read again before its wait is over, unless it lost its buffer, and
     afterwards it's never passed over for a block that's needed later.
+11. A fixed track begins at exactly its time and is never cut short, unless an edit moves, starts or
+    removes that very track. Slow edits and slow storage never shift it.
 
 ## Other rules
-- The tracks that might be started early are the next one and those on standby. Their openings are
+- The tracks that might be started early are the next one and those on standby that aren't yet on
+  the air. The next one is the first ordinary track that begins later than now. Their openings are
   needed `lead` blocks from now, or at their place in the order if that's sooner. Only those `lead`
   blocks count as "about to play".
 - A lead that's less than the number of loaders counts as that number.
@@ -36,12 +42,17 @@ None.
 - A track is on the air once its first block has played. It can then be removed, but not moved or
   started again, and nothing can be put before it.
 - `:start` drops the rest of the track that's on the air. The tracks that it jumps keep their order.
+- A cut is reached once the last block before it has played. The track that it cuts has then
+  finished, so removing the fixed track doesn't bring it back, even before that has begun.
+- A fixed track that's moved doesn't count as being in its own way, unless it's put before itself.
 - An id names a track's audio too, and can be in the order only once. It's free again once that
   track has finished or been removed, and its audio is then read afresh.
 - Of two blocks that are needed at the same time, the one that's due to play first is loaded first.
   Neither displaces the other. So if the first has no buffer to go into, and the second is a failed
   block that has kept its own, the second is read.
-- When a block has to be given up, it's the one that's needed last.
+- In such a tie, a block that will play goes before a cut-off one, and still doesn't displace it.
+- When a block has to be given up, it's the one that's needed last. Cut-off blocks outside a
+  protected opening count as needed after all others, by their tracks' order and then by index.
 - A read that's under way is never interrupted by an edit, and keeps its buffer until it ends.
 - A block whose read failed keeps its buffer. It counts as missing again once 8 blocks of the show
   have passed since that read ended, and each further failure doubles the wait, up to 1,024 blocks.
@@ -50,8 +61,9 @@ None.
 - A failed block holds on to its buffer just as a prepared one would, with an opening's protection
   even while guesses have their share. If it loses the buffer, its failures are forgotten.
 - Every failed read is counted, unless the show is over before its loader can report it.
-- When the order runs out, the player gets `:off_air`, which isn't counted as silence. The show goes
-  on, and a track that's added starts at once.
+- When no track is left, the player gets `:off_air`, which isn't counted. When only fixed tracks are
+  left and none is due, it gets `:dead_air`, which is counted apart from silence. Either way the show
+  goes on, and an ordinary track that's added starts at once.
 - The show starts once the buffers have filled, or after `warm_up` if storage is slower than that.
   A failed block that's waiting doesn't put it off. Waits count blocks of the show, so nothing is
   read again during the warm-up, and a failure among the very first blocks is heard as silence.
