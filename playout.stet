@@ -100,11 +100,11 @@ fn status_of(plan: Plan) -> Status {
   sheet = plan.sheet()
   tracks = plan.order.remaining(plan.now).map(entry => TrackStatus {
     track: entry.track,
-    start: entry.start + plan.lag,
-    ready: sheet.ready_run(max(entry.start, plan.now), entry.end()),
+    start: entry.start,
+    ready: sheet.ready_run(max(entry.start, plan.now), entry.end),
   })
 
-  Status { now: plan.show_time(), tracks, counts: plan.counts }
+  Status { now: plan.now, tracks, counts: plan.counts }
 }
 
 // Runs a show, and returns its counts. `play`, `present` and each loader get a thread of their own,

@@ -81,7 +81,7 @@ fn DeskState.current_plan(self) -> Plan {
 // Adopts the plan whose sheet has been prepared, unless the player has moved on.
 fn DeskState.commit(edit self, take plan: Plan) -> Bool {
   edit show = @current()
-  if not show.publisher.publish(plan.show_time()) { return false }
+  if not show.publisher.publish(plan.now) { return false }
   show.plan = plan
   if show.phase is :warming_up and show.plan.is_settled() {
     show.phase = :running
@@ -143,7 +143,7 @@ pub fn edit_order(change: Edit) -> Size fails Refusal | Canceled {
 fn try_apply(revision: Revision) -> Size? {
   attempt = try_in_turn(0s, (edit plan) => {
     if not plan.apply(revision) { return none }
-    some(plan.show_time())
+    some(plan.now)
   }) catch tasks.CancelReason(_) {
     return none
   }

@@ -71,7 +71,7 @@ test "edits that are made at the same time are all kept" {
     only: [],
     () => cores.map([2, 3, 4], id => edit_order(:add(Track { id, blocks: 1 }, :last))),
   )
-  expect current_plan().order.entries.map(entry => entry.track.id).sorted() == [1, 2, 3, 4]
+  expect current_plan().order.remaining(0).map(entry => entry.track.id).sorted() == [1, 2, 3, 4]
 }
 
 // Takes one slow turn after another, and returns whether it saw the order grow within 200 of them.

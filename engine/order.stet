@@ -51,38 +51,61 @@ pub Refusal is Shown {
   }
 }
 
-// A track, with the time of its first block.
-pub data Entry { track: Track, start: Size }
+// A track, with the time of its first block and the time just after its last.
+pub data Entry { track: Track, start: Size, end: Size }
 
-pub fn Entry.end(self) -> Size { @start + @track.blocks }
-
-pub type RunningOrder {
-  pub readonly entries: List<Entry>,
+// Tracks that play one after another.
+type Lane {
+  entries: List<Entry>,
 
   // A copy of the entries that are on standby, so that planning needn't search a long show for
   // them.
   standby: List<Entry>,
+}
+  claim @standby == @entries.filter(entry => entry.track.is_on_standby)
 
-  // The time just after the last block.
+fn Lane.new(take entries: List<Entry>) -> Lane {
+  Lane { standby: entries.filter(entry => entry.track.is_on_standby), entries }
+}
+
+pub type RunningOrder {
+  // Frozen, so that copying an order doesn't cost more in a long show. The times are those that
+  // were laid out, so read each entry through `timed`.
+  lane: Frozen<Lane>,
+
+  // How much later than that the tracks play, because the edit that started them was slow.
+  delay: Size,
+
+  // The time of the first block, and the time just after the last.
+  pub readonly start: Size,
   pub readonly end: Size,
 
   // How many edits led to this order. That tells a show's orders apart without comparing them.
   pub readonly edition: Size,
 }
   // Tracks play back to back, with no gap or overlap.
-  claim every i in 1..@entries.size {
-    @entries[i].start == @entries[i - 1].start + @entries[i - 1].track.blocks
+  claim every i, entry in @entries() {
+    entry.start == (if i == 0 { @start } else { @entries()[i - 1].end })
+      and entry.end == entry.start + entry.track.blocks
   }
-  claim if @entries.last() is some(last) { @end == last.start + last.track.blocks }
-  claim is_in_time_order(@entries)
+  claim @end == (@entries().last()?.end else @start)
+  claim is_in_time_order(@entries())
 
   // No track is in the order twice.
-  claim @entries.all_distinct(entry => entry.track.id)
-  claim @standby == @entries.filter(entry => entry.track.is_on_standby)
+  claim @entries().all_distinct(entry => entry.track.id)
+
+fn RunningOrder.timed(self, entry: Entry) -> Entry {
+  Entry { ..entry, start: entry.start + @delay, end: entry.end + @delay }
+}
+
+// Returns the order with its tracks starting this much later. That doesn't lay them out again.
+fn RunningOrder.delayed(self, delay: Size) -> RunningOrder {
+  RunningOrder { ..self, delay: @delay + delay, start: @start + delay, end: @end + delay }
+}
 
 pub fn RunningOrder.new(tracks: [Track]) -> RunningOrder fails Refusal {
   claim succeeds == has_distinct_ids(tracks)
-  claim if succeeds { tracks_of(result.entries) == tracks and result.start() == 0 }
+  claim if succeeds { tracks_of(result.entries()) == tracks and result.start == 0 }
 
   var ids = Set<Int>()
   for at, track in tracks {
@@ -101,8 +124,8 @@ pub fn RunningOrder.new(tracks: [Track]) -> RunningOrder fails Refusal {
 
 fn lay_out(tracks: [Track], start: Size, edition: Size) -> RunningOrder {
   proved require has_distinct_ids(tracks)
-  claim tracks_of(result.entries) == tracks
-    and result.start() == start
+  claim tracks_of(result.entries()) == tracks
+    and result.start == start
     and result.edition == edition
 
   var entries = List<Entry>(), end = start
@@ -110,67 +133,71 @@ fn lay_out(tracks: [Track], start: Size, edition: Size) -> RunningOrder {
   for at, track in tracks {
     invariant entries.size == at and every i in 0..at { entries[i].track == tracks[i] }
 
-    entries.push(Entry { track, start: end })
+    entries.push(Entry { track, start: end, end: end + track.blocks })
     end += track.blocks
   }
 
-  RunningOrder {
-    standby: entries.filter(entry => entry.track.is_on_standby),
-    entries,
-    end,
-    edition,
-  }
+  RunningOrder { lane: Frozen.of(Lane.new(entries)), delay: 0, start, end, edition }
 }
 
 // Returns the entries that haven't finished by this time.
-pub fn RunningOrder.remaining(self, time: Size) -> [Entry] {
-  claim result == @entries[@entries.size - result.size..]
-  claim every i, entry in @entries {
-    (i >= @entries.size - result.size) == (entry.start + entry.track.blocks > time)
-  }
-
-  @entries[@finished_count(time)..]
+pub fn RunningOrder.remaining(self, time: Size) -> List<Entry> {
+  @lane.entries[@finished_count(time)..].map(entry => @timed(entry))
 }
 
 fn RunningOrder.finished_count(self, time: Size) -> Size {
-  claim result <= @entries.size
-  claim every i, entry in @entries { (i < result) == (entry.start + entry.track.blocks <= time) }
+  claim result <= @entries().size
+  claim every i, entry in @entries() { (i < result) == (entry.end <= time) }
 
-  @entries.partition_point(entry => entry.end() <= time)
+  @lane.entries.partition_point(entry => @timed(entry).end <= time)
 }
 
-// Returns the entries that are on standby, and that start after this time.
-pub fn RunningOrder.standby_after(self, time: Size) -> [Entry] {
-  claim every entry in result { @entries.has(entry) and entry.start > time }
-  claim every entry in @entries {
-    if entry.track.is_on_standby and entry.start > time { result.has(entry) }
-  }
+// Returns the first entry that hasn't finished by this time.
+pub fn RunningOrder.first_unfinished(self, time: Size) -> Entry? {
+  claim is_earliest(result, @entries().filter(entry => entry.end > time))
 
-  claim is_in_time_order(result)
+  @timed(try @lane.entries.get(@finished_count(time)))
+}
 
-  prove is_in_time_order(@standby)
-  @standby[@standby.partition_point(entry => entry.start <= time)..]
+// Returns the first entry that starts after this time.
+pub fn RunningOrder.next_after(self, time: Size) -> Entry? {
+  claim is_earliest(result, @entries().filter(entry => entry.start > time))
+
+  @first_after(@lane.entries, time)
+}
+
+// Returns the first entry that's on standby, and that starts after this time.
+pub fn RunningOrder.standby_after(self, time: Size) -> Entry? {
+  claim is_earliest(
+    result,
+    @entries().filter(entry => entry.track.is_on_standby and entry.start > time),
+  )
+
+  @first_after(@lane.standby, time)
+}
+
+fn RunningOrder.first_after(self, entries: [Entry], time: Int) -> Entry? {
+  @timed(try entries.get(entries.partition_point(entry => @timed(entry).start <= time)))
 }
 
 // An edit that has been worked out, but not yet made. Working it out takes longer in a longer
 // order, so that's kept apart from making it, which doesn't.
 pub type Revision {
-  pub readonly before: Frozen<RunningOrder>,
+  pub readonly before: RunningOrder,
   pub readonly now: Size,
   pub readonly change: Edit,
-  pub readonly after: Frozen<RunningOrder>,
+  pub readonly after: RunningOrder,
 
-  // The new entry of the track that the edit is about.
+  // The new entry of the track that the edit is about, as it was laid out.
   subject: Entry?,
 }
   claim @before.lineup_at(@now).allows(@change) and is_edited(@before, @now, @change, @after)
   claim match @subject {
-    some(entry) => entry.track.id == @change.subject() and @after.entries.has(entry)
-    none => every entry in @after.entries { entry.track.id != @change.subject() }
+    some(entry) => entry.track.id == @change.subject() and @after.lane.entries.has(entry)
+    none => every entry in @after.entries() { entry.track.id != @change.subject() }
   }
 
-pub fn Revision.new(take before: Frozen<RunningOrder>, now: Size, change: Edit) -> Revision
-    fails Refusal {
+pub fn Revision.new(take before: RunningOrder, now: Size, change: Edit) -> Revision fails Refusal {
   claim succeeds == before.lineup_at(now).allows(change)
   claim if succeeds {
     result.before == before and result.now == now and result.change == change
@@ -178,31 +205,29 @@ pub fn Revision.new(take before: Frozen<RunningOrder>, now: Size, change: Edit) 
 
   after = before.edited(now, change)
   id = change.subject()
-  subject = copy after.entries.first_where(entry => entry.track.id == id)
-  Revision { before, now, change, after: Frozen.of(after), subject }
+  subject = copy after.lane.entries.first_where(entry => entry.track.id == id)
+  Revision { before, now, change, after, subject }
 }
 
 // Returns the revision to apply once the clock has moved on to `time`, or none if a track has begun
-// or ended meanwhile. One that starts a track at once keeps its own time, since laying the order
-// out again would take as long as before. The caller has to set its clock back to that.
+// or ended meanwhile. One that starts a track at once has its order delayed, since laying that out
+// again would take as long as before.
 pub fn Revision.brought_up_to(self, time: Size) -> Revision? {
   claim (result is not none)
     == (time >= @now and @before.lineup_at(time) == @before.lineup_at(@now))
   claim if result is some(current) {
-    current.before == @before
-      and current.change == @change
-      and current.after == @after
-      and current.now == if @after.start() < @now { time } else { @now }
+    current.before == @before and current.change == @change and current.now == time
   }
 
   if time < @now or @before.progress_at(time) != @before.progress_at(@now) { return none }
-  plays_on = @after.entries.first() is some(first) and first.start < @now
-  if plays_on { Revision { ..self, now: time } } else { self }
+  if @after.start < @now { return Revision { ..self, now: time } }
+  after = @after.delayed(time - @now)
+  Revision { ..self, now: time, after }
 }
 
 // Returns how many tracks have finished by this time, and whether the one after them has begun.
 fn RunningOrder.progress_at(self, time: Size) -> (Size, Bool) {
-  (@finished_count(time), @remaining(time).first() is some(first) and first.start < time)
+  (@finished_count(time), @first_unfinished(time) is some(first) and first.start < time)
 }
 
 // Returns the new entry of this block's track, or none if that has left the order. `due` is when
@@ -210,15 +235,15 @@ fn RunningOrder.progress_at(self, time: Size) -> (Size, Bool) {
 pub fn Revision.new_entry_for(self, block: Block, due: Size) -> Entry? {
   require due >= @now
   claim match result {
-    some(entry) => @after.entries.has(entry)
+    some(entry) => @after.entries().has(entry)
       and entry.track.id == block.track
       and block.index < entry.track.blocks
       and entry.start + block.index >= @now
-    none => every entry in @after.entries { entry.track.id != block.track }
+    none => every entry in @after.entries() { entry.track.id != block.track }
   }
 
   old_position = @before.finished_count(due)
-  was = @before.entries[old_position]
+  was = @before.timed(@before.lane.entries[old_position])
   id = was.track.id
   if id != block.track or was.start + block.index != due { panic("the revision is another show's") }
   position = old_position - @before.finished_count(@now)
@@ -226,12 +251,13 @@ pub fn Revision.new_entry_for(self, block: Block, due: Size) -> Entry? {
   spec lineup = @before.lineup_at(@now)
   proof keeps_tracks(lineup, @change)
   prove lineup.tracks[position] == was.track
-  prove every i, entry in @after.entries { entry.track == lineup.tracks_after(@change)[i] }
+  prove every i, entry in @after.entries() { entry.track == lineup.tracks_after(@change)[i] }
 
   // An edit shifts any track but its subject by at most one place.
-  if id == @change.subject() { return @subject }
-  nearby = @after.entries[max(position - 1, 0)..min(position + 2, @after.entries.size)]
-  nearby.first_where(entry => entry.track.id == id)
+  if id == @change.subject() { return @after.timed(try @subject) }
+  entries = @after.lane.entries
+  nearby = entries[max(position - 1, 0)..min(position + 2, entries.size)]
+  @after.timed(try nearby.first_where(entry => entry.track.id == id))
 }
 
 // Returns the order as it is after an edit that's made just before the block at `now` plays.
@@ -243,7 +269,7 @@ fn RunningOrder.edited(self, now: Size, change: Edit) -> RunningOrder fails Refu
   claim if succeeds and @remaining(now).first() is some(playing) and playing.start < now {
     change is :start(_)
       or change == :remove(playing.track.id)
-      or (result.entries.first() is some(first)
+      or (result.entries().first() is some(first)
         and (first.track.id, first.start) == (playing.track.id, playing.start))
   }
 
@@ -252,14 +278,13 @@ fn RunningOrder.edited(self, now: Size, change: Edit) -> RunningOrder fails Refu
     every waiting in @remaining(now) {
       waiting.start < now
         or change == :remove(waiting.track.id)
-        or any entry in result.entries { entry.track.id == waiting.track.id }
+        or any entry in result.entries() { entry.track.id == waiting.track.id }
     }
   }
 
-  remaining = @remaining(now)
   var draft = Draft {
-    tracks: remaining.map(entry => entry.track),
-    played: if remaining.first() is some(first) { now - first.start } else { 0 },
+    tracks: @lane.entries[@finished_count(now)..].map(entry => entry.track),
+    played: if @first_unfinished(now) is some(first) { now - first.start } else { 0 },
   }
 
   draft.apply(change)
@@ -331,9 +356,7 @@ fn Draft.position_for(self, place: Place) -> Size fails Refusal {
 
 spec fn is_in_time_order(entries: [Entry]) -> Bool {
   every j in 0..entries.size {
-    every i in 0..j {
-      entries[i].start + entries[i].track.blocks <= entries[j].start
-    }
+    every i in 0..j { entries[i].end <= entries[j].start }
   }
 }
 
@@ -341,9 +364,13 @@ spec fn has_distinct_ids(tracks: [Track]) -> Bool { tracks.all_distinct(track =>
 
 spec fn tracks_of(entries: [Entry]) -> [Track] { entries.map(entry => entry.track) }
 
-// The time of the first block.
-pub spec fn RunningOrder.start(self) -> Int {
-  if @entries.size > 0 { @entries[0].start } else { @end }
+// Every track, with the times at which it plays.
+pub spec fn RunningOrder.entries(self) -> [Entry] { @lane.entries.map(entry => @timed(entry)) }
+
+// Whether `found` is the one of these entries that starts first, or none if there aren't any.
+spec fn is_earliest(found: Entry?, entries: [Entry]) -> Bool {
+  first = found else return entries.is_empty()
+  entries.has(first) and every entry in entries { first.start <= entry.start }
 }
 
 // Whether `after` is what this edit makes of `before`, just before the block at `now` plays. A
@@ -352,8 +379,8 @@ pub spec fn is_edited(before: RunningOrder, now: Size, change: Edit, after: Runn
   lineup = before.lineup_at(now)
   plays_on = lineup.is_on_air and not lineup.is_cut_by(change)
   after.edition == before.edition + 1
-    and tracks_of(after.entries) == lineup.tracks_after(change)
-    and after.start() == if plays_on { before.remaining(now)[0].start } else { now }
+    and tracks_of(after.entries()) == lineup.tracks_after(change)
+    and after.start == if plays_on { before.remaining(now)[0].start } else { now }
 }
 
 // The unfinished tracks at some moment, and whether the first has begun.

@@ -5,12 +5,12 @@ fn three_tracks() -> RunningOrder { RunningOrder.new([track(1), track(2), track(
 
 // Each track's id and start, after an edit at `now`.
 fn starts_after(now: Size, change: Edit) -> List<(Int, Int)> {
-  three_tracks().edited(now, change).entries.map(entry => (entry.track.id, Int(entry.start)))
+  three_tracks().edited(now, change).remaining(now).map(entry => (entry.track.id, Int(entry.start)))
 }
 
 test "tracks are laid end to end" {
   order = RunningOrder.new([track(7, 3), track(5, 1), track(9, 4)])
-  expect order.entries.map(entry => entry.start) == [0, 3, 4] and order.end == 8
+  expect order.remaining(0).map(entry => entry.start) == [0, 3, 4] and order.end == 8
   expect order.remaining(3).map(entry => entry.track.id) == [5, 9]
   expect order.remaining(8).is_empty()
 }
@@ -41,7 +41,8 @@ test "a track that's added after the order has run out starts at once" {
 
 test "standby is set without moving anything" {
   order = three_tracks().edited(4, :set_standby(3, true))
-  expect order.entries[2] == Entry { track: Track { ..track(3), is_on_standby: true }, start: 20 }
+  expect order.remaining(4)[2]
+    == Entry { track: Track { ..track(3), is_on_standby: true }, start: 20, end: 30 }
 }
 
 test "edits that make no sense are refused" {

@@ -37,7 +37,7 @@ pub data Attempt {
   wait_if_failed: Size,
 }
 
-// A read that failed. `ended` is on the show's clock, since an edit can set the order's back.
+// A read that failed.
 pub data Failure { ended: Size, wait: Size }
 
 pub type Progress = loading(Attempt) | ready | unreadable(Failure)
@@ -68,25 +68,20 @@ pub data Counts {
 }
 
 pub type Plan {
-  // Frozen, so that copying a plan doesn't cost more in a long show.
-  pub readonly order: Frozen<RunningOrder>,
+  pub readonly order: RunningOrder,
 
-  // The time of the next block to play, on the order's clock, which the cues use too.
+  // The time of the next block to play.
   pub readonly now: Size,
-
-  // How far the order's clock is behind the show's, which counts the player's calls. `apply` sets
-  // it back when a track has to start later than it was laid out to.
-  pub readonly lag: Size,
   pub readonly buffers: List<Buffer>,
   pub readonly counts: Counts,
   loaders: LoaderCount,
   openings: Openings,
 } where buffers.size <= max_buffers
-  claim @order.start() <= @now and @openings.lead >= @loaders
+  claim @order.start <= @now and @openings.lead >= @loaders
 
   // Each buffer's block is still to play, and is down for the time at which the order plays it.
   claim every buffer in @buffers {
-    if buffer is :holds(cue, _) { cue.due >= @now and is_in_order(cue, @order.entries) }
+    if buffer is :holds(cue, _) { cue.due >= @now and is_in_order(cue, @order.entries()) }
   }
 
   // No two buffers hold the same block.
@@ -101,18 +96,14 @@ pub fn Plan.new(
   loaders: LoaderCount,
   openings: Openings,
 ) -> Plan {
-  proved require order.start() == 0
-  claim result.order.value == order
-    and result.now == 0
-    and result.lag == 0
-    and result.loaders == loaders
+  proved require order.start == 0
+  claim result.order == order and result.now == 0 and result.loaders == loaders
   claim result.openings == Openings { ..openings, lead: max(openings.lead, loaders) }
   claim result.buffers == List.filled(buffers, Buffer.empty) and result.counts == Counts {}
 
   Plan {
-    order: Frozen.of(order),
+    order,
     now: 0,
-    lag: 0,
     buffers: List.filled(buffers, Buffer.empty),
     counts: Counts {},
     loaders,
@@ -120,13 +111,10 @@ pub fn Plan.new(
   }
 }
 
-// The time of the next block to play, on the show's clock.
-pub fn Plan.show_time(self) -> Size { @now + @lag }
-
 // Returns all that the player needs in order to carry out this plan.
 pub fn Plan.sheet(self) -> Sheet {
   // The player is sent to every ready buffer, and never to one that a loader has.
-  claim result.dues.size == @buffers.size and result.end == @order.end and result.lag == @lag
+  claim result.dues.size == @buffers.size and result.end == @order.end
   claim every position, buffer in @buffers {
     if buffer is :holds(cue, :ready) {
       result.dues[position] == cue.due
@@ -136,20 +124,18 @@ pub fn Plan.sheet(self) -> Sheet {
   }
 
   dues = @buffers.map(buffer => if buffer is :holds(cue, :ready) { some(cue.due) } else { none })
-  Sheet { dues, end: @order.end, lag: @lag }
+  Sheet { dues, end: @order.end }
 }
 
 // A sheet plays exactly the running order, for as long as the player goes on using it.
-pub proof fn sheet_plays_the_order(plan: Plan, show_time: Size) {
-  require show_time >= plan.now + plan.lag
-
-  spec time = show_time - plan.lag
+pub proof fn sheet_plays_the_order(plan: Plan, time: Size) {
+  require time >= plan.now
 
   // A block that's due is played from a buffer that has it ready, or else is silence.
-  claim every entry in plan.order.entries {
+  claim every entry in plan.order.entries() {
     if entry.start <= time < entry.start + entry.track.blocks {
       block = Block { track: entry.track.id, index: time - entry.start }
-      match plan.sheet().source_at(show_time) {
+      match plan.sheet().source_at(time) {
         :buffer(position) => has_ready(plan.buffers[position], block)
         :silence => every buffer in plan.buffers { not has_ready(buffer, block) }
         :off_air => false
@@ -158,21 +144,17 @@ pub proof fn sheet_plays_the_order(plan: Plan, show_time: Size) {
   }
 
   // If no block is due, the show is off the air.
-  claim plan.sheet().source_at(show_time) == :off_air
-    or any entry in plan.order.entries { entry.start <= time < entry.start + entry.track.blocks }
+  claim plan.sheet().source_at(time) == :off_air
+    or any entry in plan.order.entries() { entry.start <= time < entry.start + entry.track.blocks }
 }
 
 // Accounts for the blocks that the player has passed, and frees their buffers.
-pub fn Plan.advance_to(edit self, show_time: Size) {
-  require show_time >= @show_time()
-  spec time = show_time - old @lag
+pub fn Plan.advance_to(edit self, time: Size) {
+  require time >= @now
 
   // Only blocks whose time has passed lose their buffers, and a loader never loses its own.
   claim @now == time and @buffers.size == old @buffers.size
-  claim @order == old @order
-    and @openings == old @openings
-    and @lag == old @lag
-    and @loaders == old @loaders
+  claim @order == old @order and @openings == old @openings and @loaders == old @loaders
   claim every position, before in old @buffers {
     after = @buffers[position]
     attempt_in(after) == attempt_in(before)
@@ -189,19 +171,18 @@ pub fn Plan.advance_to(edit self, show_time: Size) {
   claim @counts.played + @counts.silent
     == old @counts.played + old @counts.silent + min(time, @order.end) - min(old @now, @order.end)
 
-  now = show_time - @lag
   var played = 0
   for edit buffer in @buffers {
-    if buffer is :holds(cue, progress) and cue.due < now {
+    if buffer is :holds(cue, progress) and cue.due < time {
       played += Int(progress is :ready)
       buffer = released(progress)
     }
   }
 
-  passed = max(min(now, @order.end) - @now, 0)
+  passed = max(min(time, @order.end) - @now, 0)
   @counts.played += played
   @counts.silent += passed - played
-  @now = now
+  @now = time
 }
 
 // What a buffer becomes once its block is no longer wanted.
@@ -228,18 +209,15 @@ pub fn Plan.apply(edit self, revision: Revision) -> Bool {
       and revision.now <= old @now
       and revision.before.lineup_at(revision.now) == revision.before.lineup_at(old @now))
   claim if not result { identical(self, old self) }
-  claim identical(self, Plan { ..old self, order: @order, buffers: @buffers, now: @now, lag: @lag })
-  claim if result { is_edited(revision.before, @now, revision.change, @order) }
+  claim identical(self, Plan { ..old self, order: @order, buffers: @buffers })
 
   // However late it's applied, the edit is of the tracks as they stand. It takes up none of the
   // show's time, and a song that plays on neither repeats a block nor skips one.
-  claim revision.before.lineup_at(@now) == revision.before.lineup_at(old @now)
-  claim @now + @lag == old @now + old @lag
-  claim if @order.start() < @now { @now == old @now }
+  claim if result { is_edited(revision.before, @now, revision.change, @order) }
   claim @buffers.size == old @buffers.size
   claim if result {
     every position, before in old @buffers {
-      follows_its_track(before, @buffers[position], @order.entries)
+      follows_its_track(before, @buffers[position], @order.entries())
     }
   }
 
@@ -255,8 +233,6 @@ pub fn Plan.apply(edit self, revision: Revision) -> Bool {
   }
 
   @order = current.after
-  @lag += @now - current.now
-  @now = current.now
   true
 }
 
@@ -269,12 +245,12 @@ fn cue_for(entry: Entry, index: Size) -> Cue {
 }
 
 // What it takes to work out any block's need at one moment, without a search of the order.
-data Outlook { now: Size, next_start: Size, openings: Openings, may_guess: Bool }
+data Outlook { now: Size, next_start: Size?, openings: Openings, may_guess: Bool }
 
 fn Plan.outlook(self) -> Outlook {
   claim is_outlook_of(self, result)
 
-  next_start = if @order.remaining(@now).first() is some(current) { current.end() } else { @now }
+  next_start = @order.next_after(@now)?.start
   guesses = @buffers.count(buffer => buffer.attempt() is some(attempt) and attempt.is_guess)
   Outlook { now: @now, next_start, openings: @openings, may_guess: guesses < max(@loaders / 2, 1) }
 }
@@ -282,7 +258,7 @@ fn Plan.outlook(self) -> Outlook {
 // How many blocks from now this one is needed.
 fn Outlook.need(self, cue: Cue) -> Int {
   index = cue.block.index
-  might_start_early = cue.is_on_standby or cue.due - index == @next_start
+  might_start_early = cue.is_on_standby or @next_start == cue.due - index
   if might_start_early and index < @openings.blocks {
     min(cue.due - @now, @openings.lead + index)
   } else {
@@ -327,7 +303,7 @@ pub fn Plan.take_job(edit self) -> Job? {
     if result is some(job)
         and before is :holds(cue, :unreadable(failure))
         and cue.block == job.block {
-      position == job.buffer and @now + @lag >= failure.ended + failure.wait
+      position == job.buffer and @now >= failure.ended + failure.wait
     }
   }
 
@@ -441,7 +417,7 @@ pub fn Plan.finish_job(edit self, buffer: Size, was_read: Bool) {
       @buffers[position] is :holds(kept, progress) and kept == cue and match progress {
         :ready => was_read
         :unreadable(failure) =>
-          not was_read and failure.ended == @now + @lag and failure.wait == attempt.wait_if_failed
+          not was_read and failure.ended == @now and failure.wait == attempt.wait_if_failed
         :loading(_) => false
       }
     } else {
@@ -454,7 +430,7 @@ pub fn Plan.finish_job(edit self, buffer: Size, was_read: Bool) {
   @buffers[buffer] = match @buffers[buffer] {
     :holds(cue, :loading(_)) if was_read => :holds(cue, :ready)
     :holds(cue, :loading(attempt)) =>
-      :holds(cue, :unreadable(Failure { ended: @show_time(), wait: attempt.wait_if_failed }))
+      :holds(cue, :unreadable(Failure { ended: @now, wait: attempt.wait_if_failed }))
     :abandoned(_) => :empty
     else => panic("no loader has this buffer")
   }
@@ -495,7 +471,7 @@ fn Plan.soonest_retry(self, outlook: Outlook) -> (Cue, Size)? {
     invariant is_soonest_retry(self, @buffers[..position], soonest)
 
     :holds(cue, :unreadable(failure)) = buffer else continue
-    if @show_time() < failure.ended + failure.wait { continue }
+    if @now < failure.ended + failure.wait { continue }
     if soonest is some((other, _)) and not outlook.is_wanted_sooner(cue, other) { continue }
     soonest = (cue, position)
   }
@@ -515,44 +491,36 @@ fn Plan.soonest_unheld(self, outlook: Outlook) -> Cue? {
 
   proof unheld_is_uncovered(self)
   gap = @first_gap(@now)
-  entry = try @order.remaining(gap).first()
+  entry = try @order.first_unfinished(gap)
   var soonest = cue_for(entry, gap - entry.start)
 
   if not outlook.may_guess { return soonest }
 
   // With no openings, nothing would end the loop below early.
   if @openings.blocks == 0 { return soonest }
-  if @order.remaining(@now).get(1) is some(next) { @consider_opening(next, outlook, edit soonest) }
-  standbys = @order.standby_after(@now)
-  prove every cue: Cue {
-    if is_unheld(self, cue) and goes_before(self, cue, soonest) {
-      cue.is_on_standby
-        and is_protected(self, cue)
-        and cue.due - cue.block.index > @now
-        and cue.due > soonest.due
-    }
-  }
-
-  for at, standby in standbys {
-    invariant is_unheld(self, soonest)
+  var after = @now
+  while @order.standby_after(after) is some(standby) {
+    invariant after >= @now and is_unheld(self, soonest)
     invariant every cue: Cue {
       if is_unheld(self, cue) and goes_before(self, cue, soonest) {
         cue.due > soonest.due
           and is_protected(self, cue)
-          and any i in at..standbys.size { is_of_entry(cue, standbys[i]) }
+          and (is_next(self, cue.block.track) or cue.due - cue.block.index > after)
       }
     }
 
     // No later opening can be needed sooner. This ends the loop after at most one pass per buffer.
     if outlook.need(soonest) <= @openings.lead { break }
     @consider_opening(standby, outlook, edit soonest)
+    after = standby.start
   }
 
+  if @order.next_after(@now) is some(next) { @consider_opening(next, outlook, edit soonest) }
   soonest
 }
 
 fn Plan.consider_opening(self, entry: Entry, outlook: Outlook, edit soonest: Cue) {
-  proved require @order.entries.has(entry) and entry.start >= @now and is_unheld(self, soonest)
+  proved require @order.entries().has(entry) and entry.start >= @now and is_unheld(self, soonest)
   proved require is_outlook_of(self, outlook) and outlook.may_guess
   claim soonest == old soonest
     or (is_of_entry(soonest, entry)
@@ -565,7 +533,7 @@ fn Plan.consider_opening(self, entry: Entry, outlook: Outlook, edit soonest: Cue
   proof unheld_is_uncovered(self)
   missing = cue_for(entry, @first_gap(entry.start) - entry.start)
 
-  if missing.due < entry.end() and outlook.is_wanted_sooner(missing, soonest) { soonest = missing }
+  if missing.due < entry.end and outlook.is_wanted_sooner(missing, soonest) { soonest = missing }
 }
 
 // Returns the first time, from `start` on, for which no buffer has a block. There are too few
@@ -591,7 +559,7 @@ fn Plan.first_gap(self, start: Size) -> Size {
 
 // Returns an empty buffer, or else the one whose block is needed last, if that's after `wanted`.
 fn Plan.buffer_for(self, wanted: Cue, outlook: Outlook) -> Size? {
-  proved require is_outlook_of(self, outlook) and is_in_order(wanted, @order.entries)
+  proved require is_outlook_of(self, outlook) and is_in_order(wanted, @order.entries())
   claim match result {
     some(position) =>
       position < @buffers.size and can_spare(self, @buffers[position], time_wanted(self, wanted))
@@ -604,7 +572,7 @@ fn Plan.buffer_for(self, wanted: Cue, outlook: Outlook) -> Size? {
 
   var chosen: Size? = none, latest = wanted
   for position, buffer in @buffers {
-    invariant is_in_order(latest, @order.entries)
+    invariant is_in_order(latest, @order.entries())
     invariant every earlier in @buffers[..position] {
       not can_spare(self, earlier, time_needed(self, latest))
     }
@@ -657,7 +625,7 @@ spec fn is_covered(buffers: [Buffer], time: Int) -> Bool {
 // Whether this block is still to play, and no buffer holds it or is being filled with it.
 spec fn is_unheld(plan: Plan, cue: Cue) -> Bool {
   cue.due >= plan.now
-    and is_in_order(cue, plan.order.entries)
+    and is_in_order(cue, plan.order.entries())
     and every buffer in plan.buffers { not holds_block(buffer, cue.block) }
 }
 
@@ -665,7 +633,7 @@ spec fn is_unheld(plan: Plan, cue: Cue) -> Bool {
 spec fn holds_retry(plan: Plan, buffer: Buffer, cue: Cue) -> Bool {
   buffer is :holds(held, :unreadable(failure))
     and held == cue
-    and plan.now + plan.lag >= failure.ended + failure.wait
+    and plan.now >= failure.ended + failure.wait
 }
 
 spec fn has_waited(plan: Plan, cue: Cue) -> Bool {
@@ -686,7 +654,6 @@ spec fn has_no_repeats(buffers: [Buffer]) -> Bool {
 spec fn keeps_the_show(before: Plan, after: Plan) -> Bool {
   after.order == before.order
     and after.now == before.now
-    and after.lag == before.lag
     and after.loaders == before.loaders
     and after.openings == before.openings
     and after.counts.played == before.counts.played
@@ -732,8 +699,8 @@ spec fn is_outlook_of(plan: Plan, outlook: Outlook) -> Bool {
   outlook.now == plan.now
     and outlook.openings == plan.openings
     and outlook.may_guess == can_guess(plan)
-    and every entry in plan.order.entries {
-      (entry.start == outlook.next_start) == is_next(plan, entry.track.id)
+    and every entry in plan.order.entries() {
+      (outlook.next_start == entry.start) == is_next(plan, entry.track.id)
     }
 }
 

@@ -87,7 +87,7 @@ fn Plan.wait_for_track_2(edit self) -> (Int, Job) {
       @finish_job(job.buffer, true)
     }
 
-    @advance_to(@show_time() + 1)
+    @advance_to(@now + 1)
   }
 
   panic("it was never read")
@@ -120,13 +120,13 @@ test "a block that loses its buffer has its failures forgotten" {
   expect [plan.fail_track_2(), plan.fail_track_2()] == [0, 8]
 }
 
-test "a failed block's wait isn't stretched by an edit that sets the order's clock back" {
+test "a failed block's wait isn't stretched by a start that's made late" {
   var plan = plan_for([500, 5, 500], 6, one_block_openings)
   plan.advance_to(1)
   _ = plan.fail_track_2()
   revision = plan.revise(:start(3))
   plan.advance_to(6)
-  expect plan.apply(revision) and plan.lag == 5
+  expect plan.apply(revision) and plan.order.start == 6
   expect plan.fail_track_2() == 3
 }
 
@@ -221,5 +221,5 @@ test "a revision applies until the song on the air ends" {
   revision = plan.revise(each(Edit.start(3), :move(3, :next)))
   time = each(1..=6)
   plan.advance_to(time)
-  expect plan.apply(revision) == (time < 5) and plan.show_time() == time
+  expect plan.apply(revision) == (time < 5) and plan.now == time
 }

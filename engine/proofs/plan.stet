@@ -16,7 +16,7 @@ spec fn due_of(buffer: Buffer) -> Int {
 // A block and its time name each other, so a search by time finds the blocks with no buffer.
 proof fn unheld_is_uncovered(plan: Plan) {
   claim every cue: Cue {
-    if cue.due >= plan.now and is_in_order(cue, plan.order.entries) {
+    if cue.due >= plan.now and is_in_order(cue, plan.order.entries()) {
       is_unheld(plan, cue) == not is_covered(plan.buffers, cue.due)
     }
   }
