@@ -89,6 +89,7 @@ fn Model.put(edit self, track: Track, place: Place) {
     :next => @tracks.insert(Int(@on_air() is not none), track)
     :before(id) => @tracks.insert(@position(id), track)
     :last => @tracks.push(track)
+    :at(_) => panic("no edit that's drawn fixes a track")
   }
 }
 

@@ -12,12 +12,18 @@ pub data Track { id: Int, blocks: Length, is_on_standby: Bool = false }
 // One block of a track's audio. The first has index 0.
 pub data Block { track: Int, index: Size }
 
+// A track can be fixed for any time that's fewer than this many blocks ahead.
+const horizon = 1 << 32
+
 // Places are named by tracks and not by positions, which shift as tracks finish.
 pub type Place =
-  // Straight after the track that's on the air, or first if none is.
+  // First among the ordinary tracks that aren't on the air.
   | next
   | before(Int)
   | last
+
+  // Fixes the track at this time of the show. A track in any other place is ordinary.
+  | at(Int)
 
 pub type Edit =
   | add(Track, Place)
@@ -26,7 +32,7 @@ pub type Edit =
   // Removing the track that's on the air skips the rest of it.
   | remove(Int)
 
-  // Plays this track now, and drops the rest of the one that's on the air.
+  // Plays this track now, as an ordinary one, and drops the rest of the one that's on the air.
   | start(Int)
   | set_standby(Int, Bool)
 
@@ -38,8 +44,17 @@ fn Edit.subject(self) -> Int {
   }
 }
 
-// Why an edit was refused. Each case holds the id of the track that's at fault.
-pub type Refusal = unknown_track(Int) | duplicate_track(Int) | already_on_air(Int)
+// Why an edit was refused. Each case but `bad_time` holds the id of the track that's at fault.
+pub type Refusal =
+  | unknown_track(Int)
+  | duplicate_track(Int)
+  | already_on_air(Int)
+
+  // This time has passed, or is 2^32 or more blocks ahead.
+  | bad_time(Int)
+
+  // The earliest fixed track that the edit would overlap, go before or cut short.
+  | in_the_way(Int)
 
 pub Refusal is Shown {
   fn text(self) -> Text {
@@ -47,12 +62,17 @@ pub Refusal is Shown {
       :unknown_track(id) => "track {id} isn't in the running order"
       :duplicate_track(id) => "track {id} is already in the running order"
       :already_on_air(id) => "track {id} is already on the air"
+      :bad_time(time) => "time {time} has passed, or is too far ahead"
+      :in_the_way(id) => "fixed track {id} is in the way"
     }
   }
 }
 
-// A track, with the time of its first block and the time just after its last.
+// A track, with the time of its first block and the time just after the last that will play.
 pub data Entry { track: Track, start: Size, end: Size }
+
+// How many of its blocks are beyond a cut.
+pub fn Entry.cut_off(self) -> Size { @start + @track.blocks - @end }
 
 // Tracks that play one after another.
 type Lane {
@@ -71,25 +91,28 @@ fn Lane.new(take entries: List<Entry>) -> Lane {
 pub type RunningOrder {
   // Frozen, so that copying an order doesn't cost more in a long show. The times are those that
   // were laid out, so read each entry through `timed`.
-  lane: Frozen<Lane>,
+  ordinary: Frozen<Lane>,
+  fixed: Frozen<Lane>,
 
   // How much later than that the tracks play, because the edit that started them was slow.
   delay: Size,
 
-  // The time of the first block, and the time just after the last.
+  // The time from which the ordinary tracks are laid out, and the time at which they run out.
   pub readonly start: Size,
   pub readonly end: Size,
 
   // How many edits led to this order. That tells a show's orders apart without comparing them.
   pub readonly edition: Size,
 }
-  // Tracks play back to back, with no gap or overlap.
-  claim every i, entry in @entries() {
-    entry.start == (if i == 0 { @start } else { @entries()[i - 1].end })
-      and entry.end == entry.start + entry.track.blocks
+  // Ordinary tracks play back to back, in the time that the fixed ones leave.
+  claim every i, entry in @ordinary_entries() {
+    fills_in(entry, if i == 0 { @start } else { @ordinary_entries()[i - 1].end }, @fixed.entries)
   }
-  claim @end == (@entries().last()?.end else @start)
-  claim is_in_time_order(@entries())
+  claim @end == (@ordinary_entries().last()?.end else @start)
+  claim is_in_time_order(@ordinary_entries())
+
+  // Fixed tracks are never cut, and never overlap.
+  claim is_timetable(@fixed.entries)
 
   // No track is in the order twice.
   claim @entries().all_distinct(entry => entry.track.id)
@@ -105,7 +128,9 @@ fn RunningOrder.delayed(self, delay: Size) -> RunningOrder {
 
 pub fn RunningOrder.new(tracks: [Track]) -> RunningOrder fails Refusal {
   claim succeeds == has_distinct_ids(tracks)
-  claim if succeeds { tracks_of(result.entries()) == tracks and result.start == 0 }
+  claim if succeeds {
+    tracks_of(result.entries()) == tracks and result.start == 0 and result.fixed.entries.is_empty()
+  }
 
   var ids = Set<Int>()
   for at, track in tracks {
@@ -119,61 +144,89 @@ pub fn RunningOrder.new(tracks: [Track]) -> RunningOrder fails Refusal {
     ids.add(track.id)
   }
 
-  lay_out(tracks, 0, edition: 0)
+  lay_out(tracks, 0, [], edition: 0)
 }
 
-fn lay_out(tracks: [Track], start: Size, edition: Size) -> RunningOrder {
-  proved require has_distinct_ids(tracks)
-  claim tracks_of(result.entries()) == tracks
+// Lays ordinary tracks out from `start`, around the fixed ones.
+fn lay_out(tracks: [Track], start: Size, take fixed: List<Entry>, edition: Size) -> RunningOrder {
+  proved require has_distinct_ids(tracks + tracks_of(fixed)) and is_timetable(fixed)
+  proved require every entry in fixed { entry.end > start }
+  claim tracks_of(result.ordinary_entries()) == tracks
+    and result.fixed.entries == old fixed
     and result.start == start
     and result.edition == edition
 
-  var entries = List<Entry>(), end = start
+  var entries = List<Entry>(), time = start, passed = 0
   entries.reserve(tracks.size)
-  for at, track in tracks {
-    invariant entries.size == at and every i in 0..at { entries[i].track == tracks[i] }
+  for track in tracks {
+    while fixed.get(passed) is some(due) and due.start <= time {
+      time = due.end
+      passed += 1
+    }
 
-    entries.push(Entry { track, start: end, end: end + track.blocks })
-    end += track.blocks
+    uncut = time + track.blocks
+    end = if fixed.get(passed) is some(next) { min(uncut, next.start) } else { uncut }
+    entries.push(Entry { track, start: time, end })
+    time = end
   }
 
-  RunningOrder { lane: Frozen.of(Lane.new(entries)), delay: 0, start, end, edition }
+  RunningOrder {
+    ordinary: Frozen.of(Lane.new(entries)),
+    fixed: Frozen.of(Lane.new(fixed)),
+    delay: 0,
+    start,
+    end: time,
+    edition,
+  }
 }
 
-// Returns the entries that haven't finished by this time.
+// Returns the ordinary entries that haven't finished by this time.
 pub fn RunningOrder.remaining(self, time: Size) -> List<Entry> {
-  @lane.entries[@finished_count(time)..].map(entry => @timed(entry))
+  @ordinary.entries[@finished_count(time)..].map(entry => @timed(entry))
 }
 
-fn RunningOrder.finished_count(self, time: Size) -> Size {
-  claim result <= @entries().size
-  claim every i, entry in @entries() { (i < result) == (entry.end <= time) }
+// The same, for the fixed entries.
+pub fn RunningOrder.remaining_fixed(self, time: Size) -> [Entry] { @fixed.remaining(time) }
 
-  @lane.entries.partition_point(entry => @timed(entry).end <= time)
+fn Lane.remaining(self, time: Size) -> [Entry] {
+  @entries[@entries.partition_point(entry => entry.end <= time)..]
+}
+
+// Returns how many ordinary tracks have finished by this time.
+fn RunningOrder.finished_count(self, time: Size) -> Size {
+  claim result <= @ordinary_entries().size
+  claim every i, entry in @ordinary_entries() { (i < result) == (entry.end <= time) }
+
+  @ordinary.entries.partition_point(entry => @timed(entry).end <= time)
 }
 
 // Returns the first entry that hasn't finished by this time.
 pub fn RunningOrder.first_unfinished(self, time: Size) -> Entry? {
   claim is_earliest(result, @entries().filter(entry => entry.end > time))
 
-  @timed(try @lane.entries.get(@finished_count(time)))
+  ordinary = @ordinary.entries.get(@finished_count(time)).map(entry => @timed(entry))
+  earlier(ordinary, @fixed.remaining(time).first())
 }
 
-// Returns the first entry that starts after this time.
+// Returns the first ordinary entry that starts after this time.
 pub fn RunningOrder.next_after(self, time: Size) -> Entry? {
-  claim is_earliest(result, @entries().filter(entry => entry.start > time))
+  claim is_earliest(result, @ordinary_entries().filter(entry => entry.start > time))
 
-  @first_after(@lane.entries, time)
+  @first_after(@ordinary.entries, time)
 }
 
 // Returns the first entry that's on standby, and that starts after this time.
-pub fn RunningOrder.standby_after(self, time: Size) -> Entry? {
+pub fn RunningOrder.standby_after(self, time: Int) -> Entry? {
   claim is_earliest(
     result,
     @entries().filter(entry => entry.track.is_on_standby and entry.start > time),
   )
 
-  @first_after(@lane.standby, time)
+  earlier(@first_after(@ordinary.standby, time), @first_after(@fixed.standby, time))
+}
+
+fn earlier(a: Entry?, b: Entry?) -> Entry? {
+  if a is some(first) and b is some(second) and second.start < first.start { b } else { a else b }
 }
 
 fn RunningOrder.first_after(self, entries: [Entry], time: Int) -> Entry? {
@@ -191,22 +244,27 @@ pub type Revision {
   // The new entry of the track that the edit is about, as it was laid out.
   subject: Entry?,
 }
-  claim @before.lineup_at(@now).allows(@change) and is_edited(@before, @now, @change, @after)
+  claim @before.lineup_at(@now).allows(@change, @now) and is_edited(@before, @now, @change, @after)
   claim match @subject {
-    some(entry) => entry.track.id == @change.subject() and @after.lane.entries.has(entry)
+    some(entry) => entry.track.id == @change.subject()
+      and (@after.ordinary.entries + @after.fixed.entries).has(entry)
     none => every entry in @after.entries() { entry.track.id != @change.subject() }
   }
 
 pub fn Revision.new(take before: RunningOrder, now: Size, change: Edit) -> Revision fails Refusal {
-  claim succeeds == before.lineup_at(now).allows(change)
+  claim succeeds == before.lineup_at(now).allows(change, now)
   claim if succeeds {
     result.before == before and result.now == now and result.change == change
   }
 
   after = before.edited(now, change)
   id = change.subject()
-  subject = copy after.lane.entries.first_where(entry => entry.track.id == id)
+  subject = find_in(after.fixed.entries, id) else find_in(after.ordinary.entries, id)
   Revision { before, now, change, after, subject }
+}
+
+fn find_in(entries: [Entry], id: Int) -> Entry? {
+  entries.first_where(entry => entry.track.id == id)
 }
 
 // Returns the revision to apply once the clock has moved on to `time`, or none if a track has begun
@@ -220,6 +278,8 @@ pub fn Revision.brought_up_to(self, time: Size) -> Revision? {
   }
 
   if time < @now or @before.progress_at(time) != @before.progress_at(@now) { return none }
+  if time == @now { return self }
+  if not @before.fixed.entries.is_empty() or not @after.fixed.entries.is_empty() { return none }
   if @after.start < @now { return Revision { ..self, now: time } }
   after = @after.delayed(time - @now)
   Revision { ..self, now: time, after }
@@ -230,126 +290,172 @@ fn RunningOrder.progress_at(self, time: Size) -> (Size, Bool) {
   (@finished_count(time), @first_unfinished(time) is some(first) and first.start < time)
 }
 
-// Returns the new entry of this block's track, or none if that has left the order. `due` is when
-// the block was to play.
-pub fn Revision.new_entry_for(self, block: Block, due: Size) -> Entry? {
-  require due >= @now
+// Returns the new entry of this block's track, or none if that has left the order. `time` is one at
+// which that track was to play.
+pub fn Revision.new_entry_for(self, block: Block, time: Size) -> Entry? {
+  require time >= @now
   claim match result {
     some(entry) => @after.entries().has(entry)
       and entry.track.id == block.track
       and block.index < entry.track.blocks
-      and entry.start + block.index >= @now
     none => every entry in @after.entries() { entry.track.id != block.track }
   }
 
-  old_position = @before.finished_count(due)
-  was = @before.timed(@before.lane.entries[old_position])
-  id = was.track.id
-  if id != block.track or was.start + block.index != due { panic("the revision is another show's") }
-  position = old_position - @before.finished_count(@now)
+  id = block.track
+  was = @before.first_unfinished(time) else panic("the revision is another show's")
+  if was.track.id != id or block.index >= was.track.blocks {
+    panic("the revision is another show's")
+  }
 
-  spec lineup = @before.lineup_at(@now)
-  proof keeps_tracks(lineup, @change)
-  prove lineup.tracks[position] == was.track
-  prove every i, entry in @after.entries() { entry.track == lineup.tracks_after(@change)[i] }
-
-  // An edit shifts any track but its subject by at most one place.
+  // An edit moves no fixed track but its subject, and shifts any other by at most one place.
   if id == @change.subject() { return @after.timed(try @subject) }
-  entries = @after.lane.entries
-  nearby = entries[max(position - 1, 0)..min(position + 2, entries.size)]
-  @after.timed(try nearby.first_where(entry => entry.track.id == id))
+  if @after.fixed.remaining(time).first() is some(fixed) and fixed.track.id == id { return fixed }
+  position = @before.finished_count(time) - @before.finished_count(@now)
+  entries = @after.ordinary.entries
+  @after.timed(try find_in(entries[max(position - 1, 0)..min(position + 2, entries.size)], id))
 }
 
 // Returns the order as it is after an edit that's made just before the block at `now` plays.
 fn RunningOrder.edited(self, now: Size, change: Edit) -> RunningOrder fails Refusal {
-  claim succeeds == @lineup_at(now).allows(change)
+  claim succeeds == @lineup_at(now).allows(change, now)
   claim if succeeds { is_edited(self, now, change, result) }
 
-  // Listeners never hear a song jump or stop, unless it's removed or another is started.
-  claim if succeeds and @remaining(now).first() is some(playing) and playing.start < now {
-    change is :start(_)
-      or change == :remove(playing.track.id)
-      or (result.entries().first() is some(first)
-        and (first.track.id, first.start) == (playing.track.id, playing.start))
+  // Listeners never hear a song jump, and it's only dropped if it's removed or another is started.
+  claim if succeeds {
+    every playing in @entries() {
+      not (playing.start < now < playing.end)
+        or change is :start(_)
+        or change == :remove(playing.track.id)
+        or any entry in result.entries() {
+          entry.track.id == playing.track.id and entry.start == playing.start
+        }
+    }
   }
 
   // No request is lost, unless it's the one that's removed.
   claim if succeeds {
-    every waiting in @remaining(now) {
+    every waiting in @entries() {
       waiting.start < now
         or change == :remove(waiting.track.id)
         or any entry in result.entries() { entry.track.id == waiting.track.id }
     }
   }
 
+  finished = @finished_count(now)
+  first = @ordinary.entries.get(finished).map(entry => @timed(entry))
   var draft = Draft {
-    tracks: @lane.entries[@finished_count(now)..].map(entry => entry.track),
-    played: if @first_unfinished(now) is some(first) { now - first.start } else { 0 },
+    tracks: @ordinary.entries[finished..].map(entry => entry.track),
+    played: if first is some(entry) and entry.start < now { now - entry.start } else { 0 },
+    fixed: copy @fixed.remaining(now),
+    now,
   }
 
   draft.apply(change)
-  proof keeps_tracks(@lineup_at(now), change)
-  lay_out(draft.tracks, now - draft.played, @edition + 1)
+  proof keeps_tracks(@lineup_at(now), change, now)
+  lay_out(draft.tracks, now - draft.played, take draft.fixed, @edition + 1)
 }
 
-// The unfinished tracks during an edit, and how many blocks of the first have played.
-type Draft { tracks: List<Track>, played: Size }
+// The unfinished tracks during an edit. `played` is how many blocks of the first ordinary one have
+// played. A draft is thrown away if the edit is refused.
+type Draft { tracks: List<Track>, played: Size, fixed: List<Entry>, now: Size }
 
 fn Draft.apply(edit self, change: Edit) fails Refusal {
-  proved require has_distinct_ids(@tracks) and (@played == 0 or @tracks.size > 0)
-  spec before = Lineup { tracks: old @tracks, is_on_air: old @played > 0 }
+  proved require has_distinct_ids(@tracks + tracks_of(@fixed)) and is_timetable(@fixed)
+  proved require (@played == 0 or @tracks.size > 0) and every entry in @fixed { entry.end > @now }
+  spec before = Lineup {
+    tracks: old @tracks,
+    is_on_air: old @played > 0,
+    fixed: old @fixed,
+    is_fixed_on_air: old @fixed.size > 0 and (old @fixed)[0].start < old @now,
+  }
 
-  claim succeeds == before.allows(change)
-  claim if succeeds { @tracks == before.tracks_after(change) }
+  claim succeeds == before.allows(change, old @now)
+  claim if succeeds {
+    @tracks == before.tracks_after(change) and @fixed == before.fixed_after(change)
+  }
+
   claim if succeeds {
     @played == if before.is_cut_by(change) { 0 } else { old @played }
   }
 
-  claim if succeeds { has_distinct_ids(@tracks) }
+  claim if succeeds {
+    has_distinct_ids(@tracks + tracks_of(@fixed)) and is_timetable(@fixed)
+  }
 
   match change {
     :add(track, place) => {
-      if @tracks.any(other => other.id == track.id) { fail :duplicate_track(track.id) }
-      @tracks.insert(@position_for(place), track)
+      if @position_of(track.id) is not none or @fixed_position_of(track.id) is not none {
+        fail :duplicate_track(track.id)
+      }
+
+      @put(track, place)
     }
-    :move(id, place) => @move(@find_waiting(id), @position_for(place))
-    :remove(id) => @remove(@find(id))
+    :move(id, :before(other)) if other == id => _ = @position_before(id)
+    :move(id, place) => {
+      @check_not_on_air(id)
+      @put(@pull(id), place)
+    }
+    :remove(id) => _ = @pull(id)
     :start(id) => {
-      @move(@find_waiting(id), @position_for(:next))
-      if @played > 0 { @remove(0) }
+      @check_not_on_air(id)
+      track = @pull(id)
+      if @fixed.first() is some(due) and due.start <= @now { fail :in_the_way(due.track.id) }
+      if @played > 0 { @tracks[0] = track } else { @tracks.insert(0, track) }
+      @played = 0
     }
-    :set_standby(id, is_on_standby) => @tracks[@find(id)].is_on_standby = is_on_standby
+    :set_standby(id, is_on_standby) => if @fixed_position_of(id) is some(position) {
+      @fixed[position].track.is_on_standby = is_on_standby
+    } else {
+      @tracks[@position_of(id) else fail :unknown_track(id)].is_on_standby = is_on_standby
+    }
   }
 }
 
-// Moves a track to just before the one that's now at `to`.
-fn Draft.move(edit self, from: Size, to: Size) {
-  track = @tracks.remove(from)
-  @tracks.insert(if to > from { to - 1 } else { to }, track)
-}
-
-fn Draft.remove(edit self, position: Size) {
-  _ = @tracks.remove(position)
+// Takes a track out of the order.
+fn Draft.pull(edit self, id: Int) -> Track fails Refusal {
+  if @fixed_position_of(id) is some(position) { return @fixed.remove(position).track }
+  position = @position_of(id) else fail :unknown_track(id)
   if position == 0 { @played = 0 }
+  @tracks.remove(position)
 }
 
-fn Draft.find(self, id: Int) -> Size fails Refusal {
-  @tracks.find_where(track => track.id == id) else fail :unknown_track(id)
-}
-
-// Finds a track that hasn't begun.
-fn Draft.find_waiting(self, id: Int) -> Size fails Refusal {
-  position = @find(id)
-  if position == 0 and @played > 0 { fail :already_on_air(id) }
-  position
-}
-
-fn Draft.position_for(self, place: Place) -> Size fails Refusal {
+fn Draft.put(edit self, track: Track, place: Place) fails Refusal {
   match place {
-    :next => if @played > 0 { 1 } else { 0 }
-    :before(id) => @find_waiting(id)
-    :last => @tracks.size
+    :next => @tracks.insert(if @played > 0 { 1 } else { 0 }, track)
+    :before(id) => @tracks.insert(@position_before(id), track)
+    :last => @tracks.push(track)
+    :at(time) => @fix(track, time)
   }
+}
+
+fn Draft.fix(edit self, track: Track, time: Int) fails Refusal {
+  if time < @now or time - @now >= horizon { fail :bad_time(time) }
+  entry = Entry { track, start: time, end: time + track.blocks }
+  position = @fixed.find_where(other => other.end > time) else @fixed.size
+  if @fixed.get(position) is some(other) and other.start < entry.end {
+    fail :in_the_way(other.track.id)
+  }
+
+  @fixed.insert(position, entry)
+}
+
+fn Draft.position_before(self, id: Int) -> Size fails Refusal {
+  @check_not_on_air(id)
+  if @fixed_position_of(id) is not none { fail :in_the_way(id) }
+  @position_of(id) else fail :unknown_track(id)
+}
+
+fn Draft.check_not_on_air(self, id: Int) fails Refusal {
+  if (@played > 0 and @tracks[0].id == id)
+      or (@fixed.first() is some(first) and first.start < @now and first.track.id == id) {
+    fail :already_on_air(id)
+  }
+}
+
+fn Draft.position_of(self, id: Int) -> Size? { @tracks.find_where(track => track.id == id) }
+
+fn Draft.fixed_position_of(self, id: Int) -> Size? {
+  @fixed.find_where(entry => entry.track.id == id)
 }
 
 // The claims above use these definitions, which are kept apart from the code that they check.
@@ -364,8 +470,33 @@ spec fn has_distinct_ids(tracks: [Track]) -> Bool { tracks.all_distinct(track =>
 
 spec fn tracks_of(entries: [Entry]) -> [Track] { entries.map(entry => entry.track) }
 
-// Every track, with the times at which it plays.
-pub spec fn RunningOrder.entries(self) -> [Entry] { @lane.entries.map(entry => @timed(entry)) }
+// Whether these tracks play in full, one after another.
+spec fn is_timetable(fixed: [Entry]) -> Bool {
+  is_in_time_order(fixed) and every entry in fixed { entry.end == entry.start + entry.track.blocks }
+}
+
+// Whether an ordinary track whose turn comes at `turn` begins as soon as no fixed track is playing,
+// and plays until it ends or a fixed one begins.
+spec fn fills_in(entry: Entry, turn: Int, fixed: [Entry]) -> Bool {
+  turn <= entry.start < entry.end <= entry.start + entry.track.blocks
+    and every time in turn..entry.start { is_due(fixed, time) }
+    and every other in fixed { other.end <= entry.start or entry.end <= other.start }
+    and (entry.end == entry.start + entry.track.blocks
+      or any other in fixed { other.start == entry.end })
+}
+
+// Whether one of these entries has a block that plays at this time.
+pub spec fn is_due(entries: [Entry], time: Int) -> Bool {
+  any entry in entries { entry.start <= time < entry.end }
+}
+
+// The ordinary tracks, with the times at which they play.
+pub spec fn RunningOrder.ordinary_entries(self) -> [Entry] {
+  @ordinary.entries.map(entry => @timed(entry))
+}
+
+// The same, for all of the tracks.
+pub spec fn RunningOrder.entries(self) -> [Entry] { @ordinary_entries() + @fixed.entries }
 
 // Whether `found` is the one of these entries that starts first, or none if there aren't any.
 spec fn is_earliest(found: Entry?, entries: [Entry]) -> Bool {
@@ -373,65 +504,91 @@ spec fn is_earliest(found: Entry?, entries: [Entry]) -> Bool {
   entries.has(first) and every entry in entries { first.start <= entry.start }
 }
 
-// Whether `after` is what this edit makes of `before`, just before the block at `now` plays. A
-// track that stays on the air keeps its time, and otherwise the first track starts at once.
+// Whether `after` is what this edit makes of `before`, just before the block at `now` plays. An
+// ordinary track that stays on the air keeps its time, and otherwise the first has its turn at
+// once.
 pub spec fn is_edited(before: RunningOrder, now: Size, change: Edit, after: RunningOrder) -> Bool {
   lineup = before.lineup_at(now)
   plays_on = lineup.is_on_air and not lineup.is_cut_by(change)
   after.edition == before.edition + 1
-    and tracks_of(after.entries()) == lineup.tracks_after(change)
+    and tracks_of(after.ordinary_entries()) == lineup.tracks_after(change)
+    and after.fixed.entries == lineup.fixed_after(change)
     and after.start == if plays_on { before.remaining(now)[0].start } else { now }
 }
 
-// The unfinished tracks at some moment, and whether the first has begun.
-pub spec data Lineup { tracks: List<Track>, is_on_air: Bool }
+// The unfinished tracks of each kind at some moment, and whether the first of each has begun.
+pub spec data Lineup {
+  tracks: List<Track>,
+  is_on_air: Bool,
+  fixed: List<Entry>,
+  is_fixed_on_air: Bool,
+}
 
 pub spec fn RunningOrder.lineup_at(self, now: Size) -> Lineup {
   unfinished = @remaining(now)
+  fixed = @remaining_fixed(now)
   Lineup {
     tracks: tracks_of(unfinished),
     is_on_air: unfinished.size > 0 and unfinished[0].start < now,
+    fixed,
+    is_fixed_on_air: fixed.size > 0 and fixed[0].start < now,
   }
 }
 
-pub spec fn Lineup.allows(self, change: Edit) -> Bool {
+pub spec fn Lineup.allows(self, change: Edit, now: Int) -> Bool {
   match change {
-    :add(track, place) => not @has(track.id) and @has_place(place)
-    :move(id, place) => @is_waiting(id) and @has_place(place)
-    :start(id) => @is_waiting(id)
-    :remove(id) | :set_standby(id, _) => @has(id)
+    :add(track, place) => @track(track.id) is none and @has_place(track, place, now)
+    :move(id, place) =>
+      @track(id) is some(track) and not @is_playing(id) and @has_place(track, place, now)
+    :start(id) => @track(id) is not none and not @is_playing(id) and @is_free(id, now, now + 1)
+    :remove(id) | :set_standby(id, _) => @track(id) is not none
   }
 }
 
-spec fn Lineup.has(self, id: Int) -> Bool {
-  any track in @tracks { track.id == id }
+spec fn Lineup.track(self, id: Int) -> Track? {
+  if @fixed.find_where(entry => entry.track.id == id) is some(at) { return @fixed[at].track }
+  if @tracks.find_where(track => track.id == id) is some(at) { @tracks[at] } else { none }
 }
 
 spec fn Lineup.is_playing(self, id: Int) -> Bool {
-  @is_on_air and @tracks.size > 0 and @tracks[0].id == id
+  (@is_on_air and @tracks.size > 0 and @tracks[0].id == id)
+    or (@is_fixed_on_air and @fixed.size > 0 and @fixed[0].track.id == id)
 }
 
-spec fn Lineup.is_waiting(self, id: Int) -> Bool { @has(id) and not @is_playing(id) }
-
-spec fn Lineup.has_place(self, place: Place) -> Bool {
-  if place is :before(id) { @is_waiting(id) } else { true }
+// Whether no fixed track but this one plays between these times.
+spec fn Lineup.is_free(self, id: Int, start: Int, end: Int) -> Bool {
+  every other in @fixed {
+    other.track.id == id or other.end <= start or end <= other.start
+  }
 }
 
-// Whether this edit drops the rest of the track that's on the air.
+spec fn Lineup.has_place(self, track: Track, place: Place, now: Int) -> Bool {
+  match place {
+    :next | :last => true
+    :before(id) => not @is_playing(id) and any other in @tracks { other.id == id }
+    :at(time) => now <= time < now + (1 << 32) and @is_free(track.id, time, time + track.blocks)
+  }
+}
+
+// Whether this edit drops the rest of the ordinary track that's on the air.
 spec fn Lineup.is_cut_by(self, change: Edit) -> Bool {
-  change is :start(_) or (change is :remove(id) and @is_playing(id))
+  change is :start(_) or (change is :remove(id) and @tracks.size > 0 and @tracks[0].id == id)
 }
 
-// The tracks that an allowed edit leaves, in order.
+// The ordinary tracks that an allowed edit leaves, in order.
 spec fn Lineup.tracks_after(self, change: Edit) -> [Track] {
   if change is :add(track, place) { return @with_track(track, place) }
-  at = @tracks.find_where(track => track.id == change.subject()) else return @tracks
-  track = @tracks[at]
-  others = Lineup { ..self, tracks: @tracks.without(at) }
+  track = @track(change.subject()) else return @tracks
+  at = @tracks.find_where(other => other.id == track.id)
+  others = if at is some(i) { Lineup { ..self, tracks: @tracks.without(i) } } else { self }
   match change {
     :move(id, place) => if place == :before(id) { @tracks } else { others.with_track(track, place) }
     :start(_) => [track] + others.tracks[others.first_waiting()..]
-    :set_standby(_, is_on_standby) => @tracks.with_item_at(at, Track { ..track, is_on_standby })
+    :set_standby(_, is_on_standby) => if at is some(i) {
+      @tracks.with_item_at(i, Track { ..track, is_on_standby })
+    } else {
+      @tracks
+    }
     else => others.tracks
   }
 }
@@ -441,6 +598,7 @@ spec fn Lineup.with_track(self, track: Track, place: Place) -> [Track] {
     :next => @first_waiting()
     :before(id) => @tracks.find_where(other => other.id == id) else @tracks.size
     :last => @tracks.size
+    :at(_) => return @tracks
   }
 
   @tracks[..at] + [track] + @tracks[at..]
@@ -448,4 +606,34 @@ spec fn Lineup.with_track(self, track: Track, place: Place) -> [Track] {
 
 spec fn Lineup.first_waiting(self) -> Int {
   if @is_on_air and @tracks.size > 0 { 1 } else { 0 }
+}
+
+// The fixed tracks that an allowed edit leaves, in order.
+spec fn Lineup.fixed_after(self, change: Edit) -> [Entry] {
+  at = @fixed.find_where(entry => entry.track.id == change.subject())
+  others = if at is some(i) { @fixed.without(i) } else { @fixed }
+  match change {
+    :add(track, :at(time)) => with_fixed(others, track, time)
+    :move(id, :at(time)) => if @track(id) is some(track) {
+      with_fixed(others, track, time)
+    } else {
+      others
+    }
+    :set_standby(_, is_on_standby) => if at is some(i) {
+      @fixed.with_item_at(i, Entry {
+        ..@fixed[i],
+        track: Track { ..@fixed[i].track, is_on_standby },
+      })
+    } else {
+      others
+    }
+    else => others
+  }
+}
+
+spec fn with_fixed(fixed: [Entry], track: Track, time: Int) -> [Entry] {
+  start = Size.of(time) else return fixed
+  end = Size.of(start + track.blocks) else return fixed
+  at = fixed.find_where(other => other.end > time) else fixed.size
+  fixed[..at] + [Entry { track, start, end }] + fixed[at..]
 }

@@ -58,4 +58,79 @@ test "a refusal names its track" {
   expect "{Refusal.unknown_track(9)}" == "track 9 isn't in the running order"
   expect "{Refusal.duplicate_track(2)}" == "track 2 is already in the running order"
   expect "{Refusal.already_on_air(1)}" == "track 1 is already on the air"
+  expect "{Refusal.bad_time(7)}" == "time 7 has passed, or is too far ahead"
+  expect "{Refusal.in_the_way(9)}" == "fixed track 9 is in the way"
+}
+
+// Makes each edit at its time, and returns the unfinished tracks after the last. A track is written
+// as its id and times, with a star if it's fixed.
+fn timetable(edits: [(Size, Edit)]) -> Text {
+  var order = three_tracks(), time = 0
+  for (now, change) in edits { (order, time) = (order.edited(now, change), now) }
+  rows = order.remaining(time).map(entry => (entry, ""))
+    + order.remaining_fixed(time).map(entry => (entry, "*"))
+  rows
+    .sorted_by(row => row.0.start)
+    .map(((entry, mark)) => "{entry.track.id}{mark}:{entry.start}-{entry.end}")
+    .join(" ")
+}
+
+// The same, for one edit after track 9 has been fixed for times 15 to 17.
+fn around_news(now: Size, change: Edit) -> Text {
+  timetable([(1, :add(track(9, 3), :at(15))), (now, change)])
+}
+
+test around_news {
+  4, :set_standby(9, true)       => "1:0-10 2:10-15 9*:15-18 3:18-28"
+  4, :add(track(4, 5), :next)    => "1:0-10 4:10-15 9*:15-18 2:18-28 3:28-38"
+  4, :add(track(4, 2), :at(13))  => "1:0-10 2:10-13 4*:13-15 9*:15-18 3:18-28"
+  4, :add(track(4, 2), :at(18))  => "1:0-10 2:10-15 9*:15-18 4*:18-20 3:20-30"
+  4, :add(track(4, 2), :at(50))  => "1:0-10 2:10-15 9*:15-18 3:18-28 4*:50-52"
+  4, :add(track(4, 2), :at(4))   => "4*:4-6 2:6-15 9*:15-18 3:18-28"
+  10, :add(track(4, 2), :at(10)) => "4*:10-12 2:12-15 9*:15-18 3:18-28"
+  4, :move(2, :at(20))           => "1:0-10 3:10-15 9*:15-18 2*:20-30"
+  4, :move(9, :at(16))           => "1:0-10 2:10-16 9*:16-19 3:19-29"
+  4, :move(9, :next)             => "1:0-10 9:10-13 2:13-23 3:23-33"
+  4, :move(9, :before(3))        => "1:0-10 2:10-20 9:20-23 3:23-33"
+  4, :start(9)                   => "9:4-7 2:7-17 3:17-27"
+  14, :start(3)                  => "3:14-15 9*:15-18"
+  15, :start(9)                  => "9:15-18 3:18-28"
+  16, :add(track(4, 5), :next)   => "9*:15-18 4:18-23 3:23-33"
+  16, :remove(9)                 => "3:16-26"
+}
+
+test "a cut can be undone until it's reached" {
+  expect around_news(14, :remove(9)) == "2:10-20 3:20-30"
+  expect around_news(15, :remove(9)) == "3:15-25"
+  expect timetable([(4, :add(track(9), :at(4))), (4, :remove(9))]) == "2:4-14 3:14-24"
+}
+
+test "a time is bad if it has passed, or is 2^32 blocks ahead" {
+  time = each(3, -1, Int.min_value(), 4 + (1 << 32), Int.max_value())
+  expect around_news(4, :add(track(4), :at(time))) fails :bad_time(named) and named == time
+  expect around_news(4, :move(3, :at(3 + (1 << 32)))).ends_with("3*:4294967299-4294967309")
+}
+
+test "nothing overlaps a fixed track, goes before it or is started over it" {
+  expect around_news(4, :add(track(4, 2), :at(each(14..=17)))) fails :in_the_way(9)
+  expect around_news(16, :add(track(4), :at(17))) fails :in_the_way(9)
+  expect around_news(4, :add(track(4), :before(9))) fails :in_the_way(9)
+  expect around_news(4, :move(each(3, 9), :before(9))) fails :in_the_way(9)
+  expect around_news(each(15..=17), :start(3)) fails :in_the_way(9)
+  expect timetable([
+    (0, :move(2, :at(30))),
+    (0, :move(3, :at(20))),
+    (0, :move(1, :at(25))),
+  ]) fails :in_the_way(3)
+}
+
+test "the old reasons come first, and then a bad time" {
+  expect around_news(4, :add(track(9), :at(0))) fails :duplicate_track(9)
+  expect around_news(4, :move(7, each(Place.at(0), :before(9)))) fails :unknown_track(7)
+  expect around_news(4, :move(1, each(Place.at(0), :before(9)))) fails :already_on_air(1)
+  expect around_news(
+    16,
+    each(Edit.move(9, :at(0)), :move(3, :before(9)), :start(9)),
+  ) fails :already_on_air(9)
+  expect around_news(16, :move(3, :at(15))) fails :bad_time(15)
 }

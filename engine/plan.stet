@@ -192,7 +192,7 @@ fn released(progress: Progress) -> Buffer {
 
 // Works out an edit of the running order, for `apply` to make.
 pub fn Plan.revise(self, change: Edit) -> Revision fails Refusal {
-  claim succeeds == @order.lineup_at(@now).allows(change)
+  claim succeeds == @order.lineup_at(@now).allows(change, @now)
   claim if succeeds {
     result.before == @order and result.now == @now and result.change == change
   }

@@ -1,8 +1,8 @@
 part of order
 
 // An edit loses only the tracks that it removes or cuts short.
-proof fn keeps_tracks(lineup: Lineup, change: Edit) {
-  require has_distinct_ids(lineup.tracks) and lineup.allows(change)
+proof fn keeps_tracks(lineup: Lineup, change: Edit, now: Int) {
+  require has_distinct_ids(lineup.tracks) and lineup.allows(change, now)
 
   spec after = lineup.tracks_after(change)
 
