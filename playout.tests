@@ -34,12 +34,14 @@ fn listen(edit player: Player, blocks: Int) {
   }
 }
 
-// Writes each block that was heard as its track's id, a silent one as "_", and dead air as ".".
+// Writes each block that was heard as its track's id, a silent one as "_", dead air as "-", and
+// off air as ".".
 fn heard() -> Text {
   Listener.outputs()
     .map(output => match output {
       :audio(block) => "{block.track}"
       :silence => "_"
+      :dead_air => "-"
       :off_air => "."
     })
     .join("")
@@ -167,6 +169,18 @@ test "a track that's started from cold begins with silence" with Storage = SlowS
 test "a track that's added after the order has run out still plays" with Storage = SlowStorage {} {
   _ = run_edited([2], 11, [(4, :add(Track { id: 2, blocks: 6 }, :last))])
   expect heard() == "11..__2222."
+}
+
+test "the wait for a fixed track is dead air, which is counted apart from silence"
+    with Storage = SlowStorage {} {
+  edits: List<(Int, Edit)> = [
+    (1, :add(Track { id: 8, blocks: 2 }, :at(6))),
+    (2, :add(Track { id: 9, blocks: 3 }, :at(11))),
+    (9, :add(Track { id: 2, blocks: 1 }, :last)),
+  ]
+
+  counts = run_edited([3], 16, edits)
+  expect heard() == "111---88-_-999.." and counts == Counts { played: 8, silent: 1, dead_air: 5 }
 }
 
 test "the presenter sees what's ready, and why an edit is refused" with Storage = SlowStorage {} {

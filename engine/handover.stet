@@ -28,7 +28,11 @@ pub type Output =
   // A block was due, but wasn't ready. This is counted.
   | silence
 
-  // The running order has run out. This isn't counted, and a track that's added will play.
+  // The ordinary tracks have run out, and a fixed one is waiting. This is counted apart from
+  // silence.
+  | dead_air
+
+  // No track is left. This isn't counted, and a track that's added will play.
   | off_air
 
 // These are defaults, since the player is called from the user's closure, which wouldn't see a
@@ -119,6 +123,7 @@ pub fn Receiver.next(edit self, edit out: [i16]) -> Output {
   output: Output = match Sheets.source_at(published % 2, @now) {
     :buffer(buffer) => :audio(Buffers.copy_out(buffer, edit out))
     :silence => :silence
+    :dead_air => :dead_air
     :off_air => :off_air
   }
 

@@ -75,8 +75,8 @@ pub data Entry { track: Track, start: Size, end: Size }
 pub fn Entry.cut_off(self) -> Size { @start + @track.blocks - @end }
 
 // Tracks that play one after another.
-type Lane {
-  entries: List<Entry>,
+pub type Lane {
+  pub readonly entries: List<Entry>,
 
   // A copy of the entries that are on standby, so that planning needn't search a long show for
   // them.
@@ -84,15 +84,16 @@ type Lane {
 }
   claim @standby == @entries.filter(entry => entry.track.is_on_standby)
 
-fn Lane.new(take entries: List<Entry>) -> Lane {
+pub fn Lane.new(take entries: List<Entry>) -> Lane {
   Lane { standby: entries.filter(entry => entry.track.is_on_standby), entries }
 }
 
 pub type RunningOrder {
-  // Frozen, so that copying an order doesn't cost more in a long show. The times are those that
-  // were laid out, so read each entry through `timed`.
+  // The lanes are frozen, so that copying an order doesn't cost more in a long show.
+  pub readonly fixed: Frozen<Lane>,
+
+  // These times are those that were laid out, so read each entry through `timed`.
   ordinary: Frozen<Lane>,
-  fixed: Frozen<Lane>,
 
   // How much later than that the tracks play, because the edit that started them was slow.
   delay: Size,
@@ -185,10 +186,8 @@ pub fn RunningOrder.remaining(self, time: Size) -> List<Entry> {
   @ordinary.entries[@finished_count(time)..].map(entry => @timed(entry))
 }
 
-// The same, for the fixed entries.
-pub fn RunningOrder.remaining_fixed(self, time: Size) -> [Entry] { @fixed.remaining(time) }
-
-fn Lane.remaining(self, time: Size) -> [Entry] {
+// Returns the entries that, as they were laid out, haven't finished by this time.
+pub fn Lane.remaining(self, time: Size) -> [Entry] {
   @entries[@entries.partition_point(entry => entry.end <= time)..]
 }
 
@@ -223,6 +222,23 @@ pub fn RunningOrder.standby_after(self, time: Int) -> Entry? {
   )
 
   earlier(@first_after(@ordinary.standby, time), @first_after(@fixed.standby, time))
+}
+
+// Returns the time at which no track is left.
+pub fn RunningOrder.off_air_time(self) -> Size { max(@end, @fixed.entries.last()?.end else 0) }
+
+// Returns how many blocks are dead air, from one time up to another.
+pub fn RunningOrder.dead_air(self, from: Size, to: Size) -> Size {
+  claim result == range_list(from, to).count(time => is_dead_air(@entries(), time))
+
+  var count = 0, time = max(from, @end)
+  for entry in @fixed.remaining(time) {
+    if time >= to { break }
+    count += max(min(entry.start, to) - time, 0)
+    time = entry.end
+  }
+
+  count
 }
 
 fn earlier(a: Entry?, b: Entry?) -> Entry? {
@@ -490,6 +506,11 @@ pub spec fn is_due(entries: [Entry], time: Int) -> Bool {
   any entry in entries { entry.start <= time < entry.end }
 }
 
+// Whether no block is due at this time, though a track is still to come.
+pub spec fn is_dead_air(entries: [Entry], time: Int) -> Bool {
+  not is_due(entries, time) and any entry in entries { entry.start > time }
+}
+
 // The ordinary tracks, with the times at which they play.
 pub spec fn RunningOrder.ordinary_entries(self) -> [Entry] {
   @ordinary.entries.map(entry => @timed(entry))
@@ -526,7 +547,7 @@ pub spec data Lineup {
 
 pub spec fn RunningOrder.lineup_at(self, now: Size) -> Lineup {
   unfinished = @remaining(now)
-  fixed = @remaining_fixed(now)
+  fixed = @fixed.remaining(now)
   Lineup {
     tracks: tracks_of(unfinished),
     is_on_air: unfinished.size > 0 and unfinished[0].start < now,

@@ -68,7 +68,7 @@ fn timetable(edits: [(Size, Edit)]) -> Text {
   var order = three_tracks(), time = 0
   for (now, change) in edits { (order, time) = (order.edited(now, change), now) }
   rows = order.remaining(time).map(entry => (entry, ""))
-    + order.remaining_fixed(time).map(entry => (entry, "*"))
+    + order.fixed.remaining(time).map(entry => (entry, "*"))
   rows
     .sorted_by(row => row.0.start)
     .map(((entry, mark)) => "{entry.track.id}{mark}:{entry.start}-{entry.end}")

@@ -3,7 +3,7 @@
 
 part proofs/plan
 
-import ./order { Block, Edit, Entry, Refusal, Revision, RunningOrder, is_edited }
+import ./order { Block, Edit, Entry, Refusal, Revision, RunningOrder, is_dead_air, is_edited }
 import ./sheet { Sheet }
 
 // Each buffer needs a lock of its own, and the runtime may share locks within a longer list.
@@ -62,6 +62,9 @@ pub data Counts {
   played: Size = 0,
   silent: Size = 0,
 
+  // Blocks for which there was nothing to play, while a fixed track was waiting.
+  dead_air: Size = 0,
+
   // Prepared blocks that were given up for ones needed earlier.
   given_up: Size = 0,
   failed_reads: Size = 0,
@@ -114,7 +117,9 @@ pub fn Plan.new(
 // Returns all that the player needs in order to carry out this plan.
 pub fn Plan.sheet(self) -> Sheet {
   // The player is sent to every ready buffer, and never to one that a loader has.
-  claim result.dues.size == @buffers.size and result.end == @order.end
+  claim result.dues.size == @buffers.size
+    and result.end == @order.end
+    and result.fixed == @order.fixed
   claim every position, buffer in @buffers {
     if buffer is :holds(cue, :ready) {
       result.dues[position] == cue.due
@@ -124,7 +129,7 @@ pub fn Plan.sheet(self) -> Sheet {
   }
 
   dues = @buffers.map(buffer => if buffer is :holds(cue, :ready) { some(cue.due) } else { none })
-  Sheet { dues, end: @order.end }
+  Sheet { dues, end: @order.end, fixed: @order.fixed }
 }
 
 // A sheet plays exactly the running order, for as long as the player goes on using it.
@@ -133,19 +138,20 @@ pub proof fn sheet_plays_the_order(plan: Plan, time: Size) {
 
   // A block that's due is played from a buffer that has it ready, or else is silence.
   claim every entry in plan.order.entries() {
-    if entry.start <= time < entry.start + entry.track.blocks {
+    if entry.start <= time < entry.end {
       block = Block { track: entry.track.id, index: time - entry.start }
       match plan.sheet().source_at(time) {
         :buffer(position) => has_ready(plan.buffers[position], block)
         :silence => every buffer in plan.buffers { not has_ready(buffer, block) }
-        :off_air => false
+        :dead_air | :off_air => false
       }
     }
   }
 
-  // If no block is due, the show is off the air.
-  claim plan.sheet().source_at(time) == :off_air
-    or any entry in plan.order.entries() { entry.start <= time < entry.start + entry.track.blocks }
+  // If no block is due, it's dead air while a track is waiting, and otherwise off the air.
+  claim (plan.sheet().source_at(time) == :dead_air) == is_dead_air(plan.order.entries(), time)
+  claim (plan.sheet().source_at(time) == :off_air)
+    == every entry in plan.order.entries() { entry.end <= time }
 }
 
 // Accounts for the blocks that the player has passed, and frees their buffers.
@@ -165,11 +171,17 @@ pub fn Plan.advance_to(edit self, time: Size) {
       }
   }
 
-  // Each block that has passed is counted, as played if it was ready and otherwise as silent.
+  // Each block that has passed is counted once: as played if it was ready, as dead air if none was
+  // due, and otherwise as silent.
   claim @counts.played
     == old @counts.played + (old @buffers).count(buffer => is_ready_before(buffer, time))
-  claim @counts.played + @counts.silent
-    == old @counts.played + old @counts.silent + min(time, @order.end) - min(old @now, @order.end)
+  claim @counts.dead_air
+    == old @counts.dead_air
+      + range_list(old @now, time).count(at => is_dead_air(@order.entries(), at))
+  claim total_of(@counts)
+    == total_of(old @counts)
+      + min(time, @order.off_air_time())
+      - min(old @now, @order.off_air_time())
 
   var played = 0
   for edit buffer in @buffers {
@@ -179,9 +191,11 @@ pub fn Plan.advance_to(edit self, time: Size) {
     }
   }
 
-  passed = max(min(time, @order.end) - @now, 0)
+  passed = max(min(time, @order.off_air_time()) - @now, 0)
+  dead_air = @order.dead_air(@now, time)
   @counts.played += played
-  @counts.silent += passed - played
+  @counts.dead_air += dead_air
+  @counts.silent += passed - played - dead_air
   @now = time
 }
 
@@ -490,9 +504,7 @@ fn Plan.soonest_unheld(self, outlook: Outlook) -> Cue? {
   }
 
   proof unheld_is_uncovered(self)
-  gap = @first_gap(@now)
-  entry = try @order.first_unfinished(gap)
-  var soonest = cue_for(entry, gap - entry.start)
+  var soonest = try @first_unheld()
 
   if not outlook.may_guess { return soonest }
 
@@ -517,6 +529,19 @@ fn Plan.soonest_unheld(self, outlook: Outlook) -> Cue? {
 
   if @order.next_after(@now) is some(next) { @consider_opening(next, outlook, edit soonest) }
   soonest
+}
+
+// Of the blocks that have no buffer, returns the first that will play.
+fn Plan.first_unheld(self) -> Cue? {
+  var gap = @first_gap(@now)
+  while @order.first_unfinished(gap) is some(entry) {
+    if entry.start <= gap { return cue_for(entry, gap - entry.start) }
+
+    // That's dead air. The loop only goes past a track that has a buffer, which bounds its passes.
+    gap = @first_gap(entry.start)
+  }
+
+  none
 }
 
 fn Plan.consider_opening(self, entry: Entry, outlook: Outlook, edit soonest: Cue) {
@@ -658,6 +683,7 @@ spec fn keeps_the_show(before: Plan, after: Plan) -> Bool {
     and after.openings == before.openings
     and after.counts.played == before.counts.played
     and after.counts.silent == before.counts.silent
+    and after.counts.dead_air == before.counts.dead_air
 }
 
 // Whether a loader may be writing to this buffer.
@@ -680,6 +706,8 @@ spec fn guess_share(loaders: Int) -> Int {
 }
 
 spec fn can_guess(plan: Plan) -> Bool { guess_count(plan.buffers) < guess_share(plan.loaders) }
+
+spec fn total_of(counts: Counts) -> Int { counts.played + counts.silent + counts.dead_air }
 
 spec fn is_ready_before(buffer: Buffer, time: Int) -> Bool {
   buffer is :holds(cue, :ready) and cue.due < time

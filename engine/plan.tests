@@ -223,3 +223,15 @@ test "a revision applies until the song on the air ends" {
   plan.advance_to(time)
   expect plan.apply(revision) == (time < 5) and plan.now == time
 }
+
+test "fixed tracks are loaded across dead air, and count as silent if they aren't ready" {
+  var plan = plan_for([2], 5)
+  for id in 7..=9 {
+    plan.make_edit(:add(Track { id, blocks: 2 }, :at(1000 * id)))
+  }
+
+  expect plan.load_all() == [(1, 0), (1, 1), (7, 0), (7, 1), (8, 0)]
+  plan.advance_to(each(0, 1, 500, 7000, 7001, 9001, 9002))
+  plan.advance_to(20_000)
+  expect plan.counts == Counts { played: 5, silent: 3, dead_air: 8994 }
+}

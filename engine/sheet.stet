@@ -1,28 +1,36 @@
 // A cue sheet tells the player what to play, for the rest of the show. It stays right as time
 // passes, so the player can go on with an old one for as long as nobody posts another.
 
+import ./order { Lane, is_dead_air, is_due }
+
 pub data Sheet {
   // For each buffer that's ready, the time at which it plays.
   dues: List<Size?> = [],
 
-  // The time at which the running order runs out.
+  // The time at which the ordinary tracks run out, and the fixed ones, which may play after that.
   end: Size = 0,
+  fixed: Frozen<Lane> = Frozen.of(Lane.new([])),
 }
 
-pub type Source = buffer(Size) | silence | off_air
+pub type Source = buffer(Size) | silence | dead_air | off_air
 
 pub fn Sheet.source_at(self, time: Size) -> Source {
   claim match result {
     :buffer(buffer) => buffer < @dues.size and @dues[buffer] == time
-    :silence => time < @end and not @dues.has(time)
-    :off_air => time >= @end and not @dues.has(time)
+    :silence => not @dues.has(time) and (time < @end or is_due(@fixed.entries, time))
+    :dead_air => not @dues.has(time) and time >= @end and is_dead_air(@fixed.entries, time)
+    :off_air => not @dues.has(time)
+      and time >= @end
+      and every entry in @fixed.entries { entry.end <= time }
   }
 
   claim never allocates
   claim terminates
 
   if @dues.find(time) is some(buffer) { return :buffer(buffer) }
-  if time < @end { :silence } else { :off_air }
+  if time < @end { return :silence }
+  entry = @fixed.remaining(time).first() else return :off_air
+  if entry.start <= time { :silence } else { :dead_air }
 }
 
 // Returns how many blocks in a row are ready, from `start` up to `end`.
