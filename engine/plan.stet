@@ -14,8 +14,21 @@ pub type BufferCount = Int where 1 <= it <= max_buffers
 // A loader fills one buffer at a time, so there's no use for more loaders than buffers.
 pub type LoaderCount = Int where 1 <= it <= max_buffers
 
-// A block, with the time at which the running order plays it.
-pub data Cue { block: Block, due: Size, is_on_standby: Bool }
+// A block, with the time at which the running order plays it, or would if its track weren't cut.
+pub data Cue { block: Block, due: Size, track_end: Size, is_on_standby: Bool }
+
+// Later than any time of a show.
+const no_time = Int.max_value()
+
+// Its place in the order. A block that's cut off has none.
+fn Cue.place(self) -> Int {
+  if @due < @track_end { @due } else { no_time }
+}
+
+fn Cue.track_start(self) -> Int { @due - @block.index }
+
+// The last time at which it's worth a buffer. Until its track has finished, a cut may be undone.
+fn Cue.last_chance(self) -> Int { min(@due, @track_end - 1) }
 
 // Protects the tracks that might be started early, which are the next one and those on standby. The
 // first `blocks` blocks of each count as needed as if it were to start `lead` blocks from now. So
@@ -82,9 +95,11 @@ pub type Plan {
 } where buffers.size <= max_buffers
   claim @order.start <= @now and @openings.lead >= @loaders
 
-  // Each buffer's block is still to play, and is down for the time at which the order plays it.
+  // Each buffer's block is still to come, and is down for its time in the order.
   claim every buffer in @buffers {
-    if buffer is :holds(cue, _) { cue.due >= @now and is_in_order(cue, @order.entries()) }
+    if buffer is :holds(cue, _) {
+      not has_passed(cue, @now) and is_in_order(cue, @order.entries())
+    }
   }
 
   // No two buffers hold the same block.
@@ -116,19 +131,25 @@ pub fn Plan.new(
 
 // Returns all that the player needs in order to carry out this plan.
 pub fn Plan.sheet(self) -> Sheet {
-  // The player is sent to every ready buffer, and never to one that a loader has.
+  // The player is sent to every ready buffer whose block will play, and never to one that a loader
+  // has.
   claim result.dues.size == @buffers.size
     and result.end == @order.end
     and result.fixed == @order.fixed
   claim every position, buffer in @buffers {
-    if buffer is :holds(cue, :ready) {
+    if buffer is :holds(cue, :ready) and not is_cut_off(cue) {
       result.dues[position] == cue.due
     } else {
       result.dues[position] is none
     }
   }
 
-  dues = @buffers.map(buffer => if buffer is :holds(cue, :ready) { some(cue.due) } else { none })
+  dues = @buffers.map(buffer => if buffer is :holds(cue, :ready) and cue.due < cue.track_end {
+    some(cue.due)
+  } else {
+    none
+  })
+
   Sheet { dues, end: @order.end, fixed: @order.fixed }
 }
 
@@ -158,13 +179,14 @@ pub proof fn sheet_plays_the_order(plan: Plan, time: Size) {
 pub fn Plan.advance_to(edit self, time: Size) {
   require time >= @now
 
-  // Only blocks whose time has passed lose their buffers, and a loader never loses its own.
+  // Only blocks whose time has passed, or whose track has finished, lose their buffers. A loader
+  // never loses its own.
   claim @now == time and @buffers.size == old @buffers.size
   claim @order == old @order and @openings == old @openings and @loaders == old @loaders
   claim every position, before in old @buffers {
     after = @buffers[position]
     attempt_in(after) == attempt_in(before)
-      and if before is :holds(cue, _) and cue.due < time {
+      and if before is :holds(cue, _) and has_passed(cue, time) {
         after is not :holds(_, _)
       } else {
         after == before
@@ -172,7 +194,8 @@ pub fn Plan.advance_to(edit self, time: Size) {
   }
 
   // Each block that has passed is counted once: as played if it was ready, as dead air if none was
-  // due, and otherwise as silent.
+  // due, and otherwise as silent. A cut-off block isn't counted at all.
+  claim @counts.given_up == old @counts.given_up
   claim @counts.played
     == old @counts.played + (old @buffers).count(buffer => is_ready_before(buffer, time))
   claim @counts.dead_air
@@ -185,8 +208,8 @@ pub fn Plan.advance_to(edit self, time: Size) {
 
   var played = 0
   for edit buffer in @buffers {
-    if buffer is :holds(cue, progress) and cue.due < time {
-      played += Int(progress is :ready)
+    if buffer is :holds(cue, progress) and cue.last_chance() < time {
+      played += Int(progress is :ready and cue.place() < time)
       buffer = released(progress)
     }
   }
@@ -214,9 +237,9 @@ pub fn Plan.revise(self, change: Edit) -> Revision fails Refusal {
   Revision.new(@order, @now, change)
 }
 
-// Edits the running order. Every block keeps its buffer, unless its track has left the order.
-// Returns false if, since the revision was worked out, a track has begun or ended or another edit
-// has been made.
+// Edits the running order. Every block keeps its buffer, unless its track has left the order or
+// been cut at once. Returns false if, since the revision was worked out, a track has begun or ended
+// or another edit has been made.
 pub fn Plan.apply(edit self, revision: Revision) -> Bool {
   claim result
     == (revision.before.edition == old @order.edition
@@ -231,7 +254,7 @@ pub fn Plan.apply(edit self, revision: Revision) -> Bool {
   claim @buffers.size == old @buffers.size
   claim if result {
     every position, before in old @buffers {
-      follows_its_track(before, @buffers[position], @order.entries())
+      follows_its_track(before, @buffers[position], @order.entries(), @now)
     }
   }
 
@@ -239,9 +262,9 @@ pub fn Plan.apply(edit self, revision: Revision) -> Bool {
   current = revision.brought_up_to(@now) else return false
   for edit buffer in @buffers {
     if buffer is :holds(cue, progress) {
-      buffer = match current.new_entry_for(cue.block, cue.due) {
-        some(entry) => :holds(cue_for(entry, cue.block.index), progress)
-        none => released(progress)
+      buffer = match current.new_entry_for(cue.block, cue.last_chance()) {
+        some(entry) if entry.end > @now => :holds(cue_for(entry, cue.block.index), progress)
+        else => released(progress)
       }
     }
   }
@@ -254,6 +277,7 @@ fn cue_for(entry: Entry, index: Size) -> Cue {
   Cue {
     block: Block { track: entry.track.id, index },
     due: entry.start + index,
+    track_end: entry.end,
     is_on_standby: entry.track.is_on_standby,
   }
 }
@@ -269,28 +293,33 @@ fn Plan.outlook(self) -> Outlook {
   Outlook { now: @now, next_start, openings: @openings, may_guess: guesses < max(@loaders / 2, 1) }
 }
 
-// How many blocks from now this one is needed.
+// The time at which this block is needed.
 fn Outlook.need(self, cue: Cue) -> Int {
-  index = cue.block.index
-  might_start_early = cue.is_on_standby or @next_start == cue.due - index
-  if might_start_early and index < @openings.blocks {
-    min(cue.due - @now, @openings.lead + index)
+  start = cue.track_start()
+  might_start_early = (cue.is_on_standby and start >= @now) or @next_start == start
+  if might_start_early and cue.block.index < @openings.blocks {
+    min(cue.place(), @now + @openings.lead + cue.block.index)
   } else {
-    cue.due - @now
+    cue.place()
   }
 }
 
-// How many blocks from now a missing block counts as needed. While guesses have their share of the
-// loaders, that's at its place in the order.
+// The time at which a missing block counts as needed. While guesses have their share of the
+// loaders, that's at its place in the order. It isn't read if this is `no_time`.
 fn Outlook.want(self, cue: Cue) -> Int {
-  if @may_guess { @need(cue) } else { cue.due - @now }
+  if @may_guess { @need(cue) } else { cue.place() }
 }
 
 // Orders blocks by need. Of two that are needed together, the one that's due to play first wins.
-fn Outlook.is_sooner(self, a: Cue, b: Cue) -> Bool { (@need(a), a.due) < (@need(b), b.due) }
+// Two that are cut off go by their tracks' order, and then by index.
+fn Outlook.is_sooner(self, a: Cue, b: Cue) -> Bool { rank(@need(a), a) < rank(@need(b), b) }
 
 // The same, for blocks that are missing.
-fn Outlook.is_wanted_sooner(self, a: Cue, b: Cue) -> Bool { (@want(a), a.due) < (@want(b), b.due) }
+fn Outlook.is_wanted_sooner(self, a: Cue, b: Cue) -> Bool { rank(@want(a), a) < rank(@want(b), b) }
+
+fn rank(need: Int, cue: Cue) -> (Int, Int, Int, Int) {
+  (need, cue.place(), cue.track_start(), cue.block.index)
+}
 
 // Gives a free loader the missing block that's needed soonest. Returns none if nothing is missing,
 // or if no buffer can be spared for it.
@@ -332,7 +361,12 @@ pub fn Plan.take_job(edit self) -> Job? {
 
   // The read is a guess just if the block counted as needed before its place in the order.
   claim if result is some(job) and @buffers[job.buffer] is :holds(gained, :loading(attempt)) {
-    attempt.is_guess == (time_wanted(old self, gained) < gained.due)
+    attempt.is_guess == (time_wanted(old self, gained) < time_due(gained))
+  }
+
+  // A cut-off block is read only in a protected opening, and only as a guess.
+  claim if result is some(job) and @buffers[job.buffer] is :holds(gained, :loading(attempt)) {
+    not is_cut_off(gained) or (is_protected(old self, gained) and attempt.is_guess)
   }
 
   // A loader is turned away only if no buffer can be spared for any missing block.
@@ -350,7 +384,7 @@ pub fn Plan.take_job(edit self) -> Job? {
     every cue: Cue {
       if has_waited(self, cue) {
         not can_guess(self) and any other: Cue {
-          is_unheld(self, other) and time_needed(self, cue) <= other.due < cue.due
+          is_unheld(self, other) and time_needed(self, cue) <= time_due(other) < cue.due
         }
       }
     }
@@ -377,15 +411,15 @@ pub fn Plan.take_job(edit self) -> Job? {
       and (old @buffers)[job.buffer] is :holds(lost, _)
       and lost.block != job.block
       and @buffers[job.buffer] is :holds(gained, _) {
-    lost.due > old @now + old @openings.lead or gained.due < lost.due
+    time_due(lost) > old @now + old @openings.lead or time_due(gained) < lost.due
   }
 
   // Nor does a guess go ahead of such a block. Only one that's just past the lead can be passed, by
   // a retry, and only if there's no buffer for it.
   claim if result is some(job) and @buffers[job.buffer] is :holds(gained, _) {
     every cue: Cue {
-      if is_missing(old self, cue) and cue.due <= @now + @openings.lead {
-        gained.due <= cue.due
+      if is_missing(old self, cue) and time_due(cue) <= @now + @openings.lead {
+        time_due(gained) <= cue.due
           or (cue.due == @now + @openings.lead
             and has_waited(old self, gained)
             and not has_room(old self, cue))
@@ -396,9 +430,10 @@ pub fn Plan.take_job(edit self) -> Job? {
   // Nor do guesses keep the buffers from the very next block, or from any other within the lead.
   claim if result is none {
     every cue: Cue {
-      if is_missing(self, cue) and (cue.due == @now or cue.due < @now + @openings.lead) {
+      if is_missing(self, cue)
+          and (time_due(cue) == @now or time_due(cue) < @now + @openings.lead) {
         every buffer in @buffers {
-          is_lent(buffer) or (buffer is :holds(held, _) and held.due < cue.due)
+          is_lent(buffer) or (buffer is :holds(held, _) and time_due(held) < cue.due)
         }
       }
     }
@@ -408,7 +443,7 @@ pub fn Plan.take_job(edit self) -> Job? {
   (wanted, buffer) = try @next_read(outlook)
   if @buffers[buffer] is :holds(_, :ready) { @counts.given_up += 1 }
   attempt = Attempt {
-    is_guess: outlook.want(wanted) < wanted.due - @now,
+    is_guess: outlook.want(wanted) < wanted.place(),
     wait_if_failed: match @buffers[buffer] {
       :holds(cue, :unreadable(failure)) if cue == wanted => min(2 * failure.wait, longest_wait)
       else => first_wait
@@ -475,7 +510,8 @@ fn Plan.next_read(self, outlook: Outlook) -> (Cue, Size)? {
   }
 }
 
-// Of the failed blocks whose wait is over, returns the one that's needed soonest, and its buffer.
+// Of the failed blocks that may be read again, returns the one that's needed soonest, and its
+// buffer.
 fn Plan.soonest_retry(self, outlook: Outlook) -> (Cue, Size)? {
   proved require is_outlook_of(self, outlook)
   claim is_soonest_retry(self, @buffers, result)
@@ -485,7 +521,7 @@ fn Plan.soonest_retry(self, outlook: Outlook) -> (Cue, Size)? {
     invariant is_soonest_retry(self, @buffers[..position], soonest)
 
     :holds(cue, :unreadable(failure)) = buffer else continue
-    if @now < failure.ended + failure.wait { continue }
+    if @now < failure.ended + failure.wait or outlook.want(cue) == no_time { continue }
     if soonest is some((other, _)) and not outlook.is_wanted_sooner(cue, other) { continue }
     soonest = (cue, position)
   }
@@ -504,25 +540,25 @@ fn Plan.soonest_unheld(self, outlook: Outlook) -> Cue? {
   }
 
   proof unheld_is_uncovered(self)
-  var soonest = try @first_unheld()
+  var soonest = @first_unheld()
 
   if not outlook.may_guess { return soonest }
 
   // With no openings, nothing would end the loop below early.
   if @openings.blocks == 0 { return soonest }
-  var after = @now
+  var after = @now - 1
   while @order.standby_after(after) is some(standby) {
-    invariant after >= @now and is_unheld(self, soonest)
+    invariant after >= @now - 1
+    invariant if soonest is some(cue) { is_unheld(self, cue) }
     invariant every cue: Cue {
-      if is_unheld(self, cue) and goes_before(self, cue, soonest) {
-        cue.due > soonest.due
-          and is_protected(self, cue)
+      if is_unheld(self, cue) and improves_on(self, cue, soonest) {
+        is_protected(self, cue)
           and (is_next(self, cue.block.track) or cue.due - cue.block.index > after)
       }
     }
 
     // No later opening can be needed sooner. This ends the loop after at most one pass per buffer.
-    if outlook.need(soonest) <= @openings.lead { break }
+    if soonest is some(cue) and outlook.need(cue) <= @now + @openings.lead { break }
     @consider_opening(standby, outlook, edit soonest)
     after = standby.start
   }
@@ -533,52 +569,56 @@ fn Plan.soonest_unheld(self, outlook: Outlook) -> Cue? {
 
 // Of the blocks that have no buffer, returns the first that will play.
 fn Plan.first_unheld(self) -> Cue? {
-  var gap = @first_gap(@now)
+  var gap = @first_gap(@now, none)
   while @order.first_unfinished(gap) is some(entry) {
     if entry.start <= gap { return cue_for(entry, gap - entry.start) }
 
     // That's dead air. The loop only goes past a track that has a buffer, which bounds its passes.
-    gap = @first_gap(entry.start)
+    gap = @first_gap(entry.start, none)
   }
 
   none
 }
 
-fn Plan.consider_opening(self, entry: Entry, outlook: Outlook, edit soonest: Cue) {
-  proved require @order.entries().has(entry) and entry.start >= @now and is_unheld(self, soonest)
+fn Plan.consider_opening(self, entry: Entry, outlook: Outlook, edit soonest: Cue?) {
+  proved require @order.entries().has(entry) and entry.start >= @now
   proved require is_outlook_of(self, outlook) and outlook.may_guess
   claim soonest == old soonest
-    or (is_of_entry(soonest, entry)
-      and is_unheld(self, soonest)
-      and goes_before(self, soonest, old soonest))
+    or (soonest is some(cue)
+      and is_of_entry(cue, entry)
+      and is_unheld(self, cue)
+      and improves_on(self, cue, old soonest))
   claim every cue: Cue {
-    if is_unheld(self, cue) and is_of_entry(cue, entry) { not goes_before(self, cue, soonest) }
+    if is_unheld(self, cue) and is_of_entry(cue, entry) { not improves_on(self, cue, soonest) }
   }
 
   proof unheld_is_uncovered(self)
-  missing = cue_for(entry, @first_gap(entry.start) - entry.start)
-
-  if missing.due < entry.end and outlook.is_wanted_sooner(missing, soonest) { soonest = missing }
+  missing = cue_for(entry, @first_gap(entry.start, entry.track.id) - entry.start)
+  if missing.block.index >= entry.track.blocks or outlook.want(missing) == no_time { return }
+  if soonest is some(other) and not outlook.is_wanted_sooner(missing, other) { return }
+  soonest = missing
 }
 
-// Returns the first time, from `start` on, for which no buffer has a block. There are too few
-// buffers to cover more than `max_buffers` times in a row, so the cost doesn't depend on the order.
-fn Plan.first_gap(self, start: Size) -> Size {
-  claim result >= start and not is_covered(@buffers, result)
-  claim every time in start..result { is_covered(@buffers, time) }
+// Returns the first time, from `start` on, for which no buffer has a block. That's a block of
+// `track` if one is given, even if it's cut off, and otherwise a block that will play. There are
+// too few buffers to cover more than `max_buffers` times in a row, so the cost doesn't depend on
+// the order.
+fn Plan.first_gap(self, start: Size, track: Int?) -> Size {
+  claim result >= start and not is_covered(@buffers, result, track)
+  claim every time in start..result { is_covered(@buffers, time, track) }
 
   var is_held = [false; max_buffers]
   for at, buffer in @buffers {
     invariant every offset in 0..max_buffers {
-      is_held[offset] == is_covered(@buffers[..at], start + offset)
+      is_held[offset] == is_covered(@buffers[..at], start + offset, track)
     }
 
-    if buffer is :holds(cue, _) and start <= cue.due < start + max_buffers {
-      is_held[cue.due - start] = true
-    }
+    :holds(cue, _) = buffer else continue
+    counts = if track is some(id) { cue.block.track == id } else { cue.due < cue.track_end }
+    if counts and start <= cue.due < start + max_buffers { is_held[cue.due - start] = true }
   }
 
-  proof covers_at_most_its_size(@buffers, start)
+  proof covers_at_most_its_size(@buffers, start, track)
   start + (is_held.find(false) else max_buffers)
 }
 
@@ -631,8 +671,18 @@ spec fn is_of_entry(cue: Cue, entry: Entry) -> Bool {
   cue.block.track == entry.track.id
     and cue.block.index < entry.track.blocks
     and cue.due == entry.start + cue.block.index
+    and cue.track_end == entry.end
     and cue.is_on_standby == entry.track.is_on_standby
 }
+
+spec fn is_cut_off(cue: Cue) -> Bool { cue.due >= cue.track_end }
+
+spec fn time_due(cue: Cue) -> Int {
+  if is_cut_off(cue) { no_time } else { cue.due }
+}
+
+// Whether this block's time has passed, or its track has finished.
+spec fn has_passed(cue: Cue, time: Int) -> Bool { cue.due < time or cue.track_end <= time }
 
 spec fn holds_block(buffer: Buffer, block: Block) -> Bool {
   buffer is :holds(cue, _) and cue.block == block
@@ -642,23 +692,30 @@ spec fn has_ready(buffer: Buffer, block: Block) -> Bool {
   buffer is :holds(cue, :ready) and cue.block == block
 }
 
-// Whether some buffer has the block that plays at this time.
-spec fn is_covered(buffers: [Buffer], time: Int) -> Bool {
-  any buffer in buffers { buffer is :holds(cue, _) and cue.due == time }
+// Whether some buffer has this track's block for this time, or with no track, the one that plays
+// then.
+spec fn is_covered(buffers: [Buffer], time: Int, track: Int?) -> Bool {
+  any buffer in buffers {
+    buffer is :holds(cue, _)
+      and cue.due == time
+      and if track is some(id) { cue.block.track == id } else { not is_cut_off(cue) }
+  }
 }
 
-// Whether this block is still to play, and no buffer holds it or is being filled with it.
+// Whether this block is wanted, and no buffer holds it or is being filled with it.
 spec fn is_unheld(plan: Plan, cue: Cue) -> Bool {
-  cue.due >= plan.now
+  not has_passed(cue, plan.now)
+    and time_wanted(plan, cue) < no_time
     and is_in_order(cue, plan.order.entries())
     and every buffer in plan.buffers { not holds_block(buffer, cue.block) }
 }
 
-// Whether this buffer holds a block whose read failed, and whose wait is over.
+// Whether this buffer holds a block that's wanted, whose read failed, and whose wait is over.
 spec fn holds_retry(plan: Plan, buffer: Buffer, cue: Cue) -> Bool {
   buffer is :holds(held, :unreadable(failure))
     and held == cue
     and plan.now >= failure.ended + failure.wait
+    and time_wanted(plan, cue) < no_time
 }
 
 spec fn has_waited(plan: Plan, cue: Cue) -> Bool {
@@ -710,17 +767,20 @@ spec fn can_guess(plan: Plan) -> Bool { guess_count(plan.buffers) < guess_share(
 spec fn total_of(counts: Counts) -> Int { counts.played + counts.silent + counts.dead_air }
 
 spec fn is_ready_before(buffer: Buffer, time: Int) -> Bool {
-  buffer is :holds(cue, :ready) and cue.due < time
+  buffer is :holds(cue, :ready) and time_due(cue) < time
 }
 
-// Whether a block is in the opening of the next track, or of one that's on standby.
+// Whether a block is in the opening of the next track, or of one that's on standby and hasn't
+// begun.
 spec fn is_protected(plan: Plan, cue: Cue) -> Bool {
-  cue.block.index < plan.openings.blocks and (cue.is_on_standby or is_next(plan, cue.block.track))
+  cue.block.index < plan.openings.blocks
+    and ((cue.is_on_standby and cue.due - cue.block.index >= plan.now)
+      or is_next(plan, cue.block.track))
 }
 
+// Whether this is the first ordinary track that begins later than now.
 spec fn is_next(plan: Plan, id: Int) -> Bool {
-  unfinished = plan.order.remaining(plan.now)
-  unfinished.size > 1 and unfinished[1].track.id == id
+  plan.order.ordinary_entries().first_where(entry => entry.start > plan.now)?.track.id == id
 }
 
 spec fn is_outlook_of(plan: Plan, outlook: Outlook) -> Bool {
@@ -735,21 +795,31 @@ spec fn is_outlook_of(plan: Plan, outlook: Outlook) -> Bool {
 // The time at which a block is needed: when it's due, or sooner if it's in a protected opening.
 spec fn time_needed(plan: Plan, cue: Cue) -> Int {
   if is_protected(plan, cue) {
-    min(cue.due, plan.now + plan.openings.lead + cue.block.index)
+    min(time_due(cue), plan.now + plan.openings.lead + cue.block.index)
   } else {
-    cue.due
+    time_due(cue)
   }
 }
 
 // The time at which a missing block counts as needed.
 spec fn time_wanted(plan: Plan, cue: Cue) -> Int {
-  if can_guess(plan) { time_needed(plan, cue) } else { cue.due }
+  if can_guess(plan) { time_needed(plan, cue) } else { time_due(cue) }
 }
 
 // Of two missing blocks, whether `a` is needed before `b`, or else with it and plays first.
 spec fn goes_before(plan: Plan, a: Cue, b: Cue) -> Bool {
   time_wanted(plan, a) < time_wanted(plan, b)
-    or (time_wanted(plan, a) == time_wanted(plan, b) and a.due < b.due)
+    or (time_wanted(plan, a) == time_wanted(plan, b) and wins_tie(a, b))
+}
+
+// Blocks that will play go in that order. Then come the cut-off ones, by track and then by index.
+spec fn wins_tie(a: Cue, b: Cue) -> Bool {
+  if not is_cut_off(a) or not is_cut_off(b) { return time_due(a) < time_due(b) }
+  (a.due - a.block.index, a.block.index) < (b.due - b.block.index, b.block.index)
+}
+
+spec fn improves_on(plan: Plan, cue: Cue, best: Cue?) -> Bool {
+  if best is some(other) { goes_before(plan, cue, other) } else { true }
 }
 
 // Whether no missing block is needed sooner than this one, and any that's needed with it and plays
@@ -794,8 +864,8 @@ spec fn can_spare(plan: Plan, buffer: Buffer, time: Int) -> Bool {
 }
 
 // After an edit, a buffer has the same block, due at its track's new place. It has lost its block
-// only if that track has left the order.
-spec fn follows_its_track(before: Buffer, after: Buffer, entries: [Entry]) -> Bool {
+// only if that track has left the order or finished.
+spec fn follows_its_track(before: Buffer, after: Buffer, entries: [Entry], now: Int) -> Bool {
   :holds(was, old_progress) = before else return after == before
   if after is :holds(cue, progress) {
     cue.block == was.block and progress == old_progress and any entry in entries {
@@ -803,6 +873,6 @@ spec fn follows_its_track(before: Buffer, after: Buffer, entries: [Entry]) -> Bo
     }
   } else {
     attempt_in(after) == attempt_in(before)
-      and every entry in entries { entry.track.id != was.block.track }
+      and every entry in entries { entry.track.id != was.block.track or entry.end <= now }
   }
 }

@@ -235,3 +235,87 @@ test "fixed tracks are loaded across dead air, and count as silent if they aren'
   plan.advance_to(20_000)
   expect plan.counts == Counts { played: 5, silent: 3, dead_air: 8994 }
 }
+
+fn news_at(time: Int, blocks: Length = 2) -> Edit { :add(Track { id: 9, blocks }, :at(time)) }
+
+// The track and index of each block that has a buffer.
+fn Plan.held(self) -> List<(Int, Int)> {
+  @buffers
+    .filter_map(buffer => if buffer is :holds(cue, _) {
+      some((cue.block.track, Int(cue.block.index)))
+    } else {
+      none
+    })
+    .sorted()
+}
+
+test "cut-off blocks aren't read, even into empty buffers" {
+  var plan = plan_for([9, 1], 12)
+  plan.make_edit(news_at(2))
+  expect plan.load_all() == [(1, 0), (1, 1), (9, 0), (9, 1), (2, 0)]
+}
+
+test "a cut-off block whose read failed is read again only if the cut is undone" {
+  var plan = plan_for([90], 64)
+  jobs = List.filled_by(64, _ => plan.must_take_job())
+  for job in jobs { plan.finish_job(job.buffer, job.block.index != 40) }
+  plan.make_edit(news_at(30))
+  plan.advance_to(20)
+  expect plan.load_all() == [(9, 0), (9, 1)]
+  plan.make_edit(:remove(9))
+  expect plan.load_all().first() == (1, 40)
+}
+
+test "cut-off blocks are given up first, by their tracks' order and then by index" {
+  var plan = plan_for([7, 3], 10)
+  _ = plan.load_all()
+
+  // Track 1's cut-off blocks would have played later than track 2's.
+  plan.make_edit(news_at(1, 1))
+  plan.make_edit(:add(Track { id: 8, blocks: 2 }, :at(3)))
+  expect plan.load_all() == [(9, 0), (8, 0), (8, 1)] and plan.counts.given_up == 3
+  expect plan.held().filter(it => it.0 < 8) == List.filled_by(6, i => (1, Int(i))) + [(2, 0)]
+}
+
+test "cut-off blocks are freed when their track finishes, which isn't giving them up" {
+  var plan = plan_for([9], 6)
+  _ = plan.load_all()
+  plan.advance_to(1)
+  cut = each(1, 3)
+  plan.make_edit(news_at(cut))
+  if cut == 3 {
+    plan.advance_to(2)
+    expect plan.held() == [(1, 2), (1, 3), (1, 4), (1, 5)]
+    plan.advance_to(3)
+  }
+
+  expect plan.held() == [] and plan.counts == Counts { played: cut }
+}
+
+test "a cut-off block of an opening is needed as before, but loses a tie to one that will play" {
+  var plan = plan_for([6, 9], 20, Openings { blocks: 4, lead: 4 })
+  plan.make_edit(news_at(7))
+  expect plan.load_all()[4..] == [(1, 4), (2, 0), (1, 5), (2, 1), (2, 2), (9, 0), (2, 3), (9, 1)]
+}
+
+test "a cut-off block of an opening is only read as a guess" {
+  var plan = plan_for([1, 9], 20, Openings { blocks: 4, lead: 4 }, loaders: 2)
+  plan.make_edit(news_at(2))
+  jobs = List.filled_by(5, _ => plan.must_take_job())
+  expect jobs[4].block == Block { track: 2, index: 1 } and plan.take_job() is none
+}
+
+test "a fixed track's opening is protected only on standby, and the next track is an ordinary one" {
+  is_on_standby = each(true, false)
+  var plan = plan_for([50, 50], if is_on_standby { 5 } else { 4 }, one_block_openings)
+  plan.make_edit(:add(Track { id: 9, blocks: 5, is_on_standby }, :at(50)))
+  expect plan.load_all()[3..] == if is_on_standby { [(9, 0), (2, 0)][..] } else { [(2, 0)][..] }
+}
+
+test "a track that's on the air can't be started early, so standby doesn't protect it" {
+  var plan = plan_for([9], 12, Openings { blocks: 6, lead: 1 })
+  plan.make_edit(:set_standby(1, true))
+  plan.make_edit(news_at(2))
+  plan.advance_to(1)
+  expect plan.load_all() == [(1, 1), (9, 0), (9, 1)]
+}

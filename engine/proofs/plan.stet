@@ -1,12 +1,14 @@
 part of plan
 
 // Each buffer covers just one time, so there's a gap within any longer run.
-proof fn covers_at_most_its_size(buffers: [Buffer], start: Int) {
-  claim any time in start..start + buffers.size + 1 { not is_covered(buffers, time) }
+proof fn covers_at_most_its_size(buffers: [Buffer], start: Int, track: Int?) {
+  claim any time in start..start + buffers.size + 1 { not is_covered(buffers, time, track) }
 
   times = range_list(start, start + buffers.size + 1)
   dues = buffers.map(buffer => due_of(buffer))
-  if every time in times { is_covered(buffers, time) } { pigeonhole(times, time => time, dues) }
+  if every time in times { is_covered(buffers, time, track) } {
+    pigeonhole(times, time => time, dues)
+  }
 }
 
 spec fn due_of(buffer: Buffer) -> Int {
@@ -17,7 +19,7 @@ spec fn due_of(buffer: Buffer) -> Int {
 proof fn unheld_is_uncovered(plan: Plan) {
   claim every cue: Cue {
     if cue.due >= plan.now and is_in_order(cue, plan.order.entries()) {
-      is_unheld(plan, cue) == not is_covered(plan.buffers, cue.due)
+      is_unheld(plan, cue) == not is_covered(plan.buffers, cue.due, none)
     }
   }
 }
