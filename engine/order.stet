@@ -44,6 +44,11 @@ fn Edit.subject(self) -> Int {
   }
 }
 
+// The time for which an edit fixes its track, if it does.
+fn Edit.fixed_time(self) -> Int? {
+  if self is :add(_, :at(time)) | :move(_, :at(time)) { time } else { none }
+}
+
 // Why an edit was refused. Each case but `bad_time` holds the id of the track that's at fault.
 pub type Refusal =
   | unknown_track(Int)
@@ -95,7 +100,8 @@ pub type RunningOrder {
   // These times are those that were laid out, so read each entry through `timed`.
   ordinary: Frozen<Lane>,
 
-  // How much later than that the tracks play, because the edit that started them was slow.
+  // How much later than that the tracks before the first fixed one play, because the edit that
+  // started them was slow. The last of them loses that time at the cut, so no other track moves.
   delay: Size,
 
   // The time from which the ordinary tracks are laid out, and the time at which they run out.
@@ -118,13 +124,31 @@ pub type RunningOrder {
   // No track is in the order twice.
   claim @entries().all_distinct(entry => entry.track.id)
 
+// Returns an entry that was laid out, with the times at which it really plays.
 fn RunningOrder.timed(self, entry: Entry) -> Entry {
-  Entry { ..entry, start: entry.start + @delay, end: entry.end + @delay }
+  limit = @first_fixed_time()
+  if entry.start >= limit { return entry }
+  Entry { ..entry, start: entry.start + @delay, end: min(entry.end + @delay, limit) }
 }
 
-// Returns the order with its tracks starting this much later. That doesn't lay them out again.
-fn RunningOrder.delayed(self, delay: Size) -> RunningOrder {
-  RunningOrder { ..self, delay: @delay + delay, start: @start + delay, end: @end + delay }
+fn RunningOrder.first_fixed_time(self) -> Int { @fixed.entries.first()?.start else Int.max_value() }
+
+// Returns the order with its ordinary tracks laid out from this much later. That takes no longer in
+// a long show. It returns none if a track would be pushed as far as a fixed time, since every track
+// after that would move too.
+fn RunningOrder.delayed(self, by_blocks: Size) -> RunningOrder? {
+  (entries, limit, delay) = (@ordinary.entries[..], @first_fixed_time(), @delay + by_blocks)
+  delayed = entries[..entries.partition_point(entry => entry.start < limit)]
+  if delayed.last() is some(last) and last.start + delay >= limit { return none }
+  end = if entries.is_empty() {
+    @end + by_blocks
+  } else if delayed.size == entries.size {
+    min(@end + by_blocks, limit)
+  } else {
+    @end
+  }
+
+  RunningOrder { ..self, delay, start: @start + by_blocks, end }
 }
 
 pub fn RunningOrder.new(tracks: [Track]) -> RunningOrder fails Refusal {
@@ -283,27 +307,28 @@ fn find_in(entries: [Entry], id: Int) -> Entry? {
   entries.first_where(entry => entry.track.id == id)
 }
 
-// Returns the revision to apply once the clock has moved on to `time`, or none if a track has begun
-// or ended meanwhile. One that starts a track at once has its order delayed, since laying that out
+// Returns the revision to apply once the clock has moved on to `time`, or none if it has to be
+// worked out again. One that starts a track at once has its order delayed, since laying that out
 // again would take as long as before.
 pub fn Revision.brought_up_to(self, time: Size) -> Revision? {
-  claim (result is not none)
-    == (time >= @now and @before.lineup_at(time) == @before.lineup_at(@now))
+  claim (result is not none) == @is_good_at(time)
   claim if result is some(current) {
     current.before == @before and current.change == @change and current.now == time
   }
 
   if time < @now or @before.progress_at(time) != @before.progress_at(@now) { return none }
-  if time == @now { return self }
-  if not @before.fixed.entries.is_empty() or not @after.fixed.entries.is_empty() { return none }
-  if @after.start < @now { return Revision { ..self, now: time } }
-  after = @after.delayed(time - @now)
+  if @change.fixed_time() is some(fixed_for) and fixed_for < time { return none }
+  after = if @after.start < @now { @after } else { try @after.delayed(time - @now) }
   Revision { ..self, now: time, after }
 }
 
 // Returns how many tracks have finished by this time, and whether the one after them has begun.
-fn RunningOrder.progress_at(self, time: Size) -> (Size, Bool) {
-  (@finished_count(time), @first_unfinished(time) is some(first) and first.start < time)
+fn RunningOrder.progress_at(self, time: Size) -> (Size, Size, Bool) {
+  (
+    @finished_count(time),
+    @fixed.entries.size - @fixed.remaining(time).size,
+    @first_unfinished(time) is some(first) and first.start < time,
+  )
 }
 
 // Returns the new entry of this block's track, or none if that has left the order. `time` is one at
@@ -535,6 +560,19 @@ pub spec fn is_edited(before: RunningOrder, now: Size, change: Edit, after: Runn
     and tracks_of(after.ordinary_entries()) == lineup.tracks_after(change)
     and after.fixed.entries == lineup.fixed_after(change)
     and after.start == if plays_on { before.remaining(now)[0].start } else { now }
+}
+
+// Whether an edit can be made at `time` as it was worked out. No track has begun or ended, no time
+// that it fixes has passed, and starting late pushes no track as far as a fixed one.
+pub spec fn Revision.is_good_at(self, time: Size) -> Bool {
+  time >= @now
+    and @before.lineup_at(time) == @before.lineup_at(@now)
+    and not (@change is :add(_, :at(at)) | :move(_, :at(at)) and at < time)
+    and (@after.start < @now or every entry in @after.ordinary_entries() {
+      every fixed in @after.fixed.entries {
+        not (entry.start < fixed.start <= entry.start + time - @now)
+      }
+    })
 }
 
 // The unfinished tracks of each kind at some moment, and whether the first of each has begun.

@@ -238,13 +238,9 @@ pub fn Plan.revise(self, change: Edit) -> Revision fails Refusal {
 }
 
 // Edits the running order. Every block keeps its buffer, unless its track has left the order or
-// been cut at once. Returns false if, since the revision was worked out, a track has begun or ended
-// or another edit has been made.
+// been cut at once. Returns false if the revision is out of date, or another edit has been made.
 pub fn Plan.apply(edit self, revision: Revision) -> Bool {
-  claim result
-    == (revision.before.edition == old @order.edition
-      and revision.now <= old @now
-      and revision.before.lineup_at(revision.now) == revision.before.lineup_at(old @now))
+  claim result == (revision.before.edition == old @order.edition and revision.is_good_at(@now))
   claim if not result { identical(self, old self) }
   claim identical(self, Plan { ..old self, order: @order, buffers: @buffers })
 

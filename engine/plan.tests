@@ -319,3 +319,46 @@ test "a track that's on the air can't be started early, so standby doesn't prote
   plan.advance_to(1)
   expect plan.load_all() == [(1, 1), (9, 0), (9, 1)]
 }
+
+// Each track's id, start and end, with the ordinary ones first.
+fn Plan.times(self) -> List<(Int, Int, Int)> {
+  (@order.remaining(@now) + @order.fixed.remaining(@now)).map(
+    entry => (entry.track.id, Int(entry.start), Int(entry.end))
+  )
+}
+
+test "a slow start takes its time from the track that's cut, until none of that is left" {
+  var plan = plan_for([50, 10, 10, 10], 3)
+  plan.make_edit(news_at(15))
+  plan.advance_to(1)
+  revision = plan.revise(:start(4))
+  time = each(1..=6)
+  plan.advance_to(time)
+  expect plan.apply(revision) == (time < 5)
+  if time < 5 {
+    expect plan.times() == [(4, time, time + 10), (2, time + 10, 15), (3, 17, 27), (9, 15, 17)]
+  }
+}
+
+test "a slow edit doesn't fix a track for a time that has passed" {
+  var plan = plan_for([50], 3)
+  _ = plan.load_all()
+  plan.advance_to(1)
+  revision = plan.revise(news_at(2))
+  time = each(2, 3)
+  plan.advance_to(time)
+  expect plan.apply(revision) == (time == 2)
+  if time == 2 { expect plan.times() == [(9, 2, 4)] and plan.held() == [] }
+}
+
+test "a slow edit starts no track over a fixed one, and moves none that has begun" {
+  var plan = plan_for([1], 3)
+  plan.make_edit(news_at(9))
+  plan.advance_to(5)
+  (change, last_chance) =
+    each((Edit.add(Track { id: 2, blocks: 9 }, :last), 8), (:move(9, :at(20)), 9))
+  revision = plan.revise(change)
+  time = each(8..=11)
+  plan.advance_to(time)
+  expect plan.apply(revision) == (time <= last_chance)
+}
