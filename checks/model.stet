@@ -1,95 +1,174 @@
 // A slow, plain version of the rules, written from the spec. It spells out every block that's still
 // to play, and shares nothing with the real code but its data types.
 
-import ../engine/order { Block, Edit, Place, Track }
+import ../engine/order { Block, Edit, Place, Refusal, Track }
+
+pub data Booking { track: Track, time: Int }
 
 pub data Model {
+  // The ordinary tracks.
   tracks: List<Track>,
 
-  // How many blocks of the first track have played.
+  // How many blocks of the first have played.
   played: Int = 0,
+
+  // The fixed tracks, earliest first.
+  fixed: List<Booking> = [],
+  now: Int = 0,
+}
+
+// What plays at each time from now until the show is off the air. Dead air is none.
+pub fn Model.schedule(self) -> List<Block?> {
+  var future = copy self, blocks = List<Block?>()
+  while not future.is_off_air() { blocks.push(future.play()) }
+  blocks
 }
 
 // Every block that's still to play, in order.
-pub fn Model.upcoming(self) -> List<Block> {
+pub fn Model.upcoming(self) -> List<Block> { @schedule().filter_map(block => block) }
+
+// Every block that's beyond a cut, by its track's order and then by index.
+pub fn Model.cut_off(self) -> List<Block> {
+  upcoming = Set.of(@upcoming())
   all = @tracks.flat_map(track => List.filled_by(track.blocks, index => Block {
     track: track.id,
     index,
   }))
 
-  copy all[@played..]
+  all[@played..].filter(block => not upcoming.has(block))
 }
 
-// Plays one block, and returns it unless the order has run out.
+pub fn Model.is_off_air(self) -> Bool { @tracks.is_empty() and @fixed.is_empty() }
+
+// Plays one block, and returns it unless none is due.
 pub fn Model.play(edit self) -> Block? {
-  track = copy try @tracks.first()
-  block = Block { track: track.id, index: @played }
-  @played += 1
-  if @played == track.blocks { @drop(track.id) }
+  var block: Block? = none
+  if copy @fixed_now() is some(booking) {
+    block = Block { track: booking.track.id, index: @now - booking.time }
+    if @now + 1 == booking.time + booking.track.blocks { @drop(booking.track.id) }
+  } else if copy @tracks.first() is some(track) {
+    block = Block { track: track.id, index: @played }
+    @played += 1
+    if @played == track.blocks { @drop(track.id) }
+  }
+
+  @now += 1
+  @cut_if_due()
   block
+}
+
+fn Model.cut_if_due(edit self) {
+  if @played > 0 and @fixed_now() is not none { @drop(@tracks[0].id) }
 }
 
 // Returns false, and changes nothing, if the edit should be refused.
 pub fn Model.apply(edit self, change: Edit) -> Bool {
+  if @refusal(change) is not none { return false }
   match change {
-    :add(track, place) => {
-      if @has(track.id) or not @allows(place) { return false }
-      @put(track, place)
-    }
-    :move(id, place) => {
-      if not @is_waiting(id) or not @allows(place) { return false }
-      if place != :before(id) { @put(@pull(id), place) }
-    }
-    :remove(id) => {
-      if not @has(id) { return false }
-      @drop(id)
-    }
+    :add(track, place) => @put(track, place)
+    :move(id, place) => if place != :before(id) { @put(@pull(id), place) }
+    :remove(id) => @drop(id)
     :start(id) => {
-      if not @is_waiting(id) { return false }
       if @on_air() is some(playing) { @drop(playing) }
       @tracks.insert(0, @pull(id))
     }
     :set_standby(id, is_on_standby) => {
-      edit track = @tracks.first_where(other => other.id == id) else return false
-      track.is_on_standby = is_on_standby
+      for edit track in @tracks {
+        if track.id == id { track.is_on_standby = is_on_standby }
+      }
+
+      for edit it in @fixed {
+        if it.track.id == id { it.track.is_on_standby = is_on_standby }
+      }
     }
   }
 
+  @cut_if_due()
   true
 }
 
-// Whether this block is in the opening of the next track, or of one that's on standby.
-pub fn Model.is_protected(self, block: Block, opening: Int) -> Bool {
-  is_next = @tracks.get(1)?.id == block.track
-  is_on_standby = @tracks.any(track => track.id == block.track and track.is_on_standby)
-  (is_next or is_on_standby) and block.index < opening
+pub fn Model.refusal(self, change: Edit) -> Refusal? {
+  match change {
+    :add(track, _) if @find(track.id) is not none => :duplicate_track(track.id)
+    :add(track, place) => @place_refusal(track, place)
+    :move(id, place) => @waiting_refusal(id) else @place_refusal(try @find(id), place)
+    :start(id) => @waiting_refusal(id) else @clash(id, @now, 1)
+    :remove(id) | :set_standby(id, _) => if @find(id) is none { :unknown_track(id) } else { none }
+  }
 }
 
-fn Model.on_air(self) -> Int? {
-  if @played > 0 { @tracks[0].id } else { none }
+fn Model.waiting_refusal(self, id: Int) -> Refusal? {
+  if @find(id) is none { return :unknown_track(id) }
+  if @on_air() == id { :already_on_air(id) } else { none }
 }
 
-fn Model.has(self, id: Int) -> Bool { @tracks.any(track => track.id == id) }
-
-fn Model.is_waiting(self, id: Int) -> Bool { @has(id) and @on_air() != id }
-
-fn Model.allows(self, place: Place) -> Bool {
-  if place is :before(id) { @is_waiting(id) } else { true }
+fn Model.place_refusal(self, track: Track, place: Place) -> Refusal? {
+  match place {
+    :next | :last => none
+    :before(id) if @waiting_refusal(id) is none and @is_fixed(id) => :in_the_way(id)
+    :before(id) => @waiting_refusal(id)
+    :at(time) if time < @now or time >= @now + 4_294_967_296 => :bad_time(time)
+    :at(time) => @clash(track.id, time, track.blocks)
+  }
 }
+
+// Names the first fixed track, other than this one, that has any of these blocks.
+fn Model.clash(self, id: Int, start: Int, blocks: Int) -> Refusal? {
+  for time in start..start + blocks {
+    if @fixed_at(time) is some(other) and other.track.id != id {
+      return :in_the_way(other.track.id)
+    }
+  }
+
+  none
+}
+
+// The tracks whose openings are protected: the next one, and those on standby that haven't begun.
+pub fn Model.protected_tracks(self) -> List<Int> {
+  var later = copy self
+  _ = later.play()
+  next =
+    later.upcoming().first_where(block => block.index == 0 and not @is_fixed(block.track))?.track
+  @all_tracks()
+    .filter(track => next == track.id or (track.is_on_standby and @on_air() != track.id))
+    .map(track => track.id)
+}
+
+pub fn Model.on_air(self) -> Int? {
+  if @played > 0 { return @tracks[0].id }
+  if @fixed_now() is some(booking) and booking.time < @now { booking.track.id } else { none }
+}
+
+fn Model.fixed_at(self, time: Int) -> Booking? {
+  @fixed.first_where(booking => booking.time <= time < booking.time + booking.track.blocks)
+}
+
+fn Model.fixed_now(self) -> Booking? { @fixed_at(@now) }
+
+fn Model.is_fixed(self, id: Int) -> Bool { @fixed.any(booking => booking.track.id == id) }
+
+fn Model.all_tracks(self) -> List<Track> { @tracks + @fixed.map(booking => booking.track) }
+
+fn Model.find(self, id: Int) -> Track? { copy @all_tracks().first_where(track => track.id == id) }
 
 fn Model.drop(edit self, id: Int) {
   if @on_air() == id { @played = 0 }
   _ = @pull(id)
 }
 
-fn Model.pull(edit self, id: Int) -> Track { @tracks.remove(@position(id)) }
+fn Model.pull(edit self, id: Int) -> Track {
+  pulled = @find(id) else panic("the track was checked for")
+  @tracks.retain(track => track.id != id)
+  @fixed.retain(booking => booking.track.id != id)
+  pulled
+}
 
 fn Model.put(edit self, track: Track, place: Place) {
   match place {
-    :next => @tracks.insert(Int(@on_air() is not none), track)
+    :next => @tracks.insert(Int(@played > 0), track)
     :before(id) => @tracks.insert(@position(id), track)
     :last => @tracks.push(track)
-    :at(_) => panic("no edit that's drawn fixes a track")
+    :at(time) => @fixed = (@fixed + [Booking { track, time }]).sorted_by(booking => booking.time)
   }
 }
 
@@ -107,5 +186,17 @@ pub fn draw_edit(below: fn(Int) -> Int, longest: Int) -> Edit {
     5 => :remove(id)
     6 => :start(id)
     else => :set_standby(id, below(2) == 0)
+  }
+}
+
+// The same, but half of the places are times from just before `now`.
+pub fn draw_timed_edit(below: fn(Int) -> Int, longest: Int, now: Int) -> Edit {
+  change = draw_edit(below, longest)
+  if below(2) == 0 { return change }
+  time = now - 1 + below(1 + below(3 * longest))
+  match change {
+    :add(track, _) => :add(track, :at(time))
+    :move(id, _) => :move(id, :at(time))
+    else => change
   }
 }

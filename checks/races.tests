@@ -34,3 +34,9 @@ test "a reshuffled show plays in order, whichever thread goes first" (seed: u16)
 test "that's so when reads are lost or late, too" {
   expect simulate(() => trial(1, 12).run()).problems == []
 }
+
+test "fixed tracks keep their times, whichever thread goes first" (seed: u16) {
+  sim.set_max_delay(0ms)
+  expect simulate(only: [], () => Trial { ..trial(seed, 30), fixes_times: true }.run()).problems
+    == []
+}

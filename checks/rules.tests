@@ -1,7 +1,7 @@
 // Runs random shows through a Plan, and judges its every decision by the plain model.
 
 import random
-import ./model { Model, draw_edit }
+import ./model { Model, draw_edit, draw_timed_edit }
 import ../engine/order { Block, Edit, RunningOrder }
 import ../engine/plan { Counts, Job, Openings, Plan }
 
@@ -33,9 +33,13 @@ type Judge {
 
   // How many blocks the player has asked for.
   now: Size = 0,
+  fixes_times: Bool,
 }
 
-fn Judge.new(buffers: Int, loaders: Int, openings: Openings) -> Judge {
+// Cut-off blocks outside an opening are needed from this far ahead, which is after all the others.
+const after_all = 1_000_000
+
+fn Judge.new(buffers: Int, loaders: Int, openings: Openings, fixes_times: Bool) -> Judge {
   Judge {
     plan: Plan.new(RunningOrder.new([]), buffers, loaders, openings),
     model: Model { tracks: [] },
@@ -43,16 +47,26 @@ fn Judge.new(buffers: Int, loaders: Int, openings: Openings) -> Judge {
     loaders,
     openings,
     counts: Counts {},
+    fixes_times,
   }
 }
 
-// Every block that's still to play, in order, with how soon it's needed.
+// Every block that's still to play, in order, and then those that are cut off, with how soon each
+// is needed.
 fn Judge.needs(self, with_openings: Bool) -> Map<Block, Int> {
   var needs = Map<Block, Int>()
+  for wait, due in @model.schedule() {
+    if due is some(block) { needs[block] = wait }
+  }
+
+  for rank, block in @model.cut_off() { needs[block] = after_all + rank }
+
   lead = max(@openings.lead, @loaders)
-  for wait, block in @model.upcoming() {
-    is_protected = with_openings and @model.is_protected(block, @openings.blocks)
-    needs[block] = if is_protected { min(wait, lead + block.index) } else { wait }
+  protected = if with_openings { @model.protected_tracks() } else { [] }
+  for block, edit need in needs {
+    if protected.has(block.track) and block.index < @openings.blocks {
+      need = min(need, lead + block.index)
+    }
   }
 
   needs
@@ -71,6 +85,7 @@ fn Judge.take_job(edit self) -> Job? {
   may_guess = @slots.count(slot => slot.is_guess) < max(@loaders / 2, 1)
   missing = @needs(with_openings: may_guess)
     .entry_list()
+    .filter(entry => entry.value < after_all)
     .filter(entry => not @is_held(entry.key) or @kept_buffer(entry.key) is not none)
   spare = @slots.filter(slot => not slot.is_loading)
   need_of = spare.map(slot => match slot.block {
@@ -95,11 +110,13 @@ fn Judge.take_job(edit self) -> Job? {
     expect taken.buffer == kept
     failures = slot.failures
   } else if slot.block is some(given_up) {
+    candidates = needs.entry_list().filter(entry => spare.any(it => it.block == entry.key))
     expect needs.get(given_up) == need_of.max()
+    expect given_up == candidates.last_where(entry => entry.value == need_of.max())?.key
     @counts.given_up += Int(slot.is_readable)
   }
 
-  is_guess = soonest?.value != @model.upcoming().find(taken.block)
+  is_guess = soonest?.value != @model.schedule().find(taken.block)
   @slots[taken.buffer] = Slot { block: taken.block, is_loading: true, is_guess, failures }
   taken
 }
@@ -116,10 +133,14 @@ fn Judge.finish_job(edit self, buffer: Size, was_read: Bool) {
 fn Judge.play(edit self, blocks: Size) {
   sheet = @plan.sheet()
   for time in @now..@now + blocks {
+    is_off_air = @model.is_off_air()
     block = @model.play()
     buffer = @slots.find_where(slot => slot.block == block and slot.is_readable)
-    if block is none {
+    if is_off_air {
       expect sheet.source_at(time) == :off_air
+    } else if block is none {
+      expect sheet.source_at(time) == :dead_air
+      @counts.dead_air += 1
     } else if buffer is some(position) {
       expect sheet.source_at(time) == :buffer(position)
       @counts.played += 1
@@ -134,47 +155,63 @@ fn Judge.play(edit self, blocks: Size) {
 }
 
 // Plays `delay` blocks while an edit is being worked out. The work is only wasted if a track begins
-// or ends meanwhile, and otherwise the result is as if the edit had taken no time.
+// or ends meanwhile, the edit would now be refused, or a fixed track would come earlier among the
+// others. Otherwise the result is as if the edit had taken no time.
 fn Judge.make_edit(edit self, change: Edit, delay: Size) {
-  var trial = copy @model
-  is_allowed = trial.apply(change)
-  revision = @plan.revise(change) catch _ {
-    expect not is_allowed
+  revision = @plan.revise(change) catch refusal {
+    expect @model.refusal(change) == refusal
     return
   }
 
-  expect is_allowed
-  before = (copy @model.tracks, @model.played > 0)
+  expect @model.refusal(change) is none
+  before = (copy @model.tracks, copy @model.fixed, @model.on_air(), @starts_after(change))
   @play(delay)
-  is_current = (copy @model.tracks, @model.played > 0) == before
+  is_current =
+    (copy @model.tracks, copy @model.fixed, @model.on_air(), @starts_after(change)) == before
   expect @plan.apply(revision) == is_current
   if is_current { expect @model.apply(change) }
 }
 
+// The first blocks that would be heard after this edit, in order, or none if it would be refused.
+fn Judge.starts_after(self, change: Edit) -> List<Block>? {
+  var trial = copy @model
+  if not trial.apply(change) { return none }
+  trial.upcoming().filter(block => block.index == 0)
+}
+
 // Checks that the plan holds just what the model does, and has each block down for the right time.
 fn Judge.compare(edit self) {
-  upcoming = @model.upcoming()
+  (schedule, cut_off) = (@model.schedule(), @model.cut_off())
   for position, edit slot in @slots {
-    if slot.block is some(block) and not upcoming.has(block) { slot.block = none }
+    if slot.block is some(block) and not schedule.has(block) and not cut_off.has(block) {
+      slot.block = none
+    }
+
     match @plan.buffers[position] {
       :empty => expect slot.block is none and not slot.is_loading
       :abandoned(_) => expect slot.block is none and slot.is_loading
       :holds(cue, progress) => {
-        expect slot.block == cue.block and upcoming.get(cue.due - @plan.now) == cue.block
+        expect slot.block == cue.block and (cue.due >= cue.track_end) == cut_off.has(cue.block)
+        expect cut_off.has(cue.block) or schedule[cue.due - @plan.now] == cue.block
         expect (slot.is_loading, slot.is_readable) == (progress is :loading(_), progress is :ready)
       }
     }
   }
 
   expect @plan.counts == @counts
-  expect max(@plan.order.end - @plan.now, 0) == upcoming.size
+  expect max(@plan.order.off_air_time() - @plan.now, 0) == schedule.size
 }
 
 // Takes one random step: an edit, some playing, or the start or end of a job.
 fn Judge.step(edit self, edit rng: random.Rng, longest: Int, failures_in_8: Int = 1) {
   match rng.below(10) {
     0 | 1 => {
-      change = draw_edit(n => rng.below(n), longest)
+      change = if @fixes_times {
+        draw_timed_edit(n => rng.below(n), longest, @now)
+      } else {
+        draw_edit(n => rng.below(n), longest)
+      }
+
       @make_edit(change, [0, 0, 1, 3][rng.below(4)])
     }
     2 => @play(rng.below(4))
@@ -208,8 +245,10 @@ test "every decision follows the rules" (
   loaders: FewLoaders,
   blocks: Few,
   lead: Few,
+  fixes_times: Bool,
 ) {
-  var rng = random.new(seed), judge = Judge.new(buffers, loaders, Openings { blocks, lead })
+  var rng = random.new(seed)
+  var judge = Judge.new(buffers, loaders, Openings { blocks, lead }, fixes_times)
   for _ in 0..200 { judge.step(edit rng, 9) }
 }
 
@@ -219,14 +258,21 @@ test "the rules hold when most reads fail, among tracks that are long enough to 
   loaders: FewLoaders,
   blocks: Few,
   lead: Few,
+  fixes_times: Bool,
 ) {
-  var rng = random.new(seed), judge = Judge.new(buffers, loaders, Openings { blocks, lead })
+  var rng = random.new(seed)
+  var judge = Judge.new(buffers, loaders, Openings { blocks, lead }, fixes_times)
   for _ in 0..300 { judge.step(edit rng, 40, failures_in_8: 6) }
 }
 
 test "the rules hold with the most buffers, and openings as long as all of them" {
   var rng = random.new(1)
-  var judge = Judge.new(plan.max_buffers, 4, Openings { blocks: each(4, 200), lead: each(0, 150) })
+  var judge = Judge.new(
+    plan.max_buffers,
+    4,
+    Openings { blocks: each(4, 200), lead: each(0, 150) },
+    each(false, true),
+  )
   for _ in 0..6 {
     for _ in 0..20 { judge.step(edit rng, 200) }
     judge.settle()
@@ -239,15 +285,21 @@ test "given time, what's about to play is held, and so is every opening that the
   loaders: FewLoaders,
   blocks: Few,
   lead: Few,
+  fixes_times: Bool,
 ) {
-  var rng = random.new(seed), judge = Judge.new(buffers, loaders, Openings { blocks, lead })
+  var rng = random.new(seed)
+  var judge = Judge.new(buffers, loaders, Openings { blocks, lead }, fixes_times)
   for _ in 0..60 { judge.step(edit rng, 12) }
   judge.settle()
 
   upcoming = judge.model.upcoming()
-  expect upcoming.first_items(min(max(lead, loaders), buffers)).all(block => judge.is_held(block))
+  imminent = judge.model.schedule().first_items(max(lead, loaders)).filter_map(block => block)
+  expect imminent.first_items(buffers).all(block => judge.is_held(block))
 
-  protected = upcoming.filter(block => judge.model.is_protected(block, blocks))
+  tracks = judge.model.protected_tracks()
+  protected = (upcoming + judge.model.cut_off()).filter(
+    block => tracks.has(block.track) and block.index < blocks
+  )
   if buffers >= max(lead, loaders) + blocks + protected.size {
     expect protected.all(block => judge.is_held(block))
   }

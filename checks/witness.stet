@@ -7,7 +7,7 @@ import ../engine/handover { Buffers, Sheets }
 import ../engine/sheet { Sheet, Source }
 import ../playout { Block, Counts, Edit, Output, Player, Presenter, Settings, Track }
 import ../simulated
-import ./model { Model, draw_edit }
+import ./model { Model, draw_edit, draw_timed_edit }
 import ./signal { Signal }
 
 const first_tracks: List<Track> = [
@@ -25,6 +25,7 @@ pub data Trial {
   // The longest that a presenter leaves between edits.
   edit_pause: Duration,
   longest_track: Int,
+  fixes_times: Bool = false,
 
   // Now and then a thread freezes inside the lock of a sheet or a buffer. A writer stays there
   // until this many more blocks have played, so a player that waited for it would never go on.
@@ -65,7 +66,12 @@ fn Trial.reshuffle(self, presenter: Presenter) {
   tasks.each_index(2, task => {
     var rng = random.new(2 * @seed + task)
     while Timer.sleep(@edit_pause * rng.between(1, 10) / 10) is :woke {
-      change = draw_edit(n => rng.below(n), @longest_track)
+      change = if @fixes_times {
+        draw_timed_edit(n => rng.below(n), @longest_track, presenter.status().now)
+      } else {
+        draw_edit(n => rng.below(n), @longest_track)
+      }
+
       time = presenter.apply(change) catch _ { continue }
       Witness.note_edit(time, change)
     }
@@ -117,9 +123,10 @@ fn Record.verdict(self, counts: Counts) -> Verdict {
       }
     }
 
+    gap: Output = if model.is_off_air() { :off_air } else { :dead_air }
     is_right = match model.play() {
       some(block) => output == :audio(block) or output == :silence
-      none => output == :off_air
+      none => output == gap
     }
 
     if not is_right { problems.push("{output} was out of order at time {time}") }
@@ -127,8 +134,9 @@ fn Record.verdict(self, counts: Counts) -> Verdict {
 
   played = @heard.count(output => output is :audio(_))
   silent = @heard.count(output => output is :silence)
-  if (counts.played, counts.silent) != (played, silent) {
-    problems.push("{played} blocks played and {silent} were silent, but the counts are {counts}")
+  dead_air = @heard.count(output => output is :dead_air)
+  if (counts.played, counts.silent, counts.dead_air) != (played, silent, dead_air) {
+    problems.push("{played} played, {silent} silent and {dead_air} dead air, but {counts}")
   }
 
   Verdict { problems, counts, edits, heard_during_writes: @heard_during_writes }

@@ -37,6 +37,7 @@ fn main() -> u8 {
     ("the writers freeze", Trial { ..brisk, writer_freeze: 20 }),
     ("the player freezes", Trial { ..brisk, player_freeze: 1ms }),
     ("the loaders crowd in", crowded),
+    ("times are fixed", Trial { ..brisk, fixes_times: true, player_freeze: 200us }),
   ]
 
   var failures = 0
