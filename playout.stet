@@ -6,7 +6,7 @@ import cores
 import tasks
 import ./engine/desk
 import ./engine/handover { Buffers, Receiver, Sheets }
-import ./engine/order { RunningOrder }
+import ./engine/order { Entry, RunningOrder }
 import ./engine/plan { Job, Plan }
 
 pub type Length = order.Length
@@ -79,7 +79,7 @@ pub data Status {
   // The time of the next block to play.
   now: Size,
 
-  // The tracks that haven't finished, in order.
+  // The tracks that haven't finished, in the order that they'll play.
   tracks: List<TrackStatus>,
   counts: Counts,
 }
@@ -89,22 +89,40 @@ pub data TrackStatus {
 
   // The time of its first block, which is before `now` if it's on the air.
   start: Size,
+  is_fixed: Bool,
 
-  // How many of its blocks in a row are ready, starting with the next one that it will play.
+  // How many of its blocks won't play, because a fixed track begins first.
+  cut_off: Size,
+
+  // How many of its blocks in a row are ready, starting with the next one that it will play. That
+  // includes any that are cut off.
   ready: Size,
 }
 
 pub fn Presenter.status(self) -> Status uses desk.Desk { status_of(desk.current_plan()) }
 
 fn status_of(plan: Plan) -> Status {
-  sheet = plan.sheet()
-  tracks = plan.order.remaining(plan.now).map(entry => TrackStatus {
+  ready = plan.ready_blocks()
+  var tracks = plan.order.remaining(plan.now).map(entry => row_for(entry, false, plan.now, ready))
+  for entry in plan.order.fixed.remaining(plan.now) {
+    tracks.push(row_for(entry, true, plan.now, ready))
+  }
+
+  tracks.sort_by(row => row.start)
+  Status { now: plan.now, tracks, counts: plan.counts }
+}
+
+fn row_for(entry: Entry, is_fixed: Bool, now: Size, ready: Set<Block>) -> TrackStatus {
+  next = max(now - entry.start, 0)
+  var run = 0
+  while ready.has(Block { track: entry.track.id, index: next + run }) { run += 1 }
+  TrackStatus {
     track: entry.track,
     start: entry.start,
-    ready: sheet.ready_run(max(entry.start, plan.now), entry.end),
-  })
-
-  Status { now: plan.now, tracks, counts: plan.counts }
+    is_fixed,
+    cut_off: entry.cut_off(),
+    ready: run,
+  }
 }
 
 // Runs a show, and returns its counts. `play`, `present` and each loader get a thread of their own,

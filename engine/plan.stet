@@ -175,6 +175,15 @@ pub proof fn sheet_plays_the_order(plan: Plan, time: Size) {
     == every entry in plan.order.entries() { entry.end <= time }
 }
 
+// The blocks that are ready, whether or not they're cut off.
+pub fn Plan.ready_blocks(self) -> Set<Block> {
+  Set.of(@buffers.filter_map(buffer => if buffer is :holds(cue, :ready) {
+    some(cue.block)
+  } else {
+    none
+  }))
+}
+
 // Accounts for the blocks that the player has passed, and frees their buffers.
 pub fn Plan.advance_to(edit self, time: Size) {
   require time >= @now

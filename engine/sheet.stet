@@ -32,10 +32,3 @@ pub fn Sheet.source_at(self, time: Size) -> Source {
   entry = @fixed.remaining(time).first() else return :off_air
   if entry.start <= time { :silence } else { :dead_air }
 }
-
-// Returns how many blocks in a row are ready, from `start` up to `end`.
-pub fn Sheet.ready_run(self, start: Size, end: Size) -> Size {
-  var time = start
-  while time < end and @dues.has(time) { time += 1 }
-  time - start
-}

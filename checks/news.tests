@@ -1,0 +1,251 @@
+// Plays whole shows that have the news at a fixed time, as a user of the package would.
+
+import sim
+import ../playout {
+  Block, Counts, Edit, Output, Player, Presenter, Refusal, Settings, Storage, Track,
+}
+
+const block_time = 10ms
+const three_songs: List<Track> = [song(1), song(2), song(3)]
+const news = Track { id: 9, blocks: 30 }
+
+fn song(id: Int) -> Track { Track { id, blocks: 100 } }
+
+type Logbook {
+  // A read takes 15 ms, unless it's of this block or storage has jammed.
+  slow_block: Block? = none,
+  is_jammed: Bool = false,
+  reads: List<Block> = [],
+  heard: List<Output> = [],
+}
+
+locked port Studio = Logbook { begin_read, jam, hear, reads, outputs }
+
+// Returns how long the read takes.
+fn Logbook.begin_read(edit self, block: Block) -> Duration {
+  @reads.push(block)
+  if @is_jammed { forever } else if @slow_block == block { 600ms } else { 15ms }
+}
+
+fn Logbook.jam(edit self) { @is_jammed = true }
+
+fn Logbook.hear(edit self, output: Output) { @heard.push(output) }
+
+fn Logbook.reads(self) -> List<Block> { @reads }
+
+fn Logbook.outputs(self) -> List<Output> { @heard }
+
+type LoggedStorage {}
+
+LoggedStorage is Storage {
+  fn read(self, block: Block, edit samples: [i16]) -> Storage.read {
+    if Timer.sleep(Studio.begin_read(block)) is not :woke { return :canceled }
+    samples.fill(1)
+    :done
+  }
+}
+
+with Studio = Logbook {}, Storage = LoggedStorage {}
+
+// Plays a show until it's off the air.
+fn broadcast(tracks: [Track], present: concurrent fn(Presenter)) -> Counts {
+  sim.set_max_delay(0ms)
+  playout.run(Settings {}, tracks, listen, present)
+}
+
+fn listen(edit player: Player) {
+  var out = [i16(9); 480]
+  loop {
+    output = player.next(edit out)
+    if out.any(sample => sample != Int(output is :audio(_))) { panic("the samples are wrong") }
+    if output is :off_air { return }
+    Studio.hear(output)
+    _ = Timer.sleep(block_time)
+  }
+}
+
+// Each run of times, with its track. A block that isn't the next of its track starts a new run, and
+// shows its index.
+fn heard() -> Text {
+  var runs = List<(Text, Int, Int)>()
+  outputs = Studio.outputs()
+  for time, output in outputs {
+    (name, follows) = match output {
+      :audio(block) if block.index == 0 => ("{block.track}", Output.off_air)
+      :audio(block) =>
+        ("{block.track}+{block.index}", :audio(Block { ..block, index: block.index - 1 }))
+      :silence => ("silent", output)
+      :dead_air | :off_air => ("dead", output)
+    }
+
+    if outputs.get(time - 1) == follows {
+      runs[runs.size - 1].2 = time
+    } else {
+      runs.push((name, time, time))
+    }
+  }
+
+  runs.map(((name, first, last)) => "{name}:{first}-{last}").join(" ")
+}
+
+// Waits until the block at this time is the next to play.
+fn wait_for(presenter: Presenter, time: Size) {
+  while presenter.status().now < time { _ = Timer.sleep(1ms) }
+}
+
+// Returns why the edit was refused, if it was.
+fn try_at(presenter: Presenter, time: Size, change: Edit) -> Refusal? {
+  wait_for(presenter, time)
+  made_at = presenter.apply(change) catch problem {
+    return if problem is Refusal(refusal) { refusal } else { panic("the show is over") }
+  }
+
+  if made_at != time { panic("the edit was late") }
+  none
+}
+
+fn edit_at(presenter: Presenter, time: Size, change: Edit) {
+  if try_at(presenter, time, change) is some(refusal) { panic("{refusal}") }
+}
+
+fn add_news(presenter: Presenter) { edit_at(presenter, 10, :add(news, :at(150))) }
+
+// Each track's id and start, whether it's fixed, and how many of its blocks are cut off.
+fn rows(presenter: Presenter) -> List<(Int, Int, Bool, Int)> {
+  presenter.status().tracks.map(it => (it.track.id, Int(it.start), it.is_fixed, Int(it.cut_off)))
+}
+
+fn ready(presenter: Presenter, id: Int) -> Size? {
+  presenter.status().tracks.first_where(it => it.track.id == id)?.ready
+}
+
+test "the news cuts the song before it, and what's cut off is never read" {
+  counts = broadcast(three_songs, presenter => {
+    add_news(presenter)
+    expect rows(presenter)
+      == [(1, 0, false, 0), (2, 100, false, 50), (9, 150, true, 0), (3, 180, false, 0)]
+  })
+
+  expect heard() == "1:0-99 2:100-149 9:150-179 3:180-279"
+  expect (counts.played, counts.silent, counts.dead_air) == (280, 0, 0)
+  expect not Studio.reads().any(block => block.track == 2 and block.index > 49)
+}
+
+test "slow storage doesn't shift the news"
+    with Studio = Logbook { slow_block: Block { track: 9, index: 0 } }, Storage = LoggedStorage {} {
+  _ = broadcast(three_songs, add_news)
+  expect heard() == "1:0-99 2:100-149 silent:150-150 9+1:151-179 3:180-279"
+}
+
+test "a song that fits before the news leaves the next one whole" {
+  _ = broadcast(three_songs, presenter => {
+    add_news(presenter)
+    edit_at(presenter, 20, :add(Track { id: 4, blocks: 50 }, :next))
+    expect rows(presenter).all(row => row.3 == 0)
+  })
+
+  expect heard() == "1:0-99 4:100-149 9:150-179 2:180-279 3:280-379"
+}
+
+test "a song that's started takes over the cut" {
+  _ = broadcast(three_songs, presenter => {
+    add_news(presenter)
+    edit_at(presenter, 20, :set_standby(3, true))
+    edit_at(presenter, 60, :start(3))
+  })
+
+  expect heard() == "1:0-59 3:60-149 9:150-179 2:180-279"
+}
+
+test "the wait for the news is dead air" {
+  counts = broadcast([song(1)], add_news)
+  expect heard() == "1:0-99 dead:100-149 9:150-179"
+  expect (counts.played, counts.silent, counts.dead_air) == (130, 0, 50)
+}
+
+test "a song that's added during dead air starts at once" {
+  counts = broadcast([song(1)], presenter => {
+    add_news(presenter)
+    edit_at(presenter, 120, :add(song(2), :last))
+    expect rows(presenter) == [(2, 120, false, 70), (9, 150, true, 0)]
+  })
+
+  // The edit is made just after block 119, so a 15 ms read is too late for one block.
+  expect heard() == "1:0-99 dead:100-119 silent:120-120 2+1:121-149 9:150-179"
+  expect counts.dead_air == 20
+}
+
+test "edits that would disturb the news are refused, and change nothing" {
+  _ = broadcast(three_songs, presenter => {
+    add_news(presenter)
+    before = rows(presenter)
+    weather = Track { id: 8, blocks: 30 }
+    for time in [9, 4_294_967_306] {
+      expect try_at(presenter, 10, :add(weather, :at(time))) == :bad_time(time)
+    }
+
+    for change in [Edit.add(weather, :at(121)), :add(weather, :at(179)), :move(3, :before(9))] {
+      expect try_at(presenter, 10, change) == :in_the_way(9)
+    }
+
+    expect rows(presenter) == before
+    edit_at(presenter, 10, :add(weather, :at(180)))
+    for time in [150, 160] { expect try_at(presenter, time, :start(3)) == :in_the_way(9) }
+    expect try_at(presenter, 160, :move(9, :at(500))) == :already_on_air(9)
+  })
+
+  expect heard() == "1:0-99 2:100-149 9:150-179 8:180-209 3:210-309"
+}
+
+test "removing the news doesn't bring back the song that it cut" {
+  _ = broadcast(three_songs, presenter => {
+    add_news(presenter)
+    edit_at(presenter, 160, :remove(9))
+  })
+
+  expect heard() == "1:0-99 2:100-149 9:150-159 3:160-259"
+}
+
+test "starting the news early undoes its cut" {
+  _ = broadcast(three_songs, presenter => {
+    add_news(presenter)
+    edit_at(presenter, 20, :set_standby(9, true))
+    edit_at(presenter, 60, :start(9))
+  })
+
+  expect heard() == "1:0-59 9:60-89 2:90-189 3:190-289"
+}
+
+test "an opening that's mostly cut off is still ready for an early start" {
+  _ = broadcast(three_songs, presenter => {
+    edit_at(presenter, 1, :add(news, :at(103)))
+    edit_at(presenter, 5, :move(3, :next))
+    expect rows(presenter)[1] == (3, 100, false, 97)
+    wait_for(presenter, 59)
+    expect ready(presenter, 3) == 8
+    edit_at(presenter, 60, :start(3))
+  })
+
+  expect heard() == "1:0-59 3:60-102 9:103-132 2:133-232"
+}
+
+test "cut-off blocks are given up first, and the rest are there if the cut is undone" {
+  sim.set_max_delay(0ms)
+  counts = playout.run(
+    Settings {},
+    three_songs,
+    (edit _) => { _ = Timer.sleep(1s) },
+    presenter => {
+      Studio.jam()
+      expect ready(presenter, 1) == 40
+      edit_at(presenter, 0, :add(Track { id: 9, blocks: 2 }, :at(10)))
+      _ = Timer.sleep(100ms)
+      expect Studio.reads()[48..].map(block => (block.track, Int(block.index)))
+        == [(9, 0), (9, 1), (2, 8), (2, 9)]
+      edit_at(presenter, 0, :remove(9))
+      expect rows(presenter)[0] == (1, 0, false, 0) and ready(presenter, 1) == 36
+    },
+  )
+
+  expect counts.given_up == 4
+}
