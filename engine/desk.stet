@@ -10,6 +10,9 @@ import ./plan { Plan }
 // How long to leave the player to finish a block, or a loader its turn, before trying again.
 const retry_pause = 50us
 
+// An edit that's waiting for a time to come gives up if the player stands still for this long.
+const longest_standstill = 100ms
+
 // Woken when the show has warmed up, and when it's over.
 pub const phase_changed = tasks.Notify.new()
 
@@ -132,11 +135,35 @@ pub fn change<R: Owned, E>(step: fn(edit Plan) -> R? fails E) -> R? fails E | Ca
 // could come while another task was keeping this thread busy.
 pub fn edit_order(change: Edit) -> Size fails Refusal | Canceled {
   while tasks.yield_now() {
-    if try_apply(Desk.current_plan().revise(change)) is some(time) { return time }
+    revision = Desk.current_plan().revise(change)
+    if (try_apply(revision) else try_ahead(revision)) is some(time) { return time }
     _ = Timer.sleep(retry_pause)
   }
 
   fail Canceled {}
+}
+
+// A start that comes late may push a track past a fixed time, and then has to be laid out again.
+// Among short tracks that would happen every time. So this lays it out for a time that's still to
+// come, allowing twice as long as the last try took, and waits for that.
+fn try_ahead(late: Revision) -> Size? {
+  plan = Desk.current_plan()
+  if not late.is_crowded_out(plan.now) { return none }
+  time = plan.now + 2 * (plan.now - late.now)
+  revision = Revision.new(plan.order, time, late.change) catch _ { return none }
+  if wait_for_player(time) { try_apply(revision) } else { none }
+}
+
+// Returns false if the player stops before this time, or the task is canceled.
+fn wait_for_player(time: Size) -> Bool {
+  var last = 0, standstill = 0s
+  loop {
+    now = Desk.publisher().now()
+    if now >= time { return true }
+    standstill = if now == last { standstill + retry_pause } else { 0s }
+    if standstill > longest_standstill or Timer.sleep(retry_pause) is not :woke { return false }
+    last = now
+  }
 }
 
 // Returns none if the turn isn't free, or the revision is out of date.

@@ -115,3 +115,29 @@ test "a start that the player overtakes plays its track from the first block" {
     expect player.next(edit out) == expected
   }
 }
+
+test "a start that's crowded out by a fixed track is made ahead, unless the player stops" {
+  sim.set_max_delay(0ms)
+  tracks = List.filled_by(40, id => Track { id, blocks: if id == 0 { 99 } else { 1 } })
+  open(Plan.new(RunningOrder.new(tracks), 1, 1, Openings {}), 1)
+  _ = edit_order(:add(Track { id: 99, blocks: 1 }, :at(20)))
+  var player = new_receiver(), out = [i16(0)]
+  _ = player.next(edit out)
+  late = current_plan().revise(:start(7))
+  for _ in 0..2 { _ = player.next(edit out) }
+  expect try_apply(late) is none
+
+  blocks = each(3, 4, 9)
+  (_, time) = tasks.all(
+    () => {
+      for _ in 0..blocks {
+        _ = Timer.sleep(60ms)
+        _ = player.next(edit out)
+      }
+    },
+    () => try_ahead(late),
+  )
+
+  expect time == if blocks < 4 { none } else { some(7) }
+  expect current_plan().order.remaining(7)[0].track.id == if blocks < 4 { 0 } else { 7 }
+}

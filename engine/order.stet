@@ -322,6 +322,11 @@ pub fn Revision.brought_up_to(self, time: Size) -> Revision? {
   Revision { ..self, now: time, after }
 }
 
+// Whether making it this late would push an ordinary track as far as a fixed time.
+pub fn Revision.is_crowded_out(self, time: Size) -> Bool {
+  @after.start == @now and @after.delayed(time - @now) is none
+}
+
 // Returns how many tracks have finished by this time, and whether the one after them has begun.
 fn RunningOrder.progress_at(self, time: Size) -> (Size, Size, Bool) {
   (

@@ -35,7 +35,11 @@ fn main() -> u8 {
     ),
     plays_in_full("slow edits", song_blocks, settings, make_slow_edits),
     plays_in_full("edits retried", 1, settings, make_slow_edits),
-    edits_take_effect(),
+    edits_take_effect(long_order(), [:move(5, :next), :remove(0), :start(7)]),
+    edits_take_effect(jingles_until_the_news(), [
+      :add(Track { id: -1, blocks: 9 }, :at(100_000)),
+      :start(7),
+    ]),
     applies_quickly(:remove(0)),
     applies_quickly(:move(1, :last)),
   ]
@@ -46,6 +50,12 @@ fn main() -> u8 {
 // Every other track is on standby.
 fn long_order(length: Length = song_blocks) -> List<Track> {
   List.filled_by(track_count, id => Track { id, blocks: length, is_on_standby: id % 2 == 1 })
+}
+
+// Ten songs, and then tracks of one block. However little a start is delayed, it changes which of
+// those play before a fixed track.
+fn jingles_until_the_news() -> List<Track> {
+  List.filled_by(track_count, id => Track { id, blocks: if id < 10 { 8000 } else { 1 } })
 }
 
 fn plays_in_full(
@@ -84,15 +94,14 @@ fn make_slow_edits(presenter: Presenter) {
 
 // Each of these edits takes longer to work out than a block does to play. The player never pauses,
 // and only gives up on hearing the last of them after ten seconds.
-fn edits_take_effect() -> Bool {
-  tracks = long_order()
+fn edits_take_effect(tracks: [Track], edits: [Edit]) -> Bool {
   _ = with Storage = InstantStorage {} {
     playout.run(
       settings,
       tracks,
       (edit player) => listen_for(edit player, 7),
       presenter => {
-        for change in [Edit.move(5, :next), :remove(0), :start(7)] {
+        for change in edits {
           _ = Timer.sleep(10 * block_time)
           time = presenter.apply(change) catch _ { return }
           Console.print("{change}: made at time {time}")
