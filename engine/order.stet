@@ -131,6 +131,11 @@ fn RunningOrder.timed(self, entry: Entry) -> Entry {
   Entry { ..entry, start: entry.start + @delay, end: min(entry.end + @delay, limit) }
 }
 
+// Returns the time that was laid out for what really happens at this one.
+fn RunningOrder.untimed(self, time: Int) -> Int {
+  if time < @first_fixed_time() { time - @delay } else { time }
+}
+
 fn RunningOrder.first_fixed_time(self) -> Int { @fixed.entries.first()?.start else Int.max_value() }
 
 // Returns the order with its ordinary tracks laid out from this much later. That takes no longer in
@@ -220,7 +225,8 @@ fn RunningOrder.finished_count(self, time: Size) -> Size {
   claim result <= @ordinary_entries().size
   claim every i, entry in @ordinary_entries() { (i < result) == (entry.end <= time) }
 
-  @ordinary.entries.partition_point(entry => @timed(entry).end <= time)
+  laid_out = @untimed(time)
+  @ordinary.entries.partition_point(entry => entry.end <= laid_out)
 }
 
 // Returns the first entry that hasn't finished by this time.
@@ -270,7 +276,8 @@ fn earlier(a: Entry?, b: Entry?) -> Entry? {
 }
 
 fn RunningOrder.first_after(self, entries: [Entry], time: Int) -> Entry? {
-  @timed(try entries.get(entries.partition_point(entry => @timed(entry).start <= time)))
+  laid_out = @untimed(time)
+  @timed(try entries.get(entries.partition_point(entry => entry.start <= laid_out)))
 }
 
 // An edit that has been worked out, but not yet made. Working it out takes longer in a longer
