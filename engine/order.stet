@@ -87,9 +87,12 @@ pub type Lane {
   // them.
   standby: List<Entry>,
 }
+  claim is_in_time_order(@entries)
   claim @standby == @entries.filter(entry => entry.track.is_on_standby)
 
 pub fn Lane.new(take entries: List<Entry>) -> Lane {
+  proved require is_in_time_order(entries)
+
   Lane { standby: entries.filter(entry => entry.track.is_on_standby), entries }
 }
 
@@ -112,20 +115,21 @@ pub type RunningOrder {
   pub readonly edition: Size,
 }
   // Ordinary tracks play back to back, in the time that the fixed ones leave.
-  claim every i, entry in @ordinary_entries() {
-    fills_in(entry, if i == 0 { @start } else { @ordinary_entries()[i - 1].end }, @fixed.entries)
-  }
-  claim @end == (@ordinary_entries().last()?.end else @start)
-  claim is_in_time_order(@ordinary_entries())
+  claim is_laid_out(@ordinary_entries(), @fixed.entries, @start, @end)
 
   // Fixed tracks are never cut, and never overlap.
   claim is_timetable(@fixed.entries)
 
   // No track is in the order twice.
-  claim @entries().all_distinct(entry => entry.track.id)
+  claim are_distinct(tracks_of(@ordinary_entries()), @fixed.entries)
+
+  // The delay pushes no track as far as a fixed time.
+  claim can_delay(@ordinary.entries, @delay, first_time(@fixed.entries))
 
 // Returns an entry that was laid out, with the times at which it really plays.
 fn RunningOrder.timed(self, entry: Entry) -> Entry {
+  claim result == as_played(entry, @delay, first_time(@fixed.entries))
+
   limit = @first_fixed_time()
   if entry.start >= limit { return entry }
   Entry { ..entry, start: entry.start + @delay, end: min(entry.end + @delay, limit) }
@@ -138,22 +142,34 @@ fn RunningOrder.untimed(self, time: Int) -> Int {
 
 fn RunningOrder.first_fixed_time(self) -> Int { @fixed.entries.first()?.start else Int.max_value() }
 
+// Whether the ordinary tracks could start this much later, with none pushed as far as a fixed time.
+// Otherwise every track after that would move too.
+fn RunningOrder.can_start_later(self, blocks: Size) -> Bool {
+  claim result == @has_slack(blocks)
+
+  (entries, limit) = (@ordinary.entries[..], @first_fixed_time())
+  last = entries[..entries.partition_point(entry => entry.start < limit)].last() else return true
+  last.start + @delay + blocks < limit
+}
+
 // Returns the order with its ordinary tracks laid out from this much later. That takes no longer in
-// a long show. It returns none if a track would be pushed as far as a fixed time, since every track
-// after that would move too.
-fn RunningOrder.delayed(self, by_blocks: Size) -> RunningOrder? {
-  (entries, limit, delay) = (@ordinary.entries[..], @first_fixed_time(), @delay + by_blocks)
-  delayed = entries[..entries.partition_point(entry => entry.start < limit)]
-  if delayed.last() is some(last) and last.start + delay >= limit { return none }
-  end = if entries.is_empty() {
-    @end + by_blocks
-  } else if delayed.size == entries.size {
-    min(@end + by_blocks, limit)
-  } else {
-    @end
+// a long show.
+fn RunningOrder.delayed(self, blocks: Size) -> RunningOrder {
+  proved require @has_slack(blocks) and @is_still_waiting(blocks)
+  claim tracks_of(result.ordinary_entries()) == tracks_of(@ordinary_entries())
+    and result.ordinary == @ordinary
+    and result.fixed == @fixed
+    and result.start == @start + blocks
+    and result.edition == @edition
+
+  limit = @first_fixed_time()
+  end: Size = match @ordinary.entries.last() {
+    some(last) => if last.start < limit { min(@end + blocks, limit) } else { @end }
+    none => @end + blocks
   }
 
-  RunningOrder { ..self, delay, start: @start + by_blocks, end }
+  proof delay_keeps_layout(self, blocks, end)
+  RunningOrder { ..self, delay: @delay + blocks, start: @start + blocks, end }
 }
 
 pub fn RunningOrder.new(tracks: [Track]) -> RunningOrder fails Refusal {
@@ -179,7 +195,7 @@ pub fn RunningOrder.new(tracks: [Track]) -> RunningOrder fails Refusal {
 
 // Lays ordinary tracks out from `start`, around the fixed ones.
 fn lay_out(tracks: [Track], start: Size, take fixed: List<Entry>, edition: Size) -> RunningOrder {
-  proved require has_distinct_ids(tracks + tracks_of(fixed)) and is_timetable(fixed)
+  proved require are_distinct(tracks, fixed) and is_timetable(fixed)
   proved require every entry in fixed { entry.end > start }
   claim tracks_of(result.ordinary_entries()) == tracks
     and result.fixed.entries == old fixed
@@ -188,15 +204,27 @@ fn lay_out(tracks: [Track], start: Size, take fixed: List<Entry>, edition: Size)
 
   var entries = List<Entry>(), time = start, passed = 0
   entries.reserve(tracks.size)
-  for track in tracks {
+  for at, track in tracks {
+    invariant entries.size == at and every i in 0..at { entries[i].track == tracks[i] }
+    invariant is_laid_out(entries, fixed, start, time)
+    invariant passed <= fixed.size
+      and every i, other in fixed { (i < passed) == (other.end <= time) }
+
+    spec turn = time
     while fixed.get(passed) is some(due) and due.start <= time {
+      invariant passed <= fixed.size
+        and every i, other in fixed { (i < passed) == (other.end <= time) }
+      invariant turn <= time and is_taken(fixed, turn, time)
+
       time = due.end
       passed += 1
     }
 
     uncut = time + track.blocks
     end = if fixed.get(passed) is some(next) { min(uncut, next.start) } else { uncut }
-    entries.push(Entry { track, start: time, end })
+    entry = Entry { track, start: time, end }
+    proof lays_out_one_more(entries, fixed, start, turn, entry)
+    entries.push(entry)
     time = end
   }
 
@@ -217,6 +245,9 @@ pub fn RunningOrder.remaining(self, time: Size) -> List<Entry> {
 
 // Returns the entries that, as they were laid out, haven't finished by this time.
 pub fn Lane.remaining(self, time: Size) -> [Entry] {
+  claim result == @entries[@entries.size - result.size..]
+  claim every i, entry in @entries { (i >= @entries.size - result.size) == (entry.end > time) }
+
   @entries[@entries.partition_point(entry => entry.end <= time)..]
 }
 
@@ -231,7 +262,8 @@ fn RunningOrder.finished_count(self, time: Size) -> Size {
 
 // Returns the first entry that hasn't finished by this time.
 pub fn RunningOrder.first_unfinished(self, time: Size) -> Entry? {
-  claim is_earliest(result, @entries().filter(entry => entry.end > time))
+  claim if result is some(first) { @entries().has(first) and first.end > time }
+  claim every entry in @entries() { entry.end <= time or starts_by(result, entry) }
 
   ordinary = @ordinary.entries.get(@finished_count(time)).map(entry => @timed(entry))
   earlier(ordinary, @fixed.remaining(time).first())
@@ -239,35 +271,55 @@ pub fn RunningOrder.first_unfinished(self, time: Size) -> Entry? {
 
 // Returns the first ordinary entry that starts after this time.
 pub fn RunningOrder.next_after(self, time: Size) -> Entry? {
-  claim is_earliest(result, @ordinary_entries().filter(entry => entry.start > time))
+  claim if result is some(next) { @ordinary_entries().has(next) and next.start > time }
+  claim every entry in @ordinary_entries() { entry.start <= time or starts_by(result, entry) }
 
   @first_after(@ordinary.entries, time)
 }
 
 // Returns the first entry that's on standby, and that starts after this time.
 pub fn RunningOrder.standby_after(self, time: Int) -> Entry? {
-  claim is_earliest(
-    result,
-    @entries().filter(entry => entry.track.is_on_standby and entry.start > time),
-  )
+  claim if result is some(first) { @entries().has(first) and first.start > time }
+  claim every entry in @entries() {
+    if entry.track.is_on_standby and entry.start > time { starts_by(result, entry) }
+  }
 
   earlier(@first_after(@ordinary.standby, time), @first_after(@fixed.standby, time))
 }
 
 // Returns the time at which no track is left.
-pub fn RunningOrder.off_air_time(self) -> Size { max(@end, @fixed.entries.last()?.end else 0) }
+pub fn RunningOrder.off_air_time(self) -> Size {
+  claim every entry in @entries() { entry.end <= result }
+  claim result == @start or any entry in @entries() { entry.end == result }
+
+  max(@end, @fixed.entries.last()?.end else 0)
+}
 
 // Returns how many blocks are dead air, from one time up to another.
 pub fn RunningOrder.dead_air(self, from: Size, to: Size) -> Size {
-  claim result == range_list(from, to).count(time => is_dead_air(@entries(), time))
+  proved require @start <= from <= to
+  claim result == @dead_air_count(from, to)
 
   var count = 0, time = max(from, @end)
-  for entry in @fixed.remaining(time) {
-    if time >= to { break }
+  waiting = @fixed.remaining(time)
+  proof dead_air_is_between_fixed(self)
+  proof counts_alike(self, from, from, min(time, to), false)
+  for at, entry in waiting {
+    invariant time >= max(from, @end) and every i, other in @fixed.entries {
+      (i < @fixed.entries.size - waiting.size + at) == (other.end <= time)
+    }
+
+    invariant count == @dead_air_count(from, min(time, to))
+
+    if time >= to { return count }
+    spec begins = min(max(entry.start, time), to)
+    proof counts_alike(self, from, time, begins, true)
+    proof counts_alike(self, from, begins, min(entry.end, to), false)
     count += max(min(entry.start, to) - time, 0)
     time = entry.end
   }
 
+  proof counts_alike(self, from, min(time, to), to, false)
   count
 }
 
@@ -276,6 +328,19 @@ fn earlier(a: Entry?, b: Entry?) -> Entry? {
 }
 
 fn RunningOrder.first_after(self, entries: [Entry], time: Int) -> Entry? {
+  proved require is_in_time_order(entries)
+    and can_delay(entries, @delay, first_time(@fixed.entries))
+  claim if result is some(first) {
+    first.start > time and any entry in entries {
+      first == as_played(entry, @delay, first_time(@fixed.entries))
+    }
+  }
+
+  claim every entry in entries {
+    as_played(entry, @delay, first_time(@fixed.entries)).start <= time
+      or starts_by(result, as_played(entry, @delay, first_time(@fixed.entries)))
+  }
+
   laid_out = @untimed(time)
   @timed(try entries.get(entries.partition_point(entry => entry.start <= laid_out)))
 }
@@ -325,13 +390,15 @@ pub fn Revision.brought_up_to(self, time: Size) -> Revision? {
 
   if time < @now or @before.progress_at(time) != @before.progress_at(@now) { return none }
   if @change.fixed_time() is some(fixed_for) and fixed_for < time { return none }
-  after = if @after.start < @now { @after } else { try @after.delayed(time - @now) }
+  if @is_crowded_out(time) { return none }
+  proof stays_allowed(self, time)
+  after = if @after.start < @now { @after } else { @after.delayed(time - @now) }
   Revision { ..self, now: time, after }
 }
 
 // Whether making it this late would push an ordinary track as far as a fixed time.
 pub fn Revision.is_crowded_out(self, time: Size) -> Bool {
-  @after.start == @now and @after.delayed(time - @now) is none
+  @after.start >= @now and not @after.can_start_later(time - @now)
 }
 
 // Returns how many tracks have finished by this time, and whether the one after them has begun.
@@ -351,19 +418,34 @@ pub fn Revision.new_entry_for(self, block: Block, time: Size) -> Entry? {
     some(entry) => @after.entries().has(entry)
       and entry.track.id == block.track
       and block.index < entry.track.blocks
+      and entry.start + block.index >= @now
     none => every entry in @after.entries() { entry.track.id != block.track }
   }
 
   id = block.track
   was = @before.first_unfinished(time) else panic("the revision is another show's")
-  if was.track.id != id or block.index >= was.track.blocks {
+  if was.track.id != id or not (0 <= time - was.start <= block.index < was.track.blocks) {
     panic("the revision is another show's")
   }
 
+  spec lineup = @before.lineup_at(@now)
+  proof lineup_is_sound(@before, @now)
+  proof keeps_tracks(lineup, @change, @now)
+  proof keeps_fixed(lineup, @change, @now)
+  proof starts_nothing_in_the_past(@before, @now, @change, @after)
+
   // An edit moves no fixed track but its subject, and shifts any other by at most one place.
-  if id == @change.subject() { return @after.timed(try @subject) }
+  if id == @change.subject() {
+    proof keeps_subject(lineup, @change, @now, was.track)
+    return @after.timed(try @subject)
+  }
+
   if @after.fixed.remaining(time).first() is some(fixed) and fixed.track.id == id { return fixed }
   position = @before.finished_count(time) - @before.finished_count(@now)
+  prove not @before.fixed.entries.has(was)
+  prove was == @before.ordinary_entries()[@before.finished_count(time)]
+  prove lineup.tracks[position] == was.track
+  prove every i, entry in @after.ordinary.entries { entry.track == lineup.tracks_after(@change)[i] }
   entries = @after.ordinary.entries
   @after.timed(try find_in(entries[max(position - 1, 0)..min(position + 2, entries.size)], id))
 }
@@ -372,27 +454,6 @@ pub fn Revision.new_entry_for(self, block: Block, time: Size) -> Entry? {
 fn RunningOrder.edited(self, now: Size, change: Edit) -> RunningOrder fails Refusal {
   claim succeeds == @lineup_at(now).allows(change, now)
   claim if succeeds { is_edited(self, now, change, result) }
-
-  // Listeners never hear a song jump, and it's only dropped if it's removed or another is started.
-  claim if succeeds {
-    every playing in @entries() {
-      not (playing.start < now < playing.end)
-        or change is :start(_)
-        or change == :remove(playing.track.id)
-        or any entry in result.entries() {
-          entry.track.id == playing.track.id and entry.start == playing.start
-        }
-    }
-  }
-
-  // No request is lost, unless it's the one that's removed.
-  claim if succeeds {
-    every waiting in @entries() {
-      waiting.start < now
-        or change == :remove(waiting.track.id)
-        or any entry in result.entries() { entry.track.id == waiting.track.id }
-    }
-  }
 
   finished = @finished_count(now)
   first = @ordinary.entries.get(finished).map(entry => @timed(entry))
@@ -403,9 +464,43 @@ fn RunningOrder.edited(self, now: Size, change: Edit) -> RunningOrder fails Refu
     now,
   }
 
+  proof lineup_is_sound(self, now)
+  prove draft.lineup() == @lineup_at(now)
   draft.apply(change)
-  proof keeps_tracks(@lineup_at(now), change, now)
   lay_out(draft.tracks, now - draft.played, take draft.fixed, @edition + 1)
+}
+
+// What no edit does, whenever it's made and however long it took to work out.
+pub proof fn edits_do_no_harm(before: RunningOrder, now: Size, change: Edit, after: RunningOrder) {
+  require before.lineup_at(now).allows(change, now) and is_edited(before, now, change, after)
+
+  // Listeners never hear a song jump, and it's only dropped if it's removed or another is started.
+  claim every playing in before.entries() {
+    not (playing.start < now < playing.end)
+      or change is :start(_)
+      or change == :remove(playing.track.id)
+      or any entry in after.entries() {
+        entry.track.id == playing.track.id and entry.start == playing.start
+      }
+  }
+
+  // No request is lost, unless it's the one that's removed.
+  claim every waiting in before.entries() {
+    waiting.start < now
+      or change == :remove(waiting.track.id)
+      or any entry in after.entries() { entry.track.id == waiting.track.id }
+  }
+
+  // A fixed track keeps its times, unless that very track is moved, started or removed.
+  claim every fixed in before.fixed.entries {
+    fixed.end <= now
+      or (change is :move(id, _) | :start(id) | :remove(id) and id == fixed.track.id)
+      or any entry in after.fixed.entries { is_same_slot(entry, fixed) }
+  }
+
+  keeps_the_song(before, now, change, after)
+  keeps_requests(before, now, change, after)
+  keeps_times(before, now, change, after)
 }
 
 // The unfinished tracks during an edit. `played` is how many blocks of the first ordinary one have
@@ -413,14 +508,8 @@ fn RunningOrder.edited(self, now: Size, change: Edit) -> RunningOrder fails Refu
 type Draft { tracks: List<Track>, played: Size, fixed: List<Entry>, now: Size }
 
 fn Draft.apply(edit self, change: Edit) fails Refusal {
-  proved require has_distinct_ids(@tracks + tracks_of(@fixed)) and is_timetable(@fixed)
-  proved require (@played == 0 or @tracks.size > 0) and every entry in @fixed { entry.end > @now }
-  spec before = Lineup {
-    tracks: old @tracks,
-    is_on_air: old @played > 0,
-    fixed: old @fixed,
-    is_fixed_on_air: old @fixed.size > 0 and (old @fixed)[0].start < old @now,
-  }
+  proved require @lineup().is_sound(@now)
+  spec before = (old self).lineup()
 
   claim succeeds == before.allows(change, old @now)
   claim if succeeds {
@@ -431,9 +520,7 @@ fn Draft.apply(edit self, change: Edit) fails Refusal {
     @played == if before.is_cut_by(change) { 0 } else { old @played }
   }
 
-  claim if succeeds {
-    has_distinct_ids(@tracks + tracks_of(@fixed)) and is_timetable(@fixed)
-  }
+  claim if succeeds { @lineup().is_sound(@now) and @now == old @now }
 
   match change {
     :add(track, place) => {
@@ -514,12 +601,24 @@ fn Draft.fixed_position_of(self, id: Int) -> Size? {
 // The claims above use these definitions, which are kept apart from the code that they check.
 
 spec fn is_in_time_order(entries: [Entry]) -> Bool {
-  every j in 0..entries.size {
+  every entry in entries { entry.start < entry.end } and every j in 0..entries.size {
     every i in 0..j { entries[i].end <= entries[j].start }
   }
 }
 
 spec fn has_distinct_ids(tracks: [Track]) -> Bool { tracks.all_distinct(track => track.id) }
+
+spec fn are_distinct(tracks: [Track], fixed: [Entry]) -> Bool {
+  has_distinct_ids(tracks)
+    and fixed.all_distinct(entry => entry.track.id)
+    and every track in tracks {
+      every entry in fixed { track.id != entry.track.id }
+    }
+}
+
+pub spec fn is_same_slot(a: Entry, b: Entry) -> Bool {
+  a.track.id == b.track.id and a.start == b.start and a.end == b.end
+}
 
 spec fn tracks_of(entries: [Entry]) -> [Track] { entries.map(entry => entry.track) }
 
@@ -528,14 +627,29 @@ spec fn is_timetable(fixed: [Entry]) -> Bool {
   is_in_time_order(fixed) and every entry in fixed { entry.end == entry.start + entry.track.blocks }
 }
 
+// Whether these ordinary tracks take their turns from `start`, and run out at `end`.
+spec fn is_laid_out(entries: [Entry], fixed: [Entry], start: Int, end: Int) -> Bool {
+  opaque
+  is_in_time_order(entries)
+    and start <= end
+    and end == (if entries.size > 0 { entries[entries.size - 1].end } else { start })
+    and every i, entry in entries {
+      fills_in(entry, if i == 0 { start } else { entries[i - 1].end }, fixed)
+    }
+}
+
 // Whether an ordinary track whose turn comes at `turn` begins as soon as no fixed track is playing,
 // and plays until it ends or a fixed one begins.
 spec fn fills_in(entry: Entry, turn: Int, fixed: [Entry]) -> Bool {
   turn <= entry.start < entry.end <= entry.start + entry.track.blocks
-    and every time in turn..entry.start { is_due(fixed, time) }
+    and is_taken(fixed, turn, entry.start)
     and every other in fixed { other.end <= entry.start or entry.end <= other.start }
     and (entry.end == entry.start + entry.track.blocks
       or any other in fixed { other.start == entry.end })
+}
+
+spec fn is_taken(entries: [Entry], from: Int, to: Int) -> Bool {
+  every time in from..to { is_due(entries, time) }
 }
 
 // Whether one of these entries has a block that plays at this time.
@@ -548,18 +662,67 @@ pub spec fn is_dead_air(entries: [Entry], time: Int) -> Bool {
   not is_due(entries, time) and any entry in entries { entry.start > time }
 }
 
+pub spec fn RunningOrder.dead_air_count(self, from: Int, to: Int) -> Int {
+  opaque
+  range_list(from, to).count(time => is_dead_air(@entries(), time))
+}
+
 // The ordinary tracks, with the times at which they play.
 pub spec fn RunningOrder.ordinary_entries(self) -> [Entry] {
-  @ordinary.entries.map(entry => @timed(entry))
+  @ordinary.entries.map(entry => as_played(entry, @delay, first_time(@fixed.entries)))
+}
+
+// What an entry that was laid out becomes, when the tracks before `limit` are delayed.
+spec fn as_played(entry: Entry, delay: Int, limit: Int) -> Entry {
+  if entry.start >= limit { return entry }
+  Entry {
+    ..entry,
+    start: as_time(entry.start + delay),
+    end: as_time(min(entry.end + delay, limit)),
+  }
+}
+
+spec fn first_time(fixed: [Entry]) -> Int {
+  if fixed.size > 0 { fixed[0].start } else { Int.max_value() }
+}
+
+spec fn can_delay(entries: [Entry], delay: Int, limit: Int) -> Bool {
+  every entry in entries {
+    if entry.start < limit {
+      entry.start + delay < limit
+        and entry.end <= limit
+        and min(entry.end + delay, limit) <= 1 << 56
+    }
+  }
 }
 
 // The same, for all of the tracks.
-pub spec fn RunningOrder.entries(self) -> [Entry] { @ordinary_entries() + @fixed.entries }
+pub spec fn RunningOrder.entries(self) -> [Entry] {
+  // Each has a block that plays, and no two share an id or a time.
+  claim every entry in result { entry.start < entry.end <= entry.start + entry.track.blocks }
+  claim every a in result {
+    every b in result {
+      a == b or (a.track.id != b.track.id and (a.end <= b.start or b.end <= a.start))
+    }
+  }
 
-// Whether `found` is the one of these entries that starts first, or none if there aren't any.
-spec fn is_earliest(found: Entry?, entries: [Entry]) -> Bool {
-  first = found else return entries.is_empty()
-  entries.has(first) and every entry in entries { first.start <= entry.start }
+  @ordinary_entries() + @fixed.entries
+}
+
+// Whether an entry was found that starts no later than this one.
+pub spec fn starts_by(found: Entry?, entry: Entry) -> Bool {
+  found is some(first) and first.start <= entry.start
+}
+
+// Whether a fixed track that's playing at the start is still playing this much later.
+spec fn RunningOrder.is_still_waiting(self, blocks: Int) -> Bool {
+  @start < first_time(@fixed.entries) or @start + blocks < @fixed.entries[0].end
+}
+
+// Whether no ordinary track would be pushed as far as a fixed time by starting this much later.
+spec fn RunningOrder.has_slack(self, blocks: Int) -> Bool {
+  limit = first_time(@fixed.entries)
+  every entry in @ordinary_entries() { entry.start >= limit or entry.start + blocks < limit }
 }
 
 // Whether `after` is what this edit makes of `before`, just before the block at `now` plays. An
@@ -571,7 +734,7 @@ pub spec fn is_edited(before: RunningOrder, now: Size, change: Edit, after: Runn
   after.edition == before.edition + 1
     and tracks_of(after.ordinary_entries()) == lineup.tracks_after(change)
     and after.fixed.entries == lineup.fixed_after(change)
-    and after.start == if plays_on { before.remaining(now)[0].start } else { now }
+    and after.start == if plays_on { before.unfinished(now)[0].start } else { now }
 }
 
 // Whether an edit can be made at `time` as it was worked out. No track has begun or ended, no time
@@ -580,11 +743,7 @@ pub spec fn Revision.is_good_at(self, time: Size) -> Bool {
   time >= @now
     and @before.lineup_at(time) == @before.lineup_at(@now)
     and not (@change is :add(_, :at(at)) | :move(_, :at(at)) and at < time)
-    and (@after.start < @now or every entry in @after.ordinary_entries() {
-      every fixed in @after.fixed.entries {
-        not (entry.start < fixed.start <= entry.start + time - @now)
-      }
-    })
+    and (@after.start < @now or @after.has_slack(time - @now))
 }
 
 // The unfinished tracks of each kind at some moment, and whether the first of each has begun.
@@ -595,8 +754,21 @@ pub spec data Lineup {
   is_fixed_on_air: Bool,
 }
 
+spec fn RunningOrder.unfinished(self, now: Size) -> [Entry] {
+  @ordinary_entries()[@finished_count(now)..]
+}
+
+spec fn Draft.lineup(self) -> Lineup {
+  Lineup {
+    tracks: @tracks,
+    is_on_air: @played > 0,
+    fixed: @fixed,
+    is_fixed_on_air: @fixed.size > 0 and @fixed[0].start < @now,
+  }
+}
+
 pub spec fn RunningOrder.lineup_at(self, now: Size) -> Lineup {
-  unfinished = @remaining(now)
+  unfinished = @unfinished(now)
   fixed = @fixed.remaining(now)
   Lineup {
     tracks: tracks_of(unfinished),
@@ -604,6 +776,14 @@ pub spec fn RunningOrder.lineup_at(self, now: Size) -> Lineup {
     fixed,
     is_fixed_on_air: fixed.size > 0 and fixed[0].start < now,
   }
+}
+
+spec fn Lineup.is_sound(self, now: Int) -> Bool {
+  are_distinct(@tracks, @fixed)
+    and is_timetable(@fixed)
+    and every entry in @fixed { entry.end > now }
+    and (@tracks.size > 0 or not @is_on_air)
+    and @is_fixed_on_air == (@fixed.size > 0 and @fixed[0].start < now)
 }
 
 pub spec fn Lineup.allows(self, change: Edit, now: Int) -> Bool {
@@ -702,9 +882,12 @@ spec fn Lineup.fixed_after(self, change: Edit) -> [Entry] {
   }
 }
 
+// The code panics at a time that's out of range, so no claim depends on the clamp.
+spec fn as_time(time: Int) -> Size { min(max(time, 0), 1 << 56) }
+
 spec fn with_fixed(fixed: [Entry], track: Track, time: Int) -> [Entry] {
-  start = Size.of(time) else return fixed
-  end = Size.of(start + track.blocks) else return fixed
+  start = as_time(time)
+  end = as_time(time + track.blocks)
   at = fixed.find_where(other => other.end > time) else fixed.size
   fixed[..at] + [Entry { track, start, end }] + fixed[at..]
 }

@@ -3,7 +3,10 @@
 
 part proofs/plan
 
-import ./order { Block, Edit, Entry, Refusal, Revision, RunningOrder, is_dead_air, is_edited }
+import ./order {
+  Block, Edit, Entry, Refusal, Revision, RunningOrder, dead_air_is_between_fixed, is_dead_air,
+  is_edited,
+}
 import ./sheet { Sheet }
 
 // Each buffer needs a lock of its own, and the runtime may share locks within a longer list.
@@ -173,6 +176,8 @@ pub proof fn sheet_plays_the_order(plan: Plan, time: Size) {
   claim (plan.sheet().source_at(time) == :dead_air) == is_dead_air(plan.order.entries(), time)
   claim (plan.sheet().source_at(time) == :off_air)
     == every entry in plan.order.entries() { entry.end <= time }
+
+  dead_air_is_between_fixed(plan.order)
 }
 
 // The blocks that are ready, whether or not they're cut off.
@@ -207,9 +212,7 @@ pub fn Plan.advance_to(edit self, time: Size) {
   claim @counts.given_up == old @counts.given_up
   claim @counts.played
     == old @counts.played + (old @buffers).count(buffer => is_ready_before(buffer, time))
-  claim @counts.dead_air
-    == old @counts.dead_air
-      + range_list(old @now, time).count(at => is_dead_air(@order.entries(), at))
+  claim @counts.dead_air == old @counts.dead_air + @order.dead_air_count(old @now, time)
   claim total_of(@counts)
     == total_of(old @counts)
       + min(time, @order.off_air_time())
@@ -255,7 +258,11 @@ pub fn Plan.apply(edit self, revision: Revision) -> Bool {
 
   // However late it's applied, the edit is of the tracks as they stand. It takes up none of the
   // show's time, and a song that plays on neither repeats a block nor skips one.
-  claim if result { is_edited(revision.before, @now, revision.change, @order) }
+  claim if result {
+    revision.before.lineup_at(@now).allows(revision.change, @now)
+      and is_edited(revision.before, @now, revision.change, @order)
+  }
+
   claim @buffers.size == old @buffers.size
   claim if result {
     every position, before in old @buffers {
@@ -399,7 +406,7 @@ pub fn Plan.take_job(edit self) -> Job? {
   claim if result is some(job)
       and (old @buffers)[job.buffer] is :holds(lost, _)
       and lost.block != job.block {
-    every buffer in old @buffers { not can_spare(old self, buffer, time_needed(old self, lost)) }
+    is_needed_last(old self, old @buffers, lost)
   }
 
   // A block is given up only for one that's needed earlier. It keeps its protection even when the
@@ -544,7 +551,6 @@ fn Plan.soonest_unheld(self, outlook: Outlook) -> Cue? {
     none => every cue: Cue { not is_unheld(self, cue) }
   }
 
-  proof unheld_is_uncovered(self)
   var soonest = @first_unheld()
 
   if not outlook.may_guess { return soonest }
@@ -558,7 +564,13 @@ fn Plan.soonest_unheld(self, outlook: Outlook) -> Cue? {
     invariant every cue: Cue {
       if is_unheld(self, cue) and improves_on(self, cue, soonest) {
         is_protected(self, cue)
-          and (is_next(self, cue.block.track) or cue.due - cue.block.index > after)
+          and (is_next(self, cue.block.track)
+            or (cue.due - cue.block.index > after
+              and if soonest is some(best) {
+                is_cut_off(best) or best.due < time_due(cue)
+              } else {
+                true
+              }))
       }
     }
 
@@ -574,8 +586,21 @@ fn Plan.soonest_unheld(self, outlook: Outlook) -> Cue? {
 
 // Of the blocks that have no buffer, returns the first that will play.
 fn Plan.first_unheld(self) -> Cue? {
+  claim if result is some(first) { is_unheld(self, first) and not is_cut_off(first) }
+  claim every cue: Cue {
+    if is_unheld(self, cue) and not is_cut_off(cue) {
+      result is some(first) and first.due <= cue.due
+    }
+  }
+
+  proof unheld_is_uncovered(self)
   var gap = @first_gap(@now, none)
   while @order.first_unfinished(gap) is some(entry) {
+    invariant gap >= @now and not is_covered(@buffers, gap, none)
+    invariant every cue: Cue {
+      if is_unheld(self, cue) and not is_cut_off(cue) { cue.due >= gap }
+    }
+
     if entry.start <= gap { return cue_for(entry, gap - entry.start) }
 
     // That's dead air. The loop only goes past a track that has a buffer, which bounds its passes.
@@ -588,6 +613,7 @@ fn Plan.first_unheld(self) -> Cue? {
 fn Plan.consider_opening(self, entry: Entry, outlook: Outlook, edit soonest: Cue?) {
   proved require @order.entries().has(entry) and entry.start >= @now
   proved require is_outlook_of(self, outlook) and outlook.may_guess
+  proved require if soonest is some(cue) { is_unheld(self, cue) }
   claim soonest == old soonest
     or (soonest is some(cue)
       and is_of_entry(cue, entry)
@@ -599,6 +625,18 @@ fn Plan.consider_opening(self, entry: Entry, outlook: Outlook, edit soonest: Cue
 
   proof unheld_is_uncovered(self)
   missing = cue_for(entry, @first_gap(entry.start, entry.track.id) - entry.start)
+  prove every cue: Cue {
+    if is_unheld(self, cue) and is_of_entry(cue, entry) { cue.due >= missing.due }
+  }
+
+  prove every cue: Cue {
+    if is_unheld(self, cue) and is_of_entry(cue, entry) {
+      is_of_entry(missing, entry)
+        and time_wanted(self, missing) <= time_wanted(self, cue)
+        and not goes_before(self, cue, missing)
+    }
+  }
+
   if missing.block.index >= entry.track.blocks or outlook.want(missing) == no_time { return }
   if soonest is some(other) and not outlook.is_wanted_sooner(missing, other) { return }
   soonest = missing
@@ -612,19 +650,19 @@ fn Plan.first_gap(self, start: Size, track: Int?) -> Size {
   claim result >= start and not is_covered(@buffers, result, track)
   claim every time in start..result { is_covered(@buffers, time, track) }
 
-  var is_held = [false; max_buffers]
+  var is_taken = [false; max_buffers]
   for at, buffer in @buffers {
     invariant every offset in 0..max_buffers {
-      is_held[offset] == is_covered(@buffers[..at], start + offset, track)
+      is_taken[offset] == is_covered(@buffers[..at], start + offset, track)
     }
 
     :holds(cue, _) = buffer else continue
     counts = if track is some(id) { cue.block.track == id } else { cue.due < cue.track_end }
-    if counts and start <= cue.due < start + max_buffers { is_held[cue.due - start] = true }
+    if counts and start <= cue.due < start + max_buffers { is_taken[cue.due - start] = true }
   }
 
   proof covers_at_most_its_size(@buffers, start, track)
-  start + (is_held.find(false) else max_buffers)
+  start + (is_taken.find(false) else max_buffers)
 }
 
 // Returns an empty buffer, or else the one whose block is needed last, if that's after `wanted`.
@@ -637,15 +675,13 @@ fn Plan.buffer_for(self, wanted: Cue, outlook: Outlook) -> Size? {
   }
 
   claim if result is some(position) and @buffers[position] is :holds(lost, _) {
-    every buffer in @buffers { not can_spare(self, buffer, time_needed(self, lost)) }
+    is_needed_last(self, @buffers, lost)
   }
 
   var chosen: Size? = none, latest = wanted
   for position, buffer in @buffers {
     invariant is_in_order(latest, @order.entries())
-    invariant every earlier in @buffers[..position] {
-      not can_spare(self, earlier, time_needed(self, latest))
-    }
+    invariant is_needed_last(self, @buffers[..position], latest)
 
     invariant match chosen {
       some(at) => at < position
@@ -712,7 +748,11 @@ spec fn is_unheld(plan: Plan, cue: Cue) -> Bool {
   not has_passed(cue, plan.now)
     and time_wanted(plan, cue) < no_time
     and is_in_order(cue, plan.order.entries())
-    and every buffer in plan.buffers { not holds_block(buffer, cue.block) }
+    and not is_held(plan, cue)
+}
+
+spec fn is_held(plan: Plan, cue: Cue) -> Bool {
+  any buffer in plan.buffers { holds_block(buffer, cue.block) }
 }
 
 // Whether this buffer holds a block that's wanted, whose read failed, and whose wait is over.
@@ -866,6 +906,17 @@ spec fn has_room(plan: Plan, cue: Cue) -> Bool {
 spec fn can_spare(plan: Plan, buffer: Buffer, time: Int) -> Bool {
   :holds(held, progress) = buffer else return buffer is :empty
   progress is not :loading(_) and time_needed(plan, held) > time
+}
+
+// Whether none of these buffers is a better one to spare than the one that holds this block.
+spec fn is_needed_last(plan: Plan, buffers: [Buffer], cue: Cue) -> Bool {
+  every buffer in buffers {
+    not can_spare(plan, buffer, time_needed(plan, cue))
+      and not (buffer is :holds(held, _)
+        and not is_lent(buffer)
+        and time_needed(plan, held) == time_needed(plan, cue)
+        and wins_tie(cue, held))
+  }
 }
 
 // After an edit, a buffer has the same block, due at its track's new place. It has lost its block

@@ -15,11 +15,18 @@ spec fn due_of(buffer: Buffer) -> Int {
   if buffer is :holds(cue, _) { cue.due } else { -1 }
 }
 
-// A block and its time name each other, so a search by time finds the blocks with no buffer.
+// A block that will play and its time name each other, so a search by time finds the blocks with no
+// buffer. Within one track, that's so of the cut-off blocks too.
 proof fn unheld_is_uncovered(plan: Plan) {
   claim every cue: Cue {
-    if cue.due >= plan.now and is_in_order(cue, plan.order.entries()) {
-      is_unheld(plan, cue) == not is_covered(plan.buffers, cue.due, none)
+    if is_in_order(cue, plan.order.entries()) and not is_cut_off(cue) {
+      is_held(plan, cue) == is_covered(plan.buffers, cue.due, none)
+    }
+  }
+
+  claim every cue: Cue {
+    if is_in_order(cue, plan.order.entries()) {
+      is_held(plan, cue) == is_covered(plan.buffers, cue.due, cue.block.track)
     }
   }
 }
