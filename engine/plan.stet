@@ -596,6 +596,7 @@ fn Plan.first_unheld(self) -> Cue? {
   proof unheld_is_uncovered(self)
   var gap = @first_gap(@now, none)
   while @order.first_unfinished(gap) is some(entry) {
+    // Every block that plays before the gap has a buffer.
     invariant gap >= @now and not is_covered(@buffers, gap, none)
     invariant every cue: Cue {
       if is_unheld(self, cue) and not is_cut_off(cue) { cue.due >= gap }
@@ -625,18 +626,6 @@ fn Plan.consider_opening(self, entry: Entry, outlook: Outlook, edit soonest: Cue
 
   proof unheld_is_uncovered(self)
   missing = cue_for(entry, @first_gap(entry.start, entry.track.id) - entry.start)
-  prove every cue: Cue {
-    if is_unheld(self, cue) and is_of_entry(cue, entry) { cue.due >= missing.due }
-  }
-
-  prove every cue: Cue {
-    if is_unheld(self, cue) and is_of_entry(cue, entry) {
-      is_of_entry(missing, entry)
-        and time_wanted(self, missing) <= time_wanted(self, cue)
-        and not goes_before(self, cue, missing)
-    }
-  }
-
   if missing.block.index >= entry.track.blocks or outlook.want(missing) == no_time { return }
   if soonest is some(other) and not outlook.is_wanted_sooner(missing, other) { return }
   soonest = missing

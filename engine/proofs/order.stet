@@ -167,7 +167,6 @@ pub proof fn dead_air_is_between_fixed(order: RunningOrder) {
         if i == 0 { order.start } else { entries[i - 1].end },
         order.fixed.entries,
       )
-      prove is_due(entries, time) or is_due(order.fixed.entries, time)
     }
   }
 }
