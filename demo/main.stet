@@ -8,11 +8,13 @@ const block_time = 10ms
 
 const titles = [
   "Morning Has Broken", "Lean on Me", "Fever", "Stayin' Alive", "Ward 9 birthday", "Help!",
+  "The news",
 ]
 
 // What the presenter does, and how long after the last thing.
 const script: List<(Duration, Text, Edit)> = [
-  (305ms, "Ward 9 may ring about a birthday", :set_standby(4, true)),
+  (105ms, "The news is on the hour, five seconds in", :add(Track { id: 6, blocks: 60 }, :at(500))),
+  (100ms, "Ward 9 may ring about a birthday", :set_standby(4, true)),
   (300ms, "Mr Okafor is due in theatre, so his song goes next", :move(3, :next)),
   (1200ms, "Ward 9 rings: start it now", :start(4)),
   (500ms, "Too late to move that one", :move(4, :last)),
@@ -64,9 +66,16 @@ fn show_order(presenter: Presenter) {
       "in {block_time * (row.start - status.now)}"
     }
 
-    Console.print(
-      "  {titles[row.track.id].pad_end(20)}{wait.pad_end(10)}{"#".repeat(row.ready)}".trim_end()
-    )
+    note = if row.is_fixed {
+      "fixed"
+    } else if row.cut_off > 0 {
+      "loses {block_time * row.cut_off}"
+    } else {
+      ""
+    }
+
+    columns = "{titles[row.track.id].pad_end(20)}{wait.pad_end(10)}{note.pad_end(13)}"
+    Console.print("  {columns}{"#".repeat(row.ready)}".trim_end())
   }
 
   Console.print("  Silent blocks so far: {status.counts.silent}\n")
