@@ -240,6 +240,8 @@ fn lay_out(tracks: [Track], start: Size, take fixed: List<Entry>, edition: Size)
 
 // Returns the ordinary entries that haven't finished by this time.
 pub fn RunningOrder.remaining(self, time: Size) -> List<Entry> {
+  claim result == @unfinished(time)
+
   @ordinary.entries[@finished_count(time)..].map(entry => @timed(entry))
 }
 
