@@ -4,13 +4,14 @@
 None.
 
 ## Rules that must always hold
-1. Listeners hear exactly the current running order: never a wrong, repeated, stale or cut-off block.
+1. Listeners hear exactly the current running order: never a wrong, repeated, stale or cut-off
+   block.
 2. A block that isn't ready in time is silence for that one block. Every block that isn't off air is
    counted once: as played, silent or dead air.
 3. The playing thread never waits for a loader, however slow or stuck that loader is.
 4. A free loader takes the missing block that's needed soonest. While guesses have their share of
-   the loaders, each missing block counts as needed at its place in the order. A cut-off block has no
-   such place, so it's read only as a guess, in a protected opening.
+   the loaders, each missing block counts as needed at its place in the order. A cut-off block has
+   no such place, so it's read only as a guess, in a protected opening.
 5. A prepared block is given up only for one that's needed earlier, or when its track is removed. A
    cut-off block is also freed when its track finishes, which isn't counted as giving it up.
 6. The opening of a track that might be started early is kept ready, but never at the cost of the
@@ -45,6 +46,8 @@ None.
 - A cut is reached once the last block before it has played. The track that it cuts has then
   finished, so removing the fixed track doesn't bring it back, even before that has begun.
 - A fixed track that's moved doesn't count as being in its own way, unless it's put before itself.
+- A slow edit that starts a track may find that its lateness has pushed another past a fixed time.
+  It then waits for a later block, twice as far ahead as it was late, and takes effect there.
 - An id names a track's audio too, and can be in the order only once. It's free again once that
   track has finished or been removed, and its audio is then read afresh.
 - Of two blocks that are needed at the same time, the one that's due to play first is loaded first.
@@ -62,8 +65,8 @@ None.
   even while guesses have their share. If it loses the buffer, its failures are forgotten.
 - Every failed read is counted, unless the show is over before its loader can report it.
 - When no track is left, the player gets `:off_air`, which isn't counted. When only fixed tracks are
-  left and none is due, it gets `:dead_air`, which is counted apart from silence. Either way the show
-  goes on, and an ordinary track that's added starts at once.
+  left and none is due, it gets `:dead_air`, which is counted apart from silence. Either way the
+  show goes on, and an ordinary track that's added starts at once.
 - The show starts once the buffers have filled, or after `warm_up` if storage is slower than that.
   A failed block that's waiting doesn't put it off. Waits count blocks of the show, so nothing is
   read again during the warm-up, and a failure among the very first blocks is heard as silence.

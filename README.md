@@ -2,14 +2,14 @@
 A radio playout engine. Give it a running order and your storage, and its loader threads keep a
 small, fixed set of buffers filled with the blocks that are needed soonest, however often the
 presenter reshuffles the show. The playing thread never waits for them. A block that isn't ready
-plays as silence, and is counted.
+plays as silence, and is counted. A track can be fixed at a time, so that the news is on the hour.
 
 ## Using it
 Add the package with `stet add DIR radio/playout`, where DIR is this folder. It starts threads and
 uses a lock-free counter, so write `trusted` at the end of its line in your package.stet.
 
 ```stet
-import radio/playout { Player, Presenter, Settings, Storage, Track }
+import radio/playout { Edit, Player, Presenter, Settings, Storage, Track }
 import radio/playout/simulated { SlowStorage }
 
 fn main() {
@@ -31,25 +31,48 @@ fn play(edit player: Player) {
 
 // The presenter's thread.
 fn present(presenter: Presenter) {
-  _ = presenter.apply(:move(3, :next)) catch refusal { Console.print("{refusal}") }
+  news = Track { id: 9, blocks: 30 }
+  for change in [Edit.move(3, :next), :add(news, :at(80))] {
+    _ = presenter.apply(change) catch refusal { Console.print("{refusal}") }
+  }
 }
 ```
 
-demo/main.stet is a longer show, which draws the buffers as they're revised. Build it with
-`stet build demo/main.stet -o tmp/demo`, and run tmp/demo.
+demo/main.stet is a longer show with the news in it, which draws the buffers as they're revised.
+Build it with `stet build demo/main.stet -o tmp/demo`, and run tmp/demo.
 
 | Call | What it does |
 |-|-|
 | `run(settings, tracks, play, present)` | Runs a show on its own threads. Call it from main's own task. |
-| `player.next(edit samples)` | Gets the next block: `:audio(block)`, `:silence` or `:off_air`. These calls are the show's clock, so make them at the pace of the audio. |
+| `player.next(edit samples)` | Gets the next block: `:audio(block)`, `:silence`, `:dead_air` or `:off_air`. These calls are the show's clock, so make them at the pace of the audio. |
 | `presenter.apply(edit)` | Makes an edit between two blocks, and returns the time at which it took effect. |
-| `presenter.status()` | Returns the running order, how much of each track is ready, and the counts so far. |
+| `presenter.status()` | Returns the tracks in the order that they'll play, and the counts so far. Of each track it says whether it's fixed, how many blocks are cut off, and how many are ready. |
 | `Storage.read(block, edit samples)` | The port that you provide. Samples that it leaves alone are zeros. `simulated` has a slow one with made-up tunes. |
 
 An edit is `:add(track, place)`, `:move(id, place)`, `:remove(id)`, `:start(id)` or
-`:set_standby(id, on)`. A place is `:next`, `:before(id)` or `:last`.
+`:set_standby(id, on)`. A place is `:next`, `:before(id)`, `:last` or `:at(time)`.
 
-**Openings.** The next track, and any on standby, might be started early. So the first
+**Fixed times.** A track that's added or moved `:at` a time is *fixed*, and begins at exactly that
+time, on the clock that `apply` returns. Until it's on the air it can be moved to another time, and
+any other move, or a start, makes it *ordinary* again. Ordinary tracks keep their order, and `:next`
+and `:last` are places among them. They play in the time that the fixed ones leave. One that's still
+playing at a fixed time is cut there, and has then finished. Above, the news plays at times 80 to
+109, so track 3 loses its last 20 blocks, and track 2 begins at 110. Until a cut is reached, edits
+can move or undo it.
+
+If the ordinary tracks run out while a fixed one is waiting, the player gets zeros and `:dead_air`,
+which is counted apart from silence. `:off_air` means that no track is left.
+
+After the other reasons, an edit is refused with `:bad_time(time)` if its time has passed when it
+would take effect, or is 2^32 or more blocks after that. Then it's refused with `:in_the_way(id)`,
+naming the earliest fixed track, if it would make one fixed track overlap another, put a track
+before a fixed one, or start a track while a different fixed one has the very next block.
+
+**Cut-off blocks** are those beyond a cut. They're only read if they're in a protected opening, and
+then as guesses. Any others that are in buffers stay there in case the cut is undone, but are the
+first to be given up.
+
+**Openings.** The next ordinary track, and any on standby, might be started early. So the first
 `openings.blocks` blocks of each count as needed as if it were to start `openings.lead` blocks from
 now, and a lead that's less than the number of loaders counts as that number. Set both to cover at
 least two reads, since every loader may have just begun one. With `n` tracks on standby,
@@ -87,20 +110,29 @@ the presenter takes a turn, so a slow one doesn't hold up the loaders either.
 bench/main.stet times it. On a four-core virtual machine, with cold caches, a block takes the player
 about 2 µs. An edit takes about 30 µs among 100 tracks, 180 µs among 10,000 and 1.5 ms among
 100,000. The show plays on meanwhile. The edit starts over if a track begins or ends in that time,
-so it only stalls if the tracks are all shorter than that.
+so it only stalls if the tracks are all shorter than that. A start that's made late takes the time
+from the song that the next fixed track cuts, so no fixed track moves. If too little of that song is
+left, the start is worked out again for a moment that's still to come, and waits for it.
 
 ## What's proved, and what's tested
 The proofs are about the running order and the plan, one step at a time, and they stop where the
 threads begin. These are proved:
 - **Edits.** Each edit gives the order that it should, and is refused just when it names a missing
-  track, repeats an id, or would move, restart or go ahead of the track on the air. Tracks are laid
-  out with no gap, overlap or repeat. The song on the air plays on unless it's removed or another is
-  started, and no waiting track is lost unless it's removed. An edit stays good, however many blocks
-  play while it's worked out, until a track begins or ends or another edit is made.
+  track, repeats an id, would move, restart or go ahead of the track on the air, or has a bad time
+  or a fixed track in its way. No track is in the order twice. The song on the air keeps its time,
+  and stays in the order unless it's removed or another is started. No waiting track is lost unless
+  it's removed. An edit stays good, however many blocks play while it's worked out, until a track
+  begins or ends, another edit is made, the time that it fixes passes, or starting that late would
+  push a track as far as a fixed time. It then gives the order that an instant edit would.
+- **Fixed times.** A fixed track is laid out whole, at exactly its time, and overlaps no other
+  track. No edit changes its times, however slow, unless it moves, starts or removes that very
+  track, and no loader's step changes the order. Each ordinary track begins as soon as the one
+  before it has ended and no fixed track is playing, and is cut only where a fixed one begins.
 - **Playing in order.** Each buffer's block is timed for its place in the current order, and no two
   buffers hold the same block. At any time, a sheet sends the player to a ready buffer whose block
-  is the one that's due. It gives silence only if no buffer has that block ready, and `:off_air`
-  only if no block is due.
+  is the one that's due, and so never to a cut-off one. It gives silence only if a block is due and
+  no buffer has it ready. It gives `:dead_air` just if no block is due and a track is waiting, and
+  `:off_air` just if no track is left.
 - **Soonest first.** A loader's job is the missing block that's needed soonest. The openings of the
   next track and those on standby count as needed early, unless guesses have their share. A loader
   is turned away only if no buffer can be spared for any missing block. Each of the next `lead`
@@ -108,18 +140,22 @@ threads begin. These are proved:
   have to wait for a loader, since a read isn't interrupted. The lead is at least the number of
   loaders.
 - **Guesses.** No more than their share are ever under way. A read that begins as a guess stays one
-  until it ends, even if its block is removed or comes due.
+  until it ends, even if its block is removed or comes due. A cut-off block is read only in a
+  protected opening, and only as a guess. No other counts as missing, even if its read failed.
 - **Failed reads.** A failed block keeps its buffer, and isn't read again before its wait is over
   unless it loses that buffer. The wait is 8 blocks of the show, and doubles with each failure up to
   1,024. After it, the block is missing like any other, and is read into the same buffer. It's then
   left unread only for a block that counts as needed no later. Each failure that a loader reports
   adds one to the count.
 - **Giving up blocks.** A block that has no buffer gets an empty one if there is one. Otherwise it
-  displaces the block that's needed last, and only if it's needed strictly earlier. A block that's
-  due within the lead is displaced only for one that's due before it. An edit leaves each block in
-  its buffer unless its track has left the order, and time passing frees only the blocks that it has
-  passed.
-- **Counting.** Every block of the order that has passed is counted as either played or silent.
+  displaces the block that's needed last, and only if it's needed strictly earlier. Cut-off blocks
+  outside a protected opening are needed after all others. In a tie a cut-off block is given up
+  first, and those go from the last track and index back. A block that's due within the lead is
+  displaced only for one that's due before it. An edit leaves each block in its buffer unless its
+  track has left the order or been cut at once. Time passing frees only the blocks that it has
+  passed, and those of finished tracks, and counts none as given up.
+- **Counting.** Every block that has passed, and wasn't off air, is counted once: as played, silent
+  or dead air.
 - **Loaders' buffers.** A buffer that a loader has isn't given to another, or listed on a sheet.
 
 The compiler checks that `player.next` doesn't sleep or call storage. That it never spins, and that
@@ -129,11 +165,14 @@ nobody else is holding the two locks that it takes, is only tested, as is all el
   another has got ahead of is worked out again.
 - Whole shows are simulated on storage that's slow, stuck or failing (checks/storage.tests). That
   covers what listeners then hear, and the advice on choosing the loaders.
+- Whole shows with the news are simulated (checks/news.tests). On real threads, tracks are started
+  among 100,000 while twenty fixed ones keep their times (test/fixed_times.stet).
 - On real threads, writers freeze inside a sheet's or a buffer's lock until the player has gone on
   (test/freezes.stet). Each buffer is also played while the locks of all the others are held, and
   again while the spare sheet's is (test/locks.stet).
 - Among a million tracks, edits take effect while the show plays, and the loaders keep up even while
-  edits are being retried (test/long_order.stet). Busy loaders don't keep an edit from its turn.
+  edits are being retried (test/long_order.stet). Busy loaders don't keep an edit from its turn. A
+  slow start takes effect even if the tracks around a fixed time are one block long.
 
 Also only tested are which reason a refusal gives, the count of blocks given up, that loaders
 report each failed read, `status`, the end of the warm-up, and how many buffers it takes to hold
