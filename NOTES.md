@@ -1,7 +1,12 @@
 # Notes
 
 ## Open questions
-None.
+The ticket for holds doesn't mention fixed tracks. It asks for dead air throughout a hold, and for
+the whole show to carry on later, but rule 11 outranks that. So for now:
+- Should the news play during a hold? It does, at its time and in full, even if it's on the air when
+  the hold is made. The hold runs down meanwhile, and is never refused.
+- Should a song that's still held at a fixed time go on after the news? It doesn't. It's on the air,
+  so it's cut there like any other.
 
 ## Rules that must always hold
 1. Listeners hear exactly the current running order: never a wrong, repeated, stale or cut-off
@@ -26,13 +31,15 @@ None.
 10. A failed block is never read again before its wait is over, unless it lost its buffer, and
     afterwards it's never passed over for a block that's needed later.
 11. A fixed track begins at exactly its time and is never cut short, unless an edit moves, starts or
-    removes that very track. Slow edits and slow storage never shift it.
+    removes that very track. Slow edits, slow storage and holds never shift it.
+12. When a held song goes on, it's from exactly the block where it stopped, however slow the edit
+    was.
 
 ## Other rules
 - The tracks that might be started early are the next one and those on standby that aren't yet on
-  the air. The next one is the first ordinary track that begins later than now. Their openings are
-  needed `lead` blocks from now, or at their place in the order if that's sooner. Only those `lead`
-  blocks count as "about to play".
+  the air. The next one is the first ordinary track that begins later than now, and a held song has
+  already begun. Their openings are needed `lead` blocks from now, or at their place in the order if
+  that's sooner. Only those `lead` blocks count as "about to play", even if they're dead air.
 - A lead that's less than the number of loaders counts as that number.
 - A free loader takes the block that's needed soonest even if it can't arrive in time. Storage
   that's slower than the show is a limit, and no blocks are skipped to catch up.
@@ -43,11 +50,15 @@ None.
 - A track is on the air once its first block has played. It can then be removed, but not moved or
   started again, and nothing can be put before it.
 - `:start` drops the rest of the track that's on the air. The tracks that it jumps keep their order.
-- A cut is reached once the last block before it has played. The track that it cuts has then
-  finished, so removing the fixed track doesn't bring it back, even before that has begun.
+- A cut is reached once the last block before it has played, even if that's a hold's dead air. The
+  track that it cuts has then finished, so removing the fixed track doesn't bring it back, even
+  before that has begun.
 - A fixed track that's moved doesn't count as being in its own way, unless it's put before itself.
 - A slow edit that starts a track may find that its lateness has pushed another past a fixed time.
-  It then waits for a later block, twice as far ahead as it was late, and takes effect there.
+  It then waits for a later block, twice as far ahead as it was late, and takes effect there. So
+  does a slow hold that has done the same, or that would last beyond the start of a fixed track.
+- A song that's held until a fixed time has all of its remaining blocks cut off. They're the first
+  to be given up, so if the hold is then shortened, the song may go on with some counted silence.
 - An id names a track's audio too, and can be in the order only once. It's free again once that
   track has finished or been removed, and its audio is then read afresh.
 - Of two blocks that are needed at the same time, the one that's due to play first is loaded first.
@@ -66,7 +77,7 @@ None.
 - Every failed read is counted, unless the show is over before its loader can report it.
 - When no track is left, the player gets `:off_air`, which isn't counted. When only fixed tracks are
   left and none is due, it gets `:dead_air`, which is counted apart from silence. Either way the
-  show goes on, and an ordinary track that's added starts at once.
+  show goes on, and an ordinary track that's added starts at once, or when the hold ends.
 - The show starts once the buffers have filled, or after `warm_up` if storage is slower than that.
   A failed block that's waiting doesn't put it off. Waits count blocks of the show, so nothing is
   read again during the warm-up, and a failure among the very first blocks is heard as silence.
