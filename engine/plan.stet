@@ -18,7 +18,7 @@ pub type BufferCount = Int where 1 <= it <= max_buffers
 pub type LoaderCount = Int where 1 <= it <= max_buffers
 
 // A block, with the time at which the running order plays it, or would if its track weren't cut.
-pub data Cue { block: Block, due: Size, track_end: Size, is_on_standby: Bool }
+pub data Cue { block: Block, due: Size, track_start: Size, track_end: Size, is_on_standby: Bool }
 
 // Later than any time of a show.
 const no_time = Int.max_value()
@@ -27,8 +27,6 @@ const no_time = Int.max_value()
 fn Cue.place(self) -> Int {
   if @due < @track_end { @due } else { no_time }
 }
-
-fn Cue.track_start(self) -> Int { @due - @block.index }
 
 // The last time at which it's worth a buffer. Until its track has finished, a cut may be undone.
 fn Cue.last_chance(self) -> Int { min(@due, @track_end - 1) }
@@ -289,6 +287,7 @@ fn cue_for(entry: Entry, index: Size) -> Cue {
   Cue {
     block: Block { track: entry.track.id, index },
     due: entry.start + index,
+    track_start: entry.start,
     track_end: entry.end,
     is_on_standby: entry.track.is_on_standby,
   }
@@ -307,7 +306,7 @@ fn Plan.outlook(self) -> Outlook {
 
 // The time at which this block is needed.
 fn Outlook.need(self, cue: Cue) -> Int {
-  start = cue.track_start()
+  start = cue.track_start
   might_start_early = (cue.is_on_standby and start >= @now) or @next_start == start
   if might_start_early and cue.block.index < @openings.blocks {
     min(cue.place(), @now + @openings.lead + cue.block.index)
@@ -330,7 +329,7 @@ fn Outlook.is_sooner(self, a: Cue, b: Cue) -> Bool { rank(@need(a), a) < rank(@n
 fn Outlook.is_wanted_sooner(self, a: Cue, b: Cue) -> Bool { rank(@want(a), a) < rank(@want(b), b) }
 
 fn rank(need: Int, cue: Cue) -> (Int, Int, Int, Int) {
-  (need, cue.place(), cue.track_start(), cue.block.index)
+  (need, cue.place(), cue.track_start, cue.block.index)
 }
 
 // Gives a free loader the missing block that's needed soonest. Returns none if nothing is missing,
@@ -565,7 +564,7 @@ fn Plan.soonest_unheld(self, outlook: Outlook) -> Cue? {
       if is_unheld(self, cue) and improves_on(self, cue, soonest) {
         is_protected(self, cue)
           and (is_next(self, cue.block.track)
-            or (cue.due - cue.block.index > after
+            or (cue.track_start > after
               and if soonest is some(best) {
                 is_cut_off(best) or best.due < time_due(cue)
               } else {
@@ -701,6 +700,7 @@ spec fn is_of_entry(cue: Cue, entry: Entry) -> Bool {
   cue.block.track == entry.track.id
     and cue.block.index < entry.track.blocks
     and cue.due == entry.start + cue.block.index
+    and cue.track_start == entry.start
     and cue.track_end == entry.end
     and cue.is_on_standby == entry.track.is_on_standby
 }
@@ -808,8 +808,7 @@ spec fn is_ready_before(buffer: Buffer, time: Int) -> Bool {
 // begun.
 spec fn is_protected(plan: Plan, cue: Cue) -> Bool {
   cue.block.index < plan.openings.blocks
-    and ((cue.is_on_standby and cue.due - cue.block.index >= plan.now)
-      or is_next(plan, cue.block.track))
+    and ((cue.is_on_standby and cue.track_start >= plan.now) or is_next(plan, cue.block.track))
 }
 
 // Whether this is the first ordinary track that begins later than now.
@@ -849,7 +848,7 @@ spec fn goes_before(plan: Plan, a: Cue, b: Cue) -> Bool {
 // Blocks that will play go in that order. Then come the cut-off ones, by track and then by index.
 spec fn wins_tie(a: Cue, b: Cue) -> Bool {
   if not is_cut_off(a) or not is_cut_off(b) { return time_due(a) < time_due(b) }
-  (a.due - a.block.index, a.block.index) < (b.due - b.block.index, b.block.index)
+  (a.track_start, a.block.index) < (b.track_start, b.block.index)
 }
 
 spec fn improves_on(plan: Plan, cue: Cue, best: Cue?) -> Bool {
