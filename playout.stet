@@ -10,6 +10,7 @@ import ./engine/order { Entry, RunningOrder }
 import ./engine/plan { Job, Plan }
 
 pub type Length = order.Length
+pub type HoldLength = order.HoldLength
 pub type Track = order.Track
 pub type Block = order.Block
 pub type Place = order.Place
@@ -82,12 +83,16 @@ pub data Status {
   // The tracks that haven't finished, in the order that they'll play.
   tracks: List<TrackStatus>,
   counts: Counts,
+
+  // How many blocks of the hold are left, or 0 if none is under way.
+  hold_left: Size,
 }
 
 pub data TrackStatus {
   track: Track,
 
-  // The time of its first block, which is before `now` if it's on the air.
+  // Each block that it has still to play is due at this time plus its index. So that's the time of
+  // its first block, unless a hold has moved it later since.
   start: Size,
   is_fixed: Bool,
 
@@ -103,24 +108,27 @@ pub fn Presenter.status(self) -> Status uses desk.Desk { status_of(desk.current_
 
 fn status_of(plan: Plan) -> Status {
   ready = plan.ready_blocks()
-  var tracks = plan.order.remaining(plan.now).map(entry => row_for(entry, false, plan.now, ready))
+  ordinary = plan.order.remaining(plan.now)
+  var tracks = ordinary.map(entry => row_for(plan, entry, false, ready))
   for entry in plan.order.fixed.remaining(plan.now) {
-    tracks.push(row_for(entry, true, plan.now, ready))
+    tracks.push(row_for(plan, entry, true, ready))
   }
 
-  tracks.sort_by(row => row.start)
-  Status { now: plan.now, tracks, counts: plan.counts }
+  // The song on the air stays first, however much later a hold has moved its start.
+  on_air = Int(ordinary.first() is some(first) and first.start < plan.now)
+  tracks[on_air..].sort_by(row => row.start)
+  Status { now: plan.now, tracks, counts: plan.counts, hold_left: plan.order.hold.left(plan.now) }
 }
 
-fn row_for(entry: Entry, is_fixed: Bool, now: Size, ready: Set<Block>) -> TrackStatus {
-  next = max(now - entry.start, 0)
+fn row_for(plan: Plan, entry: Entry, is_fixed: Bool, ready: Set<Block>) -> TrackStatus {
+  next = plan.order.played_by(entry, plan.now)
   var run = 0
   while ready.has(Block { track: entry.track.id, index: next + run }) { run += 1 }
   TrackStatus {
     track: entry.track,
-    start: entry.start,
+    start: entry.start + plan.order.pause_in(entry),
     is_fixed,
-    cut_off: entry.cut_off(),
+    cut_off: plan.order.cut_off(entry),
     ready: run,
   }
 }

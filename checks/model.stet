@@ -15,6 +15,7 @@ pub data Model {
   // The fixed tracks, earliest first.
   fixed: List<Booking> = [],
   now: Int = 0,
+  hold_left: Int = 0,
 }
 
 // What plays at each time from now until the show is off the air. Dead air is none.
@@ -46,13 +47,14 @@ pub fn Model.play(edit self) -> Block? {
   if copy @fixed_now() is some(booking) {
     block = Block { track: booking.track.id, index: @now - booking.time }
     if @now + 1 == booking.time + booking.track.blocks { @drop(booking.track.id) }
-  } else if copy @tracks.first() is some(track) {
+  } else if @hold_left == 0 and copy @tracks.first() is some(track) {
     block = Block { track: track.id, index: @played }
     @played += 1
     if @played == track.blocks { @drop(track.id) }
   }
 
   @now += 1
+  if @hold_left > 0 { @hold_left -= 1 }
   @cut_if_due()
   block
 }
@@ -71,6 +73,7 @@ pub fn Model.apply(edit self, change: Edit) -> Bool {
     :start(id) => {
       if @on_air() is some(playing) { @drop(playing) }
       @tracks.insert(0, @pull(id))
+      @hold_left = 0
     }
     :set_standby(id, is_on_standby) => {
       for edit track in @tracks {
@@ -81,6 +84,7 @@ pub fn Model.apply(edit self, change: Edit) -> Bool {
         if it.track.id == id { it.track.is_on_standby = is_on_standby }
       }
     }
+    :hold(blocks) => @hold_left = blocks
   }
 
   @cut_if_due()
@@ -94,6 +98,7 @@ pub fn Model.refusal(self, change: Edit) -> Refusal? {
     :move(id, place) => @waiting_refusal(id) else @place_refusal(try @find(id), place)
     :start(id) => @waiting_refusal(id) else @clash(id, @now, 1)
     :remove(id) | :set_standby(id, _) => if @find(id) is none { :unknown_track(id) } else { none }
+    :hold(_) => none
   }
 }
 

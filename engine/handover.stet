@@ -28,8 +28,8 @@ pub type Output =
   // A block was due, but wasn't ready. This is counted.
   | silence
 
-  // The ordinary tracks have run out, and a fixed one is waiting. This is counted apart from
-  // silence.
+  // The show is held, or the ordinary tracks have run out and a fixed one is waiting. This is
+  // counted apart from silence.
   | dead_air
 
   // No track is left. This isn't counted, and a track that's added will play.

@@ -6,6 +6,9 @@ part proofs/order
 // The limit keeps a show's length far from overflow. It's over a year of 10 ms blocks.
 pub type Length = Int where 1 <= it < 1 << 32
 
+// How many blocks the show can be held for.
+pub type HoldLength = Int where 0 <= it < 1 << 32
+
 // The id names both the track's place in the order and its audio in storage.
 pub data Track { id: Int, blocks: Length, is_on_standby: Bool = false }
 
@@ -36,11 +39,15 @@ pub type Edit =
   | start(Int)
   | set_standby(Int, Bool)
 
-// The id of the track that an edit is about.
-fn Edit.subject(self) -> Int {
+  // Stops the ordinary tracks for this many blocks, in place of what's left of any earlier hold.
+  | hold(HoldLength)
+
+// The id of the track that an edit is about, if there is one.
+fn Edit.subject(self) -> Int? {
   match self {
     :add(track, _) => track.id
     :move(id, _) | :remove(id) | :start(id) | :set_standby(id, _) => id
+    :hold(_) => none
   }
 }
 
@@ -73,11 +80,17 @@ pub Refusal is Shown {
   }
 }
 
-// A track, with the time of its first block and the time just after the last that will play.
+// A track, with the times at which it goes on the air and comes off. A held song stays on the air,
+// so its entry spans the hold.
 pub data Entry { track: Track, start: Size, end: Size }
 
-// How many of its blocks are beyond a cut.
-pub fn Entry.cut_off(self) -> Size { @start + @track.blocks - @end }
+// The times at which no ordinary track plays. If the show isn't held, these two are equal.
+pub data Hold { start: Size, end: Size }
+
+// How many of its blocks are still to come at this time.
+pub fn Hold.left(self, now: Size) -> Size { max(@end - now, 0) }
+
+fn Hold.later(self, blocks: Size) -> Hold { Hold { start: @start + blocks, end: @end + blocks } }
 
 // Tracks that play one after another.
 pub type Lane {
@@ -111,6 +124,10 @@ pub type RunningOrder {
   pub readonly start: Size,
   pub readonly end: Size,
 
+  // Each edit lays out what's left of the hold afresh, as if the song on the air had played without
+  // a break until then. So an order has just the one.
+  pub readonly hold: Hold,
+
   // How many edits led to this order. That tells a show's orders apart without comparing them.
   pub readonly edition: Size,
 }
@@ -142,6 +159,29 @@ fn RunningOrder.untimed(self, time: Int) -> Int {
 
 fn RunningOrder.first_fixed_time(self) -> Int { @fixed.entries.first()?.start else Int.max_value() }
 
+// Returns how long the hold stops this track for. That's 0 unless it's the song that was on the
+// air.
+pub fn RunningOrder.pause_in(self, entry: Entry) -> Size {
+  if @start <= entry.start < @hold.start { @hold.end - @hold.start } else { 0 }
+}
+
+// Returns how many of this track's blocks play before a time that's no later than its end.
+pub fn RunningOrder.played_by(self, entry: Entry, time: Size) -> Size {
+  paused = min(max(time - @hold.start, 0), @pause_in(entry))
+  max(time - entry.start - paused, 0)
+}
+
+// Returns the time at which this block of a track plays, or would if the track weren't cut.
+pub fn RunningOrder.due(self, entry: Entry, index: Size) -> Size {
+  unheld = entry.start + index
+  if unheld < @hold.start { unheld } else { unheld + @pause_in(entry) }
+}
+
+// Returns how many of this track's blocks are beyond a cut.
+pub fn RunningOrder.cut_off(self, entry: Entry) -> Size {
+  entry.track.blocks - @played_by(entry, entry.end)
+}
+
 // Whether the ordinary tracks could start this much later, with none pushed as far as a fixed time.
 // Otherwise every track after that would move too.
 fn RunningOrder.can_start_later(self, blocks: Size) -> Bool {
@@ -169,7 +209,13 @@ fn RunningOrder.delayed(self, blocks: Size) -> RunningOrder {
   }
 
   proof delay_keeps_layout(self, blocks, end)
-  RunningOrder { ..self, delay: @delay + blocks, start: @start + blocks, end }
+  RunningOrder {
+    ..self,
+    delay: @delay + blocks,
+    start: @start + blocks,
+    end,
+    hold: @hold.later(blocks),
+  }
 }
 
 pub fn RunningOrder.new(tracks: [Track]) -> RunningOrder fails Refusal {
@@ -190,11 +236,17 @@ pub fn RunningOrder.new(tracks: [Track]) -> RunningOrder fails Refusal {
     ids.add(track.id)
   }
 
-  lay_out(tracks, 0, [], edition: 0)
+  lay_out(tracks, 0, Hold { start: 0, end: 0 }, [], edition: 0)
 }
 
-// Lays ordinary tracks out from `start`, around the fixed ones.
-fn lay_out(tracks: [Track], start: Size, take fixed: List<Entry>, edition: Size) -> RunningOrder {
+// Lays ordinary tracks out from `start`, around the hold and the fixed ones.
+fn lay_out(
+  tracks: [Track],
+  start: Size,
+  hold: Hold,
+  take fixed: List<Entry>,
+  edition: Size,
+) -> RunningOrder {
   proved require are_distinct(tracks, fixed) and is_timetable(fixed)
   proved require every entry in fixed { entry.end > start }
   claim tracks_of(result.ordinary_entries()) == tracks
@@ -210,17 +262,21 @@ fn lay_out(tracks: [Track], start: Size, take fixed: List<Entry>, edition: Size)
     invariant passed <= fixed.size
       and every i, other in fixed { (i < passed) == (other.end <= time) }
 
+    // A song that's on the air pauses for the hold, and any other waits for it to end.
+    pause = if time < hold.start { hold.end - hold.start } else { 0 }
+    if time >= hold.start { time = max(time, hold.end) }
+
     spec turn = time
     while fixed.get(passed) is some(due) and due.start <= time {
       invariant passed <= fixed.size
         and every i, other in fixed { (i < passed) == (other.end <= time) }
       invariant turn <= time and is_taken(fixed, turn, time)
 
-      time = due.end
+      time = max(time, due.end)
       passed += 1
     }
 
-    uncut = time + track.blocks
+    uncut = time + pause + track.blocks
     end = if fixed.get(passed) is some(next) { min(uncut, next.start) } else { uncut }
     entry = Entry { track, start: time, end }
     proof lays_out_one_more(entries, fixed, start, turn, entry)
@@ -234,6 +290,7 @@ fn lay_out(tracks: [Track], start: Size, take fixed: List<Entry>, edition: Size)
     delay: 0,
     start,
     end: time,
+    hold,
     edition,
   }
 }
@@ -302,27 +359,20 @@ pub fn RunningOrder.dead_air(self, from: Size, to: Size) -> Size {
   proved require @start <= from <= to
   claim result == @dead_air_count(from, to)
 
-  var count = 0, time = max(from, @end)
-  waiting = @fixed.remaining(time)
-  proof dead_air_is_between_fixed(self)
-  proof counts_alike(self, from, from, min(time, to), false)
-  for at, entry in waiting {
-    invariant time >= max(from, @end) and every i, other in @fixed.entries {
-      (i < @fixed.entries.size - waiting.size + at) == (other.end <= time)
-    }
+  held = @unfixed_count(from, min(to, min(@hold.end, @end)))
+  held + @unfixed_count(max(from, @end), min(to, @off_air_time()))
+}
 
-    invariant count == @dead_air_count(from, min(time, to))
-
-    if time >= to { return count }
-    spec begins = min(max(entry.start, time), to)
-    proof counts_alike(self, from, time, begins, true)
-    proof counts_alike(self, from, begins, min(entry.end, to), false)
-    count += max(min(entry.start, to) - time, 0)
+// Returns how many blocks no fixed track has, from one time up to another.
+fn RunningOrder.unfixed_count(self, from: Size, to: Size) -> Size {
+  var count = 0, time = from
+  for entry in @fixed.remaining(from) {
+    if entry.start >= to { break }
+    count += max(entry.start - time, 0)
     time = entry.end
   }
 
-  proof counts_alike(self, from, min(time, to), to, false)
-  count
+  count + max(to - time, 0)
 }
 
 fn earlier(a: Entry?, b: Entry?) -> Entry? {
@@ -372,8 +422,11 @@ pub fn Revision.new(take before: RunningOrder, now: Size, change: Edit) -> Revis
   }
 
   after = before.edited(now, change)
-  id = change.subject()
-  subject = find_in(after.fixed.entries, id) else find_in(after.ordinary.entries, id)
+  subject = match change.subject() {
+    some(id) => find_in(after.fixed.entries, id) else find_in(after.ordinary.entries, id)
+    none => none
+  }
+
   Revision { before, now, change, after, subject }
 }
 
@@ -394,21 +447,27 @@ pub fn Revision.brought_up_to(self, time: Size) -> Revision? {
   if @change.fixed_time() is some(fixed_for) and fixed_for < time { return none }
   if @is_crowded_out(time) { return none }
   proof stays_allowed(self, time)
-  after = if @after.start < @now { @after } else { @after.delayed(time - @now) }
+  after = if @starts_afresh() { @after.delayed(time - @now) } else { @after }
   Revision { ..self, now: time, after }
 }
 
-// Whether making it this late would push an ordinary track as far as a fixed time.
+// Whether the ordinary tracks take their times from the moment at which the edit is made.
+fn Revision.starts_afresh(self) -> Bool { @after.start == @after.hold.end }
+
+// Whether making it this late would move a hold, or push an ordinary track as far as a fixed time.
 pub fn Revision.is_crowded_out(self, time: Size) -> Bool {
-  @after.start >= @now and not @after.can_start_later(time - @now)
+  if @change is :hold(_) { return time > @now }
+  @starts_afresh() and not @after.can_start_later(time - @now)
 }
 
-// Returns how many tracks have finished by this time, and whether the one after them has begun.
-fn RunningOrder.progress_at(self, time: Size) -> (Size, Size, Bool) {
+// Returns how many tracks have finished by this time, whether the one after them has begun, and
+// whether the show is held.
+fn RunningOrder.progress_at(self, time: Size) -> (Size, Size, Bool, Bool) {
   (
     @finished_count(time),
     @fixed.entries.size - @fixed.remaining(time).size,
     @first_unfinished(time) is some(first) and first.start < time,
+    time < @hold.end,
   )
 }
 
@@ -426,7 +485,9 @@ pub fn Revision.new_entry_for(self, block: Block, time: Size) -> Entry? {
 
   id = block.track
   was = @before.first_unfinished(time) else panic("the revision is another show's")
-  if was.track.id != id or not (0 <= time - was.start <= block.index < was.track.blocks) {
+  if was.track.id != id
+      or block.index >= was.track.blocks
+      or not (was.start <= time <= @before.due(was, block.index)) {
     panic("the revision is another show's")
   }
 
@@ -461,7 +522,8 @@ fn RunningOrder.edited(self, now: Size, change: Edit) -> RunningOrder fails Refu
   first = @ordinary.entries.get(finished).map(entry => @timed(entry))
   var draft = Draft {
     tracks: @ordinary.entries[finished..].map(entry => entry.track),
-    played: if first is some(entry) and entry.start < now { now - entry.start } else { 0 },
+    played: if first is some(entry) { @played_by(entry, now) } else { 0 },
+    hold_left: @hold.left(now),
     fixed: copy @fixed.remaining(now),
     now,
   }
@@ -469,7 +531,8 @@ fn RunningOrder.edited(self, now: Size, change: Edit) -> RunningOrder fails Refu
   proof lineup_is_sound(self, now)
   prove draft.lineup() == @lineup_at(now)
   draft.apply(change)
-  lay_out(draft.tracks, now - draft.played, take draft.fixed, @edition + 1)
+  hold = Hold { start: now, end: now + draft.hold_left }
+  lay_out(draft.tracks, now - draft.played, hold, take draft.fixed, @edition + 1)
 }
 
 // What no edit does, whenever it's made and however long it took to work out.
@@ -507,7 +570,7 @@ pub proof fn edits_do_no_harm(before: RunningOrder, now: Size, change: Edit, aft
 
 // The unfinished tracks during an edit. `played` is how many blocks of the first ordinary one have
 // played. A draft is thrown away if the edit is refused.
-type Draft { tracks: List<Track>, played: Size, fixed: List<Entry>, now: Size }
+type Draft { tracks: List<Track>, played: Size, hold_left: Size, fixed: List<Entry>, now: Size }
 
 fn Draft.apply(edit self, change: Edit) fails Refusal {
   proved require @lineup().is_sound(@now)
@@ -544,12 +607,14 @@ fn Draft.apply(edit self, change: Edit) fails Refusal {
       if @fixed.first() is some(due) and due.start <= @now { fail :in_the_way(due.track.id) }
       if @played > 0 { @tracks[0] = track } else { @tracks.insert(0, track) }
       @played = 0
+      @hold_left = 0
     }
     :set_standby(id, is_on_standby) => if @fixed_position_of(id) is some(position) {
       @fixed[position].track.is_on_standby = is_on_standby
     } else {
       @tracks[@position_of(id) else fail :unknown_track(id)].is_on_standby = is_on_standby
     }
+    :hold(blocks) => @hold_left = blocks
   }
 }
 
@@ -795,6 +860,7 @@ pub spec fn Lineup.allows(self, change: Edit, now: Int) -> Bool {
       @track(id) is some(track) and not @is_playing(id) and @has_place(track, place, now)
     :start(id) => @track(id) is not none and not @is_playing(id) and @is_free(id, now, now + 1)
     :remove(id) | :set_standby(id, _) => @track(id) is not none
+    :hold(_) => true
   }
 }
 
@@ -831,7 +897,8 @@ spec fn Lineup.is_cut_by(self, change: Edit) -> Bool {
 // The ordinary tracks that an allowed edit leaves, in order.
 spec fn Lineup.tracks_after(self, change: Edit) -> [Track] {
   if change is :add(track, place) { return @with_track(track, place) }
-  track = @track(change.subject()) else return @tracks
+  subject = change.subject() else return @tracks
+  track = @track(subject) else return @tracks
   at = @tracks.find_where(other => other.id == track.id)
   others = if at is some(i) { Lineup { ..self, tracks: @tracks.without(i) } } else { self }
   match change {

@@ -134,3 +134,32 @@ test "the old reasons come first, and then a bad time" {
   ) fails :already_on_air(9)
   expect around_news(16, :move(3, :at(15))) fails :bad_time(15)
 }
+
+// The same, for one edit after the show has been held from time 4 until 24.
+fn during_hold(now: Size, change: Edit) -> Text { timetable([(4, :hold(20)), (now, change)]) }
+
+test during_hold {
+  4, :hold(0)                  => "1:0-10 2:10-20 3:20-30"
+  9, :hold(0)                  => "1:5-15 2:15-25 3:25-35"
+  9, :hold(20)                 => "1:5-35 2:35-45 3:45-55"
+  9, :move(3, :next)           => "1:5-30 3:30-40 2:40-50"
+  9, :remove(1)                => "2:24-34 3:34-44"
+  9, :start(3)                 => "3:9-19 2:19-29"
+  9, :add(track(9, 3), :at(9)) => "9*:9-12 2:24-34 3:34-44"
+  9, :move(3, :at(20))         => "1:5-20 3*:20-30 2:30-40"
+  26, :hold(0)                 => "1:20-30 2:30-40 3:40-50"
+  26, :hold(1)                 => "1:20-31 2:31-41 3:41-51"
+  30, :hold(5)                 => "2:35-45 3:45-55"
+}
+
+test "a held song is still on the air" {
+  change = each(Edit.start(1), :move(1, :last), :move(2, :before(1)))
+  expect during_hold(each(4, 23, 24), change) fails :already_on_air(1)
+}
+
+test "a hold moves no fixed track, and runs down while one plays" {
+  expect around_news(12, :hold(2)) == "2:10-15 9*:15-18 3:18-28"
+  expect around_news(12, :hold(9)) == "2:10-15 9*:15-18 3:21-31"
+  expect around_news(10, :hold(5)) == "9*:15-18 2:18-28 3:28-38"
+  expect around_news(16, :hold(9)) == "9*:15-18 3:25-35"
+}

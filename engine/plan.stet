@@ -76,7 +76,7 @@ pub data Counts {
   played: Size = 0,
   silent: Size = 0,
 
-  // Blocks for which there was nothing to play, while a fixed track was waiting.
+  // Blocks for which there was nothing to play, during a hold or while a fixed track was waiting.
   dead_air: Size = 0,
 
   // Prepared blocks that were given up for ones needed earlier.
@@ -151,7 +151,7 @@ pub fn Plan.sheet(self) -> Sheet {
     none
   })
 
-  Sheet { dues, end: @order.end, fixed: @order.fixed }
+  Sheet { dues, hold_end: @order.hold.end, end: @order.end, fixed: @order.fixed }
 }
 
 // A sheet plays exactly the running order, for as long as the player goes on using it.
@@ -273,7 +273,8 @@ pub fn Plan.apply(edit self, revision: Revision) -> Bool {
   for edit buffer in @buffers {
     if buffer is :holds(cue, progress) {
       buffer = match current.new_entry_for(cue.block, cue.last_chance()) {
-        some(entry) if entry.end > @now => :holds(cue_for(entry, cue.block.index), progress)
+        some(entry) if entry.end > @now =>
+          :holds(cue_for(current.after, entry, cue.block.index), progress)
         else => released(progress)
       }
     }
@@ -283,10 +284,10 @@ pub fn Plan.apply(edit self, revision: Revision) -> Bool {
   true
 }
 
-fn cue_for(entry: Entry, index: Size) -> Cue {
+fn cue_for(order: RunningOrder, entry: Entry, index: Size) -> Cue {
   Cue {
     block: Block { track: entry.track.id, index },
-    due: entry.start + index,
+    due: order.due(entry, index),
     track_start: entry.start,
     track_end: entry.end,
     is_on_standby: entry.track.is_on_standby,
@@ -601,10 +602,13 @@ fn Plan.first_unheld(self) -> Cue? {
       if is_unheld(self, cue) and not is_cut_off(cue) { cue.due >= gap }
     }
 
-    if entry.start <= gap { return cue_for(entry, gap - entry.start) }
+    // A held song goes on when the hold ends, unless it's cut first.
+    begins = if @order.pause_in(entry) > 0 { min(@order.hold.end, entry.end) } else { entry.start }
+    if begins <= gap { return cue_for(@order, entry, @order.played_by(entry, gap)) }
 
-    // That's dead air. The loop only goes past a track that has a buffer, which bounds its passes.
-    gap = @first_gap(entry.start, none)
+    // That's dead air. The loop only goes past the hold, or a track that has a buffer, which bounds
+    // its passes.
+    gap = @first_gap(begins, none)
   }
 
   none
@@ -624,7 +628,7 @@ fn Plan.consider_opening(self, entry: Entry, outlook: Outlook, edit soonest: Cue
   }
 
   proof unheld_is_uncovered(self)
-  missing = cue_for(entry, @first_gap(entry.start, entry.track.id) - entry.start)
+  missing = cue_for(@order, entry, @first_gap(entry.start, entry.track.id) - entry.start)
   if missing.block.index >= entry.track.blocks or outlook.want(missing) == no_time { return }
   if soonest is some(other) and not outlook.is_wanted_sooner(missing, other) { return }
   soonest = missing

@@ -362,3 +362,35 @@ test "a slow edit starts no track over a fixed one, and moves none that has begu
   plan.advance_to(time)
   expect plan.apply(revision) == (time <= last_chance)
 }
+
+test "a held song keeps its buffers, and is loaded from the block where it stopped" {
+  var plan = plan_for([6, 2], 3)
+  _ = plan.load_all()
+  plan.advance_to(2)
+  blocks = each(1, 200, (1 << 32) - 1)
+  plan.make_edit(:hold(blocks))
+  expect plan.load_all() == [(1, 3), (1, 4)]
+  expect plan.sheet().source_at(1 + blocks) == :dead_air
+  expect plan.sheet().dues == [3 + blocks, 4 + blocks, 2 + blocks]
+  plan.advance_to(20 + blocks)
+  expect plan.counts == Counts { played: 5, silent: 3, dead_air: blocks }
+}
+
+test "a held song has no opening to protect, even on standby, and the next track is after it" {
+  var plan = plan_for([50, 50], 3, Openings { blocks: 2, lead: 1 })
+  plan.make_edit(:set_standby(1, true))
+  plan.advance_to(1)
+  plan.make_edit(:hold(100))
+  expect plan.load_all() == [(2, 0), (2, 1), (1, 1)]
+}
+
+test "a song that's held until a fixed time isn't read, and the hold is dead air around that track" {
+  var plan = plan_for([50, 1], 9)
+  plan.make_edit(news_at(5))
+  plan.advance_to(1)
+  plan.make_edit(:hold(10))
+  expect plan.load_all() == [(9, 0), (9, 1), (2, 0)]
+  plan.advance_to(each(1..=12))
+  plan.advance_to(20)
+  expect plan.counts == Counts { played: 3, silent: 1, dead_air: 8 }
+}

@@ -7,7 +7,9 @@ pub data Sheet {
   // For each buffer that's ready, the time at which it plays.
   dues: List<Size?> = [],
 
-  // The time at which the ordinary tracks run out, and the fixed ones, which may play after that.
+  // The ordinary tracks play from the end of any hold until they run out. The fixed ones may play
+  // before or after that too.
+  hold_end: Size = 0,
   end: Size = 0,
   fixed: Frozen<Lane> = Frozen.of(Lane.new([])),
 }
@@ -28,7 +30,7 @@ pub fn Sheet.source_at(self, time: Size) -> Source {
   claim terminates
 
   if @dues.find(time) is some(buffer) { return :buffer(buffer) }
-  if time < @end { return :silence }
-  entry = @fixed.remaining(time).first() else return :off_air
+  if @hold_end <= time < @end { return :silence }
+  entry = @fixed.remaining(time).first() else return if time < @end { :dead_air } else { :off_air }
   if entry.start <= time { :silence } else { :dead_air }
 }
