@@ -1,123 +1,17 @@
 // Plays whole shows that have the news at a fixed time, as a user of the package would.
 
 import sim
-import ../playout {
-  Block, Counts, Edit, Output, Player, Presenter, Refusal, Settings, Storage, Track,
+import ../playout { Block, Edit, Presenter, Settings, Storage, Track }
+import ./studio {
+  Logbook, LoggedStorage, Studio, broadcast, edit_at, heard, ready, rows, song, three_songs, try_at,
+  wait_for,
 }
 
-const block_time = 10ms
-const three_songs: List<Track> = [song(1), song(2), song(3)]
 const news = Track { id: 9, blocks: 30 }
-
-fn song(id: Int) -> Track { Track { id, blocks: 100 } }
-
-type Logbook {
-  // A read takes 15 ms, unless it's of this block or storage has jammed.
-  slow_block: Block? = none,
-  is_jammed: Bool = false,
-  reads: List<Block> = [],
-  heard: List<Output> = [],
-}
-
-locked port Studio = Logbook { begin_read, jam, hear, reads, outputs }
-
-// Returns how long the read takes.
-fn Logbook.begin_read(edit self, block: Block) -> Duration {
-  @reads.push(block)
-  if @is_jammed { forever } else if @slow_block == block { 600ms } else { 15ms }
-}
-
-fn Logbook.jam(edit self) { @is_jammed = true }
-
-fn Logbook.hear(edit self, output: Output) { @heard.push(output) }
-
-fn Logbook.reads(self) -> List<Block> { @reads }
-
-fn Logbook.outputs(self) -> List<Output> { @heard }
-
-type LoggedStorage {}
-
-LoggedStorage is Storage {
-  fn read(self, block: Block, edit samples: [i16]) -> Storage.read {
-    if Timer.sleep(Studio.begin_read(block)) is not :woke { return :canceled }
-    samples.fill(1)
-    :done
-  }
-}
 
 with Studio = Logbook {}, Storage = LoggedStorage {}
 
-// Plays a show until it's off the air.
-fn broadcast(tracks: [Track], present: concurrent fn(Presenter)) -> Counts {
-  sim.set_max_delay(0ms)
-  playout.run(Settings {}, tracks, listen, present)
-}
-
-fn listen(edit player: Player) {
-  var out = [i16(9); 480]
-  loop {
-    output = player.next(edit out)
-    if out.any(sample => sample != Int(output is :audio(_))) { panic("the samples are wrong") }
-    if output is :off_air { return }
-    Studio.hear(output)
-    _ = Timer.sleep(block_time)
-  }
-}
-
-// Each run of times, with its track. A block that isn't the next of its track starts a new run, and
-// shows its index.
-fn heard() -> Text {
-  var runs = List<(Text, Int, Int)>()
-  outputs = Studio.outputs()
-  for time, output in outputs {
-    (name, follows) = match output {
-      :audio(block) if block.index == 0 => ("{block.track}", Output.off_air)
-      :audio(block) =>
-        ("{block.track}+{block.index}", :audio(Block { ..block, index: block.index - 1 }))
-      :silence => ("silent", output)
-      :dead_air | :off_air => ("dead", output)
-    }
-
-    if outputs.get(time - 1) == follows {
-      runs[runs.size - 1].2 = time
-    } else {
-      runs.push((name, time, time))
-    }
-  }
-
-  runs.map(((name, first, last)) => "{name}:{first}-{last}").join(" ")
-}
-
-// Waits until the block at this time is the next to play.
-fn wait_for(presenter: Presenter, time: Size) {
-  while presenter.status().now < time { _ = Timer.sleep(1ms) }
-}
-
-// Returns why the edit was refused, if it was.
-fn try_at(presenter: Presenter, time: Size, change: Edit) -> Refusal? {
-  wait_for(presenter, time)
-  made_at = presenter.apply(change) catch problem {
-    return if problem is Refusal(refusal) { refusal } else { panic("the show is over") }
-  }
-
-  if made_at != time { panic("the edit was late") }
-  none
-}
-
-fn edit_at(presenter: Presenter, time: Size, change: Edit) {
-  if try_at(presenter, time, change) is some(refusal) { panic("{refusal}") }
-}
-
 fn add_news(presenter: Presenter) { edit_at(presenter, 10, :add(news, :at(150))) }
-
-// Each track's id and start, whether it's fixed, and how many of its blocks are cut off.
-fn rows(presenter: Presenter) -> List<(Int, Int, Bool, Int)> {
-  presenter.status().tracks.map(it => (it.track.id, Int(it.start), it.is_fixed, Int(it.cut_off)))
-}
-
-fn ready(presenter: Presenter, id: Int) -> Size? {
-  presenter.status().tracks.first_where(it => it.track.id == id)?.ready
-}
 
 test "the news cuts the song before it, and what's cut off is never read" {
   counts = broadcast(three_songs, presenter => {
