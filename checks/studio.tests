@@ -44,18 +44,18 @@ pub LoggedStorage is Storage {
   }
 }
 
-// Plays a show until it's off the air.
-pub fn broadcast(tracks: [Track], present: concurrent fn(Presenter)) -> Counts {
+// Plays a show until it's off the air, but for at least this many blocks.
+pub fn broadcast(tracks: [Track], present: concurrent fn(Presenter), at_least: Size = 0) -> Counts {
   sim.set_max_delay(0ms)
-  playout.run(Settings {}, tracks, listen, present)
+  playout.run(Settings {}, tracks, (edit player) => listen(edit player, at_least), present)
 }
 
-fn listen(edit player: Player) {
+fn listen(edit player: Player, at_least: Size) {
   var out = [i16(9); 480]
   loop {
     output = player.next(edit out)
     if out.any(sample => sample != Int(output is :audio(_))) { panic("the samples are wrong") }
-    if output is :off_air { return }
+    if output is :off_air and player.now() > at_least { return }
     Studio.hear(output)
     _ = Timer.sleep(block_time)
   }
@@ -67,19 +67,19 @@ pub fn heard() -> Text {
   var runs = List<(Text, Int, Int)>()
   outputs = Studio.outputs()
   for time, output in outputs {
+    previous = outputs.get(time - 1)
     (name, follows) = match output {
-      :audio(block) if block.index == 0 => ("{block.track}", Output.off_air)
-      :audio(block) =>
-        ("{block.track}+{block.index}", :audio(Block { ..block, index: block.index - 1 }))
-      :silence => ("silent", output)
-      :dead_air | :off_air => ("dead", output)
+      :audio(block) if block.index == 0 => ("{block.track}", false)
+      :audio(block) => (
+        "{block.track}+{block.index}",
+        previous == :audio(Block { ..block, index: block.index - 1 }),
+      )
+      :silence => ("silent", previous == output)
+      :dead_air => ("dead", previous == output)
+      :off_air => ("off", previous == output)
     }
 
-    if outputs.get(time - 1) == follows {
-      runs[runs.size - 1].2 = time
-    } else {
-      runs.push((name, time, time))
-    }
+    if follows { runs[runs.size - 1].2 = time } else { runs.push((name, time, time)) }
   }
 
   runs.map(((name, first, last)) => "{name}:{first}-{last}").join(" ")

@@ -1,0 +1,116 @@
+// Plays whole shows that are held for a spoken link, as a user of the package would.
+
+import ../playout { Counts, Edit, Presenter, Storage, Track }
+import ./studio {
+  Logbook, LoggedStorage, Studio, broadcast, edit_at, heard, ready, rows, song, three_songs, try_at,
+  wait_for,
+}
+
+const news = Track { id: 9, blocks: 30 }
+
+with Studio = Logbook {}, Storage = LoggedStorage {}
+
+// Plays three songs, and makes each edit at its time.
+fn broadcast_with(edits: [(Size, Edit)]) -> Counts {
+  broadcast(three_songs, presenter => {
+    for (time, change) in edits { edit_at(presenter, time, change) }
+  })
+}
+
+fn starts(presenter: Presenter) -> List<Int> { rows(presenter).map(row => row.1) }
+
+test "a held song goes on where it stopped, and the show carries on that much later" {
+  counts = broadcast(three_songs, presenter => {
+    edit_at(presenter, 50, :hold(30))
+    wait_for(presenter, 60)
+    expect presenter.status().hold_left == 20 and starts(presenter) == [30, 130, 230]
+    expect ready(presenter, 1) == 40 and ready(presenter, 2) == 8
+    wait_for(presenter, 90)
+    expect presenter.status().hold_left == 0 and starts(presenter) == [30, 130, 230]
+  })
+
+  expect heard() == "1:0-49 dead:50-79 1+50:80-129 2:130-229 3:230-329"
+  expect (counts.played, counts.silent, counts.dead_air) == (300, 0, 30)
+}
+
+test "a hold of 0 ends a hold, and otherwise changes nothing" {
+  counts = broadcast_with([(50, :hold(1000)), (70, :hold(0)), (90, :hold(0))])
+  expect heard() == "1:0-49 dead:50-69 1+50:70-119 2:120-219 3:220-319"
+  expect counts.dead_air == 20
+}
+
+test "a new hold replaces what's left of the one before" {
+  counts = broadcast_with([(50, :hold(30)), (70, :hold(30))])
+  expect heard() == "1:0-49 dead:50-99 1+50:100-149 2:150-249 3:250-349"
+  expect counts.dead_air == 50
+}
+
+test "between two songs, the hold comes before whichever is first" {
+  _ = broadcast_with([(100, :hold(30)), (110, :move(3, :next))])
+  expect heard() == "1:0-99 dead:100-129 3:130-229 2:230-329"
+}
+
+test "a held song is still on the air, and the next track is the one after it" {
+  _ = broadcast(three_songs, presenter => {
+    edit_at(presenter, 50, :hold(100))
+    for change in [Edit.move(1, :last), :start(1)] {
+      expect try_at(presenter, 60, change) == :already_on_air(1)
+    }
+
+    edit_at(presenter, 60, :add(Track { id: 4, blocks: 20 }, :next))
+    wait_for(presenter, 100)
+    expect ready(presenter, 1) == 40 and ready(presenter, 4) == 8
+  })
+
+  expect heard() == "1:0-49 dead:50-149 1+50:150-199 4:200-219 2:220-319 3:320-419"
+}
+
+test "removing the held song leaves the hold running" {
+  _ = broadcast_with([(50, :hold(100)), (60, :remove(1))])
+  expect heard() == "1:0-49 dead:50-149 2:150-249 3:250-349"
+}
+
+test "starting a track ends the hold, and drops the held song" {
+  counts = broadcast_with([(50, :hold(100)), (70, :start(2))])
+  expect heard() == "1:0-49 dead:50-69 2:70-169 3:170-269"
+  expect counts.dead_air == 20
+}
+
+test "a hold runs down while the show is off the air" {
+  counts = broadcast([song(1)], presenter => {
+    edit_at(presenter, 110, :hold(30))
+    edit_at(presenter, 120, :add(song(2), :last))
+  }, at_least: 140)
+
+  expect heard() == "1:0-99 off:100-119 dead:120-139 2:140-239"
+  expect (counts.played, counts.silent, counts.dead_air) == (200, 0, 20)
+}
+
+test "a hold before the news takes its time from the song that's cut" {
+  _ = broadcast_with([(10, :add(news, :at(150))), (50, :hold(30))])
+  expect heard() == "1:0-49 dead:50-79 1+50:80-129 2:130-149 9:150-179 3:180-279"
+}
+
+test "the news is on time during a hold, and cuts the held song" {
+  counts = broadcast(three_songs, presenter => {
+    edit_at(presenter, 10, :add(news, :at(150)))
+    edit_at(presenter, 50, :hold(250))
+    expect rows(presenter)
+      == [(1, 250, false, 50), (9, 150, true, 0), (2, 300, false, 0), (3, 400, false, 0)]
+    wait_for(presenter, 200)
+    expect presenter.status().hold_left == 100 and starts(presenter) == [300, 400]
+  })
+
+  expect heard() == "1:0-49 dead:50-149 9:150-179 dead:180-299 2:300-399 3:400-499"
+  expect (counts.played, counts.silent, counts.dead_air) == (280, 0, 220)
+}
+
+test "ending the longest hold before the news undoes the held song's cut" {
+  _ = broadcast_with([(10, :add(news, :at(150))), (50, :hold((1 << 32) - 1)), (51, :hold(0))])
+  expect heard() == "1:0-49 dead:50-50 1+50:51-100 2:101-149 9:150-179 3:180-279"
+}
+
+test "a hold doesn't stop the news once it's on the air" {
+  _ = broadcast_with([(10, :add(news, :at(150))), (160, :hold(30))])
+  expect heard() == "1:0-99 2:100-149 9:150-179 dead:180-189 3:190-289"
+}
