@@ -143,9 +143,10 @@ pub fn edit_order(change: Edit) -> Size fails Refusal | Canceled {
   fail Canceled {}
 }
 
-// A start that comes late may push a track past a fixed time, and then has to be laid out again.
-// Among short tracks that would happen every time. So this lays it out for a time that's still to
-// come, allowing twice as long as the last try took, and waits for that.
+// A start or a hold that comes late may push a track past a fixed time, and then has to be laid out
+// again. Among short tracks, or for a hold that lasts beyond that time, that would happen on every
+// try. So this lays it out for a time that's still to come, allowing twice as long as the last try
+// took, and waits for that.
 fn try_ahead(late: Revision) -> Size? {
   plan = Desk.current_plan()
   if not late.is_crowded_out(plan.now) { return none }

@@ -435,8 +435,8 @@ fn find_in(entries: [Entry], id: Int) -> Entry? {
 }
 
 // Returns the revision to apply once the clock has moved on to `time`, or none if it has to be
-// worked out again. One that starts a track at once has its order delayed, since laying that out
-// again would take as long as before.
+// worked out again. One that starts a track or a hold at once has that delayed, since laying the
+// order out again would take as long as before.
 pub fn Revision.brought_up_to(self, time: Size) -> Revision? {
   claim (result is not none) == @is_good_at(time)
   claim if result is some(current) {
@@ -447,17 +447,31 @@ pub fn Revision.brought_up_to(self, time: Size) -> Revision? {
   if @change.fixed_time() is some(fixed_for) and fixed_for < time { return none }
   if @is_crowded_out(time) { return none }
   proof stays_allowed(self, time)
-  after = if @starts_afresh() { @after.delayed(time - @now) } else { @after }
+  after = if @starts_afresh() {
+    @after.delayed(time - @now)
+  } else if @change is :hold(_) {
+    // The song has played on, so it stops at a later block. It still ends at the same time.
+    RunningOrder { ..@after, hold: @after.hold.later(time - @now) }
+  } else {
+    @after
+  }
+
   Revision { ..self, now: time, after }
 }
 
 // Whether the ordinary tracks take their times from the moment at which the edit is made.
-fn Revision.starts_afresh(self) -> Bool { @after.start == @after.hold.end }
+fn Revision.starts_afresh(self) -> Bool {
+  if @change is not :hold(_) { return @after.start == @after.hold.end }
+  @after.start == @after.hold.start or @now < @before.hold.end
+}
 
-// Whether making it this late would move a hold, or push an ordinary track as far as a fixed time.
+// Whether making it this late would push an ordinary track as far as a fixed time, or move a hold
+// that lasts beyond one.
 pub fn Revision.is_crowded_out(self, time: Size) -> Bool {
-  if @change is :hold(_) { return time > @now }
-  @starts_afresh() and not @after.can_start_later(time - @now)
+  if time <= @now { return false }
+  late = time - @now
+  (@change is :hold(_) and @after.hold.end + late > @after.first_fixed_time())
+    or (@starts_afresh() and not @after.can_start_later(late))
 }
 
 // Returns how many tracks have finished by this time, whether the one after them has begun, and

@@ -394,3 +394,58 @@ test "a song that's held until a fixed time isn't read, and the hold is dead air
   plan.advance_to(20)
   expect plan.counts == Counts { played: 3, silent: 1, dead_air: 8 }
 }
+
+// The index of track 1's block that plays at each of the next few times, or -1 if none does.
+fn Plan.next_indexes(self) -> List<Int> {
+  List.filled_by(5, wait => match @sheet().source_at(@now + wait) {
+    :buffer(position) if @buffers[position] is :holds(cue, _) => Int(cue.block.index)
+    else => -1
+  })
+}
+
+test "a slow hold stops the song at the block that it has got to, and lasts in full" {
+  var plan = plan_for([20, 5], 20)
+  _ = plan.load_all()
+  plan.advance_to(1)
+  revision = plan.revise(:hold(3))
+  time = each(1..=18)
+  plan.advance_to(time)
+  expect plan.apply(revision) and plan.next_indexes() == [-1, -1, -1, time, time + 1]
+  expect plan.order.end == 28
+}
+
+test "a slow hold that replaces another goes on from the block where that one stopped" {
+  var plan = plan_for([20, 5], 20)
+  _ = plan.load_all()
+  plan.advance_to(4)
+  plan.make_edit(:hold(10))
+  (blocks, expected) = each((0, [4, 5, 6, 7, 8]), (2, [-1, -1, 4, 5, 6]))
+  revision = plan.revise(:hold(blocks))
+  time = each(4..=15)
+  plan.advance_to(time)
+  expect plan.apply(revision) == (time < 14)
+  if time < 14 {
+    expect plan.next_indexes() == expected and plan.order.end == time + blocks + 21
+  }
+}
+
+test "another slow edit leaves the hold's end where it was" {
+  var plan = plan_for([20, 5], 20)
+  _ = plan.load_all()
+  plan.advance_to(4)
+  plan.make_edit(:hold(10))
+  revision = plan.revise(:remove(2))
+  plan.advance_to(12)
+  expect plan.apply(revision) and plan.next_indexes() == [-1, -1, 4, 5, 6]
+}
+
+test "a slow hold is worked out again if it would last beyond a fixed time" {
+  var plan = plan_for([50, 10], 3)
+  plan.make_edit(news_at(15))
+  plan.advance_to(1)
+  revision = plan.revise(:hold(10))
+  time = each(1..=9)
+  plan.advance_to(time)
+  expect plan.apply(revision) == (time <= 5)
+  expect plan.times() == [(1, 0, 15), (2, 17, 27), (9, 15, 17)]
+}
