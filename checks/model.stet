@@ -205,3 +205,8 @@ pub fn draw_timed_edit(below: fn(Int) -> Int, longest: Int, now: Int) -> Edit {
     else => change
   }
 }
+
+// Draws a hold, which is often of no blocks, and may outlast a track.
+pub fn draw_hold(below: fn(Int) -> Int, longest: Int) -> Edit {
+  :hold(if below(4) == 0 { 0 } else { below(1 + below(2 * longest)) })
+}

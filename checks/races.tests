@@ -40,3 +40,12 @@ test "fixed tracks keep their times, whichever thread goes first" (seed: u16) {
   expect simulate(only: [], () => Trial { ..trial(seed, 30), fixes_times: true }.run()).problems
     == []
 }
+
+test "held songs go on where they stopped, whichever thread goes first" (
+  seed: u16,
+  fixes_times: Bool,
+) {
+  sim.set_max_delay(0ms)
+  held = Trial { ..trial(seed, 30), fixes_times, holds: true }
+  expect simulate(only: [], () => held.run()).problems == []
+}

@@ -1,8 +1,8 @@
 // Runs random shows through a Plan, and judges its every decision by the plain model.
 
 import random
-import ./model { Model, draw_edit, draw_timed_edit }
-import ../engine/order { Block, Edit, RunningOrder }
+import ./model { Booking, Model, draw_edit, draw_hold, draw_timed_edit }
+import ../engine/order { Block, Edit, RunningOrder, Track }
 import ../engine/plan { Counts, Job, Openings, Plan }
 
 // What the model believes of a buffer. One that's being read for nothing has no block.
@@ -34,12 +34,19 @@ type Judge {
   // How many blocks the player has asked for.
   now: Size = 0,
   fixes_times: Bool,
+  holds: Bool,
 }
 
 // Cut-off blocks outside an opening are needed from this far ahead, which is after all the others.
 const after_all = 1_000_000
 
-fn Judge.new(buffers: Int, loaders: Int, openings: Openings, fixes_times: Bool) -> Judge {
+fn Judge.new(
+  buffers: Int,
+  loaders: Int,
+  openings: Openings,
+  fixes_times: Bool,
+  holds: Bool,
+) -> Judge {
   Judge {
     plan: Plan.new(RunningOrder.new([]), buffers, loaders, openings),
     model: Model { tracks: [] },
@@ -48,6 +55,7 @@ fn Judge.new(buffers: Int, loaders: Int, openings: Openings, fixes_times: Bool) 
     openings,
     counts: Counts {},
     fixes_times,
+    holds,
   }
 }
 
@@ -154,9 +162,10 @@ fn Judge.play(edit self, blocks: Size) {
   @plan.advance_to(@now)
 }
 
-// Plays `delay` blocks while an edit is being worked out. The work is only wasted if a track begins
-// or ends meanwhile, the edit would now be refused, or a fixed track would come earlier among the
-// others. Otherwise the result is as if the edit had taken no time.
+// Plays `delay` blocks while an edit is being worked out. The work is only wasted if a track or a
+// hold begins or ends meanwhile, the edit would now be refused, a fixed track would come earlier
+// among the others, or a late hold would last beyond a fixed time. Otherwise the result is as if
+// the edit had taken no time.
 fn Judge.make_edit(edit self, change: Edit, delay: Size) {
   revision = @plan.revise(change) catch refusal {
     expect @model.refusal(change) == refusal
@@ -164,12 +173,16 @@ fn Judge.make_edit(edit self, change: Edit, delay: Size) {
   }
 
   expect @model.refusal(change) is none
-  before = (copy @model.tracks, copy @model.fixed, @model.on_air(), @starts_after(change))
+  before = (@lineup(), @starts_after(change))
   @play(delay)
-  is_current =
-    (copy @model.tracks, copy @model.fixed, @model.on_air(), @starts_after(change)) == before
+  overruns = change is :hold(blocks) and @model.fixed.any(booking => booking.time < @now + blocks)
+  is_current = (@lineup(), @starts_after(change)) == before and not (delay > 0 and overruns)
   expect @plan.apply(revision) == is_current
   if is_current { expect @model.apply(change) }
+}
+
+fn Judge.lineup(self) -> (List<Track>, List<Booking>, Int?, Bool) {
+  (@model.tracks, @model.fixed, @model.on_air(), @model.hold_left > 0)
 }
 
 // The first blocks that would be heard after this edit, in order, or none if it would be refused.
@@ -200,13 +213,19 @@ fn Judge.compare(edit self) {
 
   expect @plan.counts == @counts
   expect max(@plan.order.off_air_time() - @plan.now, 0) == schedule.size
+  expect @plan.order.hold.left(@plan.now) == @model.hold_left
+  for entry in @plan.order.remaining(@plan.now) {
+    expect @plan.order.cut_off(entry) == cut_off.count(block => block.track == entry.track.id)
+  }
 }
 
 // Takes one random step: an edit, some playing, or the start or end of a job.
 fn Judge.step(edit self, edit rng: random.Rng, longest: Int, failures_in_8: Int = 1) {
   match rng.below(10) {
     0 | 1 => {
-      change = if @fixes_times {
+      change = if @holds and rng.below(4) == 0 {
+        draw_hold(n => rng.below(n), longest)
+      } else if @fixes_times {
         draw_timed_edit(n => rng.below(n), longest, @now)
       } else {
         draw_edit(n => rng.below(n), longest)
@@ -246,9 +265,10 @@ test "every decision follows the rules" (
   blocks: Few,
   lead: Few,
   fixes_times: Bool,
+  holds: Bool,
 ) {
   var rng = random.new(seed)
-  var judge = Judge.new(buffers, loaders, Openings { blocks, lead }, fixes_times)
+  var judge = Judge.new(buffers, loaders, Openings { blocks, lead }, fixes_times, holds)
   for _ in 0..200 { judge.step(edit rng, 9) }
 }
 
@@ -259,9 +279,10 @@ test "the rules hold when most reads fail, among tracks that are long enough to 
   blocks: Few,
   lead: Few,
   fixes_times: Bool,
+  holds: Bool,
 ) {
   var rng = random.new(seed)
-  var judge = Judge.new(buffers, loaders, Openings { blocks, lead }, fixes_times)
+  var judge = Judge.new(buffers, loaders, Openings { blocks, lead }, fixes_times, holds)
   for _ in 0..300 { judge.step(edit rng, 40, failures_in_8: 6) }
 }
 
@@ -271,6 +292,7 @@ test "the rules hold with the most buffers, and openings as long as all of them"
     plan.max_buffers,
     4,
     Openings { blocks: each(4, 200), lead: each(0, 150) },
+    each(false, true),
     each(false, true),
   )
   for _ in 0..6 {
@@ -286,9 +308,10 @@ test "given time, what's about to play is held, and so is every opening that the
   blocks: Few,
   lead: Few,
   fixes_times: Bool,
+  holds: Bool,
 ) {
   var rng = random.new(seed)
-  var judge = Judge.new(buffers, loaders, Openings { blocks, lead }, fixes_times)
+  var judge = Judge.new(buffers, loaders, Openings { blocks, lead }, fixes_times, holds)
   for _ in 0..60 { judge.step(edit rng, 12) }
   judge.settle()
 
