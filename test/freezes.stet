@@ -38,6 +38,7 @@ fn main() -> u8 {
     ("the player freezes", Trial { ..brisk, player_freeze: 1ms }),
     ("the loaders crowd in", crowded),
     ("times are fixed", Trial { ..brisk, fixes_times: true, player_freeze: 200us }),
+    ("the show is held", Trial { ..brisk, fixes_times: true, holds: true, player_freeze: 200us }),
   ]
 
   var failures = 0

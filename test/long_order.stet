@@ -40,6 +40,15 @@ fn main() -> u8 {
       :add(Track { id: -1, blocks: 9 }, :at(100_000)),
       :start(7),
     ]),
+    edits_take_effect(long_order(), [
+      :add(Track { id: -1, blocks: 9 }, :at(100_000)),
+      :hold(1000),
+      :hold((1 << 32) - 1),
+      :remove(0),
+      :move(7, :next),
+      :hold(0),
+    ]),
+    applies_quickly(:hold(9)),
     applies_quickly(:remove(0)),
     applies_quickly(:move(1, :last)),
   ]
