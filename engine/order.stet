@@ -263,8 +263,10 @@ fn lay_out(
       and every i, other in fixed { (i < passed) == (other.end <= time) }
 
     // A song that's on the air pauses for the hold, and any other waits for it to end.
-    pause = if time < hold.start { hold.end - hold.start } else { 0 }
-    if time >= hold.start { time = max(time, hold.end) }
+    var pause = 0
+    if time < hold.end {
+      if time < hold.start { pause = hold.end - hold.start } else { time = hold.end }
+    }
 
     spec turn = time
     while fixed.get(passed) is some(due) and due.start <= time {
