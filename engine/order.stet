@@ -85,7 +85,7 @@ pub Refusal is Shown {
 pub data Entry { track: Track, start: Size, end: Size }
 
 // The times at which no ordinary track plays. If the show isn't held, these two are equal.
-pub data Hold { start: Size, end: Size }
+pub data Hold { start: Size, end: Size } where start <= end
 
 // How many of its blocks are still to come at this time.
 pub fn Hold.left(self, now: Size) -> Size { max(@end - now, 0) }
@@ -131,8 +131,11 @@ pub type RunningOrder {
   // How many edits led to this order. That tells a show's orders apart without comparing them.
   pub readonly edition: Size,
 }
-  // Ordinary tracks play back to back, in the time that the fixed ones leave.
-  claim is_laid_out(@ordinary_entries(), @fixed.entries, @start, @end)
+  // Ordinary tracks play back to back, in the time that the hold and the fixed ones leave.
+  claim is_laid_out(@ordinary_entries(), @fixed.entries, @hold, @start, @end)
+
+  // If any of them plays before the hold, that's a single song, which hadn't finished.
+  claim leads_up_to(@hold, @start, tracks_of(@ordinary_entries()), @fixed.entries)
 
   // Fixed tracks are never cut, and never overlap.
   claim is_timetable(@fixed.entries)
@@ -162,17 +165,24 @@ fn RunningOrder.first_fixed_time(self) -> Int { @fixed.entries.first()?.start el
 // Returns how long the hold stops this track for. That's 0 unless it's the song that was on the
 // air.
 pub fn RunningOrder.pause_in(self, entry: Entry) -> Size {
-  if @start <= entry.start < @hold.start { @hold.end - @hold.start } else { 0 }
+  claim result == @blocks_held(entry, @hold.end)
+
+  if entry.start == @start and @start < @hold.start { @hold.end - @hold.start } else { 0 }
 }
 
 // Returns how many of this track's blocks play before a time that's no later than its end.
 pub fn RunningOrder.played_by(self, entry: Entry, time: Size) -> Size {
+  claim result == @blocks_before(entry, time)
+
   paused = min(max(time - @hold.start, 0), @pause_in(entry))
   max(time - entry.start - paused, 0)
 }
 
 // Returns the time at which this block of a track plays, or would if the track weren't cut.
 pub fn RunningOrder.due(self, entry: Entry, index: Size) -> Size {
+  claim result == @time_of(entry, index)
+  claim @blocks_before(entry, result) == index and @blocks_before(entry, result + 1) == index + 1
+
   unheld = entry.start + index
   if unheld < @hold.start { unheld } else { unheld + @pause_in(entry) }
 }
@@ -200,6 +210,8 @@ fn RunningOrder.delayed(self, blocks: Size) -> RunningOrder {
     and result.ordinary == @ordinary
     and result.fixed == @fixed
     and result.start == @start + blocks
+    and result.hold.start == @hold.start + blocks
+    and result.hold.end == @hold.end + blocks
     and result.edition == @edition
 
   limit = @first_fixed_time()
@@ -208,20 +220,31 @@ fn RunningOrder.delayed(self, blocks: Size) -> RunningOrder {
     none => @end + blocks
   }
 
-  proof delay_keeps_layout(self, blocks, end)
-  RunningOrder {
-    ..self,
-    delay: @delay + blocks,
-    start: @start + blocks,
-    end,
-    hold: @hold.later(blocks),
-  }
+  hold = @hold.later(blocks)
+  proof delay_keeps_layout(self, blocks, hold, end)
+  RunningOrder { ..self, delay: @delay + blocks, start: @start + blocks, end, hold }
+}
+
+// Returns the order with the song on the air stopped this many blocks later. Its hold is just as
+// long, so no track's times change.
+fn RunningOrder.held_later(self, blocks: Size) -> RunningOrder {
+  proved require @start < @hold.start and @hold.end + blocks <= first_time(@fixed.entries)
+  proved require @hold.start + blocks - @start < @ordinary_entries()[0].track.blocks
+  claim identical(result, RunningOrder { ..self, hold: result.hold })
+  claim result.hold.start == @hold.start + blocks and result.hold.end == @hold.end + blocks
+
+  hold = @hold.later(blocks)
+  proof later_hold_keeps_layout(self, hold)
+  RunningOrder { ..self, hold }
 }
 
 pub fn RunningOrder.new(tracks: [Track]) -> RunningOrder fails Refusal {
   claim succeeds == has_distinct_ids(tracks)
   claim if succeeds {
-    tracks_of(result.entries()) == tracks and result.start == 0 and result.fixed.entries.is_empty()
+    tracks_of(result.entries()) == tracks
+      and result.start == 0
+      and result.fixed.entries.is_empty()
+      and result.hold.end == 0
   }
 
   var ids = Set<Int>()
@@ -249,18 +272,21 @@ fn lay_out(
 ) -> RunningOrder {
   proved require are_distinct(tracks, fixed) and is_timetable(fixed)
   proved require every entry in fixed { entry.end > start }
+  proved require leads_up_to(hold, start, tracks, fixed)
   claim tracks_of(result.ordinary_entries()) == tracks
     and result.fixed.entries == old fixed
     and result.start == start
+    and result.hold == hold
     and result.edition == edition
 
   var entries = List<Entry>(), time = start, passed = 0
   entries.reserve(tracks.size)
   for at, track in tracks {
     invariant entries.size == at and every i in 0..at { entries[i].track == tracks[i] }
-    invariant is_laid_out(entries, fixed, start, time)
-    invariant passed <= fixed.size
-      and every i, other in fixed { (i < passed) == (other.end <= time) }
+    invariant is_laid_out(entries, fixed, hold, start, time)
+    invariant passed <= fixed.size and every i in 0..passed { fixed[i].end <= time }
+
+    spec turn = time
 
     // A song that's on the air pauses for the hold, and any other waits for it to end.
     var pause = 0
@@ -268,11 +294,10 @@ fn lay_out(
       if time < hold.start { pause = hold.end - hold.start } else { time = hold.end }
     }
 
-    spec turn = time
+    spec from = time
     while fixed.get(passed) is some(due) and due.start <= time {
-      invariant passed <= fixed.size
-        and every i, other in fixed { (i < passed) == (other.end <= time) }
-      invariant turn <= time and is_taken(fixed, turn, time)
+      invariant passed <= fixed.size and every i in 0..passed { fixed[i].end <= time }
+      invariant from <= time and is_taken(fixed, from, time)
 
       time = max(time, due.end)
       passed += 1
@@ -281,7 +306,7 @@ fn lay_out(
     uncut = time + pause + track.blocks
     end = if fixed.get(passed) is some(next) { min(uncut, next.start) } else { uncut }
     entry = Entry { track, start: time, end }
-    proof lays_out_one_more(entries, fixed, start, turn, entry)
+    proof lays_out_one_more(entries, fixed, hold, start, turn, entry)
     entries.push(entry)
     time = end
   }
@@ -358,22 +383,34 @@ pub fn RunningOrder.off_air_time(self) -> Size {
 
 // Returns how many blocks are dead air, from one time up to another.
 pub fn RunningOrder.dead_air(self, from: Size, to: Size) -> Size {
-  proved require @start <= from <= to
+  proved require @hold.start <= from <= to
   claim result == @dead_air_count(from, to)
 
+  proof dead_air_adds_up(self, from, to, @off_air_time())
   held = @unfixed_count(from, min(to, min(@hold.end, @end)))
   held + @unfixed_count(max(from, @end), min(to, @off_air_time()))
 }
 
 // Returns how many blocks no fixed track has, from one time up to another.
 fn RunningOrder.unfixed_count(self, from: Size, to: Size) -> Size {
+  claim result == free_count(@fixed.entries, from, to)
+
   var count = 0, time = from
-  for entry in @fixed.remaining(from) {
+  waiting = @fixed.remaining(from)
+  for at, entry in waiting {
+    invariant time >= from and every i, other in @fixed.entries {
+      (i < @fixed.entries.size - waiting.size + at) == (other.end <= time)
+    }
+
+    invariant count == free_count(@fixed.entries, from, min(time, to))
+
     if entry.start >= to { break }
+    proof counts_up_to_its_end(@fixed.entries, from, time, to, entry)
     count += max(entry.start - time, 0)
     time = entry.end
   }
 
+  proof counts_alike(@fixed.entries, from, time, to, true)
   count + max(to - time, 0)
 }
 
@@ -410,6 +447,7 @@ pub type Revision {
   // The new entry of the track that the edit is about, as it was laid out.
   subject: Entry?,
 }
+  claim @before.hold.start <= @now
   claim @before.lineup_at(@now).allows(@change, @now) and is_edited(@before, @now, @change, @after)
   claim match @subject {
     some(entry) => entry.track.id == @change.subject()
@@ -418,6 +456,7 @@ pub type Revision {
   }
 
 pub fn Revision.new(take before: RunningOrder, now: Size, change: Edit) -> Revision fails Refusal {
+  proved require before.hold.start <= now
   claim succeeds == before.lineup_at(now).allows(change, now)
   claim if succeeds {
     result.before == before and result.now == now and result.change == change
@@ -448,12 +487,13 @@ pub fn Revision.brought_up_to(self, time: Size) -> Revision? {
   if time < @now or @before.progress_at(time) != @before.progress_at(@now) { return none }
   if @change.fixed_time() is some(fixed_for) and fixed_for < time { return none }
   if @is_crowded_out(time) { return none }
+  if time == @now { return self }
   proof stays_allowed(self, time)
+  proof song_moves_on_unless_held(@before, @now, time)
   after = if @starts_afresh() {
     @after.delayed(time - @now)
   } else if @change is :hold(_) {
-    // The song has played on, so it stops at a later block. It still ends at the same time.
-    RunningOrder { ..@after, hold: @after.hold.later(time - @now) }
+    @after.held_later(time - @now)
   } else {
     @after
   }
@@ -495,7 +535,7 @@ pub fn Revision.new_entry_for(self, block: Block, time: Size) -> Entry? {
     some(entry) => @after.entries().has(entry)
       and entry.track.id == block.track
       and block.index < entry.track.blocks
-      and entry.start + block.index >= @now
+      and @after.time_of(entry, block.index) >= @now
     none => every entry in @after.entries() { entry.track.id != block.track }
   }
 
@@ -547,6 +587,7 @@ fn RunningOrder.edited(self, now: Size, change: Edit) -> RunningOrder fails Refu
   proof lineup_is_sound(self, now)
   prove draft.lineup() == @lineup_at(now)
   draft.apply(change)
+  proof plays_on_until_the_hold(self, now, change)
   hold = Hold { start: now, end: now + draft.hold_left }
   lay_out(draft.tracks, now - draft.played, hold, take draft.fixed, @edition + 1)
 }
@@ -555,13 +596,15 @@ fn RunningOrder.edited(self, now: Size, change: Edit) -> RunningOrder fails Refu
 pub proof fn edits_do_no_harm(before: RunningOrder, now: Size, change: Edit, after: RunningOrder) {
   require before.lineup_at(now).allows(change, now) and is_edited(before, now, change, after)
 
-  // Listeners never hear a song jump, and it's only dropped if it's removed or another is started.
+  // Listeners never hear a song jump, even across a hold, and it's only dropped if it's removed or
+  // another is started.
   claim every playing in before.entries() {
     not (playing.start < now < playing.end)
       or change is :start(_)
       or change == :remove(playing.track.id)
       or any entry in after.entries() {
-        entry.track.id == playing.track.id and entry.start == playing.start
+        entry.track.id == playing.track.id
+          and after.blocks_before(entry, now) == before.blocks_before(playing, now)
       }
   }
 
@@ -584,6 +627,28 @@ pub proof fn edits_do_no_harm(before: RunningOrder, now: Size, change: Edit, aft
   keeps_times(before, now, change, after)
 }
 
+// Between edits, each track goes through its blocks one by one from the first, and moves on only as
+// they play. Nothing stops one but the hold, and that stops every ordinary track and no fixed one.
+pub proof fn holds_skip_nothing(order: RunningOrder, time: Size) {
+  claim every entry in order.entries() {
+    order.blocks_before(entry, entry.start) == 0
+      and (time >= entry.end
+        or order.blocks_before(entry, time + 1)
+          == order.blocks_before(entry, time) + Int(order.plays_at(entry, time)))
+  }
+
+  claim every entry in order.ordinary_entries() {
+    order.plays_at(entry, time)
+      == (entry.start <= time < entry.end and not (order.hold.start <= time < order.hold.end))
+  }
+
+  claim every entry in order.fixed.entries {
+    order.plays_at(entry, time) == (entry.start <= time < entry.end)
+  }
+
+  only_the_song_is_held(order)
+}
+
 // The unfinished tracks during an edit. `played` is how many blocks of the first ordinary one have
 // played. A draft is thrown away if the edit is refused.
 type Draft { tracks: List<Track>, played: Size, hold_left: Size, fixed: List<Entry>, now: Size }
@@ -601,6 +666,7 @@ fn Draft.apply(edit self, change: Edit) fails Refusal {
     @played == if before.is_cut_by(change) { 0 } else { old @played }
   }
 
+  claim if succeeds { @hold_left == hold_after(old @hold_left, change) }
   claim if succeeds { @lineup().is_sound(@now) and @now == old @now }
 
   match change {
@@ -711,43 +777,88 @@ spec fn is_timetable(fixed: [Entry]) -> Bool {
 }
 
 // Whether these ordinary tracks take their turns from `start`, and run out at `end`.
-spec fn is_laid_out(entries: [Entry], fixed: [Entry], start: Int, end: Int) -> Bool {
+spec fn is_laid_out(entries: [Entry], fixed: [Entry], hold: Hold, start: Int, end: Int) -> Bool {
   opaque
   is_in_time_order(entries)
     and start <= end
     and end == (if entries.size > 0 { entries[entries.size - 1].end } else { start })
     and every i, entry in entries {
-      fills_in(entry, if i == 0 { start } else { entries[i - 1].end }, fixed)
+      fills_in(entry, if i == 0 { start } else { entries[i - 1].end }, hold, fixed)
     }
 }
 
 // Whether an ordinary track whose turn comes at `turn` begins as soon as no fixed track is playing,
-// and plays until it ends or a fixed one begins.
-spec fn fills_in(entry: Entry, turn: Int, fixed: [Entry]) -> Bool {
-  turn <= entry.start < entry.end <= entry.start + entry.track.blocks
-    and is_taken(fixed, turn, entry.start)
+// and plays until it ends or a fixed one begins. If its turn comes before the hold, it lasts that
+// much longer. Otherwise it waits for the hold to end.
+spec fn fills_in(entry: Entry, turn: Int, hold: Hold, fixed: [Entry]) -> Bool {
+  from = if turn < hold.start { turn } else { max(turn, hold.end) }
+  length = entry.track.blocks + if turn < hold.start { hold.end - hold.start } else { 0 }
+  from <= entry.start < entry.end <= entry.start + length
+    and is_taken(fixed, from, entry.start)
     and every other in fixed { other.end <= entry.start or entry.end <= other.start }
-    and (entry.end == entry.start + entry.track.blocks
-      or any other in fixed { other.start == entry.end })
+    and (entry.end == entry.start + length or any other in fixed { other.start == entry.end })
+}
+
+// Whether the first track can fill any time from `start` to the hold, with a block to spare.
+spec fn leads_up_to(hold: Hold, start: Int, tracks: [Track], fixed: [Entry]) -> Bool {
+  start == hold.start
+    or (tracks.size > 0
+      and start < hold.start < start + tracks[0].blocks
+      and hold.start <= first_time(fixed))
+}
+
+// Whether this is the song that was on the air as the hold began.
+pub spec fn RunningOrder.is_paused(self, entry: Entry) -> Bool {
+  entry.start == @start and @start < @hold.start
+}
+
+// How many blocks of the hold have stopped this track by this time.
+pub spec fn RunningOrder.blocks_held(self, entry: Entry, time: Int) -> Int {
+  if @is_paused(entry) and time > @hold.start { min(time, @hold.end) - @hold.start } else { 0 }
+}
+
+// How many of this track's blocks play before this time, which is the index of its next one.
+pub spec fn RunningOrder.blocks_before(self, entry: Entry, time: Int) -> Int {
+  if time <= entry.start { 0 } else { time - entry.start - @blocks_held(entry, time) }
+}
+
+pub spec fn RunningOrder.time_of(self, entry: Entry, index: Int) -> Int {
+  stopped_at = @hold.start - entry.start
+  if @is_paused(entry) and index >= stopped_at {
+    @hold.end + index - stopped_at
+  } else {
+    entry.start + index
+  }
+}
+
+// Whether one of this track's blocks is due at this time.
+pub spec fn RunningOrder.plays_at(self, entry: Entry, time: Int) -> Bool {
+  entry.start <= time < entry.end and not (@is_paused(entry) and @hold.start <= time < @hold.end)
 }
 
 spec fn is_taken(entries: [Entry], from: Int, to: Int) -> Bool {
   every time in from..to { is_due(entries, time) }
 }
 
-// Whether one of these entries has a block that plays at this time.
+// Whether one of these entries is on the air at this time.
 pub spec fn is_due(entries: [Entry], time: Int) -> Bool {
   any entry in entries { entry.start <= time < entry.end }
 }
 
-// Whether no block is due at this time, though a track is still to come.
-pub spec fn is_dead_air(entries: [Entry], time: Int) -> Bool {
-  not is_due(entries, time) and any entry in entries { entry.start > time }
+// Whether no block is due at this time, though a track is left.
+pub spec fn RunningOrder.is_dead_air(self, time: Int) -> Bool {
+  every entry in @entries() { not @plays_at(entry, time) }
+    and any entry in @entries() { entry.end > time }
+}
+
+spec fn free_count(fixed: [Entry], from: Int, to: Int) -> Int {
+  opaque
+  range_list(from, max(from, to)).count(time => not is_due(fixed, time))
 }
 
 pub spec fn RunningOrder.dead_air_count(self, from: Int, to: Int) -> Int {
   opaque
-  range_list(from, to).count(time => is_dead_air(@entries(), time))
+  range_list(from, to).count(time => @is_dead_air(time))
 }
 
 // The ordinary tracks, with the times at which they play.
@@ -782,12 +893,26 @@ spec fn can_delay(entries: [Entry], delay: Int, limit: Int) -> Bool {
 // The same, for all of the tracks.
 pub spec fn RunningOrder.entries(self) -> [Entry] {
   // Each has a block that plays, and no two share an id or a time.
-  claim every entry in result { entry.start < entry.end <= entry.start + entry.track.blocks }
+  claim every entry in result {
+    entry.start < entry.end and @blocks_before(entry, entry.end) <= entry.track.blocks
+  }
+
   claim every a in result {
     every b in result {
       a == b or (a.track.id != b.track.id and (a.end <= b.start or b.end <= a.start))
     }
   }
+
+  // One that's paused began before all others, and has a block to go on with.
+  claim every entry in result {
+    if @is_paused(entry) {
+      @hold.start <= entry.end and @hold.start - entry.start < entry.track.blocks
+    } else {
+      @start == @hold.start or entry.start >= @hold.start
+    }
+  }
+
+  proof only_the_song_is_held(self)
 
   @ordinary_entries() + @fixed.entries
 }
@@ -797,9 +922,13 @@ pub spec fn starts_by(found: Entry?, entry: Entry) -> Bool {
   found is some(first) and first.start <= entry.start
 }
 
-// Whether a fixed track that's playing at the start is still playing this much later.
+// Whether, this much later, any hold still ends by the first fixed time, and any fixed track that's
+// playing at the start is still playing.
 spec fn RunningOrder.is_still_waiting(self, blocks: Int) -> Bool {
-  @start < first_time(@fixed.entries) or @start + blocks < @fixed.entries[0].end
+  limit = first_time(@fixed.entries)
+  @hold.end + blocks <= limit
+    or (@start == @hold.end
+      and (@start < limit or (@fixed.entries.size > 0 and @start + blocks < @fixed.entries[0].end)))
 }
 
 // Whether no ordinary track would be pushed as far as a fixed time by starting this much later.
@@ -809,24 +938,65 @@ spec fn RunningOrder.has_slack(self, blocks: Int) -> Bool {
 }
 
 // Whether `after` is what this edit makes of `before`, just before the block at `now` plays. An
-// ordinary track that stays on the air keeps its time, and otherwise the first has its turn at
-// once.
+// ordinary track that stays on the air keeps its place in its blocks, and otherwise the first has
+// its turn as soon as no hold is left.
 pub spec fn is_edited(before: RunningOrder, now: Size, change: Edit, after: RunningOrder) -> Bool {
   lineup = before.lineup_at(now)
-  plays_on = lineup.is_on_air and not lineup.is_cut_by(change)
+  left = hold_after(before.hold_at(now), change)
   after.edition == before.edition + 1
     and tracks_of(after.ordinary_entries()) == lineup.tracks_after(change)
     and after.fixed.entries == lineup.fixed_after(change)
-    and after.start == if plays_on { before.unfinished(now)[0].start } else { now }
+    and after.hold.start <= now
+    and after.hold_at(now) == left
+    and if lineup.plays_on(change) {
+      after.start < after.hold.start
+        and after.first_played(now) == before.blocks_before(before.unfinished(now)[0], now)
+    } else {
+      after.start == after.hold.start and (left > 0 or after.start == now)
+    }
 }
 
-// Whether an edit can be made at `time` as it was worked out. No track has begun or ended, no time
-// that it fixes has passed, and starting late pushes no track as far as a fixed one.
+// How many blocks of a hold an edit leaves.
+spec fn hold_after(left: Int, change: Edit) -> Int {
+  match change {
+    :hold(blocks) => blocks
+    :start(_) => 0
+    else => left
+  }
+}
+
+spec fn RunningOrder.hold_at(self, now: Int) -> Int {
+  if now < @hold.end { @hold.end - now } else { 0 }
+}
+
+// How many blocks the first track has played, if it was on the air as the hold began.
+spec fn RunningOrder.first_played(self, now: Int) -> Int {
+  @hold.start - @start + max(now - @hold.end, 0)
+}
+
+// Whether an edit can be made at `time` as it was worked out. No track or hold has begun or ended,
+// no time that it fixes has passed, a late hold ends by the first fixed time, and starting late
+// pushes no track as far as that.
 pub spec fn Revision.is_good_at(self, time: Size) -> Bool {
   time >= @now
     and @before.lineup_at(time) == @before.lineup_at(@now)
     and not (@change is :add(_, :at(at)) | :move(_, :at(at)) and at < time)
-    and (@after.start < @now or @after.has_slack(time - @now))
+    and (@before.hold_at(time) > 0) == (@before.hold_at(@now) > 0)
+    and not (@change is :hold(blocks)
+      and time > @now
+      and time + blocks > first_time(@after.fixed.entries))
+    and (not @is_timed_from_now() or @after.has_slack(time - @now))
+}
+
+// Whether the ordinary tracks would play later if the edit were made later.
+spec fn Revision.is_timed_from_now(self) -> Bool {
+  plays_on = @before.lineup_at(@now).plays_on(@change)
+  was_held = @before.hold_at(@now) > 0
+  match @change {
+    :start(_) => true
+    :hold(_) => was_held or not plays_on
+    else => not was_held and not plays_on
+  }
 }
 
 // The unfinished tracks of each kind at some moment, and whether the first of each has begun.
@@ -909,6 +1079,8 @@ spec fn Lineup.has_place(self, track: Track, place: Place, now: Int) -> Bool {
 spec fn Lineup.is_cut_by(self, change: Edit) -> Bool {
   change is :start(_) or (change is :remove(id) and @tracks.size > 0 and @tracks[0].id == id)
 }
+
+spec fn Lineup.plays_on(self, change: Edit) -> Bool { @is_on_air and not @is_cut_by(change) }
 
 // The ordinary tracks that an allowed edit leaves, in order.
 spec fn Lineup.tracks_after(self, change: Edit) -> [Track] {

@@ -4,8 +4,7 @@
 part proofs/plan
 
 import ./order {
-  Block, Edit, Entry, Refusal, Revision, RunningOrder, dead_air_is_between_fixed, is_dead_air,
-  is_edited,
+  Block, Edit, Entry, Refusal, Revision, RunningOrder, dead_air_is_between_fixed, is_edited,
 }
 import ./sheet { Sheet }
 
@@ -94,13 +93,11 @@ pub type Plan {
   loaders: LoaderCount,
   openings: Openings,
 } where buffers.size <= max_buffers
-  claim @order.start <= @now and @openings.lead >= @loaders
+  claim @order.hold.start <= @now and @openings.lead >= @loaders
 
   // Each buffer's block is still to come, and is down for its time in the order.
   claim every buffer in @buffers {
-    if buffer is :holds(cue, _) {
-      not has_passed(cue, @now) and is_in_order(cue, @order.entries())
-    }
+    if buffer is :holds(cue, _) { not has_passed(cue, @now) and is_in_order(cue, @order) }
   }
 
   // No two buffers hold the same block.
@@ -115,7 +112,7 @@ pub fn Plan.new(
   loaders: LoaderCount,
   openings: Openings,
 ) -> Plan {
-  proved require order.start == 0
+  proved require order.hold.end == 0
   claim result.order == order and result.now == 0 and result.loaders == loaders
   claim result.openings == Openings { ..openings, lead: max(openings.lead, loaders) }
   claim result.buffers == List.filled(buffers, Buffer.empty) and result.counts == Counts {}
@@ -135,6 +132,7 @@ pub fn Plan.sheet(self) -> Sheet {
   // The player is sent to every ready buffer whose block will play, and never to one that a loader
   // has.
   claim result.dues.size == @buffers.size
+    and result.hold_end == @order.hold.end
     and result.end == @order.end
     and result.fixed == @order.fixed
   claim every position, buffer in @buffers {
@@ -160,8 +158,8 @@ pub proof fn sheet_plays_the_order(plan: Plan, time: Size) {
 
   // A block that's due is played from a buffer that has it ready, or else is silence.
   claim every entry in plan.order.entries() {
-    if entry.start <= time < entry.end {
-      block = Block { track: entry.track.id, index: time - entry.start }
+    if plan.order.plays_at(entry, time) {
+      block = Block { track: entry.track.id, index: plan.order.blocks_before(entry, time) }
       match plan.sheet().source_at(time) {
         :buffer(position) => has_ready(plan.buffers[position], block)
         :silence => every buffer in plan.buffers { not has_ready(buffer, block) }
@@ -170,12 +168,12 @@ pub proof fn sheet_plays_the_order(plan: Plan, time: Size) {
     }
   }
 
-  // If no block is due, it's dead air while a track is waiting, and otherwise off the air.
-  claim (plan.sheet().source_at(time) == :dead_air) == is_dead_air(plan.order.entries(), time)
+  // If no block is due, it's dead air while a track is left, and otherwise off the air.
+  claim (plan.sheet().source_at(time) == :dead_air) == plan.order.is_dead_air(time)
   claim (plan.sheet().source_at(time) == :off_air)
     == every entry in plan.order.entries() { entry.end <= time }
 
-  dead_air_is_between_fixed(plan.order)
+  dead_air_is_between_fixed(plan.order, time)
 }
 
 // The blocks that are ready, whether or not they're cut off.
@@ -264,7 +262,7 @@ pub fn Plan.apply(edit self, revision: Revision) -> Bool {
   claim @buffers.size == old @buffers.size
   claim if result {
     every position, before in old @buffers {
-      follows_its_track(before, @buffers[position], @order.entries(), @now)
+      follows_its_track(before, @buffers[position], @order, @now)
     }
   }
 
@@ -620,11 +618,13 @@ fn Plan.consider_opening(self, entry: Entry, outlook: Outlook, edit soonest: Cue
   proved require if soonest is some(cue) { is_unheld(self, cue) }
   claim soonest == old soonest
     or (soonest is some(cue)
-      and is_of_entry(cue, entry)
+      and is_of_entry(cue, entry, @order)
       and is_unheld(self, cue)
       and improves_on(self, cue, old soonest))
   claim every cue: Cue {
-    if is_unheld(self, cue) and is_of_entry(cue, entry) { not improves_on(self, cue, soonest) }
+    if is_unheld(self, cue) and is_of_entry(cue, entry, @order) {
+      not improves_on(self, cue, soonest)
+    }
   }
 
   proof unheld_is_uncovered(self)
@@ -659,7 +659,7 @@ fn Plan.first_gap(self, start: Size, track: Int?) -> Size {
 
 // Returns an empty buffer, or else the one whose block is needed last, if that's after `wanted`.
 fn Plan.buffer_for(self, wanted: Cue, outlook: Outlook) -> Size? {
-  proved require is_outlook_of(self, outlook) and is_in_order(wanted, @order.entries())
+  proved require is_outlook_of(self, outlook) and is_in_order(wanted, @order)
   claim match result {
     some(position) =>
       position < @buffers.size and can_spare(self, @buffers[position], time_wanted(self, wanted))
@@ -672,7 +672,7 @@ fn Plan.buffer_for(self, wanted: Cue, outlook: Outlook) -> Size? {
 
   var chosen: Size? = none, latest = wanted
   for position, buffer in @buffers {
-    invariant is_in_order(latest, @order.entries())
+    invariant is_in_order(latest, @order)
     invariant is_needed_last(self, @buffers[..position], latest)
 
     invariant match chosen {
@@ -696,14 +696,14 @@ fn Plan.buffer_for(self, wanted: Cue, outlook: Outlook) -> Size? {
 // The claims above use these definitions, which are kept apart from the code that they check.
 
 // Whether this is a block of one of these tracks, with the time at which it plays.
-spec fn is_in_order(cue: Cue, entries: [Entry]) -> Bool {
-  any entry in entries { is_of_entry(cue, entry) }
+spec fn is_in_order(cue: Cue, order: RunningOrder) -> Bool {
+  any entry in order.entries() { is_of_entry(cue, entry, order) }
 }
 
-spec fn is_of_entry(cue: Cue, entry: Entry) -> Bool {
+spec fn is_of_entry(cue: Cue, entry: Entry, order: RunningOrder) -> Bool {
   cue.block.track == entry.track.id
     and cue.block.index < entry.track.blocks
-    and cue.due == entry.start + cue.block.index
+    and cue.due == order.time_of(entry, cue.block.index)
     and cue.track_start == entry.start
     and cue.track_end == entry.end
     and cue.is_on_standby == entry.track.is_on_standby
@@ -740,7 +740,7 @@ spec fn is_covered(buffers: [Buffer], time: Int, track: Int?) -> Bool {
 spec fn is_unheld(plan: Plan, cue: Cue) -> Bool {
   not has_passed(cue, plan.now)
     and time_wanted(plan, cue) < no_time
-    and is_in_order(cue, plan.order.entries())
+    and is_in_order(cue, plan.order)
     and not is_held(plan, cue)
 }
 
@@ -913,14 +913,14 @@ spec fn is_needed_last(plan: Plan, buffers: [Buffer], cue: Cue) -> Bool {
 
 // After an edit, a buffer has the same block, due at its track's new place. It has lost its block
 // only if that track has left the order or finished.
-spec fn follows_its_track(before: Buffer, after: Buffer, entries: [Entry], now: Int) -> Bool {
+spec fn follows_its_track(before: Buffer, after: Buffer, order: RunningOrder, now: Int) -> Bool {
   :holds(was, old_progress) = before else return after == before
   if after is :holds(cue, progress) {
-    cue.block == was.block and progress == old_progress and any entry in entries {
-      entry.track.id == cue.block.track and cue.due == entry.start + cue.block.index
+    cue.block == was.block and progress == old_progress and any entry in order.entries() {
+      entry.track.id == cue.block.track and cue.due == order.time_of(entry, cue.block.index)
     }
   } else {
     attempt_in(after) == attempt_in(before)
-      and every entry in entries { entry.track.id != was.block.track or entry.end <= now }
+      and every entry in order.entries() { entry.track.id != was.block.track or entry.end <= now }
   }
 }

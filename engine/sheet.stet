@@ -1,7 +1,7 @@
 // A cue sheet tells the player what to play, for the rest of the show. It stays right as time
 // passes, so the player can go on with an old one for as long as nobody posts another.
 
-import ./order { Lane, is_dead_air, is_due }
+import ./order { Lane, is_due }
 
 pub data Sheet {
   // For each buffer that's ready, the time at which it plays.
@@ -19,8 +19,10 @@ pub type Source = buffer(Size) | silence | dead_air | off_air
 pub fn Sheet.source_at(self, time: Size) -> Source {
   claim match result {
     :buffer(buffer) => buffer < @dues.size and @dues[buffer] == time
-    :silence => not @dues.has(time) and (time < @end or is_due(@fixed.entries, time))
-    :dead_air => not @dues.has(time) and time >= @end and is_dead_air(@fixed.entries, time)
+    :silence => not @dues.has(time) and (@hold_end <= time < @end or is_due(@fixed.entries, time))
+    :dead_air => not @dues.has(time)
+      and not (@hold_end <= time < @end or is_due(@fixed.entries, time))
+      and (time < @end or any entry in @fixed.entries { entry.start > time })
     :off_air => not @dues.has(time)
       and time >= @end
       and every entry in @fixed.entries { entry.end <= time }

@@ -19,13 +19,13 @@ spec fn due_of(buffer: Buffer) -> Int {
 // buffer. Within one track, that's so of the cut-off blocks too.
 proof fn unheld_is_uncovered(plan: Plan) {
   claim every cue: Cue {
-    if is_in_order(cue, plan.order.entries()) and not is_cut_off(cue) {
+    if is_in_order(cue, plan.order) and not is_cut_off(cue) {
       is_held(plan, cue) == is_covered(plan.buffers, cue.due, none)
     }
   }
 
   claim every cue: Cue {
-    if is_in_order(cue, plan.order.entries()) {
+    if is_in_order(cue, plan.order) {
       is_held(plan, cue) == is_covered(plan.buffers, cue.due, cue.block.track)
     }
   }
