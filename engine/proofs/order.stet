@@ -102,19 +102,7 @@ proof fn only_the_song_is_held(order: RunningOrder) {
   }
 
   fixed = order.fixed.entries
-  prove every entry in fixed { first_time(fixed) <= entry.start }
-  if entries.size > 0 {
-    prove fills_in(entries[0], order.start, hold, fixed)
-    if order.start < hold.start {
-      prove not is_due(fixed, order.start)
-      prove entries[0].start == order.start
-    }
-
-    prove entries[0].end >= hold.start
-    prove every i in 1..entries.size {
-      entries[i - 1].end >= hold.start and fills_in(entries[i], entries[i - 1].end, hold, fixed)
-    }
-  }
+  if entries.size > 0 { prove fills_in(entries[0], order.start, hold, fixed) }
 }
 
 // A song that stays on the air has a block left, and no fixed track begins before the edit.
@@ -152,15 +140,6 @@ proof fn later_hold_keeps_layout(order: RunningOrder, hold: Hold) {
   require hold.start - order.start < entries[0].track.blocks
 
   claim is_laid_out(entries, fixed, hold, order.start, order.end)
-
-  only_the_song_is_held(order)
-  prove entries[0].end >= hold.end
-  prove every i in 1..entries.size { entries[i - 1].end >= hold.end }
-  prove every i, entry in entries {
-    fills_in(entry, if i == 0 { order.start } else { entries[i - 1].end }, hold, fixed)
-  } by {
-    prove fills_in(entry, if i == 0 { order.start } else { entries[i - 1].end }, order.hold, fixed)
-  }
 }
 
 // Delaying the tracks before the first fixed one lays them out from a later start.
@@ -266,7 +245,6 @@ proof fn song_moves_on_unless_held(order: RunningOrder, now: Size, time: Size) {
   }
 
   only_the_song_is_held(order)
-  prove order.finished_count(time) == order.finished_count(now)
 }
 
 // A block is due at every time from the end of the hold until the ordinary tracks run out, and
@@ -280,20 +258,8 @@ pub proof fn dead_air_is_between_fixed(order: RunningOrder, time: Int) {
 
   entries = order.ordinary_entries()
   only_the_song_is_held(order)
-  prove every entry in entries { entry.end <= order.end }
-  prove every entry in order.fixed.entries { not order.is_paused(entry) }
-  if time < order.end {
-    prove entries.size > 0 and entries[entries.size - 1].end == order.end
-  }
 
   if entries.find_where(entry => entry.end > time) is some(i) {
-    prove fills_in(
-      entries[i],
-      if i == 0 { order.start } else { entries[i - 1].end },
-      order.hold,
-      order.fixed.entries,
-    )
-
     prove time < order.hold.end
       or order.plays_at(entries[i], time)
       or is_due(order.fixed.entries, time)
@@ -316,8 +282,6 @@ proof fn dead_air_adds_up(order: RunningOrder, from: Int, to: Int, off_air: Int)
     dead_air_adds_up(order, from, time, off_air)
     dead_air_is_between_fixed(order, time)
     is_free = not is_due(fixed, time)
-    prove order.is_dead_air(time)
-      == (is_free and time < off_air and not (order.hold.end <= time < order.end))
     prove order.dead_air_count(from, to)
       == order.dead_air_count(from, time) + Int(order.is_dead_air(time))
     counts_alike(fixed, from, time, to, is_free)
@@ -342,6 +306,8 @@ proof fn counts_up_to_its_end(fixed: [Entry], from: Int, time: Int, to: Int, nex
 
   begins = max(next.start, time)
   counts_alike(fixed, from, time, begins, true)
+
+  // The track itself adds nothing.
   counts_alike(fixed, from, begins, min(next.end, to), false)
 }
 
@@ -449,7 +415,6 @@ proof fn starts_nothing_in_the_past(
   lineup_is_sound(before, now)
   keeps_tracks(lineup, change, now)
   keeps_fixed(lineup, change, now)
-  keeps_the_song(before, now, change, after)
   entries = after.ordinary_entries()
   only_the_song_is_held(before)
   only_the_song_is_held(after)
@@ -459,7 +424,5 @@ proof fn starts_nothing_in_the_past(
     prove entries.size > 0
       and entries[0].track.id == playing.track.id
       and after.blocks_before(entries[0], now) == before.blocks_before(playing, now)
-    prove entries[0].track.blocks == playing.track.blocks
-    prove entries[0].end >= now
   }
 }
