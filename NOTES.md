@@ -56,7 +56,7 @@ the whole show to carry on later, but rule 11 outranks that. So for now:
 - A fixed track that's moved doesn't count as being in its own way, unless it's put before itself.
 - A slow edit that starts a track may find that its lateness has pushed another past a fixed time.
   It then waits for a later block, twice as far ahead as it was late, and takes effect there. So
-  does a slow hold that has done the same, or that would last beyond the start of a fixed track.
+  does a slow hold that has done the same, or that would last beyond a fixed track's start.
 - A song that's held until a fixed time has all of its remaining blocks cut off. They're the first
   to be given up, so if the hold is then shortened, the song may go on with some counted silence.
 - An id names a track's audio too, and can be in the order only once. It's free again once that

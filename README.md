@@ -2,7 +2,8 @@
 A radio playout engine. Give it a running order and your storage, and its loader threads keep a
 small, fixed set of buffers filled with the blocks that are needed soonest, however often the
 presenter reshuffles the show. The playing thread never waits for them. A block that isn't ready
-plays as silence, and is counted. A track can be fixed at a time, so that the news is on the hour.
+plays as silence, and is counted. A track can be fixed at a time, so that the news is on the hour,
+and the show can be held while the presenter talks.
 
 ## Using it
 Add the package with `stet add DIR radio/playout`, where DIR is this folder. It starts threads and
@@ -46,11 +47,12 @@ Build it with `stet build demo/main.stet -o tmp/demo`, and run tmp/demo.
 | `run(settings, tracks, play, present)` | Runs a show on its own threads. Call it from main's own task. |
 | `player.next(edit samples)` | Gets the next block: `:audio(block)`, `:silence`, `:dead_air` or `:off_air`. These calls are the show's clock, so make them at the pace of the audio. |
 | `presenter.apply(edit)` | Makes an edit between two blocks, and returns the time at which it took effect. |
-| `presenter.status()` | Returns the tracks in the order that they'll play, and the counts so far. Of each track it says whether it's fixed, how many blocks are cut off, and how many are ready. |
+| `presenter.status()` | Returns the tracks in the order that they'll play, the counts so far, and `hold_left`. Of each track it says whether it's fixed, how many blocks are cut off, and how many are ready. |
 | `Storage.read(block, edit samples)` | The port that you provide. Samples that it leaves alone are zeros. `simulated` has a slow one with made-up tunes. |
 
-An edit is `:add(track, place)`, `:move(id, place)`, `:remove(id)`, `:start(id)` or
-`:set_standby(id, on)`. A place is `:next`, `:before(id)`, `:last` or `:at(time)`.
+An edit is `:add(track, place)`, `:move(id, place)`, `:remove(id)`, `:start(id)`,
+`:set_standby(id, on)` or `:hold(blocks)`. A place is `:next`, `:before(id)`, `:last` or
+`:at(time)`.
 
 **Fixed times.** A track that's added or moved `:at` a time is *fixed*, and begins at exactly that
 time, on the clock that `apply` returns. Until it's on the air it can be moved to another time, and
@@ -67,6 +69,21 @@ After the other reasons, an edit is refused with `:bad_time(time)` if its time h
 would take effect, or is 2^32 or more blocks after that. Then it's refused with `:in_the_way(id)`,
 naming the earliest fixed track, if it would make one fixed track overlap another, put a track
 before a fixed one, or start a track while a different fixed one has the very next block.
+
+**Holds.** `:hold(blocks)` stops the music for a spoken link, for 0 to 2^32 - 1 blocks. From the
+time that `apply` returns, the player gets zeros and `:dead_air` for that long. The song on the air
+then goes on from its next block, and the show carries on in the same order, that much later. If no
+song is on the air, the hold comes before the first one that's waiting.
+- A new hold replaces what's left of the one before, so `:hold(0)` ends it. Starting a track ends it
+  too, and drops the held song. Other edits leave it running.
+- A held song is still on the air. It can be removed, but not moved or started, and the next track
+  is the one after it. Blocks keep their buffers, and are needed at their new times.
+- While no track is left, the player gets `:off_air`, and the hold runs down all the same.
+- **A hold never stops or moves a fixed track.** That plays at its time, or plays on if it's on the
+  air, and the hold runs down meanwhile. A song that's still held at that time is cut there.
+- In the status, `hold_left` is how many blocks of the hold are left. A held song's `start` moves
+  later with the rest, so each block that it has still to play is due at its start plus its index.
+  That start may be after `now`, but the song is still listed first.
 
 **Cut-off blocks** are those beyond a cut. They're only read if they're in a protected opening, and
 then as guesses. Any others that are in buffers stay there in case the cut is undone, but are the
@@ -112,26 +129,33 @@ about 2 µs. An edit takes about 30 µs among 100 tracks, 180 µs among 10,000 a
 100,000. The show plays on meanwhile. The edit starts over if a track begins or ends in that time,
 so it only stalls if the tracks are all shorter than that. A start that's made late takes the time
 from the song that the next fixed track cuts, so no fixed track moves. If too little of that song is
-left, the start is worked out again for a moment that's still to come, and waits for it.
+left, the start is worked out again for a moment that's still to come, and waits for it. The same
+goes for a late hold, which also waits like that if it would last beyond a fixed time.
 
 ## What's proved, and what's tested
 The proofs are about the running order and the plan, one step at a time, and they stop where the
 threads begin. These are proved:
 - **Edits.** Each edit gives the order that it should, and is refused just when it names a missing
   track, repeats an id, would move, restart or go ahead of the track on the air, or has a bad time
-  or a fixed track in its way. No track is in the order twice. The song on the air keeps its time,
-  and stays in the order unless it's removed or another is started. No waiting track is lost unless
-  it's removed. An edit stays good, however many blocks play while it's worked out, until a track
-  begins or ends, another edit is made, the time that it fixes passes, or starting that late would
-  push a track as far as a fixed time. It then gives the order that an instant edit would.
+  or a fixed track in its way. No track is in the order twice. The song on the air keeps its place
+  in its blocks, and stays in the order unless it's removed or another is started. No waiting track
+  is lost unless it's removed. An edit stays good, however many blocks play while it's worked out,
+  until a track or a hold begins or ends, another edit is made, the time that it fixes passes,
+  starting that late would push a track as far as a fixed time, or it's a late hold that would last
+  beyond one. It then gives the order that an instant edit would.
 - **Fixed times.** A fixed track is laid out whole, at exactly its time, and overlaps no other
   track. No edit changes its times, however slow, unless it moves, starts or removes that very
   track, and no loader's step changes the order. Each ordinary track begins as soon as the one
-  before it has ended and no fixed track is playing, and is cut only where a fixed one begins.
+  before it has ended, any hold is over and no fixed track is playing, and is cut only where a fixed
+  one begins.
+- **Holds.** A hold is never refused, and lasts just as long as was asked from the time that it
+  takes effect. Only another hold or a start changes when it ends. No ordinary track has a block due
+  during it, and it stops no fixed one. When a held song goes on, the block that's due is exactly
+  the one where it stopped, however slow the edit was.
 - **Playing in order.** Each buffer's block is timed for its place in the current order, and no two
   buffers hold the same block. At any time, a sheet sends the player to a ready buffer whose block
   is the one that's due, and so never to a cut-off one. It gives silence only if a block is due and
-  no buffer has it ready. It gives `:dead_air` just if no block is due and a track is waiting, and
+  no buffer has it ready. It gives `:dead_air` just if no block is due and a track is left, and
   `:off_air` just if no track is left.
 - **Soonest first.** A loader's job is the missing block that's needed soonest. The openings of the
   next track and those on standby count as needed early, unless guesses have their share. A loader
@@ -167,6 +191,8 @@ nobody else is holding the two locks that it takes, is only tested, as is all el
   covers what listeners then hear, and the advice on choosing the loaders.
 - Whole shows with the news are simulated (checks/news.tests). On real threads, tracks are started
   among 100,000 while twenty fixed ones keep their times (test/fixed_times.stet).
+- Whole shows with holds are simulated (checks/holds.tests). On real threads, a show of 100,000
+  tracks is held again and again around fixed ones, and compared with the model (test/holds.stet).
 - On real threads, writers freeze inside a sheet's or a buffer's lock until the player has gone on
   (test/freezes.stet). Each buffer is also played while the locks of all the others are held, and
   again while the spare sheet's is (test/locks.stet).
