@@ -552,6 +552,7 @@ pub fn Revision.new_entry_for(self, block: Block, time: Size) -> Entry? {
   proof keeps_tracks(lineup, @change, @now)
   proof keeps_fixed(lineup, @change, @now)
   proof starts_nothing_in_the_past(@before, @now, @change, @after)
+  proof keeps_length(@before, @now, @change, @after, was)
 
   // An edit moves no fixed track but its subject, and shifts any other by at most one place.
   if id == @change.subject() {
@@ -565,9 +566,6 @@ pub fn Revision.new_entry_for(self, block: Block, time: Size) -> Entry? {
   prove was == @before.ordinary_entries()[@before.finished_count(time)]
   prove lineup.tracks[position] == was.track
   prove every i, entry in @after.ordinary.entries { entry.track == lineup.tracks_after(@change)[i] }
-
-  // Whichever entry is found, the track is as long as it was.
-  prove every entry in @after.ordinary.entries { entry.track.id != id or entry.track == was.track }
   entries = @after.ordinary.entries
   @after.timed(try find_in(entries[max(position - 1, 0)..min(position + 2, entries.size)], id))
 }

@@ -426,3 +426,30 @@ proof fn starts_nothing_in_the_past(
       and after.blocks_before(entries[0], now) == before.blocks_before(playing, now)
   }
 }
+
+// No edit changes the length of an unfinished track.
+proof fn keeps_length(
+  before: RunningOrder,
+  now: Size,
+  change: Edit,
+  after: RunningOrder,
+  was: Entry,
+) {
+  require before.lineup_at(now).allows(change, now) and is_edited(before, now, change, after)
+  require before.entries().has(was) and was.end > now
+  claim every entry in after.entries() {
+    entry.track.id != was.track.id or entry.track.blocks == was.track.blocks
+  }
+
+  lineup = before.lineup_at(now)
+  lineup_is_sound(before, now)
+  prove lineup.fixed.has(was) or before.unfinished(now).has(was)
+  if was.track.id == change.subject() {
+    keeps_subject(lineup, change, now, was.track)
+  } else if before.unfinished(now).find(was) is some(i) {
+    keeps_tracks(lineup, change, now)
+    prove lineup.tracks[i] == was.track
+  } else {
+    keeps_fixed(lineup, change, now)
+  }
+}
