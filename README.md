@@ -134,15 +134,19 @@ goes for a late hold, which also waits like that if it would last beyond a fixed
 
 ## What's proved, and what's tested
 The proofs are about the running order and the plan, one step at a time, and they stop where the
-threads begin. These are proved:
-- **Edits.** Each edit gives the order that it should, and is refused just when it names a missing
+threads begin. So they say which block is due and which is read next, but not that a block is ready
+in time, or that `apply` ever gets its edit made. These are proved:
+- **Edits.** Each edit gives the order that it should. It's refused just when it names a missing
   track, repeats an id, would move, restart or go ahead of the track on the air, or has a bad time
-  or a fixed track in its way. No track is in the order twice. The song on the air keeps its place
-  in its blocks, and stays in the order unless it's removed or another is started. No waiting track
-  is lost unless it's removed. An edit stays good, however many blocks play while it's worked out,
-  until a track or a hold begins or ends, another edit is made, the time that it fixes passes,
-  starting that late would push a track as far as a fixed time, or it's a late hold that would last
-  beyond one. It then gives the order that an instant edit would.
+  or a fixed track in its way. No track is in the order twice, and no waiting track is lost unless
+  it's removed. The song on the air never jumps, and is stopped for good only if it's removed,
+  another is started, or a fixed track cuts it.
+- **Slow edits.** However many blocks play while an edit is worked out, it gives the order that an
+  instant edit would at the time that it takes effect. It has to be worked out again just if:
+  - another edit was made meanwhile, or a track or a hold began or ended
+  - the time for which it fixes a track has passed
+  - being that late would push a track as far as a fixed time
+  - it's a hold that's late, and would last beyond a fixed track's start.
 - **Fixed times.** A fixed track is laid out whole, at exactly its time, and overlaps no other
   track. No edit changes its times, however slow, unless it moves, starts or removes that very
   track, and no loader's step changes the order. Each ordinary track begins as soon as the one
@@ -151,33 +155,35 @@ threads begin. These are proved:
 - **Holds.** A hold is never refused, and lasts just as long as was asked from the time that it
   takes effect. Only another hold or a start changes when it ends. No ordinary track has a block due
   during it, and it stops no fixed one. When a held song goes on, the block that's due is exactly
-  the one where it stopped, however slow the edit was.
+  the one where it stopped, however slow the edit was. That block may still be heard as silence if
+  the hold is ended early, since a held song's buffers can be given up meanwhile. That happens if
+  the hold would have reached a fixed time, or if many tracks are on standby.
 - **Playing in order.** Each buffer's block is timed for its place in the current order, and no two
-  buffers hold the same block. At any time, a sheet sends the player to a ready buffer whose block
-  is the one that's due, and so never to a cut-off one. It gives silence only if a block is due and
-  no buffer has it ready. It gives `:dead_air` just if no block is due and a track is left, and
+  buffers hold the same block. A cue sheet sends the player only to a ready buffer whose block is
+  the one that's due, and so never to a cut-off one. It gives silence only if a block is due and no
+  buffer has it ready. It gives `:dead_air` just if no block is due and a track is left, and
   `:off_air` just if no track is left.
 - **Soonest first.** A loader's job is the missing block that's needed soonest. The openings of the
-  next track and those on standby count as needed early, unless guesses have their share. A loader
-  is turned away only if no buffer can be spared for any missing block. Each of the next `lead`
-  blocks goes ahead of every block that plays after it, and can take a buffer from one. It may still
-  have to wait for a loader, since a read isn't interrupted. The lead is at least the number of
-  loaders.
+  next track and those on standby count as needed early, unless guesses have their share of the
+  loaders. A loader is turned away only if no buffer can be spared for any missing block.
+- **The lead.** A block that's due within `lead` blocks from now is read before any that plays after
+  it, and can take a buffer from one. It's never given up for one. It may still have to wait for a
+  loader, since a read isn't interrupted. The lead is at least the number of loaders. Dead air
+  counts toward it, so it doesn't cover a held song until the hold is nearly over.
 - **Guesses.** No more than their share are ever under way. A read that begins as a guess stays one
-  until it ends, even if its block is removed or comes due. A cut-off block is read only in a
-  protected opening, and only as a guess. No other counts as missing, even if its read failed.
+  until it ends, even if its block is removed or comes due. A cut-off block is read, or read again,
+  only in a protected opening, and only as a guess.
 - **Failed reads.** A failed block keeps its buffer, and isn't read again before its wait is over
   unless it loses that buffer. The wait is 8 blocks of the show, and doubles with each failure up to
-  1,024. After it, the block is missing like any other, and is read into the same buffer. It's then
-  left unread only for a block that counts as needed no later. Each failure that a loader reports
-  adds one to the count.
+  1,024. After it, the block is missing like any other, and is read into the same buffer. It's never
+  passed over for a block that counts as needed later. Each failure that a loader reports adds one
+  to the count.
 - **Giving up blocks.** A block that has no buffer gets an empty one if there is one. Otherwise it
   displaces the block that's needed last, and only if it's needed strictly earlier. Cut-off blocks
   outside a protected opening are needed after all others. In a tie a cut-off block is given up
-  first, and those go from the last track and index back. A block that's due within the lead is
-  displaced only for one that's due before it. An edit leaves each block in its buffer unless its
-  track has left the order or been cut at once. Time passing frees only the blocks that it has
-  passed, and those of finished tracks, and counts none as given up.
+  first, and those go from the last track and index back. An edit itself frees a block only if its
+  track leaves the order or is cut at once. Time passing frees only the blocks that it has passed,
+  and those of finished tracks, and counts none as given up.
 - **Counting.** Every block that has passed, and wasn't off air, is counted once: as played, silent
   or dead air.
 - **Loaders' buffers.** A buffer that a loader has isn't given to another, or listed on a sheet.
@@ -185,8 +191,8 @@ threads begin. These are proved:
 The compiler checks that `player.next` doesn't sleep or call storage. That it never spins, and that
 nobody else is holding the two locks that it takes, is only tested, as is all else about threads:
 - Whole shows are raced in simulation and on real threads, and compared with a plain model
-  (checks/). That covers the handover of sheets, that the right samples play, and that an edit which
-  another has got ahead of is worked out again.
+  (checks/). That covers the handover of sheets, that the right samples play, that the counts match
+  what the player got, and that an edit which another has got ahead of is worked out again.
 - Whole shows are simulated on storage that's slow, stuck or failing (checks/storage.tests). That
   covers what listeners then hear, and the advice on choosing the loaders.
 - Whole shows with the news are simulated (checks/news.tests). On real threads, tracks are started
@@ -198,11 +204,12 @@ nobody else is holding the two locks that it takes, is only tested, as is all el
   again while the spare sheet's is (test/locks.stet).
 - Among a million tracks, edits take effect while the show plays, and the loaders keep up even while
   edits are being retried (test/long_order.stet). Busy loaders don't keep an edit from its turn. A
-  slow start takes effect even if the tracks around a fixed time are one block long.
+  slow start takes effect even if the tracks around a fixed time are one block long. That edits
+  take effect is checked with one task making them. In so long an order, a hold can stall while
+  another task uses the presenter (REVIEWS.md).
 
-Also only tested are which reason a refusal gives, the count of blocks given up, that loaders
-report each failed read, `status`, the end of the warm-up, and how many buffers it takes to hold
-every opening.
+Also only tested are which reason a refusal gives, the totals of blocks given up and of failed
+reads, `status`, the end of the warm-up, and how many buffers it takes to hold every opening.
 
 Indexes, sums and the size of the player's slice are checked at run time. So is that an edit was
 worked out from an order that agrees with the buffers. The proofs say nothing of a call that fails
