@@ -60,3 +60,56 @@ Each of these follows the rules in NOTES.md, but could hurt listeners.
    that's slower than the show. It also affects storage that only just keeps up: with 39 ms reads
    and 4 loaders, a track that's started from cold loses its first 115 blocks. README.md advises 8
    loaders there.
+
+## 2027-01-07, a second review, at 6350371
+The code hasn't changed since the review above, whose findings still stand, and whose defaults apply
+here too. This one looked where that didn't.
+
+**Tried, with nothing wrong found:**
+- 560 simulated shows with the loaders, openings and buffers that README.md advises, and reads of 1
+  to 120 ms. Each started a track early, removed the song or the news on the air, or ended a hold
+  early. None had any silence.
+- The advised loaders on real threads, up to 82 of them, with blocks as short as 0.67 ms and reads
+  as long as 400 ms. Also whole shows on a single core. None had any silence.
+- Edits under deadlines so short that some were canceled, which then changed nothing. Edits and
+  reads inside `tasks.isolated`, reads that panic there, and a presenter that never yields.
+- A deadline on `run`, and 300 shows in a row whose player fails while reads are stuck. A show
+  inside another doesn't compile.
+- A show of over 2^31 blocks, and memory over 3 million edits, which stayed under 5 MB.
+- 500,000 tracks on standby with ids that differ only in their high bits, and 20,000 fixed tracks.
+
+### Bugs
+**1. In a very long order, a hold stalls if the player takes its blocks in uneven bursts.** Unlike
+the stall above, this needs no second task.
+- Input: on real threads, with 1 ms reads, the order is 1,500,000 tracks of 18,000 blocks, and a
+  track of 3,000 blocks is fixed at 360,000. The player feeds a sound card that asks for 1,200
+  samples every 25 ms, so it calls `next` three times and twice by turns. `present` has one task,
+  which sleeps about 250 ms, makes the longest hold, ends it with `:hold(0)`, and repeats.
+- Right answer: each hold takes effect promptly. It does, in under 200 ms, if the card asks for 480,
+  960, 1,024 or 1,440 samples at a time. The player keeps the pace of the audio, as README.md asks.
+  Rule 8 in NOTES.md lets an edit stall only among tracks that are all shorter than it takes to work
+  out, and these are three minutes long.
+- What it did: in all six runs, a hold had been waiting for over 5 s when the show ended, with the
+  music still playing. In the longest run, one hold took 7.3 s, and the next hadn't been made after
+  52 s. `:hold(1000)`, which ends before the fixed time, took about 30 ms.
+- The size that it takes will depend on the machine. Here it didn't happen among 1,000,000 tracks,
+  where other edits take under 25 ms. With a `block_size` of 64 and a card that asks for 480 samples
+  every 10 ms, holds took up to 8 s among 800,000 tracks.
+
+### For the owner to decide
+Each of these follows the rules in NOTES.md, but could hurt listeners.
+1. **Should removing a track free the loaders that are stuck on it?** A read is never interrupted,
+   and has no time limit, so one file that hangs can spoil the rest of the show. In these shows,
+   songs have 1,100 blocks, and reads of track 9 never end.
+   - Track 9 is added next at 50, and removed at 1,080, before it's due. Everything from 1,100 on is
+     silent, though all the other tracks can be read.
+   - Track 9 is added on standby at 50, and removed at 60. Its two guesses never end, so no other
+     guess can begin. Track 4 is put on standby at 70 and started at 1,000, and loses its first 5
+     blocks. Without track 9, it loses none.
+2. **Should a failed block get a last try just before it's due?** Its wait can run past that, so
+   protecting an opening can be what loses it. The news is fixed at 3,000, and its reads fail until
+   2,500, as if its file arrived five seconds early. It plays in full, but if it's on standby, its
+   first 8 blocks are silent. After dead air, its first 48 are. A song that's next loses 8 too.
+3. **Should a request begin if a fixed track will cut it at once?** With songs of 100 blocks and the
+   news at 101, track 2 plays for one block and has then finished. The ticket for fixed times asked
+   for that, and only `cut_off` in the status warns of it.
