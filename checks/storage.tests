@@ -3,7 +3,7 @@
 import random
 import sim
 import ../playout {
-  Block, Counts, Edit, Length, Openings, Player, Presenter, Settings, Storage, Track,
+  Block, Counts, Edit, Length, Openings, Output, Player, Presenter, Settings, Storage, Track,
 }
 import ./model { Model, draw_edit }
 
@@ -15,18 +15,27 @@ data Read { block: Block, time: Size, is_under_way: Bool = true }
 // What storage does with a read.
 data Outcome { delay: Duration = 15ms, works: Bool = true }
 
-// Records a show's reads and silences. `script` is given each read, and those that came before it.
+// Records what's read and heard. `script` is given each read, and those that came before it.
 type Logbook {
   script: fn(Read, [Read]) -> Outcome,
   now: Size = 0,
   reads: List<Read> = [],
   silences: List<Size> = [],
+  heard: List<Output> = [],
 
   // The most reads that were under way at once, of tracks other than the first.
   most_for_later_tracks: Size = 0,
 }
 
-locked port Studio = Logbook { begin_read, end_read, hear, reads, silences, most_for_later_tracks }
+locked port Studio = Logbook {
+  begin_read,
+  end_read,
+  hear,
+  reads,
+  silences,
+  heard_at,
+  most_for_later_tracks,
+}
 
 fn Logbook.begin_read(edit self, block: Block) -> (Size, Outcome) {
   started = Read { block, time: @now }
@@ -42,14 +51,17 @@ fn Logbook.begin_read(edit self, block: Block) -> (Size, Outcome) {
 
 fn Logbook.end_read(edit self, number: Size) { @reads[number].is_under_way = false }
 
-fn Logbook.hear(edit self, is_silent: Bool) {
-  if is_silent { @silences.push(@now) }
+fn Logbook.hear(edit self, output: Output) {
+  if output is :silence { @silences.push(@now) }
+  @heard.push(output)
   @now += 1
 }
 
 fn Logbook.reads(self) -> List<Read> { @reads }
 
 fn Logbook.silences(self) -> List<Size> { @silences }
+
+fn Logbook.heard_at(self, time: Size) -> Output { @heard[time] }
 
 fn Logbook.most_for_later_tracks(self) -> Size { @most_for_later_tracks }
 
@@ -98,7 +110,7 @@ fn Show.play(self, blocks: Int) -> Counts {
 fn listen(edit player: Player, blocks: Int) {
   var out = [i16(0); 480]
   for _ in 0..blocks {
-    Studio.hear(player.next(edit out) is :silence)
+    Studio.hear(player.next(edit out))
     _ = Timer.sleep(block_time)
   }
 }
@@ -291,4 +303,36 @@ test "storage that's slower than the show is unbroken silence once the buffers h
   counts = Show {}.play(800)
   expect 300 < counts.played < 350
   expect Studio.silences() == List.filled_by(800 - counts.played, i => counts.played + i)
+}
+
+fn audio(track: Int, index: Size) -> Output { :audio(Block { track, index }) }
+
+const hangs = Outcome { delay: forever }
+
+test "a request that hangs, and is removed before it's due, costs nothing"
+    with Studio = Logbook { script: one_track(_, _, 9, hangs) } {
+  edits: List<(Int, Edit)> = [(50, :add(Track { id: 9, blocks: 1100 }, :next)), (1080, :remove(9))]
+  counts = Show { tracks: tracks_of([1100, 1100, 1100]), edits }.play(1300)
+  expect (counts.silent, counts.failed_reads) == (0, 0) and Studio.heard_at(1100) == audio(2, 0)
+}
+
+test "one that's left alone costs its own time, and little of the next song's"
+    with Studio = Logbook { script: one_track(_, _, 9, hangs) } {
+  edits: List<(Int, Edit)> = [(50, :add(Track { id: 9, blocks: 100 }, :next))]
+  counts = Show { tracks: tracks_of([1100, 1100, 1100]), edits }.play(1400)
+  expect 100 <= counts.silent <= 103 and Studio.heard_at(1203) == audio(2, 3)
+  expect Studio.silences() == List.filled_by(counts.silent, i => 1100 + i)
+}
+
+test "a standby track that hangs leaves room for other guesses once it's removed"
+    with Studio = Logbook { script: one_track(_, _, 9, hangs) } {
+  edits: List<(Int, Edit)> = [
+    (50, :add(Track { id: 9, blocks: 1100, is_on_standby: true }, :last)),
+    (60, :remove(9)),
+    (70, :set_standby(4, true)),
+    (1000, :start(4)),
+  ]
+
+  counts = Show { edits }.play(1100)
+  expect counts.silent == 0 and Studio.heard_at(1000) == audio(4, 0)
 }
