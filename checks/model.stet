@@ -39,6 +39,9 @@ pub fn Model.cut_off(self) -> List<Block> {
   all[@played..].filter(block => not upcoming.has(block))
 }
 
+// The ids of the tracks that are in the order.
+pub fn Model.ids(self) -> Set<Int> { Set.of(@all_tracks().map(track => track.id)) }
+
 pub fn Model.is_off_air(self) -> Bool { @tracks.is_empty() and @fixed.is_empty() }
 
 // Plays one block, and returns it unless none is due.

@@ -5,12 +5,16 @@ import sim
 import ../playout {
   Block, Counts, Edit, Length, Openings, Output, Player, Presenter, Settings, Storage, Track,
 }
-import ./model { Model, draw_edit }
+import ./model { Model, draw_edit, draw_hold, draw_timed_edit }
 
 const block_time = 10ms
 
 // A read, with the show's time when it began.
-data Read { block: Block, time: Size, is_under_way: Bool = true }
+data Read { block: Block, time: Size, began: MonotonicTime, end: (MonotonicTime, Ending)? = none }
+
+type Ending = done | failed | canceled
+
+fn Read.is_under_way(self) -> Bool { @end is none }
 
 // What storage does with a read.
 data Outcome { delay: Duration = 15ms, works: Bool = true }
@@ -37,19 +41,21 @@ locked port Studio = Logbook {
   most_for_later_tracks,
 }
 
-fn Logbook.begin_read(edit self, block: Block) -> (Size, Outcome) {
-  started = Read { block, time: @now }
+fn Logbook.begin_read(edit self, block: Block, began: MonotonicTime) -> (Size, Outcome) {
+  started = Read { block, time: @now, began }
   outcome = @script(started, @reads)
   @reads.push(started)
   if block.track != 1 {
-    under_way = @reads.count(it => it.is_under_way and it.block.track != 1)
+    under_way = @reads.count(it => it.is_under_way() and it.block.track != 1)
     @most_for_later_tracks = max(@most_for_later_tracks, under_way)
   }
 
   (@reads.size - 1, outcome)
 }
 
-fn Logbook.end_read(edit self, number: Size) { @reads[number].is_under_way = false }
+fn Logbook.end_read(edit self, number: Size, at: MonotonicTime, ending: Ending) {
+  @reads[number].end = (at, ending)
+}
 
 fn Logbook.hear(edit self, output: Output) {
   if output is :silence { @silences.push(@now) }
@@ -69,10 +75,13 @@ type ScriptedStorage {}
 
 ScriptedStorage is Storage {
   fn read(self, block: Block, edit _samples: [i16]) -> Storage.read {
-    (number, outcome) = Studio.begin_read(block)
-    if Timer.sleep(outcome.delay) is not :woke { return :canceled }
-    Studio.end_read(number)
-    if outcome.works { :done } else { :failed }
+    (number, outcome) = Studio.begin_read(block, Clock.monotonic())
+    woke = Timer.sleep(outcome.delay) is :woke
+    ending: Ending = if not woke { :canceled } else if outcome.works { :done } else { :failed }
+    Studio.end_read(number, Clock.monotonic(), ending)
+
+    // Storage may well report an interruption as a failure.
+    if ending is :done { :done } else { :failed }
   }
 }
 
@@ -144,7 +153,7 @@ fn jam_once_full(_started: Read, earlier: [Read]) -> Outcome {
 
 fn blocks_under_way() -> List<(Int, Int)> {
   Studio.reads()
-    .filter(it => it.is_under_way)
+    .filter(it => it.is_under_way())
     .map(it => (it.block.track, Int(it.block.index)))
     .sorted()
 }
@@ -335,4 +344,58 @@ test "a standby track that hangs leaves room for other guesses once it's removed
 
   counts = Show { edits }.play(1100)
   expect counts.silent == 0 and Studio.heard_at(1000) == audio(4, 0)
+}
+
+fn any_read_may_hang(_started: Read, earlier: [Read], seed: u32) -> Outcome {
+  var rng = random.new(Int(seed) + earlier.size)
+  Outcome { delay: [3ms, 15ms, 15ms, 45ms, 200ms, forever][rng.below(6)] }
+}
+
+// Draws edits of every kind. Also returns each track that leaves the order, by the plain model, and
+// how far into the show it does.
+fn draw_departures(
+  seed: u32,
+  tracks: [Track],
+  blocks: Int,
+) -> (List<(Int, Edit)>, List<(Int, Duration)>) {
+  var rng = random.new(seed), model = Model { tracks }
+  var edits = List<(Int, Edit)>(), departures = List<(Int, Duration)>()
+  for time in 1..=blocks {
+    before_block = model.ids()
+    _ = model.play()
+    for id in before_block.difference(model.ids()) {
+      departures.push((id, block_time * (time - 1)))
+    }
+
+    before_edit = model.ids()
+    change = match rng.below(8) {
+      0 => draw_hold(n => rng.below(n), 5)
+      1..=4 => draw_timed_edit(n => rng.below(n), 20, time)
+      else => continue
+    }
+
+    if time < blocks and model.apply(change) { edits.push((time, change)) }
+    for id in before_edit.difference(model.ids()) { departures.push((id, block_time * time - 1ms)) }
+  }
+
+  (edits, departures)
+}
+
+test "a read is canceled soon after its track leaves the order, and never before" (
+  seed: u32,
+  loaders: SeveralLoaders,
+) with Studio = Logbook { script: any_read_may_hang(_, _, seed) } {
+  (settings, tracks, blocks) = (Settings { loaders, warm_up: 0s }, tracks_of([20, 20, 20]), 100)
+  (edits, departures) = draw_departures(seed, tracks, blocks)
+  start = Clock.monotonic()
+  expect Show { settings, tracks, edits }.play(blocks).failed_reads == 0
+
+  for it in Studio.reads() {
+    departure =
+      departures.first_where(((id, at)) => id == it.block.track and start + at >= it.began)
+    left = start + (departure?.1 else block_time * blocks)
+    (ended, ending) = it.end else panic("the show is over")
+    expect ended <= left + settings.recheck
+    expect ending is not :canceled or ended >= left
+  }
 }
