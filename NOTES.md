@@ -34,6 +34,7 @@ the whole show to carry on later, but rule 11 outranks that. So for now:
     removes that very track. Slow edits, slow storage and holds never shift it.
 12. When a held song goes on, it's from exactly the block where it stopped, however slow the edit
     was.
+13. A track that has left the order soon frees its loaders, unless storage ignores being canceled.
 
 ## Other rules
 - The tracks that might be started early are the next one and those on standby that aren't yet on
@@ -67,14 +68,17 @@ the whole show to carry on later, but rule 11 outranks that. So for now:
 - In such a tie, a block that will play goes before a cut-off one, and still doesn't displace it.
 - When a block has to be given up, it's the one that's needed last. Cut-off blocks outside a
   protected opening count as needed after all others, by their tracks' order and then by index.
-- A read that's under way is never interrupted by an edit, and keeps its buffer until it ends.
+- A read is canceled once its track has left the order, by being removed, dropped or finished, even
+  if the id is reused at once. It keeps its loader and its buffer until it returns, and its samples
+  never play. No other read is interrupted, even if its block's time has passed or it's cut off.
 - A block whose read failed keeps its buffer. It counts as missing again once 8 blocks of the show
   have passed since that read ended, and each further failure doubles the wait, up to 1,024 blocks.
   It then takes its turn by need, may be a guess, and is read into the same buffer. If it comes due
   first, it's one counted silence.
 - A failed block holds on to its buffer just as a prepared one would, with an opening's protection
   even while guesses have their share. If it loses the buffer, its failures are forgotten.
-- Every failed read is counted, unless the show is over before its loader can report it.
+- Every failed read is counted, unless the show is over, or its track has left the order, before its
+  loader can report it.
 - When no track is left, the player gets `:off_air`, which isn't counted. When only fixed tracks are
   left and none is due, it gets `:dead_air`, which is counted apart from silence. Either way the
   show goes on, and an ordinary track that's added starts at once, or when the hold ends.

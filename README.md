@@ -105,6 +105,12 @@ standby can't take them all from the song on the air.
 the show have passed. Each further failure doubles the wait, up to 1,024 blocks. If the block comes
 due first, it's one counted silence.
 
+**Canceled reads.** Once a track has left the order, by being removed, dropped or finished, the
+waits of its reads are canceled, as they are when the show ends. Such a read isn't counted as
+failed, and its samples never play. Its loader and its buffer are free when it returns. So **storage
+that ignores being canceled keeps its loader**, and so does a call that blocks its thread, such as a
+plain read of a file on a disk that's stuck. No other read is interrupted, and none has a time limit.
+
 **Choosing the loaders.** Half of them may be held up by guesses, and the other half have to keep up
 alone. So divide the time of a read by that of a block, take the next whole number above that, and
 double it. With 10 ms blocks, that's 4 loaders for 15 ms reads, 10 for 45 ms and 26 for 120 ms. More
@@ -115,7 +121,8 @@ the song on the air then has to wait for it.
 soonest even if it can't arrive in time. So listeners hear the show until the buffers have drained,
 and then unbroken silence, not a stutter, for as long as storage stays that slow. With the defaults,
 10 ms blocks and 45 ms reads, that's after about three seconds. And a single slow track can still
-hold up every loader once its place in the order is near, since those reads aren't guesses.
+hold up every loader from when its place in the order is near until it leaves the order, since those
+reads aren't guesses.
 
 ## How the player avoids waiting
 The loaders and the presenter take turns to revise one plan (engine/plan.stet). Each revision is
@@ -177,7 +184,10 @@ in time, or that `apply` ever gets its edit made. These are proved:
   unless it loses that buffer. The wait is 8 blocks of the show, and doubles with each failure up to
   1,024. After it, the block is missing like any other, and is read into the same buffer. It's never
   passed over for a block that counts as needed later. Each failure that a loader reports adds one
-  to the count.
+  to the count, unless that read was canceled.
+- **Canceled reads.** A read is marked as canceled just when its track leaves the order, and stays
+  so even if the id is reused. Its buffer is then empty once it returns. That the loader notices the
+  mark, and interrupts storage, is only tested.
 - **Giving up blocks.** A block that has no buffer gets an empty one if there is one. Otherwise it
   displaces the block that's needed last, and only if it's needed strictly earlier. Cut-off blocks
   outside a protected opening are needed after all others. In a tie a cut-off block is given up
@@ -194,7 +204,7 @@ nobody else is holding the two locks that it takes, is only tested, as is all el
   (checks/). That covers the handover of sheets, that the right samples play, that the counts match
   what the player got, and that an edit which another has got ahead of is worked out again.
 - Whole shows are simulated on storage that's slow, stuck or failing (checks/storage.tests). That
-  covers what listeners then hear, and the advice on choosing the loaders.
+  covers what listeners then hear, when reads are canceled, and the advice on choosing the loaders.
 - Whole shows with the news are simulated (checks/news.tests). On real threads, tracks are started
   among 100,000 while twenty fixed ones keep their times (test/fixed_times.stet).
 - Whole shows with holds are simulated (checks/holds.tests). On real threads, a show of 100,000

@@ -37,15 +37,16 @@ pub data Settings {
   // The longest that the start of the show is put off while the buffers first fill.
   warm_up: Duration = 2s,
 
-  // How often an idle loader looks for a buffer that has been played. The player doesn't wake the
-  // loaders, because that could involve a lock.
+  // How often an idle loader looks for a buffer that has been played, and a busy one for the end of
+  // its track. The player doesn't wake the loaders, because that could involve a lock.
   recheck: Duration = 2ms,
 } where recheck > 0s
 
 // Where the audio comes from. Every loader calls it, each from its own thread.
 pub port Storage {
   // Writes this block to `samples`, which start as zeros, so a track's last block may stop short. A
-  // block that fails is read again after a wait, and plays as silence if it comes due first.
+  // block that fails is read again after a wait, and plays as silence if it comes due first. A read
+  // is canceled once its track has left the order, and keeps its loader until it returns.
   read(block: Block, edit samples: [i16]) within forever -> done | failed
 }
 
@@ -186,7 +187,7 @@ fn load(settings: Settings) {
     seen = handover.version()
     {
       match desk.change((edit plan) => plan.take_job()) {
-        some(job) => do_job(job, edit samples)
+        some(job) => do_job(job, edit samples, settings.recheck)
         none => wait_for_news(seen, settings.recheck)
       }
     } catch desk.Canceled(_) {
@@ -195,12 +196,24 @@ fn load(settings: Settings) {
   }
 }
 
-fn do_job(job: Job, edit samples: [i16]) fails desk.Canceled {
+fn do_job(job: Job, edit samples: [i16], recheck: Duration) fails desk.Canceled {
   samples.fill(0)
-  answer = Storage.read(job.block, edit samples)
+  answer = tasks.cancel_when(
+    () => Storage.read(job.block, edit samples),
+    () => wait_for_track_to_leave(job, recheck),
+  )
+
   if tasks.is_canceled() { fail desk.Canceled {} }
   if answer is :done { Buffers.fill(job.buffer, job.block, samples) }
   _ = desk.change((edit plan) => some(plan.finish_job(job.buffer, answer is :done)))
+}
+
+fn wait_for_track_to_leave(job: Job, recheck: Duration) {
+  while not tasks.is_canceled() {
+    seen = handover.version()
+    if desk.current_plan().is_canceled(job.buffer) { return }
+    wait_for_news(seen, recheck)
+  }
 }
 
 // Waits until the plan may have changed since the handover was at version `seen`.

@@ -1,4 +1,5 @@
 import sim
+import tasks
 import ./simulated { SlowStorage }
 
 const settings = Settings {
@@ -260,4 +261,35 @@ test "a track that's started by a slow edit is shown at the time that it really 
   status = status_of(plan)
   expect status.now == 6 and status.counts == Counts { played: 6 }
   expect status.tracks.map(it => (it.track.id, it.start, it.ready)) == [(3, 5, 2), (2, 8, 2)]
+}
+
+// Takes 100 ms over the first block of track 2 even if it's canceled, and no time over the others.
+type StubbornStorage { works: Bool }
+
+StubbornStorage is Storage {
+  fn read(self, block: Block, edit samples: [i16]) -> Storage.read {
+    if block == (Block { track: 2, index: 0 }) { _ = as_cleanup(() => Timer.sleep(100ms)) }
+    if tasks.is_canceled() {
+      return if @works { :done } else { :failed }
+    }
+
+    simulated.compose(block, edit samples)
+    :done
+  }
+}
+
+test "a read that ignores being canceled keeps its loader, and then neither plays nor fails"
+    with Storage = StubbornStorage { works: each(true, false) } {
+  request = Track { id: 2, blocks: 2 }
+  edits: List<(Int, Edit)> = [(1, :add(request, :last)), (2, :remove(2)), (3, :add(request, :last))]
+
+  // The lone loader is free at time 11, and has read the block afresh by 21.
+  (first_song, ending) = each((15, "__."), (25, "22."))
+  counts = run_edited([first_song], first_song + 3, edits, Settings {
+    ..settings,
+    loaders: 1,
+    buffers: 30,
+  })
+
+  expect heard() == "1".repeat(first_song) + ending and counts.failed_reads == 0
 }

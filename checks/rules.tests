@@ -8,6 +8,9 @@ import ../engine/plan { Counts, Job, Openings, Plan }
 // What the model believes of a buffer. One that's being read for nothing has no block.
 data Slot {
   block: Block? = none,
+
+  // The track that's being read, for as long as that stays in the order.
+  track: Int? = none,
   is_loading: Bool = false,
   is_guess: Bool = false,
   is_readable: Bool = false,
@@ -125,7 +128,14 @@ fn Judge.take_job(edit self) -> Job? {
   }
 
   is_guess = soonest?.value != @model.schedule().find(taken.block)
-  @slots[taken.buffer] = Slot { block: taken.block, is_loading: true, is_guess, failures }
+  @slots[taken.buffer] = Slot {
+    block: taken.block,
+    track: taken.block.track,
+    is_loading: true,
+    is_guess,
+    failures,
+  }
+
   taken
 }
 
@@ -135,7 +145,7 @@ fn Judge.finish_job(edit self, buffer: Size, was_read: Bool) {
   @slots[buffer].is_guess = false
   @slots[buffer].is_readable = was_read
   if not was_read { @slots[buffer].failures.push(@now) }
-  @counts.failed_reads += Int(not was_read)
+  @counts.failed_reads += Int(not was_read and @slots[buffer].track is not none)
 }
 
 fn Judge.play(edit self, blocks: Size) {
@@ -159,6 +169,7 @@ fn Judge.play(edit self, blocks: Size) {
   }
 
   @now += blocks
+  @forget_departed()
   @plan.advance_to(@now)
 }
 
@@ -179,6 +190,14 @@ fn Judge.make_edit(edit self, change: Edit, delay: Size) {
   is_current = (@lineup(), @starts_after(change)) == before and not (delay > 0 and overruns)
   expect @plan.apply(revision) == is_current
   if is_current { expect @model.apply(change) }
+  @forget_departed()
+}
+
+fn Judge.forget_departed(edit self) {
+  ids = @model.ids()
+  for edit slot in @slots {
+    if slot.track is some(id) and not ids.has(id) { slot.track = none }
+  }
 }
 
 fn Judge.lineup(self) -> (List<Track>, List<Booking>, Int?, Bool) {
@@ -202,7 +221,8 @@ fn Judge.compare(edit self) {
 
     match @plan.buffers[position] {
       :empty => expect slot.block is none and not slot.is_loading
-      :abandoned(_) => expect slot.block is none and slot.is_loading
+      :overdue(track, _) => expect slot.block is none and slot.is_loading and slot.track == track
+      :canceled(_) => expect slot.block is none and slot.is_loading and slot.track is none
       :holds(cue, progress) => {
         expect slot.block == cue.block and (cue.due >= cue.track_end) == cut_off.has(cue.block)
         expect cut_off.has(cue.block) or schedule[cue.due - @plan.now] == cue.block

@@ -355,6 +355,16 @@ pub fn RunningOrder.first_unfinished(self, time: Size) -> Entry? {
   earlier(ordinary, @fixed.remaining(time).first())
 }
 
+// Returns the id of the track that has begun by this time, and hasn't finished.
+pub fn RunningOrder.on_air(self, time: Size) -> Int? {
+  claim if result is some(id) { @is_on_air(id, time) }
+  claim every entry in @entries() {
+    not (entry.start < time < entry.end) or result == entry.track.id
+  }
+
+  if @first_unfinished(time) is some(first) and first.start < time { first.track.id } else { none }
+}
+
 // Returns the first ordinary entry that starts after this time.
 pub fn RunningOrder.next_after(self, time: Size) -> Entry? {
   claim if result is some(next) { @ordinary_entries().has(next) and next.start > time }
@@ -522,7 +532,7 @@ fn RunningOrder.progress_at(self, time: Size) -> (Size, Size, Bool, Bool) {
   (
     @finished_count(time),
     @fixed.entries.size - @fixed.remaining(time).size,
-    @first_unfinished(time) is some(first) and first.start < time,
+    @on_air(time) is not none,
     time < @hold.end,
   )
 }
@@ -568,6 +578,15 @@ pub fn Revision.new_entry_for(self, block: Block, time: Size) -> Entry? {
   prove every i, entry in @after.ordinary.entries { entry.track == lineup.tracks_after(@change)[i] }
   entries = @after.ordinary.entries
   @after.timed(try find_in(entries[max(position - 1, 0)..min(position + 2, entries.size)], id))
+}
+
+// Whether this track, which was on the air, still is after the edit. If not, it has left the order.
+pub fn Revision.leaves_on_air(self, id: Int) -> Bool {
+  claim if result { @after.is_on_air(id, @now) } else { not @after.has_track(id, @now) }
+
+  if @before.on_air(@now) != id { panic("the revision is another show's") }
+  proof never_waits_again(@before, @now, @change, @after, id)
+  @after.on_air(@now) == id
 }
 
 // Returns the order as it is after an edit that's made just before the block at `now` plays.
@@ -916,6 +935,15 @@ pub spec fn RunningOrder.entries(self) -> [Entry] {
   proof only_the_song_is_held(self)
 
   @ordinary_entries() + @fixed.entries
+}
+
+// Whether this track is in the order, and hasn't finished by this time.
+pub spec fn RunningOrder.has_track(self, id: Int, time: Int) -> Bool {
+  any entry in @entries() { entry.track.id == id and entry.end > time }
+}
+
+pub spec fn RunningOrder.is_on_air(self, id: Int, time: Int) -> Bool {
+  any entry in @entries() { entry.track.id == id and entry.start < time < entry.end }
 }
 
 // Whether an entry was found that starts no later than this one.

@@ -45,7 +45,7 @@ const longest_wait = 1024
 // A read that's under way.
 pub data Attempt {
   // Whether it began ahead of its block's place in the order, because that block was in a protected
-  // opening. No edit changes this, since none frees the loader.
+  // opening. No edit changes this, since even a canceled read keeps its loader until it returns.
   is_guess: Bool,
   wait_if_failed: Size,
 }
@@ -59,12 +59,19 @@ pub type Buffer =
   | empty
   | holds(Cue, Progress)
 
-  // A loader is still filling it with a block that's no longer wanted.
-  | abandoned(Attempt)
+  // A loader is still filling it with a block whose time has passed. That's a block of the track
+  // with this id, which is still on the air.
+  | overdue(Int, Attempt)
+
+  // A loader is still filling it with a block of a track that has left the order.
+  | canceled(Attempt)
 
 // The read that's filling this buffer, if a loader has it.
 fn Buffer.attempt(self) -> Attempt? {
-  if self is :holds(_, :loading(attempt)) | :abandoned(attempt) { attempt } else { none }
+  match self {
+    :holds(_, :loading(attempt)) | :overdue(_, attempt) | :canceled(attempt) => attempt
+    else => none
+  }
 }
 
 // Tells a loader to read this block into this buffer.
@@ -98,6 +105,11 @@ pub type Plan {
   // Each buffer's block is still to come, and is down for its time in the order.
   claim every buffer in @buffers {
     if buffer is :holds(cue, _) { not has_passed(cue, @now) and is_in_order(cue, @order) }
+  }
+
+  // A read that hasn't been canceled is of a track that's still in the order.
+  claim every buffer in @buffers {
+    if buffer is :overdue(track, _) { @order.is_on_air(track, @now) }
   }
 
   // No two buffers hold the same block.
@@ -195,12 +207,11 @@ pub fn Plan.advance_to(edit self, time: Size) {
   claim @order == old @order and @openings == old @openings and @loaders == old @loaders
   claim every position, before in old @buffers {
     after = @buffers[position]
-    attempt_in(after) == attempt_in(before)
-      and if before is :holds(cue, _) and has_passed(cue, time) {
-        after is not :holds(_, _)
-      } else {
-        after == before
-      }
+    keeps_its_read(before, after, @order, time) and match before {
+      :holds(cue, _) if has_passed(cue, time) => after is not :holds(_, _)
+      :overdue(_, _) => after is not :holds(_, _)
+      else => after == before
+    }
   }
 
   // Each block that has passed is counted once: as played if it was ready, as dead air if none was
@@ -214,11 +225,14 @@ pub fn Plan.advance_to(edit self, time: Size) {
       + min(time, @order.off_air_time())
       - min(old @now, @order.off_air_time())
 
+  on_air = @order.on_air(time)
   var played = 0
   for edit buffer in @buffers {
     if buffer is :holds(cue, progress) and cue.last_chance() < time {
       played += Int(progress is :ready and cue.place() < time)
-      buffer = released(progress)
+      buffer = released(cue.block.track, progress, on_air)
+    } else if buffer is :overdue(track, attempt) and on_air != track {
+      buffer = :canceled(attempt)
     }
   }
 
@@ -230,9 +244,10 @@ pub fn Plan.advance_to(edit self, time: Size) {
   @now = time
 }
 
-// What a buffer becomes once its block is no longer wanted.
-fn released(progress: Progress) -> Buffer {
-  if progress is :loading(attempt) { :abandoned(attempt) } else { :empty }
+// What a buffer becomes once its block of this track is no longer wanted.
+fn released(track: Int, progress: Progress, on_air: Int?) -> Buffer {
+  :loading(attempt) = progress else return :empty
+  if on_air == track { :overdue(track, attempt) } else { :canceled(attempt) }
 }
 
 // Works out an edit of the running order, for `apply` to make.
@@ -263,23 +278,39 @@ pub fn Plan.apply(edit self, revision: Revision) -> Bool {
   claim if result {
     every position, before in old @buffers {
       follows_its_track(before, @buffers[position], @order, @now)
+        and keeps_its_read(before, @buffers[position], @order, @now)
     }
   }
 
   if revision.before.edition != @order.edition { return false }
   current = revision.brought_up_to(@now) else return false
-  for edit buffer in @buffers {
-    if buffer is :holds(cue, progress) {
-      buffer = match current.new_entry_for(cue.block, cue.last_chance()) {
-        some(entry) if entry.end > @now =>
-          :holds(cue_for(current.after, entry, cue.block.index), progress)
-        else => released(progress)
-      }
-    }
-  }
+  for edit buffer in @buffers { buffer = buffer.revised(current) }
 
   @order = current.after
   true
+}
+
+// What a buffer becomes once this edit has been made.
+fn Buffer.revised(self, revision: Revision) -> Buffer {
+  spec order = revision.after
+
+  claim follows_its_track(self, result, order, revision.now)
+  claim keeps_its_read(self, result, order, revision.now)
+  claim match result {
+    :holds(cue, _) => not has_passed(cue, revision.now) and is_in_order(cue, order)
+    :overdue(track, _) => order.is_on_air(track, revision.now)
+    else => true
+  }
+
+  match self {
+    :holds(cue, progress) => match revision.new_entry_for(cue.block, cue.last_chance()) {
+      some(entry) if entry.end > revision.now =>
+        :holds(cue_for(revision.after, entry, cue.block.index), progress)
+      else => released(cue.block.track, progress, on_air: none)
+    }
+    :overdue(track, attempt) if not revision.leaves_on_air(track) => :canceled(attempt)
+    else => self
+  }
 }
 
 fn cue_for(order: RunningOrder, entry: Entry, index: Size) -> Cue {
@@ -465,7 +496,7 @@ pub fn Plan.take_job(edit self) -> Job? {
 }
 
 // Records the end of a job. A block that couldn't be read keeps its buffer while it waits for
-// another try, and is silence if it comes due first.
+// another try, and is silence if it comes due first. A read that was canceled hasn't failed.
 pub fn Plan.finish_job(edit self, buffer: Size, was_read: Bool) {
   claim keeps_the_show(old self, self)
   claim @buffers.size == old @buffers.size
@@ -480,22 +511,25 @@ pub fn Plan.finish_job(edit self, buffer: Size, was_read: Bool) {
         :loading(_) => false
       }
     } else {
-      before is :abandoned(_) and @buffers[position] == :empty
+      before is :overdue(_, _) | :canceled(_) and @buffers[position] == :empty
     }
   }
 
-  claim @counts.failed_reads == old @counts.failed_reads + Int(not was_read)
+  claim @counts.failed_reads
+    == old @counts.failed_reads + Int(not was_read and (old @buffers)[buffer] is not :canceled(_))
 
+  if not was_read and not @is_canceled(buffer) { @counts.failed_reads += 1 }
   @buffers[buffer] = match @buffers[buffer] {
     :holds(cue, :loading(_)) if was_read => :holds(cue, :ready)
     :holds(cue, :loading(attempt)) =>
       :holds(cue, :unreadable(Failure { ended: @now, wait: attempt.wait_if_failed }))
-    :abandoned(_) => :empty
+    :overdue(_, _) | :canceled(_) => :empty
     else => panic("no loader has this buffer")
   }
-
-  if not was_read { @counts.failed_reads += 1 }
 }
+
+// Whether the loader that has this buffer should stop reading.
+pub fn Plan.is_canceled(self, buffer: Size) -> Bool { @buffers[buffer] is :canceled(_) }
 
 // Whether the loaders have done all that they can for now.
 pub fn Plan.is_settled(self) -> Bool {
@@ -685,7 +719,7 @@ fn Plan.buffer_for(self, wanted: Cue, outlook: Outlook) -> Size? {
 
     match buffer {
       :empty => return position
-      :holds(_, :loading(_)) | :abandoned(_) => {}
+      :holds(_, :loading(_)) | :overdue(_, _) | :canceled(_) => {}
       :holds(cue, _) => if outlook.is_sooner(latest, cue) { (chosen, latest) = (position, cue) }
     }
   }
@@ -782,13 +816,35 @@ spec fn keeps_the_show(before: Plan, after: Plan) -> Bool {
 }
 
 // Whether a loader may be writing to this buffer.
-spec fn is_lent(buffer: Buffer) -> Bool { buffer is :holds(_, :loading(_)) | :abandoned(_) }
+spec fn is_lent(buffer: Buffer) -> Bool {
+  buffer is :holds(_, :loading(_)) | :overdue(_, _) | :canceled(_)
+}
 
 spec fn attempt_in(buffer: Buffer) -> Attempt? {
   match buffer {
-    :holds(_, :loading(attempt)) | :abandoned(attempt) => attempt
+    :holds(_, :loading(attempt)) | :overdue(_, attempt) | :canceled(attempt) => attempt
     else => none
   }
+}
+
+// The track that's being read into this buffer, unless that read has been canceled.
+spec fn track_being_read(buffer: Buffer) -> Int? {
+  match buffer {
+    :holds(cue, :loading(_)) => cue.block.track
+    :overdue(track, _) => track
+    else => none
+  }
+}
+
+// A loader keeps its buffer, and its read is canceled just if its track has left the order. Nothing
+// undoes that, even if another track takes the id.
+spec fn keeps_its_read(before: Buffer, after: Buffer, order: RunningOrder, now: Int) -> Bool {
+  attempt_in(after) == attempt_in(before)
+    and if track_being_read(before) is some(track) and order.has_track(track, now) {
+      track_being_read(after) == track
+    } else {
+      track_being_read(after) is none
+    }
 }
 
 spec fn guess_count(buffers: [Buffer]) -> Int {
@@ -914,13 +970,13 @@ spec fn is_needed_last(plan: Plan, buffers: [Buffer], cue: Cue) -> Bool {
 // After an edit, a buffer has the same block, due at its track's new place. It has lost its block
 // only if that track has left the order or finished.
 spec fn follows_its_track(before: Buffer, after: Buffer, order: RunningOrder, now: Int) -> Bool {
+  if before is :overdue(_, _) { return after is not :holds(_, _) }
   :holds(was, old_progress) = before else return after == before
   if after is :holds(cue, progress) {
     cue.block == was.block and progress == old_progress and any entry in order.entries() {
       entry.track.id == cue.block.track and cue.due == order.time_of(entry, cue.block.index)
     }
   } else {
-    attempt_in(after) == attempt_in(before)
-      and every entry in order.entries() { entry.track.id != was.block.track or entry.end <= now }
+    not order.has_track(was.block.track, now)
   }
 }

@@ -67,8 +67,19 @@ test "a read for a removed track isn't used for a new track with the same id" {
   job = plan.must_take_job()
   plan.make_edit(:remove(1))
   plan.make_edit(:add(Track { id: 1, blocks: 2 }, :last))
-  plan.finish_job(job.buffer, true)
-  expect plan.buffers == [:empty]
+  expect plan.is_canceled(job.buffer)
+  plan.finish_job(job.buffer, each(true, false))
+  expect plan.buffers == [:empty] and plan.counts.failed_reads == 0
+}
+
+test "a read whose block's time has passed goes on until its track ends, wherever that moves" {
+  var plan = plan_for([5], 1)
+  job = plan.must_take_job()
+  plan.advance_to(2)
+  plan.make_edit(:hold(10))
+  time = each(2..20)
+  plan.advance_to(time)
+  expect plan.is_canceled(job.buffer) == (time >= 15)
 }
 
 test "a block that can't be read costs only its own place" {

@@ -340,6 +340,29 @@ proof fn keeps_the_song(before: RunningOrder, now: Size, change: Edit, after: Ru
   }
 }
 
+// No edit puts the track on the air back among those that are waiting.
+proof fn never_waits_again(
+  before: RunningOrder,
+  now: Size,
+  change: Edit,
+  after: RunningOrder,
+  id: Int,
+) {
+  require before.lineup_at(now).allows(change, now) and is_edited(before, now, change, after)
+  require before.is_on_air(id, now)
+  claim every entry in after.entries() { entry.track.id != id or entry.start < now }
+
+  lineup = before.lineup_at(now)
+  lineup_is_sound(before, now)
+  prove lineup.is_playing(id)
+  if change is :start(_) {
+    prove not lineup.is_fixed_on_air
+    keeps_tracks(lineup, change, now)
+  } else if change != :remove(id) {
+    keeps_the_song(before, now, change, after)
+  }
+}
+
 proof fn keeps_requests(before: RunningOrder, now: Size, change: Edit, after: RunningOrder) {
   require before.lineup_at(now).allows(change, now) and is_edited(before, now, change, after)
   claim every waiting in before.entries() {
