@@ -7,6 +7,7 @@ import ./studio {
 }
 
 const news = Track { id: 9, blocks: 30 }
+const longest_hold = Edit.hold((1 << 32) - 1)
 
 with Studio = Logbook {}, Storage = LoggedStorage {}
 
@@ -106,7 +107,7 @@ test "the news is on time during a hold, and cuts the held song" {
 }
 
 test "ending the longest hold before the news undoes the held song's cut" {
-  _ = broadcast_with([(10, :add(news, :at(150))), (50, :hold((1 << 32) - 1)), (51, :hold(0))])
+  _ = broadcast_with([(10, :add(news, :at(150))), (50, longest_hold), (51, :hold(0))])
   expect heard() == "1:0-49 dead:50-50 1+50:51-100 2:101-149 9:150-179 3:180-279"
 }
 
@@ -118,4 +119,60 @@ test "a hold doesn't stop the news once it's on the air" {
 test "a song that was held until the news has lost its buffers, but not its place" {
   _ = broadcast_with([(10, :add(news, :at(150))), (50, :hold(1000)), (90, :hold(0))])
   expect heard() == "1:0-49 dead:50-89 silent:90-90 1+51:91-139 2:140-149 9:150-179 3:180-279"
+}
+
+// Tracks 1, 2, 3 and so on, of 1,000 blocks each. The last few may be on standby.
+fn long_songs(count: Size, on_standby: Size = 0) -> List<Track> {
+  List.filled_by(count, i => Track {
+    id: i + 1,
+    blocks: 1000,
+    is_on_standby: i >= count - on_standby,
+  })
+}
+
+const news_in_an_hour = Edit.add(Track { id: 9, blocks: 3000 }, :at(360_000))
+
+test "a song that's held until the news keeps its buffers, and goes on cleanly" {
+  _ = broadcast(long_songs(3), presenter => {
+    edit_at(presenter, 10, news_in_an_hour)
+    edit_at(presenter, 50, longest_hold)
+    wait_for(presenter, 149)
+    expect [1, 2, 9].map(id => ready(presenter, id)) == [40, 8, 0]
+    edit_at(presenter, 150, :hold(0))
+  }, at_most: 300)
+
+  expect heard() == "1:0-49 dead:50-149 1+50:150-299"
+}
+
+test "so it does if the news is slow to read"
+    with Studio = Logbook { slow_track: 9 }, Storage = LoggedStorage {} {
+  _ = broadcast(long_songs(3), presenter => {
+    edit_at(presenter, 10, news_in_an_hour)
+    edit_at(presenter, 50, longest_hold)
+    edit_at(presenter, 560, :hold(0))
+  }, at_most: 800)
+
+  expect heard() == "1:0-49 dead:50-559 1+50:560-799"
+}
+
+test "a held song shares the buffers evenly with the tracks that might start early" {
+  (change, ending) = each((Edit.hold(0), "1+50"), (:start(7), "7"))
+  _ = broadcast(long_songs(7, on_standby: 5), presenter => {
+    edit_at(presenter, 50, :hold(1000))
+    wait_for(presenter, 149)
+    expect presenter.status().tracks.count(it => it.ready >= 6) == 7
+    edit_at(presenter, 150, change)
+  }, at_most: 300)
+
+  expect heard() == "1:0-49 dead:50-149 {ending}:150-299"
+}
+
+test "a held song leaves room for the news, and for the song after that" {
+  _ = broadcast(long_songs(3), presenter => {
+    edit_at(presenter, 10, :add(song(9), :at(200)))
+    edit_at(presenter, 50, longest_hold)
+    edit_at(presenter, 320, :hold(0))
+  }, at_most: 400)
+
+  expect heard() == "1:0-49 dead:50-199 9:200-299 dead:300-319 2:320-399"
 }

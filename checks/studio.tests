@@ -11,8 +11,9 @@ pub const three_songs: List<Track> = [song(1), song(2), song(3)]
 pub fn song(id: Int) -> Track { Track { id, blocks: 100 } }
 
 pub data Logbook {
-  // A read takes 15 ms, unless it's of this block or storage has jammed.
+  // A read takes 15 ms, unless it's of this block or this track, or storage has jammed.
   slow_block: Block? = none,
+  slow_track: Int? = none,
   is_jammed: Bool = false,
   requested: List<Block> = [],
   heard: List<Output> = [],
@@ -23,7 +24,8 @@ pub locked port Studio = Logbook { begin_read, jam, hear, reads, outputs }
 // Returns how long the read takes.
 fn Logbook.begin_read(edit self, block: Block) -> Duration {
   @requested.push(block)
-  if @is_jammed { forever } else if @slow_block == block { 600ms } else { 15ms }
+  if @is_jammed { return forever }
+  if @slow_track == block.track { 1s } else if @slow_block == block { 600ms } else { 15ms }
 }
 
 fn Logbook.jam(edit self) { @is_jammed = true }
@@ -44,15 +46,20 @@ pub LoggedStorage is Storage {
   }
 }
 
-// Plays a show until it's off the air, but for at least this many blocks.
-pub fn broadcast(tracks: [Track], present: concurrent fn(Presenter), at_least: Size = 0) -> Counts {
+// Plays a show until it's off the air, but for a number of blocks that's within these limits.
+pub fn broadcast(
+  tracks: [Track],
+  present: concurrent fn(Presenter),
+  at_least: Size = 0,
+  at_most: Size? = none,
+) -> Counts {
   sim.set_max_delay(0ms)
-  playout.run(Settings {}, tracks, (edit player) => listen(edit player, at_least), present)
+  playout.run(Settings {}, tracks, (edit player) => listen(edit player, at_least, at_most), present)
 }
 
-fn listen(edit player: Player, at_least: Size) {
+fn listen(edit player: Player, at_least: Size, at_most: Size?) {
   var out = [i16(9); 480]
-  loop {
+  while player.now() != at_most {
     output = player.next(edit out)
     if out.any(sample => sample != Int(output is :audio(_))) { panic("the samples are wrong") }
     if output is :off_air and player.now() > at_least { return }
