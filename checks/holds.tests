@@ -1,6 +1,6 @@
 // Plays whole shows that are held for a spoken link, as a user of the package would.
 
-import ../playout { Counts, Edit, Presenter, Storage, Track }
+import ../playout { Counts, Edit, HoldLength, Presenter, Storage, Track }
 import ./studio {
   Logbook, LoggedStorage, Studio, broadcast, edit_at, heard, ready, rows, song, three_songs, try_at,
   wait_for,
@@ -175,4 +175,23 @@ test "a held song leaves room for the news, and for the song after that" {
   }, at_most: 400)
 
   expect heard() == "1:0-49 dead:50-199 9:200-299 dead:300-319 2:320-399"
+}
+
+type Soon = Int where 1 <= it <= 60
+type UpToSix = Int where 0 <= it <= 6
+
+test "however a hold is ended, and whatever is waiting, nothing is silent" (
+  length: HoldLength,
+  ended_after: Soon,
+  news_after: Soon?,
+  on_standby: UpToSix,
+) {
+  news_time = if news_after is some(wait) { 20 + wait } else { 360_000 }
+  counts = broadcast(long_songs(2 + on_standby, on_standby), presenter => {
+    edit_at(presenter, 1, :add(news, :at(news_time)))
+    edit_at(presenter, 20, :hold(length))
+    edit_at(presenter, 20 + ended_after, :hold(0))
+  }, at_most: 120)
+
+  expect counts.silent == 0
 }

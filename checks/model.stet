@@ -147,6 +147,10 @@ pub fn Model.on_air(self) -> Int? {
   if @fixed_now() is some(booking) and booking.time < @now { booking.track.id } else { none }
 }
 
+pub fn Model.held_song(self) -> Int? {
+  if @played > 0 and @hold_left > 0 { @tracks[0].id } else { none }
+}
+
 fn Model.fixed_at(self, time: Int) -> Booking? {
   @fixed.first_where(booking => booking.time <= time < booking.time + booking.track.blocks)
 }

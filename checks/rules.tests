@@ -77,6 +77,8 @@ fn Judge.needs(self, with_openings: Bool) -> Map<Block, Int> {
   for block, edit need in needs {
     if protected.has(block.track) and block.index < @openings.blocks {
       need = min(need, lead + block.index)
+    } else if with_openings and @model.held_song() == block.track {
+      need = min(need, lead + block.index - @model.played)
     }
   }
 
@@ -341,7 +343,8 @@ test "given time, what's about to play is held, and so is every opening that the
 
   tracks = judge.model.protected_tracks()
   protected = (upcoming + judge.model.cut_off()).filter(
-    block => tracks.has(block.track) and block.index < blocks
+    block => (tracks.has(block.track) and block.index < blocks)
+      or (judge.model.held_song() == block.track and block.index < judge.model.played + blocks)
   )
   if buffers >= max(lead, loaders) + blocks + protected.size {
     expect protected.all(block => judge.is_held(block))
