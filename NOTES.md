@@ -1,13 +1,5 @@
 # Notes
 
-## Open questions
-The ticket for holds doesn't mention fixed tracks. It asks for dead air throughout a hold, and for
-the whole show to carry on later, but rule 11 outranks that. So for now:
-- Should the news play during a hold? It does, at its time and in full, even if it's on the air when
-  the hold is made. The hold runs down meanwhile, and is never refused.
-- Should a song that's still held at a fixed time go on after the news? It doesn't. It's on the air,
-  so it's cut there like any other.
-
 ## Rules that must always hold
 1. Listeners hear exactly the current running order: never a wrong, repeated, stale or cut-off
    block.
@@ -16,11 +8,12 @@ the whole show to carry on later, but rule 11 outranks that. So for now:
 3. The playing thread never waits for a loader, however slow or stuck that loader is.
 4. A free loader takes the missing block that's needed soonest. While guesses have their share of
    the loaders, each missing block counts as needed at its place in the order. A cut-off block has
-   no such place, so it's read only as a guess, in a protected opening.
+   no such place, so it's read only as a guess, in a protected opening or a held song.
 5. A prepared block is given up only for one that's needed earlier, or when its track is removed. A
    cut-off block is also freed when its track finishes, which isn't counted as giving it up.
-6. The opening of a track that might be started early is kept ready, but never at the cost of the
-   audio that's about to play. That's about buffers and the order of reads. Rule 9 covers loaders.
+6. The opening of a track that might be started early is kept ready, and so is a held song, but
+   never at the cost of the audio that's about to play, such as the news. That's about buffers and
+   the order of reads. Rule 9 covers loaders.
 7. The loaders go on getting their turns, however long the order is, and however often the
    presenter's edits are retried.
 8. An edit takes effect without the player having to pause, even if it takes many blocks to work
@@ -45,8 +38,8 @@ the whole show to carry on later, but rule 11 outranks that. So for now:
 - A free loader takes the block that's needed soonest even if it can't arrive in time. Storage
   that's slower than the show is a limit, and no blocks are skipped to catch up.
 - A read is a guess if, when it begins, its block counts as needed sooner than its place in the
-  order, because it's in a protected opening. It stays one until it ends, whatever edits are made.
-- While guesses have their share, a block of an opening is still read when its place in the order
+  order, because it's protected. It stays one until it ends, whatever edits are made.
+- While guesses have their share, a protected block is still read when its place in the order
   comes up, and that read isn't a guess. Blocks that are in buffers keep their protection.
 - A track is on the air once its first block has played. It can then be removed, but not moved or
   started again, and nothing can be put before it.
@@ -58,16 +51,17 @@ the whole show to carry on later, but rule 11 outranks that. So for now:
 - A slow edit that starts a track may find that its lateness has pushed another past a fixed time.
   It then waits for a later block, twice as far ahead as it was late, and takes effect there. So
   does a slow hold that has done the same, or that would last beyond a fixed track's start.
-- A song that's held until a fixed time has all of its remaining blocks cut off. They're the first
-  to be given up, so if the hold is then shortened, the song may go on with some counted silence.
+- A song that's held until a fixed time has all of its remaining blocks cut off. They're protected
+  all the same, even if `openings.blocks` is 0. A song that hasn't begun isn't held, and has only
+  its opening protected.
 - An id names a track's audio too, and can be in the order only once. It's free again once that
   track has finished or been removed, and its audio is then read afresh.
 - Of two blocks that are needed at the same time, the one that's due to play first is loaded first.
   Neither displaces the other. So if the first has no buffer to go into, and the second is a failed
   block that has kept its own, the second is read.
 - In such a tie, a block that will play goes before a cut-off one, and still doesn't displace it.
-- When a block has to be given up, it's the one that's needed last. Cut-off blocks outside a
-  protected opening count as needed after all others, by their tracks' order and then by index.
+- When a block has to be given up, it's the one that's needed last. Cut-off blocks that aren't
+  protected count as needed after all others, by their tracks' order and then by index.
 - A read is canceled once its track has left the order, by being removed, dropped or finished, even
   if the id is reused at once. It keeps its loader and its buffer until it returns, and its samples
   never play. No other read is interrupted, even if its block's time has passed or it's cut off.
@@ -75,7 +69,7 @@ the whole show to carry on later, but rule 11 outranks that. So for now:
   have passed since that read ended, and each further failure doubles the wait, up to 1,024 blocks.
   It then takes its turn by need, may be a guess, and is read into the same buffer. If it comes due
   first, it's one counted silence.
-- A failed block holds on to its buffer just as a prepared one would, with an opening's protection
+- A failed block holds on to its buffer just as a prepared one would, with any protection
   even while guesses have their share. If it loses the buffer, its failures are forgotten.
 - Every failed read is counted, unless the show is over, or its track has left the order, before its
   loader can report it.

@@ -78,6 +78,9 @@ song is on the air, the hold comes before the first one that's waiting.
   too, and drops the held song. Other edits leave it running.
 - A held song is still on the air. It can be removed, but not moved or started, and the next track
   is the one after it. Blocks keep their buffers, and are needed at their new times.
+- A held song might go on at any moment, so all that it has left is protected as an opening is, even
+  if it's cut off. Its next block counts as needed `openings.lead` blocks from now, the one after
+  that a block later, and so on, or each at its place in the order if that's sooner.
 - While no track is left, the player gets `:off_air`, and the hold runs down all the same.
 - **A hold never stops or moves a fixed track.** That plays at its time, or plays on if it's on the
   air, and the hold runs down meanwhile. A song that's still held at that time is cut there.
@@ -85,21 +88,22 @@ song is on the air, the hold comes before the first one that's waiting.
   later with the rest, so each block that it has still to play is due at its start plus its index.
   That start may be after `now`, but the song is still listed first.
 
-**Cut-off blocks** are those beyond a cut. They're only read if they're in a protected opening, and
-then as guesses. Any others that are in buffers stay there in case the cut is undone, but are the
-first to be given up.
+**Cut-off blocks** are those beyond a cut. They're only read if they're in a protected opening or a
+held song, and then as guesses. Any others that are in buffers stay there in case the cut is undone,
+but are the first to be given up.
 
 **Openings.** The next ordinary track, and any on standby, might be started early. So the first
 `openings.blocks` blocks of each count as needed as if it were to start `openings.lead` blocks from
 now, and a lead that's less than the number of loaders counts as that number. Set both to cover at
 least two reads, since every loader may have just begun one. With `n` tracks on standby,
-`lead + blocks * (n + 2)` buffers hold every opening, so the defaults allow for three. With fewer
-buffers, each track gets a shorter opening. There can be up to 128 buffers.
+`lead + blocks * (n + 2)` buffers hold every opening, so the defaults allow for three. A held song
+counts as one more while a fixed track is about to begin. With fewer buffers, each track gets a
+shorter opening. There can be up to 128 buffers.
 
 **Guesses.** A read that begins ahead of its block's place in the order, because that block is in
-such an opening, is a guess. At most half of the loaders, rounded down but at least one, are on
-guesses at once. The others follow the running order, so with two or more loaders, a slow track on
-standby can't take them all from the song on the air.
+such an opening or a held song, is a guess. At most half of the loaders, rounded down but at least
+one, are on guesses at once. The others follow the running order, so with two or more loaders, a
+slow track on standby can't take them all from the song on the air.
 
 **Failed reads.** A block whose read fails keeps its buffer, and is missing again once 8 blocks of
 the show have passed. Each further failure doubles the wait, up to 1,024 blocks. If the block comes
@@ -162,24 +166,24 @@ in time, or that `apply` ever gets its edit made. These are proved:
 - **Holds.** A hold is never refused, and lasts just as long as was asked from the time that it
   takes effect. Only another hold or a start changes when it ends. No ordinary track has a block due
   during it, and it stops no fixed one. When a held song goes on, the block that's due is exactly
-  the one where it stopped, however slow the edit was. That block may still be heard as silence if
-  the hold is ended early, since a held song's buffers can be given up meanwhile. That happens if
-  the hold would have reached a fixed time, or if many tracks are on standby.
+  the one where it stopped, however slow the edit was. Until then, all that it has left counts as
+  needed from `lead` blocks on, or at its place if that's sooner, whether or not it's cut off.
 - **Playing in order.** Each buffer's block is timed for its place in the current order, and no two
   buffers hold the same block. A cue sheet sends the player only to a ready buffer whose block is
   the one that's due, and so never to a cut-off one. It gives silence only if a block is due and no
   buffer has it ready. It gives `:dead_air` just if no block is due and a track is left, and
   `:off_air` just if no track is left.
-- **Soonest first.** A loader's job is the missing block that's needed soonest. The openings of the
-  next track and those on standby count as needed early, unless guesses have their share of the
-  loaders. A loader is turned away only if no buffer can be spared for any missing block.
+- **Soonest first.** A loader's job is the missing block that's needed soonest. A held song, and the
+  openings of the next track and those on standby, count as needed early, unless guesses have their
+  share of the loaders. A loader is turned away only if no buffer can be spared for any missing
+  block.
 - **The lead.** A block that's due within `lead` blocks from now is read before any that plays after
   it, and can take a buffer from one. It's never given up for one. It may still have to wait for a
-  loader, since a read isn't interrupted. The lead is at least the number of loaders. Dead air
-  counts toward it, so it doesn't cover a held song until the hold is nearly over.
+  loader, since no read is interrupted for it. The lead is at least the number of loaders. Dead air
+  counts toward it, so news that's about to play comes before a held song.
 - **Guesses.** No more than their share are ever under way. A read that begins as a guess stays one
   until it ends, even if its block is removed or comes due. A cut-off block is read, or read again,
-  only in a protected opening, and only as a guess.
+  only in a protected opening or a held song, and only as a guess.
 - **Failed reads.** A failed block keeps its buffer, and isn't read again before its wait is over
   unless it loses that buffer. The wait is 8 blocks of the show, and doubles with each failure up to
   1,024. After it, the block is missing like any other, and is read into the same buffer. It's never
@@ -190,7 +194,7 @@ in time, or that `apply` ever gets its edit made. These are proved:
   mark, and interrupts storage, is only tested.
 - **Giving up blocks.** A block that has no buffer gets an empty one if there is one. Otherwise it
   displaces the block that's needed last, and only if it's needed strictly earlier. Cut-off blocks
-  outside a protected opening are needed after all others. In a tie a cut-off block is given up
+  that aren't protected are needed after all others. In a tie a cut-off block is given up
   first, and those go from the last track and index back. An edit itself frees a block only if its
   track leaves the order or is cut at once. Time passing frees only the blocks that it has passed,
   and those of finished tracks, and counts none as given up.
@@ -207,8 +211,9 @@ nobody else is holding the two locks that it takes, is only tested, as is all el
   covers what listeners then hear, when reads are canceled, and the advice on choosing the loaders.
 - Whole shows with the news are simulated (checks/news.tests). On real threads, tracks are started
   among 100,000 while twenty fixed ones keep their times (test/fixed_times.stet).
-- Whole shows with holds are simulated (checks/holds.tests). On real threads, a show of 100,000
-  tracks is held again and again around fixed ones, and compared with the model (test/holds.stet).
+- Whole shows with holds are simulated (checks/holds.tests), which covers that a song is ready when
+  its hold is ended early. On real threads, a show of 100,000 tracks is held again and again around
+  fixed ones, and compared with the model (test/holds.stet).
 - On real threads, writers freeze inside a sheet's or a buffer's lock until the player has gone on
   (test/freezes.stet). Each buffer is also played while the locks of all the others are held, and
   again while the spare sheet's is (test/locks.stet).

@@ -116,9 +116,9 @@ test "a hold doesn't stop the news once it's on the air" {
   expect heard() == "1:0-99 2:100-149 9:150-179 dead:180-189 3:190-289"
 }
 
-test "a song that was held until the news has lost its buffers, but not its place" {
+test "a song that was held until the news has lost neither its buffers nor its place" {
   _ = broadcast_with([(10, :add(news, :at(150))), (50, :hold(1000)), (90, :hold(0))])
-  expect heard() == "1:0-49 dead:50-89 silent:90-90 1+51:91-139 2:140-149 9:150-179 3:180-279"
+  expect heard() == "1:0-49 dead:50-89 1+50:90-139 2:140-149 9:150-179 3:180-279"
 }
 
 // Tracks 1, 2, 3 and so on, of 1,000 blocks each. The last few may be on standby.

@@ -40,7 +40,7 @@ type Judge {
   holds: Bool,
 }
 
-// Cut-off blocks outside an opening are needed from this far ahead, which is after all the others.
+// Cut-off blocks that aren't protected are needed from this far ahead, after all the others.
 const after_all = 1_000_000
 
 fn Judge.new(
@@ -64,7 +64,7 @@ fn Judge.new(
 
 // Every block that's still to play, in order, and then those that are cut off, with how soon each
 // is needed.
-fn Judge.needs(self, with_openings: Bool) -> Map<Block, Int> {
+fn Judge.needs(self, with_protection: Bool) -> Map<Block, Int> {
   var needs = Map<Block, Int>()
   for wait, due in @model.schedule() {
     if due is some(block) { needs[block] = wait }
@@ -73,11 +73,11 @@ fn Judge.needs(self, with_openings: Bool) -> Map<Block, Int> {
   for rank, block in @model.cut_off() { needs[block] = after_all + rank }
 
   lead = max(@openings.lead, @loaders)
-  protected = if with_openings { @model.protected_tracks() } else { [] }
+  protected = if with_protection { @model.protected_tracks() } else { [] }
   for block, edit need in needs {
     if protected.has(block.track) and block.index < @openings.blocks {
       need = min(need, lead + block.index)
-    } else if with_openings and @model.held_song() == block.track {
+    } else if with_protection and @model.held_song() == block.track {
       need = min(need, lead + block.index - @model.played)
     }
   }
@@ -94,9 +94,9 @@ fn Judge.kept_buffer(self, block: Block) -> Size? {
 
 // Asks for a job, checks the answer, and returns it.
 fn Judge.take_job(edit self) -> Job? {
-  needs = @needs(with_openings: true)
+  needs = @needs(with_protection: true)
   may_guess = @slots.count(slot => slot.is_guess) < max(@loaders / 2, 1)
-  missing = @needs(with_openings: may_guess)
+  missing = @needs(with_protection: may_guess)
     .entry_list()
     .filter(entry => entry.value < after_all)
     .filter(entry => not @is_held(entry.key) or @kept_buffer(entry.key) is not none)

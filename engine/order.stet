@@ -365,6 +365,15 @@ pub fn RunningOrder.on_air(self, time: Size) -> Int? {
   if @first_unfinished(time) is some(first) and first.start < time { first.track.id } else { none }
 }
 
+// Returns the song that a hold has stopped, unless it has gone on or been cut by this time.
+pub fn RunningOrder.held_song(self, time: Size) -> Entry? {
+  claim @is_held_song(result, time)
+
+  proof only_the_song_is_held(self)
+  song = @timed(try @ordinary.entries.first())
+  if @start < @hold.start and time < min(@hold.end, song.end) { song } else { none }
+}
+
 // Returns the first ordinary entry that starts after this time.
 pub fn RunningOrder.next_after(self, time: Size) -> Entry? {
   claim if result is some(next) { @ordinary_entries().has(next) and next.start > time }
@@ -830,6 +839,13 @@ spec fn leads_up_to(hold: Hold, start: Int, tracks: [Track], fixed: [Entry]) -> 
 // Whether this is the song that was on the air as the hold began.
 pub spec fn RunningOrder.is_paused(self, entry: Entry) -> Bool {
   entry.start == @start and @start < @hold.start
+}
+
+// Whether this is the song that's still paused at this time, or is none and there isn't one.
+pub spec fn RunningOrder.is_held_song(self, found: Entry?, time: Int) -> Bool {
+  (if found is some(song) { @entries().has(song) } else { true }) and every entry in @entries() {
+    (found == entry) == (@is_paused(entry) and time < min(@hold.end, entry.end))
+  }
 }
 
 // How many blocks of the hold have stopped this track by this time.

@@ -5,6 +5,7 @@ part proofs/plan
 
 import ./order {
   Block, Edit, Entry, Refusal, Revision, RunningOrder, dead_air_is_between_fixed, is_edited,
+  only_the_song_is_held,
 }
 import ./sheet { Sheet }
 
@@ -35,6 +36,8 @@ fn Cue.last_chance(self) -> Int { min(@due, @track_end - 1) }
 // the `lead` blocks that are about to play always come before any of them. A lead that's less than
 // the number of loaders counts as that number. Storage that keeps up may take that many blocks over
 // a read, and the openings would otherwise keep the buffers until it was too late to begin one.
+//
+// A held song might go on at any moment, so all that it has left is protected in the same way.
 pub data Openings { blocks: Size = 8, lead: Size = 8 }
 
 // How many blocks of the show pass before a failed read is tried again. Each further failure
@@ -44,8 +47,8 @@ const longest_wait = 1024
 
 // A read that's under way.
 pub data Attempt {
-  // Whether it began ahead of its block's place in the order, because that block was in a protected
-  // opening. No edit changes this, since even a canceled read keeps its loader until it returns.
+  // Whether it began ahead of its block's place in the order, because that block was protected. No
+  // edit changes this, since even a canceled read keeps its loader until it returns.
   is_guess: Bool,
   wait_if_failed: Size,
 }
@@ -188,6 +191,25 @@ pub proof fn sheet_plays_the_order(plan: Plan, time: Size) {
   dead_air_is_between_fixed(plan.order, time)
 }
 
+// During a hold, the song on the air is needed as if it were to go on `lead` blocks from now, or at
+// its place in the order if that's sooner. No other track on the air is needed ahead of its place.
+pub proof fn held_song_is_protected(plan: Plan, entry: Entry, cue: Cue) {
+  require plan.order.entries().has(entry) and is_of_entry(cue, entry, plan.order)
+  require entry.start < plan.now and not has_passed(cue, plan.now)
+
+  spec blocks_ahead = cue.block.index - plan.order.blocks_before(entry, plan.now)
+
+  claim blocks_ahead >= 0
+  claim time_needed(plan, cue)
+    == if plan.now < plan.order.hold.end and plan.order.ordinary_entries().has(entry) {
+      min(time_due(cue), plan.now + plan.openings.lead + blocks_ahead)
+    } else {
+      time_due(cue)
+    }
+
+  proof only_the_song_is_held(plan.order)
+}
+
 // The blocks that are ready, whether or not they're cut off.
 pub fn Plan.ready_blocks(self) -> Set<Block> {
   Set.of(@buffers.filter_map(buffer => if buffer is :holds(cue, :ready) {
@@ -324,21 +346,36 @@ fn cue_for(order: RunningOrder, entry: Entry, index: Size) -> Cue {
 }
 
 // What it takes to work out any block's need at one moment, without a search of the order.
-data Outlook { now: Size, next_start: Size?, openings: Openings, may_guess: Bool }
+data Outlook {
+  now: Size,
+  next_start: Size?,
+  held_song: Entry?,
+  hold_end: Size,
+  openings: Openings,
+  may_guess: Bool,
+}
 
 fn Plan.outlook(self) -> Outlook {
   claim is_outlook_of(self, result)
 
-  next_start = @order.next_after(@now)?.start
   guesses = @buffers.count(buffer => buffer.attempt() is some(attempt) and attempt.is_guess)
-  Outlook { now: @now, next_start, openings: @openings, may_guess: guesses < max(@loaders / 2, 1) }
+  Outlook {
+    now: @now,
+    next_start: @order.next_after(@now)?.start,
+    held_song: @order.held_song(@now),
+    hold_end: @order.hold.end,
+    openings: @openings,
+    may_guess: guesses < max(@loaders / 2, 1),
+  }
 }
 
 // The time at which this block is needed.
 fn Outlook.need(self, cue: Cue) -> Int {
   start = cue.track_start
   might_start_early = (cue.is_on_standby and start >= @now) or @next_start == start
-  if might_start_early and cue.block.index < @openings.blocks {
+  if @held_song?.start == start {
+    min(cue.place(), @now + @openings.lead + cue.due - @hold_end)
+  } else if might_start_early and cue.block.index < @openings.blocks {
     min(cue.place(), @now + @openings.lead + cue.block.index)
   } else {
     cue.place()
@@ -405,7 +442,7 @@ pub fn Plan.take_job(edit self) -> Job? {
     attempt.is_guess == (time_wanted(old self, gained) < time_due(gained))
   }
 
-  // A cut-off block is read only in a protected opening, and only as a guess.
+  // A cut-off block is read only if it's protected, and only as a guess.
   claim if result is some(job) and @buffers[job.buffer] is :holds(gained, :loading(attempt)) {
     not is_cut_off(gained) or (is_protected(old self, gained) and attempt.is_guess)
   }
@@ -574,8 +611,8 @@ fn Plan.soonest_retry(self, outlook: Outlook) -> (Cue, Size)? {
 }
 
 // Of the blocks that have no buffer, returns the one that's needed soonest. Within the running
-// order, and within each opening, need only grows. So the answer is the first such block of one of
-// those.
+// order, within each opening and within a held song, need only grows. So the answer is the first
+// such block of one of those.
 fn Plan.soonest_unheld(self, outlook: Outlook) -> Cue? {
   proved require is_outlook_of(self, outlook)
   claim match result {
@@ -583,20 +620,36 @@ fn Plan.soonest_unheld(self, outlook: Outlook) -> Cue? {
     none => every cue: Cue { not is_unheld(self, cue) }
   }
 
-  var soonest = @first_unheld()
+  if not outlook.may_guess { return @first_unheld() }
+  var soonest = @soonest_with_openings(outlook)
+  if outlook.held_song is some(song) { @consider_track(song, outlook, edit soonest) }
+  soonest
+}
 
-  if not outlook.may_guess { return soonest }
+// The same, except that a block of the held song may be needed sooner still.
+fn Plan.soonest_with_openings(self, outlook: Outlook) -> Cue? {
+  proved require is_outlook_of(self, outlook) and outlook.may_guess
+  claim if result is some(cue) { is_unheld(self, cue) }
+  claim every cue: Cue {
+    if is_unheld(self, cue) and improves_on(self, cue, result) { is_of_held_song(self, cue) }
+  }
+
+  var soonest = @first_unheld()
 
   // With no openings, nothing would end the loop below early.
   if @openings.blocks == 0 { return soonest }
   var after = @now - 1
   while @order.standby_after(after) is some(standby) {
     invariant after >= @now - 1
-    invariant if soonest is some(cue) { is_unheld(self, cue) }
+    invariant if soonest is some(cue) {
+      is_unheld(self, cue) and not (is_cut_off(cue) and is_of_held_song(self, cue))
+    }
+
     invariant every cue: Cue {
       if is_unheld(self, cue) and improves_on(self, cue, soonest) {
         is_protected(self, cue)
           and (is_next(self, cue.block.track)
+            or is_of_held_song(self, cue)
             or (cue.track_start > after
               and if soonest is some(best) {
                 is_cut_off(best) or best.due < time_due(cue)
@@ -608,11 +661,17 @@ fn Plan.soonest_unheld(self, outlook: Outlook) -> Cue? {
 
     // No later opening can be needed sooner. This ends the loop after at most one pass per buffer.
     if soonest is some(cue) and outlook.need(cue) <= @now + @openings.lead { break }
-    @consider_opening(standby, outlook, edit soonest)
+    @consider_track(standby, outlook, edit soonest)
     after = standby.start
   }
 
-  if @order.next_after(@now) is some(next) { @consider_opening(next, outlook, edit soonest) }
+  prove every cue: Cue {
+    if is_unheld(self, cue) and improves_on(self, cue, soonest) {
+      is_next(self, cue.block.track) or is_of_held_song(self, cue)
+    }
+  }
+
+  if @order.next_after(@now) is some(next) { @consider_track(next, outlook, edit soonest) }
   soonest
 }
 
@@ -646,8 +705,9 @@ fn Plan.first_unheld(self) -> Cue? {
   none
 }
 
-fn Plan.consider_opening(self, entry: Entry, outlook: Outlook, edit soonest: Cue?) {
-  proved require @order.entries().has(entry) and entry.start >= @now
+// Considers the first block with no buffer, of a track that hasn't begun or of the held song.
+fn Plan.consider_track(self, entry: Entry, outlook: Outlook, edit soonest: Cue?) {
+  proved require @order.entries().has(entry) and (entry.start >= @now or outlook.held_song == entry)
   proved require is_outlook_of(self, outlook) and outlook.may_guess
   proved require if soonest is some(cue) { is_unheld(self, cue) }
   claim soonest == old soonest
@@ -662,7 +722,9 @@ fn Plan.consider_opening(self, entry: Entry, outlook: Outlook, edit soonest: Cue
   }
 
   proof unheld_is_uncovered(self)
-  missing = cue_for(@order, entry, @first_gap(entry.start, entry.track.id) - entry.start)
+  played = @order.played_by(entry, @now)
+  next_due = @order.due(entry, played)
+  missing = cue_for(@order, entry, played + @first_gap(next_due, entry.track.id) - next_due)
   if missing.block.index >= entry.track.blocks or outlook.want(missing) == no_time { return }
   if soonest is some(other) and not outlook.is_wanted_sooner(missing, other) { return }
   soonest = missing
@@ -864,9 +926,18 @@ spec fn is_ready_before(buffer: Buffer, time: Int) -> Bool {
   buffer is :holds(cue, :ready) and time_due(cue) < time
 }
 
+spec fn is_protected(plan: Plan, cue: Cue) -> Bool {
+  is_in_opening(plan, cue) or is_of_held_song(plan, cue)
+}
+
+spec fn is_of_held_song(plan: Plan, cue: Cue) -> Bool {
+  cue.track_start == plan.order.start < plan.order.hold.start
+    and plan.now < min(plan.order.hold.end, cue.track_end)
+}
+
 // Whether a block is in the opening of the next track, or of one that's on standby and hasn't
 // begun.
-spec fn is_protected(plan: Plan, cue: Cue) -> Bool {
+spec fn is_in_opening(plan: Plan, cue: Cue) -> Bool {
   cue.block.index < plan.openings.blocks
     and ((cue.is_on_standby and cue.track_start >= plan.now) or is_next(plan, cue.block.track))
 }
@@ -880,14 +951,18 @@ spec fn is_outlook_of(plan: Plan, outlook: Outlook) -> Bool {
   outlook.now == plan.now
     and outlook.openings == plan.openings
     and outlook.may_guess == can_guess(plan)
+    and outlook.hold_end == plan.order.hold.end
+    and plan.order.is_held_song(outlook.held_song, plan.now)
     and every entry in plan.order.entries() {
       (outlook.next_start == entry.start) == is_next(plan, entry.track.id)
     }
 }
 
-// The time at which a block is needed: when it's due, or sooner if it's in a protected opening.
+// The time at which a block is needed: when it's due, or sooner if it's protected.
 spec fn time_needed(plan: Plan, cue: Cue) -> Int {
-  if is_protected(plan, cue) {
+  if is_of_held_song(plan, cue) {
+    min(time_due(cue), plan.now + plan.openings.lead + cue.due - plan.order.hold.end)
+  } else if is_in_opening(plan, cue) {
     min(time_due(cue), plan.now + plan.openings.lead + cue.block.index)
   } else {
     time_due(cue)

@@ -387,20 +387,20 @@ test "a held song keeps its buffers, and is loaded from the block where it stopp
   expect plan.counts == Counts { played: 5, silent: 3, dead_air: blocks }
 }
 
-test "a held song has no opening to protect, even on standby, and the next track is after it" {
+test "a held song is protected from its next block, even on standby, and the next track follows" {
   var plan = plan_for([50, 50], 3, Openings { blocks: 2, lead: 1 })
   plan.make_edit(:set_standby(1, true))
   plan.advance_to(1)
   plan.make_edit(:hold(100))
-  expect plan.load_all() == [(2, 0), (2, 1), (1, 1)]
+  expect plan.load_all() == [(1, 1), (2, 0), (1, 2)]
 }
 
-test "a song that's held until a fixed time isn't read, and the hold is dead air around that track" {
+test "a song that's held until a fixed time is read but not played, and the hold is dead air" {
   var plan = plan_for([50, 1], 9)
   plan.make_edit(news_at(5))
   plan.advance_to(1)
   plan.make_edit(:hold(10))
-  expect plan.load_all() == [(9, 0), (9, 1), (2, 0)]
+  expect plan.load_all() == [(9, 0), (9, 1), (1, 1), (1, 2), (2, 0), (1, 3), (1, 4), (1, 5), (1, 6)]
   plan.advance_to(each(1..=12))
   plan.advance_to(20)
   expect plan.counts == Counts { played: 3, silent: 1, dead_air: 8 }

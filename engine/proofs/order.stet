@@ -79,7 +79,7 @@ proof fn lays_out_one_more(
 }
 
 // Only the first ordinary track can begin before the hold, and the others begin after it.
-proof fn only_the_song_is_held(order: RunningOrder) {
+pub proof fn only_the_song_is_held(order: RunningOrder) {
   spec entries = order.ordinary_entries()
   spec hold = order.hold
 
