@@ -213,12 +213,12 @@ test "whatever is wrong with the tracks that might start early, the song on the 
   expect Studio.most_for_later_tracks() <= loaders / 2
 }
 
-fn track_3_fails_until(started: Read, _earlier: [Read], time: Int) -> Outcome {
-  Outcome { works: started.block.track != 3 or started.time >= time }
+fn track_fails_until(started: Read, _earlier: [Read], track: Int, time: Int) -> Outcome {
+  Outcome { works: started.block.track != track or started.time >= time }
 }
 
 test "an opening that was read during a brief fault still plays"
-    with Studio = Logbook { script: track_3_fails_until(_, _, 60) } {
+    with Studio = Logbook { script: track_fails_until(_, _, 3, 60) } {
   counts = Show { edits: [(50, :set_standby(3, true)), (250, :start(3))] }.play(300)
   expect (counts.played, counts.silent) == (300, 0) and counts.failed_reads == 8
 }
@@ -398,4 +398,38 @@ test "a read is canceled soon after its track leaves the order, and never before
     expect ended <= left + settings.recheck
     expect ending is not :canceled or ended >= left
   }
+}
+
+const news = Track { id: 9, blocks: 100 }
+
+fn news_after_dead_air() -> Show {
+  Show { tracks: tracks_of([100]), edits: [(1, :add(news, :at(3000)))] }
+}
+
+test "news on standby plays in full if its file arrives five seconds early"
+    with Studio = Logbook { script: track_fails_until(_, _, 9, 2500) } {
+  edits: List<(Int, Edit)> = [(1, :add(Track { ..news, is_on_standby: true }, :at(3000)))]
+  counts = Show { tracks: tracks_of([1100, 1100, 1100]), edits }.play(3100)
+  expect (counts.played, counts.silent) == (3100, 0) and Studio.heard_at(3000) == audio(9, 0)
+}
+
+test "so does news after dead air, even if its file arrives ten blocks early"
+    with Studio = Logbook { script: track_fails_until(_, _, 9, each(2500, 2990)) } {
+  counts = news_after_dead_air().play(3100)
+  expect (counts.played, counts.silent) == (200, 0)
+}
+
+test "so does the song that's next"
+    with Studio = Logbook { script: track_fails_until(_, _, 2, 2500) } {
+  counts = Show { tracks: tracks_of([3000, 100]) }.play(3100)
+  expect (counts.played, counts.silent) == (3100, 0)
+}
+
+test "news whose file never arrives gets just one last try for each block"
+    with Studio = Logbook { script: one_track(_, _, 9, Outcome { works: false }) } {
+  _ = news_after_dead_air().play(3100)
+  expect Studio.silences() == List.filled_by(100, i => 3000 + i)
+  last_tries =
+    Studio.reads().filter(it => it.block.track == 9 and 3000 + it.block.index - it.time < 8)
+  expect last_tries.map(it => it.block.index).sorted() == List.filled_by(100, i => i)
 }
