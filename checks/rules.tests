@@ -17,13 +17,17 @@ data Slot {
 
   // The show's time at the end of each failed read of this block.
   failures: List<Size> = [],
+
+  // Whether its block was about to play when its latest read began.
+  began_close: Bool = false,
 }
 
 // Whether its block's last read failed, and that block has waited long enough for another.
-fn Slot.has_waited(self, now: Size) -> Bool {
+fn Slot.has_waited(self, now: Size, is_about_to_play: Bool) -> Bool {
   waits = [8, 16, 32, 64, 128, 256, 512, 1024]
   last = @failures.last() else return false
-  not @is_loading and not @is_readable and now - last >= (waits.get(@failures.size - 1) else 1024)
+  if @is_loading or @is_readable { return false }
+  now - last >= (waits.get(@failures.size - 1) else 1024) or (is_about_to_play and not @began_close)
 }
 
 type Judge {
@@ -87,9 +91,15 @@ fn Judge.needs(self, with_protection: Bool) -> Map<Block, Int> {
 
 fn Judge.is_held(self, block: Block) -> Bool { @slots.any(slot => slot.block == block) }
 
+fn Judge.about_to_play(self) -> List<Block> {
+  @model.schedule().first_items(max(@openings.lead, @loaders)).filter_map(block => block)
+}
+
 // The buffer that this block kept when its read failed, if it's time to read it again.
 fn Judge.kept_buffer(self, block: Block) -> Size? {
-  @slots.find_where(slot => slot.block == block and slot.has_waited(@now))
+  @slots.find_where(
+    slot => slot.block == block and slot.has_waited(@now, @about_to_play().has(block))
+  )
 }
 
 // Asks for a job, checks the answer, and returns it.
@@ -136,6 +146,7 @@ fn Judge.take_job(edit self) -> Job? {
     is_loading: true,
     is_guess,
     failures,
+    began_close: @about_to_play().has(taken.block),
   }
 
   taken
@@ -338,8 +349,7 @@ test "given time, what's about to play is held, and so is every opening that the
   judge.settle()
 
   upcoming = judge.model.upcoming()
-  imminent = judge.model.schedule().first_items(max(lead, loaders)).filter_map(block => block)
-  expect imminent.first_items(buffers).all(block => judge.is_held(block))
+  expect judge.about_to_play().first_items(buffers).all(block => judge.is_held(block))
 
   tracks = judge.model.protected_tracks()
   protected = (upcoming + judge.model.cut_off()).filter(

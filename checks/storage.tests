@@ -433,3 +433,20 @@ test "news whose file never arrives gets just one last try for each block"
     Studio.reads().filter(it => it.block.track == 9 and 3000 + it.block.index - it.time < 8)
   expect last_tries.map(it => it.block.index).sorted() == List.filled_by(100, i => i)
 }
+
+type DueTime = Int where 100 <= it <= 600
+type Warning = Int where 8 <= it <= 300
+
+test "a track plays in full if its file is there by the time that it's about to play" (
+  due: DueTime,
+  warning: Warning,
+  is_fixed: Bool,
+  is_on_standby: Bool,
+  follows_dead_air: Bool,
+) with Studio = Logbook { script: track_fails_until(_, _, 9, due - warning) } {
+  late = Edit.add(Track { ..news, is_on_standby }, if is_fixed { :at(due) } else { :last })
+  first_song = if follows_dead_air { 10 } else { due }
+  edits: List<(Int, Edit)> = [(1, late), (10, :hold(due - first_song))]
+  counts = Show { tracks: tracks_of([first_song]), edits }.play(due + news.blocks)
+  expect counts.silent == 0 and Studio.heard_at(due) == audio(9, 0)
+}
