@@ -28,6 +28,8 @@
 12. When a held song goes on, it's from exactly the block where it stopped, however slow the edit
     was.
 13. A track that has left the order soon frees its loaders, unless storage ignores being canceled.
+14. A block whose read failed while it was still far off is missing again by the time that it's
+    about to play.
 
 ## Other rules
 - The tracks that might be started early are the next one and those on standby that aren't yet on
@@ -69,6 +71,9 @@
   have passed since that read ended, and each further failure doubles the wait, up to 1,024 blocks.
   It then takes its turn by need, may be a guess, and is read into the same buffer. If it comes due
   first, it's one counted silence.
+- A failed block's wait also ends once it's about to play, unless the read that failed began when it
+  was already that close. If an edit puts it off again before that last try begins, it goes back to
+  its wait. A last try that fails doubles the wait like any other.
 - A failed block holds on to its buffer just as a prepared one would, with any protection
   even while guesses have their share. If it loses the buffer, its failures are forgotten.
 - Every failed read is counted, unless the show is over, or its track has left the order, before its

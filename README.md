@@ -106,8 +106,9 @@ one, are on guesses at once. The others follow the running order, so with two or
 slow track on standby can't take them all from the song on the air.
 
 **Failed reads.** A block whose read fails keeps its buffer, and is missing again once 8 blocks of
-the show have passed. Each further failure doubles the wait, up to 1,024 blocks. If the block comes
-due first, it's one counted silence.
+the show have passed. Each further failure doubles the wait, up to 1,024 blocks. It also gets a last
+try: its wait ends once it's due in fewer than `openings.lead` blocks, unless the read that failed
+began when it was already that close. If it isn't ready in time, it's one counted silence.
 
 **Canceled reads.** Once a track has left the order, by being removed, dropped or finished, the
 waits of its reads are canceled, as they are when the show ends. Such a read isn't counted as
@@ -186,9 +187,10 @@ in time, or that `apply` ever gets its edit made. These are proved:
   only in a protected opening or a held song, and only as a guess.
 - **Failed reads.** A failed block keeps its buffer, and isn't read again before its wait is over
   unless it loses that buffer. The wait is 8 blocks of the show, and doubles with each failure up to
-  1,024. After it, the block is missing like any other, and is read into the same buffer. It's never
-  passed over for a block that counts as needed later. Each failure that a loader reports adds one
-  to the count, unless that read was canceled.
+  1,024. It also ends once the block is due in fewer than `lead` blocks, unless the read that failed
+  began that close. After it, the block is missing like any other, and is read into the same buffer.
+  It's never passed over for a block that counts as needed later. Each failure that a loader reports
+  adds one to the count, unless that read was canceled.
 - **Canceled reads.** A read is marked as canceled just when its track leaves the order, and stays
   so even if the id is reused. Its buffer is then empty once it returns. That the loader notices the
   mark, and interrupts storage, is only tested.

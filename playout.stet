@@ -45,7 +45,7 @@ pub data Settings {
 // Where the audio comes from. Every loader calls it, each from its own thread.
 pub port Storage {
   // Writes this block to `samples`, which start as zeros, so a track's last block may stop short. A
-  // block that fails is read again after a wait, and plays as silence if it comes due first. A read
+  // block that fails is read again after a wait, or for a last time when it's about to play. A read
   // is canceled once its track has left the order, and keeps its loader until it returns.
   read(block: Block, edit samples: [i16]) within forever -> done | failed
 }

@@ -93,7 +93,9 @@ test "storage that never answers holds up neither the show nor its end"
 test "failed reads are counted silence" with Storage = SlowStorage { failures_per_thousand: 1000 } {
   sim.set_max_delay(0ms)
   counts = run_unedited(settings, tracks_of([5]), (edit player) => listen(edit player, 5))
-  expect heard() == "_____" and counts == Counts { silent: 5, failed_reads: 5 }
+
+  // The lead is 3, so the last two blocks get a last try.
+  expect heard() == "_____" and counts == Counts { silent: 5, failed_reads: 7 }
 }
 
 data Unplugged {}

@@ -51,10 +51,13 @@ pub data Attempt {
   // edit changes this, since even a canceled read keeps its loader until it returns.
   is_guess: Bool,
   wait_if_failed: Size,
+
+  // Whether it began when its block was about to play. If not, that block gets a last try then.
+  began_close: Bool,
 }
 
 // A read that failed.
-pub data Failure { ended: Size, wait: Size }
+pub data Failure { ended: Size, wait: Size, began_close: Bool }
 
 pub type Progress = loading(Attempt) | ready | unreadable(Failure)
 
@@ -208,6 +211,18 @@ pub proof fn held_song_is_protected(plan: Plan, entry: Entry, cue: Cue) {
     }
 
   proof only_the_song_is_held(plan.order)
+}
+
+// No block is left to wait through its own time on the strength of a read that began far off. Once
+// it's about to play, it's missing, and is wanted at its place whatever the guesses are doing.
+pub proof fn old_failures_cost_nothing(plan: Plan) {
+  claim every buffer in plan.buffers {
+    if buffer is :holds(cue, :unreadable(failure))
+        and not failure.began_close
+        and time_due(cue) < plan.now + plan.openings.lead {
+      is_missing(plan, cue) and has_room(plan, cue) and time_wanted(plan, cue) == cue.due
+    }
+  }
 }
 
 // The blocks that are ready, whether or not they're cut off.
@@ -388,6 +403,13 @@ fn Outlook.want(self, cue: Cue) -> Int {
   if @may_guess { @need(cue) } else { cue.place() }
 }
 
+fn Outlook.is_about_to_play(self, cue: Cue) -> Bool { cue.place() < @now + @openings.lead }
+
+// Whether a failed block may be read again.
+fn Outlook.is_wait_over(self, cue: Cue, failure: Failure) -> Bool {
+  @now >= failure.ended + failure.wait or (@is_about_to_play(cue) and not failure.began_close)
+}
+
 // Orders blocks by need. Of two that are needed together, the one that's due to play first wins.
 // Two that are cut off go by their tracks' order, and then by index.
 fn Outlook.is_sooner(self, a: Cue, b: Cue) -> Bool { rank(@need(a), a) < rank(@need(b), b) }
@@ -424,7 +446,7 @@ pub fn Plan.take_job(edit self) -> Job? {
     if result is some(job)
         and before is :holds(cue, :unreadable(failure))
         and cue.block == job.block {
-      position == job.buffer and @now >= failure.ended + failure.wait
+      position == job.buffer and wait_has_ended(old self, cue, failure)
     }
   }
 
@@ -435,6 +457,11 @@ pub fn Plan.take_job(edit self) -> Job? {
     } else {
       attempt.wait_if_failed == 8
     }
+  }
+
+  // It's close just if the block is due in fewer than `lead` blocks.
+  claim if result is some(job) and @buffers[job.buffer] is :holds(gained, :loading(attempt)) {
+    attempt.began_close == (time_due(gained) - @now < @openings.lead)
   }
 
   // The read is a guess just if the block counted as needed before its place in the order.
@@ -526,6 +553,7 @@ pub fn Plan.take_job(edit self) -> Job? {
       :holds(cue, :unreadable(failure)) if cue == wanted => min(2 * failure.wait, longest_wait)
       else => first_wait
     },
+    began_close: outlook.is_about_to_play(wanted),
   }
 
   @buffers[buffer] = :holds(wanted, :loading(attempt))
@@ -543,8 +571,10 @@ pub fn Plan.finish_job(edit self, buffer: Size, was_read: Bool) {
     } else if before is :holds(cue, :loading(attempt)) {
       @buffers[position] is :holds(kept, progress) and kept == cue and match progress {
         :ready => was_read
-        :unreadable(failure) =>
-          not was_read and failure.ended == @now and failure.wait == attempt.wait_if_failed
+        :unreadable(failure) => not was_read
+          and failure.ended == @now
+          and failure.wait == attempt.wait_if_failed
+          and failure.began_close == attempt.began_close
         :loading(_) => false
       }
     } else {
@@ -558,8 +588,11 @@ pub fn Plan.finish_job(edit self, buffer: Size, was_read: Bool) {
   if not was_read and not @is_canceled(buffer) { @counts.failed_reads += 1 }
   @buffers[buffer] = match @buffers[buffer] {
     :holds(cue, :loading(_)) if was_read => :holds(cue, :ready)
-    :holds(cue, :loading(attempt)) =>
-      :holds(cue, :unreadable(Failure { ended: @now, wait: attempt.wait_if_failed }))
+    :holds(cue, :loading(attempt)) => :holds(cue, :unreadable(Failure {
+      ended: @now,
+      wait: attempt.wait_if_failed,
+      began_close: attempt.began_close,
+    }))
     :overdue(_, _) | :canceled(_) => :empty
     else => panic("no loader has this buffer")
   }
@@ -602,7 +635,7 @@ fn Plan.soonest_retry(self, outlook: Outlook) -> (Cue, Size)? {
     invariant is_soonest_retry(self, @buffers[..position], soonest)
 
     :holds(cue, :unreadable(failure)) = buffer else continue
-    if @now < failure.ended + failure.wait or outlook.want(cue) == no_time { continue }
+    if not outlook.is_wait_over(cue, failure) or outlook.want(cue) == no_time { continue }
     if soonest is some((other, _)) and not outlook.is_wanted_sooner(cue, other) { continue }
     soonest = (cue, position)
   }
@@ -844,11 +877,16 @@ spec fn is_held(plan: Plan, cue: Cue) -> Bool {
   any buffer in plan.buffers { holds_block(buffer, cue.block) }
 }
 
+spec fn wait_has_ended(plan: Plan, cue: Cue, failure: Failure) -> Bool {
+  plan.now - failure.ended >= failure.wait
+    or (not failure.began_close and time_due(cue) - plan.now < plan.openings.lead)
+}
+
 // Whether this buffer holds a block that's wanted, whose read failed, and whose wait is over.
 spec fn holds_retry(plan: Plan, buffer: Buffer, cue: Cue) -> Bool {
   buffer is :holds(held, :unreadable(failure))
     and held == cue
-    and plan.now >= failure.ended + failure.wait
+    and wait_has_ended(plan, cue, failure)
     and time_wanted(plan, cue) < no_time
 }
 
