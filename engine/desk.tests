@@ -1,6 +1,8 @@
 import cores
 import sim
-import ./order { RunningOrder, Track }
+import ../checks/model { Model }
+import ./handover { Buffers, Output }
+import ./order { HoldLength, RunningOrder, Track }
 import ./plan { Openings }
 
 fn open_show(buffers: Int) {
@@ -111,9 +113,7 @@ test "a start that the player overtakes plays its track from the first block" {
 
   expect try_apply(revision) == 4
   expect change((edit plan) => plan.take_job())?.block == order.Block { track: 2, index: 0 }
-  for expected in [handover.Output.silence, :silence, :off_air] {
-    expect player.next(edit out) == expected
-  }
+  for expected in [Output.silence, :silence, :off_air] { expect player.next(edit out) == expected }
 }
 
 test "a start that's crowded out by a fixed track is made ahead, unless the player stops" {
@@ -140,4 +140,70 @@ test "a start that's crowded out by a fixed track is made ahead, unless the play
 
   expect time == if blocks < 4 { none } else { some(7) }
   expect current_plan().order.remaining(7)[0].track.id == if blocks < 4 { 0 } else { 7 }
+}
+
+// A song and then jingles, of which any lateness pushes one past the news.
+const jingles = List.filled_by(90, id => Track { id, blocks: if id == 0 { 50 } else { 1 } })
+const news = Edit.add(Track { id: 99, blocks: 3 }, :at(60))
+
+// Fills the buffers, and then plays these blocks with no pause.
+fn Receiver.hear(edit self, blocks: Size) -> List<Output> {
+  var out = [i16(0)]
+  while (change((edit plan) => plan.take_job()) catch _ { none }) is some(job) {
+    Buffers.fill(job.buffer, job.block, out)
+    _ = change((edit plan) => some(plan.finish_job(job.buffer, true))) catch _ { none }
+  }
+
+  List.filled_by(blocks, _ => @next(edit out))
+}
+
+// What the plain model plays among the jingles, if these edits are made at these times.
+fn expected_outputs(edits: [(Size, Edit)], blocks: Size) -> List<Output> {
+  var model = Model { tracks: jingles }
+  List.filled_by(blocks, time => {
+    for (made_at, change) in edits {
+      if made_at == time and not model.apply(change) { panic("the model refused it") }
+    }
+
+    gap: Output = if model.is_off_air() { :off_air } else { :dead_air }
+    if model.play() is some(block) { Output.audio(block) } else { gap }
+  })
+}
+
+// Plays this many blocks while an edit is worked out, so that it has to be made ahead.
+fn overtaken_edit(change: Edit, lateness: Size) -> (Receiver, List<Output>, Revision) {
+  sim.set_max_delay(0ms)
+  open(Plan.new(RunningOrder.new(jingles), plan.max_buffers, 1, Openings {}), 1)
+  _ = edit_order(news)
+  var player = new_receiver()
+  first = player.hear(1)
+  late = current_plan().revise(change)
+  heard = first + player.hear(lateness)
+  expect try_apply(late) is none
+  (player, heard, late)
+}
+
+type BeyondTheNews = HoldLength where it >= 60
+type Burst = Int where 1 <= it <= 8
+
+// To the presenter, blocks that play while its thread is busy are a burst too.
+test "a slow edit takes effect at its second try, whatever bursts the player takes" (
+  lateness: Burst,
+  bursts: [Burst; 3],
+  hold: BeyondTheNews?,
+) {
+  change: Edit = if hold is some(blocks) { :hold(blocks) } else { :start(7) }
+  var (player, heard, late) = overtaken_edit(change, lateness)
+  (_, made_at) = tasks.all(
+    () => {
+      for turn in 0..17 {
+        _ = Timer.sleep(1ms)
+        heard += player.hear(bursts[turn % 3])
+      }
+    },
+    () => try_ahead(late),
+  )
+
+  time = 1 + 3 * lateness
+  expect made_at == time and heard == expected_outputs([(0, news), (time, change)], heard.size)
 }
