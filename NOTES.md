@@ -53,6 +53,8 @@
 - A slow edit that starts a track may find that its lateness has pushed another past a fixed time.
   It then waits for a later block, twice as far ahead as it was late, and takes effect there. So
   does a slow hold that has done the same, or that would last beyond a fixed track's start.
+  Other edits wait behind it. It's taken back if its task is canceled before that block, and worked
+  out again if the player stands still for 100 ms.
 - A song that's held until a fixed time has all of its remaining blocks cut off. They're protected
   all the same, even if `openings.blocks` is 0. A song that hasn't begun isn't held, and has only
   its opening protected.

@@ -141,8 +141,10 @@ about 2 µs. An edit takes about 30 µs among 100 tracks, 180 µs among 10,000 a
 100,000. The show plays on meanwhile. The edit starts over if a track begins or ends in that time,
 so it only stalls if the tracks are all shorter than that. A start that's made late takes the time
 from the song that the next fixed track cuts, so no fixed track moves. If too little of that song is
-left, the start is worked out again for a moment that's still to come, and waits for it. The same
-goes for a late hold, which also waits like that if it would last beyond a fixed time.
+left, the start is worked out again for a block that's still to come, and *booked* for it
+(engine/agenda.stet). Each sheet then has a sequel that takes over at that block, so the edit takes
+effect however busy the presenter's thread is, and whatever bursts the player takes. The same goes
+for a late hold, which is also booked if it would last beyond a fixed time.
 
 ## What's proved, and what's tested
 The proofs are about the running order and the plan, one step at a time, and they stop where the
@@ -159,6 +161,9 @@ in time, or that `apply` ever gets its edit made. These are proved:
   - the time for which it fixes a track has passed
   - being that late would push a track as far as a fixed time
   - it's a hold that's late, and would last beyond a fixed track's start.
+- **Booked edits.** An edit that's booked is made at exactly its time, however far the clock jumps,
+  unless it's taken back. No other edit gets ahead of it. That the player turns to the sequel at
+  that time is only tested.
 - **Fixed times.** A fixed track is laid out whole, at exactly its time, and overlaps no other
   track. No edit changes its times, however slow, unless it moves, starts or removes that very
   track, and no loader's step changes the order. Each ordinary track begins as soon as the one
@@ -221,9 +226,10 @@ nobody else is holding the two locks that it takes, is only tested, as is all el
   again while the spare sheet's is (test/locks.stet).
 - Among a million tracks, edits take effect while the show plays, and the loaders keep up even while
   edits are being retried (test/long_order.stet). Busy loaders don't keep an edit from its turn. A
-  slow start takes effect even if the tracks around a fixed time are one block long. That edits
-  take effect is checked with one task making them. In so long an order, a hold can stall while
-  another task uses the presenter (REVIEWS.md).
+  slow start takes effect even if the tracks around a fixed time are one block long. Holds take
+  effect promptly while a display polls the status, or the player takes uneven bursts
+  (test/prompt_holds.stet). Booked edits are simulated with bursts, cancels and a second task's
+  edits (engine/desk.tests).
 
 Also only tested are which reason a refusal gives, the totals of blocks given up and of failed
 reads, `status`, the end of the warm-up, and how many buffers it takes to hold every opening.

@@ -4,7 +4,7 @@
 import random
 import tasks
 import ../engine/handover { Buffers, Sheets }
-import ../engine/sheet { Sheet, Source }
+import ../engine/sheet { Sequel, Sheet, Source }
 import ../playout { Block, Counts, Edit, Output, Player, Presenter, Settings, Track }
 import ../simulated
 import ./model { Model, draw_edit, draw_hold, draw_timed_edit }
@@ -180,9 +180,9 @@ fn Watched.may_freeze_player(self) {
 }
 
 Watched is Sheets {
-  fn post(self, slot: Int, take sheet: Sheet) {
+  fn post(self, slot: Int, take sheet: Sheet, take sequel: Sequel?) {
     report_use(:sheet(slot), () => atomic Sheets[slot] {
-      Sheets.post(slot, sheet)
+      Sheets.post(slot, sheet, sequel)
       if not @may_freeze_writer() { panic("the player waited for a sheet's writer") }
     })
   }

@@ -3,6 +3,7 @@
 
 import semaphore { Semaphore }
 import tasks
+import ./agenda { Agenda }
 import ./handover { Publisher, Receiver }
 import ./order { Edit, Refusal, Revision }
 import ./plan { Plan }
@@ -26,7 +27,7 @@ pub Canceled is Shown {
 pub type Phase = warming_up | running | over
 
 type Show {
-  plan: Plan,
+  agenda: Agenda,
   publisher: Publisher,
 
   // Whoever has this may write the spare sheet. The desk's own lock can't do that job, since a
@@ -44,7 +45,7 @@ locked port Desk = DeskState {
   close,
   phase,
   publisher,
-  current_plan,
+  current_agenda,
   commit,
   handle_turn,
   handle_line,
@@ -75,18 +76,18 @@ fn DeskState.handle_line(edit self, request: semaphore.Request) -> semaphore.Res
   @current().line.handle(request)
 }
 
-fn DeskState.current_plan(self) -> Plan {
-  var plan = @current().plan
-  plan.advance_to(@current().publisher.now())
-  plan
+fn DeskState.current_agenda(self) -> Agenda {
+  var agenda = @current().agenda
+  agenda.advance_to(@current().publisher.now())
+  agenda
 }
 
-// Adopts the plan whose sheet has been prepared, unless the player has moved on.
-fn DeskState.commit(edit self, take plan: Plan) -> Bool {
+// Adopts the agenda whose sheet has been prepared, unless the player has moved on.
+fn DeskState.commit(edit self, take agenda: Agenda) -> Bool {
   edit show = @current()
-  if not show.publisher.publish(plan.now) { return false }
-  show.plan = plan
-  if show.phase is :warming_up and show.plan.is_settled() {
+  if not show.publisher.publish(agenda.plan.now) { return false }
+  show.agenda = agenda
+  if show.phase is :warming_up and show.agenda.plan.is_settled() {
     show.phase = :running
     phase_changed.wake_all()
   }
@@ -97,7 +98,13 @@ fn DeskState.commit(edit self, take plan: Plan) -> Bool {
 pub fn open(take plan: Plan, block_size: Size) {
   publisher = Publisher.open(block_size, plan.sheet())
   phase: Phase = if plan.is_settled() { :running } else { :warming_up }
-  Desk.open(Show { plan, publisher, turn: Semaphore.new(1), line: Semaphore.new(1), phase })
+  Desk.open(Show {
+    agenda: Agenda.new(plan),
+    publisher,
+    turn: Semaphore.new(1),
+    line: Semaphore.new(1),
+    phase,
+  })
 }
 
 pub fn close() { Desk.close() }
@@ -108,12 +115,12 @@ pub fn phase() -> Phase { Desk.phase() }
 pub fn new_receiver() -> Receiver { handover.new_receiver(Desk.publisher()) }
 
 // Returns a copy of the plan, brought up to the player's time.
-pub fn current_plan() -> Plan { Desk.current_plan() }
+pub fn current_plan() -> Plan { Desk.current_agenda().plan }
 
 // Changes the plan for a loader, as one step between two of the player's blocks. `step` edits a
 // draft, and is called again on a new one if the player got there first. If it returns none or
 // fails, nothing changes.
-pub fn change<R: Owned, E>(step: fn(edit Plan) -> R? fails E) -> R? fails E | Canceled {
+pub fn change<R: Owned, E>(step: fn(edit Agenda) -> R? fails E) -> R? fails E | Canceled {
   loop {
     attempt = semaphore.with_permit_from(
       request => Desk.handle_line(request),
@@ -135,8 +142,13 @@ pub fn change<R: Owned, E>(step: fn(edit Plan) -> R? fails E) -> R? fails E | Ca
 // could come while another task was keeping this thread busy.
 pub fn edit_order(change: Edit) -> Size fails Refusal | Canceled {
   while tasks.yield_now() {
-    revision = Desk.current_plan().revise(change)
-    if (try_apply(revision) else try_ahead(revision)) is some(time) { return time }
+    // Another task's booked edit goes first.
+    agenda = Desk.current_agenda()
+    if agenda.booked is none {
+      revision = agenda.plan.revise(change)
+      if (try_apply(revision) else try_ahead(revision)) is some(time) { return time }
+    }
+
     _ = Timer.sleep(retry_pause)
   }
 
@@ -146,13 +158,14 @@ pub fn edit_order(change: Edit) -> Size fails Refusal | Canceled {
 // A start or a hold that comes late may push a track past a fixed time, and then has to be laid out
 // again. Among short tracks, or for a hold that lasts beyond that time, that would happen on every
 // try. So this lays it out for a time that's still to come, allowing twice as long as the last try
-// took, and waits for that.
+// took, and books it. The player may be well past that time when this thread next runs.
 fn try_ahead(late: Revision) -> Size? {
-  plan = Desk.current_plan()
+  plan = current_plan()
   if not late.is_crowded_out(plan.now) { return none }
-  time = plan.now + 2 * (plan.now - late.now)
-  revision = Revision.new(plan.order, time, late.change) catch _ { return none }
-  if wait_for_player(time) { try_apply(revision) } else { none }
+  ahead = plan.now + 2 * (plan.now - late.now)
+  revision = Revision.new(plan.order, ahead, late.change) catch _ { return none }
+  time = try try_apply(revision)
+  if wait_for_player(time) or not withdraw(revision) { time } else { none }
 }
 
 // Returns false if the player stops before this time, or the task is canceled.
@@ -167,28 +180,38 @@ fn wait_for_player(time: Size) -> Bool {
   }
 }
 
-// Returns none if the turn isn't free, or the revision is out of date.
-fn try_apply(revision: Revision) -> Size? {
-  attempt = try_in_turn(0s, (edit plan) => {
-    if not plan.apply(revision) { return none }
-    some(plan.now)
-  }) catch tasks.CancelReason(_) {
-    return none
-  }
+// Returns none if the turn isn't free, or the revision isn't accepted.
+fn try_apply(revision: Revision) -> Size? { try_at_once((edit agenda) => agenda.accept(revision)) }
 
-  if attempt is :done(time) { time } else { none }
+// Takes back a booked edit, even if the task has been canceled. Returns false if the edit stands.
+fn withdraw(revision: Revision) -> Bool {
+  as_cleanup(
+    () => loop {
+      if try_at_once((edit agenda) => some(agenda.withdraw(revision))) is some(was_in_time) {
+        return was_in_time
+      }
+
+      if Timer.sleep(retry_pause) is not :woke { return false }
+    }
+  )
+}
+
+// Returns none, and changes nothing, if the turn isn't free or the player gets there first.
+fn try_at_once<R: Owned>(step: fn(edit Agenda) -> R?) -> R? {
+  attempt = try_in_turn(0s, step) catch tasks.CancelReason(_) { return none }
+  if take attempt is :done(result) { result } else { none }
 }
 
 type Attempt<R: Owned> = done(R?) | overtaken
 
-fn try_in_turn<R: Owned, E>(patience: Duration, step: fn(edit Plan) -> R? fails E) -> Attempt<R>
+fn try_in_turn<R: Owned, E>(patience: Duration, step: fn(edit Agenda) -> R? fails E) -> Attempt<R>
     fails E | tasks.CancelReason {
   semaphore.with_permit_from(request => Desk.handle_turn(request), patience, () => try_change(step))
 }
 
-fn try_change<R: Owned, E>(step: fn(edit Plan) -> R? fails E) -> Attempt<R> fails E {
-  var draft = Desk.current_plan()
+fn try_change<R: Owned, E>(step: fn(edit Agenda) -> R? fails E) -> Attempt<R> fails E {
+  var draft = Desk.current_agenda()
   result = step(edit draft) else return :done(none)
-  Desk.publisher().prepare(draft.sheet())
+  Desk.publisher().prepare(draft.plan.sheet(), draft.sequel())
   if Desk.commit(draft) { :done(result) } else { :overtaken }
 }

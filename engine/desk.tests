@@ -11,7 +11,8 @@ fn open_show(buffers: Int) {
 
 test "loaders that ask at the same time get different blocks and buffers" {
   open_show(4)
-  jobs = simulate(only: [], () => cores.map([1, 2, 3], _ => change((edit plan) => plan.take_job())))
+  jobs =
+    simulate(only: [], () => cores.map([1, 2, 3], _ => change((edit agenda) => agenda.take_job())))
   expect jobs.filter_map(job => job?.block.index).sorted() == [0, 1, 2]
   expect jobs.filter_map(job => job?.buffer).sorted() == [0, 1, 2]
 }
@@ -19,9 +20,9 @@ test "loaders that ask at the same time get different blocks and buffers" {
 test "a change that the player overtakes is worked out again" {
   open_show(4)
   var player = new_receiver(), out = [i16(0)]
-  job = change((edit plan) => {
+  job = change((edit agenda) => {
     if player.now < 2 { _ = player.next(edit out) }
-    plan.take_job()
+    agenda.take_job()
   })
 
   expect job?.block.index == 2
@@ -30,20 +31,20 @@ test "a change that the player overtakes is worked out again" {
 
 test "a change that fails leaves the plan as it was, and gives up its turn" {
   open_show(1)
-  expect change((edit plan) => {
-    _ = plan.take_job()
-    some(plan.revise(:remove(9)).now)
+  expect change((edit agenda) => {
+    _ = agenda.take_job()
+    some(agenda.plan.revise(:remove(9)).now)
   }) fails :unknown_track(9)
 
-  expect change((edit plan) => plan.take_job())?.block.index == 0
+  expect change((edit agenda) => agenda.take_job())?.block.index == 0
 }
 
 test "the show has warmed up once the buffers are full" {
   open_show(1)
-  _ = change((edit plan) => plan.take_job())
+  _ = change((edit agenda) => agenda.take_job())
   expect phase() == :warming_up
-  _ = change((edit plan) => {
-    plan.finish_job(0, true)
+  _ = change((edit agenda) => {
+    agenda.finish_job(0, true)
     some(true)
   })
 
@@ -54,9 +55,9 @@ test "an edit that finds the turn taken is made once it comes free" {
   sim.set_max_delay(0ms)
   open_show(4)
   (job, time) = tasks.all(
-    () => change((edit plan) => {
+    () => change((edit agenda) => {
       _ = Timer.sleep(2ms)
-      plan.take_job()
+      agenda.take_job()
     }),
     () => {
       _ = Timer.sleep(1ms)
@@ -79,9 +80,9 @@ test "edits that are made at the same time are all kept" {
 // Takes one slow turn after another, and returns whether it saw the order grow within 200 of them.
 fn crowd_the_desk() -> Bool {
   for _ in 0..200 {
-    end = change((edit plan) => {
+    end = change((edit agenda) => {
       _ = Timer.sleep(200us)
-      some(plan.order.end)
+      some(agenda.plan.order.end)
     }) catch _ {
       return false
     }
@@ -112,7 +113,7 @@ test "a start that the player overtakes plays its track from the first block" {
   for _ in 0..3 { _ = player.next(edit out) }
 
   expect try_apply(revision) == 4
-  expect change((edit plan) => plan.take_job())?.block == order.Block { track: 2, index: 0 }
+  expect change((edit agenda) => agenda.take_job())?.block == order.Block { track: 2, index: 0 }
   for expected in [Output.silence, :silence, :off_air] { expect player.next(edit out) == expected }
 }
 
@@ -149,9 +150,9 @@ const news = Edit.add(Track { id: 99, blocks: 3 }, :at(60))
 // Fills the buffers, and then plays these blocks with no pause.
 fn Receiver.hear(edit self, blocks: Size) -> List<Output> {
   var out = [i16(0)]
-  while (change((edit plan) => plan.take_job()) catch _ { none }) is some(job) {
+  while (change((edit agenda) => agenda.take_job()) catch _ { none }) is some(job) {
     Buffers.fill(job.buffer, job.block, out)
-    _ = change((edit plan) => some(plan.finish_job(job.buffer, true))) catch _ { none }
+    _ = change((edit agenda) => some(agenda.finish_job(job.buffer, true))) catch _ { none }
   }
 
   List.filled_by(blocks, _ => @next(edit out))
@@ -206,4 +207,49 @@ test "a slow edit takes effect at its second try, whatever bursts the player tak
 
   time = 1 + 3 * lateness
   expect made_at == time and heard == expected_outputs([(0, news), (time, change)], heard.size)
+}
+
+test "a booked edit whose task is canceled changes nothing, unless it's reported as made" {
+  var (player, _, late) = overtaken_edit(:hold(100), 2), out = [i16(0)]
+
+  // The edit is booked for time 7. The task is canceled at this time, while a loader has the turn.
+  time = each(3..=9)
+  ((_, made_at), _) = tasks.all(
+    () => tasks.race(
+      () => {
+        _ = Timer.sleep(2ms)
+        while player.now < time { _ = player.next(edit out) }
+      },
+      () => try_ahead(late),
+    ),
+    () => {
+      _ = Timer.sleep(1ms)
+      change((edit _) => some(Timer.sleep(2ms)))
+    },
+  )
+
+  expect made_at == if time < 7 { none } else { some(7) }
+  expect (player.hear(9).last() == :dead_air) == (time >= 7)
+  expect (current_plan().order.hold.end == 107) == (time >= 7)
+}
+
+test "another task's edit waits for one that's booked, and both are made" {
+  second = each(Edit.hold(2), :start(3), :remove(1))
+  var (player, heard, late) = overtaken_edit(:hold(100), 2)
+  (_, first_time, second_time) = tasks.all(
+    () => {
+      for _ in 0..9 {
+        _ = Timer.sleep(2ms)
+        heard += player.hear(3)
+      }
+    },
+    () => try_ahead(late),
+    () => {
+      _ = Timer.sleep(1ms)
+      edit_order(second)
+    },
+  )
+
+  expect first_time == 7 and second_time == 9
+  expect heard == expected_outputs([(0, news), (7, :hold(100)), (9, second)], heard.size)
 }

@@ -2,7 +2,8 @@
 //
 // Each buffer has a lock, and so does each of two sheets, but the player only takes locks that
 // nobody else can be holding. It reads the *current* sheet, and the buffers that this sheet lists.
-// Other threads write only the *spare* sheet, and buffers that the current one doesn't list.
+// Other threads write only the *spare* sheet, and buffers that the current one doesn't list. A
+// sheet's sequel counts as part of it.
 //
 // One lock-free counter, the gauge, says which sheet is current:
 // - The player adds 1 as it begins a block, and 1 as it ends it. It never has to try again.
@@ -16,7 +17,7 @@
 import serving
 import ./order { Block }
 import ./plan { max_buffers }
-import ./sheet { Sheet, Source }
+import ./sheet { Sequel, Sheet, Source }
 
 const counters = serving.Counters.new(1)
 const gauge = counters.id(0)
@@ -43,11 +44,17 @@ pub locked port Buffers = BufferSlot { resize, fill, copy_out }
 default Sheets = List.filled(2, SheetSlot {})
 default Buffers = List.filled(max_buffers, BufferSlot {})
 
-type SheetSlot { sheet: Sheet = Sheet {} }
+type SheetSlot { sheet: Sheet = Sheet {}, sequel: Sequel? = none }
 
-fn SheetSlot.post(edit self, _slot: Int, take sheet: Sheet) { @sheet = sheet }
+fn SheetSlot.post(edit self, _slot: Int, take sheet: Sheet, take sequel: Sequel?) {
+  @sheet = sheet
+  @sequel = sequel
+}
 
-fn SheetSlot.source_at(self, _slot: Int, time: Size) -> Source { @sheet.source_at(time) }
+fn SheetSlot.source_at(self, _slot: Int, time: Size) -> Source {
+  if @sequel is some(sequel) and time >= sequel.start { return sequel.sheet.source_at(time) }
+  @sheet.source_at(time)
+}
 
 // The label travels with the samples, so that the player reports what it really played.
 type BufferSlot { block: Block = Block { track: 0, index: 0 }, samples: List<i16> = [] }
@@ -73,7 +80,7 @@ pub fn Publisher.open(block_size: Size, take first: Sheet) -> Publisher {
     Buffers.resize(buffer, if buffer < first.dues.size { block_size } else { 0 })
   }
 
-  Sheets.post(0, first)
+  Sheets.post(0, first, none)
   add_to_gauge(2)  // If the process has no counter to spare, this is the time to find out.
   Publisher { origin: ProcessCounters.count(gauge), block_size }
 }
@@ -84,7 +91,9 @@ pub fn Publisher.now(self) -> Size {
 }
 
 // Writes the spare sheet. Only one thread at a time may be between here and `publish`.
-pub fn Publisher.prepare(self, take sheet: Sheet) { Sheets.post((@published + 1) % 2, sheet) }
+pub fn Publisher.prepare(self, take sheet: Sheet, take sequel: Sequel? = none) {
+  Sheets.post((@published + 1) % 2, sheet, sequel)
+}
 
 // Makes the spare sheet current, if the player has played exactly `now` blocks.
 pub fn Publisher.publish(edit self, now: Size) -> Bool {

@@ -14,6 +14,9 @@ pub data Sheet {
   fixed: Frozen<Lane> = Frozen.of(Lane.new([])),
 }
 
+// A sheet that takes over from another at this time.
+pub data Sequel { start: Size, sheet: Sheet }
+
 pub type Source = buffer(Size) | silence | dead_air | off_air
 
 pub fn Sheet.source_at(self, time: Size) -> Source {

@@ -50,7 +50,7 @@ fn plays_despite(held: Held, buffer: Size) -> Bool {
           hold_until_played(round)
         }
         :spare_sheet => atomic Sheets[spare] {
-          Sheets.post(spare, Sheet {})
+          Sheets.post(spare, Sheet {}, none)
           hold_until_played(round)
         }
       }
