@@ -30,10 +30,11 @@ fn play(edit player: Player) {
   }
 }
 
-// The presenter's thread.
+// The presenter's thread. It starts along with the player's, so track 1 may not be on the air yet,
+// and `:next` could put track 3 ahead of it. `:before(2)` is the same place either way.
 fn present(presenter: Presenter) {
   news = Track { id: 9, blocks: 30 }
-  for change in [Edit.move(3, :next), :add(news, :at(80))] {
+  for change in [Edit.move(3, :before(2)), :add(news, :at(80))] {
     _ = presenter.apply(change) catch refusal { Console.print("{refusal}") }
   }
 }
@@ -58,9 +59,9 @@ An edit is `:add(track, place)`, `:move(id, place)`, `:remove(id)`, `:start(id)`
 time, on the clock that `apply` returns. Until it's on the air it can be moved to another time, and
 any other move, or a start, makes it *ordinary* again. Ordinary tracks keep their order, and `:next`
 and `:last` are places among them. They play in the time that the fixed ones leave. One that's still
-playing at a fixed time is cut there, and has then finished. Above, the news plays at times 80 to
-109, so track 3 loses its last 20 blocks, and track 2 begins at 110. Until a cut is reached, edits
-can move or undo it.
+playing at a fixed time is cut there, and has then finished. Above, track 3 follows track 1, and
+the news plays at times 80 to 109. So track 3 loses its last 20 blocks, and track 2 begins at 110.
+Until a cut is reached, edits can move or undo it.
 
 If the ordinary tracks run out while a fixed one is waiting, the player gets zeros and `:dead_air`,
 which is counted apart from silence. `:off_air` means that no track is left.
@@ -230,6 +231,8 @@ nobody else is holding the two locks that it takes, is only tested, as is all el
   effect promptly while a display polls the status, or the player takes uneven bursts
   (test/prompt_holds.stet). Booked edits are simulated with bursts, cancels and a second task's
   edits (engine/desk.tests).
+- The example above is built and run 160 times, and with each of its threads starting late
+  (test/readme_example.sh).
 
 Also only tested are which reason a refusal gives, the totals of blocks given up and of failed
 reads, `status`, the end of the warm-up, and how many buffers it takes to hold every opening.

@@ -135,9 +135,9 @@ fn row_for(plan: Plan, entry: Entry, is_fixed: Bool, ready: Set<Block>) -> Track
 }
 
 // Runs a show, and returns its counts. `play`, `present` and each loader get a thread of their own,
-// and the first two are called once the buffers have filled. The show is over when `play` returns
-// or fails. The waits of `present` and of any reads are then canceled, and this returns once they
-// end.
+// and the first two are called once the buffers have filled, in either order. The show is over when
+// `play` returns or fails. The waits of `present` and of any reads are then canceled, and this
+// returns once they end.
 //
 // `present` can't fail, so that a refused edit can't take the station off the air.
 //
