@@ -5,7 +5,7 @@ import ./order { Revision, is_edited }
 import ./plan { Job, Plan }
 import ./sheet { Sequel }
 
-pub type Agenda { pub readonly plan: Plan, pub readonly booked: Revision? }
+pub type Agenda { pub readonly plan: Plan, booked: Revision? }
   // Nothing can make a booked edit out of date.
   claim if @booked is some(revision) {
     revision.now > @plan.now and revision.before.edition == @plan.order.edition

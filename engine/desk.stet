@@ -37,6 +37,10 @@ type Show {
   // The loaders queue here and not for the turn itself, so that it comes free between any two of
   // them, and an edit can take it.
   line: Semaphore,
+
+  // The presenter's tasks queue here, one try at a time. So no edit is made until the task that
+  // booked the one before has heard of it, and they're reported in the order that they're made.
+  editor: Semaphore,
   phase: Phase,
 }
 
@@ -49,6 +53,7 @@ locked port Desk = DeskState {
   commit,
   handle_turn,
   handle_line,
+  handle_editor,
 }
 
 default Desk = DeskState {}
@@ -74,6 +79,10 @@ fn DeskState.handle_turn(edit self, request: semaphore.Request) -> semaphore.Res
 
 fn DeskState.handle_line(edit self, request: semaphore.Request) -> semaphore.Response {
   @current().line.handle(request)
+}
+
+fn DeskState.handle_editor(edit self, request: semaphore.Request) -> semaphore.Response {
+  @current().editor.handle(request)
 }
 
 fn DeskState.current_agenda(self) -> Agenda {
@@ -103,6 +112,7 @@ pub fn open(take plan: Plan, block_size: Size) {
     publisher,
     turn: Semaphore.new(1),
     line: Semaphore.new(1),
+    editor: Semaphore.new(1),
     phase,
   })
 }
@@ -142,13 +152,17 @@ pub fn change<R: Owned, E>(step: fn(edit Agenda) -> R? fails E) -> R? fails E | 
 // could come while another task was keeping this thread busy.
 pub fn edit_order(change: Edit) -> Size fails Refusal | Canceled {
   while tasks.yield_now() {
-    // Another task's booked edit goes first.
-    agenda = Desk.current_agenda()
-    if agenda.booked is none {
-      revision = agenda.plan.revise(change)
-      if (try_apply(revision) else try_ahead(revision)) is some(time) { return time }
+    made_at = semaphore.with_permit_from(
+      request => Desk.handle_editor(request),
+      () => {
+        revision = current_plan().revise(change)
+        try_apply(revision) else try_ahead(revision)
+      },
+    ) catch tasks.CancelReason(_) {
+      break
     }
 
+    if made_at is some(time) { return time }
     _ = Timer.sleep(retry_pause)
   }
 

@@ -1,9 +1,10 @@
 import cores
 import sim
 import ../checks/model { Model }
-import ./handover { Buffers, Output }
+import ./handover { Buffers, Output, Sheets }
 import ./order { HoldLength, RunningOrder, Track }
 import ./plan { Openings }
+import ./sheet { Sequel, Sheet }
 
 fn open_show(buffers: Int) {
   open(Plan.new(RunningOrder.new([Track { id: 1, blocks: 9 }]), buffers, 4, Openings {}), 1)
@@ -252,4 +253,49 @@ test "another task's edit waits for one that's booked, and both are made" {
 
   expect first_time == 7 and second_time == 9
   expect heard == expected_outputs([(0, news), (7, :hold(100)), (9, second)], heard.size)
+}
+
+// Lets a test's tasks share the player, and note their edits as those return.
+type Booth { player: Receiver, notes: List<Text> = [] }
+
+shared port Studio = Booth { play_until, note, notes }
+
+fn Booth.play_until(edit self, time: Size) {
+  var out = [i16(0)]
+  while @player.now < time { _ = @player.next(edit out) }
+}
+
+fn Booth.note(edit self, time: Size, name: Str) { @notes.push("{name} at {time}") }
+
+fn Booth.notes(self) -> List<Text> { @notes }
+
+// Has the player overtake an edit that's made before time 3, as its sheet is being written.
+type SlowSheets {}
+
+SlowSheets is Sheets {
+  forward source_at
+
+  fn post(self, slot: Int, take sheet: Sheet, take sequel: Sequel?) {
+    Studio.play_until(3)
+    Sheets.post(slot, sheet, sequel)
+  }
+}
+
+test "edits that take effect at one time return in the order that they were made" {
+  sim.set_max_delay(0ms)
+  open(Plan.new(RunningOrder.new(jingles), 1, 1, Openings {}), 1)
+  _ = edit_order(news)
+  with Studio = Booth { player: new_receiver() } {
+    Studio.play_until(1)
+    _ = tasks.all(
+      () => Studio.note(with Sheets = SlowSheets {} { edit_order(:hold(100)) }, "hold"),
+      () => {
+        _ = Timer.sleep(5ms)
+        Studio.play_until(7)
+        Studio.note(edit_order(:start(3)), "start")
+      },
+    )
+
+    expect Studio.notes() == ["hold at 7", "start at 7"] and current_plan().order.hold.left(7) == 0
+  }
 }
