@@ -115,7 +115,7 @@ began when it was already that close. If it isn't ready in time, it's one counte
 waits of its reads are canceled, as they are when the show ends. Such a read isn't counted as
 failed, and its samples never play. Its loader and its buffer are free when it returns. So **storage
 that ignores being canceled keeps its loader**, and so does a call that blocks its thread, such as a
-plain read of a file on a disk that's stuck. No other read is interrupted, and none has a time limit.
+plain read of a file on a stuck disk. No other read is interrupted, and none has a time limit.
 
 **Choosing the loaders.** Half of them may be held up by guesses, and the other half have to keep up
 alone. So divide the time of a read by that of a block, take the next whole number above that, and

@@ -13,9 +13,15 @@ pub type Agenda { pub readonly plan: Plan, booked: Revision? }
 
 pub fn Agenda.new(take plan: Plan) -> Agenda { Agenda { plan, booked: none } }
 
-pub fn Agenda.take_job(edit self) -> Job? { @plan.take_job() }
+pub fn Agenda.take_job(edit self) -> Job? {
+  claim @booked == old @booked
+
+  @plan.take_job()
+}
 
 pub fn Agenda.finish_job(edit self, buffer: Size, was_read: Bool) {
+  claim @booked == old @booked
+
   @plan.finish_job(buffer, was_read)
 }
 

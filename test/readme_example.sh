@@ -19,7 +19,8 @@ mv ../package.stet .
 sed -n '/^```stet$/,/^```$/p' "$package/README.md" |
   sed -e '/^```/d' \
     -e 's/player\.next(edit samples)/printed(&)/' \
-    -e 's/playout\.run(\(.*\), play, present)/playout.run(\1, late_play, late_present)/' > src/main.stet
+    -e 's/playout\.run(\(.*\), play, present)/playout.run(\1, late_play, late_present)/' \
+    > src/main.stet
 grep -q late_present src/main.stet
 cat >> src/main.stet <<'END'
 
