@@ -13,7 +13,7 @@
    cut-off block is also freed when its track finishes, which isn't counted as giving it up.
 6. The opening of a track that might be started early is kept ready, and so is a held song, but
    never at the cost of the audio that's about to play, such as the news. That's about buffers and
-   the order of reads. Rule 9 covers loaders.
+   the order of reads, so a lone loader that's on a slow guess may keep the news waiting.
 7. The loaders go on getting their turns, however long the order is, and however often the
    presenter's edits are retried.
 8. An edit takes effect without the player having to pause, even if it takes many blocks to work
