@@ -2,180 +2,71 @@
 
 import random
 import sim
-import ../playout {
-  Block, Counts, Edit, Length, Openings, Output, Player, Presenter, Settings, Storage, Track,
-}
+import ../playout { Block, Edit, Length, Openings, Output, Settings, Storage, Track }
 import ./model { Model, draw_edit, draw_hold, draw_timed_edit }
-
-const block_time = 10ms
-
-// A read, with the show's time when it began.
-data Read { block: Block, time: Size, began: MonotonicTime, end: (MonotonicTime, Ending)? = none }
-
-type Ending = done | failed | canceled
-
-fn Read.is_under_way(self) -> Bool { @end is none }
-
-// What storage does with a read.
-data Outcome { delay: Duration = 15ms, works: Bool = true }
-
-// Records what's read and heard. `script` is given each read, and those that came before it.
-type Logbook {
-  script: fn(Read, [Read]) -> Outcome,
-  now: Size = 0,
-  reads: List<Read> = [],
-  silences: List<Size> = [],
-  heard: List<Output> = [],
-
-  // The most reads that were under way at once, of tracks other than the first.
-  most_for_later_tracks: Size = 0,
+import ./studio {
+  Logbook, LoggedRead, Outcome, ScriptedStorage, Show, Studio, block_time, edit_now, jams_after,
+  listen, one_track, silences, songs,
 }
 
-locked port Studio = Logbook {
-  begin_read,
-  end_read,
-  hear,
-  reads,
-  silences,
-  heard_at,
-  most_for_later_tracks,
-}
+const four_songs = songs([1100, 1100, 1100, 1100])
 
-fn Logbook.begin_read(edit self, block: Block, began: MonotonicTime) -> (Size, Outcome) {
-  started = Read { block, time: @now, began }
-  outcome = @script(started, @reads)
-  @reads.push(started)
-  if block.track != 1 {
-    under_way = @reads.count(it => it.is_under_way() and it.block.track != 1)
-    @most_for_later_tracks = max(@most_for_later_tracks, under_way)
-  }
+with Studio = Logbook {}
 
-  (@reads.size - 1, outcome)
-}
-
-fn Logbook.end_read(edit self, number: Size, at: MonotonicTime, ending: Ending) {
-  @reads[number].end = (at, ending)
-}
-
-fn Logbook.hear(edit self, output: Output) {
-  if output is :silence { @silences.push(@now) }
-  @heard.push(output)
-  @now += 1
-}
-
-fn Logbook.reads(self) -> List<Read> { @reads }
-
-fn Logbook.silences(self) -> List<Size> { @silences }
-
-fn Logbook.heard_at(self, time: Size) -> Output { @heard[time] }
-
-fn Logbook.most_for_later_tracks(self) -> Size { @most_for_later_tracks }
-
-type ScriptedStorage {}
-
-ScriptedStorage is Storage {
-  fn read(self, block: Block, edit _samples: [i16]) -> Storage.read {
-    (number, outcome) = Studio.begin_read(block, Clock.monotonic())
-    woke = Timer.sleep(outcome.delay) is :woke
-    ending: Ending = if not woke { :canceled } else if outcome.works { :done } else { :failed }
-    Studio.end_read(number, Clock.monotonic(), ending)
-
-    // Storage may well report an interruption as a failure.
-    if ending is :done { :done } else { :failed }
-  }
-}
-
-// Tracks 1, 2, 3 and so on, with these lengths.
-fn tracks_of(lengths: [Length]) -> List<Track> {
-  List.filled_by(lengths.size, i => Track { id: i + 1, blocks: lengths[i] })
-}
-
-data Show {
-  settings: Settings = Settings {},
-  tracks: List<Track> = tracks_of([1100, 1100, 1100, 1100]),
-
-  // Each edit is made just before the block at its time.
-  edits: List<(Int, Edit)> = [],
-}
-
-fn Show.play(self, blocks: Int) -> Counts {
-  sim.set_max_delay(0ms)
-  with Storage = ScriptedStorage {} {
-    playout.run(
-      @settings,
-      @tracks,
-      (edit player) => listen(edit player, blocks),
-      presenter => {
-        start = Clock.monotonic()
-        for (time, change) in @edits {
-          _ = Timer.sleep(start + block_time * time - 1ms - Clock.monotonic())
-          expect make_edit(presenter, change) == time
-        }
-      },
-    )
-  }
-}
-
-fn listen(edit player: Player, blocks: Int) {
-  var out = [i16(0); 480]
-  for _ in 0..blocks {
-    Studio.hear(player.next(edit out))
-    _ = Timer.sleep(block_time)
-  }
-}
-
-fn make_edit(presenter: Presenter, change: Edit) -> Size {
-  presenter.apply(change) catch _ { panic("the edit was refused") }
-}
-
-// Reads of this track have this outcome, and the others are healthy.
-fn one_track(started: Read, _earlier: [Read], track: Int, outcome: Outcome) -> Outcome {
-  if started.block.track == track { outcome } else { Outcome {} }
+// The most reads that were under way at once, of tracks other than the first.
+fn most_for_later_tracks() -> Int {
+  counts = Studio.reads().map(it => (it.alongside + [it.block]).count(block => block.track != 1))
+  counts.max() else 0
 }
 
 test "a slow track that might start early doesn't silence the song on the air"
-    with Studio = Logbook { script: one_track(_, _, 3, Outcome { delay: 1s }) } {
-  counts = Show { edits: [(50, each(Edit.set_standby(3, true), :move(3, :next)))] }.play(300)
+    with Storage = ScriptedStorage { script: one_track(_, _, 3, Outcome { delay: 1s }) } {
+  counts = Show {
+    tracks: four_songs,
+    edits: [(50, each(Edit.set_standby(3, true), :move(3, :next)))],
+    blocks: 300,
+  }.play()
+
   expect (counts.played, counts.silent) == (300, 0)
 }
 
 test "nor does one whose slow reads then fail, and it gets only two loaders"
-    with Studio = Logbook { script: one_track(_, _, 3, Outcome { delay: 1s, works: false }) } {
-  counts = Show { edits: [(50, each(Edit.set_standby(3, true), :move(3, :next)))] }.play(1000)
-  expect (counts.played, counts.silent) == (1000, 0)
-  expect Studio.most_for_later_tracks() == 2
-}
+    with Storage = ScriptedStorage {
+      script: one_track(_, _, 3, Outcome { delay: 1s, works: false }),
+    } {
+  counts = Show {
+    tracks: four_songs,
+    edits: [(50, each(Edit.set_standby(3, true), :move(3, :next)))],
+    blocks: 1000,
+  }.play()
 
-// Only enough reads end to fill the buffers, and to replace one block.
-fn jam_once_full(_started: Read, earlier: [Read]) -> Outcome {
-  if earlier.size <= Settings {}.buffers { Outcome {} } else { Outcome { delay: forever } }
+  expect (counts.played, counts.silent) == (1000, 0)
+  expect most_for_later_tracks() == 2
 }
 
 fn blocks_under_way() -> List<(Int, Int)> {
-  Studio.reads()
-    .filter(it => it.is_under_way())
-    .map(it => (it.block.track, Int(it.block.index)))
-    .sorted()
+  Studio.under_way().map(block => (block.track, Int(block.index))).sorted()
 }
 
+// Only enough reads end to fill the buffers, and to replace one block.
 test "a standby track gets half of the loaders, and the rest once it's started"
-    with Studio = Logbook { script: jam_once_full }, Storage = ScriptedStorage {} {
+    with Storage = ScriptedStorage { script: jams_after(_, _, Settings {}.buffers + 1) } {
   (loaders, guesses) = each((4, 2), (5, 2), (1, 1))
   sim.set_max_delay(0ms)
   _ = playout.run(
     Settings { loaders },
-    Show {}.tracks,
+    four_songs,
     (edit player) => {
-      listen(edit player, 1)
+      listen(edit player, Settings {}, 1)
       _ = Timer.sleep(1s)
     },
     presenter => {
       _ = Timer.sleep(100ms)
       expect blocks_under_way() == []
-      _ = make_edit(presenter, :set_standby(3, true))
+      _ = edit_now(presenter, :set_standby(3, true))
       _ = Timer.sleep(100ms)
       expect blocks_under_way() == List.filled_by(guesses, index => (3, Int(index)))
-      _ = make_edit(presenter, :start(3))
+      _ = edit_now(presenter, :start(3))
       _ = Timer.sleep(100ms)
       expect blocks_under_way() == List.filled_by(loaders, index => (3, Int(index)))
     },
@@ -183,15 +74,15 @@ test "a standby track gets half of the loaders, and the rest once it's started"
 }
 
 // One loader can keep up with track 1. A read of any other may be slow, or stuck, or fail.
-fn only_track_1_is_sound(started: Read, earlier: [Read], seed: u32) -> Outcome {
+fn only_track_1_is_sound(started: LoggedRead, earlier: [LoggedRead], seed: u32) -> Outcome {
   if started.block.track == 1 { return Outcome { delay: 7ms } }
   var rng = random.new(Int(seed) + earlier.size)
   Outcome { delay: [0s, 15ms, 200ms, 200ms, 1s, forever][rng.below(6)], works: rng.below(2) == 0 }
 }
 
 // Draws edits of the tracks that are waiting, which leave track 1 on the air.
-fn draw_requests(seed: u32, tracks: [Track], blocks: Int) -> List<(Int, Edit)> {
-  var rng = random.new(seed), model = Model { tracks, played: 1 }, edits = List<(Int, Edit)>()
+fn draw_requests(seed: u32, tracks: [Track], blocks: Int) -> List<(Size, Edit)> {
+  var rng = random.new(seed), model = Model { tracks, played: 1 }, edits = List<(Size, Edit)>()
   for time in 1..blocks by 4 {
     change = draw_edit(n => rng.below(n), 20)
     if change is not :start(_) | :remove(1) and model.apply(change) { edits.push((time, change)) }
@@ -205,77 +96,89 @@ type SeveralLoaders = Int where 2 <= it <= 9
 test "whatever is wrong with the tracks that might start early, the song on the air plays on" (
   seed: u32,
   loaders: SeveralLoaders,
-) with Studio = Logbook { script: only_track_1_is_sound(_, _, seed) } {
-  tracks = tracks_of([1100, 20, 20, 20])
+) with Storage = ScriptedStorage { script: only_track_1_is_sound(_, _, seed) } {
+  tracks = songs([1100, 20, 20, 20])
   edits = draw_requests(seed, tracks, 100)
-  counts = Show { settings: Settings { loaders, warm_up: 500ms }, tracks, edits }.play(100)
-  expect Studio.silences() == [] and counts.played == 100
-  expect Studio.most_for_later_tracks() <= loaders / 2
+  counts =
+    Show { settings: Settings { loaders, warm_up: 500ms }, tracks, edits, blocks: 100 }.play()
+  expect silences() == [] and counts.played == 100
+  expect most_for_later_tracks() <= loaders / 2
 }
 
-fn track_fails_until(started: Read, _earlier: [Read], track: Int, time: Int) -> Outcome {
+fn track_fails_until(
+  started: LoggedRead,
+  _earlier: [LoggedRead],
+  track: Int,
+  time: Int,
+) -> Outcome {
   Outcome { works: started.block.track != track or started.time >= time }
 }
 
 test "an opening that was read during a brief fault still plays"
-    with Studio = Logbook { script: track_fails_until(_, _, 3, 60) } {
-  counts = Show { edits: [(50, :set_standby(3, true)), (250, :start(3))] }.play(300)
+    with Storage = ScriptedStorage { script: track_fails_until(_, _, 3, 60) } {
+  counts = Show {
+    tracks: four_songs,
+    edits: [(50, :set_standby(3, true)), (250, :start(3))],
+    blocks: 300,
+  }.play()
+
   expect (counts.played, counts.silent) == (300, 0) and counts.failed_reads == 8
 }
 
-fn some_first_reads_fail(started: Read, earlier: [Read]) -> Outcome {
+fn some_first_reads_fail(started: LoggedRead, earlier: [LoggedRead]) -> Outcome {
   block = started.block
   is_unlucky = block.track == 1 and block.index >= 60 and block.index % 20 == 0
   Outcome { works: not is_unlucky or earlier.any(it => it.block == block) }
 }
 
 test "a block of the song on the air plays if its second read works"
-    with Studio = Logbook { script: some_first_reads_fail } {
-  counts = Show {}.play(300)
+    with Storage = ScriptedStorage { script: some_first_reads_fail } {
+  counts = Show { tracks: four_songs, blocks: 300 }.play()
   expect (counts.played, counts.silent) == (300, 0)
 }
 
 const bad_block = Block { track: 2, index: 0 }
 
-fn instant_but_for_bad_block(started: Read, _earlier: [Read]) -> Outcome {
+fn instant_but_for_bad_block(started: LoggedRead, _earlier: [LoggedRead]) -> Outcome {
   Outcome { delay: 0s, works: started.block != bad_block }
 }
 
 test "each failure doubles a block's wait, up to 1,024 blocks"
-    with Studio = Logbook { script: instant_but_for_bad_block } {
-  counts = Show { tracks: tracks_of([4000, 1100, 1100, 1100]) }.play(3500)
+    with Storage = ScriptedStorage { script: instant_but_for_bad_block } {
+  counts = Show { tracks: songs([4000, 1100, 1100, 1100]), blocks: 3500 }.play()
   expect Studio.reads().filter(it => it.block == bad_block).map(it => Int(it.time))
     == [0, 8, 24, 56, 120, 248, 504, 1016, 2040, 3064]
   expect (counts.played, counts.silent, counts.failed_reads) == (3500, 0, 10)
 }
 
 test "a track that can't be read costs only its own blocks"
-    with Studio = Logbook { script: one_track(_, _, 2, Outcome { works: false }) } {
-  counts = Show { tracks: tracks_of([100, 100, 100]) }.play(300)
-  expect Studio.silences() == List.filled_by(100, i => 100 + i) and counts.played == 200
+    with Storage = ScriptedStorage { script: one_track(_, _, 2, Outcome { works: false }) } {
+  counts = Show { tracks: songs([100, 100, 100]), blocks: 300 }.play()
+  expect silences() == List.filled_by(100, i => 100 + i) and counts.played == 200
   expect counts.failed_reads == Studio.reads().count(it => it.block.track == 2)
 }
 
 test "blocks that are waiting for another read don't prolong the warm-up"
-    with Studio = Logbook { script: one_track(_, _, 2, Outcome { works: false }) } {
+    with Storage = ScriptedStorage { script: one_track(_, _, 2, Outcome { works: false }) } {
   start = Clock.monotonic()
-  counts = Show {}.play(0)
+  counts = Show { tracks: four_songs, blocks: 0 }.play()
 
   // Four loaders read the 48 buffers in twelve rounds.
   expect counts.failed_reads == 8 and Clock.monotonic() - start == 15ms * 12
 }
 
-fn every_read_takes(_started: Read, _earlier: [Read], delay: Duration) -> Outcome {
+fn every_read_takes(_started: LoggedRead, _earlier: [LoggedRead], delay: Duration) -> Outcome {
   Outcome { delay }
 }
 
 fn all_on_standby(count: Size, length: Length) -> List<Track> {
-  tracks_of(List.filled(count, length)).map(track => Track { ..track, is_on_standby: true })
+  songs(List.filled(count, length)).map(track => Track { ..track, is_on_standby: true })
 }
 
 test "standby tracks don't silence a show whose reads outlast the lead"
-    with Studio = Logbook { script: every_read_takes(_, _, 120ms) } {
-  counts = Show { settings: Settings { loaders: 16 }, tracks: all_on_standby(20, 300) }.play(200)
+    with Storage = ScriptedStorage { script: every_read_takes(_, _, 120ms) } {
+  counts =
+    Show { settings: Settings { loaders: 16 }, tracks: all_on_standby(20, 300), blocks: 200 }.play()
   expect (counts.played, counts.silent) == (200, 0)
 }
 
@@ -287,31 +190,31 @@ test "if storage can keep up, no number of standby tracks silences the song on t
   loaders: UpTo24,
   standbys: UpTo24,
   lead: ShortLead,
-) with Studio = Logbook { script: every_read_takes(_, _, block_time * loaders - 3ms) } {
+) with Storage = ScriptedStorage { script: every_read_takes(_, _, block_time * loaders - 3ms) } {
   settings = Settings { loaders, openings: Openings { lead } }
-  counts = Show { settings, tracks: all_on_standby(1 + standbys, 300) }.play(80)
-  expect Studio.silences() == [] and counts.played == 80
+  counts = Show { settings, tracks: all_on_standby(1 + standbys, 300), blocks: 80 }.play()
+  expect silences() == [] and counts.played == 80
 }
 
-fn later_tracks_are_stuck(started: Read, _earlier: [Read], delay: Duration) -> Outcome {
+fn later_tracks_are_stuck(started: LoggedRead, _earlier: [LoggedRead], delay: Duration) -> Outcome {
   Outcome { delay: if started.block.track == 1 { delay } else { forever } }
 }
 
 type ReadMs = Int where 1 <= it <= 200
 
 test "the settings that the README advises keep up, even when every guess is stuck" (ms: ReadMs)
-    with Studio = Logbook { script: later_tracks_are_stuck(_, _, Duration.from_ms(ms)) } {
+    with Storage = ScriptedStorage { script: later_tracks_are_stuck(_, _, Duration.from_ms(ms)) } {
   loaders = 2 * (ms / block_time.ms() + 1)
   settings = Settings { loaders, buffers: max(loaders, 8) + 8 * (4 + 2) }
-  counts = Show { settings, tracks: all_on_standby(1 + 4, 1100) }.play(150)
-  expect counts.played == 150 and Studio.most_for_later_tracks() == loaders / 2
+  counts = Show { settings, tracks: all_on_standby(1 + 4, 1100), blocks: 150 }.play()
+  expect counts.played == 150 and most_for_later_tracks() == loaders / 2
 }
 
 test "storage that's slower than the show is unbroken silence once the buffers have drained"
-    with Studio = Logbook { script: every_read_takes(_, _, 45ms) } {
-  counts = Show {}.play(800)
+    with Storage = ScriptedStorage { script: every_read_takes(_, _, 45ms) } {
+  counts = Show { tracks: four_songs, blocks: 800 }.play()
   expect 300 < counts.played < 350
-  expect Studio.silences() == List.filled_by(800 - counts.played, i => counts.played + i)
+  expect silences() == List.filled_by(800 - counts.played, i => counts.played + i)
 }
 
 fn audio(track: Int, index: Size) -> Output { :audio(Block { track, index }) }
@@ -319,34 +222,34 @@ fn audio(track: Int, index: Size) -> Output { :audio(Block { track, index }) }
 const hangs = Outcome { delay: forever }
 
 test "a request that hangs, and is removed before it's due, costs nothing"
-    with Studio = Logbook { script: one_track(_, _, 9, hangs) } {
-  edits: List<(Int, Edit)> = [(50, :add(Track { id: 9, blocks: 1100 }, :next)), (1080, :remove(9))]
-  counts = Show { tracks: tracks_of([1100, 1100, 1100]), edits }.play(1300)
-  expect (counts.silent, counts.failed_reads) == (0, 0) and Studio.heard_at(1100) == audio(2, 0)
+    with Storage = ScriptedStorage { script: one_track(_, _, 9, hangs) } {
+  edits: List<(Size, Edit)> = [(50, :add(Track { id: 9, blocks: 1100 }, :next)), (1080, :remove(9))]
+  counts = Show { tracks: songs([1100, 1100, 1100]), edits, blocks: 1300 }.play()
+  expect (counts.silent, counts.failed_reads) == (0, 0) and Studio.outputs()[1100] == audio(2, 0)
 }
 
 test "one that's left alone costs its own time, and little of the next song's"
-    with Studio = Logbook { script: one_track(_, _, 9, hangs) } {
-  edits: List<(Int, Edit)> = [(50, :add(Track { id: 9, blocks: 100 }, :next))]
-  counts = Show { tracks: tracks_of([1100, 1100, 1100]), edits }.play(1400)
-  expect 100 <= counts.silent <= 103 and Studio.heard_at(1203) == audio(2, 3)
-  expect Studio.silences() == List.filled_by(counts.silent, i => 1100 + i)
+    with Storage = ScriptedStorage { script: one_track(_, _, 9, hangs) } {
+  edits: List<(Size, Edit)> = [(50, :add(Track { id: 9, blocks: 100 }, :next))]
+  counts = Show { tracks: songs([1100, 1100, 1100]), edits, blocks: 1400 }.play()
+  expect 100 <= counts.silent <= 103 and Studio.outputs()[1203] == audio(2, 3)
+  expect silences() == List.filled_by(counts.silent, i => 1100 + i)
 }
 
 test "a standby track that hangs leaves room for other guesses once it's removed"
-    with Studio = Logbook { script: one_track(_, _, 9, hangs) } {
-  edits: List<(Int, Edit)> = [
+    with Storage = ScriptedStorage { script: one_track(_, _, 9, hangs) } {
+  edits: List<(Size, Edit)> = [
     (50, :add(Track { id: 9, blocks: 1100, is_on_standby: true }, :last)),
     (60, :remove(9)),
     (70, :set_standby(4, true)),
     (1000, :start(4)),
   ]
 
-  counts = Show { edits }.play(1100)
-  expect counts.silent == 0 and Studio.heard_at(1000) == audio(4, 0)
+  counts = Show { tracks: four_songs, edits, blocks: 1100 }.play()
+  expect counts.silent == 0 and Studio.outputs()[1000] == audio(4, 0)
 }
 
-fn any_read_may_hang(_started: Read, earlier: [Read], seed: u32) -> Outcome {
+fn any_read_may_hang(_started: LoggedRead, earlier: [LoggedRead], seed: u32) -> Outcome {
   var rng = random.new(Int(seed) + earlier.size)
   Outcome { delay: [3ms, 15ms, 15ms, 45ms, 200ms, forever][rng.below(6)] }
 }
@@ -357,9 +260,9 @@ fn draw_departures(
   seed: u32,
   tracks: [Track],
   blocks: Int,
-) -> (List<(Int, Edit)>, List<(Int, Duration)>) {
+) -> (List<(Size, Edit)>, List<(Int, Duration)>) {
   var rng = random.new(seed), model = Model { tracks }
-  var edits = List<(Int, Edit)>(), departures = List<(Int, Duration)>()
+  var edits = List<(Size, Edit)>(), departures = List<(Int, Duration)>()
   for time in 1..=blocks {
     before_block = model.ids()
     _ = model.play()
@@ -384,11 +287,11 @@ fn draw_departures(
 test "a read is canceled soon after its track leaves the order, and never before" (
   seed: u32,
   loaders: SeveralLoaders,
-) with Studio = Logbook { script: any_read_may_hang(_, _, seed) } {
-  (settings, tracks, blocks) = (Settings { loaders, warm_up: 0s }, tracks_of([20, 20, 20]), 100)
+) with Storage = ScriptedStorage { script: any_read_may_hang(_, _, seed) } {
+  (settings, tracks, blocks) = (Settings { loaders, warm_up: 0s }, songs([20, 20, 20]), 100)
   (edits, departures) = draw_departures(seed, tracks, blocks)
   start = Clock.monotonic()
-  expect Show { settings, tracks, edits }.play(blocks).failed_reads == 0
+  expect Show { settings, tracks, edits, blocks }.play().failed_reads == 0
 
   for it in Studio.reads() {
     departure =
@@ -400,35 +303,37 @@ test "a read is canceled soon after its track leaves the order, and never before
   }
 }
 
-const news = Track { id: 9, blocks: 100 }
+const long_news = Track { id: 9, blocks: 100 }
 
-fn news_after_dead_air() -> Show {
-  Show { tracks: tracks_of([100]), edits: [(1, :add(news, :at(3000)))] }
+const news_after_dead_air = Show {
+  tracks: songs([100]),
+  edits: [(1, :add(long_news, :at(3000)))],
+  blocks: 3100,
 }
 
 test "news on standby plays in full if its file arrives five seconds early"
-    with Studio = Logbook { script: track_fails_until(_, _, 9, 2500) } {
-  edits: List<(Int, Edit)> = [(1, :add(Track { ..news, is_on_standby: true }, :at(3000)))]
-  counts = Show { tracks: tracks_of([1100, 1100, 1100]), edits }.play(3100)
-  expect (counts.played, counts.silent) == (3100, 0) and Studio.heard_at(3000) == audio(9, 0)
+    with Storage = ScriptedStorage { script: track_fails_until(_, _, 9, 2500) } {
+  edits: List<(Size, Edit)> = [(1, :add(Track { ..long_news, is_on_standby: true }, :at(3000)))]
+  counts = Show { tracks: songs([1100, 1100, 1100]), edits, blocks: 3100 }.play()
+  expect (counts.played, counts.silent) == (3100, 0) and Studio.outputs()[3000] == audio(9, 0)
 }
 
 test "so does news after dead air, even if its file arrives ten blocks early"
-    with Studio = Logbook { script: track_fails_until(_, _, 9, each(2500, 2990)) } {
-  counts = news_after_dead_air().play(3100)
+    with Storage = ScriptedStorage { script: track_fails_until(_, _, 9, each(2500, 2990)) } {
+  counts = news_after_dead_air.play()
   expect (counts.played, counts.silent) == (200, 0)
 }
 
 test "so does the song that's next"
-    with Studio = Logbook { script: track_fails_until(_, _, 2, 2500) } {
-  counts = Show { tracks: tracks_of([3000, 100]) }.play(3100)
+    with Storage = ScriptedStorage { script: track_fails_until(_, _, 2, 2500) } {
+  counts = Show { tracks: songs([3000, 100]), blocks: 3100 }.play()
   expect (counts.played, counts.silent) == (3100, 0)
 }
 
 test "news whose file never arrives gets just one last try for each block"
-    with Studio = Logbook { script: one_track(_, _, 9, Outcome { works: false }) } {
-  _ = news_after_dead_air().play(3100)
-  expect Studio.silences() == List.filled_by(100, i => 3000 + i)
+    with Storage = ScriptedStorage { script: one_track(_, _, 9, Outcome { works: false }) } {
+  _ = news_after_dead_air.play()
+  expect silences() == List.filled_by(100, i => 3000 + i)
   last_tries =
     Studio.reads().filter(it => it.block.track == 9 and 3000 + it.block.index - it.time < 8)
   expect last_tries.map(it => it.block.index).sorted() == List.filled_by(100, i => i)
@@ -443,10 +348,10 @@ test "a track plays in full if its file is there by the time that it's about to 
   is_fixed: Bool,
   is_on_standby: Bool,
   follows_dead_air: Bool,
-) with Studio = Logbook { script: track_fails_until(_, _, 9, due - warning) } {
-  late = Edit.add(Track { ..news, is_on_standby }, if is_fixed { :at(due) } else { :last })
+) with Storage = ScriptedStorage { script: track_fails_until(_, _, 9, due - warning) } {
+  late = Edit.add(Track { ..long_news, is_on_standby }, if is_fixed { :at(due) } else { :last })
   first_song = if follows_dead_air { 10 } else { due }
-  edits: List<(Int, Edit)> = [(1, late), (10, :hold(due - first_song))]
-  counts = Show { tracks: tracks_of([first_song]), edits }.play(due + news.blocks)
-  expect counts.silent == 0 and Studio.heard_at(due) == audio(9, 0)
+  edits: List<(Size, Edit)> = [(1, late), (10, :hold(due - first_song))]
+  counts = Show { tracks: songs([first_song]), edits, blocks: due + long_news.blocks }.play()
+  expect counts.silent == 0 and Studio.outputs()[due] == audio(9, 0)
 }

@@ -119,12 +119,21 @@ pub fn heard() -> Text {
   runs.map(((name, first, last)) => "{name}:{first}-{last}").join(" ")
 }
 
+// The times of the blocks that were silent.
+pub fn silences() -> List<Int> {
+  outputs = Studio.outputs()
+  List.filled_by(outputs.size, time => Int(time)).filter(time => outputs[time] is :silence)
+}
+
 // A read, with the show's time when it began.
 pub data LoggedRead {
   block: Block,
   time: Size,
   began: MonotonicTime,
   end: (MonotonicTime, Ending)? = none,
+
+  // The blocks of the reads that were under way when it began.
+  alongside: List<Block>,
 }
 
 pub type Ending = done | failed | canceled
@@ -139,7 +148,16 @@ pub data Logbook {
   heard: List<Output> = [],
 }
 
-pub locked port Studio = Logbook { note_start, start, begin_read, end_read, reads, hear, outputs }
+pub locked port Studio = Logbook {
+  note_start,
+  start,
+  begin_read,
+  end_read,
+  reads,
+  under_way,
+  hear,
+  outputs,
+}
 
 fn Logbook.note_start(edit self, at: MonotonicTime) { @started = at }
 
@@ -152,7 +170,7 @@ fn Logbook.begin_read(
   began: MonotonicTime,
   storage: ScriptedStorage,
 ) -> (Size, Outcome) {
-  started = LoggedRead { block, time: @heard.size, began }
+  started = LoggedRead { block, time: @heard.size, began, alongside: @under_way() }
   outcome = storage.script(started, @requested)
   @requested.push(started)
   (@requested.size - 1, outcome)
@@ -163,6 +181,10 @@ fn Logbook.end_read(edit self, number: Size, at: MonotonicTime, ending: Ending) 
 }
 
 fn Logbook.reads(self) -> List<LoggedRead> { @requested }
+
+fn Logbook.under_way(self) -> List<Block> {
+  @requested.filter(it => it.end is none).map(it => it.block)
+}
 
 fn Logbook.hear(edit self, output: Output) { @heard.push(output) }
 
