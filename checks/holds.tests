@@ -1,6 +1,6 @@
 // Plays whole shows that are held for a spoken link, as a user of the package would.
 
-import ../playout { Edit, HoldLength, Presenter, Storage, Track }
+import ../playout { Edit, HoldLength, Openings, Presenter, Settings, Storage, Track }
 import ./studio {
   Logbook, Outcome, ScriptedStorage, Show, Studio, edit_at, heard, news, one_track, ready,
   refusal_at, rows, songs, wait_for,
@@ -108,6 +108,50 @@ test "a hold doesn't stop the news once it's on the air" {
 test "a song that was held until the news has lost neither its buffers nor its place" {
   _ = Show { edits: [(10, :add(news, :at(150))), (50, :hold(1000)), (90, :hold(0))] }.play()
   expect heard() == "1:0-49 dead:50-89 1+50:90-139 2:140-149 9:150-179 3:180-279"
+}
+
+test "moving the news later saves the held song that it would have cut" {
+  edits: List<(Size, Edit)> = [
+    (10, :add(news, :at(100))),
+    (50, :hold(80)),
+    (90, :move(9, :at(300))),
+  ]
+  _ = Show { edits }.play()
+  expect heard() == "1:0-49 dead:50-129 1+50:130-179 2:180-279 3:280-299 9:300-329"
+}
+
+test "news on standby that's started during a hold plays at once, and ends the hold" {
+  on_standby = Edit.add(Track { ..news, is_on_standby: true }, :at(300))
+  _ = Show { edits: [(10, on_standby), (50, :hold(100)), (70, :start(9))], blocks: 301 }.play()
+  expect heard() == "1:0-49 dead:50-69 9:70-99 2:100-199 3:200-299 off:300-300"
+}
+
+test "a held song gets every buffer if openings are of no blocks" {
+  show = Show {
+    settings: Settings { openings: Openings { blocks: 0 } },
+    edits: [(10, :add(news, :at(360_000))), (50, longest_hold)],
+    blocks: 400,
+  }
+
+  _ = show.play_with(presenter => {
+    wait_for(149)
+    expect [1, 2, 3, 9].map(id => ready(presenter, id)) == [48, 0, 0, 0]
+    edit_at(presenter, 150, :hold(0))
+  })
+
+  expect heard() == "1:0-49 dead:50-149 1+50:150-199 2:200-299 3:300-399"
+}
+
+test "the status is right for the longest tracks, the latest news and the longest hold" {
+  (longest, news_time) = (4_294_967_295, 4_294_967_305)
+  news_row = (9, news_time, true, 0)
+  _ = Show { tracks: songs([longest, longest]), blocks: 30 }.play_with(presenter => {
+    edit_at(presenter, 10, :add(Track { ..news, blocks: longest }, :at(news_time)))
+    expect rows(presenter) == [(1, 0, false, 0), (2, longest, false, 4_294_967_285), news_row]
+    edit_at(presenter, 20, longest_hold)
+    expect rows(presenter)
+      == [(1, longest, false, 4_294_967_275), news_row, (2, 8_589_934_600, false, 0)]
+  })
 }
 
 // Tracks 1, 2, 3 and so on, of 1,000 blocks each. The last few may be on standby.

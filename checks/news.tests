@@ -135,3 +135,10 @@ test "cut-off blocks are given up first, and the rest are there if the cut is un
 
   expect counts.given_up == 4
 }
+
+test "a show that starts with no tracks is off the air until one is fixed, and then dead air" {
+  edits: List<(Size, Edit)> = [(10, :add(Track { id: 9, blocks: 20 }, :at(30)))]
+  counts = Show { tracks: [], edits, blocks: 60 }.play()
+  expect heard() == "off:0-9 dead:10-29 9:30-49 off:50-59"
+  expect (counts.played, counts.silent, counts.dead_air) == (20, 0, 20)
+}

@@ -5,8 +5,8 @@ import sim
 import ../playout { Block, Edit, Length, Openings, Output, Settings, Storage, Track }
 import ./model { Model, draw_edit, draw_hold, draw_timed_edit }
 import ./studio {
-  Logbook, LoggedRead, Outcome, ScriptedStorage, Show, Studio, block_time, edit_now, jams_after,
-  listen, one_track, silences, songs,
+  Logbook, LoggedRead, Outcome, ScriptedStorage, Show, Studio, block_time, edit_now, heard,
+  jams_after, listen, one_track, silences, songs,
 }
 
 const four_songs = songs([1100, 1100, 1100, 1100])
@@ -354,4 +354,31 @@ test "a track plays in full if its file is there by the time that it's about to 
   edits: List<(Size, Edit)> = [(1, late), (10, :hold(due - first_song))]
   counts = Show { tracks: songs([first_song]), edits, blocks: due + long_news.blocks }.play()
   expect counts.silent == 0 and Studio.outputs()[due] == audio(9, 0)
+}
+
+fn fails_during_warm_up(started: LoggedRead, _earlier: [LoggedRead]) -> Outcome {
+  Outcome { works: started.time > 0 }
+}
+
+test "storage that fails all through the warm-up costs just the show's first 8 blocks"
+    with Storage = ScriptedStorage { script: fails_during_warm_up } {
+  counts = Show {}.play()
+  expect heard() == "silent:0-7 1+8:8-99 2:100-199 3:200-299"
+  expect (counts.played, counts.silent, counts.failed_reads) == (292, 8, 48)
+}
+
+fn block_60_fails_until_100(started: LoggedRead, _earlier: [LoggedRead]) -> Outcome {
+  Outcome { works: started.block != (Block { track: 1, index: 60 }) or started.time >= 100 }
+}
+
+test "a block that's still failing at its time is the only one that's silent"
+    with Storage = ScriptedStorage { script: block_60_fails_until_100 } {
+  _ = Show {}.play()
+  expect heard() == "1:0-59 silent:60-60 1+61:61-99 2:100-199 3:200-299"
+}
+
+test "a failing block plays if a hold puts it off until its storage has recovered"
+    with Storage = ScriptedStorage { script: block_60_fails_until_100 } {
+  _ = Show { edits: [(50, :hold(100))] }.play()
+  expect heard() == "1:0-49 dead:50-149 1+50:150-199 2:200-299 3:300-399"
 }
