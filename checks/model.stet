@@ -187,33 +187,3 @@ fn Model.put(edit self, track: Track, place: Place) {
 fn Model.position(self, id: Int) -> Int {
   @tracks.find_where(track => track.id == id) else panic("the track was checked for")
 }
-
-// Draws an edit among so few ids that most of them name a track in the order.
-pub fn draw_edit(below: fn(Int) -> Int, longest: Int) -> Edit {
-  id = below(6)
-  place = [Place.next, Place.last, Place.before(below(6))][below(3)]
-  match below(8) {
-    0..=2 => :add(Track { id, blocks: 1 + below(longest), is_on_standby: below(3) == 0 }, place)
-    3 | 4 => :move(id, place)
-    5 => :remove(id)
-    6 => :start(id)
-    else => :set_standby(id, below(2) == 0)
-  }
-}
-
-// The same, but half of the places are times from just before `now`.
-pub fn draw_timed_edit(below: fn(Int) -> Int, longest: Int, now: Int) -> Edit {
-  change = draw_edit(below, longest)
-  if below(2) == 0 { return change }
-  time = now - 1 + below(1 + below(3 * longest))
-  match change {
-    :add(track, _) => :add(track, :at(time))
-    :move(id, _) => :move(id, :at(time))
-    else => change
-  }
-}
-
-// Draws a hold, which is often of no blocks, and may outlast a track.
-pub fn draw_hold(below: fn(Int) -> Int, longest: Int) -> Edit {
-  :hold(if below(4) == 0 { 0 } else { below(1 + below(2 * longest)) })
-}

@@ -3,6 +3,7 @@
 import sim
 import ../playout { Openings, Settings, Storage }
 import ../simulated { SlowStorage }
+import ./random_edits { EditMix }
 import ./witness { Trial }
 
 with Storage = SlowStorage {
@@ -13,7 +14,9 @@ with Storage = SlowStorage {
   failures_per_thousand: 30,
 }
 
-fn trial(seed: Int, blocks: Int) -> Trial {
+const reshuffles = EditMix { longest_track: 12 }
+
+fn trial(seed: Int, blocks: Int, mix: EditMix = reshuffles) -> Trial {
   settings = Settings {
     block_size: 2,
     buffers: 4,
@@ -23,7 +26,7 @@ fn trial(seed: Int, blocks: Int) -> Trial {
     recheck: 1ms,
   }
 
-  Trial { settings, seed, blocks, block_time: 1ms, edit_pause: 6ms, longest_track: 12 }
+  Trial { settings, seed, blocks, block_time: 1ms, edit_pause: 6ms, mix }
 }
 
 test "a reshuffled show plays in order, whichever thread goes first" (seed: u16) {
@@ -37,8 +40,8 @@ test "that's so when reads are lost or late, too" {
 
 test "fixed tracks keep their times, whichever thread goes first" (seed: u16) {
   sim.set_max_delay(0ms)
-  expect simulate(only: [], () => Trial { ..trial(seed, 30), fixes_times: true }.run()).problems
-    == []
+  mix = EditMix { ..reshuffles, fixes_times: true }
+  expect simulate(only: [], () => trial(seed, 30, mix).run()).problems == []
 }
 
 test "held songs go on where they stopped, whichever thread goes first" (
@@ -46,6 +49,6 @@ test "held songs go on where they stopped, whichever thread goes first" (
   fixes_times: Bool,
 ) {
   sim.set_max_delay(0ms)
-  held = Trial { ..trial(seed, 30), fixes_times, holds: true }
-  expect simulate(only: [], () => held.run()).problems == []
+  mix = EditMix { ..reshuffles, fixes_times, has_holds: true }
+  expect simulate(only: [], () => trial(seed, 30, mix).run()).problems == []
 }

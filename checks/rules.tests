@@ -1,7 +1,8 @@
 // Runs random shows through a Plan, and judges its every decision by the plain model.
 
 import random
-import ./model { Booking, Model, draw_edit, draw_hold, draw_timed_edit }
+import ./model { Booking, Model }
+import ./random_edits { EditMix }
 import ../engine/order { Block, Edit, RunningOrder, Track }
 import ../engine/plan { Counts, Job, Openings, Plan }
 
@@ -40,20 +41,13 @@ type Judge {
 
   // How many blocks the player has asked for.
   now: Size = 0,
-  fixes_times: Bool,
-  holds: Bool,
+  mix: EditMix,
 }
 
 // Cut-off blocks that aren't protected are needed from this far ahead, after all the others.
 const after_all = 1_000_000
 
-fn Judge.new(
-  buffers: Int,
-  loaders: Int,
-  openings: Openings,
-  fixes_times: Bool,
-  holds: Bool,
-) -> Judge {
+fn Judge.new(buffers: Int, loaders: Int, openings: Openings, mix: EditMix) -> Judge {
   Judge {
     plan: Plan.new(RunningOrder.new([]), buffers, loaders, openings),
     model: Model { tracks: [] },
@@ -61,8 +55,7 @@ fn Judge.new(
     loaders,
     openings,
     counts: Counts {},
-    fixes_times,
-    holds,
+    mix,
   }
 }
 
@@ -253,17 +246,10 @@ fn Judge.compare(edit self) {
 }
 
 // Takes one random step: an edit, some playing, or the start or end of a job.
-fn Judge.step(edit self, edit rng: random.Rng, longest: Int, failures_in_8: Int = 1) {
+fn Judge.step(edit self, edit rng: random.Rng, failures_in_8: Int = 1) {
   match rng.below(10) {
     0 | 1 => {
-      change = if @holds and rng.below(4) == 0 {
-        draw_hold(n => rng.below(n), longest)
-      } else if @fixes_times {
-        draw_timed_edit(n => rng.below(n), longest, @now)
-      } else {
-        draw_edit(n => rng.below(n), longest)
-      }
-
+      change = @mix.draw(edit rng, @now)
       @make_edit(change, [0, 0, 1, 3][rng.below(4)])
     }
     2 => @play(rng.below(4))
@@ -298,11 +284,12 @@ test "every decision follows the rules" (
   blocks: Few,
   lead: Few,
   fixes_times: Bool,
-  holds: Bool,
+  has_holds: Bool,
 ) {
   var rng = random.new(seed)
-  var judge = Judge.new(buffers, loaders, Openings { blocks, lead }, fixes_times, holds)
-  for _ in 0..200 { judge.step(edit rng, 9) }
+  mix = EditMix { longest_track: 9, fixes_times, has_holds }
+  var judge = Judge.new(buffers, loaders, Openings { blocks, lead }, mix)
+  for _ in 0..200 { judge.step(edit rng) }
 }
 
 test "the rules hold when most reads fail, among tracks that are long enough to outlast the waits" (
@@ -312,11 +299,12 @@ test "the rules hold when most reads fail, among tracks that are long enough to 
   blocks: Few,
   lead: Few,
   fixes_times: Bool,
-  holds: Bool,
+  has_holds: Bool,
 ) {
   var rng = random.new(seed)
-  var judge = Judge.new(buffers, loaders, Openings { blocks, lead }, fixes_times, holds)
-  for _ in 0..300 { judge.step(edit rng, 40, failures_in_8: 6) }
+  mix = EditMix { longest_track: 40, fixes_times, has_holds }
+  var judge = Judge.new(buffers, loaders, Openings { blocks, lead }, mix)
+  for _ in 0..300 { judge.step(edit rng, failures_in_8: 6) }
 }
 
 test "the rules hold with the most buffers, and openings as long as all of them" {
@@ -325,11 +313,10 @@ test "the rules hold with the most buffers, and openings as long as all of them"
     plan.max_buffers,
     4,
     Openings { blocks: each(4, 200), lead: each(0, 150) },
-    each(false, true),
-    each(false, true),
+    EditMix { longest_track: 200, fixes_times: each(false, true), has_holds: each(false, true) },
   )
   for _ in 0..6 {
-    for _ in 0..20 { judge.step(edit rng, 200) }
+    for _ in 0..20 { judge.step(edit rng) }
     judge.settle()
   }
 }
@@ -341,11 +328,12 @@ test "given time, what's about to play is held, and so is every opening that the
   blocks: Few,
   lead: Few,
   fixes_times: Bool,
-  holds: Bool,
+  has_holds: Bool,
 ) {
   var rng = random.new(seed)
-  var judge = Judge.new(buffers, loaders, Openings { blocks, lead }, fixes_times, holds)
-  for _ in 0..60 { judge.step(edit rng, 12) }
+  mix = EditMix { longest_track: 12, fixes_times, has_holds }
+  var judge = Judge.new(buffers, loaders, Openings { blocks, lead }, mix)
+  for _ in 0..60 { judge.step(edit rng) }
   judge.settle()
 
   upcoming = judge.model.upcoming()

@@ -3,7 +3,8 @@
 import random
 import sim
 import ../playout { Block, Edit, Length, Openings, Output, Settings, Storage, Track }
-import ./model { Model, draw_edit, draw_hold, draw_timed_edit }
+import ./model { Model }
+import ./random_edits { EditMix, draw_hold, draw_timed_edit }
 import ./studio {
   Logbook, LoggedRead, Outcome, ScriptedStorage, Show, Studio, block_time, edit_now, heard,
   jams_after, listen, one_track, silences, songs,
@@ -84,7 +85,7 @@ fn only_track_1_is_sound(started: LoggedRead, earlier: [LoggedRead], seed: u32) 
 fn draw_requests(seed: u32, tracks: [Track], blocks: Int) -> List<(Size, Edit)> {
   var rng = random.new(seed), model = Model { tracks, played: 1 }, edits = List<(Size, Edit)>()
   for time in 1..blocks by 4 {
-    change = draw_edit(n => rng.below(n), 20)
+    change = EditMix { longest_track: 20 }.draw(edit rng, time)
     if change is not :start(_) | :remove(1) and model.apply(change) { edits.push((time, change)) }
   }
 
@@ -272,8 +273,8 @@ fn draw_departures(
 
     before_edit = model.ids()
     change = match rng.below(8) {
-      0 => draw_hold(n => rng.below(n), 5)
-      1..=4 => draw_timed_edit(n => rng.below(n), 20, time)
+      0 => draw_hold(edit rng, 5)
+      1..=4 => draw_timed_edit(edit rng, 20, time)
       else => continue
     }
 

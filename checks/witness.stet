@@ -7,7 +7,8 @@ import ../engine/handover { Buffers, Sheets }
 import ../engine/sheet { Sequel, Sheet, Source }
 import ../playout { Block, Counts, Edit, Output, Player, Presenter, Settings, Track }
 import ../simulated
-import ./model { Model, draw_edit, draw_hold, draw_timed_edit }
+import ./model { Model }
+import ./random_edits { EditMix }
 import ./signal { Signal }
 
 const first_tracks: List<Track> = [
@@ -24,9 +25,7 @@ pub data Trial {
 
   // The longest that a presenter leaves between edits.
   edit_pause: Duration,
-  longest_track: Int,
-  fixes_times: Bool = false,
-  holds: Bool = false,
+  mix: EditMix,
 
   // Now and then a thread freezes inside the lock of a sheet or a buffer. A writer stays there
   // until this many more blocks have played, so a player that waited for it would never go on.
@@ -67,14 +66,7 @@ fn Trial.reshuffle(self, presenter: Presenter) {
   tasks.each_index(2, task => {
     var rng = random.new(2 * @seed + task)
     while Timer.sleep(@edit_pause * rng.between(1, 10) / 10) is :woke {
-      change = if @holds and rng.below(4) == 0 {
-        draw_hold(n => rng.below(n), @longest_track)
-      } else if @fixes_times {
-        draw_timed_edit(n => rng.below(n), @longest_track, presenter.status().now)
-      } else {
-        draw_edit(n => rng.below(n), @longest_track)
-      }
-
+      change = @mix.draw(edit rng, presenter.status().now)
       time = presenter.apply(change) catch _ { continue }
       Witness.note_edit(time, change)
     }

@@ -1,6 +1,7 @@
 // Plays reshuffled shows on real threads, which freeze inside the lock of a sheet or a buffer. A
 // simulation can't do that, since a freeze there stops every thread.
 
+import ../checks/random_edits { EditMix }
 import ../checks/witness { Trial }
 import ../playout { Openings, Settings, Storage }
 import ../simulated { SlowStorage }
@@ -20,7 +21,7 @@ fn main() -> u8 {
     blocks: 10_000,
     block_time: 50us,
     edit_pause: 1ms,
-    longest_track: 150,
+    mix: EditMix { longest_track: 150 },
   }
 
   // The most loaders, who can take longer than a block to have one turn each.
@@ -32,13 +33,15 @@ fn main() -> u8 {
     edit_pause: 10ms,
   }
 
+  with_times = EditMix { ..brisk.mix, fixes_times: true }
+  with_holds = EditMix { ..with_times, has_holds: true }
   trials = [
     ("nobody freezes", brisk),
     ("the writers freeze", Trial { ..brisk, writer_freeze: 20 }),
     ("the player freezes", Trial { ..brisk, player_freeze: 1ms }),
     ("the loaders crowd in", crowded),
-    ("times are fixed", Trial { ..brisk, fixes_times: true, player_freeze: 200us }),
-    ("the show is held", Trial { ..brisk, fixes_times: true, holds: true, player_freeze: 200us }),
+    ("times are fixed", Trial { ..brisk, mix: with_times, player_freeze: 200us }),
+    ("the show is held", Trial { ..brisk, mix: with_holds, player_freeze: 200us }),
   ]
 
   var failures = 0
