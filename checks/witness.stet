@@ -7,8 +7,8 @@ import ../engine/handover { Buffers, Sheets }
 import ../engine/sheet { Sequel, Sheet, Source }
 import ../playout { Block, Counts, Edit, Output, Player, Presenter, Settings, Track }
 import ../simulated
-import ./model { Model }
 import ./random_edits { EditMix }
+import ./replay { Recording }
 import ./signal { Signal }
 
 const first_tracks: List<Track> = [
@@ -36,7 +36,7 @@ pub data Trial {
 pub data Verdict { problems: List<Text>, counts: Counts, edits: Size, heard_during_writes: Size }
 
 pub fn Trial.run(self) -> Verdict {
-  with Witness = Record {} {
+  with Witness = Testimony {} {
     watched = Watched { trial: self, earlier_blocks: Signal.blocks_played.count() }
     counts = with Sheets, Buffers = watched {
       playout.run(
@@ -75,66 +75,45 @@ fn Trial.reshuffle(self, presenter: Presenter) {
 
 type Lock = sheet(Int) | buffer(Int)
 
-locked port Witness = Record { enter, leave, hear, note_edit, verdict }
+locked port Witness = Testimony { enter, leave, hear, note_edit, verdict }
 
-type Record {
+type Testimony {
   held: List<Lock> = [],
-  heard: List<Output> = [],
+  recording: Recording = Recording {},
   heard_during_writes: Size = 0,
-
-  // Each edit that was accepted, under the time at which it took effect.
-  edits: Map<Int, List<Edit>> = Map(),
   problems: List<Text> = [],
 }
 
-fn Record.enter(edit self, lock: Lock) {
+fn Testimony.enter(edit self, lock: Lock) {
   if @held.has(lock) {
-    @problems.push("two threads wanted {lock} at time {@heard.size}")
+    @problems.push("two threads wanted {lock} at time {@recording.heard.size}")
   }
 
   @held.push(lock)
 }
 
-fn Record.leave(edit self, lock: Lock) { @held.retain(other => other != lock) }
+fn Testimony.leave(edit self, lock: Lock) { @held.retain(other => other != lock) }
 
-fn Record.hear(edit self, output: Output, has_right_samples: Bool) {
-  if not has_right_samples { @problems.push("wrong samples at time {@heard.size}") }
-  @heard.push(output)
+fn Testimony.hear(edit self, output: Output, has_right_samples: Bool) {
+  if not has_right_samples {
+    @problems.push("wrong samples at time {@recording.heard.size}")
+  }
+
+  @recording.heard.push(output)
   @heard_during_writes += Int(not @held.is_empty())
 }
 
-fn Record.note_edit(edit self, time: Size, change: Edit) {
-  @edits.get_or_insert(time, []).push(change)
+fn Testimony.note_edit(edit self, time: Size, change: Edit) {
+  @recording.edits.push((time, change))
 }
 
-// Replays the edits on the model, at the times that the presenters were told.
-fn Record.verdict(self, counts: Counts) -> Verdict {
-  var problems = copy @problems, model = Model { tracks: first_tracks }, edits = 0
-  for time, output in @heard {
-    for change in @edits.get(time) else [] {
-      edits += 1
-      if not model.apply(change) {
-        problems.push("{change} was wrongly accepted at time {time}")
-      }
-    }
-
-    gap: Output = if model.is_off_air() { :off_air } else { :dead_air }
-    is_right = match model.play() {
-      some(block) => output == :audio(block) or output == :silence
-      none => output == gap
-    }
-
-    if not is_right { problems.push("{output} was out of order at time {time}") }
+fn Testimony.verdict(self, counts: Counts) -> Verdict {
+  Verdict {
+    problems: @problems + @recording.problems(first_tracks, counts),
+    counts,
+    edits: @recording.edits.count(it => it.0 < @recording.heard.size),
+    heard_during_writes: @heard_during_writes,
   }
-
-  played = @heard.count(output => output is :audio(_))
-  silent = @heard.count(output => output is :silence)
-  dead_air = @heard.count(output => output is :dead_air)
-  if (counts.played, counts.silent, counts.dead_air) != (played, silent, dead_air) {
-    problems.push("{played} played, {silent} silent and {dead_air} dead air, but {counts}")
-  }
-
-  Verdict { problems, counts, edits, heard_during_writes: @heard_during_writes }
 }
 
 // Wraps the real sheets and buffers, and tells the witness who's using each. An `atomic` block

@@ -1,6 +1,6 @@
 import cores
 import sim
-import ../checks/model { Model }
+import ../checks/replay { expected_outputs }
 import ./handover { Buffers, Output, Sheets }
 import ./order { HoldLength, RunningOrder, Track }
 import ./plan { Openings }
@@ -159,19 +159,6 @@ fn Receiver.hear(edit self, blocks: Size) -> List<Output> {
   List.filled_by(blocks, _ => @next(edit out))
 }
 
-// What the plain model plays among the jingles, if these edits are made at these times.
-fn expected_outputs(edits: [(Size, Edit)], blocks: Size) -> List<Output> {
-  var model = Model { tracks: jingles }
-  List.filled_by(blocks, time => {
-    for (made_at, change) in edits {
-      if made_at == time and not model.apply(change) { panic("the model refused it") }
-    }
-
-    gap: Output = if model.is_off_air() { :off_air } else { :dead_air }
-    if model.play() is some(block) { Output.audio(block) } else { gap }
-  })
-}
-
 // Plays this many blocks while an edit is worked out, so that it has to be made ahead.
 fn overtaken_edit(change: Edit, lateness: Size) -> (Receiver, List<Output>, Revision) {
   sim.set_max_delay(0ms)
@@ -207,7 +194,8 @@ test "a slow edit takes effect at its second try, whatever bursts the player tak
   )
 
   time = 1 + 3 * lateness
-  expect made_at == time and heard == expected_outputs([(0, news), (time, change)], heard.size)
+  expect made_at == time
+    and heard == expected_outputs(jingles, [(0, news), (time, change)], heard.size)
 }
 
 test "a booked edit whose task is canceled changes nothing, unless it's reported as made" {
@@ -252,7 +240,7 @@ test "another task's edit waits for one that's booked, and both are made" {
   )
 
   expect first_time == 7 and second_time == 9
-  expect heard == expected_outputs([(0, news), (7, :hold(100)), (9, second)], heard.size)
+  expect heard == expected_outputs(jingles, [(0, news), (7, :hold(100)), (9, second)], heard.size)
 }
 
 // Lets a test's tasks share the player, and note their edits as those return.

@@ -1,7 +1,7 @@
 // Holds a long order on real threads, so fast that several blocks pass while each hold is worked
 // out. Holds have to go on taking effect, and listeners to hear just what the plain model does.
 
-import ../checks/model { Model }
+import ../checks/replay { Recording }
 import ../playout { Block, Edit, HoldLength, Output, Player, Presenter, Settings, Storage, Track }
 
 const block_time = 50us
@@ -22,13 +22,7 @@ InstantStorage is Storage {
   fn read(self, _block: Block, edit _samples: [i16]) -> Storage.read { :done }
 }
 
-type Record {
-  is_set_up: Bool = false,
-
-  // Each edit, under the time that it reported.
-  edits: Map<Int, List<Edit>> = Map(),
-  heard: List<Output> = [],
-}
+type Record { is_set_up: Bool = false, recording: Recording = Recording {} }
 
 locked port Studio = Record { finish_set_up, is_set_up, note_edit, hear, record }
 
@@ -36,13 +30,11 @@ fn Record.finish_set_up(edit self) { @is_set_up = true }
 
 fn Record.is_set_up(self) -> Bool { @is_set_up }
 
-fn Record.note_edit(edit self, time: Int, change: Edit) {
-  @edits.get_or_insert(time, []).push(change)
-}
+fn Record.note_edit(edit self, time: Size, change: Edit) { @recording.edits.push((time, change)) }
 
-fn Record.hear(edit self, take heard: List<Output>) { @heard = heard }
+fn Record.hear(edit self, take heard: List<Output>) { @recording.heard = heard }
 
-fn Record.record(self) -> Record { self }
+fn Record.record(self) -> Recording { @recording }
 
 fn main() -> u8 {
   tracks = List.filled_by(track_count, id => Track { id, blocks: 18_000 })
@@ -50,24 +42,10 @@ fn main() -> u8 {
     (playout.run(Settings { buffers: 128 }, tracks, play, present), Studio.record())
   }
 
-  var model = Model { tracks }, problems = List<Text>(), longest_holds = List<Int>()
-  for time, output in record.heard {
-    for change in record.edits.get(time) else [] {
-      if not model.apply(change) { problems.push("{change} was wrongly accepted at {time}") }
-      if change == :hold((1 << 32) - 1) { longest_holds.push(time) }
-    }
-
-    is_right = match model.play() {
-      some(block) => output == :audio(block) or output == :silence
-      none => output == :dead_air
-    }
-
-    if not is_right { problems.push("{output} was heard at {time}") }
-  }
-
-  if counts.dead_air != record.heard.count(output => output is :dead_air) {
-    problems.push("the dead air was miscounted")
-  }
+  var problems = record.problems(tracks, counts)
+  longest_holds = record.edits
+    .filter(((time, change)) => time < record.heard.size and change == :hold((1 << 32) - 1))
+    .map(it => it.0)
 
   if not record.heard.any(output => output is :audio(block) and block.track >= 0) {
     problems.push("no song was heard")
