@@ -1,16 +1,10 @@
 // Times the player and the presenter on real threads, in shows of several sizes.
 
-import ../playout { Block, Player, Presenter, Settings, Storage, Track }
+import ../checks/instant { InstantStorage }
+import ../playout { Player, Presenter, Settings, Storage, Track }
 
 const block_time = 1ms
 const blocks = 3000
-
-// Storage that costs nothing, so that only the engine is timed.
-type InstantStorage {}
-
-InstantStorage is Storage {
-  fn read(self, _block: Block, edit _samples: [i16]) -> Storage.read { :done }
-}
 
 fn main() {
   for (track_count, buffers) in [(100, 48), (100, 128), (10_000, 128), (100_000, 128)] {

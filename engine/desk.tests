@@ -244,18 +244,18 @@ test "another task's edit waits for one that's booked, and both are made" {
 }
 
 // Lets a test's tasks share the player, and note their edits as those return.
-type Booth { player: Receiver, notes: List<Text> = [] }
+type BoothState { player: Receiver, notes: List<Text> = [] }
 
-shared port Studio = Booth { play_until, note, notes }
+shared port Booth = BoothState { play_until, note, notes }
 
-fn Booth.play_until(edit self, time: Size) {
+fn BoothState.play_until(edit self, time: Size) {
   var out = [i16(0)]
   while @player.now < time { _ = @player.next(edit out) }
 }
 
-fn Booth.note(edit self, time: Size, name: Str) { @notes.push("{name} at {time}") }
+fn BoothState.note(edit self, time: Size, name: Str) { @notes.push("{name} at {time}") }
 
-fn Booth.notes(self) -> List<Text> { @notes }
+fn BoothState.notes(self) -> List<Text> { @notes }
 
 // Has the player overtake an edit that's made before time 3, as its sheet is being written.
 type SlowSheets {}
@@ -264,7 +264,7 @@ SlowSheets is Sheets {
   forward source_at
 
   fn post(self, slot: Int, take sheet: Sheet, take sequel: Sequel?) {
-    Studio.play_until(3)
+    Booth.play_until(3)
     Sheets.post(slot, sheet, sequel)
   }
 }
@@ -273,17 +273,17 @@ test "edits that take effect at one time return in the order that they were made
   sim.set_max_delay(0ms)
   open(Plan.new(RunningOrder.new(jingles), 1, 1, Openings {}), 1)
   _ = edit_order(news)
-  with Studio = Booth { player: new_receiver() } {
-    Studio.play_until(1)
+  with Booth = BoothState { player: new_receiver() } {
+    Booth.play_until(1)
     _ = tasks.all(
-      () => Studio.note(with Sheets = SlowSheets {} { edit_order(:hold(100)) }, "hold"),
+      () => Booth.note(with Sheets = SlowSheets {} { edit_order(:hold(100)) }, "hold"),
       () => {
         _ = Timer.sleep(5ms)
-        Studio.play_until(7)
-        Studio.note(edit_order(:start(3)), "start")
+        Booth.play_until(7)
+        Booth.note(edit_order(:start(3)), "start")
       },
     )
 
-    expect Studio.notes() == ["hold at 7", "start at 7"] and current_plan().order.hold.left(7) == 0
+    expect Booth.notes() == ["hold at 7", "start at 7"] and current_plan().order.hold.left(7) == 0
   }
 }

@@ -3,9 +3,10 @@
 // second of the show, so a silent block means that the loaders were kept from their turns.
 
 import tasks
+import ../checks/instant { InstantStorage }
 import ../engine/order { RunningOrder }
 import ../engine/plan { Plan }
-import ../playout { Block, Edit, Length, Openings, Player, Presenter, Settings, Storage, Track }
+import ../playout { Edit, Length, Openings, Player, Presenter, Settings, Storage, Track }
 
 const block_time = 2ms
 const blocks = 600
@@ -17,12 +18,6 @@ const settings = Settings {
   loaders: 1,
   openings: Openings { lead: 120 },
   warm_up: 5s,
-}
-
-type InstantStorage {}
-
-InstantStorage is Storage {
-  fn read(self, _block: Block, edit _samples: [i16]) -> Storage.read { :done }
 }
 
 fn main() -> u8 {

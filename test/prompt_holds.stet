@@ -12,13 +12,13 @@ const rounds = 6
 // The other scripts run alongside, and on an idle machine a hold takes a fraction of this.
 const longest_wait = 1500ms
 
-type Record { waits: List<Duration> = [] }
+type Timings { waits: List<Duration> = [] }
 
-locked port Studio = Record { note_hold, waits }
+locked port Stopwatch = Timings { note_hold, waits }
 
-fn Record.note_hold(edit self, wait: Duration) { @waits.push(wait) }
+fn Timings.note_hold(edit self, wait: Duration) { @waits.push(wait) }
 
-fn Record.waits(self) -> List<Duration> { @waits }
+fn Timings.waits(self) -> List<Duration> { @waits }
 
 data Show {
   track_count: Size,
@@ -44,7 +44,7 @@ fn main() -> u8 {
 
 fn Show.holds_promptly(self) -> Bool {
   tracks = List.filled_by(@track_count, id => Track { id, blocks: song_blocks })
-  waits = with Storage = SlowStorage { latency: 1ms }, Studio = Record {} {
+  waits = with Storage = SlowStorage { latency: 1ms }, Stopwatch = Timings {} {
     _ = playout.run(
       Settings {},
       tracks,
@@ -61,7 +61,7 @@ fn Show.holds_promptly(self) -> Bool {
       panic("the order was refused")
     }
 
-    Studio.waits()
+    Stopwatch.waits()
   }
 
   Console.print(
@@ -83,7 +83,7 @@ fn Show.play(self, edit player: Player) {
       passed += 1
     }
 
-    if Studio.waits().size == 2 * rounds { return }
+    if Stopwatch.waits().size == 2 * rounds { return }
     _ = Timer.sleep(start + @period * (burst + 1) - Clock.monotonic())
   }
 }
@@ -95,7 +95,7 @@ fn make_holds(presenter: Presenter) {
     for change in [Edit.hold((1 << 32) - 1), :hold(0)] {
       start = Clock.monotonic()
       _ = presenter.apply(change) catch _ { return }
-      Studio.note_hold(Clock.monotonic() - start)
+      Stopwatch.note_hold(Clock.monotonic() - start)
     }
   }
 }
