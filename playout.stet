@@ -30,7 +30,7 @@ pub data Settings {
   block_size: Size = 480,
   buffers: BufferCount = 48,
 
-  // Half of them may be held up by guesses, so have over twice as many as a read lasts in blocks.
+  // Half of them may be tied up by guesses, so have over twice as many as a read lasts in blocks.
   loaders: LoaderCount = 4,
   openings: Openings = Openings {},
 
@@ -127,7 +127,7 @@ fn row_for(plan: Plan, entry: Entry, is_fixed: Bool, ready: Set<Block>) -> Track
   while ready.has(Block { track: entry.track.id, index: next + run }) { run += 1 }
   TrackStatus {
     track: entry.track,
-    start: entry.start + plan.order.pause_in(entry),
+    start: entry.start + plan.order.held_for(entry),
     is_fixed,
     cut_off: plan.order.cut_off(entry),
     ready: run,
@@ -181,7 +181,7 @@ fn wait_for_end() {
 
 // Does jobs until it's canceled.
 fn load(settings: Settings) {
-  // Storage is read into here, and not into the buffer, since a lock can't be held across a wait.
+  // Storage is read into here, and not into the buffer, since a lock can't be kept across a wait.
   var samples = List.filled(settings.block_size, i16(0))
   while tasks.yield_now() {
     seen = handover.version()

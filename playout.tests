@@ -27,7 +27,7 @@ test "with no warm-up, the blocks that come too late are silence"
   expect counts == Counts { played: 7, silent: 2 }
 }
 
-test "storage that never answers holds up neither the show nor its end"
+test "storage that never answers delays neither the show nor its end"
     with Storage = SlowStorage { latency: 24h } {
   start = Clock.monotonic()
   counts = Show { settings, tracks: songs([5]), blocks: 6 }.play()
@@ -80,7 +80,7 @@ test "skipping to the next track leaves no gap" with Storage = SlowStorage {} {
 }
 
 test "a track on standby starts without a gap" with Storage = SlowStorage {} {
-  // Three loaders make the lead 3, so it takes 3 + 2 * (1 + 2) buffers to hold every opening.
+  // Three loaders make the lead 3, so it takes 3 + 2 * (1 + 2) buffers to fit every opening.
   roomy = Settings { ..settings, buffers: 9 }
   edits: List<(Size, Edit)> = [(1, :set_standby(3, true)), (6, :start(3))]
   _ = Show { settings: roomy, tracks: songs([30, 3, 6]), edits, blocks: 16 }.play()

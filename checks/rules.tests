@@ -82,7 +82,7 @@ fn Judge.needs(self, with_protection: Bool) -> Map<Block, Int> {
   needs
 }
 
-fn Judge.is_held(self, block: Block) -> Bool { @slots.any(slot => slot.block == block) }
+fn Judge.has_buffer(self, block: Block) -> Bool { @slots.any(slot => slot.block == block) }
 
 fn Judge.about_to_play(self) -> List<Block> {
   @model.schedule().first_items(max(@openings.lead, @loaders)).filter_map(block => block)
@@ -102,7 +102,7 @@ fn Judge.take_job(edit self) -> Job? {
   missing = @needs(with_protection: may_guess)
     .entry_list()
     .filter(entry => entry.value < after_all)
-    .filter(entry => not @is_held(entry.key) or @kept_buffer(entry.key) is not none)
+    .filter(entry => not @has_buffer(entry.key) or @kept_buffer(entry.key) is not none)
   spare = @slots.filter(slot => not slot.is_loading)
   need_of = spare.map(slot => match slot.block {
     some(block) => needs.get(block) else panic("a block that won't play has kept its buffer")
@@ -217,7 +217,7 @@ fn Judge.starts_after(self, change: Edit) -> List<Block>? {
   trial.upcoming().filter(block => block.index == 0)
 }
 
-// Checks that the plan holds just what the model does, and has each block down for the right time.
+// Checks that the plan has just what the model does, and has each block down for the right time.
 fn Judge.compare(edit self) {
   (schedule, cut_off) = (@model.schedule(), @model.cut_off())
   for position, edit slot in @slots {
@@ -229,7 +229,7 @@ fn Judge.compare(edit self) {
       :empty => expect slot.block is none and not slot.is_loading
       :overdue(track, _) => expect slot.block is none and slot.is_loading and slot.track == track
       :canceled(_) => expect slot.block is none and slot.is_loading and slot.track is none
-      :holds(cue, progress) => {
+      :assigned(cue, progress) => {
         expect slot.block == cue.block and (cue.due >= cue.track_end) == cut_off.has(cue.block)
         expect cut_off.has(cue.block) or schedule[cue.due - @plan.now] == cue.block
         expect (slot.is_loading, slot.is_readable) == (progress is :loading(_), progress is :ready)
@@ -292,7 +292,7 @@ test "every decision follows the rules" (
   for _ in 0..200 { judge.step(edit rng) }
 }
 
-test "the rules hold when most reads fail, among tracks that are long enough to outlast the waits" (
+test "the rules are kept when most reads fail, among tracks that are long enough to outlast the waits" (
   seed: u32,
   buffers: FewBuffers,
   loaders: FewLoaders,
@@ -307,7 +307,7 @@ test "the rules hold when most reads fail, among tracks that are long enough to 
   for _ in 0..300 { judge.step(edit rng, failures_in_8: 6) }
 }
 
-test "the rules hold with the most buffers, and openings as long as all of them" {
+test "the rules are kept with the most buffers, and openings as long as all of them" {
   var rng = random.new(1)
   var judge = Judge.new(
     plan.max_buffers,
@@ -321,7 +321,7 @@ test "the rules hold with the most buffers, and openings as long as all of them"
   }
 }
 
-test "given time, what's about to play is held, and so is every opening that there's room for" (
+test "given time, what's about to play has buffers, and so does every opening that has room" (
   seed: u32,
   buffers: FewBuffers,
   loaders: FewLoaders,
@@ -337,7 +337,7 @@ test "given time, what's about to play is held, and so is every opening that the
   judge.settle()
 
   upcoming = judge.model.upcoming()
-  expect judge.about_to_play().first_items(buffers).all(block => judge.is_held(block))
+  expect judge.about_to_play().first_items(buffers).all(block => judge.has_buffer(block))
 
   tracks = judge.model.protected_tracks()
   protected = (upcoming + judge.model.cut_off()).filter(
@@ -345,6 +345,6 @@ test "given time, what's about to play is held, and so is every opening that the
       or (judge.model.held_song() == block.track and block.index < judge.model.played + blocks)
   )
   if buffers >= max(lead, loaders) + blocks + protected.size {
-    expect protected.all(block => judge.is_held(block))
+    expect protected.all(block => judge.has_buffer(block))
   }
 }

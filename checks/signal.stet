@@ -1,5 +1,5 @@
 // Counts that one thread raises and another watches. They need no lock and never sleep, so they can
-// be used by a thread that's holding one of the engine's locks.
+// be used by a thread that's inside one of the engine's locks.
 
 import serving
 

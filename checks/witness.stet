@@ -78,21 +78,21 @@ type Lock = sheet(Int) | buffer(Int)
 locked port Witness = Testimony { enter, leave, hear, note_edit, verdict }
 
 type Testimony {
-  held: List<Lock> = [],
+  taken: List<Lock> = [],
   recording: Recording = Recording {},
   heard_during_writes: Size = 0,
   problems: List<Text> = [],
 }
 
 fn Testimony.enter(edit self, lock: Lock) {
-  if @held.has(lock) {
+  if @taken.has(lock) {
     @problems.push("two threads wanted {lock} at time {@recording.heard.size}")
   }
 
-  @held.push(lock)
+  @taken.push(lock)
 }
 
-fn Testimony.leave(edit self, lock: Lock) { @held.retain(other => other != lock) }
+fn Testimony.leave(edit self, lock: Lock) { @taken.retain(other => other != lock) }
 
 fn Testimony.hear(edit self, output: Output, has_right_samples: Bool) {
   if not has_right_samples {
@@ -100,7 +100,7 @@ fn Testimony.hear(edit self, output: Output, has_right_samples: Bool) {
   }
 
   @recording.heard.push(output)
-  @heard_during_writes += Int(not @held.is_empty())
+  @heard_during_writes += Int(not @taken.is_empty())
 }
 
 fn Testimony.note_edit(edit self, time: Size, change: Edit) {

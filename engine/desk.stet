@@ -1,5 +1,5 @@
-// Holds the one true plan, which the loaders and the presenter change in turns. The player never
-// comes here, so nothing in this file can hold it up.
+// Keeps the one true plan, which the loaders and the presenter change in turns. The player never
+// comes here, so nothing in this file can delay it.
 
 import semaphore { Semaphore }
 import tasks

@@ -1,7 +1,7 @@
 // Hands cue sheets and samples to the playing thread, without ever making it wait.
 //
 // Each buffer has a lock, and so does each of two sheets, but the player only takes locks that
-// nobody else can be holding. It reads the *current* sheet, and the buffers that this sheet lists.
+// nobody else can be inside. It reads the *current* sheet, and the buffers that this sheet lists.
 // Other threads write only the *spare* sheet, and buffers that the current one doesn't list. A
 // sheet's sequel counts as part of it.
 //

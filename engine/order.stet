@@ -56,7 +56,7 @@ fn Edit.fixed_time(self) -> Int? {
   if self is :add(_, :at(time)) | :move(_, :at(time)) { time } else { none }
 }
 
-// Why an edit was refused. Each case but `bad_time` holds the id of the track that's at fault.
+// Why an edit was refused. Each case but `bad_time` has the id of the track that's at fault.
 pub type Refusal =
   | unknown_track(Int)
   | duplicate_track(Int)
@@ -164,7 +164,7 @@ fn RunningOrder.first_fixed_time(self) -> Int { @fixed.entries.first()?.start el
 
 // Returns how long the hold stops this track for. That's 0 unless it's the song that was on the
 // air.
-pub fn RunningOrder.pause_in(self, entry: Entry) -> Size {
+pub fn RunningOrder.held_for(self, entry: Entry) -> Size {
   claim result == @blocks_held(entry, @hold.end)
 
   if entry.start == @start and @start < @hold.start { @hold.end - @hold.start } else { 0 }
@@ -174,8 +174,8 @@ pub fn RunningOrder.pause_in(self, entry: Entry) -> Size {
 pub fn RunningOrder.played_by(self, entry: Entry, time: Size) -> Size {
   claim result == @blocks_before(entry, time)
 
-  paused = min(max(time - @hold.start, 0), @pause_in(entry))
-  max(time - entry.start - paused, 0)
+  held = min(max(time - @hold.start, 0), @held_for(entry))
+  max(time - entry.start - held, 0)
 }
 
 // Returns the time at which this block of a track plays, or would if the track weren't cut.
@@ -183,8 +183,8 @@ pub fn RunningOrder.due(self, entry: Entry, index: Size) -> Size {
   claim result == @time_of(entry, index)
   claim @blocks_before(entry, result) == index and @blocks_before(entry, result + 1) == index + 1
 
-  unheld = entry.start + index
-  if unheld < @hold.start { unheld } else { unheld + @pause_in(entry) }
+  without_hold = entry.start + index
+  if without_hold < @hold.start { without_hold } else { without_hold + @held_for(entry) }
 }
 
 // Returns how many of this track's blocks are beyond a cut.
@@ -288,10 +288,10 @@ fn lay_out(
 
     spec turn = time
 
-    // A song that's on the air pauses for the hold, and any other waits for it to end.
-    var pause = 0
+    // A song that's on the air is held, and any other waits for the hold to end.
+    var held_for = 0
     if time < hold.end {
-      if time < hold.start { pause = hold.end - hold.start } else { time = hold.end }
+      if time < hold.start { held_for = hold.end - hold.start } else { time = hold.end }
     }
 
     spec from = time
@@ -303,7 +303,7 @@ fn lay_out(
       passed += 1
     }
 
-    uncut = time + pause + track.blocks
+    uncut = time + held_for + track.blocks
     end = if fixed.get(passed) is some(next) { min(uncut, next.start) } else { uncut }
     entry = Entry { track, start: time, end }
     proof lays_out_one_more(entries, fixed, hold, start, turn, entry)
@@ -406,8 +406,8 @@ pub fn RunningOrder.dead_air(self, from: Size, to: Size) -> Size {
   claim result == @dead_air_count(from, to)
 
   proof dead_air_adds_up(self, from, to, @off_air_time())
-  held = @unfixed_count(from, min(to, min(@hold.end, @end)))
-  held + @unfixed_count(max(from, @end), min(to, @off_air_time()))
+  during_hold = @unfixed_count(from, min(to, min(@hold.end, @end)))
+  during_hold + @unfixed_count(max(from, @end), min(to, @off_air_time()))
 }
 
 // Returns how many blocks no fixed track has, from one time up to another.
@@ -837,20 +837,20 @@ spec fn leads_up_to(hold: Hold, start: Int, tracks: [Track], fixed: [Entry]) -> 
 }
 
 // Whether this is the song that was on the air as the hold began.
-pub spec fn RunningOrder.is_paused(self, entry: Entry) -> Bool {
+pub spec fn RunningOrder.spans_hold(self, entry: Entry) -> Bool {
   entry.start == @start and @start < @hold.start
 }
 
-// Whether this is the song that's still paused at this time, or is none and there isn't one.
+// Whether this is the song that's still held at this time, or is none and there isn't one.
 pub spec fn RunningOrder.is_held_song(self, found: Entry?, time: Int) -> Bool {
   (if found is some(song) { @entries().has(song) } else { true }) and every entry in @entries() {
-    (found == entry) == (@is_paused(entry) and time < min(@hold.end, entry.end))
+    (found == entry) == (@spans_hold(entry) and time < min(@hold.end, entry.end))
   }
 }
 
 // How many blocks of the hold have stopped this track by this time.
 pub spec fn RunningOrder.blocks_held(self, entry: Entry, time: Int) -> Int {
-  if @is_paused(entry) and time > @hold.start { min(time, @hold.end) - @hold.start } else { 0 }
+  if @spans_hold(entry) and time > @hold.start { min(time, @hold.end) - @hold.start } else { 0 }
 }
 
 // How many of this track's blocks play before this time, which is the index of its next one.
@@ -860,7 +860,7 @@ pub spec fn RunningOrder.blocks_before(self, entry: Entry, time: Int) -> Int {
 
 pub spec fn RunningOrder.time_of(self, entry: Entry, index: Int) -> Int {
   stopped_at = @hold.start - entry.start
-  if @is_paused(entry) and index >= stopped_at {
+  if @spans_hold(entry) and index >= stopped_at {
     @hold.end + index - stopped_at
   } else {
     entry.start + index
@@ -869,7 +869,7 @@ pub spec fn RunningOrder.time_of(self, entry: Entry, index: Int) -> Int {
 
 // Whether one of this track's blocks is due at this time.
 pub spec fn RunningOrder.plays_at(self, entry: Entry, time: Int) -> Bool {
-  entry.start <= time < entry.end and not (@is_paused(entry) and @hold.start <= time < @hold.end)
+  entry.start <= time < entry.end and not (@spans_hold(entry) and @hold.start <= time < @hold.end)
 }
 
 spec fn is_taken(entries: [Entry], from: Int, to: Int) -> Bool {
@@ -939,9 +939,9 @@ pub spec fn RunningOrder.entries(self) -> [Entry] {
     }
   }
 
-  // One that's paused began before all others, and has a block to go on with.
+  // One that spans the hold began before all others, and has a block to go on with.
   claim every entry in result {
-    if @is_paused(entry) {
+    if @spans_hold(entry) {
       @hold.start <= entry.end and @hold.start - entry.start < entry.track.blocks
     } else {
       @start == @hold.start or entry.start >= @hold.start

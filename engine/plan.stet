@@ -1,4 +1,4 @@
-// Decides which block each buffer should hold. A plan is a plain value, and knows nothing of
+// Decides which block each buffer should have. A plan is a plain value, and knows nothing of
 // threads or of the samples themselves.
 
 part proofs/plan
@@ -63,7 +63,7 @@ pub type Progress = loading(Attempt) | ready | unreadable(Failure)
 
 pub type Buffer =
   | empty
-  | holds(Cue, Progress)
+  | assigned(Cue, Progress)
 
   // A loader is still filling it with a block whose time has passed. That's a block of the track
   // with this id, which is still on the air.
@@ -75,7 +75,7 @@ pub type Buffer =
 // The read that's filling this buffer, if a loader has it.
 fn Buffer.attempt(self) -> Attempt? {
   match self {
-    :holds(_, :loading(attempt)) | :overdue(_, attempt) | :canceled(attempt) => attempt
+    :assigned(_, :loading(attempt)) | :overdue(_, attempt) | :canceled(attempt) => attempt
     else => none
   }
 }
@@ -110,7 +110,7 @@ pub type Plan {
 
   // Each buffer's block is still to come, and is down for its time in the order.
   claim every buffer in @buffers {
-    if buffer is :holds(cue, _) { not has_passed(cue, @now) and is_in_order(cue, @order) }
+    if buffer is :assigned(cue, _) { not has_passed(cue, @now) and is_in_order(cue, @order) }
   }
 
   // A read that hasn't been canceled is of a track that's still in the order.
@@ -118,7 +118,7 @@ pub type Plan {
     if buffer is :overdue(track, _) { @order.is_on_air(track, @now) }
   }
 
-  // No two buffers hold the same block.
+  // No two buffers have the same block.
   claim has_no_repeats(@buffers)
 
   // Guesses never have more than their share of the loaders.
@@ -154,14 +154,14 @@ pub fn Plan.sheet(self) -> Sheet {
     and result.end == @order.end
     and result.fixed == @order.fixed
   claim every position, buffer in @buffers {
-    if buffer is :holds(cue, :ready) and not is_cut_off(cue) {
+    if buffer is :assigned(cue, :ready) and not is_cut_off(cue) {
       result.dues[position] == cue.due
     } else {
       result.dues[position] is none
     }
   }
 
-  dues = @buffers.map(buffer => if buffer is :holds(cue, :ready) and cue.due < cue.track_end {
+  dues = @buffers.map(buffer => if buffer is :assigned(cue, :ready) and cue.due < cue.track_end {
     some(cue.due)
   } else {
     none
@@ -217,7 +217,7 @@ pub proof fn held_song_is_protected(plan: Plan, entry: Entry, cue: Cue) {
 // it's about to play, it's missing, and is wanted at its place whatever the guesses are doing.
 pub proof fn old_failures_cost_nothing(plan: Plan) {
   claim every buffer in plan.buffers {
-    if buffer is :holds(cue, :unreadable(failure))
+    if buffer is :assigned(cue, :unreadable(failure))
         and not failure.began_close
         and time_due(cue) < plan.now + plan.openings.lead {
       is_missing(plan, cue) and has_room(plan, cue) and time_wanted(plan, cue) == cue.due
@@ -227,7 +227,7 @@ pub proof fn old_failures_cost_nothing(plan: Plan) {
 
 // The blocks that are ready, whether or not they're cut off.
 pub fn Plan.ready_blocks(self) -> Set<Block> {
-  Set.of(@buffers.filter_map(buffer => if buffer is :holds(cue, :ready) {
+  Set.of(@buffers.filter_map(buffer => if buffer is :assigned(cue, :ready) {
     some(cue.block)
   } else {
     none
@@ -245,8 +245,8 @@ pub fn Plan.advance_to(edit self, time: Size) {
   claim every position, before in old @buffers {
     after = @buffers[position]
     keeps_its_read(before, after, @order, time) and match before {
-      :holds(cue, _) if has_passed(cue, time) => after is not :holds(_, _)
-      :overdue(_, _) => after is not :holds(_, _)
+      :assigned(cue, _) if has_passed(cue, time) => after is not :assigned(_, _)
+      :overdue(_, _) => after is not :assigned(_, _)
       else => after == before
     }
   }
@@ -265,7 +265,7 @@ pub fn Plan.advance_to(edit self, time: Size) {
   on_air = @order.on_air(time)
   var played = 0
   for edit buffer in @buffers {
-    if buffer is :holds(cue, progress) and cue.last_chance() < time {
+    if buffer is :assigned(cue, progress) and cue.last_chance() < time {
       played += Int(progress is :ready and cue.place() < time)
       buffer = released(cue.block.track, progress, on_air)
     } else if buffer is :overdue(track, attempt) and on_air != track {
@@ -334,15 +334,15 @@ fn Buffer.revised(self, revision: Revision) -> Buffer {
   claim follows_its_track(self, result, order, revision.now)
   claim keeps_its_read(self, result, order, revision.now)
   claim match result {
-    :holds(cue, _) => not has_passed(cue, revision.now) and is_in_order(cue, order)
+    :assigned(cue, _) => not has_passed(cue, revision.now) and is_in_order(cue, order)
     :overdue(track, _) => order.is_on_air(track, revision.now)
     else => true
   }
 
   match self {
-    :holds(cue, progress) => match revision.new_entry_for(cue.block, cue.last_chance()) {
+    :assigned(cue, progress) => match revision.new_entry_for(cue.block, cue.last_chance()) {
       some(entry) if entry.end > revision.now =>
-        :holds(cue_for(revision.after, entry, cue.block.index), progress)
+        :assigned(cue_for(revision.after, entry, cue.block.index), progress)
       else => released(cue.block.track, progress, on_air: none)
     }
     :overdue(track, attempt) if not revision.leaves_on_air(track) => :canceled(attempt)
@@ -430,29 +430,30 @@ pub fn Plan.take_job(edit self) -> Job? {
   claim every position, before in old @buffers {
     after = @buffers[position]
     if result is some(job) and job.buffer == position {
-      not is_lent(before) and after is :holds(cue, :loading(_)) and cue.block == job.block
+      not is_lent(before) and after is :assigned(cue, :loading(_)) and cue.block == job.block
     } else {
       after == before
     }
   }
 
   // The block was missing, and no missing block is needed sooner.
-  claim if result is some(job) and @buffers[job.buffer] is :holds(gained, _) {
+  claim if result is some(job) and @buffers[job.buffer] is :assigned(gained, _) {
     is_soonest_missing(old self, gained)
   }
 
   // A failed block is read into the buffer that it kept, and never before its wait is over.
   claim every position, before in old @buffers {
     if result is some(job)
-        and before is :holds(cue, :unreadable(failure))
+        and before is :assigned(cue, :unreadable(failure))
         and cue.block == job.block {
       position == job.buffer and wait_has_ended(old self, cue, failure)
     }
   }
 
   // The wait is 8 blocks, and doubles up to 1,024 for as long as the block keeps its buffer.
-  claim if result is some(job) and @buffers[job.buffer] is :holds(_, :loading(attempt)) {
-    if (old @buffers)[job.buffer] is :holds(cue, :unreadable(failure)) and cue.block == job.block {
+  claim if result is some(job) and @buffers[job.buffer] is :assigned(_, :loading(attempt)) {
+    if (old @buffers)[job.buffer] is :assigned(cue, :unreadable(failure))
+        and cue.block == job.block {
       attempt.wait_if_failed == min(2 * failure.wait, 1024)
     } else {
       attempt.wait_if_failed == 8
@@ -460,17 +461,17 @@ pub fn Plan.take_job(edit self) -> Job? {
   }
 
   // It's close just if the block is due in fewer than `lead` blocks.
-  claim if result is some(job) and @buffers[job.buffer] is :holds(gained, :loading(attempt)) {
+  claim if result is some(job) and @buffers[job.buffer] is :assigned(gained, :loading(attempt)) {
     attempt.began_close == (time_due(gained) - @now < @openings.lead)
   }
 
   // The read is a guess just if the block counted as needed before its place in the order.
-  claim if result is some(job) and @buffers[job.buffer] is :holds(gained, :loading(attempt)) {
+  claim if result is some(job) and @buffers[job.buffer] is :assigned(gained, :loading(attempt)) {
     attempt.is_guess == (time_wanted(old self, gained) < time_due(gained))
   }
 
   // A cut-off block is read only if it's protected, and only as a guess.
-  claim if result is some(job) and @buffers[job.buffer] is :holds(gained, :loading(attempt)) {
+  claim if result is some(job) and @buffers[job.buffer] is :assigned(gained, :loading(attempt)) {
     not is_cut_off(gained) or (is_protected(old self, gained) and attempt.is_guess)
   }
 
@@ -489,7 +490,7 @@ pub fn Plan.take_job(edit self) -> Job? {
     every cue: Cue {
       if has_waited(self, cue) {
         not can_guess(self) and any other: Cue {
-          is_unheld(self, other) and time_needed(self, cue) <= time_due(other) < cue.due
+          is_unbuffered(self, other) and time_needed(self, cue) <= time_due(other) < cue.due
         }
       }
     }
@@ -497,7 +498,7 @@ pub fn Plan.take_job(edit self) -> Job? {
 
   // Any other block gets an empty buffer if there is one, or else the one that's needed last.
   claim if result is some(job)
-      and (old @buffers)[job.buffer] is :holds(lost, _)
+      and (old @buffers)[job.buffer] is :assigned(lost, _)
       and lost.block != job.block {
     is_needed_last(old self, old @buffers, lost)
   }
@@ -505,23 +506,23 @@ pub fn Plan.take_job(edit self) -> Job? {
   // A block is given up only for one that's needed earlier. It keeps its protection even when the
   // missing blocks have none.
   claim if result is some(job)
-      and (old @buffers)[job.buffer] is :holds(lost, _)
+      and (old @buffers)[job.buffer] is :assigned(lost, _)
       and lost.block != job.block
-      and @buffers[job.buffer] is :holds(gained, _) {
+      and @buffers[job.buffer] is :assigned(gained, _) {
     time_needed(old self, gained) <= time_wanted(old self, gained) < time_needed(old self, lost)
   }
 
   // No guess about an early start costs the listeners a block that's about to play.
   claim if result is some(job)
-      and (old @buffers)[job.buffer] is :holds(lost, _)
+      and (old @buffers)[job.buffer] is :assigned(lost, _)
       and lost.block != job.block
-      and @buffers[job.buffer] is :holds(gained, _) {
+      and @buffers[job.buffer] is :assigned(gained, _) {
     time_due(lost) > old @now + old @openings.lead or time_due(gained) < lost.due
   }
 
   // Nor does a guess go ahead of such a block. Only one that's just past the lead can be passed, by
   // a retry, and only if there's no buffer for it.
-  claim if result is some(job) and @buffers[job.buffer] is :holds(gained, _) {
+  claim if result is some(job) and @buffers[job.buffer] is :assigned(gained, _) {
     every cue: Cue {
       if is_missing(old self, cue) and time_due(cue) <= @now + @openings.lead {
         time_due(gained) <= cue.due
@@ -538,7 +539,7 @@ pub fn Plan.take_job(edit self) -> Job? {
       if is_missing(self, cue)
           and (time_due(cue) == @now or time_due(cue) < @now + @openings.lead) {
         every buffer in @buffers {
-          is_lent(buffer) or (buffer is :holds(held, _) and time_due(held) < cue.due)
+          is_lent(buffer) or (buffer is :assigned(other, _) and time_due(other) < cue.due)
         }
       }
     }
@@ -546,17 +547,17 @@ pub fn Plan.take_job(edit self) -> Job? {
 
   outlook = @outlook()
   (wanted, buffer) = try @next_read(outlook)
-  if @buffers[buffer] is :holds(_, :ready) { @counts.given_up += 1 }
+  if @buffers[buffer] is :assigned(_, :ready) { @counts.given_up += 1 }
   attempt = Attempt {
     is_guess: outlook.want(wanted) < wanted.place(),
     wait_if_failed: match @buffers[buffer] {
-      :holds(cue, :unreadable(failure)) if cue == wanted => min(2 * failure.wait, longest_wait)
+      :assigned(cue, :unreadable(failure)) if cue == wanted => min(2 * failure.wait, longest_wait)
       else => first_wait
     },
     began_close: outlook.is_about_to_play(wanted),
   }
 
-  @buffers[buffer] = :holds(wanted, :loading(attempt))
+  @buffers[buffer] = :assigned(wanted, :loading(attempt))
   Job { block: wanted.block, buffer }
 }
 
@@ -568,8 +569,8 @@ pub fn Plan.finish_job(edit self, buffer: Size, was_read: Bool) {
   claim every position, before in old @buffers {
     if position != buffer {
       @buffers[position] == before
-    } else if before is :holds(cue, :loading(attempt)) {
-      @buffers[position] is :holds(kept, progress) and kept == cue and match progress {
+    } else if before is :assigned(cue, :loading(attempt)) {
+      @buffers[position] is :assigned(kept, progress) and kept == cue and match progress {
         :ready => was_read
         :unreadable(failure) => not was_read
           and failure.ended == @now
@@ -587,8 +588,8 @@ pub fn Plan.finish_job(edit self, buffer: Size, was_read: Bool) {
 
   if not was_read and not @is_canceled(buffer) { @counts.failed_reads += 1 }
   @buffers[buffer] = match @buffers[buffer] {
-    :holds(cue, :loading(_)) if was_read => :holds(cue, :ready)
-    :holds(cue, :loading(attempt)) => :holds(cue, :unreadable(Failure {
+    :assigned(cue, :loading(_)) if was_read => :assigned(cue, :ready)
+    :assigned(cue, :loading(attempt)) => :assigned(cue, :unreadable(Failure {
       ended: @now,
       wait: attempt.wait_if_failed,
       began_close: attempt.began_close,
@@ -612,11 +613,11 @@ fn Plan.next_read(self, outlook: Outlook) -> (Cue, Size)? {
   proved require is_outlook_of(self, outlook)
 
   retry = @soonest_retry(outlook)
-  wanted = @soonest_unheld(outlook) else return retry
+  wanted = @soonest_unbuffered(outlook) else return retry
   if retry is some((failed, _)) and outlook.is_wanted_sooner(failed, wanted) { return retry }
   if @buffer_for(wanted, outlook) is some(buffer) { return (wanted, buffer) }
 
-  // A block that has no buffer mustn't hold up one that's needed just as soon, and has its own.
+  // A block that has no buffer mustn't delay one that's needed just as soon, and has its own.
   if retry is some((failed, _)) and outlook.want(failed) == outlook.want(wanted) {
     retry
   } else {
@@ -634,7 +635,7 @@ fn Plan.soonest_retry(self, outlook: Outlook) -> (Cue, Size)? {
   for position, buffer in @buffers {
     invariant is_soonest_retry(self, @buffers[..position], soonest)
 
-    :holds(cue, :unreadable(failure)) = buffer else continue
+    :assigned(cue, :unreadable(failure)) = buffer else continue
     if not outlook.is_wait_over(cue, failure) or outlook.want(cue) == no_time { continue }
     if soonest is some((other, _)) and not outlook.is_wanted_sooner(cue, other) { continue }
     soonest = (cue, position)
@@ -646,14 +647,14 @@ fn Plan.soonest_retry(self, outlook: Outlook) -> (Cue, Size)? {
 // Of the blocks that have no buffer, returns the one that's needed soonest. Within the running
 // order, within each opening and within a held song, need only grows. So the answer is the first
 // such block of one of those.
-fn Plan.soonest_unheld(self, outlook: Outlook) -> Cue? {
+fn Plan.soonest_unbuffered(self, outlook: Outlook) -> Cue? {
   proved require is_outlook_of(self, outlook)
   claim match result {
-    some(cue) => is_soonest_unheld(self, cue)
-    none => every cue: Cue { not is_unheld(self, cue) }
+    some(cue) => is_soonest_unbuffered(self, cue)
+    none => every cue: Cue { not is_unbuffered(self, cue) }
   }
 
-  if not outlook.may_guess { return @first_unheld() }
+  if not outlook.may_guess { return @first_unbuffered() }
   var soonest = @soonest_with_openings(outlook)
   if outlook.held_song is some(song) { @consider_track(song, outlook, edit soonest) }
   soonest
@@ -662,12 +663,12 @@ fn Plan.soonest_unheld(self, outlook: Outlook) -> Cue? {
 // The same, except that a block of the held song may be needed sooner still.
 fn Plan.soonest_with_openings(self, outlook: Outlook) -> Cue? {
   proved require is_outlook_of(self, outlook) and outlook.may_guess
-  claim if result is some(cue) { is_unheld(self, cue) }
+  claim if result is some(cue) { is_unbuffered(self, cue) }
   claim every cue: Cue {
-    if is_unheld(self, cue) and improves_on(self, cue, result) { is_of_held_song(self, cue) }
+    if is_unbuffered(self, cue) and improves_on(self, cue, result) { is_of_held_song(self, cue) }
   }
 
-  var soonest = @first_unheld()
+  var soonest = @first_unbuffered()
 
   // With no openings, nothing would end the loop below early.
   if @openings.blocks == 0 { return soonest }
@@ -675,11 +676,11 @@ fn Plan.soonest_with_openings(self, outlook: Outlook) -> Cue? {
   while @order.standby_after(after) is some(standby) {
     invariant after >= @now - 1
     invariant if soonest is some(cue) {
-      is_unheld(self, cue) and not (is_cut_off(cue) and is_of_held_song(self, cue))
+      is_unbuffered(self, cue) and not (is_cut_off(cue) and is_of_held_song(self, cue))
     }
 
     invariant every cue: Cue {
-      if is_unheld(self, cue) and improves_on(self, cue, soonest) {
+      if is_unbuffered(self, cue) and improves_on(self, cue, soonest) {
         is_protected(self, cue)
           and (is_next(self, cue.block.track)
             or is_of_held_song(self, cue)
@@ -699,7 +700,7 @@ fn Plan.soonest_with_openings(self, outlook: Outlook) -> Cue? {
   }
 
   prove every cue: Cue {
-    if is_unheld(self, cue) and improves_on(self, cue, soonest) {
+    if is_unbuffered(self, cue) and improves_on(self, cue, soonest) {
       is_next(self, cue.block.track) or is_of_held_song(self, cue)
     }
   }
@@ -709,25 +710,25 @@ fn Plan.soonest_with_openings(self, outlook: Outlook) -> Cue? {
 }
 
 // Of the blocks that have no buffer, returns the first that will play.
-fn Plan.first_unheld(self) -> Cue? {
-  claim if result is some(first) { is_unheld(self, first) and not is_cut_off(first) }
+fn Plan.first_unbuffered(self) -> Cue? {
+  claim if result is some(first) { is_unbuffered(self, first) and not is_cut_off(first) }
   claim every cue: Cue {
-    if is_unheld(self, cue) and not is_cut_off(cue) {
+    if is_unbuffered(self, cue) and not is_cut_off(cue) {
       result is some(first) and first.due <= cue.due
     }
   }
 
-  proof unheld_is_uncovered(self)
+  proof unbuffered_is_uncovered(self)
   var gap = @first_gap(@now, none)
   while @order.first_unfinished(gap) is some(entry) {
     // Every block that plays before the gap has a buffer.
     invariant gap >= @now and not is_covered(@buffers, gap, none)
     invariant every cue: Cue {
-      if is_unheld(self, cue) and not is_cut_off(cue) { cue.due >= gap }
+      if is_unbuffered(self, cue) and not is_cut_off(cue) { cue.due >= gap }
     }
 
     // A held song goes on when the hold ends, unless it's cut first.
-    begins = if @order.pause_in(entry) > 0 { min(@order.hold.end, entry.end) } else { entry.start }
+    begins = if @order.held_for(entry) > 0 { min(@order.hold.end, entry.end) } else { entry.start }
     if begins <= gap { return cue_for(@order, entry, @order.played_by(entry, gap)) }
 
     // That's dead air. The loop only goes past the hold, or a track that has a buffer, which bounds
@@ -742,19 +743,19 @@ fn Plan.first_unheld(self) -> Cue? {
 fn Plan.consider_track(self, entry: Entry, outlook: Outlook, edit soonest: Cue?) {
   proved require @order.entries().has(entry) and (entry.start >= @now or outlook.held_song == entry)
   proved require is_outlook_of(self, outlook) and outlook.may_guess
-  proved require if soonest is some(cue) { is_unheld(self, cue) }
+  proved require if soonest is some(cue) { is_unbuffered(self, cue) }
   claim soonest == old soonest
     or (soonest is some(cue)
       and is_of_entry(cue, entry, @order)
-      and is_unheld(self, cue)
+      and is_unbuffered(self, cue)
       and improves_on(self, cue, old soonest))
   claim every cue: Cue {
-    if is_unheld(self, cue) and is_of_entry(cue, entry, @order) {
+    if is_unbuffered(self, cue) and is_of_entry(cue, entry, @order) {
       not improves_on(self, cue, soonest)
     }
   }
 
-  proof unheld_is_uncovered(self)
+  proof unbuffered_is_uncovered(self)
   played = @order.played_by(entry, @now)
   next_due = @order.due(entry, played)
   missing = cue_for(@order, entry, played + @first_gap(next_due, entry.track.id) - next_due)
@@ -777,7 +778,7 @@ fn Plan.first_gap(self, start: Size, track: Int?) -> Size {
       is_taken[offset] == is_covered(@buffers[..at], start + offset, track)
     }
 
-    :holds(cue, _) = buffer else continue
+    :assigned(cue, _) = buffer else continue
     counts = if track is some(id) { cue.block.track == id } else { cue.due < cue.track_end }
     if counts and start <= cue.due < start + max_buffers { is_taken[cue.due - start] = true }
   }
@@ -795,7 +796,7 @@ fn Plan.buffer_for(self, wanted: Cue, outlook: Outlook) -> Size? {
     none => every buffer in @buffers { not can_spare(self, buffer, time_wanted(self, wanted)) }
   }
 
-  claim if result is some(position) and @buffers[position] is :holds(lost, _) {
+  claim if result is some(position) and @buffers[position] is :assigned(lost, _) {
     is_needed_last(self, @buffers, lost)
   }
 
@@ -806,7 +807,7 @@ fn Plan.buffer_for(self, wanted: Cue, outlook: Outlook) -> Size? {
 
     invariant match chosen {
       some(at) => at < position
-        and @buffers[at] is :holds(cue, _)
+        and @buffers[at] is :assigned(cue, _)
         and cue == latest
         and not is_lent(@buffers[at])
       none => latest == wanted
@@ -814,8 +815,8 @@ fn Plan.buffer_for(self, wanted: Cue, outlook: Outlook) -> Size? {
 
     match buffer {
       :empty => return position
-      :holds(_, :loading(_)) | :overdue(_, _) | :canceled(_) => {}
-      :holds(cue, _) => if outlook.is_sooner(latest, cue) { (chosen, latest) = (position, cue) }
+      :assigned(_, :loading(_)) | :overdue(_, _) | :canceled(_) => {}
+      :assigned(cue, _) => if outlook.is_sooner(latest, cue) { (chosen, latest) = (position, cue) }
     }
   }
 
@@ -847,34 +848,34 @@ spec fn time_due(cue: Cue) -> Int {
 // Whether this block's time has passed, or its track has finished.
 spec fn has_passed(cue: Cue, time: Int) -> Bool { cue.due < time or cue.track_end <= time }
 
-spec fn holds_block(buffer: Buffer, block: Block) -> Bool {
-  buffer is :holds(cue, _) and cue.block == block
+spec fn has_block(buffer: Buffer, block: Block) -> Bool {
+  buffer is :assigned(cue, _) and cue.block == block
 }
 
 spec fn has_ready(buffer: Buffer, block: Block) -> Bool {
-  buffer is :holds(cue, :ready) and cue.block == block
+  buffer is :assigned(cue, :ready) and cue.block == block
 }
 
 // Whether some buffer has this track's block for this time, or with no track, the one that plays
 // then.
 spec fn is_covered(buffers: [Buffer], time: Int, track: Int?) -> Bool {
   any buffer in buffers {
-    buffer is :holds(cue, _)
+    buffer is :assigned(cue, _)
       and cue.due == time
       and if track is some(id) { cue.block.track == id } else { not is_cut_off(cue) }
   }
 }
 
-// Whether this block is wanted, and no buffer holds it or is being filled with it.
-spec fn is_unheld(plan: Plan, cue: Cue) -> Bool {
+// Whether this block is wanted, and no buffer has it or is being filled with it.
+spec fn is_unbuffered(plan: Plan, cue: Cue) -> Bool {
   not has_passed(cue, plan.now)
     and time_wanted(plan, cue) < no_time
     and is_in_order(cue, plan.order)
-    and not is_held(plan, cue)
+    and not has_buffer(plan, cue)
 }
 
-spec fn is_held(plan: Plan, cue: Cue) -> Bool {
-  any buffer in plan.buffers { holds_block(buffer, cue.block) }
+spec fn has_buffer(plan: Plan, cue: Cue) -> Bool {
+  any buffer in plan.buffers { has_block(buffer, cue.block) }
 }
 
 spec fn wait_has_ended(plan: Plan, cue: Cue, failure: Failure) -> Bool {
@@ -882,24 +883,26 @@ spec fn wait_has_ended(plan: Plan, cue: Cue, failure: Failure) -> Bool {
     or (not failure.began_close and time_due(cue) - plan.now < plan.openings.lead)
 }
 
-// Whether this buffer holds a block that's wanted, whose read failed, and whose wait is over.
-spec fn holds_retry(plan: Plan, buffer: Buffer, cue: Cue) -> Bool {
-  buffer is :holds(held, :unreadable(failure))
-    and held == cue
+// Whether this buffer has a block that's wanted, whose read failed, and whose wait is over.
+spec fn has_retry(plan: Plan, buffer: Buffer, cue: Cue) -> Bool {
+  buffer is :assigned(other, :unreadable(failure))
+    and other == cue
     and wait_has_ended(plan, cue, failure)
     and time_wanted(plan, cue) < no_time
 }
 
 spec fn has_waited(plan: Plan, cue: Cue) -> Bool {
-  any buffer in plan.buffers { holds_retry(plan, buffer, cue) }
+  any buffer in plan.buffers { has_retry(plan, buffer, cue) }
 }
 
-spec fn is_missing(plan: Plan, cue: Cue) -> Bool { is_unheld(plan, cue) or has_waited(plan, cue) }
+spec fn is_missing(plan: Plan, cue: Cue) -> Bool {
+  is_unbuffered(plan, cue) or has_waited(plan, cue)
+}
 
 spec fn has_no_repeats(buffers: [Buffer]) -> Bool {
   every j in 0..buffers.size {
     every i in 0..j {
-      not (buffers[i] is :holds(cue, _) and holds_block(buffers[j], cue.block))
+      not (buffers[i] is :assigned(cue, _) and has_block(buffers[j], cue.block))
     }
   }
 }
@@ -917,12 +920,12 @@ spec fn keeps_the_show(before: Plan, after: Plan) -> Bool {
 
 // Whether a loader may be writing to this buffer.
 spec fn is_lent(buffer: Buffer) -> Bool {
-  buffer is :holds(_, :loading(_)) | :overdue(_, _) | :canceled(_)
+  buffer is :assigned(_, :loading(_)) | :overdue(_, _) | :canceled(_)
 }
 
 spec fn attempt_in(buffer: Buffer) -> Attempt? {
   match buffer {
-    :holds(_, :loading(attempt)) | :overdue(_, attempt) | :canceled(attempt) => attempt
+    :assigned(_, :loading(attempt)) | :overdue(_, attempt) | :canceled(attempt) => attempt
     else => none
   }
 }
@@ -930,7 +933,7 @@ spec fn attempt_in(buffer: Buffer) -> Attempt? {
 // The track that's being read into this buffer, unless that read has been canceled.
 spec fn track_being_read(buffer: Buffer) -> Int? {
   match buffer {
-    :holds(cue, :loading(_)) => cue.block.track
+    :assigned(cue, :loading(_)) => cue.block.track
     :overdue(track, _) => track
     else => none
   }
@@ -961,7 +964,7 @@ spec fn can_guess(plan: Plan) -> Bool { guess_count(plan.buffers) < guess_share(
 spec fn total_of(counts: Counts) -> Int { counts.played + counts.silent + counts.dead_air }
 
 spec fn is_ready_before(buffer: Buffer, time: Int) -> Bool {
-  buffer is :holds(cue, :ready) and time_due(cue) < time
+  buffer is :assigned(cue, :ready) and time_due(cue) < time
 }
 
 spec fn is_protected(plan: Plan, cue: Cue) -> Bool {
@@ -1038,20 +1041,20 @@ spec fn is_soonest_missing(plan: Plan, cue: Cue) -> Bool {
   }
 }
 
-spec fn is_soonest_unheld(plan: Plan, cue: Cue) -> Bool {
-  is_unheld(plan, cue) and every other: Cue {
-    not (is_unheld(plan, other) and goes_before(plan, other, cue))
+spec fn is_soonest_unbuffered(plan: Plan, cue: Cue) -> Bool {
+  is_unbuffered(plan, cue) and every other: Cue {
+    not (is_unbuffered(plan, other) and goes_before(plan, other, cue))
   }
 }
 
 spec fn is_soonest_retry(plan: Plan, buffers: [Buffer], retry: (Cue, Size)?) -> Bool {
   (if retry is some((cue, at)) {
-    at < buffers.size and holds_retry(plan, buffers[at], cue)
+    at < buffers.size and has_retry(plan, buffers[at], cue)
   } else {
     true
   })
     and every buffer in buffers {
-      if buffer is :holds(other, _) and holds_retry(plan, buffer, other) {
+      if buffer is :assigned(other, _) and has_retry(plan, buffer, other) {
         retry is some((cue, _)) and not goes_before(plan, other, cue)
       }
     }
@@ -1065,27 +1068,27 @@ spec fn has_room(plan: Plan, cue: Cue) -> Bool {
 
 // Whether this buffer is empty, or has finished loading a block that's needed after this time.
 spec fn can_spare(plan: Plan, buffer: Buffer, time: Int) -> Bool {
-  :holds(held, progress) = buffer else return buffer is :empty
-  progress is not :loading(_) and time_needed(plan, held) > time
+  :assigned(other, progress) = buffer else return buffer is :empty
+  progress is not :loading(_) and time_needed(plan, other) > time
 }
 
-// Whether none of these buffers is a better one to spare than the one that holds this block.
+// Whether none of these buffers is a better one to spare than the one that has this block.
 spec fn is_needed_last(plan: Plan, buffers: [Buffer], cue: Cue) -> Bool {
   every buffer in buffers {
     not can_spare(plan, buffer, time_needed(plan, cue))
-      and not (buffer is :holds(held, _)
+      and not (buffer is :assigned(other, _)
         and not is_lent(buffer)
-        and time_needed(plan, held) == time_needed(plan, cue)
-        and wins_tie(cue, held))
+        and time_needed(plan, other) == time_needed(plan, cue)
+        and wins_tie(cue, other))
   }
 }
 
 // After an edit, a buffer has the same block, due at its track's new place. It has lost its block
 // only if that track has left the order or finished.
 spec fn follows_its_track(before: Buffer, after: Buffer, order: RunningOrder, now: Int) -> Bool {
-  if before is :overdue(_, _) { return after is not :holds(_, _) }
-  :holds(was, old_progress) = before else return after == before
-  if after is :holds(cue, progress) {
+  if before is :overdue(_, _) { return after is not :assigned(_, _) }
+  :assigned(was, old_progress) = before else return after == before
+  if after is :assigned(cue, progress) {
     cue.block == was.block and progress == old_progress and any entry in order.entries() {
       entry.track.id == cue.block.track and cue.due == order.time_of(entry, cue.block.index)
     }

@@ -141,7 +141,7 @@ test "a failed block's wait isn't stretched by a start that's made late" {
   expect plan.fail_track_2() == 3
 }
 
-test "a block with no buffer doesn't hold up a retry that's needed just as soon" {
+test "a block with no buffer doesn't delay a retry that's needed just as soon" {
   var plan = plan_for([500, 5], 4, one_block_openings)
   _ = plan.fail_track_2()
   plan.advance_to(1)
@@ -150,7 +150,7 @@ test "a block with no buffer doesn't hold up a retry that's needed just as soon"
   plan.make_edit(:set_standby(2, true))
   plan.make_edit(:add(Track { id: 3, blocks: 5 }, :next))
   expect plan.fail_track_2() == 7
-    and not plan.buffers.any(it => it is :holds(cue, _) and cue.block.track == 3)
+    and not plan.buffers.any(it => it is :assigned(cue, _) and cue.block.track == 3)
 }
 
 test "openings come after the lead, and share the buffers evenly" {
@@ -250,9 +250,9 @@ test "fixed tracks are loaded across dead air, and count as silent if they aren'
 fn news_at(time: Int, blocks: Length = 2) -> Edit { :add(Track { id: 9, blocks }, :at(time)) }
 
 // The track and index of each block that has a buffer.
-fn Plan.held(self) -> List<(Int, Int)> {
+fn Plan.buffered_blocks(self) -> List<(Int, Int)> {
   @buffers
-    .filter_map(buffer => if buffer is :holds(cue, _) {
+    .filter_map(buffer => if buffer is :assigned(cue, _) {
       some((cue.block.track, Int(cue.block.index)))
     } else {
       none
@@ -285,7 +285,8 @@ test "cut-off blocks are given up first, by their tracks' order and then by inde
   plan.make_edit(news_at(1, 1))
   plan.make_edit(:add(Track { id: 8, blocks: 2 }, :at(3)))
   expect plan.load_all() == [(9, 0), (8, 0), (8, 1)] and plan.counts.given_up == 3
-  expect plan.held().filter(it => it.0 < 8) == List.filled_by(6, i => (1, Int(i))) + [(2, 0)]
+  expect plan.buffered_blocks().filter(it => it.0 < 8)
+    == List.filled_by(6, i => (1, Int(i))) + [(2, 0)]
 }
 
 test "cut-off blocks are freed when their track finishes, which isn't giving them up" {
@@ -296,11 +297,11 @@ test "cut-off blocks are freed when their track finishes, which isn't giving the
   plan.make_edit(news_at(cut))
   if cut == 3 {
     plan.advance_to(2)
-    expect plan.held() == [(1, 2), (1, 3), (1, 4), (1, 5)]
+    expect plan.buffered_blocks() == [(1, 2), (1, 3), (1, 4), (1, 5)]
     plan.advance_to(3)
   }
 
-  expect plan.held() == [] and plan.counts == Counts { played: cut }
+  expect plan.buffered_blocks() == [] and plan.counts == Counts { played: cut }
 }
 
 test "a cut-off block of an opening is needed as before, but loses a tie to one that will play" {
@@ -359,7 +360,9 @@ test "a slow edit doesn't fix a track for a time that has passed" {
   time = each(2, 3)
   plan.advance_to(time)
   expect plan.apply(revision) == (time == 2)
-  if time == 2 { expect plan.times() == [(9, 2, 4)] and plan.held() == [] }
+  if time == 2 {
+    expect plan.times() == [(9, 2, 4)] and plan.buffered_blocks() == []
+  }
 }
 
 test "a slow edit starts no track over a fixed one, and moves none that has begun" {
@@ -409,7 +412,7 @@ test "a song that's held until a fixed time is read but not played, and the hold
 // The index of track 1's block that plays at each of the next few times, or -1 if none does.
 fn Plan.next_indexes(self) -> List<Int> {
   List.filled_by(5, wait => match @sheet().source_at(@now + wait) {
-    :buffer(position) if @buffers[position] is :holds(cue, _) => Int(cue.block.index)
+    :buffer(position) if @buffers[position] is :assigned(cue, _) => Int(cue.block.index)
     else => -1
   })
 }

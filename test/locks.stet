@@ -9,23 +9,23 @@ import ../engine/order { Block }
 import ../engine/plan { max_buffers }
 import ../engine/sheet { Sheet }
 
-type Held = other_buffers | spare_sheet
+type Locked = other_buffers | spare_sheet
 
 fn main() -> u8 {
   for buffer in 0..max_buffers {
-    for held in Held.all {
-      if not plays_despite(held, buffer) {
-        Console.print("the player waited to play buffer {buffer}, while {held} was held")
+    for locked in Locked.all {
+      if not plays_despite(locked, buffer) {
+        Console.print("the player waited to play buffer {buffer}, while {locked} was locked")
         return 1
       }
     }
   }
 
-  Console.print("{max_buffers} buffers played while the other locks were held")
+  Console.print("{max_buffers} buffers played while the other locks were taken")
   0
 }
 
-fn plays_despite(held: Held, buffer: Size) -> Bool {
+fn plays_despite(locked: Locked, buffer: Size) -> Bool {
   sheet = Sheet { dues: List.filled_by(max_buffers, i => if i == buffer { 0 } else { none }) }
   var publisher = Publisher.open(1, sheet)
   block = Block { track: buffer, index: 0 }
@@ -44,14 +44,14 @@ fn plays_despite(held: Held, buffer: Size) -> Bool {
     if thread == 0 {
       // The runtime may not start the other thread until this one waits.
       while Signal.players_started.count() < round { _ = Timer.sleep(50us) }
-      was_played = match held {
+      was_played = match locked {
         :other_buffers => atomic Buffers[..others] {
           for other in others { Buffers.fill(other, block, [0]) }
-          hold_until_played(round)
+          stay_until_played(round)
         }
         :spare_sheet => atomic Sheets[spare] {
           Sheets.post(spare, Sheet {}, none)
-          hold_until_played(round)
+          stay_until_played(round)
         }
       }
 
@@ -72,7 +72,7 @@ fn plays_despite(held: Held, buffer: Size) -> Bool {
 
 data Waited {}
 
-fn hold_until_played(round: Int) -> Bool {
+fn stay_until_played(round: Int) -> Bool {
   Signal.locks_taken.raise()
   Signal.blocks_played.spin_until(round)
 }

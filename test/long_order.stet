@@ -1,5 +1,5 @@
 // Plays very long running orders on real threads, to check that neither the loaders' work nor their
-// wait for a turn grows with the order. Storage costs nothing, and the buffers hold a quarter of a
+// wait for a turn grows with the order. Storage costs nothing, and the buffers have a quarter of a
 // second of the show, so a silent block means that the loaders were kept from their turns.
 
 import tasks
@@ -132,8 +132,8 @@ fn listen_for(edit player: Player, track: Int) {
   fail NeverHeard {}
 }
 
-// An edit holds the turn while it's applied. That has to cost far less than working it out, even if
-// the buffers hold a track that has left the order or gone to its far end.
+// An edit has the turn while it's applied. That has to cost far less than working it out, even if
+// the buffers have a track that has left the order or gone to its far end.
 fn applies_quickly(change: Edit) -> Bool {
   var plan =
     Plan.new(RunningOrder.new(long_order()), settings.buffers, settings.loaders, settings.openings)

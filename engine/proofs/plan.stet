@@ -12,21 +12,21 @@ proof fn covers_at_most_its_size(buffers: [Buffer], start: Int, track: Int?) {
 }
 
 spec fn due_of(buffer: Buffer) -> Int {
-  if buffer is :holds(cue, _) { cue.due } else { -1 }
+  if buffer is :assigned(cue, _) { cue.due } else { -1 }
 }
 
 // A block that will play and its time name each other, so a search by time finds the blocks with no
 // buffer. Within one track, that's so of the cut-off blocks too.
-proof fn unheld_is_uncovered(plan: Plan) {
+proof fn unbuffered_is_uncovered(plan: Plan) {
   claim every cue: Cue {
     if is_in_order(cue, plan.order) and not is_cut_off(cue) {
-      is_held(plan, cue) == is_covered(plan.buffers, cue.due, none)
+      has_buffer(plan, cue) == is_covered(plan.buffers, cue.due, none)
     }
   }
 
   claim every cue: Cue {
     if is_in_order(cue, plan.order) {
-      is_held(plan, cue) == is_covered(plan.buffers, cue.due, cue.block.track)
+      has_buffer(plan, cue) == is_covered(plan.buffers, cue.due, cue.block.track)
     }
   }
 }
