@@ -188,7 +188,7 @@ fn load(settings: Settings) {
     {
       match desk.change((edit agenda) => agenda.take_job()) {
         some(job) => do_job(job, edit samples, settings.recheck)
-        none => wait_for_news(seen, settings.recheck)
+        none => wait_for_new_version(seen, settings.recheck)
       }
     } catch desk.Canceled(_) {
       return
@@ -212,12 +212,12 @@ fn wait_for_track_to_leave(job: Job, recheck: Duration) {
   while not tasks.is_canceled() {
     seen = handover.version()
     if desk.current_plan().is_canceled(job.buffer) { return }
-    wait_for_news(seen, recheck)
+    wait_for_new_version(seen, recheck)
   }
 }
 
 // Waits until the plan may have changed since the handover was at version `seen`.
-fn wait_for_news(seen: Int, recheck: Duration) {
+fn wait_for_new_version(seen: Int, recheck: Duration) {
   while not order_changed.wait_until(recheck, () => handover.version() != seen) {
     if tasks.is_canceled() { return }
   }

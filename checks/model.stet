@@ -3,7 +3,7 @@
 
 import ../engine/order { Block, Edit, Place, Refusal, Track }
 
-pub data Booking { track: Track, time: Int }
+pub data FixedTrack { track: Track, time: Int }
 
 pub data Model {
   // The ordinary tracks.
@@ -13,7 +13,7 @@ pub data Model {
   played: Int = 0,
 
   // The fixed tracks, earliest first.
-  fixed: List<Booking> = [],
+  fixed: List<FixedTrack> = [],
   now: Int = 0,
   hold_left: Int = 0,
 }
@@ -47,9 +47,9 @@ pub fn Model.is_off_air(self) -> Bool { @tracks.is_empty() and @fixed.is_empty()
 // Plays one block, and returns it unless none is due.
 pub fn Model.play(edit self) -> Block? {
   var block: Block? = none
-  if copy @fixed_now() is some(booking) {
-    block = Block { track: booking.track.id, index: @now - booking.time }
-    if @now + 1 == booking.time + booking.track.blocks { @drop(booking.track.id) }
+  if copy @fixed_now() is some(fixed) {
+    block = Block { track: fixed.track.id, index: @now - fixed.time }
+    if @now + 1 == fixed.time + fixed.track.blocks { @drop(fixed.track.id) }
   } else if @hold_left == 0 and copy @tracks.first() is some(track) {
     block = Block { track: track.id, index: @played }
     @played += 1
@@ -144,22 +144,22 @@ pub fn Model.protected_tracks(self) -> List<Int> {
 
 pub fn Model.on_air(self) -> Int? {
   if @played > 0 { return @tracks[0].id }
-  if @fixed_now() is some(booking) and booking.time < @now { booking.track.id } else { none }
+  if @fixed_now() is some(fixed) and fixed.time < @now { fixed.track.id } else { none }
 }
 
 pub fn Model.held_song(self) -> Int? {
   if @played > 0 and @hold_left > 0 { @tracks[0].id } else { none }
 }
 
-fn Model.fixed_at(self, time: Int) -> Booking? {
-  @fixed.first_where(booking => booking.time <= time < booking.time + booking.track.blocks)
+fn Model.fixed_at(self, time: Int) -> FixedTrack? {
+  @fixed.first_where(fixed => fixed.time <= time < fixed.time + fixed.track.blocks)
 }
 
-fn Model.fixed_now(self) -> Booking? { @fixed_at(@now) }
+fn Model.fixed_now(self) -> FixedTrack? { @fixed_at(@now) }
 
-fn Model.is_fixed(self, id: Int) -> Bool { @fixed.any(booking => booking.track.id == id) }
+fn Model.is_fixed(self, id: Int) -> Bool { @fixed.any(fixed => fixed.track.id == id) }
 
-fn Model.all_tracks(self) -> List<Track> { @tracks + @fixed.map(booking => booking.track) }
+fn Model.all_tracks(self) -> List<Track> { @tracks + @fixed.map(fixed => fixed.track) }
 
 fn Model.find(self, id: Int) -> Track? { copy @all_tracks().first_where(track => track.id == id) }
 
@@ -171,7 +171,7 @@ fn Model.drop(edit self, id: Int) {
 fn Model.pull(edit self, id: Int) -> Track {
   pulled = @find(id) else panic("the track was checked for")
   @tracks.retain(track => track.id != id)
-  @fixed.retain(booking => booking.track.id != id)
+  @fixed.retain(fixed => fixed.track.id != id)
   pulled
 }
 
@@ -180,7 +180,7 @@ fn Model.put(edit self, track: Track, place: Place) {
     :next => @tracks.insert(Int(@played > 0), track)
     :before(id) => @tracks.insert(@position(id), track)
     :last => @tracks.push(track)
-    :at(time) => @fixed = (@fixed + [Booking { track, time }]).sorted_by(booking => booking.time)
+    :at(time) => @fixed = (@fixed + [FixedTrack { track, time }]).sorted_by(fixed => fixed.time)
   }
 }
 

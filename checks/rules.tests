@@ -1,7 +1,7 @@
 // Runs random shows through a Plan, and judges its every decision by the plain model.
 
 import random
-import ./model { Booking, Model }
+import ./model { FixedTrack, Model }
 import ./random_edits { EditMix }
 import ../engine/order { Block, Edit, RunningOrder, Track }
 import ../engine/plan { Counts, Job, Openings, Plan }
@@ -192,7 +192,7 @@ fn Judge.make_edit(edit self, change: Edit, delay: Size) {
   expect @model.refusal(change) is none
   before = (@lineup(), @starts_after(change))
   @play(delay)
-  overruns = change is :hold(blocks) and @model.fixed.any(booking => booking.time < @now + blocks)
+  overruns = change is :hold(blocks) and @model.fixed.any(fixed => fixed.time < @now + blocks)
   is_current = (@lineup(), @starts_after(change)) == before and not (delay > 0 and overruns)
   expect @plan.apply(revision) == is_current
   if is_current { expect @model.apply(change) }
@@ -206,7 +206,7 @@ fn Judge.forget_departed(edit self) {
   }
 }
 
-fn Judge.lineup(self) -> (List<Track>, List<Booking>, Int?, Bool) {
+fn Judge.lineup(self) -> (List<Track>, List<FixedTrack>, Int?, Bool) {
   (@model.tracks, @model.fixed, @model.on_air(), @model.hold_left > 0)
 }
 

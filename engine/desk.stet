@@ -9,7 +9,7 @@ import ./order { Edit, Refusal, Revision }
 import ./plan { Plan }
 
 // How long to leave the player to finish a block, or a loader its turn, before trying again.
-const retry_pause = 50us
+const short_sleep = 50us
 
 // An edit that's waiting for a time to come gives up if the player stands still for this long.
 const longest_standstill = 100ms
@@ -132,15 +132,15 @@ pub fn current_plan() -> Plan { Desk.current_agenda().plan }
 // fails, nothing changes.
 pub fn change<R: Owned, E>(step: fn(edit Agenda) -> R? fails E) -> R? fails E | Canceled {
   loop {
-    attempt = semaphore.with_permit_from(
+    outcome = semaphore.with_permit_from(
       request => Desk.handle_line(request),
       () => try_in_turn(forever, step),
     ) catch tasks.CancelReason(_) {
       fail Canceled {}
     }
 
-    if take attempt is :done(result) { return result }
-    if Timer.sleep(retry_pause) is not :woke { fail Canceled {} }
+    if take outcome is :done(result) { return result }
+    if Timer.sleep(short_sleep) is not :woke { fail Canceled {} }
   }
 }
 
@@ -163,7 +163,7 @@ pub fn edit_order(change: Edit) -> Size fails Refusal | Canceled {
     }
 
     if made_at is some(time) { return time }
-    _ = Timer.sleep(retry_pause)
+    _ = Timer.sleep(short_sleep)
   }
 
   fail Canceled {}
@@ -188,8 +188,8 @@ fn wait_for_player(time: Size) -> Bool {
   loop {
     now = Desk.publisher().now()
     if now >= time { return true }
-    standstill = if now == last { standstill + retry_pause } else { 0s }
-    if standstill > longest_standstill or Timer.sleep(retry_pause) is not :woke { return false }
+    standstill = if now == last { standstill + short_sleep } else { 0s }
+    if standstill > longest_standstill or Timer.sleep(short_sleep) is not :woke { return false }
     last = now
   }
 }
@@ -205,25 +205,25 @@ fn withdraw(revision: Revision) -> Bool {
         return was_in_time
       }
 
-      if Timer.sleep(retry_pause) is not :woke { return false }
+      if Timer.sleep(short_sleep) is not :woke { return false }
     }
   )
 }
 
 // Returns none, and changes nothing, if the turn isn't free or the player gets there first.
 fn try_at_once<R: Owned>(step: fn(edit Agenda) -> R?) -> R? {
-  attempt = try_in_turn(0s, step) catch tasks.CancelReason(_) { return none }
-  if take attempt is :done(result) { result } else { none }
+  outcome = try_in_turn(0s, step) catch tasks.CancelReason(_) { return none }
+  if take outcome is :done(result) { result } else { none }
 }
 
-type Attempt<R: Owned> = done(R?) | overtaken
+type Outcome<R: Owned> = done(R?) | overtaken
 
-fn try_in_turn<R: Owned, E>(patience: Duration, step: fn(edit Agenda) -> R? fails E) -> Attempt<R>
+fn try_in_turn<R: Owned, E>(patience: Duration, step: fn(edit Agenda) -> R? fails E) -> Outcome<R>
     fails E | tasks.CancelReason {
   semaphore.with_permit_from(request => Desk.handle_turn(request), patience, () => try_change(step))
 }
 
-fn try_change<R: Owned, E>(step: fn(edit Agenda) -> R? fails E) -> Attempt<R> fails E {
+fn try_change<R: Owned, E>(step: fn(edit Agenda) -> R? fails E) -> Outcome<R> fails E {
   var draft = Desk.current_agenda()
   result = step(edit draft) else return :done(none)
   Desk.publisher().prepare(draft.plan.sheet(), draft.sequel())

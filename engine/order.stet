@@ -692,7 +692,7 @@ fn Draft.apply(edit self, change: Edit) fails Refusal {
   }
 
   claim if succeeds {
-    @played == if before.is_cut_by(change) { 0 } else { old @played }
+    @played == if before.drops_song(change) { 0 } else { old @played }
   }
 
   claim if succeeds { @hold_left == hold_after(old @hold_left, change) }
@@ -1121,11 +1121,11 @@ spec fn Lineup.has_place(self, track: Track, place: Place, now: Int) -> Bool {
 }
 
 // Whether this edit drops the rest of the ordinary track that's on the air.
-spec fn Lineup.is_cut_by(self, change: Edit) -> Bool {
+spec fn Lineup.drops_song(self, change: Edit) -> Bool {
   change is :start(_) or (change is :remove(id) and @tracks.size > 0 and @tracks[0].id == id)
 }
 
-spec fn Lineup.plays_on(self, change: Edit) -> Bool { @is_on_air and not @is_cut_by(change) }
+spec fn Lineup.plays_on(self, change: Edit) -> Bool { @is_on_air and not @drops_song(change) }
 
 // The ordinary tracks that an allowed edit leaves, in order.
 spec fn Lineup.tracks_after(self, change: Edit) -> [Track] {

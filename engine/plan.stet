@@ -46,7 +46,7 @@ const first_wait = 8
 const longest_wait = 1024
 
 // A read that's under way.
-pub data Attempt {
+pub data Read {
   // Whether it began ahead of its block's place in the order, because that block was protected. No
   // edit changes this, since even a canceled read keeps its loader until it returns.
   is_guess: Bool,
@@ -59,7 +59,7 @@ pub data Attempt {
 // A read that failed.
 pub data Failure { ended: Size, wait: Size, began_close: Bool }
 
-pub type Progress = loading(Attempt) | ready | unreadable(Failure)
+pub type Progress = loading(Read) | ready | unreadable(Failure)
 
 pub type Buffer =
   | empty
@@ -67,15 +67,15 @@ pub type Buffer =
 
   // A loader is still filling it with a block whose time has passed. That's a block of the track
   // with this id, which is still on the air.
-  | overdue(Int, Attempt)
+  | overdue(Int, Read)
 
   // A loader is still filling it with a block of a track that has left the order.
-  | canceled(Attempt)
+  | canceled(Read)
 
 // The read that's filling this buffer, if a loader has it.
-fn Buffer.attempt(self) -> Attempt? {
+fn Buffer.current_read(self) -> Read? {
   match self {
-    :assigned(_, :loading(attempt)) | :overdue(_, attempt) | :canceled(attempt) => attempt
+    :assigned(_, :loading(read)) | :overdue(_, read) | :canceled(read) => read
     else => none
   }
 }
@@ -205,9 +205,9 @@ pub proof fn held_song_is_protected(plan: Plan, entry: Entry, cue: Cue) {
   claim blocks_ahead >= 0
   claim time_needed(plan, cue)
     == if plan.now < plan.order.hold.end and plan.order.ordinary_entries().has(entry) {
-      min(time_due(cue), plan.now + plan.openings.lead + blocks_ahead)
+      min(place_of(cue), plan.now + plan.openings.lead + blocks_ahead)
     } else {
-      time_due(cue)
+      place_of(cue)
     }
 
   proof only_the_song_is_held(plan.order)
@@ -219,7 +219,7 @@ pub proof fn old_failures_cost_nothing(plan: Plan) {
   claim every buffer in plan.buffers {
     if buffer is :assigned(cue, :unreadable(failure))
         and not failure.began_close
-        and time_due(cue) < plan.now + plan.openings.lead {
+        and place_of(cue) < plan.now + plan.openings.lead {
       is_missing(plan, cue) and has_room(plan, cue) and time_wanted(plan, cue) == cue.due
     }
   }
@@ -268,8 +268,8 @@ pub fn Plan.advance_to(edit self, time: Size) {
     if buffer is :assigned(cue, progress) and cue.last_chance() < time {
       played += Int(progress is :ready and cue.place() < time)
       buffer = released(cue.block.track, progress, on_air)
-    } else if buffer is :overdue(track, attempt) and on_air != track {
-      buffer = :canceled(attempt)
+    } else if buffer is :overdue(track, read) and on_air != track {
+      buffer = :canceled(read)
     }
   }
 
@@ -283,8 +283,8 @@ pub fn Plan.advance_to(edit self, time: Size) {
 
 // What a buffer becomes once its block of this track is no longer wanted.
 fn released(track: Int, progress: Progress, on_air: Int?) -> Buffer {
-  :loading(attempt) = progress else return :empty
-  if on_air == track { :overdue(track, attempt) } else { :canceled(attempt) }
+  :loading(read) = progress else return :empty
+  if on_air == track { :overdue(track, read) } else { :canceled(read) }
 }
 
 // Works out an edit of the running order, for `apply` to make.
@@ -345,7 +345,7 @@ fn Buffer.revised(self, revision: Revision) -> Buffer {
         :assigned(cue_for(revision.after, entry, cue.block.index), progress)
       else => released(cue.block.track, progress, on_air: none)
     }
-    :overdue(track, attempt) if not revision.leaves_on_air(track) => :canceled(attempt)
+    :overdue(track, read) if not revision.leaves_on_air(track) => :canceled(read)
     else => self
   }
 }
@@ -373,7 +373,7 @@ data Outlook {
 fn Plan.outlook(self) -> Outlook {
   claim is_outlook_of(self, result)
 
-  guesses = @buffers.count(buffer => buffer.attempt() is some(attempt) and attempt.is_guess)
+  guesses = @buffers.count(buffer => buffer.current_read() is some(read) and read.is_guess)
   Outlook {
     now: @now,
     next_start: @order.next_after(@now)?.start,
@@ -451,28 +451,28 @@ pub fn Plan.take_job(edit self) -> Job? {
   }
 
   // The wait is 8 blocks, and doubles up to 1,024 for as long as the block keeps its buffer.
-  claim if result is some(job) and @buffers[job.buffer] is :assigned(_, :loading(attempt)) {
+  claim if result is some(job) and @buffers[job.buffer] is :assigned(_, :loading(read)) {
     if (old @buffers)[job.buffer] is :assigned(cue, :unreadable(failure))
         and cue.block == job.block {
-      attempt.wait_if_failed == min(2 * failure.wait, 1024)
+      read.wait_if_failed == min(2 * failure.wait, 1024)
     } else {
-      attempt.wait_if_failed == 8
+      read.wait_if_failed == 8
     }
   }
 
   // It's close just if the block is due in fewer than `lead` blocks.
-  claim if result is some(job) and @buffers[job.buffer] is :assigned(gained, :loading(attempt)) {
-    attempt.began_close == (time_due(gained) - @now < @openings.lead)
+  claim if result is some(job) and @buffers[job.buffer] is :assigned(gained, :loading(read)) {
+    read.began_close == (place_of(gained) - @now < @openings.lead)
   }
 
   // The read is a guess just if the block counted as needed before its place in the order.
-  claim if result is some(job) and @buffers[job.buffer] is :assigned(gained, :loading(attempt)) {
-    attempt.is_guess == (time_wanted(old self, gained) < time_due(gained))
+  claim if result is some(job) and @buffers[job.buffer] is :assigned(gained, :loading(read)) {
+    read.is_guess == (time_wanted(old self, gained) < place_of(gained))
   }
 
   // A cut-off block is read only if it's protected, and only as a guess.
-  claim if result is some(job) and @buffers[job.buffer] is :assigned(gained, :loading(attempt)) {
-    not is_cut_off(gained) or (is_protected(old self, gained) and attempt.is_guess)
+  claim if result is some(job) and @buffers[job.buffer] is :assigned(gained, :loading(read)) {
+    not is_cut_off(gained) or (is_protected(old self, gained) and read.is_guess)
   }
 
   // A loader is turned away only if no buffer can be spared for any missing block.
@@ -490,7 +490,7 @@ pub fn Plan.take_job(edit self) -> Job? {
     every cue: Cue {
       if has_waited(self, cue) {
         not can_guess(self) and any other: Cue {
-          is_unbuffered(self, other) and time_needed(self, cue) <= time_due(other) < cue.due
+          is_unbuffered(self, other) and time_needed(self, cue) <= place_of(other) < cue.due
         }
       }
     }
@@ -517,15 +517,15 @@ pub fn Plan.take_job(edit self) -> Job? {
       and (old @buffers)[job.buffer] is :assigned(lost, _)
       and lost.block != job.block
       and @buffers[job.buffer] is :assigned(gained, _) {
-    time_due(lost) > old @now + old @openings.lead or time_due(gained) < lost.due
+    place_of(lost) > old @now + old @openings.lead or place_of(gained) < lost.due
   }
 
   // Nor does a guess go ahead of such a block. Only one that's just past the lead can be passed, by
   // a retry, and only if there's no buffer for it.
   claim if result is some(job) and @buffers[job.buffer] is :assigned(gained, _) {
     every cue: Cue {
-      if is_missing(old self, cue) and time_due(cue) <= @now + @openings.lead {
-        time_due(gained) <= cue.due
+      if is_missing(old self, cue) and place_of(cue) <= @now + @openings.lead {
+        place_of(gained) <= cue.due
           or (cue.due == @now + @openings.lead
             and has_waited(old self, gained)
             and not has_room(old self, cue))
@@ -537,9 +537,9 @@ pub fn Plan.take_job(edit self) -> Job? {
   claim if result is none {
     every cue: Cue {
       if is_missing(self, cue)
-          and (time_due(cue) == @now or time_due(cue) < @now + @openings.lead) {
+          and (place_of(cue) == @now or place_of(cue) < @now + @openings.lead) {
         every buffer in @buffers {
-          is_lent(buffer) or (buffer is :assigned(other, _) and time_due(other) < cue.due)
+          is_lent(buffer) or (buffer is :assigned(other, _) and place_of(other) < cue.due)
         }
       }
     }
@@ -548,7 +548,7 @@ pub fn Plan.take_job(edit self) -> Job? {
   outlook = @outlook()
   (wanted, buffer) = try @next_read(outlook)
   if @buffers[buffer] is :assigned(_, :ready) { @counts.given_up += 1 }
-  attempt = Attempt {
+  read = Read {
     is_guess: outlook.want(wanted) < wanted.place(),
     wait_if_failed: match @buffers[buffer] {
       :assigned(cue, :unreadable(failure)) if cue == wanted => min(2 * failure.wait, longest_wait)
@@ -557,7 +557,7 @@ pub fn Plan.take_job(edit self) -> Job? {
     began_close: outlook.is_about_to_play(wanted),
   }
 
-  @buffers[buffer] = :assigned(wanted, :loading(attempt))
+  @buffers[buffer] = :assigned(wanted, :loading(read))
   Job { block: wanted.block, buffer }
 }
 
@@ -569,13 +569,13 @@ pub fn Plan.finish_job(edit self, buffer: Size, was_read: Bool) {
   claim every position, before in old @buffers {
     if position != buffer {
       @buffers[position] == before
-    } else if before is :assigned(cue, :loading(attempt)) {
+    } else if before is :assigned(cue, :loading(read)) {
       @buffers[position] is :assigned(kept, progress) and kept == cue and match progress {
         :ready => was_read
         :unreadable(failure) => not was_read
           and failure.ended == @now
-          and failure.wait == attempt.wait_if_failed
-          and failure.began_close == attempt.began_close
+          and failure.wait == read.wait_if_failed
+          and failure.began_close == read.began_close
         :loading(_) => false
       }
     } else {
@@ -589,10 +589,10 @@ pub fn Plan.finish_job(edit self, buffer: Size, was_read: Bool) {
   if not was_read and not @is_canceled(buffer) { @counts.failed_reads += 1 }
   @buffers[buffer] = match @buffers[buffer] {
     :assigned(cue, :loading(_)) if was_read => :assigned(cue, :ready)
-    :assigned(cue, :loading(attempt)) => :assigned(cue, :unreadable(Failure {
+    :assigned(cue, :loading(read)) => :assigned(cue, :unreadable(Failure {
       ended: @now,
-      wait: attempt.wait_if_failed,
-      began_close: attempt.began_close,
+      wait: read.wait_if_failed,
+      began_close: read.began_close,
     }))
     :overdue(_, _) | :canceled(_) => :empty
     else => panic("no loader has this buffer")
@@ -604,7 +604,7 @@ pub fn Plan.is_canceled(self, buffer: Size) -> Bool { @buffers[buffer] is :cance
 
 // Whether the loaders have done all that they can for now.
 pub fn Plan.is_settled(self) -> Bool {
-  if @buffers.any(buffer => buffer.attempt() is not none) { return false }
+  if @buffers.any(buffer => buffer.current_read() is not none) { return false }
   @next_read(@outlook()) is none
 }
 
@@ -686,7 +686,7 @@ fn Plan.soonest_with_openings(self, outlook: Outlook) -> Cue? {
             or is_of_held_song(self, cue)
             or (cue.track_start > after
               and if soonest is some(best) {
-                is_cut_off(best) or best.due < time_due(cue)
+                is_cut_off(best) or best.due < place_of(cue)
               } else {
                 true
               }))
@@ -841,7 +841,8 @@ spec fn is_of_entry(cue: Cue, entry: Entry, order: RunningOrder) -> Bool {
 
 spec fn is_cut_off(cue: Cue) -> Bool { cue.due >= cue.track_end }
 
-spec fn time_due(cue: Cue) -> Int {
+// The time of a block's place in the order. One that's cut off has none.
+spec fn place_of(cue: Cue) -> Int {
   if is_cut_off(cue) { no_time } else { cue.due }
 }
 
@@ -880,7 +881,7 @@ spec fn has_buffer(plan: Plan, cue: Cue) -> Bool {
 
 spec fn wait_has_ended(plan: Plan, cue: Cue, failure: Failure) -> Bool {
   plan.now - failure.ended >= failure.wait
-    or (not failure.began_close and time_due(cue) - plan.now < plan.openings.lead)
+    or (not failure.began_close and place_of(cue) - plan.now < plan.openings.lead)
 }
 
 // Whether this buffer has a block that's wanted, whose read failed, and whose wait is over.
@@ -923,9 +924,9 @@ spec fn is_lent(buffer: Buffer) -> Bool {
   buffer is :assigned(_, :loading(_)) | :overdue(_, _) | :canceled(_)
 }
 
-spec fn attempt_in(buffer: Buffer) -> Attempt? {
+spec fn read_in(buffer: Buffer) -> Read? {
   match buffer {
-    :assigned(_, :loading(attempt)) | :overdue(_, attempt) | :canceled(attempt) => attempt
+    :assigned(_, :loading(read)) | :overdue(_, read) | :canceled(read) => read
     else => none
   }
 }
@@ -942,7 +943,7 @@ spec fn track_being_read(buffer: Buffer) -> Int? {
 // A loader keeps its buffer, and its read is canceled just if its track has left the order. Nothing
 // undoes that, even if another track takes the id.
 spec fn keeps_its_read(before: Buffer, after: Buffer, order: RunningOrder, now: Int) -> Bool {
-  attempt_in(after) == attempt_in(before)
+  read_in(after) == read_in(before)
     and if track_being_read(before) is some(track) and order.has_track(track, now) {
       track_being_read(after) == track
     } else {
@@ -951,7 +952,7 @@ spec fn keeps_its_read(before: Buffer, after: Buffer, order: RunningOrder, now: 
 }
 
 spec fn guess_count(buffers: [Buffer]) -> Int {
-  buffers.count(buffer => attempt_in(buffer) is some(attempt) and attempt.is_guess)
+  buffers.count(buffer => read_in(buffer) is some(read) and read.is_guess)
 }
 
 // Half of the loaders, rounded down but at least one.
@@ -964,7 +965,7 @@ spec fn can_guess(plan: Plan) -> Bool { guess_count(plan.buffers) < guess_share(
 spec fn total_of(counts: Counts) -> Int { counts.played + counts.silent + counts.dead_air }
 
 spec fn is_ready_before(buffer: Buffer, time: Int) -> Bool {
-  buffer is :assigned(cue, :ready) and time_due(cue) < time
+  buffer is :assigned(cue, :ready) and place_of(cue) < time
 }
 
 spec fn is_protected(plan: Plan, cue: Cue) -> Bool {
@@ -1002,17 +1003,17 @@ spec fn is_outlook_of(plan: Plan, outlook: Outlook) -> Bool {
 // The time at which a block is needed: when it's due, or sooner if it's protected.
 spec fn time_needed(plan: Plan, cue: Cue) -> Int {
   if is_of_held_song(plan, cue) {
-    min(time_due(cue), plan.now + plan.openings.lead + cue.due - plan.order.hold.end)
+    min(place_of(cue), plan.now + plan.openings.lead + cue.due - plan.order.hold.end)
   } else if is_in_opening(plan, cue) {
-    min(time_due(cue), plan.now + plan.openings.lead + cue.block.index)
+    min(place_of(cue), plan.now + plan.openings.lead + cue.block.index)
   } else {
-    time_due(cue)
+    place_of(cue)
   }
 }
 
 // The time at which a missing block counts as needed.
 spec fn time_wanted(plan: Plan, cue: Cue) -> Int {
-  if can_guess(plan) { time_needed(plan, cue) } else { time_due(cue) }
+  if can_guess(plan) { time_needed(plan, cue) } else { place_of(cue) }
 }
 
 // Of two missing blocks, whether `a` is needed before `b`, or else with it and plays first.
@@ -1023,7 +1024,7 @@ spec fn goes_before(plan: Plan, a: Cue, b: Cue) -> Bool {
 
 // Blocks that will play go in that order. Then come the cut-off ones, by track and then by index.
 spec fn wins_tie(a: Cue, b: Cue) -> Bool {
-  if not is_cut_off(a) or not is_cut_off(b) { return time_due(a) < time_due(b) }
+  if not is_cut_off(a) or not is_cut_off(b) { return place_of(a) < place_of(b) }
   (a.track_start, a.block.index) < (b.track_start, b.block.index)
 }
 

@@ -20,7 +20,7 @@ proof fn keeps_tracks(lineup: Lineup, change: Edit, now: Size) {
   }
 
   // One that plays on is still the first.
-  claim if lineup.is_on_air and not lineup.is_cut_by(change) {
+  claim if lineup.is_on_air and not lineup.drops_song(change) {
     after.size > 0
       and after[0].id == lineup.tracks[0].id
       and after[0].blocks == lineup.tracks[0].blocks
