@@ -45,7 +45,7 @@ pub data Openings { blocks: Size = 8, lead: Size = 8 }
 const first_wait = 8
 const longest_wait = 1024
 
-// A read that's under way.
+// What's decided about a read as it begins.
 pub data Read {
   // Whether it began ahead of its block's place in the order, because that block was protected. No
   // edit changes this, since even a canceled read keeps its loader until it returns.
@@ -56,8 +56,8 @@ pub data Read {
   began_close: Bool,
 }
 
-// A read that failed.
-pub data Failure { ended: Size, wait: Size, began_close: Bool }
+// A read that failed, and the time at which it did.
+pub data Failure { read: Read, ended: Size }
 
 pub type Progress = loading(Read) | ready | unreadable(Failure)
 
@@ -218,7 +218,7 @@ pub proof fn held_song_is_protected(plan: Plan, entry: Entry, cue: Cue) {
 pub proof fn old_failures_cost_nothing(plan: Plan) {
   claim every buffer in plan.buffers {
     if buffer is :assigned(cue, :unreadable(failure))
-        and not failure.began_close
+        and not failure.read.began_close
         and place_of(cue) < plan.now + plan.openings.lead {
       is_missing(plan, cue) and has_room(plan, cue) and time_wanted(plan, cue) == cue.due
     }
@@ -407,7 +407,8 @@ fn Outlook.is_about_to_play(self, cue: Cue) -> Bool { cue.place() < @now + @open
 
 // Whether a failed block may be read again.
 fn Outlook.is_wait_over(self, cue: Cue, failure: Failure) -> Bool {
-  @now >= failure.ended + failure.wait or (@is_about_to_play(cue) and not failure.began_close)
+  @now >= failure.ended + failure.read.wait_if_failed
+    or (@is_about_to_play(cue) and not failure.read.began_close)
 }
 
 // Orders blocks by need. Of two that are needed together, the one that's due to play first wins.
@@ -454,7 +455,7 @@ pub fn Plan.take_job(edit self) -> Job? {
   claim if result is some(job) and @buffers[job.buffer] is :assigned(_, :loading(read)) {
     if (old @buffers)[job.buffer] is :assigned(cue, :unreadable(failure))
         and cue.block == job.block {
-      read.wait_if_failed == min(2 * failure.wait, 1024)
+      read.wait_if_failed == min(2 * failure.read.wait_if_failed, 1024)
     } else {
       read.wait_if_failed == 8
     }
@@ -551,7 +552,8 @@ pub fn Plan.take_job(edit self) -> Job? {
   read = Read {
     is_guess: outlook.want(wanted) < wanted.place(),
     wait_if_failed: match @buffers[buffer] {
-      :assigned(cue, :unreadable(failure)) if cue == wanted => min(2 * failure.wait, longest_wait)
+      :assigned(cue, :unreadable(failure)) if cue == wanted =>
+        min(2 * failure.read.wait_if_failed, longest_wait)
       else => first_wait
     },
     began_close: outlook.is_about_to_play(wanted),
@@ -572,10 +574,7 @@ pub fn Plan.finish_job(edit self, buffer: Size, was_read: Bool) {
     } else if before is :assigned(cue, :loading(read)) {
       @buffers[position] is :assigned(kept, progress) and kept == cue and match progress {
         :ready => was_read
-        :unreadable(failure) => not was_read
-          and failure.ended == @now
-          and failure.wait == read.wait_if_failed
-          and failure.began_close == read.began_close
+        :unreadable(failure) => not was_read and failure.read == read and failure.ended == @now
         :loading(_) => false
       }
     } else {
@@ -589,11 +588,7 @@ pub fn Plan.finish_job(edit self, buffer: Size, was_read: Bool) {
   if not was_read and not @is_canceled(buffer) { @counts.failed_reads += 1 }
   @buffers[buffer] = match @buffers[buffer] {
     :assigned(cue, :loading(_)) if was_read => :assigned(cue, :ready)
-    :assigned(cue, :loading(read)) => :assigned(cue, :unreadable(Failure {
-      ended: @now,
-      wait: read.wait_if_failed,
-      began_close: read.began_close,
-    }))
+    :assigned(cue, :loading(read)) => :assigned(cue, :unreadable(Failure { read, ended: @now }))
     :overdue(_, _) | :canceled(_) => :empty
     else => panic("no loader has this buffer")
   }
@@ -880,8 +875,8 @@ spec fn has_buffer(plan: Plan, cue: Cue) -> Bool {
 }
 
 spec fn wait_has_ended(plan: Plan, cue: Cue, failure: Failure) -> Bool {
-  plan.now - failure.ended >= failure.wait
-    or (not failure.began_close and place_of(cue) - plan.now < plan.openings.lead)
+  plan.now - failure.ended >= failure.read.wait_if_failed
+    or (not failure.read.began_close and place_of(cue) - plan.now < plan.openings.lead)
 }
 
 // Whether this buffer has a block that's wanted, whose read failed, and whose wait is over.
