@@ -1,0 +1,219 @@
+// Finds the block to read next and a buffer for it, at a cost that doesn't depend on the order's
+// length.
+
+part of plan
+
+// Returns the missing block that's needed soonest and the buffer to read it into, if there is one.
+fn Plan.next_read(self, outlook: Outlook) -> (Cue, Size)? {
+  proved require is_outlook_of(self, outlook)
+
+  retry = @soonest_retry(outlook)
+  wanted = @soonest_unbuffered(outlook) else return retry
+  if retry is some((failed, _)) and outlook.is_wanted_sooner(failed, wanted) { return retry }
+  if @buffer_for(wanted, outlook) is some(buffer) { return (wanted, buffer) }
+
+  // A block that has no buffer mustn't delay one that's needed just as soon, and has its own.
+  if retry is some((failed, _)) and outlook.want(failed) == outlook.want(wanted) {
+    retry
+  } else {
+    none
+  }
+}
+
+// Of the failed blocks that may be read again, returns the one that's needed soonest, and its
+// buffer.
+fn Plan.soonest_retry(self, outlook: Outlook) -> (Cue, Size)? {
+  proved require is_outlook_of(self, outlook)
+  claim is_soonest_retry(self, @buffers, result)
+
+  var soonest: (Cue, Size)? = none
+  for position, buffer in @buffers {
+    invariant is_soonest_retry(self, @buffers[..position], soonest)
+
+    :assigned(cue, :unreadable(failure)) = buffer else continue
+    if not outlook.is_wait_over(cue, failure) or outlook.want(cue) == no_time { continue }
+    if soonest is some((other, _)) and not outlook.is_wanted_sooner(cue, other) { continue }
+    soonest = (cue, position)
+  }
+
+  soonest
+}
+
+// Of the blocks that have no buffer, returns the one that's needed soonest. Within the running
+// order, within each opening and within a held song, need only grows. So the answer is the first
+// such block of one of those.
+fn Plan.soonest_unbuffered(self, outlook: Outlook) -> Cue? {
+  proved require is_outlook_of(self, outlook)
+  claim match result {
+    some(cue) => is_soonest_unbuffered(self, cue)
+    none => every cue: Cue { not is_unbuffered(self, cue) }
+  }
+
+  if not outlook.may_guess { return @first_unbuffered() }
+  var soonest = @soonest_with_openings(outlook)
+  if outlook.held_song is some(song) { @consider_track(song, outlook, edit soonest) }
+  soonest
+}
+
+// The same, except that a block of the held song may be needed sooner still.
+fn Plan.soonest_with_openings(self, outlook: Outlook) -> Cue? {
+  proved require is_outlook_of(self, outlook) and outlook.may_guess
+  claim if result is some(cue) { is_unbuffered(self, cue) }
+  claim every cue: Cue {
+    if is_unbuffered(self, cue) and improves_on(self, cue, result) { is_of_held_song(self, cue) }
+  }
+
+  var soonest = @first_unbuffered()
+
+  // With no openings, nothing would end the loop below early.
+  if @openings.blocks == 0 { return soonest }
+  var after = @now - 1
+  while @order.standby_after(after) is some(standby) {
+    invariant after >= @now - 1
+    invariant if soonest is some(cue) {
+      is_unbuffered(self, cue) and not (is_cut_off(cue) and is_of_held_song(self, cue))
+    }
+
+    invariant every cue: Cue {
+      if is_unbuffered(self, cue) and improves_on(self, cue, soonest) {
+        is_protected(self, cue)
+          and (is_next(self, cue.block.track)
+            or is_of_held_song(self, cue)
+            or (cue.track_start > after
+              and if soonest is some(best) {
+                is_cut_off(best) or best.due < place_of(cue)
+              } else {
+                true
+              }))
+      }
+    }
+
+    // No later opening can be needed sooner. This ends the loop after at most one pass per buffer.
+    if soonest is some(cue) and outlook.need(cue) <= @now + @openings.lead { break }
+    @consider_track(standby, outlook, edit soonest)
+    after = standby.start
+  }
+
+  prove every cue: Cue {
+    if is_unbuffered(self, cue) and improves_on(self, cue, soonest) {
+      is_next(self, cue.block.track) or is_of_held_song(self, cue)
+    }
+  }
+
+  if @order.next_after(@now) is some(next) { @consider_track(next, outlook, edit soonest) }
+  soonest
+}
+
+// Of the blocks that have no buffer, returns the first that will play.
+fn Plan.first_unbuffered(self) -> Cue? {
+  claim if result is some(first) { is_unbuffered(self, first) and not is_cut_off(first) }
+  claim every cue: Cue {
+    if is_unbuffered(self, cue) and not is_cut_off(cue) {
+      result is some(first) and first.due <= cue.due
+    }
+  }
+
+  proof unbuffered_is_uncovered(self)
+  var gap = @first_gap(@now, none)
+  while @order.first_unfinished(gap) is some(entry) {
+    // Every block that plays before the gap has a buffer.
+    invariant gap >= @now and not is_covered(@buffers, gap, none)
+    invariant every cue: Cue {
+      if is_unbuffered(self, cue) and not is_cut_off(cue) { cue.due >= gap }
+    }
+
+    // A held song goes on when the hold ends, unless it's cut first.
+    begins = if @order.held_for(entry) > 0 { min(@order.hold.end, entry.end) } else { entry.start }
+    if begins <= gap { return cue_for(@order, entry, @order.played_by(entry, gap)) }
+
+    // That's dead air. The loop only goes past the hold, or a track that has a buffer, which bounds
+    // its passes.
+    gap = @first_gap(begins, none)
+  }
+
+  none
+}
+
+// Considers the first block with no buffer, of a track that hasn't begun or of the held song.
+fn Plan.consider_track(self, entry: Entry, outlook: Outlook, edit soonest: Cue?) {
+  proved require @order.entries().has(entry) and (entry.start >= @now or outlook.held_song == entry)
+  proved require is_outlook_of(self, outlook) and outlook.may_guess
+  proved require if soonest is some(cue) { is_unbuffered(self, cue) }
+  claim soonest == old soonest
+    or (soonest is some(cue)
+      and is_of_entry(cue, entry, @order)
+      and is_unbuffered(self, cue)
+      and improves_on(self, cue, old soonest))
+  claim every cue: Cue {
+    if is_unbuffered(self, cue) and is_of_entry(cue, entry, @order) {
+      not improves_on(self, cue, soonest)
+    }
+  }
+
+  proof unbuffered_is_uncovered(self)
+  played = @order.played_by(entry, @now)
+  next_due = @order.due(entry, played)
+  missing = cue_for(@order, entry, played + @first_gap(next_due, entry.track.id) - next_due)
+  if missing.block.index >= entry.track.blocks or outlook.want(missing) == no_time { return }
+  if soonest is some(other) and not outlook.is_wanted_sooner(missing, other) { return }
+  soonest = missing
+}
+
+// Returns the first time, from `start` on, for which no buffer has a block. That's a block of
+// `track` if one is given, even if it's cut off, and otherwise a block that will play. There are
+// too few buffers to cover more than `max_buffers` times in a row, so the cost doesn't depend on
+// the order.
+fn Plan.first_gap(self, start: Size, track: Int?) -> Size {
+  claim result >= start and not is_covered(@buffers, result, track)
+  claim every time in start..result { is_covered(@buffers, time, track) }
+
+  var is_taken = [false; max_buffers]
+  for at, buffer in @buffers {
+    invariant every offset in 0..max_buffers {
+      is_taken[offset] == is_covered(@buffers[..at], start + offset, track)
+    }
+
+    :assigned(cue, _) = buffer else continue
+    counts = if track is some(id) { cue.block.track == id } else { cue.due < cue.track_end }
+    if counts and start <= cue.due < start + max_buffers { is_taken[cue.due - start] = true }
+  }
+
+  proof covers_at_most_its_size(@buffers, start, track)
+  start + (is_taken.find(false) else max_buffers)
+}
+
+// Returns an empty buffer, or else the one whose block is needed last, if that's after `wanted`.
+fn Plan.buffer_for(self, wanted: Cue, outlook: Outlook) -> Size? {
+  proved require is_outlook_of(self, outlook) and is_in_order(wanted, @order)
+  claim match result {
+    some(position) =>
+      position < @buffers.size and can_spare(self, @buffers[position], time_wanted(self, wanted))
+    none => every buffer in @buffers { not can_spare(self, buffer, time_wanted(self, wanted)) }
+  }
+
+  claim if result is some(position) and @buffers[position] is :assigned(lost, _) {
+    is_needed_last(self, @buffers, lost)
+  }
+
+  var chosen: Size? = none, latest = wanted
+  for position, buffer in @buffers {
+    invariant is_in_order(latest, @order)
+    invariant is_needed_last(self, @buffers[..position], latest)
+
+    invariant match chosen {
+      some(at) => at < position
+        and @buffers[at] is :assigned(cue, _)
+        and cue == latest
+        and not is_lent(@buffers[at])
+      none => latest == wanted
+    }
+
+    match buffer {
+      :empty => return position
+      :assigned(_, :loading(_)) | :overdue(_, _) | :canceled(_) => {}
+      :assigned(cue, _) => if outlook.is_sooner(latest, cue) { (chosen, latest) = (position, cue) }
+    }
+  }
+
+  if outlook.need(latest) > outlook.want(wanted) { chosen } else { none }
+}
