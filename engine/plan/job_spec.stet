@@ -23,11 +23,14 @@ spec fn is_of_held_song(plan: Plan, cue: Cue) -> Bool {
     and plan.now < min(plan.order.hold.end, cue.track_end)
 }
 
-// Whether a block is in the opening of the next track, or of one that's on standby and hasn't
-// begun.
 spec fn is_in_opening(plan: Plan, cue: Cue) -> Bool {
   cue.block.index < plan.openings.blocks
-    and ((cue.is_on_standby and cue.track_start >= plan.now) or is_next(plan, cue.block.track))
+    and (is_standing_by(plan, cue) or is_next(plan, cue.block.track))
+}
+
+// Whether this block's track is on standby, and hasn't begun.
+spec fn is_standing_by(plan: Plan, cue: Cue) -> Bool {
+  cue.is_on_standby and cue.track_start >= plan.now
 }
 
 // Whether this is the first ordinary track that begins later than now.
@@ -119,6 +122,22 @@ spec fn wins_tie(a: Cue, b: Cue) -> Bool {
 
 spec fn improves_on(plan: Plan, cue: Cue, best: Cue?) -> Bool {
   if best is some(other) { goes_before(plan, cue, other) } else { true }
+}
+
+// Whether a search still has the block that it had, or a better one that has no buffer.
+spec fn is_same_or_sooner(plan: Plan, found: Cue?, before: Cue?) -> Bool {
+  found == before
+    or (found is some(cue) and is_unbuffered(plan, cue) and improves_on(plan, cue, before))
+}
+
+// Whether this is the first block that will play and has no buffer, or is none and there isn't one.
+spec fn is_first_unbuffered(plan: Plan, found: Cue?) -> Bool {
+  (if found is some(first) { is_unbuffered(plan, first) and not is_cut_off(first) } else { true })
+    and every cue: Cue {
+      if is_unbuffered(plan, cue) and not is_cut_off(cue) {
+        found is some(first) and first.due <= cue.due
+      }
+    }
 }
 
 // Whether no missing block is needed sooner than this one, and any that's needed with it and plays

@@ -49,69 +49,30 @@ fn Plan.soonest_unbuffered(self, outlook: Outlook) -> Cue? {
     none => every cue: Cue { not is_unbuffered(self, cue) }
   }
 
-  if not outlook.may_guess { return @first_unbuffered() }
-  var soonest = @soonest_with_openings(outlook)
-  if outlook.held_song is some(song) { @consider_track(song, outlook, edit soonest) }
-  soonest
-}
-
-// The same, except that a block of the held song may be needed sooner still.
-fn Plan.soonest_with_openings(self, outlook: Outlook) -> Cue? {
-  proved require is_outlook_of(self, outlook) and outlook.may_guess
-  claim if result is some(cue) { is_unbuffered(self, cue) }
-  claim every cue: Cue {
-    if is_unbuffered(self, cue) and improves_on(self, cue, result) { is_of_held_song(self, cue) }
-  }
-
   var soonest = @first_unbuffered()
-
-  // With no openings, nothing would end the loop below early.
-  if @openings.blocks == 0 { return soonest }
-  var after = @now - 1
-  while @order.standby_after(after) is some(standby) {
-    invariant after >= @now - 1
-    invariant if soonest is some(cue) {
-      is_unbuffered(self, cue) and not (is_cut_off(cue) and is_of_held_song(self, cue))
-    }
-
-    invariant every cue: Cue {
+  if not outlook.may_guess { return soonest }
+  if @openings.blocks > 0 {
+    @consider_standby_tracks(outlook, edit soonest)
+    prove every cue: Cue {
       if is_unbuffered(self, cue) and improves_on(self, cue, soonest) {
-        is_protected(self, cue)
-          and (is_next(self, cue.block.track)
-            or is_of_held_song(self, cue)
-            or (cue.track_start > after
-              and if soonest is some(best) {
-                is_cut_off(best) or best.due < place_of(cue)
-              } else {
-                true
-              }))
+        is_next(self, cue.block.track) or is_of_held_song(self, cue)
       }
     }
 
-    // No later opening can be needed sooner. This ends the loop after at most one pass per buffer.
-    if soonest is some(cue) and outlook.need(cue) <= @now + @openings.lead { break }
-    @consider_track(standby, outlook, edit soonest)
-    after = standby.start
+    if @order.next_after(@now) is some(next) { @consider_track(next, outlook, edit soonest) }
   }
 
   prove every cue: Cue {
-    if is_unbuffered(self, cue) and improves_on(self, cue, soonest) {
-      is_next(self, cue.block.track) or is_of_held_song(self, cue)
-    }
+    if is_unbuffered(self, cue) and improves_on(self, cue, soonest) { is_of_held_song(self, cue) }
   }
 
-  if @order.next_after(@now) is some(next) { @consider_track(next, outlook, edit soonest) }
+  if outlook.held_song is some(song) { @consider_track(song, outlook, edit soonest) }
   soonest
 }
 
 // Of the blocks that have no buffer, returns the first that will play.
 fn Plan.first_unbuffered(self) -> Cue? {
-  claim if result is some(first) { is_unbuffered(self, first) and not is_cut_off(first) }
-  claim every cue: Cue {
-    if is_unbuffered(self, cue) and not is_cut_off(cue) {
-      result is some(first) and first.due <= cue.due
-    }
-  }
+  claim is_first_unbuffered(self, result)
 
   proof unbuffered_is_uncovered(self)
   var gap = @first_gap(@now, none)
@@ -134,16 +95,43 @@ fn Plan.first_unbuffered(self) -> Cue? {
   none
 }
 
+// Considers the tracks that are on standby and haven't begun. There may be very many, so this takes
+// them in order, and stops once no later opening could be needed sooner. That's after at most one
+// pass per buffer.
+fn Plan.consider_standby_tracks(self, outlook: Outlook, edit soonest: Cue?) {
+  proved require is_outlook_of(self, outlook) and outlook.may_guess and @openings.blocks > 0
+  proved require is_first_unbuffered(self, soonest)
+  claim is_same_or_sooner(self, soonest, old soonest)
+  claim every cue: Cue {
+    if is_unbuffered(self, cue) and is_standing_by(self, cue) {
+      not improves_on(self, cue, soonest)
+    }
+  }
+
+  spec first = soonest
+  var after = @now - 1
+  while @order.standby_after(after) is some(standby) {
+    invariant after >= @now - 1 and is_same_or_sooner(self, soonest, first)
+    invariant soonest == first or (soonest is some(best) and @now <= best.track_start <= after)
+    invariant every cue: Cue {
+      if is_unbuffered(self, cue) and is_standing_by(self, cue) and cue.track_start <= after {
+        not improves_on(self, cue, soonest)
+      }
+    }
+
+    if soonest is some(cue) and outlook.need(cue) <= @now + @openings.lead { break }
+    @consider_track(standby, outlook, edit soonest)
+    after = standby.start
+  }
+}
+
 // Considers the first block with no buffer, of a track that hasn't begun or of the held song.
 fn Plan.consider_track(self, entry: Entry, outlook: Outlook, edit soonest: Cue?) {
   proved require @order.entries().has(entry) and (entry.start >= @now or outlook.held_song == entry)
   proved require is_outlook_of(self, outlook) and outlook.may_guess
   proved require if soonest is some(cue) { is_unbuffered(self, cue) }
-  claim soonest == old soonest
-    or (soonest is some(cue)
-      and is_of_entry(cue, entry, @order)
-      and is_unbuffered(self, cue)
-      and improves_on(self, cue, old soonest))
+  claim is_same_or_sooner(self, soonest, old soonest)
+  claim soonest == old soonest or (soonest is some(cue) and is_of_entry(cue, entry, @order))
   claim every cue: Cue {
     if is_unbuffered(self, cue) and is_of_entry(cue, entry, @order) {
       not improves_on(self, cue, soonest)
