@@ -65,13 +65,17 @@ spec fn time_wanted(plan: Plan, cue: Cue) -> Int {
   if can_guess(plan) { time_needed(plan, cue) } else { place_of(cue) }
 }
 
-// Whether some buffer has this track's block for this time, or with no track, the one that plays
-// then.
-spec fn is_covered(buffers: [Buffer], time: Int, track: Int?) -> Bool {
+// Whether some buffer has the block that plays at this time.
+spec fn is_time_buffered(buffers: [Buffer], time: Int) -> Bool {
   any buffer in buffers {
-    buffer is :assigned(cue, _)
-      and cue.due == time
-      and if track is some(id) { cue.block.track == id } else { not is_cut_off(cue) }
+    buffer is :assigned(cue, _) and cue.due == time and not is_cut_off(cue)
+  }
+}
+
+// Whether some buffer has this block of this track, whether or not it's cut off.
+spec fn is_index_buffered(buffers: [Buffer], track: Int, index: Int) -> Bool {
+  any buffer in buffers {
+    buffer is :assigned(cue, _) and cue.block.track == track and cue.block.index == index
   }
 }
 
@@ -80,11 +84,7 @@ spec fn is_unbuffered(plan: Plan, cue: Cue) -> Bool {
   not has_passed(cue, plan.now)
     and time_wanted(plan, cue) < no_time
     and is_in_order(cue, plan.order)
-    and not has_buffer(plan, cue)
-}
-
-spec fn has_buffer(plan: Plan, cue: Cue) -> Bool {
-  any buffer in plan.buffers { has_block(buffer, cue.block) }
+    and not is_index_buffered(plan.buffers, cue.block.track, cue.block.index)
 }
 
 spec fn wait_has_ended(plan: Plan, cue: Cue, failure: Failure) -> Bool {

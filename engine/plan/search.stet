@@ -74,11 +74,11 @@ fn Plan.soonest_unbuffered(self, outlook: Outlook) -> Cue? {
 fn Plan.first_unbuffered(self) -> Cue? {
   claim is_first_unbuffered(self, result)
 
-  proof unbuffered_is_uncovered(self)
-  var gap = @first_gap(@now, none)
+  proof times_name_blocks(self)
+  var gap = @first_unbuffered_time(@now)
   while @order.first_unfinished(gap) is some(entry) {
     // Every block that plays before the gap has a buffer.
-    invariant gap >= @now and not is_covered(@buffers, gap, none)
+    invariant gap >= @now and not is_time_buffered(@buffers, gap)
     invariant every cue: Cue {
       if is_unbuffered(self, cue) and not is_cut_off(cue) { cue.due >= gap }
     }
@@ -89,7 +89,7 @@ fn Plan.first_unbuffered(self) -> Cue? {
 
     // That's dead air. The loop only goes past the hold, or a track that has a buffer, which bounds
     // its passes.
-    gap = @first_gap(begins, none)
+    gap = @first_unbuffered_time(begins)
   }
 
   none
@@ -138,35 +138,52 @@ fn Plan.consider_track(self, entry: Entry, outlook: Outlook, edit soonest: Cue?)
     }
   }
 
-  proof unbuffered_is_uncovered(self)
-  played = @order.played_by(entry, @now)
-  next_due = @order.due(entry, played)
-  missing = cue_for(@order, entry, played + @first_gap(next_due, entry.track.id) - next_due)
-  if missing.block.index >= entry.track.blocks or outlook.want(missing) == no_time { return }
+  index = @first_unbuffered_index(entry.track.id, @order.played_by(entry, @now))
+  missing = cue_for(@order, entry, index)
+  if index >= entry.track.blocks or outlook.want(missing) == no_time { return }
   if soonest is some(other) and not outlook.is_wanted_sooner(missing, other) { return }
   soonest = missing
 }
 
-// Returns the first time, from `start` on, for which no buffer has a block. That's a block of
-// `track` if one is given, even if it's cut off, and otherwise a block that will play. There are
-// too few buffers to cover more than `max_buffers` times in a row, so the cost doesn't depend on
+// Returns the first time, from `start` on, at which no buffer's block plays.
+fn Plan.first_unbuffered_time(self, start: Size) -> Size {
+  claim result >= start and not is_time_buffered(@buffers, result)
+  claim every time in start..result { is_time_buffered(@buffers, time) }
+
+  @first_gap(start, cue => cue.place())
+}
+
+// Returns the index of this track's first block, from `start` on, that has no buffer. That block
+// may be cut off, or beyond the track's end.
+fn Plan.first_unbuffered_index(self, track: Int, start: Size) -> Size {
+  claim result >= start and not is_index_buffered(@buffers, track, result)
+  claim every index in start..result { is_index_buffered(@buffers, track, index) }
+
+  @first_gap(start, cue => if cue.block.track == track { cue.block.index } else { -1 })
+}
+
+// Returns the first number, from `start` on, that `number_of` gives to no buffer's block. There are
+// too few buffers to have more than `max_buffers` numbers in a row, so the cost doesn't depend on
 // the order.
-fn Plan.first_gap(self, start: Size, track: Int?) -> Size {
-  claim result >= start and not is_covered(@buffers, result, track)
-  claim every time in start..result { is_covered(@buffers, time, track) }
+fn Plan.first_gap(self, start: Size, number_of: pure fn(Cue) -> Int) -> Size {
+  spec numbers =
+    @buffers.map(buffer => if buffer is :assigned(cue, _) { number_of(cue) } else { -1 })
+
+  claim result >= start and not numbers.has(result)
+  claim every number in start..result { numbers.has(number) }
 
   var is_taken = [false; max_buffers]
   for at, buffer in @buffers {
     invariant every offset in 0..max_buffers {
-      is_taken[offset] == is_covered(@buffers[..at], start + offset, track)
+      is_taken[offset] == numbers[..at].has(start + offset)
     }
 
     :assigned(cue, _) = buffer else continue
-    counts = if track is some(id) { cue.block.track == id } else { cue.due < cue.track_end }
-    if counts and start <= cue.due < start + max_buffers { is_taken[cue.due - start] = true }
+    number = number_of(cue)
+    if start <= number < start + max_buffers { is_taken[number - start] = true }
   }
 
-  proof covers_at_most_its_size(@buffers, start, track)
+  proof has_a_gap(numbers, start)
   start + (is_taken.find(false) else max_buffers)
 }
 
