@@ -5,10 +5,11 @@
 // - buffer: the states of one buffer.
 // - need: how soon each block is needed.
 // - search: finds the block to read next, and a buffer for it.
-// - jobs: a loader's two steps, and what's promised of them.
-// - buffer_spec and job_spec: the definitions that the claims use.
+// - jobs: a loader's two steps.
+// - job_rules: what's promised of a job, and what follows from that.
+// - buffer_spec and job_spec: the definitions that the claims share.
 
-part plan/buffer, plan/need, plan/search, plan/jobs
+part plan/buffer, plan/need, plan/search, plan/jobs, plan/job_rules
 part plan/buffer_spec, plan/job_spec, proofs/plan
 
 import ./order {

@@ -140,16 +140,6 @@ spec fn is_first_unbuffered(plan: Plan, found: Cue?) -> Bool {
     }
 }
 
-// Whether no missing block is needed sooner than this one, and any that's needed with it and plays
-// first has no buffer to go into.
-spec fn is_soonest_missing(plan: Plan, cue: Cue) -> Bool {
-  is_missing(plan, cue) and every other: Cue {
-    if is_missing(plan, other) and goes_before(plan, other, cue) {
-      time_wanted(plan, other) == time_wanted(plan, cue) and not has_room(plan, other)
-    }
-  }
-}
-
 spec fn is_soonest_unbuffered(plan: Plan, cue: Cue) -> Bool {
   is_unbuffered(plan, cue) and every other: Cue {
     not (is_unbuffered(plan, other) and goes_before(plan, other, cue))

@@ -13,125 +13,18 @@ pub data Job { block: Block, buffer: Size }
 // Gives a free loader the missing block that's needed soonest. Returns none if nothing is missing,
 // or if no buffer can be spared for it.
 pub fn Plan.take_job(edit self) -> Job? {
-  claim if result is none { identical(self, old self) }
   claim keeps_the_show(old self, self)
-  claim @buffers.size == old @buffers.size
-  claim every position, before in old @buffers {
-    after = @buffers[position]
-    if result is some(job) and job.buffer == position {
-      not is_lent(before) and after is :assigned(cue, :loading(_)) and cue.block == job.block
-    } else {
-      after == before
-    }
+
+  // job_rules.stet defines these promises, and proves what follows from them.
+  claim match result {
+    some(job) => starts_only(old @buffers, @buffers, job)
+    none => identical(self, old self) and has_no_job(self)
   }
 
-  // The block was missing, and no missing block is needed sooner.
-  claim if result is some(job) and @buffers[job.buffer] is :assigned(gained, _) {
-    is_soonest_missing(old self, gained)
-  }
-
-  // A failed block is read into the buffer that it kept, and never before its wait is over.
-  claim every position, before in old @buffers {
-    if result is some(job)
-        and before is :assigned(cue, :unreadable(failure))
-        and cue.block == job.block {
-      position == job.buffer and wait_has_ended(old self, cue, failure)
-    }
-  }
-
-  // The wait is 8 blocks, and doubles up to 1,024 for as long as the block keeps its buffer.
-  claim if result is some(job) and @buffers[job.buffer] is :assigned(_, :loading(read)) {
-    if (old @buffers)[job.buffer] is :assigned(cue, :unreadable(failure))
-        and cue.block == job.block {
-      read.wait_if_failed == min(2 * failure.read.wait_if_failed, 1024)
-    } else {
-      read.wait_if_failed == 8
-    }
-  }
-
-  // It's close just if the block is due in fewer than `lead` blocks.
-  claim if result is some(job) and @buffers[job.buffer] is :assigned(gained, :loading(read)) {
-    read.began_close == (place_of(gained) - @now < @openings.lead)
-  }
-
-  // The read is a guess just if the block counted as needed before its place in the order.
-  claim if result is some(job) and @buffers[job.buffer] is :assigned(gained, :loading(read)) {
-    read.is_guess == (time_wanted(old self, gained) < place_of(gained))
-  }
-
-  // A cut-off block is read only if it's protected, and only as a guess.
-  claim if result is some(job) and @buffers[job.buffer] is :assigned(gained, :loading(read)) {
-    not is_cut_off(gained) or (is_protected(old self, gained) and read.is_guess)
-  }
-
-  // A loader is turned away only if no buffer can be spared for any missing block.
-  claim if result is none {
-    every cue: Cue {
-      if is_missing(self, cue) {
-        every buffer in @buffers { not can_spare(self, buffer, time_wanted(self, cue)) }
-      }
-    }
-  }
-
-  // A failed block that has waited needs no spare buffer, so it's left only if reading it ahead of
-  // its place in the order would be a guess too many.
-  claim if result is none {
-    every cue: Cue {
-      if has_waited(self, cue) {
-        not can_guess(self) and any other: Cue {
-          is_unbuffered(self, other) and time_needed(self, cue) <= place_of(other) < cue.due
-        }
-      }
-    }
-  }
-
-  // Any other block gets an empty buffer if there is one, or else the one that's needed last.
-  claim if result is some(job)
-      and (old @buffers)[job.buffer] is :assigned(lost, _)
-      and lost.block != job.block {
-    is_needed_last(old self, old @buffers, lost)
-  }
-
-  // A block is given up only for one that's needed earlier. It keeps its protection even when the
-  // missing blocks have none.
-  claim if result is some(job)
-      and (old @buffers)[job.buffer] is :assigned(lost, _)
-      and lost.block != job.block
-      and @buffers[job.buffer] is :assigned(gained, _) {
-    time_needed(old self, gained) <= time_wanted(old self, gained) < time_needed(old self, lost)
-  }
-
-  // No guess about an early start costs the listeners a block that's about to play.
-  claim if result is some(job)
-      and (old @buffers)[job.buffer] is :assigned(lost, _)
-      and lost.block != job.block
-      and @buffers[job.buffer] is :assigned(gained, _) {
-    place_of(lost) > old @now + old @openings.lead or place_of(gained) < lost.due
-  }
-
-  // Nor does a guess go ahead of such a block. Only one that's just past the lead can be passed, by
-  // a retry, and only if there's no buffer for it.
-  claim if result is some(job) and @buffers[job.buffer] is :assigned(gained, _) {
-    every cue: Cue {
-      if is_missing(old self, cue) and place_of(cue) <= @now + @openings.lead {
-        place_of(gained) <= cue.due
-          or (cue.due == @now + @openings.lead
-            and has_waited(old self, gained)
-            and not has_room(old self, cue))
-      }
-    }
-  }
-
-  // Nor do guesses keep the buffers from the very next block, or from any other within the lead.
-  claim if result is none {
-    every cue: Cue {
-      if is_missing(self, cue)
-          and (place_of(cue) == @now or place_of(cue) < @now + @openings.lead) {
-        every buffer in @buffers {
-          is_lent(buffer) or (buffer is :assigned(other, _) and place_of(other) < cue.due)
-        }
-      }
-    }
+  claim if result is some(job) and @buffers[job.buffer] is :assigned(cue, :loading(read)) {
+    is_right_block(old self, cue)
+      and is_right_buffer(old self, cue, job.buffer)
+      and is_right_read(old self, cue, (old @buffers)[job.buffer], read)
   }
 
   outlook = @outlook()
