@@ -186,7 +186,7 @@ fn load(settings: Settings) {
   while tasks.yield_now() {
     seen = handover.version()
     {
-      match desk.change((edit agenda) => agenda.take_job()) {
+      match desk.step_in_line((edit agenda) => agenda.take_job()) {
         some(job) => do_job(job, edit samples, settings.recheck)
         none => wait_for_new_version(seen, settings.recheck)
       }
@@ -205,7 +205,7 @@ fn do_job(job: Job, edit samples: [i16], recheck: Duration) fails desk.Canceled 
 
   if tasks.is_canceled() { fail desk.Canceled {} }
   if answer is :done { Buffers.fill(job.buffer, job.block, samples) }
-  _ = desk.change((edit agenda) => some(agenda.finish_job(job.buffer, answer is :done)))
+  _ = desk.step_in_line((edit agenda) => some(agenda.finish_job(job.buffer, answer is :done)))
 }
 
 fn wait_for_track_to_leave(job: Job, recheck: Duration) {

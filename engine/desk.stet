@@ -1,5 +1,9 @@
-// Keeps the one true plan, which the loaders and the presenter change in turns. The player never
-// comes here, so nothing in this file can delay it.
+// Keeps the show's one true agenda, which is its plan and any edit that's booked for a later block.
+// The player never comes here, so nothing in this file can delay it.
+//
+// The other threads take turns to change the agenda, each by one *step* between two of the player's
+// blocks. A loader waits in line for its step, and an edit takes one only if the turn is free.
+// `make_or_book` says what becomes of an edit that was slow to work out.
 
 import semaphore { Semaphore }
 import tasks
@@ -11,7 +15,7 @@ import ./plan { Plan }
 // How long to leave the player to finish a block, or a loader its turn, before trying again.
 const short_sleep = 50us
 
-// An edit that's waiting for a time to come gives up if the player stands still for this long.
+// A booked edit is taken back if the player stands still for this long.
 const longest_standstill = 100ms
 
 // Woken when the show has warmed up, and when it's over.
@@ -26,35 +30,24 @@ pub Canceled is Shown {
 
 pub type Phase = warming_up | running | over
 
-type Show {
-  agenda: Agenda,
-  publisher: Publisher,
+// The desk has a semaphore for each of these, which one task can have at a time. A task that needs
+// two takes the turn last.
+type Permit =
+  // Whoever has this may take a step, and so write the spare sheet. The desk's own lock can't do
+  // that job, since a locked method can't take the sheet's lock.
+  | turn
 
-  // Whoever has this may write the spare sheet. The desk's own lock can't do that job, since a
-  // locked method can't take the sheet's lock.
-  turn: Semaphore,
+  // The loaders queue for this and not for the turn itself, so that the turn comes free between any
+  // two of them, and an edit can take it.
+  | loading
 
-  // The loaders queue here and not for the turn itself, so that it comes free between any two of
-  // them, and an edit can take it.
-  line: Semaphore,
-
-  // The presenter's tasks queue here, one try at a time. So no edit is made until the task that
+  // The presenter's tasks queue for this, one try at a time. So no edit is made until the task that
   // booked the one before has heard of it, and they're reported in the order that they're made.
-  editor: Semaphore,
-  phase: Phase,
-}
+  | editing
 
-locked port Desk = DeskState {
-  open,
-  close,
-  phase,
-  publisher,
-  current_agenda,
-  commit,
-  handle_turn,
-  handle_line,
-  handle_editor,
-}
+type Show { agenda: Agenda, publisher: Publisher, semaphores: [Semaphore; 3], phase: Phase }
+
+locked port Desk = DeskState { open, close, phase, publisher, current_agenda, commit, handle }
 
 default Desk = DeskState {}
 
@@ -73,16 +66,8 @@ fn DeskState.phase(self) -> Phase { @current().phase }
 
 fn DeskState.publisher(self) -> Publisher { @current().publisher }
 
-fn DeskState.handle_turn(edit self, request: semaphore.Request) -> semaphore.Response {
-  @current().turn.handle(request)
-}
-
-fn DeskState.handle_line(edit self, request: semaphore.Request) -> semaphore.Response {
-  @current().line.handle(request)
-}
-
-fn DeskState.handle_editor(edit self, request: semaphore.Request) -> semaphore.Response {
-  @current().editor.handle(request)
+fn DeskState.handle(edit self, permit: Permit, request: semaphore.Request) -> semaphore.Response {
+  @current().semaphores[Int(permit)].handle(request)
 }
 
 fn DeskState.current_agenda(self) -> Agenda {
@@ -107,14 +92,7 @@ fn DeskState.commit(edit self, take agenda: Agenda) -> Bool {
 pub fn open(take plan: Plan, block_size: Size) {
   publisher = Publisher.open(block_size, plan.sheet())
   phase: Phase = if plan.is_settled() { :running } else { :warming_up }
-  Desk.open(Show {
-    agenda: Agenda.new(plan),
-    publisher,
-    turn: Semaphore.new(1),
-    line: Semaphore.new(1),
-    editor: Semaphore.new(1),
-    phase,
-  })
+  Desk.open(Show { agenda: Agenda.new(plan), publisher, semaphores: [Semaphore.new(1); 3], phase })
 }
 
 pub fn close() { Desk.close() }
@@ -127,37 +105,17 @@ pub fn new_receiver() -> Receiver { handover.new_receiver(Desk.publisher()) }
 // Returns a copy of the plan, brought up to the player's time.
 pub fn current_plan() -> Plan { Desk.current_agenda().plan }
 
-// Changes the plan for a loader, as one step between two of the player's blocks. `step` edits a
-// draft, and is called again on a new one if the player got there first. If it returns none or
-// fails, nothing changes.
-pub fn change<R: Owned, E>(step: fn(edit Agenda) -> R? fails E) -> R? fails E | Canceled {
-  loop {
-    outcome = semaphore.with_permit_from(
-      request => Desk.handle_line(request),
-      () => try_in_turn(forever, step),
-    ) catch tasks.CancelReason(_) {
-      fail Canceled {}
-    }
-
-    if take outcome is :done(result) { return result }
-    if Timer.sleep(short_sleep) is not :woke { fail Canceled {} }
-  }
-}
-
 // Edits the running order as one step between two of the player's blocks, and returns the time of
 // the second.
 //
-// The loaders must never wait long for this, however often it's retried. So the edit is worked out
-// before the turn is taken. And it only takes a turn that's free, since one that it had queued for
-// could come while another task was keeping this thread busy.
+// The loaders must never wait long for this, however many tries it takes. So the edit is worked out
+// before the turn is taken.
 pub fn edit_order(change: Edit) -> Size fails Refusal | Canceled {
   while tasks.yield_now() {
-    made_at = semaphore.with_permit_from(
-      request => Desk.handle_editor(request),
-      () => {
-        revision = current_plan().revise(change)
-        try_apply(revision) else try_ahead(revision)
-      },
+    made_at = with_permit(
+      :editing,
+      forever,
+      () => make_or_book(current_plan().revise(change)),
     ) catch tasks.CancelReason(_) {
       break
     }
@@ -169,20 +127,32 @@ pub fn edit_order(change: Edit) -> Size fails Refusal | Canceled {
   fail Canceled {}
 }
 
-// A start or a hold that comes late may push a track past a fixed time, and then has to be laid out
-// again. Among short tracks, or for a hold that lasts beyond that time, that would happen on every
-// try. So this lays it out for a time that's still to come, allowing twice as long as the last try
-// took, and books it. The player may be well past that time when this thread next runs.
-fn try_ahead(late: Revision) -> Size? {
+// Decides what becomes of an edit that has been worked out, since the player may have moved on
+// meanwhile. Returns the time at which it took effect, or none if it has to be worked out again.
+fn make_or_book(revision: Revision) -> Size? {
+  // It's made now, however late that is, if it can be brought up to this time.
+  if submit(revision) is some(time) { return time }
+
+  // It's worked out again if it missed its step or is out of date, as when a track has begun or
+  // ended. The next try is likely to do better.
   plan = current_plan()
-  if not late.is_crowded_out(plan.now) { return none }
-  ahead = plan.now + 2 * (plan.now - late.now)
-  revision = Revision.new(plan.order, ahead, late.change) catch _ { return none }
-  time = try try_apply(revision)
-  if wait_for_player(time) or not withdraw(revision) { time } else { none }
+  if not revision.is_crowded_out(plan.now) { return none }
+
+  // It's booked if its lateness has pushed a track or a hold past a fixed time, since that could
+  // happen on every try. It's laid out for a block that's still to come, allowing twice as long as
+  // this try took.
+  ahead = plan.now + 2 * (plan.now - revision.now)
+  booking = Revision.new(plan.order, ahead, revision.change) catch _ { return none }
+  time = try submit(booking)
+  if wait_for_player(time) or not withdraw(booking) { time } else { none }
 }
 
-// Returns false if the player stops before this time, or the task is canceled.
+// Gives an edit to the agenda, and returns the time at which it takes effect. Returns none if the
+// step is missed, or the agenda doesn't accept it.
+fn submit(revision: Revision) -> Size? { step_if_free((edit agenda) => agenda.accept(revision)) }
+
+// Returns false if the player stops before this time, or the task is canceled. The player may be
+// well past it when this thread next runs.
 fn wait_for_player(time: Size) -> Bool {
   var last = 0, standstill = 0s
   loop {
@@ -194,14 +164,11 @@ fn wait_for_player(time: Size) -> Bool {
   }
 }
 
-// Returns none if the turn isn't free, or the revision isn't accepted.
-fn try_apply(revision: Revision) -> Size? { try_at_once((edit agenda) => agenda.accept(revision)) }
-
 // Takes back a booked edit, even if the task has been canceled. Returns false if the edit stands.
-fn withdraw(revision: Revision) -> Bool {
+fn withdraw(booking: Revision) -> Bool {
   as_cleanup(
     () => loop {
-      if try_at_once((edit agenda) => some(agenda.withdraw(revision))) is some(was_in_time) {
+      if step_if_free((edit agenda) => some(agenda.withdraw(booking))) is some(was_in_time) {
         return was_in_time
       }
 
@@ -210,22 +177,46 @@ fn withdraw(revision: Revision) -> Bool {
   )
 }
 
-// Returns none, and changes nothing, if the turn isn't free or the player gets there first.
-fn try_at_once<R: Owned>(step: fn(edit Agenda) -> R?) -> R? {
-  outcome = try_in_turn(0s, step) catch tasks.CancelReason(_) { return none }
-  if take outcome is :done(result) { result } else { none }
+// Takes an edit's step. It doesn't queue for the turn, which could then come while another task was
+// keeping this thread busy. So it misses the step, and returns none, if the turn isn't free or the
+// player gets there first.
+fn step_if_free<R: Owned>(step: fn(edit Agenda) -> R?) -> R? {
+  ending = with_permit(:turn, 0s, () => take_step(step)) catch tasks.CancelReason(_) { return none }
+
+  if take ending is :done(result) { result } else { none }
 }
 
-type Outcome<R: Owned> = done(R?) | overtaken
+// Takes a loader's step once its turn comes, and takes it again if the player got there first.
+pub fn step_in_line<R: Owned, E>(step: fn(edit Agenda) -> R? fails E) -> R? fails E | Canceled {
+  loop {
+    ending = with_permit(
+      :loading,
+      forever,
+      () => with_permit(:turn, forever, () => take_step(step)),
+    ) catch tasks.CancelReason(_) {
+      fail Canceled {}
+    }
 
-fn try_in_turn<R: Owned, E>(patience: Duration, step: fn(edit Agenda) -> R? fails E) -> Outcome<R>
-    fails E | tasks.CancelReason {
-  semaphore.with_permit_from(request => Desk.handle_turn(request), patience, () => try_change(step))
+    if take ending is :done(result) { return result }
+    if Timer.sleep(short_sleep) is not :woke { fail Canceled {} }
+  }
 }
 
-fn try_change<R: Owned, E>(step: fn(edit Agenda) -> R? fails E) -> Outcome<R> fails E {
-  var draft = Desk.current_agenda()
-  result = step(edit draft) else return :done(none)
-  Desk.publisher().prepare(draft.plan.sheet(), draft.sequel())
-  if Desk.commit(draft) { :done(result) } else { :overtaken }
+type StepResult<R: Owned> = done(R?) | overtaken
+
+// Has `step` edit a copy of the agenda, and publishes that. If it returns none or fails, nothing
+// changes. Only call this in a turn.
+fn take_step<R: Owned, E>(step: fn(edit Agenda) -> R? fails E) -> StepResult<R> fails E {
+  var agenda = Desk.current_agenda()
+  result = step(edit agenda) else return :done(none)
+  Desk.publisher().prepare(agenda.plan.sheet(), agenda.sequel())
+  if Desk.commit(agenda) { :done(result) } else { :overtaken }
+}
+
+fn with_permit<R: Owned, E>(
+  permit: Permit,
+  patience: Duration,
+  f: fn() -> R fails E | tasks.CancelReason,
+) -> R fails E | tasks.CancelReason {
+  semaphore.with_permit_from(request => Desk.handle(permit, request), patience, f)
 }

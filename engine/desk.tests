@@ -12,16 +12,18 @@ fn open_show(buffers: Int) {
 
 test "loaders that ask at the same time get different blocks and buffers" {
   open_show(4)
-  jobs =
-    simulate(only: [], () => cores.map([1, 2, 3], _ => change((edit agenda) => agenda.take_job())))
+  jobs = simulate(
+    only: [],
+    () => cores.map([1, 2, 3], _ => step_in_line((edit agenda) => agenda.take_job())),
+  )
   expect jobs.filter_map(job => job?.block.index).sorted() == [0, 1, 2]
   expect jobs.filter_map(job => job?.buffer).sorted() == [0, 1, 2]
 }
 
-test "a change that the player overtakes is worked out again" {
+test "a step that the player overtakes is taken again" {
   open_show(4)
   var player = new_receiver(), out = [i16(0)]
-  job = change((edit agenda) => {
+  job = step_in_line((edit agenda) => {
     if player.now < 2 { _ = player.next(edit out) }
     agenda.take_job()
   })
@@ -30,21 +32,21 @@ test "a change that the player overtakes is worked out again" {
   expect current_plan().buffers.count(buffer => buffer is not :empty) == 1
 }
 
-test "a change that fails leaves the plan as it was, and gives up its turn" {
+test "a step that fails leaves the plan as it was, and gives up its turn" {
   open_show(1)
-  expect change((edit agenda) => {
+  expect step_in_line((edit agenda) => {
     _ = agenda.take_job()
     some(agenda.plan.revise(:remove(9)).now)
   }) fails :unknown_track(9)
 
-  expect change((edit agenda) => agenda.take_job())?.block.index == 0
+  expect step_in_line((edit agenda) => agenda.take_job())?.block.index == 0
 }
 
 test "the show has warmed up once the buffers are full" {
   open_show(1)
-  _ = change((edit agenda) => agenda.take_job())
+  _ = step_in_line((edit agenda) => agenda.take_job())
   expect phase() == :warming_up
-  _ = change((edit agenda) => {
+  _ = step_in_line((edit agenda) => {
     agenda.finish_job(0, true)
     some(true)
   })
@@ -56,7 +58,7 @@ test "an edit that finds the turn taken is made once it comes free" {
   sim.set_max_delay(0ms)
   open_show(4)
   (job, time) = tasks.all(
-    () => change((edit agenda) => {
+    () => step_in_line((edit agenda) => {
       _ = Timer.sleep(2ms)
       agenda.take_job()
     }),
@@ -81,7 +83,7 @@ test "edits that are made at the same time are all kept" {
 // Takes one slow turn after another, and returns whether it saw the order grow within 200 of them.
 fn crowd_the_desk() -> Bool {
   for _ in 0..200 {
-    end = change((edit agenda) => {
+    end = step_in_line((edit agenda) => {
       _ = Timer.sleep(200us)
       some(agenda.plan.order.end)
     }) catch _ {
@@ -113,12 +115,13 @@ test "a start that the player overtakes plays its track from the first block" {
   revision = current_plan().revise(:start(2))
   for _ in 0..3 { _ = player.next(edit out) }
 
-  expect try_apply(revision) == 4
-  expect change((edit agenda) => agenda.take_job())?.block == order.Block { track: 2, index: 0 }
+  expect submit(revision) == 4
+  expect step_in_line((edit agenda) => agenda.take_job())?.block
+    == order.Block { track: 2, index: 0 }
   for expected in [Output.silence, :silence, :off_air] { expect player.next(edit out) == expected }
 }
 
-test "a start that's crowded out by a fixed track is made ahead, unless the player stops" {
+test "a start that's crowded out by a fixed track is booked, unless the player stops" {
   sim.set_max_delay(0ms)
   tracks = List.filled_by(40, id => Track { id, blocks: if id == 0 { 99 } else { 1 } })
   open(Plan.new(RunningOrder.new(tracks), 1, 1, Openings {}), 1)
@@ -127,7 +130,7 @@ test "a start that's crowded out by a fixed track is made ahead, unless the play
   _ = player.next(edit out)
   late = current_plan().revise(:start(7))
   for _ in 0..2 { _ = player.next(edit out) }
-  expect try_apply(late) is none
+  expect submit(late) is none
 
   blocks = each(3, 4, 9)
   (_, time) = tasks.all(
@@ -137,7 +140,7 @@ test "a start that's crowded out by a fixed track is made ahead, unless the play
         _ = player.next(edit out)
       }
     },
-    () => try_ahead(late),
+    () => make_or_book(late),
   )
 
   expect time == if blocks < 4 { none } else { some(7) }
@@ -151,15 +154,15 @@ const news = Edit.add(Track { id: 99, blocks: 3 }, :at(60))
 // Fills the buffers, and then plays these blocks with no pause.
 fn Receiver.hear(edit self, blocks: Size) -> List<Output> {
   var out = [i16(0)]
-  while (change((edit agenda) => agenda.take_job()) catch _ { none }) is some(job) {
+  while (step_in_line((edit agenda) => agenda.take_job()) catch _ { none }) is some(job) {
     Buffers.fill(job.buffer, job.block, out)
-    _ = change((edit agenda) => some(agenda.finish_job(job.buffer, true))) catch _ { none }
+    _ = step_in_line((edit agenda) => some(agenda.finish_job(job.buffer, true))) catch _ { none }
   }
 
   List.filled_by(blocks, _ => @next(edit out))
 }
 
-// Plays this many blocks while an edit is worked out, so that it has to be made ahead.
+// Plays this many blocks while an edit is worked out, so that it has to be booked.
 fn overtaken_edit(change: Edit, lateness: Size) -> (Receiver, List<Output>, Revision) {
   sim.set_max_delay(0ms)
   open(Plan.new(RunningOrder.new(jingles), plan.max_buffers, 1, Openings {}), 1)
@@ -168,7 +171,7 @@ fn overtaken_edit(change: Edit, lateness: Size) -> (Receiver, List<Output>, Revi
   first = player.hear(1)
   late = current_plan().revise(change)
   heard = first + player.hear(lateness)
-  expect try_apply(late) is none
+  expect submit(late) is none
   (player, heard, late)
 }
 
@@ -190,7 +193,7 @@ test "a slow edit takes effect at its second try, whatever bursts the player tak
         heard += player.hear(bursts[turn % 3])
       }
     },
-    () => try_ahead(late),
+    () => make_or_book(late),
   )
 
   time = 1 + 3 * lateness
@@ -209,11 +212,11 @@ test "a booked edit whose task is canceled changes nothing, unless it's reported
         _ = Timer.sleep(2ms)
         while player.now < time { _ = player.next(edit out) }
       },
-      () => try_ahead(late),
+      () => make_or_book(late),
     ),
     () => {
       _ = Timer.sleep(1ms)
-      change((edit _) => some(Timer.sleep(2ms)))
+      step_in_line((edit _) => some(Timer.sleep(2ms)))
     },
   )
 
@@ -232,7 +235,7 @@ test "another task's edit waits for one that's booked, and both are made" {
         heard += player.hear(3)
       }
     },
-    () => try_ahead(late),
+    () => make_or_book(late),
     () => {
       _ = Timer.sleep(1ms)
       edit_order(second)
