@@ -38,6 +38,9 @@ pub fn Agenda.advance_to(edit self, time: Size) {
 
   if @booked is some(revision) and revision.now <= time {
     @plan.advance_to(revision.now)
+
+    // This can't return false, since the edit was worked out for this very time, and no other has
+    // been made since. The claim above proves that it's made.
     _ = @plan.apply(revision)
     @booked = none
   }

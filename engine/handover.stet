@@ -91,7 +91,7 @@ pub fn Publisher.now(self) -> Size {
 }
 
 // Writes the spare sheet. Only one thread at a time may be between here and `publish`.
-pub fn Publisher.prepare(self, take sheet: Sheet, take sequel: Sequel? = none) {
+pub fn Publisher.prepare(self, take sheet: Sheet, take sequel: Sequel?) {
   Sheets.post((@published + 1) % 2, sheet, sequel)
 }
 

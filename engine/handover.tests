@@ -17,7 +17,7 @@ test "the player follows one sheet to the end of the show" {
   // A second show starts wherever the first left the gauge.
   for _ in 0..2 {
     var publisher = open_show(), player = new_receiver(publisher)
-    publisher.prepare(Sheet { dues: [none, 1], end: 3 })
+    publisher.prepare(Sheet { dues: [none, 1], end: 3 }, none)
     expect publisher.publish(0)
     expect player.hear() == (:silence, [0, 0])
     expect player.hear() == (:audio(first_block), [5, 6])
@@ -29,7 +29,7 @@ test "the player follows one sheet to the end of the show" {
 
 test "a sheet that was planned for a block that has played is never used" {
   var publisher = open_show(), player = new_receiver(publisher)
-  publisher.prepare(Sheet { dues: [none, 1], end: 3 })
+  publisher.prepare(Sheet { dues: [none, 1], end: 3 }, none)
   _ = player.hear()
   expect not publisher.publish(0)
   expect player.hear().0 == :silence

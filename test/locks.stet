@@ -33,7 +33,7 @@ fn plays_despite(locked: Locked, buffer: Size) -> Bool {
 
   // Publishing swaps the sheets, so each of them gets its turn as the spare.
   if buffer % 2 == 1 {
-    publisher.prepare(sheet)
+    publisher.prepare(sheet, none)
     if not publisher.publish(0) { panic("nobody is playing yet") }
   }
 
