@@ -177,7 +177,7 @@ test "a song that's held until the news keeps its buffers, and goes on cleanly" 
   expect heard() == "1:0-49 dead:50-149 1+50:150-299"
 }
 
-test "so it does if the news is slow to read"
+test "a song that's held until the news goes on cleanly, even if the news is slow to read"
     with Storage = ScriptedStorage { script: one_track(_, _, 9, Outcome { delay: 1s }) } {
   edits: List<(Size, Edit)> = [(10, news_in_an_hour), (50, longest_hold), (560, :hold(0))]
   _ = Show { tracks: long_songs(3), edits, blocks: 800 }.play()

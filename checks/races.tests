@@ -34,7 +34,7 @@ test "a reshuffled show plays in order, whichever thread goes first" (seed: u16)
   expect simulate(only: [], () => trial(seed, 30).run()).problems == []
 }
 
-test "that's so when reads are lost or late, too" {
+test "a reshuffled show plays in order when reads are lost or late" {
   expect simulate(() => trial(1, 12).run()).problems == []
 }
 

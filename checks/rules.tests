@@ -277,7 +277,7 @@ type Few = Int where 0 <= it <= 5
 type FewLoaders = Int where 1 <= it <= 7
 type FewBuffers = Int where 1 <= it <= 16
 
-test "every decision follows the rules" (
+test "every decision of the plan agrees with the plain model" (
   seed: u32,
   buffers: FewBuffers,
   loaders: FewLoaders,
@@ -292,7 +292,7 @@ test "every decision follows the rules" (
   for _ in 0..200 { judge.step(edit rng) }
 }
 
-test "the rules are kept when most reads fail, among tracks that are long enough to outlast the waits" (
+test "the plan agrees with the model when most reads fail, among tracks that outlast the waits" (
   seed: u32,
   buffers: FewBuffers,
   loaders: FewLoaders,
@@ -307,7 +307,7 @@ test "the rules are kept when most reads fail, among tracks that are long enough
   for _ in 0..300 { judge.step(edit rng, failures_in_8: 6) }
 }
 
-test "the rules are kept with the most buffers, and openings as long as all of them" {
+test "the plan agrees with the model with the most buffers, and openings as long as all of them" {
   var rng = random.new(1)
   var judge = Judge.new(
     plan.max_buffers,

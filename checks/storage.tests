@@ -31,7 +31,7 @@ test "a slow track that might start early doesn't silence the song on the air"
   expect (counts.played, counts.silent) == (300, 0)
 }
 
-test "nor does one whose slow reads then fail, and it gets only two loaders"
+test "a slow, failing track that might start early gets two loaders, and silences nothing"
     with Storage = ScriptedStorage {
       script: one_track(_, _, 3, Outcome { delay: 1s, works: false }),
     } {
@@ -229,7 +229,7 @@ test "a request that hangs, and is removed before it's due, costs nothing"
   expect (counts.silent, counts.failed_reads) == (0, 0) and Studio.outputs()[1100] == audio(2, 0)
 }
 
-test "one that's left alone costs its own time, and little of the next song's"
+test "a request that hangs, and is left alone, costs its own time and little of the next song's"
     with Storage = ScriptedStorage { script: one_track(_, _, 9, hangs) } {
   edits: List<(Size, Edit)> = [(50, :add(Track { id: 9, blocks: 100 }, :next))]
   counts = Show { tracks: songs([1100, 1100, 1100]), edits, blocks: 1400 }.play()
@@ -319,13 +319,13 @@ test "news on standby plays in full if its file arrives five seconds early"
   expect (counts.played, counts.silent) == (3100, 0) and Studio.outputs()[3000] == audio(9, 0)
 }
 
-test "so does news after dead air, even if its file arrives ten blocks early"
+test "news after dead air plays in full, even if its file arrives only ten blocks early"
     with Storage = ScriptedStorage { script: track_fails_until(_, _, 9, each(2500, 2990)) } {
   counts = news_after_dead_air.play()
   expect (counts.played, counts.silent) == (200, 0)
 }
 
-test "so does the song that's next"
+test "the song that's next plays in full if its file arrives five seconds early"
     with Storage = ScriptedStorage { script: track_fails_until(_, _, 2, 2500) } {
   counts = Show { tracks: songs([3000, 100]), blocks: 3100 }.play()
   expect (counts.played, counts.silent) == (3100, 0)

@@ -45,7 +45,7 @@ test "standby is set without moving anything" {
     == Entry { track: Track { ..track(3), is_on_standby: true }, start: 20, end: 30 }
 }
 
-test "edits that make no sense are refused" {
+test "an edit can't repeat an id, name a missing track or go ahead of the one on the air" {
   expect RunningOrder.new([track(1), track(2), track(1)]) fails :duplicate_track(1)
   expect starts_after(4, :add(track(1), :last)) fails :duplicate_track(1)
   expect starts_after(4, :add(track(4), :before(1))) fails :already_on_air(1)
@@ -75,7 +75,7 @@ fn timetable(edits: [(Size, Edit)]) -> Text {
     .join(" ")
 }
 
-// The same, for one edit after track 9 has been fixed for times 15 to 17.
+// The timetable after one edit, once track 9 has been fixed for times 15 to 17.
 fn around_news(now: Size, change: Edit) -> Text {
   timetable([(1, :add(track(9, 3), :at(15))), (now, change)])
 }
@@ -124,7 +124,7 @@ test "nothing overlaps a fixed track, goes before it or is started over it" {
   ]) fails :in_the_way(3)
 }
 
-test "the old reasons come first, and then a bad time" {
+test "a refusal names an unknown, repeated or on-air track first, and then a bad time" {
   expect around_news(4, :add(track(9), :at(0))) fails :duplicate_track(9)
   expect around_news(4, :move(7, each(Place.at(0), :before(9)))) fails :unknown_track(7)
   expect around_news(4, :move(1, each(Place.at(0), :before(9)))) fails :already_on_air(1)
@@ -135,7 +135,7 @@ test "the old reasons come first, and then a bad time" {
   expect around_news(16, :move(3, :at(15))) fails :bad_time(15)
 }
 
-// The same, for one edit after the show has been held from time 4 until 24.
+// The timetable after one edit, once the show has been held from time 4 until 24.
 fn during_hold(now: Size, change: Edit) -> Text { timetable([(4, :hold(20)), (now, change)]) }
 
 test during_hold {
@@ -152,7 +152,7 @@ test during_hold {
   30, :hold(5)                 => "2:35-45 3:45-55"
 }
 
-test "a held song is still on the air" {
+test "a held song can't be started or moved, and nothing can be put before it" {
   change = each(Edit.start(1), :move(1, :last), :move(2, :before(1)))
   expect during_hold(each(4, 23, 24), change) fails :already_on_air(1)
 }

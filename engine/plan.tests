@@ -159,7 +159,7 @@ test "openings come after the lead, and share the buffers evenly" {
   expect plan.load_all() == [(1, 0), (1, 1), (1, 2), (2, 0), (4, 0), (1, 3), (2, 1), (4, 1)]
 }
 
-test "a standby track starts without silence, and any other track doesn't" {
+test "a track that's started early has no silence if it was on standby, and otherwise has some" {
   is_on_standby = each(true, false)
   var plan = plan_for([50, 50, 50], 12, Openings { blocks: 3, lead: 3 })
   plan.make_edit(:set_standby(3, is_on_standby))
@@ -212,7 +212,7 @@ test "while guesses have their share, an opening is still read at its place in t
     == [(1, 0), (1, 1), (1, 2), (2, 0), (1, 3), (1, 4), (2, 1), (2, 2), (3, 0), (3, 1), (3, 2)]
 }
 
-test "a revision still applies after the loaders have had their turns" {
+test "an edit that's been worked out still applies after the loaders have had their turns" {
   var plan = plan_for([1, 1, 1], 3)
   revision = plan.revise(:start(3))
   _ = plan.load_all()
@@ -304,7 +304,7 @@ test "cut-off blocks are freed when their track finishes, which isn't giving the
   expect plan.buffered_blocks() == [] and plan.counts == Counts { played: cut }
 }
 
-test "a cut-off block of an opening is needed as before, but loses a tie to one that will play" {
+test "a cut-off block of an opening is still needed early, but loses a tie to one that will play" {
   var plan = plan_for([6, 9], 20, Openings { blocks: 4, lead: 4 })
   plan.make_edit(news_at(7))
   expect plan.load_all()[4..] == [(1, 4), (2, 0), (1, 5), (2, 1), (2, 2), (9, 0), (2, 3), (9, 1)]
@@ -443,7 +443,7 @@ test "a slow hold that replaces another goes on from the block where that one st
   }
 }
 
-test "another slow edit leaves the hold's end where it was" {
+test "a slow edit that's made during a hold leaves the hold's end where it was" {
   var plan = plan_for([20, 5], 20)
   _ = plan.load_all()
   plan.advance_to(4)

@@ -151,7 +151,7 @@ spec fn can_delay(entries: [Entry], delay: Int, limit: Int) -> Bool {
   }
 }
 
-// The same, for all of the tracks.
+// All of the tracks, with the times at which they play.
 pub spec fn RunningOrder.entries(self) -> [Entry] {
   // Each has a block that plays, and no two share an id or a time.
   claim every entry in result {

@@ -66,7 +66,7 @@ fn Outlook.is_wait_over(self, cue: Cue, failure: Failure) -> Bool {
 // Two that are cut off go by their tracks' order, and then by index.
 fn Outlook.is_sooner(self, a: Cue, b: Cue) -> Bool { rank(@need(a), a) < rank(@need(b), b) }
 
-// The same, for blocks that are missing.
+// Orders missing blocks by when they count as needed, with ties broken as in `is_sooner`.
 fn Outlook.is_wanted_sooner(self, a: Cue, b: Cue) -> Bool { rank(@want(a), a) < rank(@want(b), b) }
 
 fn rank(need: Int, cue: Cue) -> (Int, Int, Int, Int) {
