@@ -138,7 +138,7 @@ fn Plan.consider_track(self, entry: Entry, outlook: Outlook, edit soonest: Cue?)
     }
   }
 
-  index = @first_unbuffered_index(entry.track.id, @order.played_by(entry, @now))
+  index = @first_unbuffered_index(entry)
   missing = cue_for(@order, entry, index)
   if index >= entry.track.blocks or outlook.want(missing) == no_time { return }
   if soonest is some(other) and not outlook.is_wanted_sooner(missing, other) { return }
@@ -150,40 +150,46 @@ fn Plan.first_unbuffered_time(self, start: Size) -> Size {
   claim result >= start and not is_time_buffered(@buffers, result)
   claim every time in start..result { is_time_buffered(@buffers, time) }
 
-  @first_gap(start, cue => cue.place())
+  @first_gap(start, cue => cue.due < cue.track_end)
 }
 
-// Returns the index of this track's first block, from `start` on, that has no buffer. That block
+// Returns the index of this track's first block that's still to come and has no buffer. That block
 // may be cut off, or beyond the track's end.
-fn Plan.first_unbuffered_index(self, track: Int, start: Size) -> Size {
-  claim result >= start and not is_index_buffered(@buffers, track, result)
-  claim every index in start..result { is_index_buffered(@buffers, track, index) }
+fn Plan.first_unbuffered_index(self, entry: Entry) -> Size {
+  spec next = @order.blocks_before(entry, @now)
 
-  @first_gap(start, cue => if cue.block.track == track { cue.block.index } else { -1 })
+  proved require @order.entries().has(entry)
+  claim result >= next and not is_index_buffered(@buffers, entry.track.id, result)
+  claim every index in next..result { is_index_buffered(@buffers, entry.track.id, index) }
+
+  // The rest of a track is due at one time after another, even if it's held.
+  played = @order.played_by(entry, @now)
+  next_due = @order.due(entry, played)
+  played + @first_gap(next_due, cue => cue.block.track == entry.track.id) - next_due
 }
 
-// Returns the first number, from `start` on, that `number_of` gives to no buffer's block. There are
-// too few buffers to have more than `max_buffers` numbers in a row, so the cost doesn't depend on
-// the order.
-fn Plan.first_gap(self, start: Size, number_of: pure fn(Cue) -> Int) -> Size {
-  spec numbers =
-    @buffers.map(buffer => if buffer is :assigned(cue, _) { number_of(cue) } else { -1 })
+// Returns the first time, from `start` on, at which none of the buffers' blocks that count is due.
+// There are too few buffers to cover more than `max_buffers` times in a row, so the cost doesn't
+// depend on the order.
+fn Plan.first_gap(self, start: Size, counts: pure fn(Cue) -> Bool) -> Size {
+  spec dues = @buffers.map(buffer => if buffer is :assigned(cue, _) and counts(cue) {
+    Int(cue.due)
+  } else {
+    -1
+  })
 
-  claim result >= start and not numbers.has(result)
-  claim every number in start..result { numbers.has(number) }
+  claim result >= start and not dues.has(result)
+  claim every time in start..result { dues.has(time) }
 
   var is_taken = [false; max_buffers]
   for at, buffer in @buffers {
-    invariant every offset in 0..max_buffers {
-      is_taken[offset] == numbers[..at].has(start + offset)
-    }
+    invariant every offset in 0..max_buffers { is_taken[offset] == dues[..at].has(start + offset) }
 
     :assigned(cue, _) = buffer else continue
-    number = number_of(cue)
-    if start <= number < start + max_buffers { is_taken[number - start] = true }
+    if counts(cue) and start <= cue.due < start + max_buffers { is_taken[cue.due - start] = true }
   }
 
-  proof has_a_gap(numbers, start)
+  proof has_a_gap(dues, start)
   start + (is_taken.find(false) else max_buffers)
 }
 
